@@ -9,6 +9,9 @@
 
 .brand, .wordmark { font-family: var(--font-heading) }
 .short-form { max-width: 28rem }
+.tight { --gap: 0.375rem }
+.client-columns { align-items: start }
+.names { display: flex; flex-wrap: wrap; gap: 0.375rem; margin: 0; padding: 0; list-style: none }
 
 /* Signing in */
 .entrance {

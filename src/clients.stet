@@ -1,34 +1,112 @@
 // The agency's clients and their terms for sharing. All of this is for managers.
-import calls
+import calls { Edit, Seen }
 import fields
 import unicode
 import server/backend { Staff, Tx }
+import ./lending
 import ./state { Client, State, Terms }
 
 pub type ClientName = state.ClientName
 
-pub data ListedClient { key id: Text, name: Text, allows_reuse: Bool }
+pub data ListedClient { key id: Text, name: Text, allows_reuse: Bool, competitor_names: List<Text> }
 pub ListedClient is fields.Fields
 
 // Gives the clients in the order of their names.
 export query list(_: Staff, db: State) -> List<ListedClient> {
   db.clients.all_by(it => it.name).map(row => {
-    client = row.value()
-    ListedClient { id: row.key(), name: client.name, allows_reuse: client.terms.allows_reuse }
+    Client { name, terms } = row.value()
+    ListedClient {
+      id: row.key(),
+      name,
+      allows_reuse: terms.allows_reuse,
+      competitor_names: names_of(db, terms.competitor_ids),
+    }
   })
+}
+
+// What a manager can change about a client.
+pub data Details { name: ClientName, allows_reuse: Bool, competitor_ids: List<Text> }
+
+fn Details.new(client: Client) -> Details {
+  Terms { allows_reuse, competitor_ids } = client.terms
+  Details { name: client.name, allows_reuse, competitor_ids }
+}
+
+pub data ShownClient { id: Text, details: Details }
+
+// A client, and what everyone's terms add up to for it. The two lists have other clients' names.
+pub data Overview {
+  client: ShownClient,
+  lends_to: List<Text>,
+  borrows_from: List<Text>,
+  may_delete: Bool,
+}
+
+export query overview(_: Staff, db: State, id: Text) -> Overview {
+  others = db.clients.all().keys().filter(other => other != id)
+  Overview {
+    client: ShownClient { id, details: Details(find(db, id)) },
+    lends_to: names_of(db, others.filter(other => lending.may_lend(db, id, other))),
+    borrows_from: names_of(db, others.filter(other => lending.may_lend(db, other, id))),
+    may_delete: not db.refers_to_client(id),
+  }
 }
 
 // A new client shares nothing until a manager has recorded its terms.
 export mutation add(_: Staff, edit db: State, edit tx: Tx, name: ClientName) -> Text {
   id = tx.new_id()
   check_name_is_free(db, id, name)
-  db.clients.insert(id, Client { name, terms: Terms { allows_reuse: false } })
+  db.clients.insert(id, Client { name, terms: state.no_sharing })
   id
+}
+
+// This takes an Edit so that an old form can't undo a restriction that was added meanwhile.
+export mutation update(_: Staff, edit db: State, id: Text, change: Edit<Details>) -> Details {
+  details = change.over(Details(find(db, id)))
+  Details { name, allows_reuse, competitor_ids } = details
+  check_name_is_free(db, id, name)
+  check_competitors(db, id, competitor_ids)
+  db.clients.put(id, Client { name, terms: Terms { allows_reuse, competitor_ids } })
+  details
+}
+
+export mutation delete(_: Staff, edit db: State, seen: Seen<ShownClient>) {
+  id = seen.value.id
+  client = find(db, id)
+  seen.check_unchanged(ShownClient { id, details: Details(client) })
+  if db.refers_to_client(id) {
+    fail calls.invalid("{client.name} has pairs or jobs, or is named as a competitor, so it stays.")
+  }
+
+  db.clients.remove(id)
+}
+
+pub fn find(db: State, id: Str) -> Client {
+  db.clients.get(id) else fail calls.not_found("That client has been deleted.")
+}
+
+pub fn name_of(db: State, id: Str) -> Text {
+  db.clients.get(id)?.name else panic("nothing refers to a deleted client")
+}
+
+pub fn names_of(db: State, ids: [Text]) -> List<Text> {
+  ids.map(id => name_of(db, id)).sorted_by(name => unicode.name_key(name))
 }
 
 fn check_name_is_free(db: State, id: Str, name: Str) {
   (holder_id, holder) = db.clients.find(it => it.name, unicode.name_key(name)) else return
   if holder_id != id {
     fail calls.invalid("{holder.name} is already a client.", field: "name")
+  }
+}
+
+fn check_competitors(db: State, id: Str, competitor_ids: [Text]) {
+  if competitor_ids.has(id) { fail calls.invalid("A client can't be its own competitor.") }
+  if Set.of(competitor_ids).size < competitor_ids.size {
+    fail calls.invalid("Name each competitor only once.")
+  }
+
+  if not competitor_ids.all(competitor => db.clients.has(competitor)) {
+    fail calls.invalid("One of those competitors has been deleted.")
   }
 }

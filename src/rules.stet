@@ -19,4 +19,27 @@ pub State is saved_state.Stored {
     kept_clients = tx.keeps_rule("only a manager changes a client", managers_keep_clients)
     proved require kept_clients
   }
+
+  // These are about how rows agree, so a new release also tests them on the rows that it finds.
+  fn invariants(before: State, after: State, edit checks: saved_state.Checks) {
+    State { clients, .. } = after
+
+    competitors_exist = clients.all_new_values(
+      before.clients,
+      client => client.terms.competitor_ids,
+      ids => ids.all(id => clients.has(id)),
+    )
+    checks.guard_rule("a competitor is a client", competitors_exist)
+
+    no_loose_ends = clients.all_changes(before.clients, (id, _, client) => {
+      client is not none or not after.refers_to_client(id)
+    })
+
+    checks.guard_rule("nothing refers to a deleted client", no_loose_ends)
+  }
+}
+
+// A competitor that was deleted and added again would no longer be barred, so that counts too.
+pub fn State.refers_to_client(self, id: Str) -> Bool {
+  @clients.count_by(it => it.competitor, id) > 0
 }

@@ -17,17 +17,21 @@ pub type UserName = Text
 pub type ClientName = Text
   where not it.is_blank() and it.char_count() <= 100, "Enter a name of up to 100 characters."
 
-// What a client lets the agency do with its sentences, beyond its own jobs.
-pub data Terms { allows_reuse: Bool }
+// What a client lets the agency do with its sentences, beyond its own jobs. The competitors
+// are kept while reuse is off, so that turning it on again can't let one of them in.
+pub data Terms { allows_reuse: Bool, competitor_ids: List<Text> }
+
+pub const no_sharing = Terms { allows_reuse: false, competitor_ids: [] }
 
 pub data Client { name: ClientName, terms: Terms }
 
-// Two clients with one name could be mixed up when competitors are chosen.
-pub data ClientIndexes { name: store.Index<Text> }
+pub data ClientIndexes { name: store.Index<Text>, competitor: store.Index<Text> }
 
 pub ClientIndexes is store.Indexes<Text, Client> {
   fn add_keys(edit self, _id: Text, client: Client) {
+    // Two clients with one name could be mixed up when competitors are chosen.
     @name.add_unique(unicode.name_key(client.name))
+    for id in client.terms.competitor_ids { @competitor.add(id) }
   }
 }
 

@@ -3,12 +3,13 @@
 
 fn sample_state() -> State {
   var sample = State {}
-  sample.clients.insert("alder", client_named("Alder"))
+  sample.clients.insert("alder", client_named("Alder", competitor_ids: ["birch"]))
+  sample.clients.insert("birch", client_named("Birch"))
   sample
 }
 
-fn client_named(name: ClientName) -> Client {
-  Client { name, terms: Terms { allows_reuse: false } }
+fn client_named(name: ClientName, competitor_ids: List<Text> = []) -> Client {
+  Client { name, terms: Terms { allows_reuse: true, competitor_ids } }
 }
 
 // Whether the rules let someone make this edit. Mia is the manager, and the rest are freelancers.
@@ -32,4 +33,10 @@ test "only a manager sets someone else's name" {
 
 test "only a manager changes a client" {
   expect only_a_manager_may(db => db.clients.put(each("alder", "new"), client_named("Cedar")))
+}
+
+test "a competitor is a client, and stays one" {
+  expect is_allowed("mia", db => db.clients.put("new", client_named("Cedar", ["birch"])))
+  expect not is_allowed("mia", db => db.clients.put("new", client_named("Cedar", ["nobody"])))
+  expect not is_allowed("mia", db => db.clients.remove("birch"))
 }

@@ -4,6 +4,7 @@ import calls { CallError }
 import site
 import ./layout { Entrance, Layout }
 import ./account_screen
+import ./client_screen
 import ./clients_screen
 import ./home_screen
 import ./people_screen

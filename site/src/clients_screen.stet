@@ -1,5 +1,7 @@
 // Every client, with its terms for sharing.
 import icons { Icon }
+import locale
+import router
 import extra/data_table
 import widgets/dialog
 import ../../src/clients { ListedClient }
@@ -10,6 +12,7 @@ view ClientsScreen() at "/clients" in Shell {
   live columns = [
     data_table.column("name", "Client"),
     data_table.column("allows_reuse", "Its sentences are for"),
+    data_table.column("competitors", "Never for", cell_class: "wrap", has_data: false),
   ]
   live table = data_table.table(@everyone, client => client.id, @columns)
   var is_adding = false
@@ -28,7 +31,9 @@ view ClientsScreen() at "/clients" in Shell {
   <data_table.Table table={@table} label="Clients" empty="No clients yet. Add your first one.">
     view cell(client, field) {
       match field {
+        "name" => <a class="row-link" href="/clients/{client.id}">{client.name}</a>
         "allows_reuse" => <ReuseBadge client={client}/>
+        "competitors" => "{locale.list(client.competitor_names)}"
         else => "{@table.cell_text(client, field)}"
       }
     }
@@ -39,7 +44,7 @@ view ClientsScreen() at "/clients" in Shell {
 
 view ReuseBadge(client: ListedClient) {
   if client.allows_reuse {
-    <span class="badge success">"Every client"</span>
+    <span class="badge success">"Other clients too"</span>
   } else {
     <span class="badge"><Icon name={icons.lock}/>"Own jobs only"</span>
   }
@@ -49,8 +54,8 @@ view NewClientDialog(on.close) {
   <dialog.Dialog aria-label="New client" on.close={on.close()}>
     <form
       on.submit={
-        _ = await Server.clients.add(form)
-        await on.close()
+        id = await Server.clients.add(form)
+        router.push("/clients/{id}")
       }
     >
       <h2>"New client"</h2>

@@ -1,0 +1,113 @@
+// One client: the form for its terms, and who lends to whom as a result.
+import calls
+import editing { Draft }
+import icons { Icon }
+import router
+import text_search
+import widgets/combobox { MultiSelect, Option }
+import widgets/dialog
+import widgets/toasts
+import ../../src/clients { Details, ListedClient, ShownClient }
+import ./layout { Field, Shell }
+
+view ClientScreen(id: Text) at "/clients/{id}" in Shell {
+  live overview = await Server.clients.overview(id)
+  live everyone = await Server.clients.list()
+  live name = @overview.client.details.name
+
+  <title>{@name}</title>
+  <header>
+    <hgroup>
+      <h1>{@name}</h1>
+      <p>"A change of terms applies at once, even to jobs that are under way."</p>
+    </hgroup>
+    if @overview.may_delete { <DeleteButton client={@overview.client}/> }
+  </header>
+  <div class="columns client-columns">
+    <TermsForm client={@overview.client} others={@everyone.filter(other => other.id != id)}/>
+    <div class="stack">
+      <NameList id="lends-to" title="Its sentences are lent to" names={@overview.lends_to}/>
+      <NameList id="borrows-from" title="Its jobs borrow from" names={@overview.borrows_from}/>
+    </div>
+  </div>
+}
+
+view TermsForm(client: ShownClient, others: List<ListedClient>) {
+  var draft = Draft.of(client.details)
+
+  <form
+    class="card wide"
+    edits={edit @draft}
+    key={client.id}
+    on.submit={
+      await Server.clients.update(client.id, form)
+      toasts.show("The terms are saved.", kind: :success)
+    }
+  >
+    <h2>"Terms for sharing"</h2>
+    <Field label="Name" value={edit @draft.name} required autocomplete="off"/>
+    <label>
+      <input type="checkbox" role="switch" checked={edit @draft.allows_reuse}/>
+      "Allows reuse for other clients"
+    </label>
+    <CompetitorPicker ids={edit @draft.competitor_ids} others={others}/>
+    <footer><button class="primary">"Save terms"</button></footer>
+  </form>
+}
+
+view CompetitorPicker(edit ids: Draft<List<Text>>, others: List<ListedClient>) {
+  var search = ""
+  live options = others.map(other => Option { value: other.id, label: other.name })
+  live chosen = (@ids.value() else []).map(id => Option {
+    value: id,
+    label: others.first_where(other => other.id == id)?.name else "A deleted client",
+  })
+
+  <div class="stack tight" form-part={edit @ids}>
+    <label for="competitors">"Competitors who must never benefit"</label>
+    <MultiSelect
+      id="competitors"
+      chosen={@chosen}
+      options={@options.filter(option => text_search.contains(option.label, @search))}
+      no_options="No client has that name."
+      on.search={@search = value}
+      on.change={@ids.set(value.map(option => option.value))}
+    />
+    <small class="muted">
+      "If a competitor isn't a client yet, add it as one now. It's then barred from its first job."
+    </small>
+  </div>
+}
+
+view NameList(id: HtmlName, title: Str, names: List<Text>) {
+  <div id={id} class="card stack">
+    <h2>{title}</h2>
+    if names.is_empty() {
+      <p class="muted">"No other client."</p>
+    } else {
+      <ul class="names">
+        for name in names { <li class="badge">{name}</li> }
+      </ul>
+    }
+  </div>
+}
+
+view DeleteButton(client: ShownClient) {
+  live decision = calls.deciding_on(client)
+
+  <button
+    class="ghost"
+    on.click={
+      if await dialog.confirm(
+        "Delete {client.details.name}?",
+        accept: "Delete",
+        is_destructive: true,
+      ) {
+        await Server.clients.delete(@decision.seen)
+        router.replace("/clients")
+      }
+    }
+  >
+    <Icon name={icons.trash}/>"Delete client"
+  </button>
+}

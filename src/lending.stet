@@ -1,0 +1,23 @@
+// Whose sentences may be used for whose jobs.
+import ./state { State }
+
+// Whether one client's sentences may be shown beside another's job.
+pub fn may_lend(db: State, lender_id: Str, borrower_id: Str) -> Bool {
+  spec lender = db.clients.row(lender_id)
+
+  // A client always has the use of its own sentences. Another has it on the lender's terms.
+  claim if lender_id == borrower_id { result }
+  claim if lender is some(client) and client.terms.allows_reuse {
+    result or client.terms.competitor_ids.has(borrower_id)
+  }
+
+  // Nobody else benefits without the lender's consent, and a competitor never does.
+  claim if result and lender_id != borrower_id { lender?.terms.allows_reuse == true }
+  claim if lender is some(client) and client.terms.competitor_ids.has(borrower_id) {
+    not result or lender_id == borrower_id
+  }
+
+  if lender_id == borrower_id { return true }
+  terms = db.clients.get(lender_id)?.terms else return false
+  terms.allows_reuse and not terms.competitor_ids.has(borrower_id)
+}
