@@ -9,6 +9,9 @@
 
 .brand, .wordmark { font-family: var(--font-heading) }
 .short-form { max-width: 28rem }
+.roomy { width: 44rem; max-width: calc(100vw - 2rem) }
+.field-row { display: grid; grid-template-columns: repeat(auto-fit, minmax(9rem, 1fr)); gap: 1rem }
+.footer-note { margin-inline-end: auto; align-self: center }
 .tight { --gap: 0.375rem }
 .client-columns { align-items: start }
 .names { display: flex; flex-wrap: wrap; gap: 0.375rem; margin: 0; padding: 0; list-style: none }

@@ -9,7 +9,7 @@ pub State is saved_state.Stored {
 
   fn rules(before: State, after: State, edit tx: saved_state.Tx) {
     // A new table won't compile until it's listed here.
-    State { names, clients } = after
+    State { names, clients, pairs } = after
     is_manager = tx.role >= Role.manager.rank()
 
     only_own_name = names.all_changes(before.names, (user_id, _, _) => user_id == tx.user_id)
@@ -18,11 +18,15 @@ pub State is saved_state.Stored {
     managers_keep_clients = clients.all_changes(before.clients, (_, _, _) => is_manager)
     kept_clients = tx.keeps_rule("only a manager changes a client", managers_keep_clients)
     proved require kept_clients
+
+    managers_keep_pairs = pairs.all_changes(before.pairs, (_, _, _) => is_manager)
+    kept_pairs = tx.keeps_rule("only a manager changes the memory", managers_keep_pairs)
+    proved require kept_pairs
   }
 
   // These are about how rows agree, so a new release also tests them on the rows that it finds.
   fn invariants(before: State, after: State, edit checks: saved_state.Checks) {
-    State { clients, .. } = after
+    State { clients, pairs, .. } = after
 
     competitors_exist = clients.all_new_values(
       before.clients,
@@ -30,6 +34,10 @@ pub State is saved_state.Stored {
       ids => ids.all(id => clients.has(id)),
     )
     checks.guard_rule("a competitor is a client", competitors_exist)
+
+    pairs_have_clients =
+      pairs.all_new_values(before.pairs, pair => Text(pair.client_id()), id => clients.has(id))
+    checks.guard_rule("a pair's client exists", pairs_have_clients)
 
     no_loose_ends = clients.all_changes(before.clients, (id, _, client) => {
       client is not none or not after.refers_to_client(id)
@@ -41,5 +49,5 @@ pub State is saved_state.Stored {
 
 // A competitor that was deleted and added again would no longer be barred, so that counts too.
 pub fn State.refers_to_client(self, id: Str) -> Bool {
-  @clients.count_by(it => it.competitor, id) > 0
+  @clients.count_by(it => it.competitor, id) > 0 or @pairs.count_by(it => it.client, id) > 0
 }

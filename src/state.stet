@@ -4,8 +4,11 @@ part rules
 
 import unicode
 import server/members
+import server/private_rows { Private }
 import server/saved_state
 import server/store
+import ../share/languages { Languages }
+import ../share/limits { max_source_length, max_translation_length }
 import ./roles { Role }
 
 // A form shows the message that follows each `where`.
@@ -35,11 +38,35 @@ pub ClientIndexes is store.Indexes<Text, Client> {
   }
 }
 
+// ## The memory
+
+pub type SourceText = Text
+  where not it.is_blank() and it.char_count() <= max_source_length,
+    "Enter a sentence of up to 1,000 characters."
+
+pub type TargetText = Text
+  where not it.is_blank() and it.char_count() <= max_translation_length,
+    "Enter a translation of up to 3,000 characters."
+
+pub data Wording { source: SourceText, target: TargetText }
+
+// A sentence and its translation. The wording's owner is the client that it was translated for.
+pub data Pair { languages: Languages, wording: Private<Wording> }
+
+pub fn Pair.client_id(self) -> Str { @wording.owner }
+
+pub data PairIndexes { client: store.Index<Text> }
+
+pub PairIndexes is store.Indexes<Text, Pair> {
+  fn add_keys(edit self, _id: Text, pair: Pair) { @client.add(pair.client_id()) }
+}
+
 // ## The whole store
 
 pub type State {
   pub names: store.Table<Text, UserName> = store.Table(),  // by user id
   pub clients: store.Table<Text, Client, store.InMemory, ClientIndexes> = store.Table(),
+  pub pairs: store.Table<Text, Pair, store.InMemory, PairIndexes> = store.Table(),
 }
 
 pub State is store.Tables

@@ -1,11 +1,19 @@
 // These tests break each rule in rules.stet on purpose. The mutations never do, so nothing else
 // would notice if a rule were weakened or removed.
+import ../share/languages { usual_languages }
 
 fn sample_state() -> State {
   var sample = State {}
   sample.clients.insert("alder", client_named("Alder", competitor_ids: ["birch"]))
   sample.clients.insert("birch", client_named("Birch"))
+  sample.clients.insert("cedar", client_named("Cedar"))
+  sample.pairs.insert("stop", pair_of("cedar"))
   sample
+}
+
+fn pair_of(client_id: Str) -> Pair {
+  wording = Wording { source: "Stop.", target: "Halt." }
+  Pair { languages: usual_languages, wording: Private(client_id, wording) }
 }
 
 fn client_named(name: ClientName, competitor_ids: List<Text> = []) -> Client {
@@ -32,11 +40,21 @@ test "only a manager sets someone else's name" {
 }
 
 test "only a manager changes a client" {
-  expect only_a_manager_may(db => db.clients.put(each("alder", "new"), client_named("Cedar")))
+  expect only_a_manager_may(db => db.clients.put(each("alder", "new"), client_named("Dogwood")))
 }
 
 test "a competitor is a client, and stays one" {
-  expect is_allowed("mia", db => db.clients.put("new", client_named("Cedar", ["birch"])))
-  expect not is_allowed("mia", db => db.clients.put("new", client_named("Cedar", ["nobody"])))
+  expect is_allowed("mia", db => db.clients.put("new", client_named("Dogwood", ["birch"])))
+  expect not is_allowed("mia", db => db.clients.put("new", client_named("Dogwood", ["nobody"])))
   expect not is_allowed("mia", db => db.clients.remove("birch"))
+}
+
+test "only a manager changes the memory" {
+  expect only_a_manager_may(db => db.pairs.put(each("stop", "new"), pair_of("alder")))
+  expect only_a_manager_may(db => db.pairs.remove("stop"))
+}
+
+test "a pair's client exists, and stays" {
+  expect not is_allowed("mia", db => db.pairs.put("new", pair_of("nobody")))
+  expect not is_allowed("mia", db => db.clients.remove("cedar"))
 }

@@ -7,6 +7,7 @@ import ./account_screen
 import ./client_screen
 import ./clients_screen
 import ./home_screen
+import ./memory_screen
 import ./people_screen
 import ./reset_screens
 import ./sign_in { SignInForm }

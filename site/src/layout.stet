@@ -51,6 +51,9 @@ view ManagerLinks() {
   live section = Text(router.segments().first() else "jobs")
 
   <nav>
+    <a href="/memory" aria-current={if @section == "memory" { "page" }}>
+      <Icon name={icons.library}/>"Memory"
+    </a>
     <a href="/clients" aria-current={if @section == "clients" { "page" }}>
       <Icon name={icons.building}/>"Clients"
     </a>

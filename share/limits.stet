@@ -1,0 +1,3 @@
+// How long a text may be, in characters. A translation often runs longer than its source.
+pub const max_source_length = 1_000
+pub const max_translation_length = 3_000

@@ -1,0 +1,85 @@
+// The managers' view of the memory: every pair, to search, add, correct or delete.
+import calls { Edit, Seen }
+import fields
+import text_search
+import extra/data_table { Query, ServerPage }
+import server/backend { Staff, Tx }
+import server/private_rows { Private }
+import ../share/languages { Languages }
+import ./access
+import ./clients
+import ./state { Pair, SourceText, State, TargetText, Wording }
+
+// What a manager enters for a pair.
+pub data Entry { client_id: Text, languages: Languages, source: SourceText, target: TargetText }
+
+fn Entry.new(manager: Staff, pair: Pair) -> Entry {
+  Wording { source, target } = access.read_as_manager(manager, pair.wording)
+  Entry { client_id: pair.client_id(), languages: pair.languages, source, target }
+}
+
+fn Entry.to_pair(self) -> Pair {
+  wording = Wording { source: @source, target: @target }
+  Pair { languages: @languages, wording: Private(@client_id, wording) }
+}
+
+pub data ShownPair { key id: Text, entry: Entry }
+pub data ListedPair { pair: ShownPair, client_name: Text }
+pub ListedPair is fields.Fields
+
+// Gives one page of the pairs that fit a search, newest first.
+export query list(manager: Staff, db: State, query: Query) -> ServerPage<ListedPair> {
+  (search_words, client_ids) = (query.search_words(), query.filter_values("client"))
+  var found = List<ListedPair>()
+  for row in db.pairs.all().reversed() {
+    entry = Entry(manager, row.value())
+    if not client_ids.is_empty() and not client_ids.has(entry.client_id) { continue }
+    if not search_words.all(word => entry.mentions(word)) { continue }
+    client_name = clients.name_of(db, entry.client_id)
+    found.push(ListedPair { pair: ShownPair { id: row.key(), entry }, client_name })
+  }
+
+  query.page_of(found)
+}
+
+fn Entry.mentions(self, word: Str) -> Bool {
+  text_search.contains(@source, word) or text_search.contains(@target, word)
+}
+
+export mutation add(manager: Staff, edit db: State, edit tx: Tx, entry: Entry) {
+  check_is_new(manager, db, entry)
+  db.pairs.insert(tx.new_id(), entry.to_pair())
+}
+
+export mutation update(manager: Staff, edit db: State, id: Text, change: Edit<Entry>) -> Entry {
+  pair = db.pairs.get(id) else fail calls.not_found("That pair has been deleted.")
+  saved = Entry(manager, pair)
+  entry = change.over(saved)
+  if entry != saved {
+    check_is_new(manager, db, entry)
+    db.pairs.put(id, entry.to_pair())
+  }
+
+  entry
+}
+
+// Pairs that someone else has already deleted are skipped.
+export mutation delete(manager: Staff, edit db: State, seen: Seen<List<ShownPair>>) {
+  seen.check_unchanged(seen.value.map(shown => match db.pairs.get(shown.id) {
+    some(pair) => ShownPair { id: shown.id, entry: Entry(manager, pair) }
+    none => copy shown
+  }))
+
+  for shown in seen.value { db.pairs.remove(shown.id) }
+}
+
+fn check_is_new(manager: Staff, db: State, entry: Entry) {
+  client = clients.find(db, entry.client_id)
+  if entries_of(manager, db, entry.client_id).has(entry) {
+    fail calls.invalid("{client.name} already has that pair.")
+  }
+}
+
+fn entries_of(manager: Staff, db: State, client_id: Str) -> List<Entry> {
+  db.pairs.all_with_key(it => it.client, client_id).map(row => Entry(manager, row.value()))
+}

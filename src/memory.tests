@@ -1,0 +1,87 @@
+import test_tabs { BrowserTab, css, role }
+import server/scenarios { TestClient }
+import ../share/languages { usual_languages }
+import ./account { signed_in }
+import ./clients { add_private_client, delete_client }
+import ./main { play }
+
+with scenarios
+
+// Adds a pair from English into German.
+pub fn add_pair(manager: TestClient, client_id: Str, source: Str, target: Str) {
+  manager.send(Server.memory.add(Entry { client_id, languages: usual_languages, source, target }))
+}
+
+// The newest comes first.
+pub fn all_pairs(manager: TestClient) -> List<ShownPair> {
+  manager.send(Server.memory.list(Query {})).rows.map(listed => listed.pair)
+}
+
+fn listed_sentences(tab: BrowserTab) -> List<Text> { tab.texts(css("td [lang=en]")) }
+
+test "a manager enters a run of pairs, corrects one and deletes another" with test_tabs {
+  play(() => {
+    mia = signed_in("admin")
+    _ = add_private_client(mia, "Alder")
+    tab = mia.open_tab("/memory")
+    expect tab.has_text(css("main"), "The memory is empty")
+    tab.click("Add a pair")
+    tab.type(css("dialog select", showing: "Choose a client"), "Alder")
+    tab.type("Into", "French")
+    for (source, target) in [("Stop.", "Arrêtez."), ("Go.", "Alez.")] {
+      tab.type(role(:field, "Sentence"), source)
+      tab.type(role(:field, "Translation"), target)
+      tab.click("Add to memory")
+    }
+
+    expect tab.is_visible("2 pairs added")
+    tab.click("Close")
+    tab.click("Correct Go.")
+    tab.type(role(:field, "Translation"), "Allez.")
+    tab.click("Save")
+    tab.click("Select Stop.")
+    tab.click("Delete 1 pair")
+    tab.click("Delete")
+    expect tab.texts(css("tbody td")) == ["", "Go.", "Allez.", "Alder", "EN → FR", ""]
+  })
+}
+
+test "a manager finds pairs by a word in either language, or by client" with test_tabs {
+  play(() => {
+    mia = signed_in("admin")
+    (alder, birch) = (add_private_client(mia, "Alder"), add_private_client(mia, "Birch"))
+    add_pair(mia, alder, "Open the door.", "Öffnen Sie die Tür.")
+    add_pair(mia, alder, "Wait.", "Warten Sie.")
+    add_pair(mia, birch, "Lock the door.", "Verriegeln Sie die Tür.")
+    expect listed_sentences(mia.open_tab("/memory?search=tur"))
+      == ["Lock the door.", "Open the door."]
+    expect listed_sentences(mia.open_tab("/memory?search=open+door")) == ["Open the door."]
+    expect listed_sentences(mia.open_tab("/memory?filter=client:{alder}"))
+      == ["Wait.", "Open the door."]
+  })
+}
+
+test "a pair needs a client, who doesn't have it yet and then can't be deleted" {
+  play(() => {
+    mia = signed_in("admin")
+    alder = add_private_client(mia, "Alder")
+    add_pair(mia, alder, "Stop.", "Halt.")
+    expect add_pair(mia, alder, "Stop.", "Halt.") fails e
+      and e.message == "Alder already has that pair."
+    expect add_pair(mia, "nobody", "Stop.", "Halt.") fails e and e.kind is :not_found
+    expect delete_client(mia, alder) fails e and e.message.contains("has pairs")
+  })
+}
+
+test "a pair that has been corrected isn't deleted from a screen that's behind" {
+  play(() => {
+    mia = signed_in("admin")
+    add_pair(mia, add_private_client(mia, "Alder"), "Stop.", "Hallt.")
+    as_it_was = all_pairs(mia)
+    ShownPair { id, entry } = as_it_was[0]
+    _ = mia.send(Server.memory.update(id, Edit.of(entry, Entry { ..entry, target: "Halt." })))
+    expect mia.send(Server.memory.delete(Seen.of(as_it_was))) fails e
+      and e.code == "changed_elsewhere"
+    expect all_pairs(mia).size == 1
+  })
+}
