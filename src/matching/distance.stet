@@ -4,9 +4,10 @@ import ./words
 // The fewest words that have to be added, removed or replaced to turn the first `i` words of `past`
 // into the first `j` of `wanted`. This is the definition, and the code is proved to agree with it.
 pub spec fn fewest_changes(past: [Text], wanted: [Text], i: Int, j: Int) -> Int {
-  claim result >= 0
+  require 0 <= i <= past.size and 0 <= j <= wanted.size
+  decreases i + j
 
-  if i <= 0 or j <= 0 { return max(0, max(i, j)) }
+  if i == 0 or j == 0 { return i + j }
   by_removing = fewest_changes(past, wanted, i - 1, j) + 1
   by_adding = fewest_changes(past, wanted, i, j - 1) + 1
   by_pairing = fewest_changes(past, wanted, i - 1, j - 1)
@@ -16,7 +17,8 @@ pub spec fn fewest_changes(past: [Text], wanted: [Text], i: Int, j: Int) -> Int 
 
 // Whether `row` has the answer for `i` words of `past` and each beginning of `wanted`.
 spec fn is_row(row: [Int], past: [Text], wanted: [Text], i: Int) -> Bool {
-  row.size == wanted.size + 1
+  0 <= i <= past.size
+    and row.size == wanted.size + 1
     and every j in 0..row.size { row[j] == fewest_changes(past, wanted, i, j) }
 }
 
@@ -30,6 +32,10 @@ fn advance(edit row: List<Int>, past: [Text], wanted: [Text], i: Size) {
   var diagonal = row[0]
   row[0] = i + 1
   for j, word in wanted {
+    invariant row.size == wanted.size + 1 and diagonal == fewest_changes(past, wanted, i, j)
+    invariant every k in 0..=j { row[k] == fewest_changes(past, wanted, i + 1, k) }
+    invariant every k in j + 1..row.size { row[k] == fewest_changes(past, wanted, i, k) }
+
     by_pairing = diagonal + if past[i] == word { 0 } else { 1 }
     diagonal = row[j + 1]
     row[j + 1] = min(by_pairing, min(row[j + 1], row[j]) + 1)

@@ -1,0 +1,104 @@
+// Picks out the past sentences that resemble one in a job, and puts them in order. Nothing here
+// knows about terms, so it must only be given what's permitted.
+import ./distance
+import ./words
+
+// A pair that the job may borrow. `is_own` says that it was translated for the job's own client.
+pub data Candidate { source: Text, target: Text, is_own: Bool, words: List<Text> }
+
+pub fn Candidate.new(source: Str, target: Str, is_own: Bool) -> Candidate {
+  Candidate { source, target, is_own, words: words.keys(source) }
+}
+
+pub data Match { candidate: Candidate, changes: Int }
+
+spec fn changes_needed(candidate: Candidate, wanted: [Text]) -> Int {
+  distance.fewest_changes(candidate.words, wanted, candidate.words.size, wanted.size)
+}
+
+// At most half as many words have to change as the job's sentence has.
+spec fn resembles(candidate: Candidate, wanted: [Text]) -> Bool {
+  wanted.size > 0 and 2 * changes_needed(candidate, wanted) <= wanted.size
+}
+
+spec fn Match.is_right_for(self, wanted: [Text]) -> Bool {
+  resembles(@candidate, wanted) and @changes == changes_needed(@candidate, wanted)
+}
+
+// Returns every match for a sentence, the closest first, and each wording only once.
+pub fn rank(sentence: Str, candidates: [Candidate]) -> List<Match> {
+  spec wanted = words.keys(sentence)
+
+  // Each match is a candidate that resembles the sentence, with the right number of changes.
+  claim every found in result {
+    candidates.has(found.candidate) and found.is_right_for(wanted)
+  }
+
+  // No wording that resembles it is left out.
+  claim every candidate in candidates {
+    if resembles(candidate, wanted) { has_wording(result, candidate.wording()) }
+  }
+
+  claim is_closest_first(result)
+
+  var matches = resembling(words.keys(sentence), candidates)
+  matches.sort_by(found => found.place(sentence))
+  without_repeats(matches)
+}
+
+fn resembling(wanted: [Text], candidates: [Candidate]) -> List<Match> {
+  claim every found in result {
+    candidates.has(found.candidate) and found.is_right_for(wanted)
+  }
+
+  claim every candidate in candidates {
+    if resembles(candidate, wanted) { has_wording(result, candidate.wording()) }
+  }
+
+  var matches = List<Match>()
+  if wanted.is_empty() { return matches }
+  for candidate in candidates {
+    changes = distance.changes(candidate.words, wanted)
+    if changes <= wanted.size / 2 { matches.push(Match { candidate, changes }) }
+  }
+
+  matches
+}
+
+// Ties go to the very same text, then to the client's own pair, and then by the wording. No id or
+// date has a say, so the order doesn't depend on when a pair was entered, or on what else was.
+fn Match.place(self, sentence: Str) -> (Int, Bool, Bool, Text, Text) {
+  Candidate { source, target, is_own, .. } = @candidate
+  (@changes, source != sentence, not is_own, source, target)
+}
+
+// Several clients may have the same pair, which would crowd out the other matches.
+fn without_repeats(matches: [Match]) -> List<Match> {
+  proved require is_closest_first(matches)
+  claim is_closest_first(result)
+  claim every found in result { matches.has(found) }
+  claim every found in matches { has_wording(result, found.candidate.wording()) }
+
+  var firsts = List<Match>(), wordings = Set<(Text, Text)>()
+  for at, found in matches {
+    invariant is_closest_first(firsts) and every first in firsts { matches[..at].has(first) }
+    invariant every wording in wordings { has_wording(firsts, wording) }
+    invariant every i in 0..at { wordings.has(matches[i].candidate.wording()) }
+
+    if wordings.add(found.candidate.wording()) { firsts.push(found) }
+  }
+
+  firsts
+}
+
+fn Candidate.wording(self) -> (Text, Text) { (@source, @target) }
+
+spec fn has_wording(matches: [Match], wording: (Text, Text)) -> Bool {
+  any found in matches { found.candidate.wording() == wording }
+}
+
+spec fn is_closest_first(matches: [Match]) -> Bool {
+  every j in 0..matches.size {
+    every i in 0..j { matches[i].changes <= matches[j].changes }
+  }
+}
