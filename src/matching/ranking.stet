@@ -1,13 +1,22 @@
 // Picks out the past sentences that resemble one in a job, and puts them in order. Nothing here
 // knows about terms, so it must only be given what's permitted.
 import ./distance
+import ./sketch
 import ./words
 
 // A pair that the job may borrow. `is_own` says that it was translated for the job's own client.
-pub data Candidate { source: Text, target: Text, is_own: Bool, words: List<Text> }
+pub type Candidate {
+  pub readonly source: Text,
+  pub readonly target: Text,
+  pub readonly is_own: Bool,
+  words: List<Text>,
+  sketch: u64,
+}
+  claim sketch.is_sketch_of(@sketch, @words)
 
 pub fn Candidate.new(source: Str, target: Str, is_own: Bool) -> Candidate {
-  Candidate { source, target, is_own, words: words.keys(source) }
+  keys = words.keys(source)
+  Candidate { source, target, is_own, sketch: sketch.of(keys), words: keys }
 }
 
 pub data Match { candidate: Candidate, changes: Int }
@@ -57,9 +66,15 @@ fn resembling(wanted: [Text], candidates: [Candidate]) -> List<Match> {
 
   var matches = List<Match>()
   if wanted.is_empty() { return matches }
+  (limit, wanted_bits) = (wanted.size / 2, wanted.map(word => sketch.bit_of(word)))
   for candidate in candidates {
+    proof sketch.missing_words_must_change(
+      candidate.sketch, candidate.words, wanted, candidate.words.size, wanted.size,
+    )
+    if sketch.missing(candidate.sketch, wanted_bits) > limit { continue }
+
     changes = distance.changes(candidate.words, wanted)
-    if changes <= wanted.size / 2 { matches.push(Match { candidate, changes }) }
+    if changes <= limit { matches.push(Match { candidate, changes }) }
   }
 
   matches
