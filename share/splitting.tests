@@ -1,0 +1,39 @@
+fn parts(text: Str, by_lines: Bool = false) -> List<Text> {
+  split(text, by_lines).map(sentence => sentence.text)
+}
+
+expect parts("Stop.  Is it on? Yes!") == ["Stop.", "Is it on?", "Yes!"]
+
+expect parts("She said “Go.” He went... and stayed.")
+  == ["She said “Go.”", "He went... and stayed."]
+
+expect parts("Ask Dr. Lee or J. Roe, e.g. Monday. Pay 3.50 at gate 4. Go.")
+  == ["Ask Dr. Lee or J. Roe, e.g. Monday.", "Pay 3.50 at gate 4.", "Go."]
+
+expect parts("1.2. Scope of work") == ["1.2. Scope of work"]
+expect parts("关上门。等一下！") == ["关上门。", "等一下！"]
+expect parts("Stop. Go.\nWait.", by_lines: true) == ["Stop. Go.", "Wait."]
+expect parts(each("", " \n\u{a0}\n")).is_empty()
+
+test "each line starts a paragraph" {
+  sentences = split("Safety\r\n\r\nStop. Wait.", by_lines: false)
+  expect sentences.map(it => (it.text, it.starts_paragraph))
+    == [("Safety", true), ("Stop.", true), ("Wait.", false)]
+}
+
+// Random text would seldom have a stop in it.
+table Fragment | text: Str {
+  word         | "word"
+  capital      | "Word"
+  space        | " "
+  stop         | "."
+  wide_stop    | "。"
+  quote        | "”"
+  line_break   | "\n"
+}
+
+test "nothing but spaces is lost, and no sentence is blank" (fragments: List<Fragment>) {
+  text = fragments.map(fragment => Text(fragment.text)).join("")
+  expect parts(text).all(part => not part.is_blank())
+  expect parts(text).join("").replace(" ", "") == text.replace(" ", "").replace("\n", "")
+}
