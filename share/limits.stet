@@ -1,3 +1,5 @@
 // How long a text may be, in characters. A translation often runs longer than its source.
 pub const max_source_length = 1_000
 pub const max_translation_length = 3_000
+
+pub const max_sentences = 2_000  // in one job

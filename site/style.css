@@ -13,8 +13,20 @@
 .field-row { display: grid; grid-template-columns: repeat(auto-fit, minmax(9rem, 1fr)); gap: 1rem }
 .footer-note { margin-inline-end: auto; align-self: center }
 .tight { --gap: 0.375rem }
-.client-columns { align-items: start }
+.top-aligned { align-items: start }
 .names { display: flex; flex-wrap: wrap; gap: 0.375rem; margin: 0; padding: 0; list-style: none }
+
+/* Jobs */
+.facts { display: flex; flex-wrap: wrap; column-gap: 0.5rem; color: var(--muted-foreground) }
+.facts > span:not(:last-child)::after { content: "·"; margin-inline-start: 0.5rem }
+.instructions { padding: 0.75rem 1rem; border-radius: var(--radius); background: var(--muted); white-space: pre-line; overflow-wrap: anywhere }
+.job-text { min-height: 12rem; max-height: 60dvh }
+.preview ol { max-height: 70dvh; margin: 0; padding-inline-start: 3rem; overflow: auto }
+.preview li { padding: 0.5rem 0.25rem; border-top: 1px solid var(--border); overflow-wrap: anywhere }
+.preview li::marker { color: var(--muted-foreground) }
+@media (min-width: 40rem) {
+  .title-and-date { grid-template-columns: 1fr 11rem }
+}
 
 /* Signing in */
 .entrance {

@@ -4,6 +4,7 @@ import server/http
 import ./account
 import ./account_mail
 import ./clients
+import ./jobs
 import ./memory
 import ./people
 import ./reset
@@ -20,6 +21,7 @@ pub fn config() -> http.Config {
 pub fn add(edit router: backend.Router) {
   account.add_routes(edit router)
   clients.add_routes(edit router)
+  jobs.add_routes(edit router)
   memory.add_routes(edit router)
   people.add_routes(edit router)
   reset.add_routes(edit router)

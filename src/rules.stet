@@ -9,7 +9,7 @@ pub State is saved_state.Stored {
 
   fn rules(before: State, after: State, edit tx: saved_state.Tx) {
     // A new table won't compile until it's listed here.
-    State { names, clients, pairs } = after
+    State { names, clients, pairs, jobs, sentences, last_job_number: _ } = after
     is_manager = tx.role >= Role.manager.rank()
 
     only_own_name = names.all_changes(before.names, (user_id, _, _) => user_id == tx.user_id)
@@ -22,11 +22,34 @@ pub State is saved_state.Stored {
     managers_keep_pairs = pairs.all_changes(before.pairs, (_, _, _) => is_manager)
     kept_pairs = tx.keeps_rule("only a manager changes the memory", managers_keep_pairs)
     proved require kept_pairs
+
+    managers_keep_jobs = jobs.all_changes(before.jobs, (_, _, _) => is_manager)
+    kept_jobs = tx.keeps_rule("only a manager changes a job", managers_keep_jobs)
+    proved require kept_jobs
+
+    subjects_stay = jobs.all_changes(before.jobs, (_, old_job, new_job) => {
+      (some(was), some(job)) = (old_job, new_job) else return true
+      job.client_id == was.client_id and job.languages == was.languages
+    })
+
+    kept_subjects = tx.keeps_rule("a job's client and languages never change", subjects_stay)
+    proved require kept_subjects
+
+    sources_stay = sentences.all_changes(before.sentences, (key, old_sentence, new_sentence) => {
+      match (old_sentence, new_sentence) {
+        (some(was), some(sentence)) => sentence.source == was.source
+        (none, _) => not before.jobs.has(key.0) and jobs.has(key.0)
+        (_, none) => not jobs.has(key.0)
+      }
+    })
+
+    kept_sources = tx.keeps_rule("a job's sentences come and go only with the job", sources_stay)
+    proved require kept_sources
   }
 
   // These are about how rows agree, so a new release also tests them on the rows that it finds.
   fn invariants(before: State, after: State, edit checks: saved_state.Checks) {
-    State { clients, pairs, .. } = after
+    State { clients, pairs, jobs, .. } = after
 
     competitors_exist = clients.all_new_values(
       before.clients,
@@ -39,6 +62,10 @@ pub State is saved_state.Stored {
       pairs.all_new_values(before.pairs, pair => Text(pair.client_id()), id => clients.has(id))
     checks.guard_rule("a pair's client exists", pairs_have_clients)
 
+    jobs_have_clients =
+      jobs.all_new_values(before.jobs, job => job.client_id, id => clients.has(id))
+    checks.guard_rule("a job's client exists", jobs_have_clients)
+
     no_loose_ends = clients.all_changes(before.clients, (id, _, client) => {
       client is not none or not after.refers_to_client(id)
     })
@@ -49,5 +76,7 @@ pub State is saved_state.Stored {
 
 // A competitor that was deleted and added again would no longer be barred, so that counts too.
 pub fn State.refers_to_client(self, id: Str) -> Bool {
-  @clients.count_by(it => it.competitor, id) > 0 or @pairs.count_by(it => it.client, id) > 0
+  @clients.count_by(it => it.competitor, id) > 0
+    or @pairs.count_by(it => it.client, id) > 0
+    or @jobs.count_by(it => it.client, id) > 0
 }

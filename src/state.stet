@@ -2,6 +2,7 @@
 // the reply is sent. rules.stet has the rules that every change has to follow.
 part rules
 
+import time
 import unicode
 import server/members
 import server/private_rows { Private }
@@ -61,12 +62,50 @@ pub PairIndexes is store.Indexes<Text, Pair> {
   fn add_keys(edit self, _id: Text, pair: Pair) { @client.add(pair.client_id()) }
 }
 
+// ## Jobs
+
+pub type Title = Text
+  where not it.is_blank() and it.char_count() <= 120, "Enter a title of up to 120 characters."
+
+pub type Instructions = Text where it.char_count() <= 2_000, "Keep this to 2,000 characters."
+
+// The part of a job that a manager can correct later.
+pub data Brief { title: Title, due: time.Date?, instructions: Instructions }
+
+// `revision` goes up whenever the job changes hands, so that a late decision can be refused.
+pub data Job {
+  client_id: Text,
+  languages: Languages,
+  word_count: Int,
+  brief: Brief,
+  revision: Int = 1,
+}
+
+pub data JobIndexes { client: store.Index<Text> }
+
+pub JobIndexes is store.Indexes<Int, Job> {
+  fn add_keys(edit self, _number: Int, job: Job) { @client.add(job.client_id) }
+}
+
+pub data Sentence { source: Private<Text>, starts_paragraph: Bool }
+
+// The owner of a job's private texts.
+pub fn owner_for_job(number: Int) -> Text { "job {number}" }
+
 // ## The whole store
 
 pub type State {
   pub names: store.Table<Text, UserName> = store.Table(),  // by user id
   pub clients: store.Table<Text, Client, store.InMemory, ClientIndexes> = store.Table(),
   pub pairs: store.Table<Text, Pair, store.InMemory, PairIndexes> = store.Table(),
+
+  // Freelancers see a job's number. An id from `tx.new_id` would let them count the pairs that were
+  // added between two jobs, including forbidden ones.
+  pub last_job_number: Int = 0,
+  pub jobs: store.Table<Int, Job, store.InMemory, JobIndexes> = store.Table(),
+
+  // By job number and position.
+  pub sentences: store.Table<(Int, Int), Sentence> = store.Table(),
 }
 
 pub State is store.Tables

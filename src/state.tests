@@ -8,7 +8,23 @@ fn sample_state() -> State {
   sample.clients.insert("birch", client_named("Birch"))
   sample.clients.insert("cedar", client_named("Cedar"))
   sample.pairs.insert("stop", pair_of("cedar"))
+  sample.clients.insert("elm", client_named("Elm"))
+  sample.jobs.insert(1, job_for("elm"))
+  sample.sentences.insert((1, 0), sentence_saying("Stop."))
   sample
+}
+
+fn job_for(client_id: Str) -> Job {
+  brief = Brief { title: "Manual", due: none, instructions: "" }
+  Job { client_id, languages: usual_languages, word_count: 1, brief }
+}
+
+fn sentence_saying(source: Text) -> Sentence {
+  Sentence { source: Private(owner_for_job(1), source), starts_paragraph: true }
+}
+
+fn edit_job(edit db: State, number: Int, change: fn(edit Job)) {
+  _ = db.jobs.update(number, change)
 }
 
 fn pair_of(client_id: Str) -> Pair {
@@ -57,4 +73,26 @@ test "only a manager changes the memory" {
 test "a pair's client exists, and stays" {
   expect not is_allowed("mia", db => db.pairs.put("new", pair_of("nobody")))
   expect not is_allowed("mia", db => db.clients.remove("cedar"))
+}
+
+test "only a manager adds, edits or removes a job" {
+  expect only_a_manager_may(db => db.jobs.put(2, job_for("elm")))
+  expect only_a_manager_may(db => edit_job(edit db, 1, job => { job.brief.title = "Guide" }))
+  expect only_a_manager_may(db => db.jobs.remove(1))
+}
+
+test "a job's client exists, and stays" {
+  expect not is_allowed("mia", db => db.jobs.put(2, job_for("nobody")))
+  expect not is_allowed("mia", db => db.clients.remove("elm"))
+}
+
+test "a job's client, languages and sentences never change" {
+  who = each("mia", "jonas")
+  expect not is_allowed(who, db => edit_job(edit db, 1, job => { job.client_id = "alder" }))
+  expect not is_allowed(who, db => edit_job(edit db, 1, job => {
+    job.languages = Languages { source: :english, target: :french }
+  }))
+
+  expect not is_allowed(who, db => db.sentences.put((1, each(0, 1)), sentence_saying("Fish.")))
+  expect not is_allowed(who, db => db.sentences.remove((1, 0)))
 }

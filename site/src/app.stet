@@ -7,7 +7,9 @@ import ./account_screen
 import ./client_screen
 import ./clients_screen
 import ./home_screen
+import ./job_screen
 import ./memory_screen
+import ./new_job_screen
 import ./people_screen
 import ./reset_screens
 import ./sign_in { SignInForm }

@@ -23,7 +23,7 @@ view ClientScreen(id: Text) at "/clients/{id}" in Shell {
     </hgroup>
     if @overview.may_delete { <DeleteButton client={@overview.client}/> }
   </header>
-  <div class="columns client-columns">
+  <div class="columns top-aligned">
     <TermsForm client={@overview.client} others={@everyone.filter(other => other.id != id)}/>
     <div class="stack">
       <NameList id="lends-to" title="Its sentences are lent to" names={@overview.lends_to}/>

@@ -51,6 +51,9 @@ view ManagerLinks() {
   live section = Text(router.segments().first() else "jobs")
 
   <nav>
+    <a href="/" aria-current={if @section is "jobs" | "new-job" { "page" }}>
+      <Icon name={icons.file_text}/>"Jobs"
+    </a>
     <a href="/memory" aria-current={if @section == "memory" { "page" }}>
       <Icon name={icons.library}/>"Memory"
     </a>

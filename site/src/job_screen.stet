@@ -1,0 +1,66 @@
+// One job, as a manager sees it.
+import calls
+import editing { Draft }
+import icons { Icon }
+import router
+import widgets/dialog
+import ../../src/jobs { Standing, Summary }
+import ./job_parts { BriefFields, Instructions, JobHeading }
+import ./layout { Shell }
+
+view JobScreen(number: Int) at "/jobs/{number}" in Shell {
+  live job = await Server.jobs.one(number)
+  var is_editing = false
+
+  <header>
+    <JobHeading job={@job}/>
+    <button class="ghost" on.click={@is_editing = true}><Icon name={icons.pencil}/>"Edit"</button>
+    <DeleteButton job={@job}/>
+  </header>
+  <Instructions job={@job}/>
+  if @is_editing { <BriefEditor job={@job} on.close={@is_editing = false}/> }
+}
+
+view BriefEditor(job: Summary, on.close) {
+  var draft = Draft.of(job.brief)
+
+  <dialog.Dialog class="roomy" aria-label="Edit the job" on.close={on.close()}>
+    <form
+      edits={edit @draft}
+      key={job.number}
+      on.submit={
+        await Server.jobs.update_brief(job.number, form)
+        await on.close()
+      }
+    >
+      <h2>"Edit the job"</h2>
+      <BriefFields brief={edit @draft}/>
+      <footer>
+        <button type="button" on.click={on.close()}>"Cancel"</button>
+        <button class="primary">"Save"</button>
+      </footer>
+    </form>
+  </dialog.Dialog>
+}
+
+view DeleteButton(job: Summary) {
+  live decision = calls.deciding_on(Standing { number: job.number, revision: job.revision })
+
+  <button
+    class="ghost"
+    on.click={
+      detail = "Its text and its translations go too. Pairs that are in the memory stay there."
+      if await dialog.confirm(
+        "Delete this job?",
+        detail,
+        accept: "Delete it",
+        is_destructive: true,
+      ) {
+        await Server.jobs.delete(@decision.seen)
+        router.replace("/")
+      }
+    }
+  >
+    <Icon name={icons.trash}/>"Delete"
+  </button>
+}

@@ -1,0 +1,32 @@
+// The managers' table of every job.
+import icons { Icon }
+import extra/data_table
+import ../../src/jobs { Summary }
+import ./job_parts { DueDate }
+
+pub view JobsBoard(jobs: List<Summary>) {
+  live columns = [
+    data_table.column("brief.title", "Job", cell_class: "wrap", also_shows: ["number"]),
+    data_table.column("client_name", "Client", filter: true),
+    data_table.column("languages", "Languages", has_data: false),
+    data_table.column("word_count", "Words"),
+    data_table.column("brief.due", "Due"),
+  ]
+  live table = data_table.table(jobs, job => "{job.number}", @columns)
+
+  <title>"Jobs"</title>
+  <header>
+    <hgroup><h1>"Jobs"</h1><p>"Type in a job, and assign it to a freelancer."</p></hgroup>
+    <a class="button primary" href="/new-job"><Icon name={icons.plus}/>"New job"</a>
+  </header>
+  <data_table.DataTable table={@table} label="Jobs" empty="No jobs yet.">
+    view cell(job, field) {
+      match field {
+        "brief.title" => <a class="row-link" href="/jobs/{job.number}">{job.brief.title}</a>
+        "languages" => "{job.languages.short_label()}"
+        "brief.due" => <DueDate job={job}/>
+        else => "{@table.cell_text(job, field)}"
+      }
+    }
+  </data_table.DataTable>
+}

@@ -1,0 +1,85 @@
+import test_tabs { css }
+import server/scenarios { TestClient, kill, start }
+import ../share/languages { usual_languages }
+import ./account { signed_in }
+import ./clients { add_private_client, delete_client }
+import ./main { play }
+
+with scenarios
+
+// Adds a job from English into German, and returns its number.
+pub fn add_job(
+  manager: TestClient,
+  client_id: Str,
+  text: Str,
+  title: Str = "Manual",
+  due: time.Date? = none,
+) -> Int {
+  brief = Brief { title, due, instructions: "" }
+  manager.send(Server.jobs.create(Order {
+    client_id,
+    languages: usual_languages,
+    brief,
+    text,
+    by_lines: false,
+  }))
+}
+
+// The job as a manager sees it now, to decide about.
+pub fn standing(manager: TestClient, number: Int) -> Seen<Standing> {
+  Seen.of(Standing { number, revision: manager.send(Server.jobs.one(number)).revision })
+}
+
+test "a manager types in a job, corrects its title and deletes it" with test_tabs {
+  play(() => {
+    mia = signed_in("admin")
+    _ = add_private_client(mia, "Alder")
+    tab = mia.open_tab("/")
+    expect tab.is_visible("No jobs yet.")
+    tab.click("New job")
+    tab.type("Client", "Alder")
+    tab.type("Title", "Manuel")
+    tab.type("Due (optional)", "2027-03-05")
+    tab.type("Text to translate", "Safety\nClose the lid. Press Start.")
+    expect tab.texts(css(".preview li")) == ["Safety", "Close the lid.", "Press Start."]
+    tab.click("Create job")
+    expect tab.texts(css(".facts > span"))
+      == ["Job 1", "Alder", "English → German", "6 words", "Due Mar 5, 2027"]
+
+    tab.click("Edit")
+    tab.type("Title", "Manual")
+    tab.click("Save")
+    tab.click("Jobs")
+    tab.click("Manual")
+    tab.click("Delete")
+    tab.click("Delete it")
+    expect tab.is_visible("No jobs yet.")
+  })
+}
+
+test "a job's text has to fit its limits" {
+  play(() => {
+    mia = signed_in("admin")
+    alder = add_private_client(mia, "Alder")
+    expect add_job(mia, alder, " \n") fails e and e.message == "Enter the text to translate."
+    expect add_job(mia, alder, "Go.\n".repeat(2_001)) fails e and e.message.contains("2,000")
+    expect add_job(mia, alder, "Go.\n{"é".repeat(1_001)}") fails e
+      and e.message.starts_with("Sentence 2 has")
+    expect add_job(mia, "nobody", "Go.") fails e and e.kind is :not_found
+    expect add_job(mia, alder, "Go.\n".repeat(1_999) + "é".repeat(1_000)) == 1
+    expect delete_client(mia, alder) fails e and e.message.contains("has pairs or jobs")
+  })
+}
+
+test "a job is created once though it's sent again after a crash, and its number is never reused" {
+  play(() => {
+    mia = signed_in("admin")
+    (alder, same_call) = (add_private_client(mia, "Alder"), mia.with_header("idempotency-key", "k"))
+    expect add_job(same_call, alder, "Go.") == 1
+    kill()
+    start([])
+    expect add_job(same_call, alder, "Go.") == 1
+    mia.send(Server.jobs.delete(standing(mia, 1)))
+    expect add_job(mia, alder, "Go.") == 2
+  })
+}
