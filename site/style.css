@@ -20,6 +20,7 @@
 .facts { display: flex; flex-wrap: wrap; column-gap: 0.5rem; color: var(--muted-foreground) }
 .facts > span:not(:last-child)::after { content: "·"; margin-inline-start: 0.5rem }
 .instructions { padding: 0.75rem 1rem; border-radius: var(--radius); background: var(--muted); white-space: pre-line; overflow-wrap: anywhere }
+.job-cards { display: grid; grid-template-columns: repeat(auto-fill, minmax(min(22rem, 100%), 1fr)); gap: 1rem; padding: 0; list-style: none }
 .job-text { min-height: 12rem; max-height: 60dvh }
 .preview ol { max-height: 70dvh; margin: 0; padding-inline-start: 3rem; overflow: auto }
 .preview li { padding: 0.5rem 0.25rem; border-top: 1px solid var(--border); overflow-wrap: anywhere }

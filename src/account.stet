@@ -2,6 +2,7 @@
 import calls
 import server/backend { Password, Session, User }
 import ../share/joining { anyone_may_join }
+import ./access
 import ./account_mail
 import ./roles { Role }
 import ./state { database, State }
@@ -15,7 +16,7 @@ pub data Profile { name: Text, is_manager: Bool, is_admin: Bool }
 export query profile(user: User, db: State) -> Profile {
   Profile {
     name: name_of(db, user.id),
-    is_manager: user.role >= Role.manager.rank(),
+    is_manager: access.is_manager(user),
     is_admin: user.role >= Role.admin.rank(),
   }
 }

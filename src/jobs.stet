@@ -7,6 +7,7 @@ import server/private_rows { Private }
 import ../share/languages { Languages }
 import ../share/limits { max_sentences, max_source_length }
 import ../share/splitting
+import ./account
 import ./clients
 import ./matching/words
 import ./state { Job, Sentence, State }
@@ -66,6 +67,8 @@ pub data Summary {
   languages: Languages,
   word_count: Int,
   sentence_count: Int,
+  freelancer_id: Text?,
+  freelancer_name: Text,
 }
 
 pub Summary is fields.Fields
@@ -79,12 +82,9 @@ pub fn Summary.new(db: State, number: Int, job: Job) -> Summary {
     languages: job.languages,
     word_count: job.word_count,
     sentence_count: db.sentences.count_under(number),
+    freelancer_id: job.freelancer_id,
+    freelancer_name: account.name_of(db, job.freelancer_id else ""),
   }
-}
-
-// Gives the newest first.
-export query list(_: Staff, db: State) -> List<Summary> {
-  db.jobs.all().reversed().map(row => Summary(db, row.key(), row.value()))
 }
 
 export query one(_: Staff, db: State, number: Int) -> Summary {

@@ -10,6 +10,7 @@ import server/password_reset
 import ./account
 import ./account { UserName }
 import ./account_mail
+import ./assignments
 import ./roles
 import ./roles { Role }
 import ./state { database, State }
@@ -71,6 +72,7 @@ Invitation is backend.Change {
 // Removes someone who hasn't accepted, which ends their link and frees their address.
 export mutation withdraw(staff: Staff, edit db: State, edit tx: Tx, id: Text) {
   members.withdraw_invitation(edit tx, id, members.as_staff(staff), database)
+  assignments.unassign_all(edit db, id)
   db.names.remove(id)
 }
 

@@ -78,13 +78,17 @@ pub data Job {
   languages: Languages,
   word_count: Int,
   brief: Brief,
+  freelancer_id: Text? = none,
   revision: Int = 1,
 }
 
-pub data JobIndexes { client: store.Index<Text> }
+pub data JobIndexes { client: store.Index<Text>, freelancer: store.Index<Text> }
 
 pub JobIndexes is store.Indexes<Int, Job> {
-  fn add_keys(edit self, _number: Int, job: Job) { @client.add(job.client_id) }
+  fn add_keys(edit self, _number: Int, job: Job) {
+    @client.add(job.client_id)
+    if job.freelancer_id is some(id) { @freelancer.add(id) }
+  }
 }
 
 pub data Sentence { source: Private<Text>, starts_paragraph: Bool }

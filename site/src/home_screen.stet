@@ -1,17 +1,13 @@
-// The first screen, which depends on who is looking.
+// The first screen, which has every job for a manager, and their own for a freelancer.
 import ../../src/account
-import ../../src/jobs
+import ../../src/work
 import ./jobs_board { JobsBoard }
 import ./layout { Shell }
+import ./own_jobs { OwnJobs }
 
 view Home() at "/" in Shell {
   live me = await Server.account.profile()
+  live listed = await Server.work.list()
 
-  if @me.is_manager { <ManagersHome/> } else { <h1>"Hello, {@me.name}"</h1> }
-}
-
-view ManagersHome() {
-  live every_job = Server.jobs.list()
-
-  if @every_job is some(loaded) { <JobsBoard jobs={loaded}/> }
+  if @me.is_manager { <JobsBoard jobs={@listed}/> } else { <OwnJobs jobs={@listed}/> }
 }

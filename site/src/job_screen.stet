@@ -5,6 +5,7 @@ import icons { Icon }
 import router
 import widgets/dialog
 import ../../src/jobs { Standing, Summary }
+import ./assignment { AssignDialog }
 import ./job_parts { BriefFields, Instructions, JobHeading }
 import ./layout { Shell }
 
@@ -17,8 +18,27 @@ view JobScreen(number: Int) at "/jobs/{number}" in Shell {
     <button class="ghost" on.click={@is_editing = true}><Icon name={icons.pencil}/>"Edit"</button>
     <DeleteButton job={@job}/>
   </header>
+  <NextStep job={@job}/>
   <Instructions job={@job}/>
   if @is_editing { <BriefEditor job={@job} on.close={@is_editing = false}/> }
+}
+
+// Says where the job stands, and offers what a manager can do about that.
+view NextStep(job: Summary) {
+  var is_assigning = false
+
+  <div class="card row next-step">
+    if job.freelancer_id is none {
+      <p>"Nobody has this job yet."</p>
+      <button class="primary end" on.click={@is_assigning = true}>"Assign"</button>
+    } else {
+      <p>"{job.freelancer_name} is translating this."</p>
+      <button class="end" on.click={@is_assigning = true}>"Reassign"</button>
+    }
+  </div>
+  if @is_assigning {
+    <AssignDialog job={job} on.close={@is_assigning = false}/>
+  }
 }
 
 view BriefEditor(job: Summary, on.close) {

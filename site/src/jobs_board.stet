@@ -9,6 +9,7 @@ pub view JobsBoard(jobs: List<Summary>) {
     data_table.column("brief.title", "Job", cell_class: "wrap", also_shows: ["number"]),
     data_table.column("client_name", "Client", filter: true),
     data_table.column("languages", "Languages", has_data: false),
+    data_table.column("freelancer_name", "Freelancer", filter: true),
     data_table.column("word_count", "Words"),
     data_table.column("brief.due", "Due"),
   ]

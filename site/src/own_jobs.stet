@@ -1,0 +1,21 @@
+// A freelancer's list of their jobs.
+import ../../src/jobs { Summary }
+import ./job_parts { JobFacts }
+
+pub view OwnJobs(jobs: List<Summary>) {
+  <title>"Your jobs"</title>
+  <h1>"Your jobs"</h1>
+  if jobs.is_empty() {
+    <p class="empty">
+      "You have nothing to translate. A job appears here once it's assigned to you."
+    </p>
+  }
+  <ul class="job-cards">
+    for job in jobs {
+      <li class="card stack">
+        <h2>{job.brief.title}</h2>
+        <JobFacts job={job}/>
+      </li>
+    }
+  </ul>
+}
