@@ -29,6 +29,40 @@
   .title-and-date { grid-template-columns: 1fr 11rem }
 }
 
+/* A job's sentences, each beside its matches */
+.sheet { display: grid; gap: 0.5rem; padding: 0; list-style: none }
+.sentence {
+  display: grid;
+  grid-template-columns: 2.75rem minmax(0, 1fr) minmax(0, 1fr);
+  border: 1px solid var(--border);
+  border-radius: var(--radius);
+  background: var(--card);
+  overflow-wrap: anywhere;
+}
+.sentence.starts-paragraph:not(:first-child) { margin-top: 0.75rem }
+.position { padding-top: 1.05rem; text-align: center; font-size: 0.8rem; color: var(--muted-foreground) }
+.sentence-body { display: grid; gap: 0.625rem; align-content: start; padding: 0.875rem 1rem 0.875rem 0 }
+.source { font-size: 1.05rem; font-weight: 500 }
+.matches {
+  display: grid;
+  gap: 0.625rem;
+  align-content: start;
+  padding: 0.875rem 1rem;
+  border-inline-start: 1px solid var(--border);
+  border-radius: 0 var(--radius) var(--radius) 0;
+  background: color-mix(in srgb, var(--muted) 55%, transparent);
+}
+.match { display: grid; gap: 0.2rem }
+.match + .match { padding-top: 0.625rem; border-top: 1px solid var(--border) }
+.match > .row { --gap: 0.5rem; min-height: 1.75rem }
+.past { font-size: 0.9rem; color: var(--muted-foreground) }
+.past del { color: light-dark(#a12b24, #f5a39c); background: none }
+.past ins { color: light-dark(#14633a, #8fdcb0); background: light-dark(#dff3e6, #173324); text-underline-offset: 0.2em }
+@media (max-width: 48rem) {
+  .sentence { grid-template-columns: 2.25rem minmax(0, 1fr) }
+  .matches { grid-column: 1 / -1; border-inline-start: 0; border-top: 1px solid var(--border); border-radius: 0 0 var(--radius) var(--radius) }
+}
+
 /* Signing in */
 .entrance {
   display: grid;

@@ -1,8 +1,10 @@
 // Who may see what. main.stet claims that nothing else can look inside a private row.
+import calls
 import server/backend { Staff, User }
-import server/private_rows { Private }
+import server/private_rows { Private, Reader }
+import ./lending
 import ./roles { Role }
-import ./state { Job, State }
+import ./state { Job, State, Wording }
 
 pub fn is_manager(user: User) -> Bool { user.role >= Role.manager.rank() }
 
@@ -17,4 +19,39 @@ pub fn listed_jobs(db: State, user: User) -> List<(Int, Job)> {
 
   if is_manager(user) { return db.jobs.all().to_list() }
   db.jobs.all_with_key(it => it.freelancer, user.id).to_list()
+}
+
+// Leave to read one job's text and its matches. Only this module can make one.
+pub check JobPass { pub readonly number: Int, pub readonly job: Job, reader: Reader }
+
+// Someone else's job gets the same answer as one that doesn't exist.
+pub fn open_job(db: State, user: User, number: Int) -> JobPass {
+  claim succeeds
+    == (db.jobs.row(number) is some(saved) and (is_manager(user) or saved.freelancer_id == user.id))
+  claim if succeeds {
+    result.number == number and db.jobs.row(number) == result.job
+  }
+
+  job = db.jobs.get(number) else fail no_such_job()
+  if not is_manager(user) and job.freelancer_id != user.id { fail no_such_job() }
+  JobPass { number, job, reader: private_rows.read_as(state.owner_for_job(number)) }
+}
+
+fn no_such_job() -> calls.CallError {
+  calls.not_found("You have no such job. It may have been deleted or reassigned.")
+}
+
+pub fn JobPass.read<T: Copy + Owned>(self, stored: Private<T>) -> T {
+  copy (stored.read(@reader) else panic("that text is from another job"))
+}
+
+// A pair that has been opened for one job.
+pub data Loan { wording: Wording, is_own: Bool }
+
+// This is the only way from the memory to a freelancer.
+pub fn borrow(db: State, pass: JobPass) -> List<Loan> {
+  lending.permitted_pairs(db, pass.job).map(pair => Loan {
+    wording: copy (pair.wording.read(private_rows.read_as(pair.client_id())) else never),
+    is_own: pair.client_id() == pass.job.client_id,
+  })
 }

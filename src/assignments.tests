@@ -2,7 +2,7 @@ import test_tabs { css }
 import server/scenarios { TestClient, becomes_true }
 import ./account { signed_in }
 import ./clients { add_private_client, add_sharing_client }
-import ./jobs { add_job, standing }
+import ./jobs { add_job, standing, summary }
 import ./main { play }
 import ./people { invited }
 
@@ -79,6 +79,6 @@ test "withdrawing an invitation frees the jobs that were waiting for it" {
     jonas = copy mia.send(Server.assignments.freelancers(number))[0].id
     assign_job(mia, number, jonas)
     mia.send(Server.people.withdraw(jonas))
-    expect mia.send(Server.jobs.one(number)).freelancer_id is none
+    expect summary(mia, number).freelancer_id is none
   })
 }

@@ -87,10 +87,6 @@ pub fn Summary.new(db: State, number: Int, job: Job) -> Summary {
   }
 }
 
-export query one(_: Staff, db: State, number: Int) -> Summary {
-  Summary(db, number, find(db, number))
-}
-
 export mutation update_brief(_: Staff, edit db: State, number: Int, change: Edit<Brief>) -> Brief {
   job = find(db, number)
   brief = change.over(job.brief)

@@ -4,6 +4,7 @@ import ../share/languages { usual_languages }
 import ./account { signed_in }
 import ./clients { add_private_client, delete_client }
 import ./main { play }
+import ./work
 
 with scenarios
 
@@ -27,7 +28,11 @@ pub fn add_job(
 
 // The job as a manager sees it now, to decide about.
 pub fn standing(manager: TestClient, number: Int) -> Seen<Standing> {
-  Seen.of(Standing { number, revision: manager.send(Server.jobs.one(number)).revision })
+  Seen.of(Standing { number, revision: summary(manager, number).revision })
+}
+
+pub fn summary(someone: TestClient, number: Int) -> Summary {
+  someone.send(Server.work.sheet(number, 1)).job
 }
 
 test "a manager types in a job, corrects its title and deletes it" with test_tabs {

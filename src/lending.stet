@@ -1,5 +1,5 @@
 // Whose sentences may be used for whose jobs.
-import ./state { State }
+import ./state { Job, Pair, State }
 
 // Whether one client's sentences may be shown beside another's job.
 pub fn may_lend(db: State, lender_id: Str, borrower_id: Str) -> Bool {
@@ -20,4 +20,17 @@ pub fn may_lend(db: State, lender_id: Str, borrower_id: Str) -> Bool {
   if lender_id == borrower_id { return true }
   terms = db.clients.get(lender_id)?.terms else return false
   terms.allows_reuse and not terms.competitor_ids.has(borrower_id)
+}
+
+// Whether a pair may be shown beside a job.
+pub fn permits(db: State, job: Job, pair: Pair) -> Bool {
+  pair.languages == job.languages and may_lend(db, pair.client_id(), job.client_id)
+}
+
+// All of the memory that a job may draw on. Matching starts from this list and never sees the rest,
+// so a forbidden pair has no way to affect a count or an order.
+pub fn permitted_pairs(db: State, job: Job) -> List<Pair> {
+  claim result == db.pairs.entries().map(row => row.1).filter(pair => permits(db, job, pair))
+
+  db.pairs.all().values().filter(pair => permits(db, job, pair))
 }

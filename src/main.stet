@@ -18,7 +18,11 @@ import ./routes
 import ./state { database }
 
 // Only these functions can look inside a confidential text. This doesn't cover a copy of one.
-claim never uses private_rows.read_as except [access.read_as_manager]
+claim never uses private_rows.read_as except [
+  access.read_as_manager,
+  access.open_job,
+  access.borrow,
+]
 
 fn main() {
   system.private_file_modes()  // so that this machine's other users can't read what it saves

@@ -1,10 +1,50 @@
 // What a freelancer sees of their jobs. A manager can look over their shoulder.
 import server/backend { User }
 import ./access
+import ./access { JobPass }
 import ./jobs { Summary }
-import ./state { State }
+import ./suggestions { Suggestions }
+import ./state { Sentence, State }
 
 // Gives the newest first.
 export query list(user: User, db: State) -> List<Summary> {
   access.listed_jobs(db, user).reversed().map(((number, job)) => Summary(db, number, job))
+}
+
+const page_size = 20
+
+pub data Row { key position: Int, source: Text, starts_paragraph: Bool }
+
+// One page of a job's sentences. Pages are numbered from 1.
+pub data Sheet { job: Summary, rows: List<Row>, page: Size, page_count: Size }
+
+export query sheet(user: User, db: State, number: Int, page: Int) -> Sheet {
+  pass = access.open_job(db, user, number)
+  Sheet {
+    job: Summary(db, number, pass.job),
+    rows: rows_on(db, pass, page),
+    page: nearest_page(db, number, page),
+    page_count: page_count(db, number),
+  }
+}
+
+// The matches for that page. They're a query of their own, since they change much less often.
+export query matches(user: User, db: State, number: Int, page: Int) -> List<Suggestions> {
+  pass = access.open_job(db, user, number)
+  candidates = suggestions.candidates(db, pass)
+  rows_on(db, pass, page).map(row => Suggestions(row.position, row.source, candidates))
+}
+
+fn page_count(db: State, number: Int) -> Size {
+  max(1, db.sentences.count_under(number).ceil_div(page_size))
+}
+
+fn nearest_page(db: State, number: Int, page: Int) -> Size { page.clamp(1, page_count(db, number)) }
+
+fn rows_on(db: State, pass: JobPass, page: Int) -> List<Row> {
+  first = (nearest_page(db, pass.number, page) - 1) * page_size
+  db.sentences.all().under(pass.number).from((pass.number, first)).limit(page_size).map(row => {
+    Sentence { source, starts_paragraph } = row.value()
+    Row { position: row.key().1, source: pass.read(source), starts_paragraph }
+  })
 }

@@ -5,12 +5,17 @@ import icons { Icon }
 import router
 import widgets/dialog
 import ../../src/jobs { Standing, Summary }
+import ../../src/work
 import ./assignment { AssignDialog }
 import ./job_parts { BriefFields, Instructions, JobHeading }
 import ./layout { Shell }
+import ./matches { MatchList }
+import ./sheet { Pages, SheetRow }
 
-view JobScreen(number: Int) at "/jobs/{number}" in Shell {
-  live job = await Server.jobs.one(number)
+view JobScreen(number: Int, page: Int = 1) at "/jobs/{number}" in Shell {
+  live sheet = await Server.work.sheet(number, page)
+  live suggestions = await Server.work.matches(number, page)
+  live job = @sheet.job
   var is_editing = false
 
   <header>
@@ -20,6 +25,16 @@ view JobScreen(number: Int) at "/jobs/{number}" in Shell {
   </header>
   <NextStep job={@job}/>
   <Instructions job={@job}/>
+  <ol class="sheet">
+    for row in @sheet.rows {
+      <SheetRow row={row} languages={@job.languages}>
+        view aside() {
+          <MatchList row={row} suggestions={@suggestions} languages={@job.languages}/>
+        }
+      </SheetRow>
+    }
+  </ol>
+  <Pages sheet={@sheet} on.change={router.push("/jobs/{number}?page={value}")}/>
   if @is_editing { <BriefEditor job={@job} on.close={@is_editing = false}/> }
 }
 

@@ -13,7 +13,7 @@ pub view OwnJobs(jobs: List<Summary>) {
   <ul class="job-cards">
     for job in jobs {
       <li class="card stack">
-        <h2>{job.brief.title}</h2>
+        <h2><a href="/work/{job.number}">{job.brief.title}</a></h2>
         <JobFacts job={job}/>
       </li>
     }

@@ -1,0 +1,51 @@
+// The matches beside one sentence.
+import ../../share/languages { Languages }
+import ../../src/matching/distance { Piece }
+import ../../src/suggestions { Suggestion, Suggestions }
+import ../../src/work { Row }
+
+pub view MatchList(row: Row, suggestions: [Suggestions], languages: Languages) {
+  found = suggestions.first_where(it => it.position == row.position) else return
+
+  <aside class="matches" aria-label="Matches for sentence {row.position + 1}">
+    for i, suggestion in found.closest key i {
+      <div class="match">
+        <div class="row">
+          <Closeness suggestion={suggestion}/>
+          <small class="muted origin">
+            if suggestion.is_own { "This client" } else { "Lent by another client" }
+          </small>
+        </div>
+        <p class="past" dir="auto" lang={languages.source.code}>
+          for j, piece in suggestion.past key j { <MarkedWords piece={piece}/> }
+        </p>
+        <p class="target" dir="auto" lang={languages.target.code}>{suggestion.target}</p>
+      </div>
+    }
+    if found.count == 0 {
+      <small class="muted match-count">"No matches"</small>
+    } else if found.count > found.closest.size {
+      <small class="muted match-count">
+        "The closest {found.closest.size} of {found.count} matches"
+      </small>
+    }
+  </aside>
+}
+
+view Closeness(suggestion: Suggestion) {
+  if suggestion.is_exact {
+    <span class="badge success">"Exact match"</span>
+  } else if suggestion.changes == 0 {
+    <span class="badge primary">"Same words, check case and punctuation"</span>
+  } else {
+    <span class="badge warning">"{suggestion.changes.with_noun("word", "words")} to change"</span>
+  }
+}
+
+view MarkedWords(piece: Piece) {
+  match piece.mark {
+    :kept => "{piece.text}"
+    :removed => " " <del>{piece.text.trim()}</del> " "
+    :added => " " <ins>{piece.text.trim()}</ins> " "
+  }
+}

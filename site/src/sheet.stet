@@ -1,0 +1,26 @@
+// The parts of a job's page of sentences, which a manager and a freelancer both see.
+import extra/data_table/pagination
+import ../../share/languages { Languages }
+import ../../src/work { Row, Sheet }
+
+// `children` goes under the sentence, and `aside` beside it.
+pub view SheetRow(row: Row, languages: Languages, children: view(), aside: view(), ...li) {
+  <li class="sentence" class.starts-paragraph={row.starts_paragraph} ...>
+    <span class="position">"{row.position + 1}"</span>
+    <div class="sentence-body">
+      <p class="source" dir="auto" lang={languages.source.code}>{row.source}</p>
+      children()
+    </div>
+    aside()
+  </li>
+}
+
+pub view Pages(sheet: Sheet, on.change: Int) {
+  if sheet.page_count > 1 {
+    <pagination.Pagination
+      page={sheet.page}
+      page_count={sheet.page_count}
+      on.change={on.change(value)}
+    />
+  }
+}

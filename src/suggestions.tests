@@ -1,0 +1,124 @@
+import test_tabs { css }
+import server/scenarios { anonymous, becomes_true, kill, start }
+import ../share/languages { Languages }
+import ./agency { open_agency }
+import ./assignments { assign_job }
+import ./clients { set_terms }
+import ./main { play }
+import ./memory { Entry, add_pair }
+import ./people { invited }
+import ./work
+
+with scenarios
+
+test "a freelancer sees the closest three matches, with the words to change marked" with test_tabs {
+  play(() => {
+    agency = open_agency()
+    (mia, alder, cedar) = (agency.mia, agency.alder, agency.cedar)
+    add_pair(mia, alder, "Charge the cell for two hours.", "Zelle")
+    add_pair(mia, cedar, "Charge the battery for two hours.", "Zwei")
+    add_pair(mia, alder, "Charge the lamp for ten days.", "Lampe")
+    add_pair(mia, alder, "Charge the battery for six hours.", "Sechs")
+    add_pair(mia, alder, "Charge a lamp for ten days.", "Zu weit")
+    add_pair(mia, alder, "WAIT!", "Warten")
+    _ = agency.give_job(alder, "Charge the battery for six hours. Wait. Enjoy your ride.")
+
+    tab = agency.jonas.open_tab("/")
+    tab.click("Manual")
+    expect tab.texts(css(".target")) == ["Sechs", "Zwei", "Zelle", "Warten"]
+    expect tab.texts(css(".match .badge")) == [
+      "Exact match",
+      "1 word to change",
+      "2 words to change",
+      "Same words, check case and punctuation",
+    ]
+    expect tab.texts(css(".origin"))
+      == ["This client", "Lent by another client", "This client", "This client"]
+    expect tab.texts(css("del")) == ["two", "cell", "two"]
+    expect tab.texts(css("ins")) == ["six", "battery", "six"]
+    expect tab.texts(css(".match-count")) == ["The closest 3 of 4 matches", "No matches"]
+    expect not tab.received_text().contains("Cedar") and not tab.received_text().contains(cedar)
+  })
+}
+
+test "each client's job gets just what the others' terms allow, in its own languages" {
+  play(() => {
+    agency = open_agency()
+    for (client_id, name) in [
+      (agency.alder, "Alder"),
+      (agency.birch, "Birch"),
+      (agency.cedar, "Cedar"),
+    ] {
+      add_pair(agency.mia, client_id, "Stop.", name)
+    }
+
+    for languages in [
+      Languages { source: :english, target: :french },
+      Languages { source: :dutch, target: :german },
+    ] {
+      entry = Entry { client_id: agency.cedar, languages, source: "Stop.", target: "Elsewhere" }
+      agency.mia.send(Server.memory.add(entry))
+    }
+
+    expect agency.shown_targets(agency.give_job(agency.alder, "Stop.")) == ["Alder", "Cedar"]
+    expect agency.shown_targets(agency.give_job(agency.birch, "Stop.")) == ["Birch", "Cedar"]
+    expect agency.shown_targets(agency.give_job(agency.cedar, "Stop.")) == ["Cedar", "Alder"]
+  })
+}
+
+test "a match leaves an open screen as soon as its client forbids it" with test_tabs {
+  play(() => {
+    agency = open_agency()
+    add_pair(agency.mia, agency.cedar, "Stop.", "Halt.")
+    tab = agency.jonas.open_tab("/work/{agency.give_job(agency.alder, "Stop.")}")
+    expect tab.is_visible("Halt.")
+
+    (allows_reuse, competitor_ids) =
+      each((false, List<Text>()), (true, List.filled(1, agency.alder)))
+    set_terms(agency.mia, agency.cedar, allows_reuse, competitor_ids)
+    expect becomes_true(2s, () => tab.is_visible("No matches") and not tab.is_visible("Halt."))
+  })
+}
+
+test "nobody sees the text or the matches of a job that isn't theirs" {
+  play(() => {
+    (agency, (lena, lena_id)) = (open_agency(), invited("lena"))
+    number = agency.give_job(agency.alder, "Stop.")
+    expect anonymous().send(Server.work.matches(number, 1)) fails e and e.kind is :signed_out
+    expect lena.send(Server.work.matches(number, 1)) fails e and e.kind is :not_found
+    expect lena.send(Server.work.sheet(number, 1)) fails e and e.kind is :not_found
+
+    assign_job(agency.mia, number, lena_id)
+    expect lena.send(Server.work.matches(number, 1)).size == 1
+    expect agency.jonas.send(Server.work.matches(number, 1)) fails e and e.kind is :not_found
+  })
+}
+
+test "the matches are the same for the manager, and after a restart" {
+  play(() => {
+    agency = open_agency()
+    for word in ["lid", "door", "gate", "box"] {
+      add_pair(agency.mia, agency.cedar, "Close the {word}.", word)
+    }
+
+    asking = Server.work.matches(agency.give_job(agency.alder, "Close the window."), 1)
+    first = agency.jonas.send(asking)
+    expect first[0].closest.map(suggestion => suggestion.target) == ["box", "door", "gate"]
+    kill()
+    start([])
+    expect agency.jonas.send(asking) == first and agency.mia.send(asking) == first
+  })
+}
+
+test "a long job comes in pages, each with its own matches" with test_tabs {
+  play(() => {
+    agency = open_agency()
+    add_pair(agency.mia, agency.alder, "Last one.", "Letzter.")
+    number = agency.give_job(agency.alder, "Go.\n".repeat(20) + "Last one.")
+    _ = agency.give_job(agency.alder, "Another job.")
+    tab = agency.jonas.open_tab("/work/{number}?page=-3")
+    expect tab.count(css(".source")) == 20 and tab.count(css(".target")) == 0
+    tab.visit("/work/{number}?page={each(2, 99)}")
+    expect tab.texts(css(".position")) == ["21"] and tab.texts(css(".target")) == ["Letzter."]
+  })
+}
