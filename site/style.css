@@ -21,6 +21,8 @@
 .facts > span:not(:last-child)::after { content: "·"; margin-inline-start: 0.5rem }
 .instructions { padding: 0.75rem 1rem; border-radius: var(--radius); background: var(--muted); white-space: pre-line; overflow-wrap: anywhere }
 .job-cards { display: grid; grid-template-columns: repeat(auto-fill, minmax(min(22rem, 100%), 1fr)); gap: 1rem; padding: 0; list-style: none }
+.progress { display: inline-flex; gap: 0.625rem; align-items: center; white-space: nowrap; font-variant-numeric: tabular-nums }
+.progress progress { width: 7rem }
 .job-text { min-height: 12rem; max-height: 60dvh }
 .preview ol { max-height: 70dvh; margin: 0; padding-inline-start: 3rem; overflow: auto }
 .preview li { padding: 0.5rem 0.25rem; border-top: 1px solid var(--border); overflow-wrap: anywhere }
@@ -43,6 +45,10 @@
 .position { padding-top: 1.05rem; text-align: center; font-size: 0.8rem; color: var(--muted-foreground) }
 .sentence-body { display: grid; gap: 0.625rem; align-content: start; padding: 0.875rem 1rem 0.875rem 0 }
 .source { font-size: 1.05rem; font-weight: 500 }
+.sentence:focus-within { border-color: var(--primary) }
+.sentence textarea { width: 100%; min-height: 3.75rem; scroll-margin-block: 8rem }
+.translation { white-space: pre-line }
+.work-bar { position: sticky; top: var(--look-bars); z-index: 1; padding: 0.625rem 1rem }
 .matches {
   display: grid;
   gap: 0.625rem;

@@ -37,6 +37,22 @@ pub fn open_job(db: State, user: User, number: Int) -> JobPass {
   JobPass { number, job, reader: private_rows.read_as(state.owner_for_job(number)) }
 }
 
+// The same, for a change that only the job's freelancer may make.
+pub fn job_to_translate(db: State, user: User, number: Int) -> JobPass {
+  claim if succeeds {
+    result.number == number and db.jobs.row(number) == result.job
+  }
+
+  claim if succeeds { result.job.freelancer_id == user.id }
+
+  pass = open_job(db, user, number)
+  if pass.job.freelancer_id != user.id {
+    fail calls.forbidden("Only the job's freelancer can do that.")
+  }
+
+  pass
+}
+
 fn no_such_job() -> calls.CallError {
   calls.not_found("You have no such job. It may have been deleted or reassigned.")
 }

@@ -1,5 +1,5 @@
 // What managers do with jobs: type them in, follow them, and correct or delete them.
-import calls { Edit, Seen }
+import calls { Edit, SavedText, Seen }
 import fields
 import time
 import server/backend { Staff }
@@ -28,10 +28,12 @@ export mutation create(_: Staff, edit db: State, order: Order) -> Int {
   number = db.last_job_number
   word_count = sentences.sum(sentence => words.count(sentence.text))
   db.jobs.insert(number, Job { client_id, languages, brief, word_count })
+  owner = state.owner_for_job(number)
   for position, sentence in sentences {
     db.sentences.insert((number, position), Sentence {
-      source: Private(state.owner_for_job(number), sentence.text),
+      source: Private(owner, sentence.text),
       starts_paragraph: sentence.starts_paragraph,
+      translation: Private(owner, SavedText {}),
     })
   }
 
@@ -67,6 +69,7 @@ pub data Summary {
   languages: Languages,
   word_count: Int,
   sentence_count: Int,
+  untranslated_count: Int,
   freelancer_id: Text?,
   freelancer_name: Text,
 }
@@ -82,6 +85,7 @@ pub fn Summary.new(db: State, number: Int, job: Job) -> Summary {
     languages: job.languages,
     word_count: job.word_count,
     sentence_count: db.sentences.count_under(number),
+    untranslated_count: db.untranslated_count(number),
     freelancer_id: job.freelancer_id,
     freelancer_name: account.name_of(db, job.freelancer_id else ""),
   }

@@ -45,6 +45,18 @@ pub State is saved_state.Stored {
 
     kept_sources = tx.keeps_rule("a job's sentences come and go only with the job", sources_stay)
     proved require kept_sources
+
+    freelancers_write = sentences.all_changes(
+      before.sentences,
+      (key, old_sentence, new_sentence) => {
+        old_sentence is none
+          or new_sentence is none
+          or before.jobs.get(key.0)?.freelancer_id == tx.user_id
+      },
+    )
+    kept_writers =
+      tx.keeps_rule("only a job's freelancer writes its translations", freelancers_write)
+    proved require kept_writers
   }
 
   // These are about how rows agree, so a new release also tests them on the rows that it finds.

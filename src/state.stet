@@ -2,6 +2,7 @@
 // the reply is sent. rules.stet has the rules that every change has to follow.
 part rules
 
+import calls { SavedText }
 import time
 import unicode
 import server/members
@@ -91,7 +92,16 @@ pub JobIndexes is store.Indexes<Int, Job> {
   }
 }
 
-pub data Sentence { source: Private<Text>, starts_paragraph: Bool }
+pub data Sentence { source: Private<Text>, starts_paragraph: Bool, translation: Private<SavedText> }
+
+pub data SentenceIndexes { untranslated: store.Index<Int> }  // by job number
+
+pub SentenceIndexes is store.Indexes<(Int, Int), Sentence> {
+  fn add_keys(edit self, key: (Int, Int), sentence: Sentence) {
+    translation = sentence.translation.read_for_index(@untranslated)
+    if unicode.trim(translation.text).is_empty() { @untranslated.add(key.0) }
+  }
+}
 
 // The owner of a job's private texts.
 pub fn owner_for_job(number: Int) -> Text { "job {number}" }
@@ -109,10 +119,14 @@ pub type State {
   pub jobs: store.Table<Int, Job, store.InMemory, JobIndexes> = store.Table(),
 
   // By job number and position.
-  pub sentences: store.Table<(Int, Int), Sentence> = store.Table(),
+  pub sentences: store.Table<(Int, Int), Sentence, store.InMemory, SentenceIndexes> = store.Table(),
 }
 
 pub State is store.Tables
+
+pub fn State.untranslated_count(self, number: Int) -> Int {
+  @sentences.count_by(it => it.untranslated, number)
+}
 
 pub const database = saved_state.Database<State>.new()
 

@@ -9,7 +9,7 @@ fn sample_state() -> State {
   sample.clients.insert("cedar", client_named("Cedar"))
   sample.pairs.insert("stop", pair_of("cedar"))
   sample.clients.insert("elm", client_named("Elm"))
-  sample.jobs.insert(1, job_for("elm"))
+  sample.jobs.insert(1, Job { ..job_for("elm"), freelancer_id: "jonas" })
   sample.sentences.insert((1, 0), sentence_saying("Stop."))
   sample
 }
@@ -19,8 +19,13 @@ fn job_for(client_id: Str) -> Job {
   Job { client_id, languages: usual_languages, word_count: 1, brief }
 }
 
-fn sentence_saying(source: Text) -> Sentence {
-  Sentence { source: Private(owner_for_job(1), source), starts_paragraph: true }
+fn sentence_saying(source: Text, translation: Text = "") -> Sentence {
+  owner = owner_for_job(1)
+  Sentence {
+    source: Private(owner, source),
+    starts_paragraph: true,
+    translation: Private(owner, SavedText { text: translation }),
+  }
 }
 
 fn edit_job(edit db: State, number: Int, change: fn(edit Job)) {
@@ -95,4 +100,11 @@ test "a job's client, languages and sentences never change" {
 
   expect not is_allowed(who, db => db.sentences.put((1, each(0, 1)), sentence_saying("Fish.")))
   expect not is_allowed(who, db => db.sentences.remove((1, 0)))
+}
+
+fn translate(edit db: State) { db.sentences.put((1, 0), sentence_saying("Stop.", "Halt.")) }
+
+test "only a job's freelancer writes its translations" {
+  expect is_allowed("jonas", db => translate(edit db))
+  expect not is_allowed(each("lena", "mia"), db => translate(edit db))
 }

@@ -1,5 +1,8 @@
-// What a freelancer sees of their jobs. A manager can look over their shoulder.
+// What a freelancer sees of their jobs, and does with them. A manager can look over their shoulder.
+import calls { SavedText, TextEdit }
 import server/backend { User }
+import server/private_rows { Private }
+import ../share/limits { max_translation_length }
 import ./access
 import ./access { JobPass }
 import ./jobs { Summary }
@@ -13,7 +16,7 @@ export query list(user: User, db: State) -> List<Summary> {
 
 const page_size = 20
 
-pub data Row { key position: Int, source: Text, starts_paragraph: Bool }
+pub data Row { key position: Int, source: Text, starts_paragraph: Bool, translation: SavedText }
 
 // One page of a job's sentences. Pages are numbered from 1.
 pub data Sheet { job: Summary, rows: List<Row>, page: Size, page_count: Size }
@@ -35,6 +38,22 @@ export query matches(user: User, db: State, number: Int, page: Int) -> List<Sugg
   rows_on(db, pass, page).map(row => Suggestions(row.position, row.source, candidates))
 }
 
+// The page calls this as a translation is typed, so the text may be half written, or blank.
+export mutation write(user: User, edit db: State, number: Int, position: Int, typed: TextEdit) {
+  run in background
+
+  pass = access.job_to_translate(db, user, number)
+  var sentence = db.sentences.get((number, position)) else fail calls.not_found()
+  if typed.text.char_count() > max_translation_length {
+    fail calls.invalid("A translation can have up to 3,000 characters.")
+  }
+
+  var translation = pass.read(sentence.translation)
+  translation.apply(typed)
+  sentence.translation = Private(state.owner_for_job(number), translation)
+  db.sentences.put((number, position), sentence)
+}
+
 fn page_count(db: State, number: Int) -> Size {
   max(1, db.sentences.count_under(number).ceil_div(page_size))
 }
@@ -44,7 +63,12 @@ fn nearest_page(db: State, number: Int, page: Int) -> Size { page.clamp(1, page_
 fn rows_on(db: State, pass: JobPass, page: Int) -> List<Row> {
   first = (nearest_page(db, pass.number, page) - 1) * page_size
   db.sentences.all().under(pass.number).from((pass.number, first)).limit(page_size).map(row => {
-    Sentence { source, starts_paragraph } = row.value()
-    Row { position: row.key().1, source: pass.read(source), starts_paragraph }
+    Sentence { source, starts_paragraph, translation } = row.value()
+    Row {
+      position: row.key().1,
+      source: pass.read(source),
+      starts_paragraph,
+      translation: pass.read(translation),
+    }
   })
 }

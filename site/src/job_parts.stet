@@ -28,6 +28,15 @@ pub view DueDate(job: Summary) {
   {locale.date(due)}
 }
 
+pub view Progress(job: Summary) {
+  live done = job.sentence_count - job.untranslated_count
+
+  <span class="progress">
+    <progress aria-label="Sentences translated" value={@done} max={job.sentence_count}></progress>
+    <span>"{@done} of {job.sentence_count}"</span>
+  </span>
+}
+
 pub view Instructions(job: Summary) {
   if not job.brief.instructions.is_blank() {
     <p class="instructions"><strong>"Instructions: "</strong> {job.brief.instructions}</p>

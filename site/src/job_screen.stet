@@ -5,9 +5,9 @@ import icons { Icon }
 import router
 import widgets/dialog
 import ../../src/jobs { Standing, Summary }
-import ../../src/work
+import ../../src/work { Row }
 import ./assignment { AssignDialog }
-import ./job_parts { BriefFields, Instructions, JobHeading }
+import ./job_parts { BriefFields, Instructions, JobHeading, Progress }
 import ./layout { Shell }
 import ./matches { MatchList }
 import ./sheet { Pages, SheetRow }
@@ -28,6 +28,7 @@ view JobScreen(number: Int, page: Int = 1) at "/jobs/{number}" in Shell {
   <ol class="sheet">
     for row in @sheet.rows {
       <SheetRow row={row} languages={@job.languages}>
+        <WrittenTranslation row={row} job={@job}/>
         view aside() {
           <MatchList row={row} suggestions={@suggestions} languages={@job.languages}/>
         }
@@ -36,6 +37,14 @@ view JobScreen(number: Int, page: Int = 1) at "/jobs/{number}" in Shell {
   </ol>
   <Pages sheet={@sheet} on.change={router.push("/jobs/{number}?page={value}")}/>
   if @is_editing { <BriefEditor job={@job} on.close={@is_editing = false}/> }
+}
+
+view WrittenTranslation(row: Row, job: Summary) {
+  if row.translation.text.is_blank() {
+    <p class="translation muted">"Not translated yet"</p>
+  } else {
+    <p class="translation" dir="auto" lang={job.languages.target.code}>{row.translation.text}</p>
+  }
 }
 
 // Says where the job stands, and offers what a manager can do about that.
@@ -48,6 +57,7 @@ view NextStep(job: Summary) {
       <button class="primary end" on.click={@is_assigning = true}>"Assign"</button>
     } else {
       <p>"{job.freelancer_name} is translating this."</p>
+      <Progress job={job}/>
       <button class="end" on.click={@is_assigning = true}>"Reassign"</button>
     }
   </div>

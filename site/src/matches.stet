@@ -4,7 +4,14 @@ import ../../src/matching/distance { Piece }
 import ../../src/suggestions { Suggestion, Suggestions }
 import ../../src/work { Row }
 
-pub view MatchList(row: Row, suggestions: [Suggestions], languages: Languages) {
+// With `can_use`, each has a button that sends its translation to `on.use`.
+pub view MatchList(
+  row: Row,
+  suggestions: [Suggestions],
+  languages: Languages,
+  can_use: Bool = false,
+  on.use: Text,
+) {
   found = suggestions.first_where(it => it.position == row.position) else return
 
   <aside class="matches" aria-label="Matches for sentence {row.position + 1}">
@@ -15,6 +22,16 @@ pub view MatchList(row: Row, suggestions: [Suggestions], languages: Languages) {
           <small class="muted origin">
             if suggestion.is_own { "This client" } else { "Lent by another client" }
           </small>
+          if can_use {
+            <button
+              class="small end"
+              tabindex="-1"
+              aria-label="Use match {i + 1} for sentence {row.position + 1}"
+              on.click={on.use(suggestion.target)}
+            >
+              "Use"
+            </button>
+          }
         </div>
         <p class="past" dir="auto" lang={languages.source.code}>
           for j, piece in suggestion.past key j { <MarkedWords piece={piece}/> }

@@ -1,6 +1,6 @@
 // A freelancer's list of their jobs.
 import ../../src/jobs { Summary }
-import ./job_parts { JobFacts }
+import ./job_parts { JobFacts, Progress }
 
 pub view OwnJobs(jobs: List<Summary>) {
   <title>"Your jobs"</title>
@@ -15,6 +15,7 @@ pub view OwnJobs(jobs: List<Summary>) {
       <li class="card stack">
         <h2><a href="/work/{job.number}">{job.brief.title}</a></h2>
         <JobFacts job={job}/>
+        <Progress job={job}/>
       </li>
     }
   </ul>

@@ -1,0 +1,124 @@
+import calls { TextEditId }
+import test_tabs { css }
+import server/scenarios { TestClient, becomes_true, kill, start, wait }
+import ./agency { open_agency }
+import ./assignments { assign_job }
+import ./main { play }
+import ./memory { add_pair }
+import ./people { invited }
+
+with scenarios
+
+// Saves a translation of one of a job's first sentences, as the page would.
+pub fn translate(freelancer: TestClient, number: Int, position: Int, text: Str) {
+  saved = copy freelancer.send(Server.work.sheet(number, 1)).rows[position].translation
+  freelancer.send(Server.work.write(number, position, typed_over(saved, text)))
+}
+
+fn typed_over(saved: SavedText, text: Str) -> TextEdit {
+  TextEdit {
+    text,
+    id: TextEditId { run_id: "run-{saved.revision}", number: 1 },
+    revision: saved.revision,
+  }
+}
+
+fn translations(someone: TestClient, number: Int) -> List<Text> {
+  someone.send(Server.work.sheet(number, 1)).rows.map(row => row.translation.text)
+}
+
+test "translations are saved as they're typed, and the manager can follow them" with test_tabs {
+  play(() => {
+    agency = open_agency()
+    number = agency.give_job(agency.alder, "Stop. Wait. Go.")
+    (tab, office) = (agency.jonas.open_tab("/work/{number}"), agency.mia.open_tab("/jobs/{number}"))
+    tab.type("Translation of sentence 1", "Halt.")
+    tab.press("ctrl+enter")
+    expect tab.is_focused("Translation of sentence 2")
+    tab.type("Translation of sentence 2", " ")
+    wait(5s)
+    expect tab.is_visible("1 of 3") and office.is_visible("1 of 3")
+    expect office.texts(css(".translation"))
+      == ["Halt.", "Not translated yet", "Not translated yet"]
+
+    kill()
+    start([])
+    tab.reload()
+    expect tab.value("Translation of sentence 1") == "Halt."
+  })
+}
+
+test "a match is used by its button or its key, and what it replaced can be had back"
+    with test_tabs {
+  play(() => {
+    agency = open_agency()
+    add_pair(agency.mia, agency.alder, "Close the lid.", "Deckel zu.")
+    add_pair(agency.mia, agency.alder, "Close the door.", "Tür zu.")
+    tab = agency.jonas.open_tab("/work/{agency.give_job(agency.alder, "Close the lid.")}")
+    field = "Translation of sentence 1"
+    tab.press_in(field, "ctrl+2")
+    expect tab.value(field) == "Tür zu."
+    tab.click("Use match 1 for sentence 1")
+    expect tab.value(field) == "Deckel zu."
+    tab.click("Undo")
+    wait(5s)
+    expect translations(agency.mia, 1) == ["Tür zu."]
+  })
+}
+
+test "what's typed is saved in the end, whatever the network does" with test_tabs {
+  play(() => {
+    agency = open_agency()
+    tab = agency.jonas.open_tab("/work/{agency.give_job(agency.alder, "Stop.")}")
+    tab.set_network(each(:offline, :lost_reply(1), :late_request(5s)))
+    tab.type("Translation of sentence 1", "Ha")
+    wait(3s)
+    tab.type("Translation of sentence 1", "Halt.")
+    wait(1m)
+    tab.set_network(:ok)
+    expect becomes_true(2m, () => translations(agency.mia, 1) == ["Halt."])
+  })
+}
+
+test "a translation from a second device doesn't overwrite the first unasked" with test_tabs {
+  play(() => {
+    agency = open_agency()
+    number = agency.give_job(agency.alder, "Stop.")
+    tab = agency.jonas.open_tab("/work/{number}")
+    tab.type("Translation of sentence 1", "Stopp.")
+    translate(agency.jonas, number, 0, "Halt.")
+    wait(5s)
+    expect translations(agency.mia, number) == ["Halt."]
+    tab.click("Keep mine")
+    expect becomes_true(5s, () => translations(agency.mia, number) == ["Stopp."])
+  })
+}
+
+test "only a job's freelancer writes in it, and the next one carries on from there" {
+  play(() => {
+    (agency, (lena, lena_id)) = (open_agency(), invited("lena"))
+    number = agency.give_job(agency.alder, "Stop. Go.")
+    translate(agency.jonas, number, 0, "Halt.")
+    writing = Server.work.write(number, 1, typed_over(SavedText {}, "Los."))
+    expect agency.mia.send(writing) fails e
+      and e.message == "Only the job's freelancer can do that."
+    expect lena.send(writing) fails e and e.kind is :not_found
+
+    assign_job(agency.mia, number, lena_id)
+    expect agency.jonas.send(writing) fails e and e.message.contains("reassigned")
+    lena.send(writing)
+    expect translations(lena, number) == ["Halt.", "Los."]
+  })
+}
+
+test "a translation has a limit, and needs a sentence" {
+  play(() => {
+    agency = open_agency()
+    number = agency.give_job(agency.alder, "Stop.")
+    translate(agency.jonas, number, 0, "é".repeat(3_000))
+    expect translate(agency.jonas, number, 0, "é".repeat(3_001)) fails e
+      and e.message.contains("3,000")
+    beyond = Server.work.write(number, each(-1, 1), typed_over(SavedText {}, "Los."))
+    expect agency.jonas.send(beyond) fails e and e.kind is :not_found
+  })
+}
