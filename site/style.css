@@ -23,6 +23,7 @@
 .job-cards { display: grid; grid-template-columns: repeat(auto-fill, minmax(min(22rem, 100%), 1fr)); gap: 1rem; padding: 0; list-style: none }
 .progress { display: inline-flex; gap: 0.625rem; align-items: center; white-space: nowrap; font-variant-numeric: tabular-nums }
 .progress progress { width: 7rem }
+.feedback { background: light-dark(#fdf2d9, #3a2f12) }
 .job-text { min-height: 12rem; max-height: 60dvh }
 .preview ol { max-height: 70dvh; margin: 0; padding-inline-start: 3rem; overflow: auto }
 .preview li { padding: 0.5rem 0.25rem; border-top: 1px solid var(--border); overflow-wrap: anywhere }

@@ -27,13 +27,17 @@ pub check JobPass { pub readonly number: Int, pub readonly job: Job, reader: Rea
 // Someone else's job gets the same answer as one that doesn't exist.
 pub fn open_job(db: State, user: User, number: Int) -> JobPass {
   claim succeeds
-    == (db.jobs.row(number) is some(saved) and (is_manager(user) or saved.freelancer_id == user.id))
+    == (db.jobs.row(number) is some(saved) and (is_manager(user) or is_working_on(user, saved)))
   claim if succeeds {
     result.number == number and db.jobs.row(number) == result.job
   }
 
   job = db.jobs.get(number) else fail no_such_job()
-  if not is_manager(user) and job.freelancer_id != user.id { fail no_such_job() }
+  if not is_manager(user) {
+    if job.freelancer_id != user.id { fail no_such_job() }
+    if job.stage != :open { fail job_is_closed() }
+  }
+
   JobPass { number, job, reader: private_rows.read_as(state.owner_for_job(number)) }
 }
 
@@ -43,14 +47,23 @@ pub fn job_to_translate(db: State, user: User, number: Int) -> JobPass {
     result.number == number and db.jobs.row(number) == result.job
   }
 
-  claim if succeeds { result.job.freelancer_id == user.id }
+  claim if succeeds { is_working_on(user, result.job) }
 
   pass = open_job(db, user, number)
   if pass.job.freelancer_id != user.id {
     fail calls.forbidden("Only the job's freelancer can do that.")
   }
 
+  if pass.job.stage != :open { fail job_is_closed() }
   pass
+}
+
+spec fn is_working_on(user: User, job: Job) -> Bool {
+  job.freelancer_id == user.id and job.stage == :open
+}
+
+fn job_is_closed() -> calls.CallError {
+  calls.forbidden("You've finished this job, so its text and its matches are closed.")
 }
 
 fn no_such_job() -> calls.CallError {

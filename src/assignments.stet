@@ -27,7 +27,7 @@ fn can_take_jobs(member: Member) -> Bool {
 }
 
 fn describe(db: State, id: Str, client_id: Str) -> Freelancer {
-  in_hand = db.jobs.all_with_key(it => it.freelancer, id).values()
+  in_hand = db.jobs.all_with_key(it => it.freelancer, id).values().filter(job => job.stage == :open)
   var rival_ids = List<Text>()
   for job in in_hand {
     is_rival = names_as_competitor(db, client_id, job.client_id)
@@ -56,6 +56,10 @@ export mutation assign(
   freelancer_id: Text?,
 ) {
   job = jobs.find_as_seen(db, seen)
+  if job.stage != :open {
+    fail calls.invalid("This job is finished. Send it back first.")
+  }
+
   if freelancer_id is some(id)
       and not (tx.members.get(id) is some(member) and can_take_jobs(member)) {
     fail calls.invalid("That person is no longer one of the agency's freelancers.")

@@ -10,7 +10,7 @@ import ../share/splitting
 import ./account
 import ./clients
 import ./matching/words
-import ./state { Job, Sentence, State }
+import ./state { Job, Sentence, Stage, State }
 
 pub type Brief = state.Brief
 
@@ -60,6 +60,14 @@ fn check_sentences(sentences: [splitting.Sentence]) {
 // A job as it stood when someone decided about it.
 pub data Standing { number: Int, revision: Int }
 
+pub type Status = unassigned | in_progress | finished
+
+table status_of(stage: Stage, has_freelancer: Bool) -> Status {
+  :open     | false => :unassigned
+  :open     | true  => :in_progress
+  :finished | _     => :finished
+}
+
 // What's shown of a job in a list, or above its sentences.
 pub data Summary {
   key number: Int,
@@ -72,6 +80,10 @@ pub data Summary {
   untranslated_count: Int,
   freelancer_id: Text?,
   freelancer_name: Text,
+  status: Status,
+  is_open: Bool,
+  finished_at: Moment?,
+  feedback: Text,
 }
 
 pub Summary is fields.Fields
@@ -88,6 +100,10 @@ pub fn Summary.new(db: State, number: Int, job: Job) -> Summary {
     untranslated_count: db.untranslated_count(number),
     freelancer_id: job.freelancer_id,
     freelancer_name: account.name_of(db, job.freelancer_id else ""),
+    status: status_of(job.stage, has_freelancer: job.freelancer_id is not none),
+    is_open: job.stage == :open,
+    finished_at: job.finished_at,
+    feedback: job.feedback,
   }
 }
 

@@ -5,6 +5,7 @@ import ./account
 import ./account_mail
 import ./assignments
 import ./clients
+import ./handover
 import ./jobs
 import ./memory
 import ./people
@@ -24,6 +25,7 @@ pub fn add(edit router: backend.Router) {
   account.add_routes(edit router)
   assignments.add_routes(edit router)
   clients.add_routes(edit router)
+  handover.add_routes(edit router)
   jobs.add_routes(edit router)
   memory.add_routes(edit router)
   people.add_routes(edit router)

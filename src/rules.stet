@@ -23,9 +23,20 @@ pub State is saved_state.Stored {
     kept_pairs = tx.keeps_rule("only a manager changes the memory", managers_keep_pairs)
     proved require kept_pairs
 
-    managers_keep_jobs = jobs.all_changes(before.jobs, (_, _, _) => is_manager)
-    kept_jobs = tx.keeps_rule("only a manager changes a job", managers_keep_jobs)
+    managers_keep_jobs =
+      jobs.all_changes(before.jobs, (_, was, job) => is_manager or is_only_finished(was, job))
+    kept_jobs =
+      tx.keeps_rule("only a manager changes a job, other than to finish it", managers_keep_jobs)
     proved require kept_jobs
+
+    freelancers_finish = jobs.all_changes(before.jobs, (_, was, job) => {
+      was_open = was is none or was?.stage == :open
+      stays_open = job is none or job?.stage == :open
+      not was_open or stays_open or was?.freelancer_id == tx.user_id
+    })
+
+    kept_finishers = tx.keeps_rule("only a job's freelancer finishes it", freelancers_finish)
+    proved require kept_finishers
 
     subjects_stay = jobs.all_changes(before.jobs, (_, old_job, new_job) => {
       (some(was), some(job)) = (old_job, new_job) else return true
@@ -46,17 +57,21 @@ pub State is saved_state.Stored {
     kept_sources = tx.keeps_rule("a job's sentences come and go only with the job", sources_stay)
     proved require kept_sources
 
-    freelancers_write = sentences.all_changes(
-      before.sentences,
-      (key, old_sentence, new_sentence) => {
-        old_sentence is none
-          or new_sentence is none
-          or before.jobs.get(key.0)?.freelancer_id == tx.user_id
-      },
-    )
+    freelancers_write = sentences.all_changes(before.sentences, (key, was, sentence) => {
+      if was is none or sentence is none { return true }
+      jobs.get(key.0) is some(job) and job.stage == :open and job.freelancer_id == tx.user_id
+    })
+
     kept_writers =
-      tx.keeps_rule("only a job's freelancer writes its translations", freelancers_write)
+      tx.keeps_rule("only a job's freelancer writes in it, until it's finished", freelancers_write)
     proved require kept_writers
+
+    finished_is_whole = jobs.all_changes(before.jobs, (number, was, job) => {
+      was?.stage != :open or job?.stage != :finished or after.untranslated_count(number) == 0
+    })
+
+    kept_whole = tx.keeps_rule("a job is only finished once it's all translated", finished_is_whole)
+    proved require kept_whole
   }
 
   // These are about how rows agree, so a new release also tests them on the rows that it finds.
@@ -91,4 +106,10 @@ pub fn State.refers_to_client(self, id: Str) -> Bool {
   @clients.count_by(it => it.competitor, id) > 0
     or @pairs.count_by(it => it.client, id) > 0
     or @jobs.count_by(it => it.client, id) > 0
+}
+
+fn is_only_finished(old_job: Job?, new_job: Job?) -> Bool {
+  (some(was), some(job)) = (old_job, new_job) else return false
+  was.stage == :open
+    and job == Job { ..was, stage: :finished, finished_at: job.finished_at, revision: job.revision }
 }

@@ -68,10 +68,12 @@ pub PairIndexes is store.Indexes<Text, Pair> {
 pub type Title = Text
   where not it.is_blank() and it.char_count() <= 120, "Enter a title of up to 120 characters."
 
-pub type Instructions = Text where it.char_count() <= 2_000, "Keep this to 2,000 characters."
+pub type Note = Text where it.char_count() <= 2_000, "Keep this to 2,000 characters."
 
 // The part of a job that a manager can correct later.
-pub data Brief { title: Title, due: time.Date?, instructions: Instructions }
+pub data Brief { title: Title, due: time.Date?, instructions: Note }
+
+pub type Stage = open | finished
 
 // `revision` goes up whenever the job changes hands, so that a late decision can be refused.
 pub data Job {
@@ -80,6 +82,9 @@ pub data Job {
   word_count: Int,
   brief: Brief,
   freelancer_id: Text? = none,
+  stage: Stage = :open,
+  finished_at: Moment? = none,
+  feedback: Note = "",  // what the manager wrote when she last sent it back
   revision: Int = 1,
 }
 
@@ -126,6 +131,10 @@ pub State is store.Tables
 
 pub fn State.untranslated_count(self, number: Int) -> Int {
   @sentences.count_by(it => it.untranslated, number)
+}
+
+pub fn State.first_untranslated(self, number: Int) -> Int? {
+  @sentences.all_with_key(it => it.untranslated, number).limit(1).keys().first()?.1
 }
 
 pub const database = saved_state.Database<State>.new()

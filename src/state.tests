@@ -43,7 +43,16 @@ fn client_named(name: ClientName, competitor_ids: List<Text> = []) -> Client {
 
 // Whether the rules let someone make this edit. Mia is the manager, and the rest are freelancers.
 fn is_allowed(user_id: Str, make_edit: fn(edit State)) -> Bool {
-  before = sample_state()
+  is_allowed_from(sample_state(), user_id, make_edit)
+}
+
+fn sample_after(first: fn(edit State)) -> State {
+  var sample = sample_state()
+  first(edit sample)
+  sample
+}
+
+fn is_allowed_from(before: State, user_id: Str, make_edit: fn(edit State)) -> Bool {
   role: Role = if user_id == "mia" { :manager } else { :freelancer }
   var after = copy before, tx = saved_state.fake_tx(user_id, Moment.epoch(), role.rank())
   make_edit(edit after)
@@ -107,4 +116,22 @@ fn translate(edit db: State) { db.sentences.put((1, 0), sentence_saying("Stop.",
 test "only a job's freelancer writes its translations" {
   expect is_allowed("jonas", db => translate(edit db))
   expect not is_allowed(each("lena", "mia"), db => translate(edit db))
+}
+
+fn finish(edit db: State) {
+  edit_job(edit db, 1, job => { job.stage = :finished })
+}
+
+test "only a job's freelancer finishes it, and only once it's all translated" {
+  expect is_allowed_from(sample_after(translate), "jonas", db => finish(edit db))
+  expect not is_allowed_from(sample_after(translate), each("lena", "mia"), db => finish(edit db))
+  expect not is_allowed("jonas", db => finish(edit db))
+  expect not is_allowed("mia", db => db.jobs.put(2, Job { ..job_for("elm"), stage: :finished }))
+}
+
+test "a freelancer can't change or reopen a finished job" {
+  expect not is_allowed_from(sample_after(finish), "jonas", db => translate(edit db))
+  expect not is_allowed_from(sample_after(finish), "jonas", db => edit_job(edit db, 1, job => {
+    job.stage = :open
+  }))
 }

@@ -18,8 +18,11 @@ const page_size = 20
 
 pub data Row { key position: Int, source: Text, starts_paragraph: Bool, translation: SavedText }
 
+// A sentence that has no translation yet.
+pub data Gap { position: Int, page: Int }
+
 // One page of a job's sentences. Pages are numbered from 1.
-pub data Sheet { job: Summary, rows: List<Row>, page: Size, page_count: Size }
+pub data Sheet { job: Summary, rows: List<Row>, page: Size, page_count: Size, first_gap: Gap? }
 
 export query sheet(user: User, db: State, number: Int, page: Int) -> Sheet {
   pass = access.open_job(db, user, number)
@@ -28,6 +31,8 @@ export query sheet(user: User, db: State, number: Int, page: Int) -> Sheet {
     rows: rows_on(db, pass, page),
     page: nearest_page(db, number, page),
     page_count: page_count(db, number),
+    first_gap: db.first_untranslated(number)
+      .map(position => Gap { position, page: position / page_size + 1 }),
   }
 }
 

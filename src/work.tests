@@ -15,11 +15,17 @@ pub fn translate(freelancer: TestClient, number: Int, position: Int, text: Str) 
   freelancer.send(Server.work.write(number, position, typed_over(saved, text)))
 }
 
+// The call that saves the first thing that's typed for a sentence.
+pub fn first_draft(number: Int, position: Int, text: Str) -> calls.ExportCall<()> {
+  Server.work.write(number, position, typed_over(SavedText {}, text))
+}
+
 fn typed_over(saved: SavedText, text: Str) -> TextEdit {
   TextEdit {
     text,
     id: TextEditId { run_id: "run-{saved.revision}", number: 1 },
     revision: saved.revision,
+    typed_over: if saved.last_edit is some(id) { [id] } else { [] },
   }
 }
 
@@ -99,7 +105,7 @@ test "only a job's freelancer writes in it, and the next one carries on from the
     (agency, (lena, lena_id)) = (open_agency(), invited("lena"))
     number = agency.give_job(agency.alder, "Stop. Go.")
     translate(agency.jonas, number, 0, "Halt.")
-    writing = Server.work.write(number, 1, typed_over(SavedText {}, "Los."))
+    writing = first_draft(number, 1, "Los.")
     expect agency.mia.send(writing) fails e
       and e.message == "Only the job's freelancer can do that."
     expect lena.send(writing) fails e and e.kind is :not_found
@@ -118,7 +124,7 @@ test "a translation has a limit, and needs a sentence" {
     translate(agency.jonas, number, 0, "é".repeat(3_000))
     expect translate(agency.jonas, number, 0, "é".repeat(3_001)) fails e
       and e.message.contains("3,000")
-    beyond = Server.work.write(number, each(-1, 1), typed_over(SavedText {}, "Los."))
+    beyond = first_draft(number, each(-1, 1), "Los.")
     expect agency.jonas.send(beyond) fails e and e.kind is :not_found
   })
 }

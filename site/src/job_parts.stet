@@ -1,7 +1,7 @@
 // What several screens show of a job.
 import editing { Draft }
 import locale
-import ../../src/jobs { Brief, Summary }
+import ../../src/jobs { Brief, Status, Summary }
 import ./layout { Field }
 
 pub view JobHeading(job: Summary) {
@@ -22,10 +22,45 @@ pub view JobFacts(job: Summary) {
   </p>
 }
 
+// The person's own date, which is kept up to date in a tab that's left open.
+var today = locale.local_date(Clock.now())
+
+task follow_the_date {
+  loop {
+    await sleep(1m)
+    @today = locale.local_date(Clock.now())
+  }
+}
+
+pub fn is_overdue(job: Summary) -> Bool {
+  job.is_open and job.brief.due is some(due) and @today is some(date) and due < date
+}
+
 pub view DueDate(job: Summary) {
   due = job.brief.due else return
 
-  {locale.date(due)}
+  if is_overdue(job) {
+    <span class="overdue danger">"{locale.date(due)}, overdue"</span>
+  } else {
+    "{locale.date(due)}"
+  }
+}
+
+pub table status_label(status: Status) -> Str {
+  :unassigned  => "Unassigned"
+  :in_progress => "In progress"
+  :finished    => "Finished"
+}
+
+pub view StatusBadge(job: Summary) {
+  <span
+    class="badge job-status"
+    class.warning={job.status is :unassigned}
+    class.primary={job.status is :in_progress}
+    class.success={job.status is :finished}
+  >
+    {status_label(job.status)}
+  </span>
 }
 
 pub view Progress(job: Summary) {
@@ -40,6 +75,9 @@ pub view Progress(job: Summary) {
 pub view Instructions(job: Summary) {
   if not job.brief.instructions.is_blank() {
     <p class="instructions"><strong>"Instructions: "</strong> {job.brief.instructions}</p>
+  }
+  if not job.feedback.is_blank() {
+    <p class="instructions feedback"><strong>"Sent back: "</strong> {job.feedback}</p>
   }
 }
 

@@ -6,10 +6,10 @@ import router
 import widgets/dialog
 import ../../src/jobs { Standing, Summary }
 import ../../src/work { Row }
-import ./assignment { AssignDialog }
-import ./job_parts { BriefFields, Instructions, JobHeading, Progress }
+import ./job_parts { BriefFields, Instructions, JobHeading }
 import ./layout { Shell }
 import ./matches { MatchList }
+import ./next_step { NextStep }
 import ./sheet { Pages, SheetRow }
 
 view JobScreen(number: Int, page: Int = 1) at "/jobs/{number}" in Shell {
@@ -44,25 +44,6 @@ view WrittenTranslation(row: Row, job: Summary) {
     <p class="translation muted">"Not translated yet"</p>
   } else {
     <p class="translation" dir="auto" lang={job.languages.target.code}>{row.translation.text}</p>
-  }
-}
-
-// Says where the job stands, and offers what a manager can do about that.
-view NextStep(job: Summary) {
-  var is_assigning = false
-
-  <div class="card row next-step">
-    if job.freelancer_id is none {
-      <p>"Nobody has this job yet."</p>
-      <button class="primary end" on.click={@is_assigning = true}>"Assign"</button>
-    } else {
-      <p>"{job.freelancer_name} is translating this."</p>
-      <Progress job={job}/>
-      <button class="end" on.click={@is_assigning = true}>"Reassign"</button>
-    }
-  </div>
-  if @is_assigning {
-    <AssignDialog job={job} on.close={@is_assigning = false}/>
   }
 }
 

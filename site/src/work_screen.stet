@@ -1,11 +1,15 @@
 // One job, as its freelancer sees it.
+import calls
 import icons { Icon }
 import router
 import typing
+import widgets/dialog
 import widgets/menus
 import widgets/shortcuts
-import ../../src/jobs { Summary }
-import ../../src/work
+import widgets/toasts
+import ../../src/handover
+import ../../src/jobs { Standing, Summary }
+import ../../src/work { Gap }
 import ./job_parts { Instructions, JobHeading, Progress }
 import ./layout { Shell }
 import ./sheet { Pages }
@@ -16,6 +20,7 @@ view WorkScreen(number: Int, page: Int = 1) at "/work/{number}" in Shell {
   live sheet = await Server.work.sheet(number, page)
   live suggestions = await Server.work.matches(number, page)
   live job = @sheet.job
+  live decision = calls.deciding_on(Standing { number, revision: @job.revision })
 
   fn go_past(position: Int) {
     if @sheet.rows.any(row => row.position == position + 1) {
@@ -25,9 +30,33 @@ view WorkScreen(number: Int, page: Int = 1) at "/work/{number}" in Shell {
     }
   }
 
+  fn show_gap(gap: Gap) {
+    toasts.show("Sentence {gap.position + 1} has no translation yet.", kind: :warning)
+    if gap.page != @sheet.page { router.push("/work/{number}?page={gap.page}") }
+    focus_translation(gap.position)
+  }
+
+  fn finish() {
+    if not await translating.translations.finish_saving(prefix: translating.field_prefix(number)) {
+      return toasts.show("Some of what you typed isn't saved yet.", kind: :warning)
+    }
+
+    if @sheet.first_gap is some(gap) { return show_gap(gap) }
+    detail = "You won't be able to see its text or its matches afterward."
+    if await dialog.confirm("Mark this job finished?", detail, accept: "Finish") {
+      await Server.handover.finish(@decision.seen)
+      toasts.show("Job {number} is finished. Thank you!", kind: :success)
+      router.replace("/")
+    }
+  }
+
   <header><JobHeading job={@job}/></header>
   <Instructions job={@job}/>
-  <WorkBar job={@job}/>
+  <WorkBar job={@job}>
+    <button class="primary" on.click={await finish()}>
+      <Icon name={icons.check}/>"Mark finished"
+    </button>
+  </WorkBar>
   <ol class="sheet">
     for row in @sheet.rows {
       <TranslationRow
@@ -41,7 +70,7 @@ view WorkScreen(number: Int, page: Int = 1) at "/work/{number}" in Shell {
   <Pages sheet={@sheet} on.change={router.push("/work/{number}?page={value}")}/>
 }
 
-view WorkBar(job: Summary) {
+view WorkBar(job: Summary, children: view()) {
   <div class="card row work-bar">
     <Progress job={job}/>
     <typing.Status texts={translating.translations}/>
@@ -49,5 +78,6 @@ view WorkBar(job: Summary) {
       view label() { <Icon name={icons.keyboard}/> "Shortcuts" }
       <shortcuts.Sheet commands={translating.commands}/>
     </menus.Popover>
+    children()
   </div>
 }

@@ -1,0 +1,69 @@
+// Says where a job stands, and offers what a manager can do about that.
+import calls
+import locale
+import widgets/dialog
+import ../../src/handover
+import ../../src/jobs { Standing, Summary }
+import ./assignment { AssignDialog }
+import ./job_parts { Progress, StatusBadge }
+
+pub view NextStep(job: Summary) {
+  var is_assigning = false
+  var is_sending_back = false
+
+  <div class="card row next-step">
+    <StatusBadge job={job}/>
+    match job.status {
+      :unassigned => {
+        <p>"Nobody has this job yet."</p>
+        <button class="primary end" on.click={@is_assigning = true}>"Assign"</button>
+      }
+      :in_progress => {
+        <p>"{job.freelancer_name} is translating this."</p>
+        <Progress job={job}/>
+        <button class="end" on.click={@is_assigning = true}>"Reassign"</button>
+      }
+      :finished => {
+        <FinishedBy job={job}/>
+        <button class="end" on.click={@is_sending_back = true}>"Send back"</button>
+      }
+    }
+  </div>
+  if @is_assigning {
+    <AssignDialog job={job} on.close={@is_assigning = false}/>
+  }
+  if @is_sending_back {
+    <SendBackDialog job={job} on.close={@is_sending_back = false}/>
+  }
+}
+
+view FinishedBy(job: Summary) {
+  at = job.finished_at else return
+
+  <p>"{job.freelancer_name} finished this on {locale.moment_date(at)}."</p>
+}
+
+view SendBackDialog(job: Summary, on.close) {
+  live decision = calls.deciding_on(Standing { number: job.number, revision: job.revision })
+
+  <dialog.Dialog aria-label="Send the job back" on.close={on.close()}>
+    <form
+      on.submit={
+        await Server.handover.send_back(@decision.seen, form)
+        await on.close()
+      }
+    >
+      <h2>"Send the job back"</h2>
+      <p class="muted">
+        "{job.freelancer_name} will be able to see its text and its matches again."
+      </p>
+      <div>
+        <label>"What needs another look?" <textarea name="feedback" autofocus></textarea></label>
+      </div>
+      <footer>
+        <button type="button" on.click={on.close()}>"Cancel"</button>
+        <button class="primary">"Send it back"</button>
+      </footer>
+    </form>
+  </dialog.Dialog>
+}

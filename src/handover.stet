@@ -1,0 +1,33 @@
+// The end of a job. Its freelancer marks it finished, and a manager can send it back.
+import calls { Seen }
+import server/backend { Staff, Tx, User }
+import ./access
+import ./jobs { Standing }
+import ./state { Job, State }
+
+pub type Feedback = state.Note
+
+export mutation finish(user: User, edit db: State, edit tx: Tx, seen: Seen<Standing>) {
+  number = seen.value.number
+  job = copy access.job_to_translate(db, user, number).job
+  seen.check_unchanged(Standing { number, revision: job.revision })
+  if db.untranslated_count(number) > 0 {
+    first = db.first_untranslated(number) else panic("one has just been counted")
+    fail calls.invalid("Sentence {first + 1} has no translation yet.")
+  }
+
+  db.jobs.put(number, Job {
+    ..job,
+    stage: :finished,
+    finished_at: tx.now,
+    revision: job.revision + 1,
+  })
+}
+
+// The freelancer gets the job again, with its matches.
+export mutation send_back(_: Staff, edit db: State, seen: Seen<Standing>, feedback: Feedback) {
+  job = jobs.find_as_seen(db, seen)
+  if job.stage != :finished { fail calls.invalid("Only a finished job can be sent back.") }
+  reopened = Job { ..job, stage: :open, finished_at: none, feedback, revision: job.revision + 1 }
+  db.jobs.put(seen.value.number, reopened)
+}
