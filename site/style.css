@@ -16,6 +16,8 @@
 .top-aligned { align-items: start }
 .names { display: flex; flex-wrap: wrap; gap: 0.375rem; margin: 0; padding: 0; list-style: none }
 
+.lenders { display: block; max-width: 12rem; white-space: normal }
+
 /* Jobs */
 .facts { display: flex; flex-wrap: wrap; column-gap: 0.5rem; color: var(--muted-foreground) }
 .facts > span:not(:last-child)::after { content: "·"; margin-inline-start: 0.5rem }

@@ -74,13 +74,15 @@ pub fn JobPass.read<T: Copy + Owned>(self, stored: Private<T>) -> T {
   copy (stored.read(@reader) else panic("that text is from another job"))
 }
 
-// A pair that has been opened for one job.
-pub data Loan { wording: Wording, is_own: Bool }
+// A pair that has been opened for one job. `lender_ids` are the other clients whose leave that
+// took.
+pub data Loan { wording: Wording, is_own: Bool, lender_ids: List<Text> }
 
 // This is the only way from the memory to a freelancer.
 pub fn borrow(db: State, pass: JobPass) -> List<Loan> {
   lending.permitted_pairs(db, pass.job).map(pair => Loan {
     wording: copy (pair.wording.read(private_rows.read_as(pair.client_id())) else never),
     is_own: pair.client_id() == pass.job.client_id,
+    lender_ids: pair.owner_ids().filter(id => id != pass.job.client_id),
   })
 }

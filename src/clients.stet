@@ -75,7 +75,9 @@ export mutation delete(_: Staff, edit db: State, seen: Seen<ShownClient>) {
   client = find(db, id)
   seen.check_unchanged(ShownClient { id, details: Details(client) })
   if db.refers_to_client(id) {
-    fail calls.invalid("{client.name} has pairs or jobs, or is named as a competitor, so it stays.")
+    fail calls.invalid(
+      "{client.name} has pairs or jobs, has lent to a job, or is named as a competitor."
+    )
   }
 
   db.clients.remove(id)

@@ -1,8 +1,11 @@
-// The end of a job. Its freelancer marks it finished, and a manager can send it back.
+// The end of a job. Its freelancer marks it finished, and a manager sends it back or files it.
 import calls { Seen }
+import unicode
 import server/backend { Staff, Tx, User }
 import ./access
 import ./jobs { Standing }
+import ./memory
+import ./memory { Entry }
 import ./state { Job, State }
 
 pub type Feedback = state.Note
@@ -30,4 +33,26 @@ export mutation send_back(_: Staff, edit db: State, seen: Seen<Standing>, feedba
   if job.stage != :finished { fail calls.invalid("Only a finished job can be sent back.") }
   reopened = Job { ..job, stage: :open, finished_at: none, feedback, revision: job.revision + 1 }
   db.jobs.put(seen.value.number, reopened)
+}
+
+// Puts a finished job's translations in the memory, and returns how many pairs were new.
+export mutation file(manager: Staff, edit db: State, edit tx: Tx, seen: Seen<Standing>) -> Int {
+  (number, job) = (seen.value.number, jobs.find_as_seen(db, seen))
+  if job.stage != :finished {
+    fail calls.invalid("Only a finished job can be added to the memory.")
+  }
+
+  pairs = db.sentences.all().under(number).values().map(sentence => {
+    entry = Entry {
+      client_id: job.client_id,
+      languages: job.languages,
+      source: access.read_as_manager(manager, sentence.source),
+      target: unicode.trim(access.read_as_manager(manager, sentence.translation).text),
+    }
+
+    entry.to_pair(sentence.lender_ids)
+  })
+
+  db.jobs.put(number, Job { ..job, stage: :filed, revision: job.revision + 1 })
+  memory.add_missing(manager, edit db, edit tx, job.client_id, pairs)
 }

@@ -60,12 +60,13 @@ fn check_sentences(sentences: [splitting.Sentence]) {
 // A job as it stood when someone decided about it.
 pub data Standing { number: Int, revision: Int }
 
-pub type Status = unassigned | in_progress | finished
+pub type Status = unassigned | in_progress | finished | filed
 
 table status_of(stage: Stage, has_freelancer: Bool) -> Status {
   :open     | false => :unassigned
   :open     | true  => :in_progress
   :finished | _     => :finished
+  :filed    | _     => :filed
 }
 
 // What's shown of a job in a list, or above its sentences.

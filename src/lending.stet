@@ -22,9 +22,11 @@ pub fn may_lend(db: State, lender_id: Str, borrower_id: Str) -> Bool {
   terms.allows_reuse and not terms.competitor_ids.has(borrower_id)
 }
 
-// Whether a pair may be shown beside a job.
+// Whether a pair may be shown beside a job. Everyone whose words may be in it has to agree.
 pub fn permits(db: State, job: Job, pair: Pair) -> Bool {
-  pair.languages == job.languages and may_lend(db, pair.client_id(), job.client_id)
+  pair.languages == job.languages
+    and may_lend(db, pair.client_id(), job.client_id)
+    and pair.lender_ids.all(id => may_lend(db, id, job.client_id))
 }
 
 // All of the memory that a job may draw on. Matching starts from this list and never sees the rest,

@@ -18,13 +18,13 @@ fn Entry.new(manager: Staff, pair: Pair) -> Entry {
   Entry { client_id: pair.client_id(), languages: pair.languages, source, target }
 }
 
-fn Entry.to_pair(self) -> Pair {
+pub fn Entry.to_pair(self, take lender_ids: List<Text> = []) -> Pair {
   wording = Wording { source: @source, target: @target }
-  Pair { languages: @languages, wording: Private(@client_id, wording) }
+  Pair { languages: @languages, wording: Private(@client_id, wording), lender_ids }
 }
 
 pub data ShownPair { key id: Text, entry: Entry }
-pub data ListedPair { pair: ShownPair, client_name: Text }
+pub data ListedPair { pair: ShownPair, client_name: Text, lender_names: List<Text> }
 pub ListedPair is fields.Fields
 
 // Gives one page of the pairs that fit a search, newest first.
@@ -32,11 +32,15 @@ export query list(manager: Staff, db: State, query: Query) -> ServerPage<ListedP
   (search_words, client_ids) = (query.search_words(), query.filter_values("client"))
   var found = List<ListedPair>()
   for row in db.pairs.all().reversed() {
-    entry = Entry(manager, row.value())
+    pair = row.value()
+    entry = Entry(manager, pair)
     if not client_ids.is_empty() and not client_ids.has(entry.client_id) { continue }
     if not search_words.all(word => entry.mentions(word)) { continue }
-    client_name = clients.name_of(db, entry.client_id)
-    found.push(ListedPair { pair: ShownPair { id: row.key(), entry }, client_name })
+    found.push(ListedPair {
+      pair: ShownPair { id: row.key(), entry },
+      client_name: clients.name_of(db, entry.client_id),
+      lender_names: clients.names_of(db, pair.lender_ids),
+    })
   }
 
   query.page_of(found)
@@ -57,7 +61,7 @@ export mutation update(manager: Staff, edit db: State, id: Text, change: Edit<En
   entry = change.over(saved)
   if entry != saved {
     check_is_new(manager, db, entry)
-    db.pairs.put(id, entry.to_pair())
+    db.pairs.put(id, entry.to_pair(pair.lender_ids))
   }
 
   entry
@@ -71,6 +75,25 @@ export mutation delete(manager: Staff, edit db: State, seen: Seen<List<ShownPair
   }))
 
   for shown in seen.value { db.pairs.remove(shown.id) }
+}
+
+// Adds those of a client's pairs that it doesn't have yet, and returns how many that was.
+pub fn add_missing(
+  manager: Staff,
+  edit db: State,
+  edit tx: Tx,
+  client_id: Str,
+  pairs: [Pair],
+) -> Int {
+  var known = Set.of(entries_of(manager, db, client_id)), added = 0
+  for pair in pairs {
+    if not known.add(Entry(manager, pair)) { continue }
+    id = tx.new_id()
+    db.pairs.insert(id, pair)
+    added += 1
+  }
+
+  added
 }
 
 fn check_is_new(manager: Staff, db: State, entry: Entry) {

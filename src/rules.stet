@@ -23,6 +23,13 @@ pub State is saved_state.Stored {
     kept_pairs = tx.keeps_rule("only a manager changes the memory", managers_keep_pairs)
     proved require kept_pairs
 
+    lenders_stay = pairs.all_changes(before.pairs, (_, was, pair) => {
+      was is none or pair is none or pair?.lender_ids == was?.lender_ids
+    })
+
+    kept_lenders = tx.keeps_rule("correcting a pair doesn't free it of its lenders", lenders_stay)
+    proved require kept_lenders
+
     managers_keep_jobs =
       jobs.all_changes(before.jobs, (_, was, job) => is_manager or is_only_finished(was, job))
     kept_jobs =
@@ -67,7 +74,10 @@ pub State is saved_state.Stored {
     proved require kept_writers
 
     finished_is_whole = jobs.all_changes(before.jobs, (number, was, job) => {
-      was?.stage != :open or job?.stage != :finished or after.untranslated_count(number) == 0
+      was?.stage != :open
+        or job is none
+        or job?.stage == :open
+        or after.untranslated_count(number) == 0
     })
 
     kept_whole = tx.keeps_rule("a job is only finished once it's all translated", finished_is_whole)
@@ -105,7 +115,9 @@ pub State is saved_state.Stored {
 pub fn State.refers_to_client(self, id: Str) -> Bool {
   @clients.count_by(it => it.competitor, id) > 0
     or @pairs.count_by(it => it.client, id) > 0
+    or @pairs.count_by(it => it.lender, id) > 0
     or @jobs.count_by(it => it.client, id) > 0
+    or @sentences.count_by(it => it.lender, id) > 0
 }
 
 fn is_only_finished(old_job: Job?, new_job: Job?) -> Bool {

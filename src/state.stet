@@ -53,14 +53,21 @@ pub type TargetText = Text
 pub data Wording { source: SourceText, target: TargetText }
 
 // A sentence and its translation. The wording's owner is the client that it was translated for.
-pub data Pair { languages: Languages, wording: Private<Wording> }
+// `lender_ids` are the other clients whose matches the translator had beside it. Their terms apply
+// too, or a competitor could get their words at second hand.
+pub data Pair { languages: Languages, wording: Private<Wording>, lender_ids: List<Text> = [] }
 
 pub fn Pair.client_id(self) -> Str { @wording.owner }
 
-pub data PairIndexes { client: store.Index<Text> }
+pub fn Pair.owner_ids(self) -> List<Text> { @lender_ids + [@wording.owner] }
+
+pub data PairIndexes { client: store.Index<Text>, lender: store.Index<Text> }
 
 pub PairIndexes is store.Indexes<Text, Pair> {
-  fn add_keys(edit self, _id: Text, pair: Pair) { @client.add(pair.client_id()) }
+  fn add_keys(edit self, _id: Text, pair: Pair) {
+    @client.add(pair.client_id())
+    for id in pair.lender_ids { @lender.add(id) }
+  }
 }
 
 // ## Jobs
@@ -73,7 +80,8 @@ pub type Note = Text where it.char_count() <= 2_000, "Keep this to 2,000 charact
 // The part of a job that a manager can correct later.
 pub data Brief { title: Title, due: time.Date?, instructions: Note }
 
-pub type Stage = open | finished
+// A job is `filed` once a manager has put its translations in the memory.
+pub type Stage = open | finished | filed
 
 // `revision` goes up whenever the job changes hands, so that a late decision can be refused.
 pub data Job {
@@ -97,14 +105,24 @@ pub JobIndexes is store.Indexes<Int, Job> {
   }
 }
 
-pub data Sentence { source: Private<Text>, starts_paragraph: Bool, translation: Private<SavedText> }
+// `lender_ids` become the pair's when the job is filed.
+pub data Sentence {
+  source: Private<Text>,
+  starts_paragraph: Bool,
+  translation: Private<SavedText>,
+  lender_ids: List<Text> = [],
+}
 
-pub data SentenceIndexes { untranslated: store.Index<Int> }  // by job number
+pub data SentenceIndexes {
+  untranslated: store.Index<Int>,  // by job number
+  lender: store.Index<Text>,
+}
 
 pub SentenceIndexes is store.Indexes<(Int, Int), Sentence> {
   fn add_keys(edit self, key: (Int, Int), sentence: Sentence) {
     translation = sentence.translation.read_for_index(@untranslated)
     if unicode.trim(translation.text).is_empty() { @untranslated.add(key.0) }
+    for id in sentence.lender_ids { @lender.add(id) }
   }
 }
 

@@ -135,3 +135,11 @@ test "a freelancer can't change or reopen a finished job" {
     job.stage = :open
   }))
 }
+
+test "a pair keeps its lenders, who can't be deleted" {
+  borrowed = Pair { ..pair_of("cedar"), lender_ids: ["alder"] }
+  before = sample_after(db => db.pairs.put("stop", borrowed))
+  expect is_allowed_from(before, "mia", db => db.pairs.remove("stop"))
+  expect not is_allowed_from(before, "mia", db => db.pairs.put("stop", pair_of("cedar")))
+  expect not is_allowed_from(before, "mia", db => db.clients.remove("alder"))
+}

@@ -18,7 +18,7 @@ pub data Suggestions { key position: Int, count: Int, closest: List<Suggestion> 
 
 pub fn candidates(db: State, pass: JobPass) -> List<Candidate> {
   access.borrow(db, pass)
-    .map(loan => Candidate(loan.wording.source, loan.wording.target, loan.is_own))
+    .map(loan => Candidate(loan.wording.source, loan.wording.target, loan.is_own, loan.lender_ids))
 }
 
 pub fn Suggestions.new(position: Int, sentence: Str, permitted: [Candidate]) -> Suggestions {
@@ -32,6 +32,11 @@ pub fn Suggestions.new(position: Int, sentence: Str, permitted: [Candidate]) -> 
   })
 
   Suggestions { position, count: matches.size, closest }
+}
+
+// The other clients whose words are in the matches that are shown beside a sentence.
+pub fn lenders_beside(db: State, pass: JobPass, sentence: Str) -> List<Text> {
+  shown(ranking.rank(sentence, candidates(db, pass))).flat_map(found => found.candidate.lender_ids)
 }
 
 fn shown(matches: [Match]) -> [Match] { matches[..min(most_shown, matches.size)] }

@@ -56,6 +56,10 @@ export mutation write(user: User, edit db: State, number: Int, position: Int, ty
   var translation = pass.read(sentence.translation)
   translation.apply(typed)
   sentence.translation = Private(state.owner_for_job(number), translation)
+  for id in suggestions.lenders_beside(db, pass, pass.read(sentence.source)) {
+    if not sentence.lender_ids.has(id) { sentence.lender_ids.push(id) }
+  }
+
   db.sentences.put((number, position), sentence)
 }
 
@@ -68,7 +72,7 @@ fn nearest_page(db: State, number: Int, page: Int) -> Size { page.clamp(1, page_
 fn rows_on(db: State, pass: JobPass, page: Int) -> List<Row> {
   first = (nearest_page(db, pass.number, page) - 1) * page_size
   db.sentences.all().under(pass.number).from((pass.number, first)).limit(page_size).map(row => {
-    Sentence { source, starts_paragraph, translation } = row.value()
+    Sentence { source, starts_paragraph, translation, .. } = row.value()
     Row {
       position: row.key().1,
       source: pass.read(source),

@@ -50,6 +50,7 @@ pub table status_label(status: Status) -> Str {
   :unassigned  => "Unassigned"
   :in_progress => "In progress"
   :finished    => "Finished"
+  :filed       => "In memory"
 }
 
 pub view StatusBadge(job: Summary) {

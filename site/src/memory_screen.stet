@@ -1,6 +1,7 @@
 // The whole memory, which only managers can browse.
 import calls
 import icons { Icon }
+import locale
 import extra/data_table { FilterOption, Query }
 import widgets/dialog
 import ../../src/memory { ListedPair, ShownPair }
@@ -103,7 +104,14 @@ view PairCell(listed: ListedPair, field: Text, on.edit) {
       {@entry.source}
     </span>
     "target" => <span dir="auto" lang={@entry.languages.target.code}>{@entry.target}</span>
-    "client" => "{listed.client_name}"
+    "client" => <div>
+      {listed.client_name}
+      if not listed.lender_names.is_empty() {
+        <small class="lenders muted">
+          "Also on the terms of {locale.list(listed.lender_names)}"
+        </small>
+      }
+    </div>
     "languages" => "{@entry.languages.short_label()}"
     else => <button
       class="ghost icon small"

@@ -2,6 +2,7 @@
 import calls
 import locale
 import widgets/dialog
+import widgets/toasts
 import ../../src/handover
 import ../../src/jobs { Standing, Summary }
 import ./assignment { AssignDialog }
@@ -26,7 +27,9 @@ pub view NextStep(job: Summary) {
       :finished => {
         <FinishedBy job={job}/>
         <button class="end" on.click={@is_sending_back = true}>"Send back"</button>
+        <FileButton job={job}/>
       }
+      :filed => <FinishedBy job={job}/>
     }
   </div>
   if @is_assigning {
@@ -41,6 +44,23 @@ view FinishedBy(job: Summary) {
   at = job.finished_at else return
 
   <p>"{job.freelancer_name} finished this on {locale.moment_date(at)}."</p>
+}
+
+view FileButton(job: Summary) {
+  live decision = calls.deciding_on(Standing { number: job.number, revision: job.revision })
+
+  <button
+    class="primary"
+    on.click={
+      detail = "They'll be kept on {job.client_name}'s terms. Any that was written beside another client's match stays on that client's terms too. The job can't be sent back afterward."
+      if await dialog.confirm("Add these translations to the memory?", detail, accept: "Add them") {
+        added = await Server.handover.file(@decision.seen)
+        toasts.show("{added.with_noun("new pair", "new pairs")} added.", kind: :success)
+      }
+    }
+  >
+    "Add to memory"
+  </button>
 }
 
 view SendBackDialog(job: Summary, on.close) {

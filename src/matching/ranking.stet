@@ -4,19 +4,26 @@ import ./distance
 import ./sketch
 import ./words
 
-// A pair that the job may borrow. `is_own` says that it was translated for the job's own client.
+// A pair that the job may borrow. `is_own` says that it was translated for the job's own client,
+// and `lender_ids` are the other clients that have a say in it.
 pub type Candidate {
   pub readonly source: Text,
   pub readonly target: Text,
   pub readonly is_own: Bool,
+  pub readonly lender_ids: List<Text>,
   words: List<Text>,
   sketch: u64,
 }
   claim sketch.is_sketch_of(@sketch, @words)
 
-pub fn Candidate.new(source: Str, target: Str, is_own: Bool) -> Candidate {
+pub fn Candidate.new(
+  source: Str,
+  target: Str,
+  is_own: Bool,
+  take lender_ids: List<Text> = [],
+) -> Candidate {
   keys = words.keys(source)
-  Candidate { source, target, is_own, sketch: sketch.of(keys), words: keys }
+  Candidate { source, target, is_own, lender_ids, sketch: sketch.of(keys), words: keys }
 }
 
 pub data Match { candidate: Candidate, changes: Int }
@@ -82,9 +89,10 @@ fn resembling(wanted: [Text], candidates: [Candidate]) -> List<Match> {
 
 // Ties go to the very same text, then to the client's own pair, and then by the wording. No id or
 // date has a say, so the order doesn't depend on when a pair was entered, or on what else was.
-fn Match.place(self, sentence: Str) -> (Int, Bool, Bool, Text, Text) {
-  Candidate { source, target, is_own, .. } = @candidate
-  (@changes, source != sentence, not is_own, source, target)
+// The lenders only decide which copy of a repeated wording is kept, which nobody can see.
+fn Match.place(self, sentence: Str) -> (Int, Bool, Bool, Text, Text, Size) {
+  Candidate { source, target, is_own, lender_ids, .. } = @candidate
+  (@changes, source != sentence, not is_own, source, target, lender_ids.size)
 }
 
 // Several clients may have the same pair, which would crowd out the other matches.

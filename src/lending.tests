@@ -1,0 +1,101 @@
+// What becomes of a client's terms when a finished job goes into the memory.
+import calls { Edit, Seen }
+import test_tabs { css }
+import server/scenarios
+import ./agency { Agency, open_agency }
+import ./clients { delete_client, set_terms }
+import ./handover { finished_job }
+import ./jobs { standing }
+import ./main { play }
+import ./memory { Entry, ShownPair, add_pair, all_pairs }
+
+with scenarios
+
+fn file_job(agency: Agency, number: Int) -> Int {
+  agency.mia.send(Server.handover.file(standing(agency.mia, number)))
+}
+
+test "a manager adds a finished job to the memory, where the next job finds it" with test_tabs {
+  play(() => {
+    agency = open_agency()
+    add_pair(agency.mia, agency.alder, "Close the lid.", "Deckel zu.")
+    number = finished_job(agency, agency.cedar, "Close the door.", " Tür zu.\n")
+    tab = agency.mia.open_tab("/jobs/{number}")
+    tab.click("Add to memory")
+    tab.click("Add them")
+    expect tab.is_visible("1 new pair added.") and tab.is_visible("In memory")
+    tab.click("Memory")
+    expect tab.texts(css(".lenders")) == ["Also on the terms of Alder"]
+    expect agency.shown_targets(agency.give_job(agency.cedar, "Close the door."))
+      == ["Tür zu.", "Deckel zu."]
+  })
+}
+
+test "only a finished job is filed, once, and without the pairs that its client has" {
+  play(() => {
+    agency = open_agency()
+    expect file_job(agency, agency.give_job(agency.alder, "Stop.")) fails e and e.kind is :invalid
+    add_pair(agency.mia, agency.alder, "Stop.", "Halt.")
+    number = finished_job(agency, agency.alder, "Stop.", "Halt.")
+    expect file_job(agency, number) == 0
+    expect file_job(agency, number) fails e and e.kind is :invalid
+    expect agency.mia.send(Server.handover.send_back(standing(agency.mia, number), "")) fails e
+      and e.kind is :invalid
+  })
+}
+
+test "a competitor doesn't get a client's words by way of other jobs" {
+  play(() => {
+    agency = open_agency()
+    add_pair(agency.mia, agency.alder, "Fold the red lever down.", "Geheim")
+    _ = file_job(
+      agency,
+      finished_job(agency, agency.cedar, "Fold the red handle up.", "Zweite Hand"),
+    )
+
+    // This one is too far from Alder's sentence to match it, but it matches Cedar's copy.
+    _ = file_job(
+      agency,
+      finished_job(agency, agency.cedar, "Push that red handle up.", "Dritte Hand"),
+    )
+    _ = file_job(agency, finished_job(agency, agency.cedar, "Enjoy your ride.", "Gute Fahrt"))
+
+    expect agency.shown_targets(agency.give_job(agency.birch, "Fold the red handle up.")).is_empty()
+    expect agency.shown_targets(agency.give_job(agency.birch, "Enjoy your ride.")) == ["Gute Fahrt"]
+    expect agency.shown_targets(agency.give_job(agency.alder, "Fold the red handle up."))
+      == ["Zweite Hand", "Geheim", "Dritte Hand"]
+  })
+}
+
+test "a lender's terms outlast a correction, and the deletion of its own pair" {
+  play(() => {
+    agency = open_agency()
+    add_pair(agency.mia, agency.alder, "Stop.", "Geheim")
+    lent = all_pairs(agency.mia)
+    number = finished_job(agency, agency.cedar, "Stop.", "Geheim!")
+    agency.mia.send(Server.memory.delete(Seen.of(lent)))
+    expect delete_client(agency.mia, agency.alder) fails e
+      and e.message.contains("has lent to a job")
+
+    _ = file_job(agency, number)
+    ShownPair { id, entry } = copy all_pairs(agency.mia)[0]
+    _ = agency.mia.send(Server.memory.update(id, Edit.of(entry, Entry {
+      ..entry,
+      target: "Geheim.",
+    })))
+
+    next_job = agency.give_job(agency.cedar, "Stop.")
+    expect agency.shown_targets(next_job) == ["Geheim."]
+    set_terms(agency.mia, agency.alder, allows_reuse: false)
+    expect agency.shown_targets(next_job).is_empty()
+  })
+}
+
+test "a client whose pair was never shown has no say in a translation" {
+  play(() => {
+    agency = open_agency()
+    add_pair(agency.mia, agency.birch, "Stop.", "Geheim")
+    _ = file_job(agency, finished_job(agency, agency.cedar, "Stop.", "Halt."))
+    expect agency.shown_targets(agency.give_job(agency.alder, "Stop.")) == ["Halt."]
+  })
+}
