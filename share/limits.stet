@@ -2,4 +2,5 @@
 pub const max_source_length = 1_000
 pub const max_translation_length = 3_000
 
-pub const max_sentences = 2_000  // in one job
+pub const max_sentences = 2_000     // in one job
+pub const max_pasted_pairs = 5_000  // at one time

@@ -16,6 +16,8 @@
 .top-aligned { align-items: start }
 .names { display: flex; flex-wrap: wrap; gap: 0.375rem; margin: 0; padding: 0; list-style: none }
 
+/* The memory */
+.pasted-rows { min-height: 8rem; max-height: 14rem; white-space: pre }
 .lenders { display: block; max-width: 12rem; white-space: normal }
 
 /* Jobs */

@@ -6,6 +6,7 @@ import extra/data_table { Query, ServerPage }
 import server/backend { Staff, Tx }
 import server/private_rows { Private }
 import ../share/languages { Languages }
+import ../share/pasting
 import ./access
 import ./clients
 import ./state { Pair, SourceText, State, TargetText, Wording }
@@ -53,6 +54,31 @@ fn Entry.mentions(self, word: Str) -> Bool {
 export mutation add(manager: Staff, edit db: State, edit tx: Tx, entry: Entry) {
   check_is_new(manager, db, entry)
   db.pairs.insert(tx.new_id(), entry.to_pair())
+}
+
+// `rows` is two columns from a spreadsheet.
+pub data Batch { client_id: Text, languages: Languages, rows: Text }
+
+// Pairs are skipped if the client already has them.
+pub data BatchOutcome { added: Int, skipped: Int }
+
+export mutation add_batch(
+  manager: Staff,
+  edit db: State,
+  edit tx: Tx,
+  batch: Batch,
+) -> BatchOutcome {
+  Batch { client_id, languages, rows } = batch
+  _ = clients.find(db, client_id)
+  pasted = match pasting.read(rows) {
+    :pairs(found) => found
+    :problem(problem) => fail calls.invalid("{problem}", field: "rows")
+  }
+
+  pairs =
+    pasted.map(it => Entry { client_id, languages, source: it.source, target: it.target }.to_pair())
+  added = add_missing(manager, edit db, edit tx, client_id, pairs)
+  BatchOutcome { added, skipped: pairs.size - added }
 }
 
 export mutation update(manager: Staff, edit db: State, id: Text, change: Edit<Entry>) -> Entry {

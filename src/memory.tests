@@ -85,3 +85,24 @@ test "a pair that has been corrected isn't deleted from a screen that's behind" 
     expect all_pairs(mia).size == 1
   })
 }
+
+test "a manager pastes many pairs, which are added together or not at all" with test_tabs {
+  play(() => {
+    mia = signed_in("admin")
+    add_pair(mia, add_private_client(mia, "Alder"), "Stop.", "Halt.")
+    tab = mia.open_tab("/memory")
+    tab.click("Paste many")
+    tab.type(css("dialog select", showing: "Choose a client"), "Alder")
+    tab.type(css(".pasted-rows"), "Go.\tLos.\nWait.\t")
+    expect tab.texts(css(".paste-preview")) == ["Row 2 has no translation."]
+    tab.click("Add to memory")
+    expect all_pairs(mia).size == 1
+
+    tab.type(css(".pasted-rows"), "Go.\tLos.\nStop.\tHalt.\nWait.\tWarten.\nGo.\tLos.\nRun.\tLauf.")
+    expect tab.texts(css(".paste-preview"))
+      == ["5 pairs. In the first, “Go.” is translated as “Los.”"]
+    tab.click("Add to memory")
+    expect tab.is_visible("3 pairs added, and 2 already there.")
+    expect listed_sentences(tab) == ["Run.", "Wait.", "Go.", "Stop."]
+  })
+}

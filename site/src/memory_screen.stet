@@ -7,6 +7,7 @@ import widgets/dialog
 import ../../src/memory { ListedPair, ShownPair }
 import ./layout { Shell }
 import ./pair_dialogs { NewPairDialog, PairEditor }
+import ./paste_dialog { PasteDialog }
 import ../../src/clients
 
 view MemoryScreen(
@@ -44,6 +45,7 @@ view MemoryScreen(
     on.query: (@search, @filter, @sort, @page, @page_size) = value.parts(),
   )
   var is_adding = false
+  var is_pasting = false
   var edited_id: Text? = none
 
   <title>"Memory"</title>
@@ -52,6 +54,9 @@ view MemoryScreen(
       <h1>"Memory"</h1>
       <p>"Freelancers can't browse this. They see a pair only as a permitted match."</p>
     </hgroup>
+    <button disabled={@clients.is_empty()} on.click={@is_pasting = true}>
+      <Icon name={icons.clipboard_paste}/>"Paste many"
+    </button>
     <button class="primary" disabled={@clients.is_empty()} on.click={@is_adding = true}>
       <Icon name={icons.plus}/>"Add a pair"
     </button>
@@ -80,6 +85,9 @@ view MemoryScreen(
 
   if @is_adding {
     <NewPairDialog clients={@clients} on.close={@is_adding = false}/>
+  }
+  if @is_pasting {
+    <PasteDialog clients={@clients} on.close={@is_pasting = false}/>
   }
   if @found.rows.first_where(listed => @edited_id == listed.pair.id) is some(listed) {
     <PairEditor pair={listed.pair} clients={@clients} on.close={@edited_id = none}/>

@@ -1,0 +1,40 @@
+// Reads pairs that were copied from two columns of a spreadsheet. The page shows the result as a
+// preview, and the server reads the text again when it's saved.
+import unicode
+import extra/data_table/clipboard_text
+import ./limits { max_pasted_pairs, max_source_length, max_translation_length }
+
+pub data PastedPair { source: Text, target: Text }
+
+// One bad row stops them all, so that nobody has to work out which were added.
+pub type Pasted = pairs(List<PastedPair>) | problem(Text)
+
+pub fn read(text: Str) -> Pasted {
+  var pairs = List<PastedPair>()
+  for i, row in clipboard_text.read(text) {
+    cells = row.map(cell => Text(unicode.trim(cell)))
+    if cells.all(cell => cell.is_empty()) { continue }
+    if problem_with(cells) is some(problem) { return :problem("Row {i + 1} {problem}.") }
+    pairs.push(PastedPair { source: cells[0], target: cells[1] })
+  }
+
+  if pairs.is_empty() { return :problem("Paste at least one row.") }
+  if pairs.size > max_pasted_pairs { return :problem("Paste up to 5,000 rows at a time.") }
+  :pairs(pairs)
+}
+
+fn problem_with(cells: [Text]) -> Str? {
+  if cells.size != 2 {
+    return "should have two columns, a sentence and its translation"
+  }
+
+  (source, target) = (cells[0], cells[1])
+  if source.is_blank() { return "has no sentence" }
+  if target.is_blank() { return "has no translation" }
+  if source.char_count() > max_source_length { return "has a sentence of over 1,000 characters" }
+  if target.char_count() > max_translation_length {
+    return "has a translation of over 3,000 characters"
+  }
+
+  none
+}

@@ -1,0 +1,22 @@
+fn described(text: Str) -> Text {
+  match read(text) {
+    :pairs(pairs) => pairs.map(pair => "{pair.source}={pair.target}").join("|")
+    :problem(problem) => problem
+  }
+}
+
+expect described("Stop.\t Halt. \r\n\r\nGo, now.\tLos.\r\n") == "Stop.=Halt.|Go, now.=Los."
+
+// A spreadsheet quotes a cell that has a line break. If a sentence begins with a quotation as well,
+// the quotes are ambiguous, and the paste is refused rather than guessed at.
+expect described("\"Go,\" I said.\tLos.") == "\"Go,\" I said.=Los."
+expect described("\"Two\nlines\"\tZwei") == "Two\nlines=Zwei"
+expect described("\"Go,\" I said.\tLos.\n\"Two\nlines\"\tZwei").starts_with("Row 2 should have")
+
+expect described(each("", "\t\n")) == "Paste at least one row."
+expect described("Stop.\tHalt.\n\nGo.\t ") == "Row 3 has no translation."
+expect described("\tLos.") == "Row 1 has no sentence."
+expect described(each("Stop.", "1\tStop.\tHalt.")).starts_with("Row 1 should have two columns")
+expect described("{"é".repeat(1_001)}\tLos.").starts_with("Row 1 has a sentence of over")
+expect described("Go.\t{"é".repeat(3_001)}").starts_with("Row 1 has a translation of over")
+expect described("Go.\tLos.\n".repeat(5_001)) == "Paste up to 5,000 rows at a time."
