@@ -48,7 +48,8 @@ fn set_up_users(name: Str) -> Customer {
     staff: [copy admin, copy clerk],  // They may see every user's data.
     staff_only: [
       "/_calls/people/*", "/_calls/assignments/*", "/_calls/clients/*",
-      "/_calls/handover/send_back", "/_calls/handover/file", "/_calls/jobs/*", "/_calls/memory/*",
+      "/_calls/handover/send_back", "/_calls/handover/file", "/_calls/handover/translated_text",
+      "/_calls/jobs/*", "/_calls/memory/*",
     ],
     refused: [(signed_out, "/_calls/account/profile"), (clerk, only_for_admins)],
     leavers: [(leaver, admin.new_call(Server.people.set_disabled(leaver_id, true)))],

@@ -1,4 +1,5 @@
-// The end of a job. Its freelancer marks it finished, and a manager sends it back or files it.
+// The end of a job. Its freelancer marks it finished, and a manager sends it back, or downloads and
+// files it.
 import calls { Seen }
 import unicode
 import server/backend { Staff, Tx, User }
@@ -6,7 +7,7 @@ import ./access
 import ./jobs { Standing }
 import ./memory
 import ./memory { Entry }
-import ./state { Job, State }
+import ./state { Job, Sentence, State }
 
 pub type Feedback = state.Note
 
@@ -47,7 +48,7 @@ export mutation file(manager: Staff, edit db: State, edit tx: Tx, seen: Seen<Sta
       client_id: job.client_id,
       languages: job.languages,
       source: access.read_as_manager(manager, sentence.source),
-      target: unicode.trim(access.read_as_manager(manager, sentence.translation).text),
+      target: translation_of(manager, sentence),
     }
 
     entry.to_pair(sentence.lender_ids)
@@ -55,4 +56,25 @@ export mutation file(manager: Staff, edit db: State, edit tx: Tx, seen: Seen<Sta
 
   db.jobs.put(number, Job { ..job, stage: :filed, revision: job.revision + 1 })
   memory.add_missing(manager, edit db, edit tx, job.client_id, pairs)
+}
+
+// A finished job's translation as one text, with the paragraphs of its source.
+export query translated_text(manager: Staff, db: State, number: Int) -> Text {
+  job = jobs.find(db, number)
+  if job.stage == :open { fail calls.invalid("This job isn't finished yet.") }
+  space = if job.languages.target is :chinese | :japanese { "" } else { " " }
+  var text = ""
+  for sentence in db.sentences.all().under(number).values() {
+    if not text.is_empty() {
+      text.add(if sentence.starts_paragraph { "\n\n" } else { space })
+    }
+
+    text.add(translation_of(manager, sentence))
+  }
+
+  "{text}\n"
+}
+
+fn translation_of(manager: Staff, sentence: Sentence) -> Text {
+  unicode.trim(access.read_as_manager(manager, sentence.translation).text)
 }

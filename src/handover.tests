@@ -142,3 +142,21 @@ test "both lists say where each job stands, and only an unfinished one is overdu
     expect tab.count(css("#finished li")) == 1
   })
 }
+
+test "a manager downloads a finished translation, in the source's paragraphs" with test_tabs {
+  play(() => {
+    agency = open_agency()
+    number = agency.give_job(agency.alder, "Safety\nStop. Go.")
+    for position, text in ["Sicherheit", "Halt. ", "Los."] {
+      translate(agency.jonas, number, position, text)
+    }
+
+    expect agency.mia.send(Server.handover.translated_text(number)) fails e and e.kind is :invalid
+    finish_job(agency.jonas, number)
+
+    tab = agency.mia.open_tab("/jobs/{number}")
+    tab.click("Download")
+    expect tab.downloads().map(file => (file.name, file.text()))
+      == [("Manual (German).txt", "Sicherheit\n\nHalt. Los.\n")]
+  })
+}

@@ -1,5 +1,7 @@
 // Says where a job stands, and offers what a manager can do about that.
+import browser
 import calls
+import icons { Icon }
 import locale
 import widgets/dialog
 import widgets/toasts
@@ -26,10 +28,14 @@ pub view NextStep(job: Summary) {
       }
       :finished => {
         <FinishedBy job={job}/>
-        <button class="end" on.click={@is_sending_back = true}>"Send back"</button>
+        <DownloadButton job={job}/>
+        <button on.click={@is_sending_back = true}>"Send back"</button>
         <FileButton job={job}/>
       }
-      :filed => <FinishedBy job={job}/>
+      :filed => {
+        <FinishedBy job={job}/>
+        <DownloadButton job={job}/>
+      }
     }
   </div>
   if @is_assigning {
@@ -44,6 +50,18 @@ view FinishedBy(job: Summary) {
   at = job.finished_at else return
 
   <p>"{job.freelancer_name} finished this on {locale.moment_date(at)}."</p>
+}
+
+view DownloadButton(job: Summary) {
+  <button
+    class="end"
+    on.click={
+      text = await Server.handover.translated_text(job.number)
+      Files.download(File([text], "{job.brief.title} ({job.languages.target.label}).txt"))
+    }
+  >
+    <Icon name={icons.download}/>"Download"
+  </button>
 }
 
 view FileButton(job: Summary) {
