@@ -26,6 +26,10 @@ fn can_take_jobs(member: Member) -> Bool {
   member.role == Role.freelancer.rank() and not member.disabled
 }
 
+pub fn is_available(tx: Tx, id: Str) -> Bool {
+  tx.members.get(id) is some(member) and can_take_jobs(member)
+}
+
 fn describe(db: State, id: Str, client_id: Str) -> Freelancer {
   in_hand = db.jobs.all_with_key(it => it.freelancer, id).values().filter(job => job.stage == :open)
   var rival_ids = List<Text>()
@@ -60,18 +64,19 @@ export mutation assign(
     fail calls.invalid("This job is finished. Send it back first.")
   }
 
-  if freelancer_id is some(id)
-      and not (tx.members.get(id) is some(member) and can_take_jobs(member)) {
+  if freelancer_id is some(id) and not is_available(tx, id) {
     fail calls.invalid("That person is no longer one of the agency's freelancers.")
   }
 
   db.jobs.put(seen.value.number, Job { ..job, freelancer_id, revision: job.revision + 1 })
 }
 
-// For an account that's about to be removed.
+// Frees the unfinished jobs of someone who is no longer a freelancer, so that they aren't
+// forgotten.
 pub fn unassign_all(edit db: State, freelancer_id: Str) {
   for number in db.jobs.all_with_key(it => it.freelancer, freelancer_id).keys() {
     job = jobs.find(db, number)
+    if job.stage != :open { continue }
     db.jobs.put(number, Job { ..job, freelancer_id: none, revision: job.revision + 1 })
   }
 }

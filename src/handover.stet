@@ -4,6 +4,7 @@ import calls { Seen }
 import unicode
 import server/backend { Staff, Tx, User }
 import ./access
+import ./assignments
 import ./jobs { Standing }
 import ./memory
 import ./memory { Entry }
@@ -28,11 +29,31 @@ export mutation finish(user: User, edit db: State, edit tx: Tx, seen: Seen<Stand
   })
 }
 
-// The freelancer gets the job again, with its matches.
-export mutation send_back(_: Staff, edit db: State, seen: Seen<Standing>, feedback: Feedback) {
+// The freelancer gets the job again, with its matches. If they've left, it's unassigned.
+export mutation send_back(
+  _: Staff,
+  edit db: State,
+  edit tx: Tx,
+  seen: Seen<Standing>,
+  feedback: Feedback,
+) {
   job = jobs.find_as_seen(db, seen)
   if job.stage != :finished { fail calls.invalid("Only a finished job can be sent back.") }
-  reopened = Job { ..job, stage: :open, finished_at: none, feedback, revision: job.revision + 1 }
+  freelancer_id: Text? = if job.freelancer_id is some(id) and assignments.is_available(tx, id) {
+    id
+  } else {
+    none
+  }
+
+  reopened = Job {
+    ..job,
+    freelancer_id,
+    stage: :open,
+    finished_at: none,
+    feedback,
+    revision: job.revision + 1,
+  }
+
   db.jobs.put(seen.value.number, reopened)
 }
 

@@ -8,6 +8,7 @@ import ./jobs { add_job, standing, summary }
 import ./main { play }
 import ./memory { add_pair }
 import ./work { first_draft, translate }
+import ./people
 
 with scenarios
 
@@ -158,5 +159,23 @@ test "a manager downloads a finished translation, in the source's paragraphs" wi
     tab.click("Download")
     expect tab.downloads().map(file => (file.name, file.text()))
       == [("Manual (German).txt", "Sicherheit\n\nHalt. Los.\n")]
+  })
+}
+
+test "a freelancer who leaves or is promoted keeps only the jobs that they finished" {
+  play(() => {
+    agency = open_agency()
+    (done, in_hand) =
+      (finished_job(agency, agency.alder, "Stop.", "Halt."), agency.give_job(agency.alder, "Go."))
+    agency.mia.send(
+      each(
+        Server.people.set_disabled(agency.jonas_id, true),
+        Server.people.set_role(agency.jonas_id, :manager),
+      )
+    )
+    expect summary(agency.mia, in_hand).status == :unassigned
+    expect summary(agency.mia, done).freelancer_name == "jonas"
+    agency.mia.send(Server.handover.send_back(standing(agency.mia, done), ""))
+    expect summary(agency.mia, done).status == :unassigned
   })
 }
