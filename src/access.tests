@@ -1,57 +1,161 @@
+import calls { Seen }
+import time
 import server/access_test { Customer }
-import server/scenarios { anonymous }
+import server/scenarios { TestClient, anonymous }
 import server/two_worlds
-import ./account { joined, signed_in }
+import ../share/languages { usual_languages }
+import ./account { signed_in }
+import ./agency { open_agency }
+import ./assignments { assign_job }
+import ./clients { add_private_client, set_terms }
+import ./handover { finish_job }
+import ./jobs { add_job }
 import ./main { play }
+import ./memory { Entry, add_pair, all_pairs }
 import ./people { invited }
+import ./work { first_draft, translate }
+
+with scenarios
 
 // This fails if a freelancer can see or change what's another's, or use what's only for managers.
 // It finds each export by itself.
-test "each route keeps users apart" with scenarios {
+test "each route keeps freelancers apart" {
   set_time_limit(5m)
-  access_test.run(play, set_up_users, [
+  access_test.run(play, set_up_freelancer, [
     :shared("/_calls/account/join"),
     :shared("/_calls/reset/*"),
   ])
 }
 
-// This plays a scene twice, changing only a secret, and fails if any route then sends an outsider
-// something different.
-test "only a manager can tell what a freelancer's email address is" with scenarios {
-  set_time_limit(5m)
-  two_worlds.run(play, worlds => {
-    (admin, (bo, _)) = (signed_in("admin"), invited("bo"))
-    _ = worlds.secretly_either(
-      owner: admin,
-      outsiders: [bo, anonymous()],
-      () => admin.post_call(Server.people.invite("Ann", "ann@example.com", :freelancer)),
-      () => admin.post_call(Server.people.invite("Ann", "amy@example.com", :freelancer)),
-    )
-  })
-}
+// These list what a role may use after `except`, so that a route that's added later is refused too.
+const not_for_freelancers = """
+  /_calls/* except /_calls/work/* /_calls/handover/finish /_calls/account/* /_calls/reset/*
+  /_calls/session /_calls/sign_out
+  """
 
-// List what a lower role may use after `except`, so that a route that's added later is refused too.
 const only_for_admins = """
   /_calls/people/* except /_calls/people/list /_calls/people/invite /_calls/people/withdraw
   /_calls/people/set_disabled
   """
 
-// This is called for each of two users, on one server. If the test can't make an export work, it
-// prints a line to add here, and a release waits for that.
-fn set_up_users(name: Str) -> Customer {
-  (user, signed_out, admin) = (joined(name), joined("old-{name}"), signed_in("admin"))
+// This is called for each of two freelancers, on one server. Each has a client of their own, with a
+// pair, an unfinished job and a finished one.
+fn set_up_freelancer(name: Str) -> Customer {
+  ((freelancer, id), admin) = (invited(name), signed_in("admin"))
+  (signed_out, _) = invited("old-{name}")
   expect signed_out.post("/_calls/sign_out", "").status() == 204
-  ((clerk, _), (leaver, leaver_id)) =
+  ((manager, _), (leaver, leaver_id)) =
     (invited("clerk-{name}", :manager), invited("left-{name}", :manager))
+
+  client_id = add_private_client(admin, "Client of {name}")
+  add_pair(admin, client_id, "Feed the {name} now.", "Füttere den {name} jetzt.")
+  for is_finished in [true, false] {
+    number = add_job(
+      admin,
+      client_id,
+      "Feed the {name}.",
+      title: "About the {name}",
+      due: time.Date.parse("2027-04-01"),
+    )
+    assign_job(admin, number, id)
+    translate(freelancer, number, 0, "Füttere den {name}.")
+    if is_finished { finish_job(freelancer, number) }
+  }
+
   Customer {
-    people: [user],
-    staff: [copy admin, copy clerk],  // They may see every user's data.
+    people: [copy freelancer],
+    staff: [copy admin, copy manager],
     staff_only: [
-      "/_calls/people/*", "/_calls/assignments/*", "/_calls/clients/*",
-      "/_calls/handover/send_back", "/_calls/handover/file", "/_calls/handover/translated_text",
-      "/_calls/jobs/*", "/_calls/memory/*",
+      "/_calls/assignments/*", "/_calls/clients/*", "/_calls/jobs/*", "/_calls/memory/*",
+      "/_calls/people/*", "/_calls/handover/file", "/_calls/handover/send_back",
+      "/_calls/handover/translated_text",
     ],
-    refused: [(signed_out, "/_calls/account/profile"), (clerk, only_for_admins)],
+    refused: [
+      (signed_out, "/_calls/account/profile /_calls/work/*"),
+      (freelancer, not_for_freelancers),
+      (manager, only_for_admins),
+    ],
     leavers: [(leaver, admin.new_call(Server.people.set_disabled(leaver_id, true)))],
   }
+}
+
+// The tests below play a scene twice, changing only a secret. Then the freelancer makes every call
+// that there is, and the test fails if any reply differs by a byte.
+
+test "a freelancer can't tell whether the memory has a forbidden pair" {
+  set_time_limit(5m)
+  is_by_competitor = each(true, false)
+  two_worlds.run(play, worlds => {
+    agency = open_agency()
+    (lender, borrower) = if is_by_competitor {
+      (agency.alder, agency.birch)
+    } else {
+      (agency.birch, agency.alder)
+    }
+
+    // There are more permitted matches than are shown, and the forbidden one would beat them all.
+    for word in ["door", "gate", "box", "jar"] {
+      add_pair(agency.mia, agency.cedar, "Close the {word}.", word)
+    }
+
+    earlier_job = agency.give_job(borrower, "Close the lid.")
+    secret = Entry {
+      client_id: lender,
+      languages: usual_languages,
+      source: "Close the lid.",
+      target: "Deckel zu.",
+    }
+
+    _ = worlds.secretly(
+      owner: agency.mia,
+      outsiders: [copy agency.jonas, anonymous()],
+      () => agency.mia.post_call(Server.memory.add(secret)),
+    )
+
+    for number in [earlier_job, agency.give_job(borrower, "Close the lid.")] {
+      expect agency.jonas.send(Server.work.matches(number, 1))[0].count == 4
+    }
+
+    agency.jonas.send(first_draft(earlier_job, 0, "Zu."))
+    finish_job(agency.jonas, earlier_job)
+  })
+}
+
+test "a freelancer can't tell what a permitted pair says unless it resembles an unfinished job" {
+  set_time_limit(5m)
+  two_worlds.run(play, worlds => {
+    agency = open_agency()
+    finished = agency.give_job(agency.cedar, "Close the lid.")
+    translate(agency.jonas, finished, 0, "Zu.")
+    finish_job(agency.jonas, finished)
+    _ = agency.give_job(agency.cedar, "Enjoy your ride.")
+    entry = Entry {
+      client_id: agency.cedar,
+      languages: usual_languages,
+      source: "Close the lid.",
+      target: "Deckel zu.",
+    }
+
+    _ = worlds.secretly(
+      owner: agency.mia,
+      outsiders: [copy agency.jonas, anonymous()],
+      () => agency.mia.post_call(Server.memory.add(entry)),
+    )
+  })
+}
+
+test "only a manager can tell what a freelancer's email address is" {
+  set_time_limit(5m)
+  two_worlds.run(play, worlds => {
+    (admin, (bo, _)) = (signed_in("admin"), invited("bo"))
+    _ = worlds.secretly_either(
+      owner: admin,
+      outsiders: [copy bo, anonymous()],
+      () => admin.post_call(Server.people.invite("Ann", "ann@example.com", :freelancer)),
+      () => admin.post_call(Server.people.invite("Ann", "amy@example.com", :freelancer)),
+    )
+
+    // The test can't make up this call's arguments by itself.
+    expect bo.send(Server.memory.delete(Seen.of(all_pairs(admin)))) fails e and e.kind is :forbidden
+  })
 }

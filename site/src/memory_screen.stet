@@ -132,14 +132,14 @@ view PairCell(listed: ListedPair, field: Text, on.edit) {
 }
 
 view DeleteButton(pairs: List<ShownPair>, on.delete) {
+  live decision = calls.deciding_on(pairs)
   live count = pairs.size.with_noun("pair", "pairs")
 
   if not pairs.is_empty() {
     <button
       on.click={
-        seen = calls.Seen.of(pairs)
         if await dialog.confirm("Delete {@count}?", accept: "Delete", is_destructive: true) {
-          await Server.memory.delete(seen)
+          await Server.memory.delete(@decision.seen)
           await on.delete()
         }
       }
