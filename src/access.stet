@@ -4,7 +4,7 @@ import server/backend { Staff, User }
 import server/private_rows { Private, Reader }
 import ./lending
 import ./roles { Role }
-import ./state { Job, State, Wording }
+import ./state { Job, Pair, State, Wording }
 
 pub fn is_manager(user: User) -> Bool { user.role >= Role.manager.rank() }
 
@@ -21,7 +21,7 @@ pub fn listed_jobs(db: State, user: User) -> List<(Int, Job)> {
   db.jobs.all_with_key(it => it.freelancer, user.id).to_list()
 }
 
-// Leave to read one job's text and its matches. Only this module can make one.
+// Permission to read one job's text and its matches. Only this module can make one.
 pub check JobPass { pub readonly number: Int, pub readonly job: Job, reader: Reader }
 
 // Someone else's job gets the same answer as one that doesn't exist.
@@ -74,15 +74,46 @@ pub fn JobPass.read<T: Copy + Owned>(self, stored: Private<T>) -> T {
   copy (stored.read(@reader) else panic("that text is from another job"))
 }
 
-// A pair that has been opened for one job. `lender_ids` are the other clients whose leave that
-// took.
+// A pair that has been opened for one job. `lender_ids` are the other clients who allowed that.
 pub data Loan { wording: Wording, is_own: Bool, lender_ids: List<Text> }
 
 // This is the only way from the memory to a freelancer.
 pub fn borrow(db: State, pass: JobPass) -> List<Loan> {
-  lending.permitted_pairs(db, pass.job).map(pair => Loan {
+  // Whatever is lent is a saved pair, and none of those whose words are in it has forbidden that.
+  claim every loan in result {
+    any row in db.pairs.entries() {
+      is_copy_of(loan, row.1) and is_allowed_by_all(db, row.1, pass.job)
+    }
+  }
+
+  pairs = lending.permitted_pairs(db, pass.job)
+  prove every pair in pairs { is_allowed_by_all(db, pair, pass.job) }
+  prove every pair in pairs {
+    any row in db.pairs.entries() { identical(row.1, pair) }
+  }
+
+  loans = pairs.map(pair => Loan {
     wording: copy (pair.wording.read(private_rows.read_as(pair.client_id())) else never),
     is_own: pair.client_id() == pass.job.client_id,
     lender_ids: pair.owner_ids().filter(id => id != pass.job.client_id),
   })
+
+  prove every i in 0..loans.size { is_copy_of(loans[i], pairs[i]) }
+  loans
+}
+
+spec fn is_copy_of(loan: Loan, pair: Pair) -> Bool {
+  pair.wording == Private(pair.wording.owner, loan.wording)
+}
+
+spec fn is_allowed_by_all(db: State, pair: Pair, job: Job) -> Bool {
+  not is_forbidden_by(db, pair.wording.owner, job)
+    and every id in pair.lender_ids { not is_forbidden_by(db, id, job) }
+}
+
+// This is worded from the client's side, and shares no code with lending.stet.
+spec fn is_forbidden_by(db: State, client_id: Str, job: Job) -> Bool {
+  if client_id == job.client_id { return false }
+  client = db.clients.row(client_id) else return true
+  not client.terms.allows_reuse or any id in client.terms.competitor_ids { id == job.client_id }
 }

@@ -15,73 +15,65 @@ pub State is saved_state.Stored {
     only_own_name = names.all_changes(before.names, (user_id, _, _) => user_id == tx.user_id)
     tx.guard_rule("only a manager sets someone else's name", only_own_name or is_manager)
 
-    managers_keep_clients = clients.all_changes(before.clients, (_, _, _) => is_manager)
-    kept_clients = tx.keeps_rule("only a manager changes a client", managers_keep_clients)
+    kept_clients = tx.keeps_rule(
+      "only a manager changes a client",
+      clients.all_changes(before.clients, (_, _, _) => is_manager),
+    )
     proved require kept_clients
 
-    managers_keep_pairs = pairs.all_changes(before.pairs, (_, _, _) => is_manager)
-    kept_pairs = tx.keeps_rule("only a manager changes the memory", managers_keep_pairs)
+    kept_pairs = tx.keeps_rule(
+      "only a manager changes the memory",
+      pairs.all_changes(before.pairs, (_, _, _) => is_manager),
+    )
     proved require kept_pairs
 
-    lenders_stay = pairs.all_changes(before.pairs, (_, was, pair) => {
-      was is none or pair is none or pair?.lender_ids == was?.lender_ids
-    })
-
-    kept_lenders = tx.keeps_rule("correcting a pair doesn't free it of its lenders", lenders_stay)
+    kept_lenders = tx.keeps_rule(
+      "correcting a pair doesn't free it of its lenders",
+      pairs.all_changes(before.pairs, (_, was, pair) => keeps_lenders(was, pair)),
+    )
     proved require kept_lenders
 
-    managers_keep_jobs =
-      jobs.all_changes(before.jobs, (_, was, job) => is_manager or is_only_finished(was, job))
-    kept_jobs =
-      tx.keeps_rule("only a manager changes a job, other than to finish it", managers_keep_jobs)
+    kept_jobs = tx.keeps_rule(
+      "only a manager changes a job, other than to finish it",
+      jobs.all_changes(before.jobs, (_, was, job) => is_manager or is_only_finished(was, job)),
+    )
     proved require kept_jobs
 
-    freelancers_finish = jobs.all_changes(before.jobs, (_, was, job) => {
-      was_open = was is none or was?.stage == :open
-      stays_open = job is none or job?.stage == :open
-      not was_open or stays_open or was?.freelancer_id == tx.user_id
-    })
+    kept_finishing = tx.keeps_rule(
+      "only a job's freelancer finishes it, once it's all translated",
+      jobs.all_changes(before.jobs, (number, was, job) => {
+        not is_closing(was, job)
+          or (was?.freelancer_id == tx.user_id and after.untranslated_count(number) == 0)
+      }),
+    )
+    proved require kept_finishing
 
-    kept_finishers = tx.keeps_rule("only a job's freelancer finishes it", freelancers_finish)
-    proved require kept_finishers
-
-    subjects_stay = jobs.all_changes(before.jobs, (_, old_job, new_job) => {
-      (some(was), some(job)) = (old_job, new_job) else return true
-      job.client_id == was.client_id and job.languages == was.languages
-    })
-
-    kept_subjects = tx.keeps_rule("a job's client and languages never change", subjects_stay)
+    kept_subjects = tx.keeps_rule(
+      "a job's client and languages never change",
+      jobs.all_changes(before.jobs, (_, was, job) => keeps_subject(was, job)),
+    )
     proved require kept_subjects
 
-    sources_stay = sentences.all_changes(before.sentences, (key, old_sentence, new_sentence) => {
-      match (old_sentence, new_sentence) {
-        (some(was), some(sentence)) => sentence.source == was.source
-        (none, _) => not before.jobs.has(key.0) and jobs.has(key.0)
-        (_, none) => not jobs.has(key.0)
-      }
-    })
-
-    kept_sources = tx.keeps_rule("a job's sentences come and go only with the job", sources_stay)
+    kept_sources = tx.keeps_rule(
+      "a job's sentences come and go only with the job",
+      sentences.all_changes(before.sentences, (key, old_sentence, new_sentence) => {
+        match (old_sentence, new_sentence) {
+          (some(was), some(sentence)) => sentence.source == was.source
+          (none, _) => not before.jobs.has(key.0) and jobs.has(key.0)
+          (_, none) => not jobs.has(key.0)
+        }
+      }),
+    )
     proved require kept_sources
 
-    freelancers_write = sentences.all_changes(before.sentences, (key, was, sentence) => {
-      if was is none or sentence is none { return true }
-      jobs.get(key.0) is some(job) and job.stage == :open and job.freelancer_id == tx.user_id
-    })
-
-    kept_writers =
-      tx.keeps_rule("only a job's freelancer writes in it, until it's finished", freelancers_write)
+    kept_writers = tx.keeps_rule(
+      "only a job's freelancer writes in it, until it's finished",
+      sentences.all_changes(before.sentences, (key, was, sentence) => {
+        if was is none or sentence is none { return true }
+        jobs.get(key.0) is some(job) and job.stage == :open and job.freelancer_id == tx.user_id
+      }),
+    )
     proved require kept_writers
-
-    finished_is_whole = jobs.all_changes(before.jobs, (number, was, job) => {
-      was?.stage != :open
-        or job is none
-        or job?.stage == :open
-        or after.untranslated_count(number) == 0
-    })
-
-    kept_whole = tx.keeps_rule("a job is only finished once it's all translated", finished_is_whole)
-    proved require kept_whole
   }
 
   // These are about how rows agree, so a new release also tests them on the rows that it finds.
@@ -118,6 +110,22 @@ pub fn State.refers_to_client(self, id: Str) -> Bool {
     or @pairs.count_by(it => it.lender, id) > 0
     or @jobs.count_by(it => it.client, id) > 0
     or @sentences.count_by(it => it.lender, id) > 0
+}
+
+// Each of these is given a row before and after a change. It's none if it didn't or doesn't exist.
+
+fn keeps_lenders(old_pair: Pair?, new_pair: Pair?) -> Bool {
+  (some(was), some(pair)) = (old_pair, new_pair) else return true
+  pair.lender_ids == was.lender_ids
+}
+
+fn keeps_subject(old_job: Job?, new_job: Job?) -> Bool {
+  (some(was), some(job)) = (old_job, new_job) else return true
+  job.client_id == was.client_id and job.languages == was.languages
+}
+
+fn is_closing(old_job: Job?, new_job: Job?) -> Bool {
+  (old_job?.stage else :open) == :open and (new_job?.stage else :open) != :open
 }
 
 fn is_only_finished(old_job: Job?, new_job: Job?) -> Bool {

@@ -38,6 +38,11 @@ export query sheet(user: User, db: State, number: Int, page: Int) -> Sheet {
 
 // The matches for that page. They're a query of their own, since they change much less often.
 export query matches(user: User, db: State, number: Int, page: Int) -> List<Suggestions> {
+  // A freelancer sees matches only for their own unfinished jobs.
+  claim if succeeds and not access.is_manager(user) {
+    db.jobs.row(number) is some(job) and job.freelancer_id == user.id and job.stage == :open
+  }
+
   pass = access.open_job(db, user, number)
   candidates = suggestions.candidates(db, pass)
   rows_on(db, pass, page).map(row => Suggestions(row.position, row.source, candidates))
