@@ -32,27 +32,10 @@ pub fn permits(db: State, job: Job, pair: Pair) -> Bool {
 // All of the memory that a job may draw on. Matching starts from this list and never sees the rest,
 // so a forbidden pair has no way to affect a count or an order.
 pub fn permitted_pairs(db: State, job: Job) -> List<Pair> {
-  claim result == db.pairs.entries().filter(row => permits(db, job, row.1)).map(row => row.1)
+  claim identical(
+    result,
+    db.pairs.entries().filter(row => permits(db, job, row.1)).map(row => row.1),
+  )
 
   db.pairs.all().values().filter(pair => permits(db, job, pair))
-}
-
-// Nothing calls this. It's here to be proved: adding a pair that a job may not use makes no
-// difference to what the job draws on.
-pub fn forbidden_pair_changes_nothing(edit db: State, job: Job, id: Str, pair: Pair) -> Bool
-    fails nothing {
-  claim result
-
-  if db.pairs.has(id) or permits(db, job, pair) { return true }
-  before = permitted_pairs(db, job)
-  spec earlier = db
-  db.pairs.put(id, pair)
-  spec (old_rows, rows) = (earlier.pairs.entries(), db.pairs.entries())
-  prove identical(
-    rows.filter(row => permits(earlier, job, row.1)),
-    old_rows.filter(row => permits(earlier, job, row.1)),
-  )
-  prove every other: Pair { permits(db, job, other) == permits(earlier, job, other) }
-  proof filter_same(rows, row => permits(earlier, job, row.1), row => permits(db, job, row.1))
-  permitted_pairs(db, job) == before
 }

@@ -15,6 +15,7 @@ import server/saved_state
 import ./access
 import ./people
 import ./routes
+import ./secrecy  // so that its claim is proved
 import ./state { database }
 
 // Only these functions can look inside a confidential text. This doesn't cover a copy of one.
