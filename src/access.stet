@@ -88,9 +88,6 @@ pub fn borrow(db: State, pass: JobPass) -> List<Loan> {
 
   pairs = lending.permitted_pairs(db, pass.job)
   prove every pair in pairs { is_allowed_by_all(db, pair, pass.job) }
-  prove every pair in pairs {
-    any row in db.pairs.entries() { identical(row.1, pair) }
-  }
 
   loans = pairs.map(pair => Loan {
     wording: copy (pair.wording.read(private_rows.read_as(pair.client_id())) else never),

@@ -32,6 +32,7 @@ fn advance(edit row: List<Int>, past: [Text], wanted: [Text], i: Size) {
   var diagonal = row[0]
   row[0] = i + 1
   for j, word in wanted {
+    // The row is new as far as `j`, and old after that. `diagonal` is the old value at `j`.
     invariant row.size == wanted.size + 1 and diagonal == fewest_changes(past, wanted, i, j)
     invariant every k in 0..=j { row[k] == fewest_changes(past, wanted, i + 1, k) }
     invariant every k in j + 1..row.size { row[k] == fewest_changes(past, wanted, i, k) }

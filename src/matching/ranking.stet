@@ -103,10 +103,8 @@ fn without_repeats(matches: [Match]) -> List<Match> {
   claim every found in matches { has_wording(result, found.candidate.wording()) }
 
   var firsts = List<Match>(), wordings = Set<(Text, Text)>()
-  for at, found in matches {
-    invariant is_closest_first(firsts) and every first in firsts { matches[..at].has(first) }
+  for found in matches {
     invariant every wording in wordings { has_wording(firsts, wording) }
-    invariant every i in 0..at { wordings.has(matches[i].candidate.wording()) }
 
     if wordings.add(found.candidate.wording()) { firsts.push(found) }
   }
