@@ -1,0 +1,141 @@
+#!/usr/bin/env python3
+"""Runs the built server at a real agency's size: 20,000 pairs, and the longest job that's allowed.
+
+It checks a page of matches against a plain version of the rules, and prints how long calls take.
+"""
+import http.client
+import json
+import os
+import random
+import re
+import subprocess
+import time
+
+PASSWORD = "a-long-password-for-tests"
+LANGUAGES = {"source": "english", "target": "german"}
+randomness = random.Random(1)
+
+
+class Person:
+    def __init__(self):
+        self.cookie = ""
+
+    def call(self, name, /, **arguments):
+        connection = http.client.HTTPConnection("127.0.0.1", int(os.environ["PORT"]), timeout=60)
+        headers = {"content-type": "application/json", "cookie": self.cookie}
+        connection.request("POST", f"/_calls/{name}", json.dumps(arguments), headers)
+        reply = connection.getresponse()
+        body = reply.read()
+        assert reply.status < 300, f"{name}: {reply.status} {body}"
+        for header, value in reply.getheaders():
+            if header.lower() == "set-cookie":
+                self.cookie += value.split(";")[0] + "; "
+        return json.loads(body) if body else None
+
+    def timed_call(self, name, /, **arguments):
+        started = time.monotonic()
+        result = self.call(name, **arguments)
+        print(f"{name}: {(time.monotonic() - started) * 1000:.0f} ms")
+        return result
+
+
+def wait_for(attempt):
+    for _ in range(600):
+        try:
+            if result := attempt():
+                return result
+        except ConnectionError:
+            pass
+        time.sleep(0.1)
+    raise TimeoutError
+
+
+def signed_in(email):
+    person = Person()
+    person.call("account/sign_in", email=email, password=PASSWORD)
+    return person
+
+
+def invite_freelancer(manager):
+    manager.call("people/invite", name="Jonas", email="jonas@example.com", role="freelancer")
+    link = wait_for(lambda: re.search(r"/reset#([\w-]+)", open("server.log").read()))
+    Person().call("reset/set_password", code=link[1], password=PASSWORD)
+    return signed_in("jonas@example.com")
+
+
+def random_word():
+    # As in real text, a few words are very common.
+    return f"word{int(3000 ** randomness.random())}"
+
+
+def variation_of(sentence):
+    return " ".join(random_word() if randomness.random() < 0.2 else word for word in sentence.split())
+
+
+def add_client(manager, name, allows_reuse, sources):
+    client_id = manager.call("clients/add", name=name)
+    was = {"name": name, "allows_reuse": False, "competitor_ids": []}
+    change = {"was": was, "now": {**was, "allows_reuse": allows_reuse}}
+    manager.call("clients/update", id=client_id, change=change)
+    rows = "\n".join(f"{source}\t{source.upper()}" for source in sources)
+    batch = {"client_id": client_id, "languages": LANGUAGES, "rows": rows}
+    manager.timed_call("memory/add_batch", batch=batch)
+    return client_id
+
+
+def changes(past, wanted):
+    row = list(range(len(wanted) + 1))
+    for i, old in enumerate(past):
+        above, row = row, [i + 1]
+        for j, new in enumerate(wanted):
+            row.append(min(above[j] + (old != new), above[j + 1] + 1, row[j] + 1))
+    return row[-1]
+
+
+def expected_matches(sentence, own, lent):
+    wanted = sentence.split()
+    scored = [(changes(past.split(), wanted), past not in own, past) for past in own | lent]
+    return [(count, past.upper()) for count, _, past in sorted(scored) if 2 * count <= len(wanted)]
+
+
+def check():
+    manager = wait_for(lambda: signed_in("mia@example.com"))
+    freelancer = invite_freelancer(manager)
+
+    themes = [" ".join(random_word() for _ in range(randomness.randint(6, 25))) for _ in range(2000)]
+    own, lent, more_lent, secret = (
+        {variation_of(themes[i % len(themes)]) for i in range(5000)} for _ in range(4)
+    )
+    client_id = add_client(manager, "Alder", False, own)
+    add_client(manager, "Birch", False, secret)
+    add_client(manager, "Cedar", True, lent)
+    add_client(manager, "Elm", True, more_lent)
+
+    brief = {"title": "Manual", "instructions": ""}
+    order = {"client_id": client_id, "languages": LANGUAGES, "brief": brief, "by_lines": True}
+    number = manager.timed_call("jobs/create", order={**order, "text": "\n".join(themes)})
+    freelancer_id = manager.call("assignments/freelancers", number=number)[0]["id"]
+    seen = {"number": number, "revision": 1}
+    manager.call("assignments/assign", seen=seen, freelancer_id=freelancer_id)
+
+    last_page = freelancer.timed_call("work/matches", number=number, page=100)
+    assert len(last_page) == 20
+    for found in last_page[:3]:
+        expected = expected_matches(themes[found["position"]], own, lent | more_lent)
+        assert found["count"] == len(expected) > 0
+        assert [(match["changes"], match["target"]) for match in found["closest"]] == expected[:3]
+
+    typed = {"text": "Halt.", "id": {"run_id": "first", "number": 1}, "revision": 0, "typed_over": []}
+    freelancer.timed_call("work/write", number=number, position=1999, typed=typed)
+    search = {"search": "word77", "filter": "", "sort": "", "page": 1, "page_size": 25}
+    manager.timed_call("memory/list", query=search)
+
+
+settings = {"ADMIN_EMAIL": "mia@example.com", "ADMIN_PASSWORD": PASSWORD, "SMTP": "log"}
+with open("server.log", "w") as log:
+    server = subprocess.Popen([os.environ["PROGRAM"]], env=os.environ | settings, stdout=log, stderr=log)
+try:
+    check()
+finally:
+    server.terminate()
+    server.wait()
