@@ -78,7 +78,8 @@ fn resembling(wanted: [Text], candidates: [Candidate]) -> List<Match> {
     proof sketch.missing_words_must_change(
       candidate.sketch, candidate.words, wanted, candidate.words.size, wanted.size,
     )
-    if sketch.missing(candidate.sketch, wanted_bits) > limit { continue }
+    surplus = max(0, candidate.words.size - wanted.size)
+    if sketch.missing(candidate.sketch, wanted_bits) + surplus > limit { continue }
 
     changes = distance.changes(candidate.words, wanted)
     if changes <= limit { matches.push(Match { candidate, changes }) }

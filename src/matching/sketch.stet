@@ -28,10 +28,12 @@ pub fn missing(sketch: u64, wanted_bits: [u64]) -> Int {
   wanted_bits.count(bit => sketch & bit == 0)
 }
 
-// So ruling a sentence out by `missing` never loses a match.
+// Each missing word costs a change, and so does each word by which the past sentence is longer. So
+// ruling a sentence out by those never loses a match.
 pub proof fn missing_words_must_change(sketch: u64, past: [Text], wanted: [Text], i: Int, j: Int) {
   require is_sketch_of(sketch, past) and 0 <= i <= past.size and 0 <= j <= wanted.size
-  claim missing(sketch, wanted.map(word => bit_of(word))[..j]) <= fewest_changes(past, wanted, i, j)
+  claim missing(sketch, wanted.map(word => bit_of(word))[..j]) + max(0, i - j)
+    <= fewest_changes(past, wanted, i, j)
   decreases i + j
 
   if i == 0 or j == 0 { return }
