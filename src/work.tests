@@ -128,3 +128,19 @@ test "a translation has a limit, and needs a sentence" {
     expect agency.jonas.send(beyond) fails e and e.kind is :not_found
   })
 }
+
+test "the focus follows a freelancer from one page to another" with test_tabs {
+  play(() => {
+    agency = open_agency()
+    tab = agency.jonas.open_tab("/work/{agency.give_job(agency.alder, "Go.\n".repeat(21))}")
+    tab.press_in("Translation of sentence 20", "ctrl+enter")
+    expect tab.is_focused("Translation of sentence 21")
+    tab.press("ctrl+i")
+    expect tab.value("Translation of sentence 21") == "Go."
+    tab.press("ctrl+enter")
+    expect tab.is_focused("Mark finished")
+    tab.click("Mark finished")
+    expect becomes_true(5s, () => tab.count(css(".source")) == 20)
+    expect tab.is_focused("Translation of sentence 1")
+  })
+}

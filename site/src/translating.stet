@@ -39,7 +39,7 @@ pub const commands: List<Command<Shortcut>> = [
   Command { id: :copy_source, label: "Copy the source sentence", keys: "mod+i" },
 ]
 
-pub view TranslationRow(job: Summary, row: Row, suggestions: List<Suggestions>, on.next) {
+pub view TranslationRow(job: Summary, row: Row, suggestions: List<Suggestions>, takes_focus: Bool, on.next) {
   live field: Text = "{field_prefix(job.number)}{row.position}"
   live text = @translations.get(@field, row.translation)
   var listener = shortcuts.Listener()
@@ -72,6 +72,7 @@ pub view TranslationRow(job: Summary, row: Row, suggestions: List<Suggestions>, 
       id="translation-{row.position}"
       aria-label="Translation of sentence {row.position + 1}"
       placeholder="Your {job.languages.target.label} translation"
+      autofocus={takes_focus}
       dir="auto"
       lang={job.languages.target.code}
       value={@text}

@@ -22,18 +22,24 @@ view WorkScreen(number: Int, page: Int = 1) at "/work/{number}" in Shell {
   live job = @sheet.job
   live decision = calls.deciding_on(Standing { number, revision: @job.revision })
 
+  // The sentence that gets the focus once its page has loaded.
+  var awaited_position: Int? = none
+
+  fn go_to(position: Int, on_page: Int) {
+    if on_page == @sheet.page { return focus_translation(position) }
+    @awaited_position = position
+    router.push("/work/{number}?page={on_page}")
+  }
+
   fn go_past(position: Int) {
-    if @sheet.rows.any(row => row.position == position + 1) {
-      focus_translation(position + 1)
-    } else if @sheet.page < @sheet.page_count {
-      router.push("/work/{number}?page={@sheet.page + 1}")
-    }
+    if position + 1 == @job.sentence_count { return Window.focus("finish") }
+    ends_page = @sheet.rows.last()?.position == position
+    go_to(position + 1, on_page: if ends_page { @sheet.page + 1 } else { @sheet.page })
   }
 
   fn show_gap(gap: Gap) {
     toasts.show("Sentence {gap.position + 1} has no translation yet.", kind: :warning)
-    if gap.page != @sheet.page { router.push("/work/{number}?page={gap.page}") }
-    focus_translation(gap.position)
+    go_to(gap.position, on_page: gap.page)
   }
 
   fn finish() {
@@ -53,7 +59,7 @@ view WorkScreen(number: Int, page: Int = 1) at "/work/{number}" in Shell {
   <header><JobHeading job={@job}/></header>
   <Instructions job={@job}/>
   <WorkBar job={@job}>
-    <button class="primary" on.click={await finish()}>
+    <button id="finish" class="primary" on.click={await finish()}>
       <Icon name={icons.check}/>"Mark finished"
     </button>
   </WorkBar>
@@ -63,7 +69,7 @@ view WorkScreen(number: Int, page: Int = 1) at "/work/{number}" in Shell {
         job={@job}
         row={row}
         suggestions={@suggestions}
-        on.next={go_past(row.position)}
+        takes_focus={@awaited_position == row.position} on.next={go_past(row.position)}
       />
     }
   </ol>
