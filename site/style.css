@@ -7,6 +7,7 @@
   --font-heading: "Iowan Old Style", "Palatino Linotype", Palatino, Charter, Georgia, serif;
 }
 
+.back { display: flex; gap: 0.375rem; align-items: center; width: fit-content; text-decoration: none }
 .brand, .wordmark { font-family: var(--font-heading) }
 .short-form { max-width: 28rem }
 .roomy { width: 44rem; max-width: calc(100vw - 2rem) }
@@ -18,6 +19,13 @@
 
 /* The memory */
 .pasted-rows { min-height: 8rem; max-height: 14rem; white-space: pre }
+.paste-preview { max-width: none }
+@media (min-width: 40rem) {
+  td.wrap { padding-block: 0.5rem }
+}
+@media (max-width: 40rem) {
+  td:has(> .pair-target) { grid-column: 1 / -1; flex-basis: 100% }
+}
 .lenders { display: block; max-width: 12rem; white-space: normal }
 
 /* Jobs */
@@ -28,6 +36,14 @@
 .progress { display: inline-flex; gap: 0.625rem; align-items: center; white-space: nowrap; font-variant-numeric: tabular-nums }
 .progress progress { width: 7rem }
 .feedback { background: light-dark(#fdf2d9, #3a2f12) }
+.job-cards > li { position: relative; --gap: 0.75rem }
+.job-cards > li:hover { border-color: var(--primary) }
+.job-cards a { text-decoration: none }
+.job-cards a::after { content: ""; position: absolute; inset: 0 }
+.rival-warning { color: light-dark(#8a5200, #f0be6b); font-weight: 500 }
+.first-steps { display: grid; grid-template-columns: repeat(auto-fit, minmax(14rem, 1fr)); gap: 1rem; padding: 0; list-style: none; counter-reset: step }
+.first-steps > li { --gap: 0.5rem; align-content: start; counter-increment: step }
+.first-steps > li::before { content: counter(step); font: 2rem var(--font-heading); color: var(--primary-text) }
 .job-text { min-height: 12rem; max-height: 60dvh }
 .preview ol { max-height: 70dvh; margin: 0; padding-inline-start: 3rem; overflow: auto }
 .preview li { padding: 0.5rem 0.25rem; border-top: 1px solid var(--border); overflow-wrap: anywhere }
@@ -49,11 +65,14 @@
 .sentence.starts-paragraph:not(:first-child) { margin-top: 0.75rem }
 .position { padding-top: 1.05rem; text-align: center; font-size: 0.8rem; color: var(--muted-foreground) }
 .sentence-body { display: grid; gap: 0.625rem; align-content: start; padding: 0.875rem 1rem 0.875rem 0 }
+.sentence p, .pitch p { margin: 0 }
 .source { font-size: 1.05rem; font-weight: 500 }
 .sentence:focus-within { border-color: var(--primary) }
 .sentence textarea { width: 100%; min-height: 3.75rem; scroll-margin-block: 8rem }
 .translation { white-space: pre-line }
-.work-bar { position: sticky; top: var(--look-bars); z-index: 1; padding: 0.625rem 1rem }
+.work-bar { position: sticky; top: 3.5rem; z-index: 1; padding: 0.625rem 1rem; box-shadow: 0 2px 8px rgb(0 0 0 / 8%) }
+.work-bar .typing-status { flex: 1; max-width: none; margin-inline-start: 0.75rem; color: var(--muted-foreground) }
+.next-step { --gap: 0.75rem; padding-block: 0.875rem }
 .matches {
   display: grid;
   gap: 0.625rem;
@@ -71,6 +90,7 @@
 .past ins { color: light-dark(#14633a, #8fdcb0); background: light-dark(#dff3e6, #173324); text-underline-offset: 0.2em }
 @media (max-width: 48rem) {
   .sentence { grid-template-columns: 2.25rem minmax(0, 1fr) }
+  .work-bar progress { display: none }
   .matches { grid-column: 1 / -1; border-inline-start: 0; border-top: 1px solid var(--border); border-radius: 0 0 var(--radius) var(--radius) }
 }
 

@@ -8,7 +8,14 @@ import ./state { Client, State, Terms }
 
 pub type ClientName = state.ClientName
 
-pub data ListedClient { key id: Text, name: Text, allows_reuse: Bool, competitor_names: List<Text> }
+pub data ListedClient {
+  key id: Text,
+  name: Text,
+  allows_reuse: Bool,
+  competitor_names: List<Text>,
+  pair_count: Int,
+}
+
 pub ListedClient is fields.Fields
 
 // Gives the clients in the order of their names.
@@ -20,6 +27,7 @@ export query list(_: Staff, db: State) -> List<ListedClient> {
       name,
       allows_reuse: terms.allows_reuse,
       competitor_names: names_of(db, terms.competitor_ids),
+      pair_count: db.pairs.count_by(it => it.client, row.key()),
     }
   })
 }

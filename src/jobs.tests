@@ -40,7 +40,7 @@ test "a manager types in a job, corrects its title and deletes it" with test_tab
     mia = signed_in("admin")
     _ = add_private_client(mia, "Alder")
     tab = mia.open_tab("/")
-    expect tab.is_visible("No jobs yet.")
+    expect tab.is_visible("Add your clients")
     tab.click("New job")
     tab.type("Client", "Alder")
     tab.type("Title", "Manuel")
@@ -58,7 +58,7 @@ test "a manager types in a job, corrects its title and deletes it" with test_tab
     tab.click("Manual")
     tab.click("Delete")
     tab.click("Delete it")
-    expect tab.is_visible("No jobs yet.")
+    expect tab.is_visible("Add your clients")
   })
 }
 

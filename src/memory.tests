@@ -56,8 +56,11 @@ test "a manager finds pairs by a word in either language, or by client" with tes
     expect listed_sentences(mia.open_tab("/memory?search=tur"))
       == ["Lock the door.", "Open the door."]
     expect listed_sentences(mia.open_tab("/memory?search=open+door")) == ["Open the door."]
-    expect listed_sentences(mia.open_tab("/memory?filter=client:{alder}"))
-      == ["Wait.", "Open the door."]
+    tab = mia.open_tab("/clients")
+    expect tab.texts(css("tbody td:last-child")) == ["2", "1"]
+    tab.click("Alder")
+    tab.click("Its pairs")
+    expect listed_sentences(tab) == ["Wait.", "Open the door."]
   })
 }
 

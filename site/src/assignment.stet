@@ -40,7 +40,7 @@ view FreelancerRow(freelancer: Freelancer, job: Summary, on.choose: Text?) {
       {freelancer.name}
       <small>"{freelancer.job_count.with_noun("job", "jobs")} in hand"</small>
       if not freelancer.rival_names.is_empty() {
-        <small class="warning">
+        <small class="rival-warning">
           "Also working for {locale.list(freelancer.rival_names)}, in competition with {job.client_name}"
         </small>
       }

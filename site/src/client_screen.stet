@@ -21,6 +21,9 @@ view ClientScreen(id: Text) at "/clients/{id}" in Shell {
       <h1>{@name}</h1>
       <p>"A change of terms applies at once, even to jobs that are under way."</p>
     </hgroup>
+    <a class="button ghost" href="/memory?filter=client:{id}">
+      <Icon name={icons.library}/>"Its pairs"
+    </a>
     if @overview.may_delete { <DeleteButton client={@overview.client}/> }
   </header>
   <div class="columns top-aligned">
@@ -36,7 +39,7 @@ view TermsForm(client: ShownClient, others: List<ListedClient>) {
   var draft = Draft.of(client.details)
 
   <form
-    class="card wide"
+    class="card"
     edits={edit @draft}
     key={client.id}
     on.submit={
@@ -74,7 +77,7 @@ view CompetitorPicker(edit ids: Draft<List<Text>>, others: List<ListedClient>) {
       on.change={@ids.set(value.map(option => option.value))}
     />
     <small class="muted">
-      "If a competitor isn't a client yet, add it as one now. It's then barred from its first job."
+      "To name one that isn't a client yet, add it under Clients first. The bar is then ready for the day that it sends a job."
     </small>
   </div>
 }

@@ -13,6 +13,7 @@ view ClientsScreen() at "/clients" in Shell {
     data_table.column("name", "Client"),
     data_table.column("allows_reuse", "Its sentences are for"),
     data_table.column("competitors", "Never for", cell_class: "wrap", has_data: false),
+    data_table.column("pair_count", "Pairs"),
   ]
   live table = data_table.table(@everyone, client => client.id, @columns)
   var is_adding = false

@@ -2,9 +2,19 @@
 import icons { Icon }
 import extra/data_table
 import ../../src/jobs { Status, Summary }
+import ./getting_started { GettingStarted }
 import ./job_parts { DueDate, Progress, StatusBadge, is_overdue, status_label }
 
 pub view JobsBoard(jobs: List<Summary>) {
+  <title>"Jobs"</title>
+  <header>
+    <hgroup><h1>"Jobs"</h1><p>"Type in a job, and assign it to a freelancer."</p></hgroup>
+    <a class="button primary" href="/new-job"><Icon name={icons.plus}/>"New job"</a>
+  </header>
+  if jobs.is_empty() { <GettingStarted/> } else { <JobsTable jobs={jobs}/> }
+}
+
+view JobsTable(jobs: List<Summary>) {
   live columns = [
     data_table.column("brief.title", "Job", cell_class: "wrap", also_shows: ["number"]),
     data_table.column("client_name", "Client", filter: true),
@@ -18,24 +28,19 @@ pub view JobsBoard(jobs: List<Summary>) {
         label: status_label(status),
       }),
     ),
-    data_table.column("progress", "Translated", has_data: false),
+    data_table.column("progress", "Translated", cell_class: "wide-only", has_data: false),
     data_table.column("word_count", "Words"),
     data_table.column("brief.due", "Due"),
   ]
   live table = data_table.table(jobs, job => "{job.number}", @columns)
 
-  <title>"Jobs"</title>
-  <header>
-    <hgroup><h1>"Jobs"</h1><p>"Type in a job, and assign it to a freelancer."</p></hgroup>
-    <a class="button primary" href="/new-job"><Icon name={icons.plus}/>"New job"</a>
-  </header>
   <dl class="stats">
     <div><dt>"Unassigned"</dt><dd>{jobs.count(job => job.status is :unassigned)}</dd></div>
     <div><dt>"In progress"</dt><dd>{jobs.count(job => job.status is :in_progress)}</dd></div>
     <div><dt>"To review"</dt><dd>{jobs.count(job => job.status is :finished)}</dd></div>
     <div><dt>"Overdue"</dt><dd>{jobs.count(job => is_overdue(job))}</dd></div>
   </dl>
-  <data_table.DataTable table={@table} label="Jobs" empty="No jobs yet.">
+  <data_table.DataTable table={@table} label="Jobs">
     view cell(job, field) {
       match field {
         "brief.title" => <a class="row-link" href="/jobs/{job.number}">{job.brief.title}</a>

@@ -111,7 +111,9 @@ view PairCell(listed: ListedPair, field: Text, on.edit) {
     "pair.entry.source" => <span dir="auto" lang={@entry.languages.source.code}>
       {@entry.source}
     </span>
-    "target" => <span dir="auto" lang={@entry.languages.target.code}>{@entry.target}</span>
+    "target" => <span class="pair-target" dir="auto" lang={@entry.languages.target.code}>
+      {@entry.target}
+    </span>
     "client" => <div>
       {listed.client_name}
       if not listed.lender_names.is_empty() {

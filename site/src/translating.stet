@@ -39,7 +39,13 @@ pub const commands: List<Command<Shortcut>> = [
   Command { id: :copy_source, label: "Copy the source sentence", keys: "mod+i" },
 ]
 
-pub view TranslationRow(job: Summary, row: Row, suggestions: List<Suggestions>, takes_focus: Bool, on.next) {
+pub view TranslationRow(
+  job: Summary,
+  row: Row,
+  suggestions: List<Suggestions>,
+  takes_focus: Bool,
+  on.next,
+) {
   live field: Text = "{field_prefix(job.number)}{row.position}"
   live text = @translations.get(@field, row.translation)
   var listener = shortcuts.Listener()

@@ -56,6 +56,7 @@ view WorkScreen(number: Int, page: Int = 1) at "/work/{number}" in Shell {
     }
   }
 
+  <a class="back" href="/"><Icon name={icons.arrow_left}/>"Your jobs"</a>
   <header><JobHeading job={@job}/></header>
   <Instructions job={@job}/>
   <WorkBar job={@job}>
@@ -69,7 +70,8 @@ view WorkScreen(number: Int, page: Int = 1) at "/work/{number}" in Shell {
         job={@job}
         row={row}
         suggestions={@suggestions}
-        takes_focus={@awaited_position == row.position} on.next={go_past(row.position)}
+        takes_focus={@awaited_position == row.position}
+        on.next={go_past(row.position)}
       />
     }
   </ol>
@@ -80,7 +82,7 @@ view WorkBar(job: Summary, children: view()) {
   <div class="card row work-bar">
     <Progress job={job}/>
     <typing.Status texts={translating.translations}/>
-    <menus.Popover class="ghost end wide-only" popup_label="Keyboard shortcuts">
+    <menus.Popover class="ghost wide-only" popup_label="Keyboard shortcuts">
       view label() { <Icon name={icons.keyboard}/> "Shortcuts" }
       <shortcuts.Sheet commands={translating.commands}/>
     </menus.Popover>
