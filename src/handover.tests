@@ -28,7 +28,7 @@ test "a freelancer finishes a job, with the last thing that they typed" with tes
   play(() => {
     agency = open_agency()
     number = agency.give_job(agency.alder, "Stop. Go.")
-    tab = agency.jonas.open_tab("/work/{number}")
+    tab = agency.jonas.open_tab("/jobs/{number}")
     tab.type("Translation of sentence 1", "Halt.")
     tab.click("Mark finished")
     expect becomes_true(5s, () => tab.has_text(css("body"), "Sentence 2 has no translation yet."))
@@ -62,7 +62,7 @@ test "finishing closes a job's text and matches, even in a tab that was left ope
     add_pair(agency.mia, agency.cedar, "Stop.", "Stopp.")
     number = agency.give_job(agency.alder, "Stop.")
     translate(agency.jonas, number, 0, "Halt.")
-    tab = agency.jonas.open_tab("/work/{number}")
+    tab = agency.jonas.open_tab("/jobs/{number}")
     expect tab.is_visible("Stopp.")
 
     finish_job(agency.jonas, number)

@@ -99,3 +99,15 @@ test "a client whose pair was never shown has no say in a translation" {
     expect agency.shown_targets(agency.give_job(agency.alder, "Stop.")) == ["Halt."]
   })
 }
+
+test "a job is filed whole or not at all, even if the server crashes or its disk fails" {
+  set_time_limit(2m)
+  play(() => {
+    agency = open_agency()
+    number = finished_job(agency, agency.alder, "Stop.", "Halt.")
+    filing = Server.handover.file(standing(agency.mia, number))
+    same_call = agency.mia.with_header("idempotency-key", "filing")
+    _ = simulate(() => same_call.post_call(filing))
+    expect same_call.send(filing) == 1 and all_pairs(agency.mia).size == 1
+  })
+}

@@ -19,6 +19,11 @@ fn Entry.new(manager: Staff, pair: Pair) -> Entry {
   Entry { client_id: pair.client_id(), languages: pair.languages, source, target }
 }
 
+// A stray space would keep a pair from being an exact match, and hide that it's a repeat.
+fn Entry.trimmed(self) -> Entry {
+  Entry { ..self, source: @source.trim(), target: @target.trim() }
+}
+
 pub fn Entry.to_pair(self, take lender_ids: List<Text> = []) -> Pair {
   wording = Wording { source: @source, target: @target }
   Pair { languages: @languages, wording: Private(@client_id, wording), lender_ids }
@@ -51,7 +56,8 @@ fn Entry.mentions(self, word: Str) -> Bool {
   text_search.contains(@source, word) or text_search.contains(@target, word)
 }
 
-export mutation add(manager: Staff, edit db: State, edit tx: Tx, entry: Entry) {
+export mutation add(manager: Staff, edit db: State, edit tx: Tx, typed: Entry) {
+  entry = typed.trimmed()
   check_is_new(manager, db, entry)
   db.pairs.insert(tx.new_id(), entry.to_pair())
 }
@@ -84,7 +90,7 @@ export mutation add_batch(
 export mutation update(manager: Staff, edit db: State, id: Text, change: Edit<Entry>) -> Entry {
   pair = db.pairs.get(id) else fail calls.not_found("That pair has been deleted.")
   saved = Entry(manager, pair)
-  entry = change.over(saved)
+  entry = change.over(saved).trimmed()
   if entry != saved {
     check_is_new(manager, db, entry)
     db.pairs.put(id, entry.to_pair(pair.lender_ids))

@@ -69,7 +69,7 @@ test "a pair needs a client, who doesn't have it yet and then can't be deleted" 
     mia = signed_in("admin")
     alder = add_private_client(mia, "Alder")
     add_pair(mia, alder, "Stop.", "Halt.")
-    expect add_pair(mia, alder, "Stop.", "Halt.") fails e
+    expect add_pair(mia, alder, each("Stop.", " Stop.\n"), "Halt.") fails e
       and e.message == "Alder already has that pair."
     expect add_pair(mia, "nobody", "Stop.", "Halt.") fails e and e.kind is :not_found
     expect delete_client(mia, alder) fails e and e.message.contains("has pairs")
@@ -107,5 +107,20 @@ test "a manager pastes many pairs, which are added together or not at all" with 
     tab.click("Add to memory")
     expect tab.is_visible("3 pairs added, and 2 already there.")
     expect listed_sentences(tab) == ["Run.", "Wait.", "Go.", "Stop."]
+  })
+}
+
+test "a pair's two languages have to differ" with test_tabs {
+  play(() => {
+    mia = signed_in("admin")
+    _ = add_private_client(mia, "Alder")
+    tab = mia.open_tab("/memory")
+    tab.click("Add a pair")
+    tab.type(css("dialog select", showing: "Choose a client"), "Alder")
+    tab.type("Into", "English")
+    for field in ["Sentence", "Translation"] { tab.type(role(:field, field), "Stop.") }
+    tab.click("Add to memory")
+    expect tab.has_text(css("dialog"), "Choose two different languages.")
+      and all_pairs(mia).is_empty()
   })
 }

@@ -70,7 +70,7 @@ test "a match leaves an open screen as soon as its client forbids it" with test_
   play(() => {
     agency = open_agency()
     add_pair(agency.mia, agency.cedar, "Stop.", "Halt.")
-    tab = agency.jonas.open_tab("/work/{agency.give_job(agency.alder, "Stop.")}")
+    tab = agency.jonas.open_tab("/jobs/{agency.give_job(agency.alder, "Stop.")}")
     expect tab.is_visible("Halt.")
 
     (allows_reuse, competitor_ids) =
@@ -116,9 +116,9 @@ test "a long job comes in pages, each with its own matches" with test_tabs {
     add_pair(agency.mia, agency.alder, "Last one.", "Letzter.")
     number = agency.give_job(agency.alder, "Go.\n".repeat(20) + "Last one.")
     _ = agency.give_job(agency.alder, "Another job.")
-    tab = agency.jonas.open_tab("/work/{number}?page=-3")
+    tab = agency.jonas.open_tab("/jobs/{number}?page=-3")
     expect tab.count(css(".source")) == 20 and tab.count(css(".target")) == 0
-    tab.visit("/work/{number}?page={each(2, 99)}")
+    tab.visit("/jobs/{number}?page={each(2, 99)}")
     expect tab.texts(css(".position")) == ["21"] and tab.texts(css(".target")) == ["Letzter."]
   })
 }

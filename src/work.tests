@@ -37,7 +37,7 @@ test "translations are saved as they're typed, and the manager can follow them" 
   play(() => {
     agency = open_agency()
     number = agency.give_job(agency.alder, "Stop. Wait. Go.")
-    (tab, office) = (agency.jonas.open_tab("/work/{number}"), agency.mia.open_tab("/jobs/{number}"))
+    (tab, office) = (agency.jonas.open_tab("/jobs/{number}"), agency.mia.open_tab("/jobs/{number}"))
     tab.type("Translation of sentence 1", "Halt.")
     tab.press("ctrl+enter")
     expect tab.is_focused("Translation of sentence 2")
@@ -60,12 +60,13 @@ test "a match is used by its button or its key, and what it replaced can be had 
     agency = open_agency()
     add_pair(agency.mia, agency.alder, "Close the lid.", "Deckel zu.")
     add_pair(agency.mia, agency.alder, "Close the door.", "Tür zu.")
-    tab = agency.jonas.open_tab("/work/{agency.give_job(agency.alder, "Close the lid.")}")
+    tab = agency.jonas.open_tab("/jobs/{agency.give_job(agency.alder, "Close the lid.")}")
     field = "Translation of sentence 1"
     tab.press_in(field, "ctrl+2")
     expect tab.value(field) == "Tür zu."
     tab.click("Use match 1 for sentence 1")
     expect tab.value(field) == "Deckel zu."
+    wait(3s)  // so that the replacement has been saved
     tab.click("Undo")
     wait(5s)
     expect translations(agency.mia, 1) == ["Tür zu."]
@@ -75,7 +76,7 @@ test "a match is used by its button or its key, and what it replaced can be had 
 test "what's typed is saved in the end, whatever the network does" with test_tabs {
   play(() => {
     agency = open_agency()
-    tab = agency.jonas.open_tab("/work/{agency.give_job(agency.alder, "Stop.")}")
+    tab = agency.jonas.open_tab("/jobs/{agency.give_job(agency.alder, "Stop.")}")
     tab.set_network(each(:offline, :lost_reply(1), :late_request(5s)))
     tab.type("Translation of sentence 1", "Ha")
     wait(3s)
@@ -90,7 +91,7 @@ test "a translation from a second device doesn't overwrite the first unasked" wi
   play(() => {
     agency = open_agency()
     number = agency.give_job(agency.alder, "Stop.")
-    tab = agency.jonas.open_tab("/work/{number}")
+    tab = agency.jonas.open_tab("/jobs/{number}")
     tab.type("Translation of sentence 1", "Stopp.")
     translate(agency.jonas, number, 0, "Halt.")
     wait(5s)
@@ -132,7 +133,7 @@ test "a translation has a limit, and needs a sentence" {
 test "the focus follows a freelancer from one page to another" with test_tabs {
   play(() => {
     agency = open_agency()
-    tab = agency.jonas.open_tab("/work/{agency.give_job(agency.alder, "Go.\n".repeat(21))}")
+    tab = agency.jonas.open_tab("/jobs/{agency.give_job(agency.alder, "Go.\n".repeat(21))}")
     tab.press_in("Translation of sentence 20", "ctrl+enter")
     expect tab.is_focused("Translation of sentence 21")
     tab.press("ctrl+i")
@@ -142,5 +143,20 @@ test "the focus follows a freelancer from one page to another" with test_tabs {
     tab.click("Mark finished")
     expect becomes_true(5s, () => tab.count(css(".source")) == 20)
     expect tab.is_focused("Translation of sentence 1")
+  })
+}
+
+test "a freelancer who is typing when the job is taken away is told that it wasn't saved"
+    with test_tabs {
+  play(() => {
+    agency = open_agency()
+    number = agency.give_job(agency.alder, "Stop.")
+    tab = agency.jonas.open_tab("/jobs/{number}")
+    tab.type("Translation of sentence 1", "Halt!")
+    assign_job(agency.mia, number, none)
+    wait(5s)
+    expect tab.has_text(css("main"), "It may have been deleted or reassigned.")
+    expect tab.has_text(css("body"), "This wasn't saved.")
+      and translations(agency.mia, number) == [""]
   })
 }

@@ -13,7 +13,6 @@ import ./new_job_screen
 import ./people_screen
 import ./reset_screens
 import ./sign_in { SignInForm }
-import ./work_screen
 
 // The page's settings, which an ordinary app leaves as they are.
 const config = site.Config {}

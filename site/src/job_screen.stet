@@ -1,92 +1,18 @@
-// One job, as a manager sees it.
-import calls
-import editing { Draft }
-import icons { Icon }
-import router
-import widgets/dialog
-import ../../src/jobs { Standing, Summary }
-import ../../src/work { Row }
-import ./job_parts { BriefFields, Instructions, JobHeading }
+// A job has one address, so that a manager can send its link to the freelancer.
+import ../../src/account
+import ../../src/work
+import ./job_overview { JobOverview }
 import ./layout { Shell }
-import ./matches { MatchList }
-import ./next_step { NextStep }
-import ./sheet { Pages, SheetRow }
+import ./workbench { Workbench }
 
 view JobScreen(number: Int, page: Int = 1) at "/jobs/{number}" in Shell {
+  live me = await Server.account.profile()
   live sheet = await Server.work.sheet(number, page)
   live suggestions = await Server.work.matches(number, page)
-  live job = @sheet.job
-  var is_editing = false
 
-  <header>
-    <JobHeading job={@job}/>
-    <button class="ghost" on.click={@is_editing = true}><Icon name={icons.pencil}/>"Edit"</button>
-    <DeleteButton job={@job}/>
-  </header>
-  <NextStep job={@job}/>
-  <Instructions job={@job}/>
-  <ol class="sheet">
-    for row in @sheet.rows {
-      <SheetRow row={row} languages={@job.languages}>
-        <WrittenTranslation row={row} job={@job}/>
-        view aside() {
-          <MatchList row={row} suggestions={@suggestions} languages={@job.languages}/>
-        }
-      </SheetRow>
-    }
-  </ol>
-  <Pages sheet={@sheet} on.change={router.push("/jobs/{number}?page={value}")}/>
-  if @is_editing { <BriefEditor job={@job} on.close={@is_editing = false}/> }
-}
-
-view WrittenTranslation(row: Row, job: Summary) {
-  if row.translation.text.is_blank() {
-    <p class="translation muted">"Not translated yet"</p>
+  if @me.is_manager {
+    <JobOverview sheet={@sheet} suggestions={@suggestions}/>
   } else {
-    <p class="translation" dir="auto" lang={job.languages.target.code}>{row.translation.text}</p>
+    <Workbench sheet={@sheet} suggestions={@suggestions}/>
   }
-}
-
-view BriefEditor(job: Summary, on.close) {
-  var draft = Draft.of(job.brief)
-
-  <dialog.Dialog class="roomy" aria-label="Edit the job" on.close={on.close()}>
-    <form
-      edits={edit @draft}
-      key={job.number}
-      on.submit={
-        await Server.jobs.update_brief(job.number, form)
-        await on.close()
-      }
-    >
-      <h2>"Edit the job"</h2>
-      <BriefFields brief={edit @draft}/>
-      <footer>
-        <button type="button" on.click={on.close()}>"Cancel"</button>
-        <button class="primary">"Save"</button>
-      </footer>
-    </form>
-  </dialog.Dialog>
-}
-
-view DeleteButton(job: Summary) {
-  live decision = calls.deciding_on(Standing { number: job.number, revision: job.revision })
-
-  <button
-    class="ghost"
-    on.click={
-      detail = "Its text and its translations go too. Pairs that are in the memory stay there."
-      if await dialog.confirm(
-        "Delete this job?",
-        detail,
-        accept: "Delete it",
-        is_destructive: true,
-      ) {
-        await Server.jobs.delete(@decision.seen)
-        router.replace("/")
-      }
-    }
-  >
-    <Icon name={icons.trash}/>"Delete"
-  </button>
 }

@@ -96,7 +96,9 @@ view SendBackDialog(job: Summary, on.close) {
         "{job.freelancer_name} will be able to see its text and its matches again."
       </p>
       <div>
-        <label>"What needs another look?" <textarea name="feedback" autofocus></textarea></label>
+        <label>
+          "What needs another look?" <textarea name="feedback" required autofocus></textarea>
+        </label>
       </div>
       <footer>
         <button type="button" on.click={on.close()}>"Cancel"</button>

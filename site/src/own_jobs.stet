@@ -32,7 +32,7 @@ pub view OwnJobs(jobs: List<Summary>) {
 
 view JobCard(job: Summary) {
   <li class="card stack">
-    <h2><a href="/work/{job.number}">{job.brief.title}</a></h2>
+    <h2><a href="/jobs/{job.number}">{job.brief.title}</a></h2>
     <JobFacts job={job}/>
     <div class="row">
       <Progress job={job}/>

@@ -1,4 +1,5 @@
 // The parts of a job's page of sentences, which a manager and a freelancer both see.
+import router
 import extra/data_table/pagination
 import ../../share/languages { Languages }
 import ../../src/work { Row, Sheet }
@@ -15,12 +16,12 @@ pub view SheetRow(row: Row, languages: Languages, children: view(), aside: view(
   </li>
 }
 
-pub view Pages(sheet: Sheet, on.change: Int) {
+pub view Pages(sheet: Sheet) {
   if sheet.page_count > 1 {
     <pagination.Pagination
       page={sheet.page}
       page_count={sheet.page_count}
-      on.change={on.change(value)}
+      on.change={router.push("/jobs/{sheet.job.number}?page={value}")}
     />
   }
 }

@@ -49,17 +49,24 @@ pub view TranslationRow(
   live field: Text = "{field_prefix(job.number)}{row.position}"
   live text = @translations.get(@field, row.translation)
   var listener = shortcuts.Listener()
+  var replaced: Text? = none
 
-  action replace_with(replacement: Text) {
-    restart if running
-
-    replaced = copy @text
+  fn replace_with(replacement: Text) {
+    if not @text.is_blank() and @text != replacement { @replaced = copy @text }
     @translations.set(@field, row.translation, replacement)
     focus_translation(row.position)
-    if replaced.is_blank() or replaced == replacement { return }
+  }
+
+  // This is a task so that it has the latest `row`, whose text may be saved while the toast shows.
+  task offer_undo {
+    restart on @replaced
+
+    earlier = copy (@replaced else return)
     if await toasts.show_with_button("Your translation was replaced.", "Undo") {
-      @translations.set(@field, row.translation, replaced)
+      @translations.set(@field, row.translation, earlier)
     }
+
+    @replaced = none
   }
 
   fn run(shortcut: Shortcut) {

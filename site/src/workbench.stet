@@ -9,32 +9,30 @@ import widgets/shortcuts
 import widgets/toasts
 import ../../src/handover
 import ../../src/jobs { Standing, Summary }
-import ../../src/work { Gap }
+import ../../src/suggestions { Suggestions }
+import ../../src/work { Gap, Sheet }
 import ./job_parts { Instructions, JobHeading, Progress }
-import ./layout { Shell }
 import ./sheet { Pages }
 import ./translating
 import ./translating { TranslationRow, focus_translation }
 
-view WorkScreen(number: Int, page: Int = 1) at "/work/{number}" in Shell {
-  live sheet = await Server.work.sheet(number, page)
-  live suggestions = await Server.work.matches(number, page)
-  live job = @sheet.job
-  live decision = calls.deciding_on(Standing { number, revision: @job.revision })
+pub view Workbench(sheet: Sheet, suggestions: List<Suggestions>) {
+  live job = sheet.job
+  live decision = calls.deciding_on(Standing { number: @job.number, revision: @job.revision })
 
   // The sentence that gets the focus once its page has loaded.
   var awaited_position: Int? = none
 
   fn go_to(position: Int, on_page: Int) {
-    if on_page == @sheet.page { return focus_translation(position) }
+    if on_page == sheet.page { return focus_translation(position) }
     @awaited_position = position
-    router.push("/work/{number}?page={on_page}")
+    router.push("/jobs/{@job.number}?page={on_page}")
   }
 
   fn go_past(position: Int) {
     if position + 1 == @job.sentence_count { return Window.focus("finish") }
-    ends_page = @sheet.rows.last()?.position == position
-    go_to(position + 1, on_page: if ends_page { @sheet.page + 1 } else { @sheet.page })
+    ends_page = sheet.rows.last()?.position == position
+    go_to(position + 1, on_page: if ends_page { sheet.page + 1 } else { sheet.page })
   }
 
   fn show_gap(gap: Gap) {
@@ -43,15 +41,19 @@ view WorkScreen(number: Int, page: Int = 1) at "/work/{number}" in Shell {
   }
 
   fn finish() {
-    if not await translating.translations.finish_saving(prefix: translating.field_prefix(number)) {
+    if not await translating.translations.finish_saving(
+      prefix: translating.field_prefix(@job.number)
+    ) {
       return toasts.show("Some of what you typed isn't saved yet.", kind: :warning)
     }
 
-    if @sheet.first_gap is some(gap) { return show_gap(gap) }
+    // A handler keeps the `sheet` that it began with, which is from before that save.
+    latest = await Server.work.sheet(@job.number, sheet.page)
+    if latest.first_gap is some(gap) { return show_gap(gap) }
     detail = "You won't be able to see its text or its matches afterward."
     if await dialog.confirm("Mark this job finished?", detail, accept: "Finish") {
       await Server.handover.finish(@decision.seen)
-      toasts.show("Job {number} is finished. Thank you!", kind: :success)
+      toasts.show("The job is finished. Thank you!", kind: :success)
       router.replace("/")
     }
   }
@@ -65,17 +67,17 @@ view WorkScreen(number: Int, page: Int = 1) at "/work/{number}" in Shell {
     </button>
   </WorkBar>
   <ol class="sheet">
-    for row in @sheet.rows {
+    for row in sheet.rows {
       <TranslationRow
         job={@job}
         row={row}
-        suggestions={@suggestions}
+        suggestions={suggestions}
         takes_focus={@awaited_position == row.position}
         on.next={go_past(row.position)}
       />
     }
   </ol>
-  <Pages sheet={@sheet} on.change={router.push("/work/{number}?page={value}")}/>
+  <Pages sheet={sheet}/>
 }
 
 view WorkBar(job: Summary, children: view()) {
