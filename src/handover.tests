@@ -179,3 +179,12 @@ test "a freelancer who leaves or is promoted keeps only the jobs that they finis
     expect summary(agency.mia, done).status == :unassigned
   })
 }
+
+test "a finished job no longer counts as in hand, or as work for a competitor" {
+  play(() => {
+    agency = open_agency()
+    _ = finished_job(agency, agency.birch, "Stop.", "Halt.")
+    asking = Server.assignments.freelancers(add_job(agency.mia, agency.alder, "Go."))
+    expect agency.mia.send(asking).map(it => (it.job_count, it.rival_names.size)) == [(0, 0)]
+  })
+}

@@ -24,6 +24,8 @@ test "a manager adds a finished job to the memory, where the next job finds it" 
     tab.click("Add to memory")
     tab.click("Add them")
     expect tab.is_visible("1 new pair added.") and tab.is_visible("In memory")
+    tab.click("Jobs")
+    expect tab.texts(css(".stats dd")) == ["0", "0", "0", "0"]
     tab.click("Memory")
     expect tab.texts(css(".lenders")) == ["Also on the terms of Alder"]
     expect agency.shown_targets(agency.give_job(agency.cedar, "Close the door."))
@@ -97,6 +99,27 @@ test "a client whose pair was never shown has no say in a translation" {
     add_pair(agency.mia, agency.birch, "Stop.", "Geheim")
     _ = file_job(agency, finished_job(agency, agency.cedar, "Stop.", "Halt."))
     expect agency.shown_targets(agency.give_job(agency.alder, "Stop.")) == ["Halt."]
+  })
+}
+
+test "nor has one whose pair was permitted, but wasn't among the closest three" {
+  play(() => {
+    agency = open_agency()
+    add_pair(agency.mia, agency.alder, "Close the door.", "Geheim")
+    for target in ["a", "b", "c"] { add_pair(agency.mia, agency.cedar, "Close the lid.", target) }
+    _ = file_job(agency, finished_job(agency, agency.cedar, "Close the lid.", "Zu."))
+    expect agency.shown_targets(agency.give_job(agency.birch, "Close the lid.")).has("Zu.")
+  })
+}
+
+test "deleting a job takes its sentences with it, and so frees their lenders" {
+  play(() => {
+    agency = open_agency()
+    add_pair(agency.mia, agency.alder, "Stop.", "Geheim")
+    number = finished_job(agency, agency.cedar, "Stop.", "Geheim!")
+    agency.mia.send(Server.memory.delete(Seen.of(all_pairs(agency.mia))))
+    agency.mia.send(Server.jobs.delete(standing(agency.mia, number)))
+    delete_client(agency.mia, agency.alder)
   })
 }
 

@@ -94,7 +94,7 @@ test "nobody sees the text or the matches of a job that isn't theirs" {
   })
 }
 
-test "the matches are the same for the manager, and after a restart" {
+test "the matches are the same for a manager, and after a restart" {
   play(() => {
     agency = open_agency()
     for word in ["lid", "door", "gate", "box"] {
@@ -106,7 +106,7 @@ test "the matches are the same for the manager, and after a restart" {
     expect first[0].closest.map(suggestion => suggestion.target) == ["box", "door", "gate"]
     kill()
     start([])
-    expect agency.jonas.send(asking) == first and agency.mia.send(asking) == first
+    expect agency.jonas.send(asking) == first and invited("noor", :manager).0.send(asking) == first
   })
 }
 

@@ -160,3 +160,14 @@ test "a freelancer who is typing when the job is taken away is told that it wasn
       and translations(agency.mia, number) == [""]
   })
 }
+
+test "Mark finished goes to the first gap, even on a later page" with test_tabs {
+  play(() => {
+    agency = open_agency()
+    number = agency.give_job(agency.alder, "Go.\n".repeat(22))
+    for position in 0..=20 { agency.jonas.send(first_draft(number, position, "Los.")) }
+    tab = agency.jonas.open_tab("/jobs/{number}")
+    tab.click("Mark finished")
+    expect tab.address() == "/jobs/{number}?page=2" and tab.is_focused("Translation of sentence 22")
+  })
+}
