@@ -4,7 +4,7 @@
 The brief is silent on these. Each says what the program does today.
 
 1. **Does naming a competitor work both ways?** No. If Alder names Birch, Birch's jobs never get Alder's sentences, but Alder's jobs still get whatever Birch shares.
-2. **May a competitor benefit at second hand?** No. A translation that was written beside another client's match stays under that client's terms too, even once it's in the memory under a new owner. So if that client stops sharing, the new owner's own jobs lose the pair as well.
+2. **May a competitor benefit at second hand?** No. A translation that was written beside another client's match stays under that client's terms too, even once it's in the memory under a new owner. So if that client stops sharing, the new owner's own jobs lose the pair as well. What counts is the matches that the sentence had each time its translation was saved. The app can't trace words that were copied from beside another sentence, or from a match that had gone by the time of the save.
 3. **May one freelancer work for two competitors at once?** Yes, but the manager is warned when she chooses them. The app can't stop a person from remembering what they've read.
 4. **What happens to a match that was already copied into a translation when its client stops sharing?** The match disappears at once, and the translation stays in that job.
 5. **How close is close enough?** At most half as many words have to change as the job's sentence has. A looser limit would show more of the memory.
@@ -14,12 +14,12 @@ The brief is silent on these. Each says what the program does today.
 - Nobody joins without an invitation, and a visitor sees nothing.
 - A **manager** keeps the clients, their terms, the memory and the jobs, and can read all of them. She invites and disables freelancers. An **admin** is a manager who also gives out roles.
 - A **freelancer** sees only the jobs that are assigned to them. They can't browse or search the memory, or see the list of clients, anyone's terms, or which other client a match came from.
-- Only a manager changes a client, the memory, or who has a job.
+- Only a manager changes a client, the memory, or who has a job. Nobody can overwrite a client's terms from a screen that's out of date.
 - Only a job's freelancer writes its translations and marks it finished.
 
 ### Matches
 - A freelancer sees matches only for their own unfinished jobs.
-- A client's sentences are used for another client's job only if the first allows reuse and hasn't named the second as a competitor. They can always be used for the client's own jobs.
+- A client's sentences are used for another client's job only if the first allows reuse and hasn't named the second as a competitor. They can be used for the client's own jobs, unless a lender forbids it (question 2).
 - Material that a client has forbidden never appears, and never affects a match count or the order of the matches.
 - A change of terms applies at once, even to jobs that are under way.
 - Closeness is the fewest words that have to be added, removed or replaced. The closest matches come first.
@@ -29,3 +29,18 @@ The brief is silent on these. Each says what the program does today.
 - A job's client, languages and sentences never change, so nobody can use a job to fish in the memory.
 - A job can't be finished while a sentence has no translation, and a finished job's translations don't change.
 - Nothing refers to a client who has been deleted.
+
+## Other rules that people will notice
+- A new client shares nothing until its terms are saved. A competitor has to be a client, so add one that isn't yet. No two clients have the same name, whatever its case.
+- A client can't be deleted while it has pairs or jobs, has lent to one, or is named as a competitor.
+- A match is in the same two languages as the job, in the same direction.
+- Case and punctuation don't count as changes, but accents and symbols such as € do. Each Chinese or Japanese character counts as a word.
+- The three closest matches are shown, with the total if there are more. A tie goes to the very same text, then to the job's own client, and then by the wording. A pair that several clients have counts once.
+- A manager who opens a job sees the same matches as its freelancer, and sees them after it's finished too.
+- A line break always ends a sentence. So does a stop that isn't followed by a small letter, and doesn't follow an initial or a common abbreviation, unless "Each line is one sentence" is ticked.
+- A job has up to 2,000 sentences, shown 20 to a page. A sentence has up to 1,000 characters, and a translation 3,000. Up to 5,000 pairs can be pasted at a time, and one bad row stops them all.
+- A client never has the same pair twice. Repeats are skipped when pairs are pasted or a job is added to the memory.
+- Translations are saved as they're typed. What hasn't been sent yet waits on the freelancer's device.
+- A reassigned job keeps its translations. A freelancer who is disabled or promoted loses their unfinished jobs, which become unassigned.
+- Once a job is finished, its freelancer keeps its title and details, but not its text. A manager can send it back until it has been added to the memory. Deleting a job leaves its pairs there.
+- An unfinished job is overdue from the day after its date, by the reader's own calendar. It can still be worked on.
