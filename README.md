@@ -24,7 +24,7 @@ The compiler also checks that only three functions in src/access.stet can unlock
 - Everything on the page, and what happens with old screens, lost replies, races and crashes.
 
 ## Size
-test/large_memory.py runs the built server with 20,000 pairs and a job of 2,000 sentences. A page of matches then takes about 60 ms. Each open job's page is worked out again after every save by anyone, so a memory that large suits a handful of people typing at once, and not dozens. The store's files aren't encrypted.
+test/large_memory.py runs the built server with 20,000 pairs and a job of 2,000 sentences. A page of matches then takes about 60 ms. Each open job's page is worked out again after every save by anyone, so expect a memory that large to suit a handful of people typing at once, and not dozens. That load hasn't been tried. The store's files aren't encrypted.
 
 ## The code
 Start at src/state.stet and src/rules.stet for the data, src/lending.stet for the terms, and src/access.stet for who sees what. src/matching/ compares sentences, and the other files in src/ export what the screens in site/src/ call. share/ is used by both sides.

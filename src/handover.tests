@@ -100,11 +100,11 @@ test "a job that's sent back opens again, and a late Finish doesn't close it" wi
 
 test "if a job is finished and taken away at the same moment, just one of those happens" {
   play(() => {
+    agency = open_agency()
+    number = agency.give_job(agency.alder, "Stop.")
+    translate(agency.jonas, number, 0, "Halt.")
+    seen = standing(agency.mia, number)
     simulate(only: [], () => {
-      agency = open_agency()
-      number = agency.give_job(agency.alder, "Stop.")
-      translate(agency.jonas, number, 0, "Halt.")
-      seen = standing(agency.mia, number)
       replies = tasks.map_index(2, i => match i {
         0 => agency.jonas.post_call(Server.handover.finish(seen))
         else => agency.mia.post_call(Server.assignments.assign(seen, none))
