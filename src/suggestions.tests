@@ -26,12 +26,8 @@ test "a freelancer sees the closest three matches, with the words to change mark
     tab = agency.jonas.open_tab("/")
     tab.click("Manual")
     expect tab.texts(css(".target")) == ["Sechs", "Zwei", "Zelle", "Warten"]
-    expect tab.texts(css(".match .badge")) == [
-      "Exact match",
-      "1 word to change",
-      "2 words to change",
-      "Same words, check case and punctuation",
-    ]
+    expect tab.texts(css(".match .badge"))
+      == ["Exact match", "1 word to change", "2 words to change", "Same words, not exact"]
     expect tab.texts(css(".origin"))
       == ["This client", "Lent by another client", "This client", "This client"]
     expect tab.texts(css("del")) == ["two", "cell", "two"]

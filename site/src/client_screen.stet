@@ -76,9 +76,7 @@ view CompetitorPicker(edit ids: Draft<List<Text>>, others: List<ListedClient>) {
       on.search={@search = value}
       on.change={@ids.set(value.map(option => option.value))}
     />
-    <small class="muted">
-      "To name one that isn't a client yet, add it under Clients first. The bar is then ready for the day that it sends a job."
-    </small>
+    <small class="muted">"To name one that isn't a client yet, add it under Clients first."</small>
   </div>
 }
 

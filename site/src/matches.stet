@@ -53,7 +53,7 @@ view Closeness(suggestion: Suggestion) {
   if suggestion.is_exact {
     <span class="badge success">"Exact match"</span>
   } else if suggestion.changes == 0 {
-    <span class="badge primary">"Same words, check case and punctuation"</span>
+    <span class="badge primary">"Same words, not exact"</span>
   } else {
     <span class="badge warning">"{suggestion.changes.with_noun("word", "words")} to change"</span>
   }
