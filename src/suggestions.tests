@@ -1,4 +1,4 @@
-import test_tabs { css }
+import test_tabs { BrowserTab, css }
 import server/scenarios { anonymous, becomes_true, kill, start }
 import ../share/languages { Languages }
 import ./agency { open_agency }
@@ -116,5 +116,68 @@ test "a long job comes in pages, each with its own matches" with test_tabs {
     expect tab.count(css(".source")) == 20 and tab.count(css(".target")) == 0
     tab.visit("/jobs/{number}?page={each(2, 99)}")
     expect tab.texts(css(".position")) == ["21"] and tab.texts(css(".target")) == ["Letzter."]
+  })
+}
+
+// ## A number's sign and its leading point
+
+// Jonas's page for a job of one sentence, when the memory has just these.
+fn page_beside(sentence: Str, memory: [Str]) -> BrowserTab {
+  agency = open_agency()
+  for past in memory { add_pair(agency.mia, agency.alder, past, "Aus: {past}") }
+  agency.jonas.open_tab("/jobs/{agency.give_job(agency.alder, sentence)}")
+}
+
+fn badges(tab: BrowserTab) -> List<Text> { tab.texts(css(".match .badge")) }
+
+test "minus 18 doesn't pass for 18" with test_tabs {
+  play(() => {
+    tab = page_beside("Store at 18 °C.", ["Store at -18 °C.", "store at 18 °C"])
+    expect tab.texts(css(".target")) == ["Aus: store at 18 °C", "Aus: Store at -18 °C."]
+    expect badges(tab) == ["Same words, not exact", "1 word to change"]
+    expect tab.texts(css("del")) == ["-18"] and tab.texts(css("ins")) == ["18"]
+  })
+}
+
+test "a sign is struck out with its number" with test_tabs {
+  play(() => {
+    tab = page_beside("Store at 4 °C.", ["Store at -18 °C."])
+    expect badges(tab) == ["1 word to change"]
+    expect tab.texts(css("del")) == ["-18"] and tab.texts(css("ins")) == ["4"]
+    expect tab.texts(css(".past")) == ["Store at -18 4 °C."]
+  })
+}
+
+test "a sign or a leading point is a word to change" with test_tabs {
+  (past, sentence) = each(
+    ("Take .5 mg daily.", "Take 5 mg daily."),
+    ("The balance is -$40 today.", "The balance is $40 today."),
+    ("Sales grew (-3%) this year.", "Sales grew (3%) this year."),
+    ("Set it to -.5 now.", "Set it to .5 now."),
+    ("温度为-18度。", "温度为18度。"),
+  )
+
+  play(() => {
+    expect badges(page_beside(sentence, [past])) == ["1 word to change"]
+  })
+}
+
+test "the three signs are the same, and other dashes and points are punctuation" with test_tabs {
+  (past, sentence) = each(
+    ("Store at -18 °C.", "Store at −18 °C."),
+    ("Store at -18 °C.", "Store at –18 °C."),
+    ("- 5 screws are included.", "5 screws are included."),
+    ("Wait...5 more follow.", "Wait 5 more follow."),
+    ("Wait 5–10 minutes.", "Wait 5 10 minutes."),
+  )
+
+  play(() => {
+    expect badges(page_beside(sentence, [past])) == ["Same words, not exact"]
+  })
+}
+
+test "a sign counts toward the half of the words that may change" with test_tabs {
+  play(() => {
+    expect page_beside("Keep below 18 °C.", ["Store at -18 °C."]).is_visible("No matches")
   })
 }
