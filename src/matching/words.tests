@@ -1,0 +1,77 @@
+import ./distance
+
+// Numbers are built from their parts here, so what each one means is known without reading it.
+table Sign | text: Str {
+  unsigned | ""
+  hyphen   | "-"
+  en_dash  | "–"
+  minus    | "−"
+}
+
+data Number { sign: Sign, currency: Str, lead: Str, digits: Str }
+
+fn Number.text(self) -> Text { "{@sign.text}{@currency}{@lead}{@digits}" }
+
+fn Number.means(self, other: Number) -> Bool {
+  (@sign is :unsigned) == (other.sign is :unsigned) and @lead == other.lead
+}
+
+// The same digits, with every sign and every way to begin.
+fn variations(currency: Str, digits: Str) -> List<Number> {
+  var numbers = List<Number>()
+  for sign in Sign.all {
+    for lead in ["", ".", "0."] { numbers.push(Number { sign, currency, lead, digits }) }
+  }
+
+  numbers
+}
+
+// None of these ends in a word that a number could run into.
+const openings: List<Text> = [
+  "", "at ", "at\u{a0}", "(", "grew (", "“", "at: ", "- ", "1, ", "1/", "at—", "at… ", "温度为",
+  "温度は", "は\u{3099}", "フリーザー", "ﾌﾘｰｻﾞｰ", "ﾋﾞﾃﾞ", "〆", "温度：",
+]
+
+fn marked(past: Str, wanted: Str, mark: distance.Mark) -> List<Text> {
+  distance.mark_changes(past, wanted).filter(piece => piece.mark == mark).map(piece => piece.text)
+}
+
+test "two numbers are the same word only if their signs and points agree, and are marked whole" {
+  (currency, digits) =
+    each(("", "5"), ("", "18%"), ("$", "40"), ("€", "5,0"), ("", "٥"), ("", "５"))
+  ending = each("", ") now.", "度。")
+  for opening in openings {
+    for was in variations(currency, digits) {
+      for now in variations(currency, digits) {
+        (past, wanted) = ("{opening}{was.text()}{ending}", "{opening}{now.text()}{ending}")
+        changes = distance.changes(keys(past), keys(wanted))
+        expect (past, wanted, changes) == (past, wanted, if was.means(now) { 0 } else { 1 })
+        if changes == 0 { continue }
+        expect marked(past, wanted, :removed) is [removed] and removed.contains(was.text())
+        expect marked(past, wanted, :added) is [added] and added.contains(now.text())
+      }
+    }
+  }
+}
+
+test "a sign or a point counts after punctuation that touches a word" {
+  opening = each("Temp:", "1,", "5-", "5–", "it'")
+  for number in variations(each("", "$"), "5") {
+    if number.sign is :unsigned and (number.lead != "." or number.currency != "") { continue }
+    expect keys("{opening}{number.text()}") == keys("{opening} {number.text()}")
+  }
+}
+
+// A fraction is a number too.
+expect keys("{each("-", "–", "−")}½") == ["-½"]
+
+// Directly after a word there's no sign or leading point.
+expect keys("5-10 5–10 5−10 COVID-19 3.5 $-4")
+  == ["5-10", "5", "10", "5−10", "covid-19", "3.5", "$-4"]
+
+expect keys("cafe\u{301}–5 дом-2") == ["café", "5", "дом-2"]
+
+// Nor is there one without a number directly after it, or a leading point after another point.
+expect keys("- 5 – 6 . 7 -x .y -$ 8 -.") == ["5", "6", "7", "x", "y", "$", "8"]
+expect keys("Wait...5 ..6 -..7") == ["wait", "5", "6", "7"]
+expect keys("5 − 3") == ["5", "−", "3"]
