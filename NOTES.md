@@ -22,6 +22,7 @@ The brief is silent on these. Each says what the program does today.
 - A client's sentences are used for another client's job only if the first allows reuse and hasn't named the second as a competitor. They can be used for the client's own jobs, unless a lender forbids it (question 2).
 - Material that a client has forbidden never appears, and never affects a match count or the order of the matches.
 - A change of terms applies at once, even to jobs that are under way.
+- Two sentences that differ in a number's sign or leading point never count as having the same words.
 - Closeness is the fewest words that have to be added, removed or replaced. The closest matches come first.
 - The same job, memory and permissions always give the same matches in the same order.
 
@@ -35,6 +36,8 @@ The brief is silent on these. Each says what the program does today.
 - A client can't be deleted while it has pairs or jobs, has lent to one, or is named as a competitor.
 - A match is in the same two languages as the job, in the same direction.
 - Case and punctuation don't count as changes, but accents and symbols such as € do. Each Chinese or Japanese character counts as a word.
+- A hyphen, an en dash or a minus directly before a number is its sign, and the three are the same sign. The number may begin with a currency symbol or a leading point, and may be in any script's digits, or a fraction such as ½. A point directly before a digit is a leading point, unless it directly follows another point. Each is part of its number's word, and is marked with it, so ".5", "0.5" and "5" are three different words.
+- There's no sign or leading point directly after another word, as in "5-10", "COVID-19" or "3.5", unless that word is a Chinese or Japanese character. A hyphen or an en dash with a space after it is punctuation, and a minus with one is a symbol.
 - The three closest matches are shown, with the total if there are more. A tie goes to the very same text, then to the job's own client, and then by the wording. A pair that several clients have counts once.
 - A manager who opens a job sees the same matches as its freelancer, and sees them after it's finished too.
 - A line break always ends a sentence. So does a stop that isn't followed by a small letter, and doesn't follow an initial or a common abbreviation, unless "Each line is one sentence" is ticked.

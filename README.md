@@ -8,6 +8,9 @@ Open http://127.0.0.1:8081 and sign in with those. Everyone else joins by an inv
 
 `stet test` runs the tests, and `stet prove` the proofs. They need Node 22.15 or later, and `stet test --scripts` needs Python 3 too. NOTES.md has the rules and the open questions.
 
+## Limits
+- A dash directly before a number is read as its sign, so a list item that's typed as "-5 screws" reads as minus 5. Type "- 5 screws" instead.
+
 ## What's proved
 - **A forbidden pair leaves no trace in a job's matches.** Adding one changes nothing in the reply, so neither a count nor an order (src/secrecy.stet). That covers what's sent, and not how long it takes.
 - **Every pair that's opened for a job is allowed** by its client, and by each lender that's recorded on it (`access.borrow`). Recording those lenders is only tested, and so is that an allowed pair does get through.
@@ -19,6 +22,7 @@ The compiler also checks that only three functions in src/access.stet can unlock
 
 ## What's only tested
 - The order of matches is the same after a restart, and whatever order the pairs were entered in.
+- A number's sign and leading point count as part of its word, and are marked with it.
 - No other call tells a freelancer of a forbidden pair or of another's job, and every manager's call refuses them.
 - Nothing refers to a deleted client. The server also checks that on every change, except for a newly recorded lender.
 - Everything on the page, and what happens with old screens, lost replies, races and crashes.

@@ -1,4 +1,5 @@
-// What counts as a word. Case and punctuation don't count, but accents and symbols such as € do.
+// What counts as a word. Case and punctuation don't count, but accents and symbols such as € do,
+// and so do a number's sign and its leading point.
 import unicode
 
 // Where a word is in its sentence, in bytes.
@@ -9,6 +10,7 @@ type CharKind =
   | mark       // An accent that's typed after its letter.
   | ideograph  // Chinese and Japanese have no spaces, so each of their characters is a word.
   | joiner     // It's part of a word only between two letters, as in "don't" or "3.5".
+  | prefix     // A sign or a leading point. It begins a word, as in "-18" or ".5".
   | gap
 
 fn kind_of(c: Char) -> CharKind {
@@ -19,15 +21,48 @@ fn kind_of(c: Char) -> CharKind {
     :nonspacing_mark | :spacing_mark | :enclosing_mark => :mark
     :currency_symbol | :math_symbol | :other_symbol | :other_number => :letter
     _ if not unicode.is_word_char(c) => :gap
-    _ if unicode.script(c) is :han | :hiragana | :katakana => :ideograph
+    _ if is_chinese_or_japanese(c) => :ideograph
     else => :letter
   }
 }
 
+// Unicode gives no one script to the few that are listed, such as the long vowel of フリーザー.
+fn is_chinese_or_japanese(c: Char) -> Bool {
+  unicode.script(c) is :han | :hiragana | :katakana
+    or c is 'ー' | 'ｰ' | 'ﾞ' | 'ﾟ' | '〆' | '〼' | '〱'..='〵'
+}
+
+fn is_dash(c: Char) -> Bool { c is '-' | '–' | '−' }
+
+// Whether `c`, which is at byte `at`, is a sign or a leading point, given that no word runs into
+// it.
+fn is_prefix(sentence: Str, at: Size, c: Char) -> Bool {
+  if is_dash(c) { return starts_with_number(sentence[at + c.utf8_size()..]) }
+  c == '.' and starts_with_point_and_digit(sentence[at..]) and not sentence[..at].ends_with(".")
+}
+
+// A number may begin with a currency symbol, a leading point or both. A fraction such as ½ is one.
+fn starts_with_number(text: Str) -> Bool {
+  (_, amount) = unicode.split_prefix_where(text, c => unicode.category(c) is :currency_symbol)
+  starts_with_point_and_digit(amount)
+    or first_category(amount) is some(:decimal_number | :other_number)
+}
+
+fn starts_with_point_and_digit(text: Str) -> Bool {
+  text.starts_with(".") and first_category(text[1..]) is some(:decimal_number)
+}
+
+fn first_category(text: Str) -> unicode.Category? { text.chars.first().map(unicode.category) }
+
 fn spans(sentence: Str) -> List<Span> {
   var found = List<Span>(), previous = CharKind.gap
   for (start, c) in unicode.char_indices(sentence) {
-    kind = kind_of(c)
+    kind: CharKind = if previous is not :letter and is_prefix(sentence, start, c) {
+      :prefix
+    } else {
+      kind_of(c)
+    }
+
     continues_word = match kind {
       :letter => previous is :letter | :joiner
       :mark => previous is :letter | :ideograph
@@ -37,7 +72,7 @@ fn spans(sentence: Str) -> List<Span> {
     end = start + c.utf8_size()
     if continues_word {
       found[found.size - 1].end = end
-    } else if kind is :letter | :ideograph {
+    } else if kind is :letter | :ideograph | :prefix {
       found.push(Span { start, end })
     }
 
@@ -45,6 +80,7 @@ fn spans(sentence: Str) -> List<Span> {
       :mark if continues_word => previous
       :joiner if previous is :letter => :joiner
       :mark | :joiner => :gap
+      :prefix => :letter
       else => kind
     }
   }
@@ -60,7 +96,14 @@ pub fn keys(sentence: Str) -> List<Text> {
 }
 
 fn key_of(word: Str) -> Text {
-  if word.is_ascii() { word.lower_ascii() } else { unicode.name_key(word).replace("’", "'") }
+  if word.is_ascii() { return word.lower_ascii() }
+  key = unicode.name_key(word).replace("’", "'")
+
+  // The three dashes are the same sign.
+  match key.chars.first() {
+    some(c) if is_dash(c) and is_prefix(key, 0, c) => "-{key[c.utf8_size()..]}"
+    else => key
+  }
 }
 
 // The sentence cut into one part for each word, as it's written and with what follows it.
@@ -80,6 +123,7 @@ expect keys("Pay $3.50 (or 10%) by e-mail... now")
 expect keys("CAFE\u{301}\u{a0}Straße") == keys("café straße")
 expect keys("résumé") != keys("resume")
 expect keys("电池USB充电。") == ["电", "池", "usb", "充", "电"]
+expect keys("サーバー2") == ["サ", "ー", "バ", "ー", "2"]
 expect keys(each("", " … ", "--", "\u{301}")).is_empty()
 expect as_written("“Stop,” she said.") == ["“Stop,” ", "she ", "said."]
 
