@@ -12,6 +12,7 @@ expect parts("Ask Dr. Lee or J. Roe, e.g. Monday. Pay 3.50 at gate 4. Go.")
 
 expect parts("1.2. Scope of work") == ["1.2. Scope of work"]
 expect parts("关上门。等一下！") == ["关上门。", "等一下！"]
+expect parts("剂量如下。.5毫克。") == ["剂量如下。", ".5毫克。"]
 expect parts("Stop. Go.\nWait.", by_lines: true) == ["Stop. Go.", "Wait."]
 expect parts(each("", " \n\u{a0}\n")).is_empty()
 
