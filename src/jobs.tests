@@ -88,3 +88,16 @@ test "a job is created once though it's sent again after a crash, and its number
     expect add_job(mia, alder, "Go.") == 2
   })
 }
+
+test "cutting a text into sentences leaves its words as they were" {
+  fragments: List<Text> = ["Word", "度", "5", "-", ".", "。", "”", " "]
+  var texts: List<Text> = [""]
+  for _ in 0..5 {
+    texts = texts.flat_map(text => fragments.map(next => "{text}{next}"))
+  }
+
+  for text in texts {
+    sentences = splitting.split(text, by_lines: false)
+    expect sentences.flat_map(sentence => words.keys(sentence.text)) == words.keys(text)
+  }
+}
