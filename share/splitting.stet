@@ -23,7 +23,7 @@ fn split_paragraph(paragraph: Str) -> List<Text> {
   var parts = List<Text>(), start: Size = 0
   for (at, c) in unicode.char_indices(paragraph) {
     if at < start or not is_stop(c) { continue }
-    (_, rest) = unicode.split_prefix_where(paragraph[at..], it => is_stop(it) or is_closer(it))
+    rest = after_stops(paragraph[at..])
     if ends_sentence(paragraph[start..at], c, rest) {
       end = paragraph.size - rest.size
       parts.push(unicode.trim(paragraph[start..end]))
@@ -33,6 +33,16 @@ fn split_paragraph(paragraph: Str) -> List<Text> {
 
   if start < paragraph.size { parts.push(unicode.trim(paragraph[start..])) }
   parts
+}
+
+// What follows the stops and closers that `text` begins with. The point of ".5" isn't one of them.
+fn after_stops(text: Str) -> Str {
+  (stops, rest) = unicode.split_prefix_where(text, c => is_stop(c) or is_closer(c))
+  has_leading_point = stops.ends_with(".")
+    and not stops.ends_with("..")
+    and rest.chars.first() is some(c)
+    and unicode.is_digit(c)
+  if has_leading_point { text[stops.size - 1..] } else { rest }
 }
 
 fn is_stop(c: Char) -> Bool { c is '.' | '!' | '?' | '…' | '؟' | '।' or is_wide_stop(c) }
