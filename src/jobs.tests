@@ -101,3 +101,22 @@ test "cutting a text into sentences leaves its words as they were" {
     expect sentences.flat_map(sentence => words.keys(sentence.text)) == words.keys(text)
   }
 }
+
+test "a job that an earlier release saved has its words counted by today's rules" {
+  // That release took "1,−2" for one word.
+  var db = State {}
+  db.clients.insert("alder", state.Client { name: "Alder", terms: state.no_sharing })
+  brief = Brief { title: "Chart", due: none, instructions: "" }
+  job = Job { client_id: "alder", languages: usual_languages, brief, word_count: 3 }
+  db.jobs.insert(1, job)
+  for (number, position, text) in [(1, 0, "Plot (1,−2)."), (1, 1, "Stop."), (2, 0, "Elsewhere.")] {
+    owner = state.owner_for_job(number)
+    db.sentences.insert((number, position), Sentence {
+      source: Private(owner, Text(text)),
+      starts_paragraph: true,
+      translation: Private(owner, SavedText {}),
+    })
+  }
+
+  expect Summary(db, 1, job).word_count == 4
+}
