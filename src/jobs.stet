@@ -96,7 +96,7 @@ pub fn Summary.new(db: State, number: Int, job: Job) -> Summary {
     brief: job.brief,
     client_name: clients.name_of(db, job.client_id),
     languages: job.languages,
-    word_count: job.word_count,
+    word_count: db.word_count(number),
     sentence_count: db.sentences.count_under(number),
     untranslated_count: db.untranslated_count(number),
     freelancer_id: job.freelancer_id,

@@ -11,6 +11,7 @@ import server/saved_state
 import server/store
 import ../share/languages { Languages }
 import ../share/limits { max_source_length, max_translation_length }
+import ./matching/words
 import ./roles { Role }
 
 // A form shows the message that follows each `where`.
@@ -87,7 +88,7 @@ pub type Stage = open | finished | filed
 pub data Job {
   client_id: Text,
   languages: Languages,
-  word_count: Int,
+  word_count: Int,  // Only kept so that earlier releases can start. Use `State.word_count`.
   brief: Brief,
   freelancer_id: Text? = none,
   stage: Stage = :open,
@@ -115,6 +116,7 @@ pub data Sentence {
 
 pub data SentenceIndexes {
   untranslated: store.Index<Int>,  // by job number
+  words: store.Index<Int>,         // by job number, with each sentence's count
   lender: store.Index<Text>,
 }
 
@@ -122,6 +124,7 @@ pub SentenceIndexes is store.Indexes<(Int, Int), Sentence> {
   fn add_keys(edit self, key: (Int, Int), sentence: Sentence) {
     translation = sentence.translation.read_for_index(@untranslated)
     if unicode.trim(translation.text).is_empty() { @untranslated.add(key.0) }
+    @words.add_amount(key.0, words.count(sentence.source.read_for_index(@words)))
     for id in sentence.lender_ids { @lender.add(id) }
   }
 }
@@ -146,6 +149,9 @@ pub type State {
 }
 
 pub State is store.Tables
+
+// An index is built afresh at each start, so this follows any change to what counts as a word.
+pub fn State.word_count(self, number: Int) -> Int { @sentences.sum_by(it => it.words, number) }
 
 pub fn State.untranslated_count(self, number: Int) -> Int {
   @sentences.count_by(it => it.untranslated, number)
