@@ -76,6 +76,40 @@ test "a job's text has to fit its limits" {
   })
 }
 
+test "a Russian job can have 2,000 sentences of 1,000 characters" {
+  set_time_limit(2m)
+  play(() => {
+    mia = signed_in("admin")
+    line = "{"я".repeat(9)} ".repeat(99) + "я".repeat(10)
+    number = mia.send(Server.jobs.create(Order {
+      client_id: add_private_client(mia, "Alder"),
+      languages: Languages { source: :russian, target: :english },
+      brief: Brief { title: "Manual", due: none, instructions: "" },
+      text: List.filled(2_000, line).join("\n"),
+      by_lines: false,
+    }))
+
+    job = summary(mia, number)
+    expect job.sentence_count == 2_000 and job.word_count == 200_000
+  })
+}
+
+test "a job that's too long isn't created, and the manager is told the limit" with test_tabs {
+  set_time_limit(2m)
+  play(() => {
+    mia = signed_in("admin")
+    _ = add_private_client(mia, "Alder")
+    tab = mia.open_tab("/new-job")
+    tab.type("Client", "Alder")
+    tab.type("Title", "Manual")
+    tab.paste("Text to translate", "Go.".pad_end(2_500_001))
+    tab.click("Create job")
+    expect tab.texts(css(".field-error"))
+      == ["A job can have up to 2,500,000 characters. Split this one."]
+    expect mia.send(Server.work.list()).is_empty()
+  })
+}
+
 test "a job is created once though it's sent again after a crash, and its number is never reused" {
   play(() => {
     mia = signed_in("admin")

@@ -1,5 +1,5 @@
 import test_tabs { BrowserTab, css, role }
-import server/scenarios { TestClient }
+import server/scenarios { TestClient, kill, start }
 import ../share/languages { usual_languages }
 import ./account { signed_in }
 import ./clients { add_private_client, delete_client }
@@ -107,6 +107,49 @@ test "a manager pastes many pairs, which are added together or not at all" with 
     tab.click("Add to memory")
     expect tab.is_visible("3 pairs added, and 2 already there.")
     expect listed_sentences(tab) == ["Run.", "Wait.", "Go.", "Stop."]
+  })
+}
+
+fn contract_row(n: Int) -> Text {
+  "Clause {n}: The supplier shall notify the customer in writing of any change to the delivery "
+    + "schedule within five working days of becoming aware of it.\t"
+    + "Пункт {n}: Поставщик обязан письменно уведомить заказчика о любом изменении графика поставки "
+    + "в течение пяти рабочих дней с момента, когда ему стало об этом известно."
+}
+
+test "5,000 rows of a contract are pasted with their Russian, and are there after a restart" {
+  set_time_limit(2m)
+  play(() => {
+    mia = signed_in("admin")
+    batch = Batch {
+      client_id: add_private_client(mia, "Alder"),
+      languages: Languages { source: :english, target: :russian },
+      rows: List.filled_by(5_000, i => contract_row(i + 1)).join("\n"),
+    }
+
+    expect mia.send(Server.memory.add_batch(batch)) == BatchOutcome { added: 5_000, skipped: 0 }
+    kill()
+    start([])
+    listed = mia.send(Server.memory.list(Query {}))
+    newest = listed.rows[0].pair.entry
+    expect listed.total == 5_000 and "{newest.source}\t{newest.target}" == contract_row(5_000)
+  })
+}
+
+test "a paste that's too long adds nothing, and the manager is told the limit" with test_tabs {
+  set_time_limit(2m)
+  play(() => {
+    mia = signed_in("admin")
+    _ = add_private_client(mia, "Alder")
+    tab = mia.open_tab("/memory")
+    tab.click("Paste many")
+    tab.type(css("dialog select", showing: "Choose a client"), "Alder")
+    rows = List.filled_by(2_000, i => "{i.zero_pad(1_000)}\t{"b".repeat(1_000)}")
+    tab.paste(css(".pasted-rows"), rows.join("\n"))
+    tab.click("Add to memory")
+    refusal = "Paste up to 2,500,000 characters at a time."
+    expect tab.texts(css(".field-error")) == [refusal]
+    expect tab.texts(css(".paste-preview")) == [refusal] and all_pairs(mia).is_empty()
   })
 }
 
