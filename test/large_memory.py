@@ -3,64 +3,11 @@
 
 It checks a page of matches against a plain version of the rules, and prints how long calls take.
 """
-import http.client
-import json
-import os
 import random
-import re
-import subprocess
-import time
 
-PASSWORD = "a-long-password-for-tests"
-LANGUAGES = {"source": "english", "target": "german"}
+from built_server import LANGUAGES, invite_freelancer, running
+
 randomness = random.Random(1)
-
-
-class Person:
-    def __init__(self):
-        self.cookie = ""
-
-    def call(self, name, /, **arguments):
-        connection = http.client.HTTPConnection("127.0.0.1", int(os.environ["PORT"]), timeout=60)
-        headers = {"content-type": "application/json", "cookie": self.cookie}
-        connection.request("POST", f"/_calls/{name}", json.dumps(arguments), headers)
-        reply = connection.getresponse()
-        body = reply.read()
-        assert reply.status < 300, f"{name}: {reply.status} {body}"
-        for header, value in reply.getheaders():
-            if header.lower() == "set-cookie":
-                self.cookie += value.split(";")[0] + "; "
-        return json.loads(body) if body else None
-
-    def timed_call(self, name, /, **arguments):
-        started = time.monotonic()
-        result = self.call(name, **arguments)
-        print(f"{name}: {(time.monotonic() - started) * 1000:.0f} ms")
-        return result
-
-
-def wait_for(attempt):
-    for _ in range(600):
-        try:
-            if result := attempt():
-                return result
-        except ConnectionError:
-            pass
-        time.sleep(0.1)
-    raise TimeoutError
-
-
-def signed_in(email):
-    person = Person()
-    person.call("account/sign_in", email=email, password=PASSWORD)
-    return person
-
-
-def invite_freelancer(manager):
-    manager.call("people/invite", name="Jonas", email="jonas@example.com", role="freelancer")
-    link = wait_for(lambda: re.search(r"/reset#([\w-]+)", open("server.log").read()))
-    Person().call("reset/set_password", code=link[1], password=PASSWORD)
-    return signed_in("jonas@example.com")
 
 
 def random_word():
@@ -98,8 +45,7 @@ def expected_matches(sentence, own, lent):
     return [(count, past.upper()) for count, _, past in sorted(scored) if 2 * count <= len(wanted)]
 
 
-def check():
-    manager = wait_for(lambda: signed_in("mia@example.com"))
+def check(manager):
     freelancer = invite_freelancer(manager)
 
     themes = [" ".join(random_word() for _ in range(randomness.randint(6, 25))) for _ in range(2000)]
@@ -131,11 +77,5 @@ def check():
     manager.timed_call("memory/list", query=search)
 
 
-settings = {"ADMIN_EMAIL": "mia@example.com", "ADMIN_PASSWORD": PASSWORD, "SMTP": "log"}
-with open("server.log", "w") as log:
-    server = subprocess.Popen([os.environ["PROGRAM"]], env=os.environ | settings, stdout=log, stderr=log)
-try:
-    check()
-finally:
-    server.terminate()
-    server.wait()
+with running() as manager:
+    check(manager)
