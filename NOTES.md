@@ -31,6 +31,9 @@ The brief is silent on these. Each says what the program does today.
 - A job can't be finished while a sentence has no translation, and a finished job's translations don't change.
 - Nothing refers to a client who has been deleted.
 
+### Size
+- Whatever is within the limits that we state is accepted, in any script, and a refusal for size names the limit.
+
 ## Other rules that people will notice
 - A new client shares nothing until its terms are saved. A competitor has to be a client, so add one that isn't yet. No two clients have the same name, whatever its case.
 - A client can't be deleted while it has pairs or jobs, has lent to one, or is named as a competitor.
@@ -41,7 +44,7 @@ The brief is silent on these. Each says what the program does today.
 - The three closest matches are shown, with the total if there are more. A tie goes to the very same text, then to the job's own client, and then by the wording. A pair that several clients have counts once.
 - A manager who opens a job sees the same matches as its freelancer, and sees them after it's finished too.
 - A line break always ends a sentence. So does a stop that isn't followed by a small letter, and doesn't follow an initial or a common abbreviation, unless "Each line is one sentence" is ticked.
-- A job has up to 2,000 sentences, shown 20 to a page. A sentence has up to 1,000 characters, and a translation 3,000. Up to 5,000 pairs can be pasted at a time, and one bad row stops them all.
+- A job's sentences are shown 20 to a page. One bad row stops a whole paste.
 - A client never has the same pair twice. Repeats are skipped when pairs are pasted or a job is added to the memory.
 - Translations are saved as they're typed. What hasn't been sent yet waits on the freelancer's device.
 - A reassigned job keeps its translations. A freelancer who is disabled or promoted loses their unfinished jobs, which become unassigned.

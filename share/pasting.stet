@@ -2,7 +2,7 @@
 // preview, and the server reads the text again when it's saved.
 import unicode
 import extra/data_table/clipboard_text
-import ./limits { max_pasted_pairs, max_source_length, max_translation_length }
+import ./limits { max_pasted_pairs, max_source_length, max_text_length, max_translation_length }
 
 pub data PastedPair { source: Text, target: Text }
 
@@ -10,6 +10,10 @@ pub data PastedPair { source: Text, target: Text }
 pub type Pasted = pairs(List<PastedPair>) | problem(Text)
 
 pub fn read(text: Str) -> Pasted {
+  if text.char_count() > max_text_length {
+    return :problem("Paste up to 2,500,000 characters at a time.")
+  }
+
   var pairs = List<PastedPair>()
   for i, row in clipboard_text.read(text) {
     cells = row.map(cell => Text(unicode.trim(cell)))

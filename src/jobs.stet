@@ -5,7 +5,7 @@ import time
 import server/backend { Staff }
 import server/private_rows { Private }
 import ../share/languages { Languages }
-import ../share/limits { max_sentences, max_source_length }
+import ../share/limits { max_sentences, max_source_length, max_text_length }
 import ../share/splitting
 import ./account
 import ./clients
@@ -14,8 +14,18 @@ import ./state { Job, Sentence, Stage, State }
 
 pub type Brief = state.Brief
 
+pub type JobText = Text
+  where it.char_count() <= max_text_length,
+    "A job can have up to 2,500,000 characters. Split this one."
+
 // What a manager types in for a new job. `by_lines` is as for `splitting.split`.
-pub data Order { client_id: Text, languages: Languages, brief: Brief, text: Text, by_lines: Bool }
+pub data Order {
+  client_id: Text,
+  languages: Languages,
+  brief: Brief,
+  text: JobText,
+  by_lines: Bool,
+}
 
 // Returns the job's number.
 export mutation create(_: Staff, edit db: State, order: Order) -> Int {

@@ -6,6 +6,7 @@ import extra/data_table { Query, ServerPage }
 import server/backend { Staff, Tx }
 import server/private_rows { Private }
 import ../share/languages { Languages }
+import ../share/limits { max_text_length }
 import ../share/pasting
 import ./access
 import ./clients
@@ -62,8 +63,11 @@ export mutation add(manager: Staff, edit db: State, edit tx: Tx, typed: Entry) {
   db.pairs.insert(tx.new_id(), entry.to_pair())
 }
 
-// `rows` is two columns from a spreadsheet.
-pub data Batch { client_id: Text, languages: Languages, rows: Text }
+// Two columns from a spreadsheet. A form tests the `where` itself, and sends nothing that's longer.
+pub type Rows = Text
+  where it.char_count() <= max_text_length, "Paste up to 2,500,000 characters at a time."
+
+pub data Batch { client_id: Text, languages: Languages, rows: Rows }
 
 // Pairs are skipped if the client already has them.
 pub data BatchOutcome { added: Int, skipped: Int }

@@ -1,6 +1,7 @@
 // The server's routes.
 import server/backend
 import server/http
+import ../share/limits { max_text_length }
 import ./account
 import ./account_mail
 import ./assignments
@@ -20,14 +21,24 @@ pub fn config() -> http.Config {
   }
 }
 
+// JSON can take 12 bytes for a character, and the last megabyte is for the call's other fields. A
+// paste of blank rows needs the most memory. Only managers can call the routes that have this.
+const room_for_long_texts = http.Options {
+  max_body: 12 * max_text_length + 1_000_000,
+  memory: 512 << 20,
+}
+
 // A file's add_routes serves its queries and mutations.
 pub fn add(edit router: backend.Router) {
   account.add_routes(edit router)
   assignments.add_routes(edit router)
   clients.add_routes(edit router)
   handover.add_routes(edit router)
-  jobs.add_routes(edit router)
-  memory.add_routes(edit router)
+  router.with(room_for_long_texts, group => {
+    jobs.add_routes(edit group)
+    memory.add_routes(edit group)
+  })
+
   people.add_routes(edit router)
   reset.add_routes(edit router)
   work.add_routes(edit router)
