@@ -1,4 +1,5 @@
 // The server's routes.
+import error
 import server/backend
 import server/http
 import ../share/limits { max_text_length }
@@ -45,6 +46,24 @@ pub fn add(edit router: backend.Router) {
   backend.add_sign_out(edit router, database)
   router.background(() => account_mail.send_codes(database))
   router.background(() => account_mail.send_links(database))
+}
+
+// A request that's too large to read never reaches its export, so its limit is named here.
+pub fn error_response(request: http.Request, e: error.Error) -> http.Response {
+  is_unread = e.status == 413 and e.cause is :request_check and e.server_kind() is :other
+  if not is_unread { return backend.error_response(request, e) }
+  backend.error_response(request, error.new(413, size_refusal(request.path)))
+}
+
+fn size_refusal(path: Str) -> error.Sentence {
+  match path {
+    "/_calls/memory/add_batch" => "Paste up to 2,500,000 characters at a time."
+    "/_calls/jobs/create" => "A job can have up to 2,500,000 characters. Split this one."
+    "/_calls/work/write" => "A translation can have up to 3,000 characters."
+    _ if path.starts_with("/_calls/jobs/") or path.starts_with("/_calls/memory/") =>
+      "Send up to 31 MB at a time."
+    else => "Send up to 2 MB at a time."
+  }
 }
 
 // Says who sent each request.
