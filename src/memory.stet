@@ -121,9 +121,14 @@ pub fn add_missing(
   client_id: Str,
   pairs: [Pair],
 ) -> Int {
-  var known = Set.of(entries_of(manager, db, client_id)), added = 0
+  // The client's pairs are read one at a time, since a copy of them all may not fit in a request.
+  var missing = Set.of(pairs.map(pair => Entry(manager, pair))), added = 0
+  for row in db.pairs.all_with_key(it => it.client, client_id) {
+    _ = missing.swap_remove(Entry(manager, row.value()))
+  }
+
   for pair in pairs {
-    if not known.add(Entry(manager, pair)) { continue }
+    if not missing.swap_remove(Entry(manager, pair)) { continue }
     id = tx.new_id()
     db.pairs.insert(id, pair)
     added += 1
@@ -134,11 +139,9 @@ pub fn add_missing(
 
 fn check_is_new(manager: Staff, db: State, entry: Entry) {
   client = clients.find(db, entry.client_id)
-  if entries_of(manager, db, entry.client_id).has(entry) {
-    fail calls.invalid("{client.name} already has that pair.")
+  for row in db.pairs.all_with_key(it => it.client, entry.client_id) {
+    if Entry(manager, row.value()) == entry {
+      fail calls.invalid("{client.name} already has that pair.")
+    }
   }
-}
-
-fn entries_of(manager: Staff, db: State, client_id: Str) -> List<Entry> {
-  db.pairs.all_with_key(it => it.client, client_id).map(row => Entry(manager, row.value()))
 }
