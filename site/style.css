@@ -86,7 +86,8 @@
 .match + .match { padding-top: 0.625rem; border-top: 1px solid var(--border) }
 .match > .row { --gap: 0.5rem; min-height: 1.75rem }
 .past { font-size: 0.9rem; color: var(--muted-foreground) }
-.past del { color: light-dark(#a12b24, #f5a39c); background: none }
+/* The line is faint, since a solid one would hide a minus sign. */
+.past del { color: light-dark(#a12b24, #f5a39c); background: light-dark(#fbe7e4, #3a1d1a); text-decoration-color: light-dark(#a12b2440, #f5a39c40) }
 .past ins { color: light-dark(#14633a, #8fdcb0); background: light-dark(#dff3e6, #173324); text-underline-offset: 0.2em }
 @media (max-width: 48rem) {
   .sentence { grid-template-columns: 2.25rem minmax(0, 1fr) }
