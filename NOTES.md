@@ -1,13 +1,10 @@
 # Notes
 
 ## Open questions
-The brief is silent on these. Each says what the program does today.
+Each says what the program does today.
 
-1. **Does naming a competitor work both ways?** No. If Alder names Birch, Birch's jobs never get Alder's sentences, but Alder's jobs still get whatever Birch shares.
-2. **May a competitor benefit at second hand?** No. A translation that was written beside another client's match stays under that client's terms too, even once it's in the memory under a new owner. So if that client stops sharing, the new owner's own jobs lose the pair as well. What counts is the matches that the sentence had each time its translation was saved. The app can't trace words that were copied from beside another sentence, or from a match that had gone by the time of the save.
-3. **May one freelancer work for two competitors at once?** Yes, but the manager is warned when she chooses them. The app can't stop a person from remembering what they've read.
-4. **What happens to a match that was already copied into a translation when its client stops sharing?** The match disappears at once, and the translation stays in that job.
-5. **How close is close enough?** At most half as many words have to change as the job's sentence has. A looser limit would show more of the memory.
+1. **Is the dash in "-US$40" or "-€ 40" a sign?** No, since letters or a space come between it and the digits. So with a hyphen or an en dash, those have the same words as "US$40" and "€ 40".
+2. **Is the dash in "$-40" or "x=-5" a sign?** No. A symbol counts as a word, so the dash is directly after one. Those do differ from "$40" and "x=5", but they also differ from the same thing typed with another kind of dash.
 
 ## Rules that must always hold
 ### Who may do what
@@ -19,16 +16,19 @@ The brief is silent on these. Each says what the program does today.
 
 ### Matches
 - A freelancer sees matches only for their own unfinished jobs.
-- A client's sentences are used for another client's job only if the first allows reuse and hasn't named the second as a competitor. They can be used for the client's own jobs, unless a lender forbids it (question 2).
+- A client's sentences are used for another client's job only if the first allows reuse and hasn't named the second as a competitor. They can be used for the client's own jobs, unless a lender forbids it.
+- Naming a competitor works one way. If Alder names Birch, Alder's jobs still get whatever Birch shares.
+- A translation that was written beside another client's match stays on that lender's terms too, even once it's in the memory under a new owner. So if the lender stops sharing, the new owner's own jobs lose the pair as well. What counts is the matches that the sentence had each time its translation was saved.
 - Material that a client has forbidden never appears, and never affects a match count or the order of the matches.
-- A change of terms applies at once, even to jobs that are under way.
+- A change of terms applies at once, even to jobs that are under way. A match that was already copied into a translation stays in that job.
 - Two sentences that differ in a number's sign or leading point never count as having the same words.
-- Closeness is the fewest words that have to be added, removed or replaced. The closest matches come first.
+- Closeness is the fewest words that have to be added, removed or replaced. At most half as many may change as the job's sentence has, and the closest matches come first.
 - The same job, memory and permissions always give the same matches in the same order.
 
 ### Jobs
 - A job's client, languages and sentences never change, so nobody can use a job to fish in the memory.
 - A job can't be finished while a sentence has no translation, and a finished job's translations don't change.
+- A freelancer may work for two competitors at once, but the manager is warned when she chooses them.
 - Nothing refers to a client who has been deleted.
 
 ### Size

@@ -12,6 +12,7 @@ Open http://127.0.0.1:8081 and sign in with those. Everyone else joins by an inv
 - A sentence has up to 1,000 characters, and a translation 3,000.
 - A paste has up to 5,000 pairs, and a job up to 2,000 sentences. Each has up to 2,500,000 characters in all, in any script, counting tabs, spaces and line breaks. A longer one saves nothing.
 - A dash directly before a number is read as its sign, so a list item that's typed as "-5 screws" reads as minus 5. Type "- 5 screws" instead.
+- The app can't trace a lender's words that were copied from beside another sentence, or from a match that had gone by the time of the save.
 
 ## What's proved
 - **A forbidden pair leaves no trace in a job's matches.** Adding one changes nothing in the reply, so neither a count nor an order (src/secrecy.stet). That covers what's sent, and not how long it takes.
@@ -25,12 +26,13 @@ The compiler also checks that only three functions in src/access.stet can unlock
 ## What's only tested
 - The order of matches is the same after a restart, and whatever order the pairs were entered in.
 - A number's sign and leading point count as part of its word, and are marked with it.
+- The limits on size. test/size_limits.py sends the built server the largest paste and job, in characters of every width, and then longer ones.
 - No other call tells a freelancer of a forbidden pair or of another's job, and every manager's call refuses them.
 - Nothing refers to a deleted client. The server also checks that on every change, except for a newly recorded lender.
 - Everything on the page, and what happens with old screens, lost replies, races and crashes.
 
 ## Size
-test/large_memory.py runs the built server with 20,000 pairs and a job of 2,000 sentences. A page of matches then takes about 60 ms. Each open job's page is worked out again after every save by anyone, so expect a memory that large to suit a handful of people typing at once, and not dozens. That load hasn't been tried. The store's files aren't encrypted.
+test/large_memory.py runs the built server with 20,000 pairs and a job of 2,000 sentences. A page of matches then takes about 60 ms. Each open job's page is worked out again after every save by anyone, so expect a memory that large to suit a handful of people typing at once, and not dozens. That load hasn't been tried. A job's matches fail for lack of memory once it may draw on about 110,000 pairs of 25 words each, or 45,000 if they all resemble one of its sentences. Longer pairs reach that sooner. The store's files aren't encrypted.
 
 ## The code
 Start at src/state.stet and src/rules.stet for the data, src/lending.stet for the terms, and src/access.stet for who sees what. src/matching/ compares sentences, and the other files in src/ export what the screens in site/src/ call. share/ is used by both sides.

@@ -34,8 +34,7 @@ fn is_chinese_or_japanese(c: Char) -> Bool {
 
 fn is_dash(c: Char) -> Bool { c is '-' | '–' | '−' }
 
-// Whether `c`, which is at byte `at`, is a sign or a leading point, given that no word runs into
-// it.
+// Whether `c`, at byte `at`, is a sign or a leading point. It mustn't directly follow a word.
 fn is_prefix(sentence: Str, at: Size, c: Char) -> Bool {
   if is_dash(c) { return starts_with_number(sentence[at + c.utf8_size()..]) }
   c == '.' and starts_with_point_and_digit(sentence[at..]) and not sentence[..at].ends_with(".")
