@@ -37,5 +37,25 @@ pub fn permitted_pairs(db: State, job: Job) -> List<Pair> {
     db.pairs.entries().filter(row => permits(db, job, row.1)).map(row => row.1),
   )
 
-  db.pairs.all().values().filter(pair => permits(db, job, pair))
+  // Only the permitted pairs are copied, or the rest could use up the request's memory.
+  var permitted = List<Pair>()
+  spec rows = db.pairs.entries()
+  spec var done = 0
+  for row in db.pairs.all() {
+    invariant 0 <= done <= rows.size
+    invariant every i in 0..rows.size { _rest.rows_left().has(rows[i].0) == (i >= done) }
+    invariant identical(
+      permitted,
+      rows[..done].filter(it => permits(db, job, it.1)).map(it => it.1),
+    )
+
+    prove done < rows.size and rows[done].0 == row.key()
+    prove identical(rows[done].1, row.value())
+    if row.read(pair => permits(db, job, pair)) { permitted.push(row.value()) }
+    spec done += 1
+  }
+
+  prove done == rows.size
+
+  permitted
 }

@@ -1,0 +1,67 @@
+#!/usr/bin/env python3
+"""Pairs that a job may not use can't use up the memory of its requests.
+
+One client gets more text than a request could hold. It's then kept from another client's job in each
+of the ways that a pair's own client can, and the job has to go on just as if it weren't there.
+"""
+from built_server import LANGUAGES, invite_freelancer, running
+
+REQUEST_MEMORY = 256 << 20
+SENTENCE = "Close the lid."
+
+
+def add_pairs(manager, client_id, languages, rows):
+    manager.call("memory/add_batch", batch={"client_id": client_id, "languages": languages, "rows": rows})
+
+
+def add_more_than_a_request_holds(manager, client_id):
+    size = 0
+    while size < REQUEST_MEMORY * 1.1:
+        rows = "\n".join(f"{SENTENCE}\t{size} {i} {'語' * 460}" for i in range(5000))
+        add_pairs(manager, client_id, LANGUAGES, rows)
+        size += len(rows.encode())
+
+
+def set_terms(manager, client_id, **terms):
+    was = manager.call("clients/overview", id=client_id)["client"]["details"]
+    manager.call("clients/update", id=client_id, change={"was": was, "now": {**was, **terms}})
+
+
+def carry_out_job(manager, freelancer, client_id, languages):
+    """Takes a job from its matches to the memory, and returns those matches."""
+    brief = {"title": "Manual", "instructions": ""}
+    order = {"client_id": client_id, "languages": languages, "brief": brief, "by_lines": True}
+    number = manager.call("jobs/create", order={**order, "text": SENTENCE})
+    freelancer_id = manager.call("assignments/freelancers", number=number)[0]["id"]
+    manager.call("assignments/assign", seen={"number": number, "revision": 1}, freelancer_id=freelancer_id)
+
+    matches = freelancer.timed_call("work/matches", number=number, page=1)
+    typed = {"text": "Zu.", "id": {"run_id": "first", "number": 1}, "revision": 0, "typed_over": []}
+    freelancer.timed_call("work/write", number=number, position=0, typed=typed)
+    freelancer.call("handover/finish", seen={"number": number, "revision": 2})
+    assert manager.call("handover/file", seen={"number": number, "revision": 3}) == 0
+    return matches
+
+
+def check(manager):
+    freelancer = invite_freelancer(manager)
+    alder, birch = (manager.call("clients/add", name=name) for name in ["Alder", "Birch"])
+    into_french = {**LANGUAGES, "target": "french"}
+    for languages in [LANGUAGES, into_french]:
+        add_pairs(manager, alder, languages, f"{SENTENCE}\tZu.")
+    expected = carry_out_job(manager, freelancer, alder, LANGUAGES)
+    assert [found["count"] for found in expected] == [1]
+
+    # Birch shares nothing at first.
+    add_more_than_a_request_holds(manager, birch)
+    assert carry_out_job(manager, freelancer, alder, LANGUAGES) == expected
+
+    set_terms(manager, birch, allows_reuse=True, competitor_ids=[alder])
+    assert carry_out_job(manager, freelancer, alder, LANGUAGES) == expected
+
+    set_terms(manager, birch, competitor_ids=[])
+    assert carry_out_job(manager, freelancer, alder, into_french) == expected
+
+
+with running() as manager:
+    check(manager)
