@@ -6,12 +6,16 @@ pub data Sentence { text: Text, starts_paragraph: Bool }
 
 // A line break always ends a sentence. With `by_lines`, nothing else does.
 pub fn split(text: Str, by_lines: Bool) -> List<Sentence> {
+  // A blank sentence couldn't be translated, or go in the memory.
+  claim every sentence in result { not sentence.text.is_blank() }
+
   var sentences = List<Sentence>()
   for line in text.lines() {
     paragraph = unicode.trim(line)
     if paragraph.is_empty() { continue }
     parts: List<Text> = if by_lines { [Text(paragraph)] } else { split_paragraph(paragraph) }
     for i, part in parts {
+      if part.is_blank() { continue }  // Trimming leaves a zero-width space.
       sentences.push(Sentence { text: part, starts_paragraph: i == 0 })
     }
   }

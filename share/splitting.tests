@@ -14,7 +14,8 @@ expect parts("1.2. Scope of work") == ["1.2. Scope of work"]
 expect parts("关上门。等一下！") == ["关上门。", "等一下！"]
 expect parts("剂量如下。.5毫克。") == ["剂量如下。", ".5毫克。"]
 expect parts("Stop. Go.\nWait.", by_lines: true) == ["Stop. Go.", "Wait."]
-expect parts(each("", " \n\u{a0}\n")).is_empty()
+expect parts(each("", " \n\u{a0}\n", "\u{200b}"), by_lines: each(true, false)).is_empty()
+expect parts("Stop. \u{200b}\n\u{2060}\n关上门。\u{200d}") == ["Stop.", "关上门。"]
 
 test "each line starts a paragraph" {
   sentences = split("Safety\r\n\r\nStop. Wait.", by_lines: false)

@@ -5,10 +5,10 @@ import unicode
 import server/backend { Staff, Tx, User }
 import ./access
 import ./assignments
+import ./filing { Translated }
 import ./jobs { Standing }
 import ./memory
-import ./memory { Entry }
-import ./state { Job, Sentence, State }
+import ./state { Job, State }
 
 pub type Feedback = state.Note
 
@@ -64,17 +64,13 @@ export mutation file(manager: Staff, edit db: State, edit tx: Tx, seen: Seen<Sta
     fail calls.invalid("Only a finished job can be added to the memory.")
   }
 
-  pairs = db.sentences.all().under(number).values().map(sentence => {
-    entry = Entry {
-      client_id: job.client_id,
-      languages: job.languages,
-      source: access.read_as_manager(manager, sentence.source),
-      target: translation_of(manager, sentence),
-    }
-
-    entry.to_pair(sentence.lender_ids)
+  sentences = db.sentences.all().under(number).values().map(sentence => Translated {
+    source: access.read_as_manager(manager, sentence.source),
+    translation: access.read_as_manager(manager, sentence.translation).text,
+    lender_ids: sentence.lender_ids,
   })
 
+  pairs = filing.pairs_from(job, sentences)
   db.jobs.put(number, Job { ..job, stage: :filed, revision: job.revision + 1 })
   memory.add_missing(manager, edit db, edit tx, job.client_id, pairs)
 }
@@ -90,12 +86,8 @@ export query translated_text(manager: Staff, db: State, number: Int) -> Text {
       text.add(if sentence.starts_paragraph { "\n\n" } else { space })
     }
 
-    text.add(translation_of(manager, sentence))
+    text.add(unicode.trim(access.read_as_manager(manager, sentence.translation).text))
   }
 
   "{text}\n"
-}
-
-fn translation_of(manager: Staff, sentence: Sentence) -> Text {
-  unicode.trim(access.read_as_manager(manager, sentence.translation).text)
 }

@@ -48,7 +48,7 @@ test "the server doesn't finish a job that has a blank translation, or finish it
     agency = open_agency()
     number = agency.give_job(agency.alder, "Stop. Go.")
     translate(agency.jonas, number, 0, "Halt.")
-    translate(agency.jonas, number, 1, " \u{a0}\n")
+    translate(agency.jonas, number, 1, each(" \u{a0}\n", "\u{200b}", " \u{2060}\u{200d}"))
     expect finish_job(agency.jonas, number) fails e
       and e.message == "Sentence 2 has no translation yet."
     translate(agency.jonas, number, 1, "Los.")

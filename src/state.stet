@@ -53,6 +53,10 @@ pub type TargetText = Text
 
 pub data Wording { source: SourceText, target: TargetText }
 
+// What the memory would keep of a translation, or none if it couldn't. Finishing a job and filing it
+// both go by this, so they can't disagree about what's blank.
+pub fn as_target(translation: Str) -> TargetText? { TargetText.of(unicode.trim(translation)) }
+
 // A sentence and its translation. The wording's owner is the client that it was translated for.
 // `lender_ids` are the other clients whose matches the translator had beside it. Their terms apply
 // too, or a competitor could get their words at second hand.
@@ -123,7 +127,7 @@ pub data SentenceIndexes {
 pub SentenceIndexes is store.Indexes<(Int, Int), Sentence> {
   fn add_keys(edit self, key: (Int, Int), sentence: Sentence) {
     translation = sentence.translation.read_for_index(@untranslated)
-    if unicode.trim(translation.text).is_empty() { @untranslated.add(key.0) }
+    if as_target(translation.text) is none { @untranslated.add(key.0) }
     @words.add_amount(key.0, words.count(sentence.source.read_for_index(@words)))
     for id in sentence.lender_ids { @lender.add(id) }
   }

@@ -1,0 +1,87 @@
+import server/scenarios
+import ../share/languages { usual_languages }
+import ./agency { open_agency }
+import ./handover { finish_job }
+import ./jobs { standing }
+import ./main { play }
+import ./memory { all_pairs }
+import ./state { Brief }
+import ./work { translate }
+
+with scenarios
+
+fn cedars_job() -> Job {
+  brief = Brief { title: "Manual", due: none, instructions: "" }
+  Job { client_id: "cedar", languages: usual_languages, word_count: 1, brief }
+}
+
+fn cedars_pair(source: SourceText, target: Text, lender_ids: List<Text> = []) -> Pair {
+  wording = Private("cedar", Wording { source, target })
+  Pair { languages: usual_languages, wording, lender_ids }
+}
+
+test "a job that an earlier release finished is filed without its blank sentences" {
+  sentences = [
+    Translated { source: "\u{200b}", translation: "Nichts.", lender_ids: [] },
+    Translated { source: "Stop.", translation: " Halt.\n", lender_ids: ["alder"] },
+    Translated { source: "Go.", translation: "\u{200b}", lender_ids: [] },
+  ]
+
+  expect pairs_from(cedars_job(), sentences) == [cedars_pair("Stop.", "Halt.", ["alder"])]
+}
+
+test "a job with zero-width spaces in its text can be added to the memory" {
+  play(() => {
+    agency = open_agency()
+    number = agency.give_job(agency.alder, "\u{200b}\nStop. \u{200b}")
+    translate(agency.jonas, number, 0, "Halt.")
+    finish_job(agency.jonas, number)
+    expect agency.mia.send(Server.handover.file(standing(agency.mia, number))) == 1
+  })
+}
+
+// Random text would seldom be blank, and these are where the kinds of blank differ.
+table Fragment     | text: Str {
+  word             | "Word"
+  stop             | "."
+  wide_stop        | "。"
+  space            | " "
+  line_break       | "\n"
+  vertical_tab     | "\u{b}"
+  no_break_space   | "\u{a0}"
+  zero_width_space | "\u{200b}"
+  word_joiner      | "\u{2060}"
+  byte_order_mark  | "\u{feff}"
+  soft_hyphen      | "\u{ad}"
+  null             | "\u{0}"
+}
+
+type Fragments = List<Fragment> where it.size <= 5
+
+fn text_of(fragments: Fragments) -> Text { fragments.map(fragment => Text(fragment.text)).join("") }
+
+test "whatever job can be finished can be added to the memory, with all of its sentences" (
+  text: Fragments,
+  translation: Fragments,
+) {
+  set_time_limit(2m)
+  play(() => {
+    agency = open_agency()
+    number = agency.give_job(agency.alder, "{text_of(text)}\nStop.")
+    sources = agency.jonas.send(Server.work.sheet(number, 1)).rows.map(row => row.source)
+    for position in 0..sources.size {
+      translate(agency.jonas, number, position, text_of(translation))
+    }
+
+    if text_of(translation).is_blank() {
+      expect finish_job(agency.jonas, number) fails e
+        and e.message == "Sentence 1 has no translation yet."
+      return
+    }
+
+    finish_job(agency.jonas, number)
+    expect agency.mia.send(Server.handover.file(standing(agency.mia, number)))
+      == Set.of(sources).size
+    expect Set.of(all_pairs(agency.mia).map(pair => Text(pair.entry.source))) == Set.of(sources)
+  })
+}
