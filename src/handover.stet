@@ -13,6 +13,12 @@ import ./state { Job, State }
 pub type Feedback = state.Note
 
 export mutation finish(user: User, edit db: State, edit tx: Tx, seen: Seen<Standing>) {
+  claim every position: Int {
+    if succeeds and db.sentences.row((seen.value.number, position)) is some(sentence) {
+      sentence.is_translated()
+    }
+  }
+
   number = seen.value.number
   job = copy access.job_to_translate(db, user, number).job
   seen.check_unchanged(Standing { number, revision: job.revision })
@@ -59,6 +65,11 @@ export mutation send_back(
 
 // Puts a finished job's translations in the memory, and returns how many pairs were new.
 export mutation file(manager: Staff, edit db: State, edit tx: Tx, seen: Seen<Standing>) -> Int {
+  // Nothing but an out-of-date screen stops a finished job from being filed.
+  claim succeeds == ((old db).jobs.row(seen.value.number) is some(saved)
+    and saved.stage == :finished
+    and saved.revision == seen.value.revision)
+
   (number, job) = (seen.value.number, jobs.find_as_seen(db, seen))
   if job.stage != :finished {
     fail calls.invalid("Only a finished job can be added to the memory.")

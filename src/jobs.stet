@@ -10,7 +10,7 @@ import ../share/splitting
 import ./account
 import ./clients
 import ./matching/words
-import ./state { Job, Sentence, Stage, State }
+import ./state { Job, Sentence, SourceText, Stage, State }
 
 pub type Brief = state.Brief
 
@@ -29,6 +29,13 @@ pub data Order {
 
 // Returns the job's number.
 export mutation create(_: Staff, edit db: State, order: Order) -> Int {
+  // Each of its sentences is one that the memory could keep.
+  claim every key: (Int, Int) {
+    if succeeds and (old db).sentences.row(key) is none and db.sentences.row(key) is some(added) {
+      SourceText.of(state.inside(added.source)) is not none
+    }
+  }
+
   Order { client_id, languages, brief, text, by_lines } = order
   _ = clients.find(db, client_id)
   sentences = splitting.split(text, by_lines)

@@ -53,8 +53,8 @@ pub type TargetText = Text
 
 pub data Wording { source: SourceText, target: TargetText }
 
-// What the memory would keep of a translation, or none if it couldn't. Finishing a job and filing it
-// both go by this, so they can't disagree about what's blank.
+// What the memory would keep of a translation, or none if it couldn't. Finishing a job and filing
+// it both go by this, so they can't disagree about what's blank.
 pub fn as_target(translation: Str) -> TargetText? { TargetText.of(unicode.trim(translation)) }
 
 // A sentence and its translation. The wording's owner is the client that it was translated for.
@@ -118,6 +118,16 @@ pub data Sentence {
   lender_ids: List<Text> = [],
 }
 
+// Whether it has a translation that the memory could keep.
+pub spec fn Sentence.is_translated(self) -> Bool {
+  as_target(inside(@translation).text) is not none
+}
+
+// Lets a claim speak of a private text. No code can call this.
+pub spec fn inside<T: Copy + Owned>(stored: Private<T>) -> T {
+  stored.read(private_rows.read_as(stored.owner)) else never
+}
+
 pub data SentenceIndexes {
   untranslated: store.Index<Int>,  // by job number
   words: store.Index<Int>,         // by job number, with each sentence's count
@@ -126,6 +136,11 @@ pub data SentenceIndexes {
 
 pub SentenceIndexes is store.Indexes<(Int, Int), Sentence> {
   fn add_keys(edit self, key: (Int, Int), sentence: Sentence) {
+    claim every number: Int {
+      @untranslated.has(number)
+        == ((old @untranslated).has(number) or (number == key.0 and not sentence.is_translated()))
+    }
+
     translation = sentence.translation.read_for_index(@untranslated)
     if as_target(translation.text) is none { @untranslated.add(key.0) }
     @words.add_amount(key.0, words.count(sentence.source.read_for_index(@words)))
@@ -158,6 +173,10 @@ pub State is store.Tables
 pub fn State.word_count(self, number: Int) -> Int { @sentences.sum_by(it => it.words, number) }
 
 pub fn State.untranslated_count(self, number: Int) -> Int {
+  claim (result == 0) == every position: Int {
+    if @sentences.row((number, position)) is some(sentence) { sentence.is_translated() }
+  }
+
   @sentences.count_by(it => it.untranslated, number)
 }
 

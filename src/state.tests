@@ -126,6 +126,8 @@ test "only a job's freelancer finishes it, and only once it's all translated" {
   expect is_allowed_from(sample_after(translate), "jonas", db => finish(edit db))
   expect not is_allowed_from(sample_after(translate), each("lena", "mia"), db => finish(edit db))
   expect not is_allowed("jonas", db => finish(edit db))
+  invisible = sample_after(db => db.sentences.put((1, 0), sentence_saying("Stop.", "\u{200b}")))
+  expect not is_allowed_from(invisible, "jonas", db => finish(edit db))
   expect not is_allowed("mia", db => db.jobs.put(2, Job { ..job_for("elm"), stage: :finished }))
 }
 
