@@ -6,7 +6,16 @@ import ./lending
 import ./roles { Role }
 import ./state { Job, Pair, State, Wording }
 
-pub fn is_manager(user: User) -> Bool { user.role >= Role.manager.rank() }
+pub fn is_manager(user: User) -> Bool {
+  // It agrees with the role that the People screen shows.
+  claim result == (roles.with_rank(user.role) is :manager | :admin)
+
+  // Accounts are saved with these ranks: a freelancer's, a manager's and an admin's.
+  claim if user.role == 0 { not result }
+  claim if user.role == 1 or user.role == 5 { result }
+
+  user.role >= Role.manager.rank()
+}
 
 // A manager may read everything. Only the server can make a `Staff`, and only for a manager.
 pub fn read_as_manager<T: Copy + Owned>(_: Staff, stored: Private<T>) -> T {

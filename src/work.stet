@@ -25,6 +25,11 @@ pub data Gap { position: Int, page: Int }
 pub data Sheet { job: Summary, rows: List<Row>, page: Size, page_count: Size, first_gap: Gap? }
 
 export query sheet(user: User, db: State, number: Int, page: Int) -> Sheet {
+  // A freelancer sees the text only of their own unfinished jobs.
+  claim if succeeds and not access.is_manager(user) {
+    db.jobs.row(number) is some(job) and job.freelancer_id == user.id and job.stage == :open
+  }
+
   pass = access.open_job(db, user, number)
   Sheet {
     job: Summary(db, number, pass.job),
