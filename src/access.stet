@@ -2,6 +2,7 @@
 import calls
 import server/backend { Staff, User }
 import server/private_rows { Private, Reader }
+import ./consent
 import ./lending
 import ./roles { Role }
 import ./state { Job, Pair, State, Wording }
@@ -91,12 +92,16 @@ pub fn borrow(db: State, pass: JobPass) -> List<Loan> {
   // Whatever is lent is a saved pair, and none of those whose words are in it has forbidden that.
   claim every loan in result {
     any row in db.pairs.entries() {
-      is_copy_of(loan, row.1) and is_allowed_by_all(db, row.1, pass.job)
+      loan.is_of(row.1, pass.job) and not consent.is_forbidden(db, row.1, pass.job)
     }
   }
 
+  // Every pair that the job may use is lent, and no other.
+  spec usable = consent.usable_pairs(db, pass.job)
+  claim result.size == usable.size and every i, loan in result { loan.is_of(usable[i], pass.job) }
+
   pairs = lending.permitted_pairs(db, pass.job)
-  prove every pair in pairs { is_allowed_by_all(db, pair, pass.job) }
+  prove every pair in pairs { not consent.is_forbidden(db, pair, pass.job) }
 
   loans = pairs.map(pair => Loan {
     wording: copy (pair.wording.read(private_rows.read_as(pair.client_id())) else never),
@@ -104,22 +109,12 @@ pub fn borrow(db: State, pass: JobPass) -> List<Loan> {
     lender_ids: pair.owner_ids().filter(id => id != pass.job.client_id),
   })
 
-  prove every i in 0..loans.size { is_copy_of(loans[i], pairs[i]) }
+  prove every i in 0..loans.size { loans[i].is_of(pairs[i], pass.job) }
   loans
 }
 
-spec fn is_copy_of(loan: Loan, pair: Pair) -> Bool {
-  pair.wording == Private(pair.wording.owner, loan.wording)
-}
-
-spec fn is_allowed_by_all(db: State, pair: Pair, job: Job) -> Bool {
-  not is_forbidden_by(db, pair.wording.owner, job)
-    and every id in pair.lender_ids { not is_forbidden_by(db, id, job) }
-}
-
-// This is worded from the client's side, and shares no code with lending.stet.
-spec fn is_forbidden_by(db: State, client_id: Str, job: Job) -> Bool {
-  if client_id == job.client_id { return false }
-  client = db.clients.row(client_id) else return true
-  not client.terms.allows_reuse or any id in client.terms.competitor_ids { id == job.client_id }
+pub spec fn Loan.is_of(self, pair: Pair, job: Job) -> Bool {
+  pair.wording == Private(pair.wording.owner, @wording)
+    and @is_own == (pair.wording.owner == job.client_id)
+    and @lender_ids == consent.contributors(pair).filter(id => id != job.client_id)
 }

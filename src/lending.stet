@@ -1,4 +1,5 @@
 // Whose sentences may be used for whose jobs.
+import ./consent
 import ./state { Job, Pair, State }
 
 // Whether one client's sentences may be shown beside another's job.
@@ -24,6 +25,8 @@ pub fn may_lend(db: State, lender_id: Str, borrower_id: Str) -> Bool {
 
 // Whether a pair may be shown beside a job. Everyone whose words may be in it has to agree.
 pub fn permits(db: State, job: Job, pair: Pair) -> Bool {
+  claim result == consent.is_usable(db, pair, job)
+
   pair.languages == job.languages
     and may_lend(db, pair.client_id(), job.client_id)
     and pair.lender_ids.all(id => may_lend(db, id, job.client_id))
@@ -32,10 +35,7 @@ pub fn permits(db: State, job: Job, pair: Pair) -> Bool {
 // All of the memory that a job may draw on. Matching starts from this list and never sees the rest,
 // so a forbidden pair has no way to affect a count or an order.
 pub fn permitted_pairs(db: State, job: Job) -> List<Pair> {
-  claim identical(
-    result,
-    db.pairs.entries().filter(row => permits(db, job, row.1)).map(row => row.1),
-  )
+  claim identical(result, consent.usable_pairs(db, job))
 
   // Only the permitted pairs are copied, or the rest could use up the request's memory.
   var permitted = List<Pair>()
@@ -46,7 +46,7 @@ pub fn permitted_pairs(db: State, job: Job) -> List<Pair> {
     invariant every i in 0..rows.size { _rest.rows_left().has(rows[i].0) == (i >= done) }
     invariant identical(
       permitted,
-      rows[..done].filter(it => permits(db, job, it.1)).map(it => it.1),
+      rows[..done].filter(it => consent.is_usable(db, it.1, job)).map(it => it.1),
     )
 
     prove done < rows.size and rows[done].0 == row.key()
