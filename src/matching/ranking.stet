@@ -58,6 +58,7 @@ pub fn rank(sentence: Str, candidates: [Candidate]) -> List<Match> {
   claim is_closest_first(result)
 
   var matches = resembling(words.keys(sentence), candidates)
+  proof places_are_ordered(matches, sentence)
   matches.sort_by(found => found.place(sentence))
   without_repeats(matches)
 }
@@ -90,10 +91,16 @@ fn resembling(wanted: [Text], candidates: [Candidate]) -> List<Match> {
 
 // Ties go to the very same text, then to the client's own pair, and then by the wording. No id or
 // date has a say, so the order doesn't depend on when a pair was entered, or on what else was.
-// The lenders only decide which copy of a repeated wording is kept, which nobody can see.
-fn Match.place(self, sentence: Str) -> (Int, Bool, Bool, Text, Text, Size) {
+// The lenders decide which copy of a repeated wording is kept, and so whose terms a translation
+// takes on. That's the copy with the fewest.
+fn Match.place(self, sentence: Str) -> (Int, Bool, Bool, Text, Text, Size, List<Text>) {
   Candidate { source, target, is_own, lender_ids, .. } = @candidate
-  (@changes, source != sentence, not is_own, source, target, lender_ids.size)
+  (@changes, source != sentence, not is_own, source, target, lender_ids.size, lender_ids)
+}
+
+// Sorting needs this, and the prover doesn't see it by itself for a key that has a list.
+proof fn places_are_ordered(matches: [Match], sentence: Str) {
+  claim is_strict_weak_order(matches, (a, b) => a.place(sentence) < b.place(sentence))
 }
 
 // Several clients may have the same pair, which would crowd out the other matches.

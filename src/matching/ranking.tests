@@ -31,6 +31,12 @@ test "a pair that several clients have is shown once, as the client's own" {
   expect matches.map(found => found.candidate.is_own) == [true]
 }
 
+test "of a pair that two other clients have, the same one's is lent whichever was entered first" {
+  alders = Candidate("Stop.", "Halt.", is_own: false, ["alder"])
+  cedars = Candidate("Stop.", "Halt.", is_own: false, ["cedar"])
+  expect rank("Stop.", [alders, cedars]) == rank("Stop.", [cedars, alders])
+}
+
 test "a sentence of one word needs that word, and one with no words matches nothing" {
   expect ranked("Stop.", [own("Go."), own("Stop here.")]).is_empty()
   expect ranked("***", [own("***"), own("Go.")]).is_empty()
@@ -38,14 +44,17 @@ test "a sentence of one word needs that word, and one with no words matches noth
 
 // With so few words, generated sentences often match and tie.
 type FewWords = red | green | blue
-data Drawn { source: [FewWords; 3], target: FewWords, is_own: Bool }
+type Lender = alder | birch | cedar
+type Lenders = List<Lender> where it.size <= 2
+data Drawn { source: [FewWords; 3], target: FewWords, is_own: Bool, lenders: Lenders }
 
 test "the matches don't depend on the order in which the pairs were entered" (
   memory: List<Drawn>,
   seed: Int,
 ) {
   candidates = memory.map(drawn => {
-    Candidate(drawn.source.map(word => "{word.name}").join(" "), drawn.target.name, drawn.is_own)
+    source = drawn.source.map(word => "{word.name}").join(" ")
+    Candidate(source, drawn.target.name, drawn.is_own, drawn.lenders.map(lender => "{lender.name}"))
   })
 
   var shuffled = copy candidates, generator = random.new(seed)
