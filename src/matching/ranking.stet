@@ -1,5 +1,7 @@
 // Picks out the past sentences that resemble one in a job, and puts them in order. Nothing here
 // knows about terms, so it must only be given what's permitted.
+part ranking_rules
+
 import ./distance
 import ./sketch
 import ./words
@@ -15,6 +17,7 @@ pub type Candidate {
   sketch: u64,
 }
   claim sketch.is_sketch_of(@sketch, @words)
+  claim @words == words.keys(@source) and @sketch == sketch.of(@words)
 
 pub fn Candidate.new(
   source: Str,
@@ -27,19 +30,6 @@ pub fn Candidate.new(
 }
 
 pub data Match { candidate: Candidate, changes: Int }
-
-spec fn changes_needed(candidate: Candidate, wanted: [Text]) -> Int {
-  distance.fewest_changes(candidate.words, wanted, candidate.words.size, wanted.size)
-}
-
-// At most half as many words have to change as the job's sentence has.
-spec fn resembles(candidate: Candidate, wanted: [Text]) -> Bool {
-  wanted.size > 0 and 2 * changes_needed(candidate, wanted) <= wanted.size
-}
-
-spec fn Match.is_right_for(self, wanted: [Text]) -> Bool {
-  resembles(@candidate, wanted) and @changes == changes_needed(@candidate, wanted)
-}
 
 // Returns every match for a sentence, the closest first, and each wording only once.
 pub fn rank(sentence: Str, candidates: [Candidate]) -> List<Match> {
@@ -57,10 +47,30 @@ pub fn rank(sentence: Str, candidates: [Candidate]) -> List<Match> {
 
   claim is_closest_first(result)
 
+  // Each wording comes once, and ties are broken by the rule. That leaves only one right answer.
+  claim is_ranking(result, sentence, candidates)
+
   var matches = resembling(words.keys(sentence), candidates)
   proof places_are_ordered(matches, sentence)
   matches.sort_by(found => found.place(sentence))
-  without_repeats(matches)
+  firsts = without_repeats(matches, proof_only(sentence))
+  prove every kept in firsts {
+    every found in matches {
+      if found.candidate.wording() == kept.candidate.wording() {
+        not found.goes_before(kept, sentence)
+      }
+    }
+  }
+
+  prove every kept in firsts {
+    every candidate in candidates {
+      if candidate.wording() == kept.candidate.wording() {
+        resembles(candidate, wanted) and matches.has(Match { candidate, changes: kept.changes })
+      }
+    }
+  }
+
+  firsts
 }
 
 fn resembling(wanted: [Text], candidates: [Candidate]) -> List<Match> {
@@ -69,7 +79,9 @@ fn resembling(wanted: [Text], candidates: [Candidate]) -> List<Match> {
   }
 
   claim every candidate in candidates {
-    if resembles(candidate, wanted) { has_wording(result, candidate.wording()) }
+    if resembles(candidate, wanted) {
+      any found in result { found.candidate == candidate }
+    }
   }
 
   var matches = List<Match>()
@@ -98,21 +110,23 @@ fn Match.place(self, sentence: Str) -> (Int, Bool, Bool, Text, Text, Size, List<
   (@changes, source != sentence, not is_own, source, target, lender_ids.size, lender_ids)
 }
 
-// Sorting needs this, and the prover doesn't see it by itself for a key that has a list.
-proof fn places_are_ordered(matches: [Match], sentence: Str) {
-  claim is_strict_weak_order(matches, (a, b) => a.place(sentence) < b.place(sentence))
-}
-
 // Several clients may have the same pair, which would crowd out the other matches.
-fn without_repeats(matches: [Match]) -> List<Match> {
-  proved require is_closest_first(matches)
-  claim is_closest_first(result)
+fn without_repeats(matches: [Match], sentence: ProofOnly<Str>) -> List<Match> {
+  proved require is_in_order(matches, sentence)
+  claim is_in_order(result, sentence) and has_no_repeats(result)
   claim every found in result { matches.has(found) }
-  claim every found in matches { has_wording(result, found.candidate.wording()) }
+  claim every found in matches { has_first_copy(result, found, sentence) }
 
   var firsts = List<Match>(), wordings = Set<(Text, Text)>()
-  for found in matches {
+  for at, found in matches {
     invariant every wording in wordings { has_wording(firsts, wording) }
+    invariant every kept in firsts { wordings.has(kept.candidate.wording()) }
+    invariant is_in_order(firsts, sentence) and has_no_repeats(firsts)
+    invariant every kept in firsts {
+      every later in matches[at..] { not later.goes_before(kept, sentence) }
+    }
+
+    invariant every earlier in matches[..at] { has_first_copy(firsts, earlier, sentence) }
 
     if wordings.add(found.candidate.wording()) { firsts.push(found) }
   }
@@ -121,13 +135,3 @@ fn without_repeats(matches: [Match]) -> List<Match> {
 }
 
 fn Candidate.wording(self) -> (Text, Text) { (@source, @target) }
-
-spec fn has_wording(matches: [Match], wording: (Text, Text)) -> Bool {
-  any found in matches { found.candidate.wording() == wording }
-}
-
-spec fn is_closest_first(matches: [Match]) -> Bool {
-  every j in 0..matches.size {
-    every i in 0..j { matches[i].changes <= matches[j].changes }
-  }
-}
