@@ -1,11 +1,13 @@
 // The matches that are shown beside a sentence.
 import ./access
 import ./access { JobPass }
+import ./consent
 import ./matching/distance
 import ./matching/distance { Piece }
 import ./matching/ranking
 import ./matching/ranking { Candidate, Match }
-import ./state { State }
+import ./matching/words
+import ./state { Job, Pair, State, Wording }
 
 const most_shown = 3
 
@@ -17,11 +19,39 @@ pub data Suggestion { changes: Int, is_exact: Bool, is_own: Bool, past: List<Pie
 pub data Suggestions { key position: Int, count: Int, closest: List<Suggestion> }
 
 pub fn candidates(db: State, pass: JobPass) -> List<Candidate> {
+  // There's one for each pair that the job may use, and no other.
+  spec usable = consent.usable_pairs(db, pass.job)
+  claim result.size == usable.size
+    and every i, candidate in result { stands_for(candidate, usable[i], pass.job) }
+
   access.borrow(db, pass)
     .map(loan => Candidate(loan.wording.source, loan.wording.target, loan.is_own, loan.lender_ids))
 }
 
+pub spec fn stands_for(candidate: Candidate, pair: Pair, job: Job) -> Bool {
+  Wording { source, target } = state.inside(pair.wording)
+  (candidate.source, candidate.target) == (source, target)
+    and candidate.is_own == (pair.wording.owner == job.client_id)
+    and candidate.lender_ids == consent.contributors(pair).filter(id => id != job.client_id)
+}
+
 pub fn Suggestions.new(position: Int, sentence: Str, permitted: [Candidate]) -> Suggestions {
+  // It counts all of the matches, and shows the first three.
+  spec ranked = ranking.rank(sentence, permitted)
+  claim result.position == position and result.count == ranked.size
+  claim result.closest.size == min(3, ranked.size)
+  claim every i, suggestion in result.closest { suggestion.shows(ranked[i], sentence) }
+
+  // A match is only left out if three are shown, and none of those needs more changes.
+  spec wanted = words.keys(sentence)
+  claim every candidate in permitted {
+    if ranking.resembles(candidate, wanted) {
+      changes = ranking.changes_needed(candidate, wanted)
+      (any it in result.closest { it.target == candidate.target and it.changes == changes })
+        or (result.closest.size == 3 and every it in result.closest { it.changes <= changes })
+    }
+  }
+
   matches = ranking.rank(sentence, permitted)
   closest = shown(matches).map(found => Suggestion {
     changes: found.changes,
@@ -32,6 +62,13 @@ pub fn Suggestions.new(position: Int, sentence: Str, permitted: [Candidate]) -> 
   })
 
   Suggestions { position, count: matches.size, closest }
+}
+
+pub spec fn Suggestion.shows(self, found: Match, sentence: Str) -> Bool {
+  Candidate { source, target, is_own, .. } = found.candidate
+  (@changes, @target, @is_own) == (found.changes, target, is_own)
+    and @is_exact == (source == sentence)
+    and @past == distance.mark_changes(source, sentence)
 }
 
 // The other clients whose words are in the matches that are shown beside a sentence.

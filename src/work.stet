@@ -48,6 +48,15 @@ export query matches(user: User, db: State, number: Int, page: Int) -> List<Sugg
     db.jobs.row(number) is some(job) and job.freelancer_id == user.id and job.stage == :open
   }
 
+  // What's sent for each position is that sentence's matches, among all that the job may use.
+  claim if succeeds {
+    permitted = suggestions.candidates(db, access.open_job(db, user, number))
+    every found in result {
+      db.sentences.row((number, found.position)) is some(sentence)
+        and found == Suggestions(found.position, state.inside(sentence.source), permitted)
+    }
+  }
+
   pass = access.open_job(db, user, number)
   candidates = suggestions.candidates(db, pass)
   rows_on(db, pass, page).map(row => Suggestions(row.position, row.source, candidates))
@@ -80,6 +89,11 @@ fn page_count(db: State, number: Int) -> Size {
 fn nearest_page(db: State, number: Int, page: Int) -> Size { page.clamp(1, page_count(db, number)) }
 
 fn rows_on(db: State, pass: JobPass, page: Int) -> List<Row> {
+  claim every row in result {
+    db.sentences.row((pass.number, row.position)) is some(sentence)
+      and row.source == state.inside(sentence.source)
+  }
+
   first = (nearest_page(db, pass.number, page) - 1) * page_size
   db.sentences.all().under(pass.number).from((pass.number, first)).limit(page_size).map(row => {
     Sentence { source, starts_paragraph, translation, .. } = row.value()
