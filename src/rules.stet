@@ -74,16 +74,22 @@ pub State is saved_state.Stored {
       }),
     )
     proved require kept_writers
+
+    kept_debts = tx.keeps_rule(
+      "a sentence never loses a lender",
+      sentences.all_changes(before.sentences, (_, was, sentence) => loses_no_lender(was, sentence)),
+    )
+    proved require kept_debts
   }
 
   // These are about how rows agree, so a new release also tests them on the rows that it finds.
   fn invariants(before: State, after: State, edit checks: saved_state.Checks) {
-    State { clients, pairs, jobs, .. } = after
+    State { clients, pairs, jobs, sentences, .. } = after
 
     competitors_exist = clients.all_new_values(
       before.clients,
       client => client.terms.competitor_ids,
-      ids => ids.all(id => clients.has(id)),
+      ids => after.has_clients(ids),
     )
     checks.guard_rule("a competitor is a client", competitors_exist)
 
@@ -95,6 +101,18 @@ pub State is saved_state.Stored {
       jobs.all_new_values(before.jobs, job => job.client_id, id => clients.has(id))
     checks.guard_rule("a job's client exists", jobs_have_clients)
 
+    lenders_exist = pairs.all_new_values(
+      before.pairs,
+      pair => pair.lender_ids,
+      ids => after.has_clients(ids),
+    )
+      and sentences.all_new_values(
+        before.sentences,
+        sentence => sentence.lender_ids,
+        ids => after.has_clients(ids),
+      )
+    checks.guard_rule("a lender is a client", lenders_exist)
+
     no_loose_ends = clients.all_changes(before.clients, (id, _, client) => {
       client is not none or not after.refers_to_client(id)
     })
@@ -102,6 +120,8 @@ pub State is saved_state.Stored {
     checks.guard_rule("nothing refers to a deleted client", no_loose_ends)
   }
 }
+
+fn State.has_clients(self, ids: [Text]) -> Bool { ids.all(id => @clients.has(id)) }
 
 // A competitor that was deleted and added again would no longer be barred, so that counts too.
 pub fn State.refers_to_client(self, id: Str) -> Bool {
@@ -117,6 +137,11 @@ pub fn State.refers_to_client(self, id: Str) -> Bool {
 fn keeps_lenders(old_pair: Pair?, new_pair: Pair?) -> Bool {
   (some(was), some(pair)) = (old_pair, new_pair) else return true
   pair.lender_ids == was.lender_ids
+}
+
+fn loses_no_lender(old_sentence: Sentence?, new_sentence: Sentence?) -> Bool {
+  (some(was), some(sentence)) = (old_sentence, new_sentence) else return true
+  was.lender_ids.all(id => sentence.lender_ids.has(id))
 }
 
 fn keeps_subject(old_job: Job?, new_job: Job?) -> Bool {

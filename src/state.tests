@@ -145,3 +145,23 @@ test "a pair keeps its lenders, who can't be deleted" {
   expect not is_allowed_from(before, "mia", db => db.pairs.put("stop", pair_of("cedar")))
   expect not is_allowed_from(before, "mia", db => db.clients.remove("alder"))
 }
+
+fn set_lenders(edit db: State, lender_ids: List<Text>) {
+  db.sentences.put((1, 0), Sentence { ..sentence_saying("Stop.", "Halt."), lender_ids })
+}
+
+test "a sentence may gain lenders, but never loses one" {
+  before = sample_after(db => set_lenders(edit db, ["alder"]))
+  expect is_allowed_from(before, "jonas", db => set_lenders(edit db, ["cedar", "alder"]))
+  expect not is_allowed_from(before, "jonas", db => set_lenders(edit db, []))
+  expect not is_allowed_from(before, "jonas", db => set_lenders(edit db, ["cedar"]))
+  expect not is_allowed_from(before, "mia", db => db.clients.remove("alder"))
+}
+
+test "a lender is a client" {
+  lender_ids: List<Text> = ["alder", each("birch", "nobody")]
+  exist = lender_ids[1] == "birch"
+  expect is_allowed("jonas", db => set_lenders(edit db, lender_ids)) == exist
+  expect is_allowed("mia", db => db.pairs.put("new", Pair { ..pair_of("cedar"), lender_ids }))
+    == exist
+}

@@ -73,7 +73,43 @@ pub spec fn Suggestion.shows(self, found: Match, sentence: Str) -> Bool {
 
 // The other clients whose words are in the matches that are shown beside a sentence.
 pub fn lenders_beside(db: State, pass: JobPass, sentence: Str) -> List<Text> {
-  shown(ranking.rank(sentence, candidates(db, pass))).flat_map(found => found.candidate.lender_ids)
+  spec permitted = candidates(db, pass)
+  spec ranked = ranking.rank(sentence, permitted)
+  claim result == ranked[..min(3, ranked.size)].flat_map(found => found.candidate.lender_ids)
+
+  // Nobody's words are shown without their being named here.
+  spec usable = consent.usable_pairs(db, pass.job)
+  claim if Suggestions(0, sentence, permitted) returns beside {
+    every suggestion in beside.closest {
+      any pair in usable { is_credited(pair, suggestion.target, pass.job, result) }
+    }
+  }
+
+  // Nor is a client named who forbids this job its words.
+  claim every id in result { id != pass.job.client_id and not consent.forbids(db, id, pass.job) }
+
+  matches = ranking.rank(sentence, candidates(db, pass))
+  lender_ids = shown(matches).flat_map(found => found.candidate.lender_ids)
+  prove every found in matches {
+    any pair in usable { stands_for(found.candidate, pair, pass.job) }
+  }
+  prove every pair in usable { not consent.is_forbidden(db, pair, pass.job) }
+  prove every found in matches {
+    every id in found.candidate.lender_ids { id != pass.job.client_id and not consent.forbids(db, id, pass.job) }
+  }
+  prove every i in 0..min(3, matches.size) {
+    every id in matches[i].candidate.lender_ids { lender_ids.has(id) }
+  }
+  prove every i in 0..min(3, matches.size) {
+    any pair in usable { is_credited(pair, matches[i].candidate.target, pass.job, lender_ids) }
+  }
+  lender_ids
+}
+
+// Whether the pair has this translation, and all its contributors but the job's client are listed.
+spec fn is_credited(pair: Pair, target: Str, job: Job, lender_ids: [Text]) -> Bool {
+  state.inside(pair.wording).target == target
+    and every id in consent.contributors(pair) { id == job.client_id or lender_ids.has(id) }
 }
 
 fn shown(matches: [Match]) -> [Match] { matches[..min(most_shown, matches.size)] }

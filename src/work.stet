@@ -66,6 +66,18 @@ export query matches(user: User, db: State, number: Int, page: Int) -> List<Sugg
 export mutation write(user: User, edit db: State, number: Int, position: Int, typed: TextEdit) {
   run in background
 
+  // The sentence gains the lenders of the matches that it has now, and no others.
+  claim if succeeds {
+    opened = access.open_job(old db, user, number)
+    (old db).sentences.row((number, position)) is some(was)
+      and db.sentences.row((number, position)) is some(saved)
+      and gains_lenders(
+        was,
+        saved,
+        suggestions.lenders_beside(old db, opened, state.inside(was.source)),
+      )
+  }
+
   pass = access.job_to_translate(db, user, number)
   var sentence = db.sentences.get((number, position)) else fail calls.not_found()
   if typed.text.char_count() > max_translation_length {
@@ -80,6 +92,12 @@ export mutation write(user: User, edit db: State, number: Int, position: Int, ty
   }
 
   db.sentences.put((number, position), sentence)
+}
+
+spec fn gains_lenders(was: Sentence, sentence: Sentence, lender_ids: [Text]) -> Bool {
+  every id: Text {
+    sentence.lender_ids.has(id) == (was.lender_ids.has(id) or lender_ids.has(id))
+  }
 }
 
 fn page_count(db: State, number: Int) -> Size {
