@@ -59,3 +59,14 @@ pub fn permitted_pairs(db: State, job: Job) -> List<Pair> {
 
   permitted
 }
+
+// Adds those that aren't listed yet.
+pub fn add_lenders(edit lender_ids: List<Text>, more: [Text]) {
+  claim every id: Text {
+    lender_ids.has(id) == ((old lender_ids).has(id) or more.has(id))
+  }
+
+  for id in more {
+    if not lender_ids.has(id) { lender_ids.push(id) }
+  }
+}

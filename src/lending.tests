@@ -4,10 +4,11 @@ import test_tabs { css }
 import server/scenarios
 import ./agency { Agency, open_agency }
 import ./clients { delete_client, set_terms }
-import ./handover { finished_job }
+import ./handover { finish_job, finished_job }
 import ./jobs { standing }
 import ./main { play }
 import ./memory { Entry, ShownPair, add_pair, all_pairs }
+import ./work { translate }
 
 with scenarios
 
@@ -90,6 +91,20 @@ test "a lender's terms outlast a correction, and the deletion of its own pair" {
     expect agency.shown_targets(next_job) == ["Geheim."]
     set_terms(agency.mia, agency.alder, allows_reuse: false)
     expect agency.shown_targets(next_job).is_empty()
+  })
+}
+
+test "a translation that a job has twice takes on the lenders of both" {
+  play(() => {
+    agency = open_agency()
+    number = agency.give_job(agency.cedar, "Stop. Stop.")
+    (unaided, aided) = each((0, 1), (1, 0))
+    translate(agency.jonas, number, unaided, "Geheim")
+    add_pair(agency.mia, agency.alder, "Stop.", "Geheim")
+    translate(agency.jonas, number, aided, "Geheim")
+    finish_job(agency.jonas, number)
+    expect file_job(agency, number) == 1
+    expect agency.shown_targets(agency.give_job(agency.birch, "Stop.")).is_empty()
   })
 }
 

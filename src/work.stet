@@ -6,6 +6,7 @@ import ../share/limits { max_translation_length }
 import ./access
 import ./access { JobPass }
 import ./jobs { Summary }
+import ./lending
 import ./suggestions { Suggestions }
 import ./state { Sentence, State }
 
@@ -87,10 +88,8 @@ export mutation write(user: User, edit db: State, number: Int, position: Int, ty
   var translation = pass.read(sentence.translation)
   translation.apply(typed)
   sentence.translation = Private(state.owner_for_job(number), translation)
-  for id in suggestions.lenders_beside(db, pass, pass.read(sentence.source)) {
-    if not sentence.lender_ids.has(id) { sentence.lender_ids.push(id) }
-  }
-
+  lender_ids = suggestions.lenders_beside(db, pass, pass.read(sentence.source))
+  lending.add_lenders(edit sentence.lender_ids, lender_ids)
   db.sentences.put((number, position), sentence)
 }
 
