@@ -5,10 +5,11 @@ import unicode
 import server/backend { Staff, Tx, User }
 import ./access
 import ./assignments
+import ./filing
 import ./filing { Translated }
 import ./jobs { Standing }
 import ./memory
-import ./state { Job, State }
+import ./state { Job, Pair, State }
 
 pub type Feedback = state.Note
 
@@ -66,24 +67,63 @@ export mutation send_back(
 // Puts a finished job's translations in the memory, and returns how many pairs were new.
 export mutation file(manager: Staff, edit db: State, edit tx: Tx, seen: Seen<Standing>) -> Int {
   // Nothing but an out-of-date screen stops a finished job from being filed.
-  claim succeeds == ((old db).jobs.row(seen.value.number) is some(saved)
-    and saved.stage == :finished
-    and saved.revision == seen.value.revision)
+  claim succeeds
+    == ((old db).jobs.row(seen.value.number) is some(saved)
+      and saved.stage == :finished
+      and saved.revision == seen.value.revision)
+
+  // Each of its sentences is then in the memory.
+  claim every position: Int {
+    if succeeds
+        and db.jobs.row(seen.value.number) is some(filed)
+        and db.sentences.row((seen.value.number, position)) is some(sentence) {
+      filing.opened(sentence).wording() is none or any _, pair in db.pairs.contents() {
+        filing.has_words_of(pair, filed, filing.opened(sentence))
+      }
+    }
+  }
+
+  // A pair that it adds is one of those, and has every lender of every sentence with its words.
+  claim every id: Text {
+    if succeeds and db.pairs.row(id) != (old db).pairs.row(id) {
+      db.pairs.row(id) is some(pair)
+        and db.jobs.row(seen.value.number) is some(filed)
+        and is_filed_from(db, seen.value.number, filed, pair)
+    }
+  }
 
   (number, job) = (seen.value.number, jobs.find_as_seen(db, seen))
   if job.stage != :finished {
     fail calls.invalid("Only a finished job can be added to the memory.")
   }
 
-  sentences = db.sentences.all().under(number).values().map(sentence => Translated {
+  rows = db.sentences.all().under(number).to_list()
+  sentences = rows.map(((_, sentence)) => Translated {
     source: access.read_as_manager(manager, sentence.source),
     translation: access.read_as_manager(manager, sentence.translation).text,
     lender_ids: sentence.lender_ids,
   })
 
+  prove every i, row in rows { row.0.0 == number and db.sentences.row((number, row.0.1)) == row.1 and sentences[i] == filing.opened(row.1) }
+  prove every position: Int {
+    if db.sentences.row((number, position)) is some(sentence) { sentences.has(filing.opened(sentence)) }
+  }
   pairs = filing.pairs_from(job, sentences)
+  prove every pair in pairs { is_filed_from(db, number, job, pair) }
   db.jobs.put(number, Job { ..job, stage: :filed, revision: job.revision + 1 })
   memory.add_missing(manager, edit db, edit tx, job.client_id, pairs)
+}
+
+spec fn is_filed_from(db: State, number: Int, job: Job, pair: Pair) -> Bool {
+  (any position: Int {
+    db.sentences.row((number, position)) is some(sentence)
+      and filing.has_words_of(pair, job, filing.opened(sentence))
+  })
+    and every position: Int {
+      if db.sentences.row((number, position)) is some(sentence) {
+        filing.keeps_lenders_of(pair, filing.opened(sentence))
+      }
+    }
 }
 
 // A finished job's translation as one text, with the paragraphs of its source.

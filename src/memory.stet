@@ -121,20 +121,57 @@ pub fn add_missing(
   client_id: Str,
   pairs: [Pair],
 ) -> Int {
+  // Nothing else is added, and nothing that was there is changed.
+  claim every id: Text {
+    db.pairs.row(id) == (old db).pairs.row(id)
+      or ((old db).pairs.row(id) is none and db.pairs.row(id) is some(added) and pairs.has(added))
+  }
+
+  // The memory then has the words of each.
+  claim every pair in pairs { has_words(db, pair) }
+
   // The client's pairs are read one at a time, since a copy of them all may not fit in a request.
   var missing = Set.of(pairs.map(pair => Entry(manager, pair))), added = 0
   for row in db.pairs.all_with_key(it => it.client, client_id) {
+    invariant every pair in pairs { missing.has(Entry(manager, pair)) or has_words(db, pair) }
+
+    prove db.pairs.row(row.key()) == row.value()
     _ = missing.swap_remove(Entry(manager, row.value()))
   }
 
-  for pair in pairs {
+  for at, pair in pairs {
+    invariant every it in pairs { missing.has(Entry(manager, it)) or has_words(db, it) }
+    invariant every done in pairs[..at] { not missing.has(Entry(manager, done)) }
+
     if not missing.swap_remove(Entry(manager, pair)) { continue }
     id = tx.new_id()
+    spec earlier = db
     db.pairs.insert(id, pair)
+    proof new_pair_adds_its_words(earlier, db, id, pair, pairs)
+    prove every it in pairs {
+      if Entry(manager, it) == Entry(manager, pair) { have_same_words(it, pair) }
+    }
+
     added += 1
   }
 
   added
+}
+
+pub spec fn has_words(db: State, pair: Pair) -> Bool {
+  any _, saved in db.pairs.contents() { have_same_words(saved, pair) }
+}
+
+spec fn have_same_words(a: Pair, b: Pair) -> Bool {
+  a.languages == b.languages and a.wording == b.wording
+}
+
+proof fn new_pair_adds_its_words(earlier: State, db: State, id: Str, added: Pair, pairs: [Pair]) {
+  require earlier.pairs.row(id) is none and db.pairs.row(id) == added
+  require db.pairs.differs_only_at(earlier.pairs, id)
+  claim every pair in pairs {
+    if has_words(earlier, pair) or have_same_words(pair, added) { has_words(db, pair) }
+  }
 }
 
 fn check_is_new(manager: Staff, db: State, entry: Entry) {

@@ -14,7 +14,9 @@ pub table Role.rank(self) -> Int {
 pub fn with_rank(rank: Int) -> Role {
   // A saved rank keeps its meaning, and reads back as the role that it was saved for.
   claim result == if rank >= 5 { Role.admin } else if rank >= 1 { :manager } else { :freelancer }
-  claim every role: Role { if rank == role.rank() { result == role } }
+  claim every role: Role {
+    if rank == role.rank() { result == role }
+  }
 
   Role.all.filter(role => role.rank() <= rank).max_by(role => role.rank()) else :freelancer
 }

@@ -86,23 +86,33 @@ pub fn lenders_beside(db: State, pass: JobPass, sentence: Str) -> List<Text> {
   }
 
   // Nor is a client named who forbids this job its words.
-  claim every id in result { id != pass.job.client_id and not consent.forbids(db, id, pass.job) }
+  claim every id in result {
+    id != pass.job.client_id and not consent.forbids(db, id, pass.job)
+  }
 
   matches = ranking.rank(sentence, candidates(db, pass))
   lender_ids = shown(matches).flat_map(found => found.candidate.lender_ids)
   prove every found in matches {
     any pair in usable { stands_for(found.candidate, pair, pass.job) }
   }
+
   prove every pair in usable { not consent.is_forbidden(db, pair, pass.job) }
   prove every found in matches {
-    every id in found.candidate.lender_ids { id != pass.job.client_id and not consent.forbids(db, id, pass.job) }
+    every id in found.candidate.lender_ids {
+      id != pass.job.client_id and not consent.forbids(db, id, pass.job)
+    }
   }
+
   prove every i in 0..min(3, matches.size) {
     every id in matches[i].candidate.lender_ids { lender_ids.has(id) }
   }
+
   prove every i in 0..min(3, matches.size) {
-    any pair in usable { is_credited(pair, matches[i].candidate.target, pass.job, lender_ids) }
+    any pair in usable {
+      is_credited(pair, matches[i].candidate.target, pass.job, lender_ids)
+    }
   }
+
   lender_ids
 }
 
