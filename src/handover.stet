@@ -104,10 +104,18 @@ export mutation file(manager: Staff, edit db: State, edit tx: Tx, seen: Seen<Sta
     lender_ids: sentence.lender_ids,
   })
 
-  prove every i, row in rows { row.0.0 == number and db.sentences.row((number, row.0.1)) == row.1 and sentences[i] == filing.opened(row.1) }
-  prove every position: Int {
-    if db.sentences.row((number, position)) is some(sentence) { sentences.has(filing.opened(sentence)) }
+  prove every i, row in rows {
+    row.0.0 == number
+      and db.sentences.row((number, row.0.1)) == row.1
+      and sentences[i] == filing.opened(row.1)
   }
+
+  prove every position: Int {
+    if db.sentences.row((number, position)) is some(sentence) {
+      sentences.has(filing.opened(sentence))
+    }
+  }
+
   pairs = filing.pairs_from(job, sentences)
   prove every pair in pairs { is_filed_from(db, number, job, pair) }
   db.jobs.put(number, Job { ..job, stage: :filed, revision: job.revision + 1 })

@@ -1,41 +1,93 @@
-// Nothing calls this. It's here to be proved.
+// Nothing calls these. They're here to be proved.
+import calls { TextEdit }
 import server/backend { User }
-import ./lending
-import ./state { Pair, State }
+import ./access
+import ./consent
+import ./matching/ranking
+import ./matching/ranking { Candidate, have_same_members }
+import ./state { Job, Pair, State }
 import ./suggestions { Suggestions }
 import ./work
 
-// Adding a pair that a job may not use makes no difference to anyone's matches for it.
-pub fn forbidden_pair_leaves_no_trace(
-  edit db: State,
+// Two stores have the same jobs, and this job may use the same pairs in both. Anything else may
+// differ: the pairs that it may not use, anyone's terms, and the pairs' ids, order and repeats.
+spec fn are_alike_for(number: Int, one: State, other: State) -> Bool {
+  identical(one.jobs, other.jobs)
+    and identical(one.sentences, other.sentences)
+    and if one.jobs.row(number) is some(job) {
+      have_same_members(consent.usable_pairs(one, job), consent.usable_pairs(other, job))
+    }
+}
+
+// Adding, correcting or deleting a pair that a job may not use leaves the store alike for that job.
+// So by the next two proofs, it leaves no trace.
+pub fn change_unusable_pair(edit db: State, number: Int, id: Str, pair: Pair?) {
+  proved require db.jobs.row(number) is some(job)
+    and (if db.pairs.row(id) is some(was) { not consent.is_usable(db, was, job) })
+    and if pair is some(it) { not consent.is_usable(db, it, job) }
+  claim are_alike_for(number, old db, db)
+
+  spec earlier = db
+  if pair is some(it) { db.pairs.put(id, it) } else { db.pairs.remove(id) }
+  if db.jobs.get(number) is some(job) {
+    proof keeps_usable_pairs(job, id, earlier, db)
+    proof keeps_usable_pairs(job, id, db, earlier)
+  }
+}
+
+// A job's matches, with their counts and their order, are the same in two stores that are alike.
+pub fn matches_agree(
+  one: State,
+  other: State,
   user: User,
   number: Int,
   page: Int,
-  id: Str,
-  pair: Pair,
 ) -> ProofOnly<Bool> fails nothing {
+  proved require are_alike_for(number, one, other)
   claim result
 
-  job = db.jobs.get(number) else return proof_only(true)
-  if db.pairs.has(id) or lending.permits(db, job, pair) { return proof_only(true) }
-  before = reply_to(() => work.matches(user, db, number, page))
-  spec earlier = db
-  db.pairs.put(id, pair)
+  from_one = reply_to(() => work.matches(user, one, number, page))
+  from_other = reply_to(() => work.matches(user, other, number, page))
+  if from_one is :answered(a) and from_other is :answered(b) {
+    spec these = candidates_for(one, user, number)
+    spec those = candidates_for(other, user, number)
+    proof candidates_agree(one, other, number, these, those)
+    prove a.size == b.size and every i in 0..a.size { a[i].position == b[i].position }
+    prove every i in 0..a.size { identical(a[i], b[i]) } by {
+      suggestions_agree(a[i].position, source_at(one, number, a[i].position), these, those)
+    }
 
-  // The same rows are permitted as before, since the new one isn't and no terms have changed.
-  spec rows = db.pairs.entries()
-  prove identical(
-    rows.filter(row => lending.permits(earlier, job, row.1)),
-    earlier.pairs.entries().filter(row => lending.permits(earlier, job, row.1)),
-  )
+    prove identical(a, b)
+  }
 
-  proof filter_same(
-    rows,
-    row => lending.permits(earlier, job, row.1),
-    row => lending.permits(db, job, row.1),
+  proof_only(identical(from_one, from_other))
+}
+
+// So are the answer to a save and what it saves, including the lenders that it records.
+pub fn saves_agree(
+  edit one: State,
+  edit other: State,
+  user: User,
+  number: Int,
+  position: Int,
+  typed: TextEdit,
+) -> ProofOnly<Bool> fails nothing {
+  proved require are_alike_for(number, one, other)
+  claim result
+
+  spec (one_before, other_before) = (one, other)
+  from_one = reply_to(() => work.write(user, edit one, number, position, typed))
+  from_other = reply_to(() => work.write(user, edit other, number, position, typed))
+  if from_one is :answered(_) and from_other is :answered(_) {
+    spec these = candidates_for(one_before, user, number)
+    spec those = candidates_for(other_before, user, number)
+    proof candidates_agree(one_before, other_before, number, these, those)
+    proof rankings_agree(source_at(one_before, number, position), these, those)
+  }
+
+  proof_only(
+    identical(from_one, from_other) and one.sentences.contents() == other.sentences.contents()
   )
-  after = reply_to(() => work.matches(user, db, number, page))
-  proof_only(identical(before, after))
 }
 
 // A refusal could give a secret away too, so it's compared like an answer.
@@ -43,4 +95,63 @@ type Reply<T, E> = answered(T) | refused(E)
 
 fn reply_to<T, E>(ask: fn() -> T fails E) -> Reply<T, E> {
   :answered(ask() catch refusal { return :refused(refusal) })
+}
+
+// ## Steps for those proofs
+
+proof fn keeps_usable_pairs(job: Job, id: Str, one: State, other: State) {
+  require identical(one.clients, other.clients)
+  require every key, pair in one.pairs.contents() { key == id or other.pairs.row(key) == pair }
+  require if one.pairs.row(id) is some(pair) { not consent.is_usable(one, pair, job) }
+  claim every pair in consent.usable_pairs(one, job) { consent.usable_pairs(other, job).has(pair) }
+
+  prove every row in one.pairs.entries() {
+    if consent.is_usable(one, row.1, job) {
+      other.pairs.entries().has(row) and consent.is_usable(other, row.1, job)
+    }
+  }
+}
+
+spec fn candidates_for(db: State, user: User, number: Int) -> [Candidate] {
+  suggestions.candidates(db, access.open_job(db, user, number) catch _ { return [] })
+}
+
+spec fn source_at(db: State, number: Int, position: Int) -> Text {
+  sentence = db.sentences.row((number, position)) else return ""
+  state.inside(sentence.source)
+}
+
+proof fn candidates_agree(
+  one: State,
+  other: State,
+  number: Int,
+  these: [Candidate],
+  those: [Candidate],
+) {
+  require are_alike_for(number, one, other)
+  require one.jobs.row(number) is some(job)
+    and suggestions.stand_for(these, consent.usable_pairs(one, job), job)
+    and suggestions.stand_for(those, consent.usable_pairs(other, job), job)
+  claim have_same_members(these, those)
+}
+
+proof fn suggestions_agree(position: Int, sentence: Str, these: [Candidate], those: [Candidate]) {
+  require have_same_members(these, those)
+  claim if Suggestions(position, sentence, these) returns a
+      and Suggestions(position, sentence, those) returns b {
+    identical(a, b)
+  }
+
+  rankings_agree(sentence, these, those)
+}
+
+proof fn rankings_agree(sentence: Str, these: [Candidate], those: [Candidate]) {
+  require have_same_members(these, those)
+  claim if ranking.rank(sentence, these) returns a and ranking.rank(sentence, those) returns b {
+    identical(a, b)
+  }
+
+  if ranking.rank(sentence, these) returns a and ranking.rank(sentence, those) returns b {
+    ranking.rankings_agree(sentence, these, those, a, b)
+  }
 }

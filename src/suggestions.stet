@@ -20,15 +20,17 @@ pub data Suggestions { key position: Int, count: Int, closest: List<Suggestion> 
 
 pub fn candidates(db: State, pass: JobPass) -> List<Candidate> {
   // There's one for each pair that the job may use, and no other.
-  spec usable = consent.usable_pairs(db, pass.job)
-  claim result.size == usable.size
-    and every i, candidate in result { stands_for(candidate, usable[i], pass.job) }
+  claim stand_for(result, consent.usable_pairs(db, pass.job), pass.job)
 
   access.borrow(db, pass)
     .map(loan => Candidate(loan.wording.source, loan.wording.target, loan.is_own, loan.lender_ids))
 }
 
-pub spec fn stands_for(candidate: Candidate, pair: Pair, job: Job) -> Bool {
+pub spec fn stand_for(candidates: [Candidate], pairs: [Pair], job: Job) -> Bool {
+  candidates.size == pairs.size and every i, it in candidates { stands_for(it, pairs[i], job) }
+}
+
+spec fn stands_for(candidate: Candidate, pair: Pair, job: Job) -> Bool {
   Wording { source, target } = state.inside(pair.wording)
   (candidate.source, candidate.target) == (source, target)
     and candidate.is_own == (pair.wording.owner == job.client_id)
