@@ -1,0 +1,234 @@
+// Runs generated steps on the server and on a plain model of NOTES.md, and compares what each job
+// is shown and whose terms each pair is on. The model calls none of the server's code.
+import calls { Seen }
+import extra/data_table { Query }
+import server/scenarios { TestClient, kill, start }
+import ./account { signed_in }
+import ./assignments { assign_job }
+import ./clients { add_sharing_client, set_terms }
+import ./handover { finish_job }
+import ./jobs { add_job, standing }
+import ./main { play }
+import ./memory { add_pair, all_pairs }
+import ./people { invited }
+import ./work { translate }
+
+with scenarios
+
+// With so few of everything, sentences often match, tie and repeat.
+type Firm = alder | birch | cedar
+type Word = red | blue
+type Target = rot | blau
+type Position = Int where 0 <= it <= 1
+data Source { first: Word, second: Word }
+type Sharing = with_nobody | with_all | all_but(Firm)
+
+// Each firm always has one open job, of two sentences. Filing it opens the next.
+type Step =
+  | add(Firm, Source, Target)
+  | delete_oldest
+  | share(Firm, Sharing)
+  | save(Firm, Position, Target)
+  | file(Firm, next: [Source; 2])
+  | restart
+
+type Steps = List<Step> where it.size <= 16
+
+fn Source.text(self) -> Text { "{@first.name} {@second.name}" }
+
+fn Source.changes_to(self, other: Source) -> Int {
+  Int(@first != other.first) + Int(@second != other.second)
+}
+
+// ## The model
+
+data ModelPair { owner: Firm, source: Source, target: Target, lenders: List<Firm> = [] }
+data ModelSentence { source: Source, target: Target? = none, lenders: List<Firm> = [] }
+
+data Model {
+  sharing: List<Sharing> = [:with_all, :with_all, :with_all],  // by firm
+  jobs: List<List<ModelSentence>> = [[], [], []],              // by firm
+  pairs: List<ModelPair> = [],                                 // oldest first
+}
+
+fn ModelPair.others_than(self, firm: Firm) -> List<Firm> {
+  (@lenders + [@owner]).filter(other => other != firm)
+}
+
+fn Model.lends(self, lender: Firm, borrower: Firm) -> Bool {
+  match @sharing[Int(lender)] {
+    :with_nobody => false
+    :with_all => true
+    :all_but(rival) => rival != borrower
+  }
+}
+
+fn Model.matches(self, firm: Firm, source: Source) -> List<ModelPair> {
+  var found = @pairs.filter(pair => {
+    pair.source.changes_to(source) <= 1 and pair.others_than(firm).all(it => @lends(it, firm))
+  })
+
+  found.sort_by(
+    pair => (
+      pair.source.changes_to(source),
+      pair.owner != firm,
+      pair.source.text(),
+      Text(pair.target.name),
+      pair.others_than(firm).size,
+      pair.others_than(firm).map(other => Int(other)),
+    )
+  )
+
+  var firsts = List<ModelPair>()
+  for pair in found {
+    if not firsts.any(it => it.source == pair.source and it.target == pair.target) {
+      firsts.push(pair)
+    }
+  }
+
+  firsts
+}
+
+fn Model.has(self, owner: Firm, source: Source, target: Target) -> Bool {
+  @pairs.any(pair => (pair.owner, pair.source, pair.target) == (owner, source, target))
+}
+
+fn Model.save(edit self, firm: Firm, position: Position, target: Target) {
+  was = copy @jobs[Int(firm)][position]
+  shown = @matches(firm, was.source).first_items(3).flat_map(pair => pair.others_than(firm))
+  @jobs[Int(firm)][position] = ModelSentence {
+    source: was.source,
+    target,
+    lenders: once_each(was.lenders + shown),
+  }
+}
+
+fn Model.file(edit self, firm: Firm) {
+  sentences = copy @jobs[Int(firm)]
+  for ModelSentence { source, target: translation, .. } in sentences {
+    target = translation else panic("the job is finished")
+    if @has(firm, source, target) { continue }
+    copies = sentences.filter(it => it.source == source and it.target == target)
+    lenders = once_each(copies.flat_map(it => it.lenders))
+    @pairs.push(ModelPair { owner: firm, source, target, lenders })
+  }
+}
+
+fn once_each(firms: [Firm]) -> List<Firm> {
+  var firsts = List<Firm>()
+  for firm in firms {
+    if not firsts.has(firm) { firsts.push(firm) }
+  }
+
+  firsts
+}
+
+// ## The server beside it
+
+data Run {
+  mia: TestClient,
+  jonas: TestClient,
+  jonas_id: Text,
+  client_ids: List<Text>,          // by firm
+  numbers: List<Int> = [0, 0, 0],  // of each firm's open job
+  model: Model = Model {},
+}
+
+// Each firm starts with a pair that matches a sentence of every job.
+fn start_run() -> Run {
+  (mia, (jonas, jonas_id)) = (signed_in("admin"), invited("jonas"))
+  client_ids = Firm.all.map(firm => add_sharing_client(mia, firm.name))
+  var run = Run { mia, jonas, jonas_id, client_ids }
+  (reds, mixed) = (Source { first: :red, second: :red }, Source { first: :red, second: :blue })
+  for firm in Firm.all {
+    run.open_job(firm, [reds, mixed])
+    run.perform(:add(firm, if firm == :birch { mixed } else { reds }, :rot))
+  }
+
+  run
+}
+
+fn Run.open_job(edit self, firm: Firm, sources: [Source]) {
+  number = add_job(@mia, @client_ids[Int(firm)], sources.map(it => it.text()).join("\n"))
+  assign_job(@mia, number, @jonas_id)
+  @numbers[Int(firm)] = number
+  @model.jobs[Int(firm)] = sources.map(source => ModelSentence { source })
+}
+
+fn Run.perform(edit self, step: Step) {
+  match step {
+    :add(firm, source, target) => if not @model.has(firm, source, target) {
+      add_pair(@mia, @client_ids[Int(firm)], source.text(), target.name)
+      @model.pairs.push(ModelPair { owner: firm, source, target })
+    }
+    :delete_oldest => if all_pairs(@mia).last() is some(oldest) {
+      @mia.send(Server.memory.delete(Seen.of(List.filled(1, oldest))))
+      @model.pairs.remove(0)
+    }
+    :share(firm, sharing) => {
+      rivals = Firm.all.filter(other => other != firm and sharing == :all_but(other))
+      rival_ids = rivals.map(rival => @client_ids[Int(rival)])
+      set_terms(@mia, @client_ids[Int(firm)], allows_reuse: sharing != :with_nobody, rival_ids)
+      @model.sharing[Int(firm)] = sharing
+    }
+    :save(firm, position, target) => @save(firm, position, target)
+    :file(firm, next) => {
+      for position in 0..2 {
+        if @model.jobs[Int(firm)][position].target is none { @save(firm, position, :blau) }
+      }
+
+      finish_job(@jonas, @numbers[Int(firm)])
+      _ = @mia.send(Server.handover.file(standing(@mia, @numbers[Int(firm)])))
+      @model.file(firm)
+      @open_job(firm, next)
+    }
+    :restart => {
+      kill()
+      start([])
+    }
+  }
+}
+
+fn Run.save(edit self, firm: Firm, position: Position, target: Target) {
+  translate(@jonas, @numbers[Int(firm)], position, target.name)
+  @model.save(firm, position, target)
+}
+
+fn Run.compare(self) {
+  for firm in Firm.all {
+    sent = @jonas.send(Server.work.matches(@numbers[Int(firm)], 1))
+    for position, sentence in @model.jobs[Int(firm)] {
+      expected = @model.matches(firm, sentence.source)
+      expect sent[position].count == expected.size
+      expect sent[position].closest.map(it => (it.changes, it.is_own, it.target))
+        == expected.first_items(3).map(pair => {
+          (pair.source.changes_to(sentence.source), pair.owner == firm, Text(pair.target.name))
+        })
+    }
+  }
+
+  listed = @mia.send(Server.memory.list(Query {})).rows.reversed()
+  expect listed.map(it => (it.client_name, Text(it.pair.entry.source), it.lender_names))
+    == @model.pairs.map(pair => {
+      (Text(pair.owner.name), pair.source.text(), pair.lenders.map(it => Text(it.name)).sorted())
+    })
+}
+
+test "matches and lenders follow the model, through saves, filing and changes of terms" (
+  steps: Steps,
+) {
+  set_time_limit(2m)
+  play(() => {
+    var run = start_run()
+    for step in steps {
+      run.perform(step)
+      run.compare()
+    }
+
+    // Filing is what shows the lenders of the jobs that are still open.
+    for firm in Firm.all {
+      run.perform(:file(firm, next: [Source { first: :red, second: :red }; 2]))
+      run.compare()
+    }
+  })
+}
