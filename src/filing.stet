@@ -16,6 +16,10 @@ pub spec fn opened(sentence: Sentence) -> Translated {
 
 // Earlier releases took a zero-width space for a sentence or a translation. Those make no pair.
 pub fn Translated.wording(self) -> Wording? {
+  spec target = state.as_target(@translation)
+  claim (result is none) == (SourceText.of(@source) is none or target is none)
+  claim if result is some(wording) { wording.source == @source and target == wording.target }
+
   Wording { source: try SourceText.of(@source), target: try state.as_target(@translation) }
 }
 

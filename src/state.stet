@@ -55,7 +55,13 @@ pub data Wording { source: SourceText, target: TargetText }
 
 // What the memory would keep of a translation, or none if it couldn't. Finishing a job and filing
 // it both go by this, so they can't disagree about what's blank.
-pub fn as_target(translation: Str) -> TargetText? { TargetText.of(unicode.trim(translation)) }
+pub fn as_target(translation: Str) -> TargetText? {
+  spec trimmed = unicode.trim(translation)
+  claim (result is none) == (trimmed.is_blank() or trimmed.char_count() > 3_000)
+  claim if result is some(target) { target == trimmed }
+
+  TargetText.of(unicode.trim(translation))
+}
 
 // A sentence and its translation. The wording's owner is the client that it was translated for.
 // `lender_ids` are the other clients whose matches the translator had beside it. Their terms apply

@@ -49,6 +49,11 @@ export query matches(user: User, db: State, number: Int, page: Int) -> List<Sugg
     db.jobs.row(number) is some(job) and job.freelancer_id == user.id and job.stage == :open
   }
 
+  // And those are never refused.
+  claim if db.jobs.row(number) is some(job) and job.freelancer_id == user.id and job.stage == :open {
+    succeeds
+  }
+
   // What's sent for each position is that sentence's matches, among all that the job may use.
   claim if succeeds {
     permitted = suggestions.candidates(db, access.open_job(db, user, number))
@@ -77,6 +82,11 @@ export mutation write(user: User, edit db: State, number: Int, position: Int, ty
         saved,
         suggestions.lenders_beside(old db, opened, state.inside(was.source)),
       )
+  }
+
+  // No other sentence changes.
+  claim every key: (Int, Int) {
+    key == (number, position) or db.sentences.row(key) == (old db).sentences.row(key)
   }
 
   pass = access.job_to_translate(db, user, number)

@@ -104,7 +104,7 @@ fn resembling(wanted: [Text], candidates: [Candidate]) -> List<Match> {
 // Ties go to the very same text, then to the client's own pair, and then by the wording. No id or
 // date has a say, so the order doesn't depend on when a pair was entered, or on what else was.
 // The lenders decide which copy of a repeated wording is kept, and so whose terms a translation
-// takes on. That's the copy with the fewest.
+// takes on. That's the copy with the fewest, and their ids settle a tie.
 fn Match.place(self, sentence: Str) -> (Int, Bool, Bool, Text, Text, Size, List<Text>) {
   Candidate { source, target, is_own, lender_ids, .. } = @candidate
   (@changes, source != sentence, not is_own, source, target, lender_ids.size, lender_ids)
