@@ -42,6 +42,7 @@ pub fn permitted_pairs(db: State, job: Job) -> List<Pair> {
   spec rows = db.pairs.entries()
   spec var done = 0
   for row in db.pairs.all() {
+    // The walk has given the first `done` rows, and the usable ones among those have been kept.
     invariant 0 <= done <= rows.size
     invariant every i in 0..rows.size { _rest.rows_left().has(rows[i].0) == (i >= done) }
     invariant identical(
@@ -50,7 +51,6 @@ pub fn permitted_pairs(db: State, job: Job) -> List<Pair> {
     )
 
     prove done < rows.size and rows[done].0 == row.key()
-    prove identical(rows[done].1, row.value())
     if row.read(pair => permits(db, job, pair)) { permitted.push(row.value()) }
     spec done += 1
   }

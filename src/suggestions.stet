@@ -94,6 +94,8 @@ pub fn lenders_beside(db: State, pass: JobPass, sentence: Str) -> List<Text> {
 
   matches = ranking.rank(sentence, candidates(db, pass))
   lender_ids = shown(matches).flat_map(found => found.candidate.lender_ids)
+
+  // Each match stands for a usable pair, and none of such a pair's contributors forbids the job.
   prove every found in matches {
     any pair in usable { stands_for(found.candidate, pair, pass.job) }
   }
@@ -107,12 +109,6 @@ pub fn lenders_beside(db: State, pass: JobPass, sentence: Str) -> List<Text> {
 
   prove every i in 0..min(3, matches.size) {
     every id in matches[i].candidate.lender_ids { lender_ids.has(id) }
-  }
-
-  prove every i in 0..min(3, matches.size) {
-    any pair in usable {
-      is_credited(pair, matches[i].candidate.target, pass.job, lender_ids)
-    }
   }
 
   lender_ids

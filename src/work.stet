@@ -50,7 +50,9 @@ export query matches(user: User, db: State, number: Int, page: Int) -> List<Sugg
   }
 
   // And those are never refused.
-  claim if db.jobs.row(number) is some(job) and job.freelancer_id == user.id and job.stage == :open {
+  claim if db.jobs.row(number) is some(job)
+      and job.freelancer_id == user.id
+      and job.stage == :open {
     succeeds
   }
 

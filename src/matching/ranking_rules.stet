@@ -119,6 +119,8 @@ proof fn loses_no_match(
   require is_ranking(from_these, sentence, these) and is_ranking(from_those, sentence, those)
   claim every found in from_these { from_those.has(found) }
 
+  // The other ranking has the same wording. Neither copy goes before the other, so they're the
+  // same.
   prove every found in from_these { from_those.has(found) } by {
     prove those.has(found.candidate) and has_wording(from_those, found.candidate.wording())
     prove every twin in from_those {
