@@ -5,6 +5,7 @@ Each says what the program does today.
 
 1. **Is the dash in "-US$40" or "-€ 40" a sign?** No, since letters or a space come between it and the digits. So with a hyphen or an en dash, those have the same words as "US$40" and "€ 40".
 2. **Is the dash in "$-40" or "x=-5" a sign?** No. A symbol counts as a word, so the dash is directly after one. Those do differ from "$40" and "x=5", but they also differ from the same thing typed with another kind of dash.
+3. **If a job's translation is a pair that its client already has, does that pair take on the translation's lenders?** No. The repeat is skipped, and the pair keeps the lenders that it had, since the client had those words already.
 
 ## Rules that must always hold
 ### Who may do what
@@ -18,8 +19,8 @@ Each says what the program does today.
 - A freelancer sees matches only for their own unfinished jobs.
 - A client's sentences are used for another client's job only if the first allows reuse and hasn't named the second as a competitor. They can be used for the client's own jobs, unless a lender forbids it.
 - Naming a competitor works one way. If Alder names Birch, Alder's jobs still get whatever Birch shares.
-- A translation that was written beside another client's match stays on that lender's terms too, even once it's in the memory under a new owner. So if the lender stops sharing, the new owner's own jobs lose the pair as well. What counts is the matches that the sentence had each time its translation was saved.
-- Material that a client has forbidden never appears, and never affects a match count or the order of the matches.
+- A translation that was written beside another client's match stays on that lender's terms too, even once it's in the memory under a new owner. So if the lender stops sharing, the new owner's own jobs lose the pair as well. What counts is the matches that the sentence had each time its translation was saved, so a sentence never loses a lender.
+- Material that a client has forbidden never appears, and never affects a match count, the order of the matches or the lenders that are recorded. However much of it there is, it can't use up the memory of a job's requests.
 - A change of terms applies at once, even to jobs that are under way. A match that was already copied into a translation stays in that job.
 - Two sentences that differ in a number's sign or leading point never count as having the same words.
 - Closeness is the fewest words that have to be added, removed or replaced. At most half as many may change as the job's sentence has, and the closest matches come first.
@@ -28,6 +29,7 @@ Each says what the program does today.
 ### Jobs
 - A job's client, languages and sentences never change, so nobody can use a job to fish in the memory.
 - A job can't be finished while a sentence has no translation, and a finished job's translations don't change.
+- Every job that can be finished can be added to the memory.
 - A freelancer may work for two competitors at once, but the manager is warned when she chooses them.
 - Nothing refers to a client who has been deleted.
 
@@ -41,11 +43,12 @@ Each says what the program does today.
 - Case and punctuation don't count as changes, but accents and symbols such as € do. Each Chinese or Japanese character counts as a word.
 - A hyphen, an en dash or a minus directly before a number is its sign, and the three are the same sign. The number may begin with a currency symbol or a leading point, and may be in any script's digits, or a fraction such as ½. A point directly before a digit is a leading point, unless it directly follows another point. Each is part of its number's word, and is marked with it, so ".5", "0.5" and "5" are three different words.
 - There's no sign or leading point directly after another word, as in "5-10", "COVID-19" or "3.5", unless that word is a Chinese or Japanese character. A hyphen or an en dash with a space after it is punctuation, and a minus with one is a symbol.
-- The three closest matches are shown, with the total if there are more. A tie goes to the very same text, then to the job's own client, and then by the wording. A pair that several clients have counts once.
+- The three closest matches are shown, with the total if there are more. A tie goes to the very same text, then to the job's own client, and then by the wording. A pair that several clients have counts once, and only one copy lends it: the job's own client's, or else the one that the fewest other clients have a say in. A tie between copies goes to the client that was added first.
 - A manager who opens a job sees the same matches as its freelancer, and sees them after it's finished too.
 - A line break always ends a sentence. So does a stop that isn't followed by a small letter, and doesn't follow an initial or a common abbreviation, unless "Each line is one sentence" is ticked.
 - A job's sentences are shown 20 to a page. One bad row stops a whole paste.
-- A client never has the same pair twice. Repeats are skipped when pairs are pasted or a job is added to the memory.
+- A client never has the same pair twice. Repeats are skipped when pairs are pasted or a job is added to the memory. A translation that a job has twice makes one pair, with the lenders of both.
+- Text that has only spaces, including zero-width ones such as U+200B, is blank. It's left out when a job is cut into sentences, and doesn't count as a translation. If an earlier release let a job keep such a sentence, or be finished with such a translation, the job is added to the memory without that sentence.
 - Translations are saved as they're typed. What hasn't been sent yet waits on the freelancer's device.
 - A reassigned job keeps its translations. A freelancer who is disabled or promoted loses their unfinished jobs, which become unassigned.
 - Once a job is finished, its freelancer keeps its title and details, but not its text. A manager can send it back until it has been added to the memory. Deleting a job leaves its pairs there.
