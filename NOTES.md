@@ -43,7 +43,7 @@ Each says what the program does today.
 - Case and punctuation don't count as changes, but accents and symbols such as € do. Each Chinese or Japanese character counts as a word.
 - A hyphen, an en dash or a minus directly before a number is its sign, and the three are the same sign. The number may begin with a currency symbol or a leading point, and may be in any script's digits, or a fraction such as ½. A point directly before a digit is a leading point, unless it directly follows another point. Each is part of its number's word, and is marked with it, so ".5", "0.5" and "5" are three different words.
 - There's no sign or leading point directly after another word, as in "5-10", "COVID-19" or "3.5", unless that word is a Chinese or Japanese character. A hyphen or an en dash with a space after it is punctuation, and a minus with one is a symbol.
-- The three closest matches are shown, with the total if there are more. A tie goes to the very same text, then to the job's own client, and then by the wording. A pair that several clients have counts once, and only one copy lends it: the job's own client's, or else the one that the fewest other clients have a say in. A tie between copies goes to the client that was added first.
+- The three closest matches are shown, with the total if there are more. A tie goes to the very same text, then to the job's own client, and then by the wording. A pair that several clients have counts once, and only one copy lends it: the job's own client's, or else the one that the fewest other clients have a say in. A tie between copies is settled by the order in which the clients were added.
 - A manager who opens a job sees the same matches as its freelancer, and sees them after it's finished too.
 - A line break always ends a sentence. So does a stop that isn't followed by a small letter, and doesn't follow an initial or a common abbreviation, unless "Each line is one sentence" is ticked.
 - A job's sentences are shown 20 to a page. One bad row stops a whole paste.

@@ -22,7 +22,7 @@ A job *may use* a pair that's in its languages, unless the pair's client or one 
 - **Each sentence in a reply has its closest three matches and the right count** (`work.matches`, src/suggestions.stet, src/matching/). A match's number is the fewest words that must change, ties are broken as NOTES.md says, and each wording counts once. Cutting text into words, marking the changes and choosing a page's sentences are only tested.
 - **A freelancer gets a job's matches and its text only for their own unfinished job** (`work.matches`, `work.sheet`), and isn't refused those matches. Only the ranks of a manager and above get more (`access.is_manager`).
 - **A lender stays with its words.** A save records the other clients behind the three matches that the sentence then has, and no others (`work.write`). Each pair that a job adds to the memory has all the lenders of the sentences with its words (`handover.file`). If the client already has that pair, it keeps the lenders that it had.
-- **A job that can be finished can be added to the memory.** Every sentence of a new job, and every translation of one that's finished, is text that the memory can keep (`jobs.create`, `handover.finish`). Filing is refused only for a job that isn't finished or has changed, and leaves every such sentence in the memory (`handover.file`). Making its pairs can't panic. That the store then saves them is only tested.
+- **A job that can be finished can be added to the memory.** Every sentence of a new job, and every translation when it's marked finished, is text that the memory can keep (`jobs.create`, `handover.finish`). Filing is refused only for a job that isn't finished or has changed, and leaves every such sentence in the memory (`handover.file`). Making its pairs can't panic. That the store then saves them is only tested.
 - **No mutation breaks these** (src/rules.stet): only a manager changes a client, the memory or a job, except that a job's freelancer, and nobody else, finishes it. Only that freelancer writes in it, and only until then. It's finished only when no translation is blank. A job's client, languages and sentences never change, and nor do a pair's lenders. A sentence never loses a lender. They're also checked on every change.
 
 The compiler also checks that only three functions in src/access.stet can unlock a pair's or a job's text. The proofs take Stet's store and sign-in on trust. Except where it says so above, they say nothing of a call that panics or runs out of memory.
