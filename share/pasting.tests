@@ -20,3 +20,8 @@ expect described(each("Stop.", "1\tStop.\tHalt.")).starts_with("Row 1 should hav
 expect described("{"é".repeat(1_001)}\tLos.").starts_with("Row 1 has a sentence of over")
 expect described("Go.\t{"é".repeat(3_001)}").starts_with("Row 1 has a translation of over")
 expect described("Go.\tLos.\n".repeat(5_001)) == "Paste up to 5,000 rows at a time."
+
+test "a quotation that runs over two rows doesn't make them one pair" {
+  expect described("\"Close it.\t„Zu.\nThen wait.\"\tDann warten.“")
+    == "\"Close it.=„Zu.|Then wait.\"=Dann warten.“"
+}
