@@ -25,3 +25,32 @@ test "a quotation that runs over two rows doesn't make them one pair" {
   expect described("\"Close it.\t„Zu.\nThen wait.\"\tDann warten.“")
     == "\"Close it.=„Zu.|Then wait.\"=Dann warten.“"
 }
+
+// A cell's quotation marks needn't balance, since a quotation may run over several sentences.
+data Cell { opens_quotation: Bool, closes_quotation: Bool, has_line_break: Bool }
+type Cells = List<(Cell, Cell)> where 1 <= it.size <= 4
+
+// A spreadsheet only puts its own quotes around a cell that has a line break.
+fn Cell.as_copied(self, name: Str) -> Text {
+  said = "{"\"".repeat(Int(@opens_quotation))}{@words(name)}{"\"".repeat(Int(@closes_quotation))}"
+  if @has_line_break { "\"{said.replace("\"", "\"\"")}\"" } else { said }
+}
+
+fn Cell.words(self, name: Str) -> Text {
+  if @has_line_break { "{name}\nand more" } else { Text(name) }
+}
+
+test "each row is one pair with its own words, whatever its quotation marks" (rows: Cells) {
+  var copied = "", expected = List<Text>()
+  for i, (source, target) in rows {
+    copied.add("{source.as_copied("source {i}")}\t{target.as_copied("target {i}")}\n")
+    expected.push("{source.words("source {i}")}={target.words("target {i}")}")
+  }
+
+  // Only a line break can make a paste ambiguous.
+  if read(copied) is :problem(_) {
+    expect rows.any(((source, target)) => source.has_line_break or target.has_line_break)
+  } else {
+    expect described(copied).replace("\"", "") == expected.join("|")
+  }
+}
