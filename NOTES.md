@@ -47,6 +47,7 @@ Each says what the program does today.
 - A manager who opens a job sees the same matches as its freelancer, and sees them after it's finished too.
 - A line break always ends a sentence. So does a stop that isn't followed by a small letter, and doesn't follow an initial or a common abbreviation, unless "Each line is one sentence" is ticked.
 - A job's sentences are shown 20 to a page. One bad row stops a whole paste.
+- Each pasted row is one pair, even if a quotation runs over several. Straight quotes around a whole cell may be taken for the spreadsheet's own, and dropped. A paste that has both a quotation that runs on and a line break inside a cell may be refused.
 - A client never has the same pair twice. Repeats are skipped when pairs are pasted or a job is added to the memory. A translation that a job has twice makes one pair, with the lenders of both.
 - Text that has only spaces, including zero-width ones such as U+200B, is blank. It's left out when a job is cut into sentences, and doesn't count as a translation. If an earlier release let a job keep such a sentence, or be finished with such a translation, the job is added to the memory without that sentence.
 - Translations are saved as they're typed. What hasn't been sent yet waits on the freelancer's device.

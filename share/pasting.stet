@@ -15,7 +15,7 @@ pub fn read(text: Str) -> Pasted {
   }
 
   var pairs = List<PastedPair>()
-  for i, row in clipboard_text.read(text) {
+  for i, row in rows_of(text) {
     cells = row.map(cell => Text(unicode.trim(cell)))
     if cells.all(cell => cell.is_empty()) { continue }
     if problem_with(cells) is some(problem) { return :problem("Row {i + 1} {problem}.") }
@@ -27,9 +27,26 @@ pub fn read(text: Str) -> Pasted {
   :pairs(pairs)
 }
 
+// A spreadsheet puts quotes around a cell that has a line break, and a quotation that runs on into
+// another cell looks just like that. So if each line is a whole row, its cells are read one by one.
+fn rows_of(text: Str) -> List<List<Text>> {
+  lines = text.lines()
+  if not lines.all(line => line.is_blank() or line.bytes.count(byte => byte == '\t') == 1) {
+    return clipboard_text.read(text)
+  }
+
+  lines.map(line => line.split('\t').list().map(cell => unquoted(cell)))
+}
+
+fn unquoted(cell: Str) -> Text { clipboard_text.read(cell).first()?.first() else "" }
+
 fn problem_with(cells: [Text]) -> Str? {
   if cells.size != 2 {
     return "should have two columns, a sentence and its translation"
+  }
+
+  if cells.any(cell => cell.has('\t') and cell.has('\n')) {
+    return "has a quotation that runs on into another row"
   }
 
   (source, target) = (cells[0], cells[1])
