@@ -82,3 +82,14 @@ test "withdrawing an invitation frees the jobs that were waiting for it" {
     expect summary(mia, number).freelancer_id is none
   })
 }
+
+test "someone who is invited again as a manager loses the jobs that were waiting for them" {
+  play(() => {
+    mia = signed_in("admin")
+    number = add_job(mia, add_private_client(mia, "Alder"), "Stop.")
+    mia.send(Server.people.invite("Jonas", "jonas@example.com", :freelancer))
+    assign_job(mia, number, mia.send(Server.assignments.freelancers(number))[0].id)
+    mia.send(Server.people.invite("Jonas", "jonas@example.com", :manager))
+    expect summary(mia, number).status == :unassigned
+  })
+}
