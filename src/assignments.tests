@@ -5,6 +5,7 @@ import ./clients { add_private_client, add_sharing_client }
 import ./jobs { add_job, standing, summary }
 import ./main { play }
 import ./people { invited }
+import ./roles { Role }
 
 with scenarios
 
@@ -91,5 +92,44 @@ test "someone who is invited again as a manager loses the jobs that were waiting
     assign_job(mia, number, mia.send(Server.assignments.freelancers(number))[0].id)
     mia.send(Server.people.invite("Jonas", "jonas@example.com", :manager))
     expect summary(mia, number).status == :unassigned
+  })
+}
+
+// All that a manager can do to one person. A step that's refused changes nothing.
+type Step = invite(Role) | set_role(Role) | set_disabled(Bool) | withdraw
+
+fn any_step() -> Step {
+  match each(0..4) {
+    0 => :invite(Role.all[each(0..3)])
+    1 => :set_role(Role.all[each(0..3)])
+    2 => :set_disabled(each(true, false))
+    else => :withdraw
+  }
+}
+
+test "an unfinished job stays with someone just as long as they can take jobs" {
+  set_time_limit(2m)
+  steps = [Step.invite(:freelancer), any_step(), any_step()]
+  play(() => {
+    mia = signed_in("admin")
+    number = add_job(mia, add_private_client(mia, "Alder"), "Stop.")
+    available = Server.assignments.freelancers(number)
+    var id = ""
+    for step in steps {
+      was_assigned = summary(mia, number).freelancer_id is not none
+      _ = mia.post_call(match step {
+        :invite(role) => Server.people.invite("Jonas", "jonas@example.com", role)
+        :set_role(role) => Server.people.set_role(id, role)
+        :set_disabled(is_disabled) => Server.people.set_disabled(id, is_disabled)
+        :withdraw => Server.people.withdraw(id)
+      })
+
+      jonas = mia.send(available).first()?.id
+      expect summary(mia, number).freelancer_id == if was_assigned { jonas } else { none }
+      if jonas is some(found) {
+        id = found
+        assign_job(mia, number, id)
+      }
+    }
   })
 }
