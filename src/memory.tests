@@ -76,6 +76,17 @@ test "a pair needs a client, who doesn't have it yet and then can't be deleted" 
   })
 }
 
+test "a typed pair and a pasted one lose the same spaces, so one is a repeat of the other" {
+  play(() => {
+    mia = signed_in("admin")
+    (client_id, space) = (add_private_client(mia, "Alder"), each("\u{a0}", "\u{3000}", "\u{feff}"))
+    (source, target) = ("{space}Stop.{space}", "{space}Halt.{space}")
+    add_pair(mia, client_id, source, target)
+    batch = Batch { client_id, languages: usual_languages, rows: "{source}\t{target}" }
+    expect mia.send(Server.memory.add_batch(batch)) == BatchOutcome { added: 0, skipped: 1 }
+  })
+}
+
 test "a pair that has been corrected isn't deleted from a screen that's behind" {
   play(() => {
     mia = signed_in("admin")
