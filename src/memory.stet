@@ -2,6 +2,7 @@
 import calls { Edit, Seen }
 import fields
 import text_search
+import unicode
 import extra/data_table { Query, ServerPage }
 import server/backend { Staff, Tx }
 import server/private_rows { Private }
@@ -22,7 +23,7 @@ fn Entry.new(manager: Staff, pair: Pair) -> Entry {
 
 // A stray space would keep a pair from being an exact match, and hide that it's a repeat.
 fn Entry.trimmed(self) -> Entry {
-  Entry { ..self, source: @source.trim(), target: @target.trim() }
+  Entry { ..self, source: unicode.trim(@source), target: unicode.trim(@target) }
 }
 
 pub fn Entry.to_pair(self, take lender_ids: List<Text> = []) -> Pair {
