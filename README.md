@@ -33,6 +33,7 @@ The compiler also checks that only three functions in src/access.stet can unlock
 
 ## What's only tested
 - Pairs that a job may not use can't use up its requests' memory. test/forbidden_memory.py gives one client more text than a request could hold, and carries out another's jobs on the built server.
+- A manager can browse a memory that's larger than a request could hold (test/browse_memory.py).
 - The whole path of a lender's words, through saves, filing, changes of terms and restarts. src/consent.tests compares the server with a plain model on generated steps.
 - A number's sign and leading point count as part of its word, and are marked with it.
 - The limits on size. test/size_limits.py sends the built server the largest paste and job, in characters of every width, and then longer ones.
@@ -40,7 +41,7 @@ The compiler also checks that only three functions in src/access.stet can unlock
 - Everything on the page, and what happens with old screens, lost replies, races and crashes.
 
 ## Size
-test/large_memory.py runs the built server with 20,000 pairs and a job of 2,000 sentences. A page of matches then takes about 60 ms. Each open job's page is worked out again after every save by anyone, so expect a memory that large to suit a handful of people typing at once, and not dozens. That load hasn't been tried. A job's matches fail for lack of memory once it may draw on about 110,000 pairs of 25 words each, or 45,000 if they all resemble one of its sentences. Longer pairs reach that sooner. Pairs that it may not use don't count toward that, but 200,000 of them add about 20 ms. A manager's Memory screen copies every pair that fits her search, and failed at about 400,000 pairs, most of them long. The store's files aren't encrypted.
+test/large_memory.py runs the built server with 20,000 pairs and a job of 2,000 sentences. A page of matches then takes about 60 ms. Each open job's page is worked out again after every save by anyone, so expect a memory that large to suit a handful of people typing at once, and not dozens. That load hasn't been tried. A job's matches fail for lack of memory once it may draw on about 110,000 pairs of 25 words each, or 45,000 if they all resemble one of its sentences. Longer pairs reach that sooner. Pairs that it may not use don't count toward that, but 200,000 of them add about 20 ms. The store's files aren't encrypted.
 
 ## The code
 Start at src/state.stet and src/rules.stet for the data, src/lending.stet for the terms, and src/access.stet for who sees what. src/consent.stet and src/secrecy.stet are only for proofs, and src/filing.stet turns a finished job into pairs. src/matching/ compares sentences, and the other files in src/ export what the screens in site/src/ call. share/ is used by both sides.

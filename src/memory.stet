@@ -38,20 +38,27 @@ pub ListedPair is fields.Fields
 // Gives one page of the pairs that fit a search, newest first.
 export query list(manager: Staff, db: State, query: Query) -> ServerPage<ListedPair> {
   (search_words, client_ids) = (query.search_words(), query.filter_values("client"))
-  var found = List<ListedPair>()
+
+  // Only the page's own pairs are copied, since all that fit may be more than a request can hold.
+  var found_ids = List<Text>()
   for row in db.pairs.all().reversed() {
-    pair = row.value()
-    entry = Entry(manager, pair)
+    entry = Entry(manager, row.value())
     if not client_ids.is_empty() and not client_ids.has(entry.client_id) { continue }
-    if not search_words.all(word => entry.mentions(word)) { continue }
-    found.push(ListedPair {
-      pair: ShownPair { id: row.key(), entry },
-      client_name: clients.name_of(db, entry.client_id),
-      lender_names: clients.names_of(db, pair.lender_ids),
-    })
+    if search_words.all(word => entry.mentions(word)) { found_ids.push(row.key()) }
   }
 
-  query.page_of(found)
+  page = query.page_of(found_ids)
+  rows = page.rows.map(id => ListedPair(manager, db, id))
+  ServerPage { rows, total: page.total, query: page.query }
+}
+
+fn ListedPair.new(manager: Staff, db: State, id: Str) -> ListedPair {
+  pair = db.pairs.get(id) else panic("it has just been found")
+  ListedPair {
+    pair: ShownPair { id, entry: Entry(manager, pair) },
+    client_name: clients.name_of(db, pair.client_id()),
+    lender_names: clients.names_of(db, pair.lender_ids),
+  }
 }
 
 fn Entry.mentions(self, word: Str) -> Bool {
