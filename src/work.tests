@@ -1,7 +1,7 @@
 import calls { TextEditId }
-import test_tabs { css }
+import test_tabs { BrowserTab, css }
 import server/scenarios { TestClient, becomes_true, kill, start, wait }
-import ./agency { open_agency }
+import ./agency { Agency, open_agency }
 import ./assignments { assign_job }
 import ./main { play }
 import ./memory { add_pair }
@@ -54,13 +54,17 @@ test "translations are saved as they're typed, and the manager can follow them" 
   })
 }
 
+fn page_with_two_matches(agency: Agency) -> BrowserTab {
+  add_pair(agency.mia, agency.alder, "Close the lid.", "Deckel zu.")
+  add_pair(agency.mia, agency.alder, "Close the door.", "Tür zu.")
+  agency.jonas.open_tab("/jobs/{agency.give_job(agency.alder, "Close the lid.")}")
+}
+
 test "a match is used by its button or its key, and what it replaced can be had back"
     with test_tabs {
   play(() => {
     agency = open_agency()
-    add_pair(agency.mia, agency.alder, "Close the lid.", "Deckel zu.")
-    add_pair(agency.mia, agency.alder, "Close the door.", "Tür zu.")
-    tab = agency.jonas.open_tab("/jobs/{agency.give_job(agency.alder, "Close the lid.")}")
+    tab = page_with_two_matches(agency)
     field = "Translation of sentence 1"
     tab.press_in(field, "ctrl+2")
     expect tab.value(field) == "Tür zu."
@@ -70,6 +74,17 @@ test "a match is used by its button or its key, and what it replaced can be had 
     tab.click("Undo")
     wait(5s)
     expect translations(agency.mia, 1) == ["Tür zu."]
+  })
+}
+
+test "a freelancer's own words can be had back after trying two matches" with test_tabs {
+  play(() => {
+    (tab, field) = (page_with_two_matches(open_agency()), "Translation of sentence 1")
+    tab.type(field, "Meins.")
+    tab.press_in(field, "ctrl+1")
+    tab.press_in(field, "ctrl+2")
+    tab.click("Undo")
+    expect tab.value(field) == "Meins."
   })
 }
 
