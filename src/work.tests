@@ -88,6 +88,29 @@ test "a freelancer's own words can be had back after trying two matches" with te
   })
 }
 
+test "Undo gives back what was last typed, whatever has replaced it since" with test_tabs {
+  play(() => {
+    (tab, field) = (page_with_two_matches(open_agency()), "Translation of sentence 1")
+    var typed = "Meins."
+    tab.type(field, typed)
+    for step in 0..3 {
+      key = each("ctrl+1", "ctrl+i", "")
+      if key.is_empty() {
+        typed = "Meins {step}."
+        tab.type(field, typed)
+      } else {
+        tab.press_in(field, key)
+      }
+
+      wait(2s)  // so that it has been saved
+    }
+
+    tab.press_in(field, "ctrl+2")
+    tab.click("Undo")
+    expect tab.value(field) == typed
+  })
+}
+
 test "what's typed is saved in the end, whatever the network does" with test_tabs {
   play(() => {
     agency = open_agency()
