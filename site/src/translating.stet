@@ -50,16 +50,23 @@ pub view TranslationRow(
   live text = @translations.get(@field, row.translation)
   var listener = shortcuts.Listener()
   var replaced: Text? = none
+  var last_replacement = ""
 
   fn replace_with(replacement: Text) {
-    if not @text.is_blank() and @text != replacement { @replaced = copy @text }
+    // Someone who tries one match after another wants their own words back, and not the last match.
+    is_trying_another = @replaced is not none and @text == @last_replacement
+    if not is_trying_another and not @text.is_blank() and @text != replacement {
+      @replaced = copy @text
+    }
+
+    @last_replacement = replacement
     @translations.set(@field, row.translation, replacement)
     focus_translation(row.position)
   }
 
   // This is a task so that it has the latest `row`, whose text may be saved while the toast shows.
   task offer_undo {
-    restart on @replaced
+    restart on @replaced, @last_replacement
 
     earlier = copy (@replaced else return)
     if await toasts.show_with_button("Your translation was replaced.", "Undo") {
