@@ -1,5 +1,5 @@
 import test_tabs { BrowserTab, css, role }
-import server/scenarios { TestClient, kill, start }
+import server/scenarios { TestClient, kill, start, wait }
 import ../share/languages { usual_languages }
 import ./account { signed_in }
 import ./clients { add_private_client, delete_client }
@@ -97,6 +97,22 @@ test "a pair that has been corrected isn't deleted from a screen that's behind" 
     expect mia.send(Server.memory.delete(Seen.of(as_it_was))) fails e
       and e.code == "changed_elsewhere"
     expect all_pairs(mia).size == 1
+  })
+}
+
+test "a correction goes on while someone else adds a page of pairs" with test_tabs {
+  play(() => {
+    mia = signed_in("admin")
+    alder = add_private_client(mia, "Alder")
+    add_pair(mia, alder, "Stop.", "Hallt.")
+    tab = mia.open_tab("/memory")
+    tab.click("Correct Stop.")
+    tab.type(role(:field, "Translation"), "Halt.")
+    for i in 0..25 { add_pair(mia, alder, "Go {i}.", "Los.") }
+    wait(5s)
+    tab.click("Save")
+    expect mia.send(Server.memory.list(Query { search: "stop" })).rows[0].pair.entry.target
+      == "Halt."
   })
 }
 
