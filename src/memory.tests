@@ -116,6 +116,26 @@ test "a correction goes on while someone else adds a page of pairs" with test_ta
   })
 }
 
+test "a correction is saved beside someone else's, wherever that moves the pair" with test_tabs {
+  play(() => {
+    mia = signed_in("admin")
+    (alder, birch) = (add_private_client(mia, "Alder"), add_private_client(mia, "Birch"))
+    add_pair(mia, alder, "Stop.", "Hallt.")
+    tab = mia.open_tab("/memory{each("", "?search=stop", "?filter=client:{alder}")}")
+    tab.click("Correct Stop.")
+    tab.type(role(:field, "Translation"), "Halt.")
+
+    ShownPair { id, entry } = copy all_pairs(mia)[0]
+    theirs = each(Entry { ..entry, source: "Wait." }, Entry { ..entry, client_id: birch })
+    _ = mia.send(Server.memory.update(id, Edit.of(entry, theirs)))
+    wait(5s)
+
+    // The first press only points out the other change.
+    for _ in 0..2 { tab.click("Save") }
+    expect all_pairs(mia)[0].entry == Entry { ..theirs, target: "Halt." }
+  })
+}
+
 test "a manager pastes many pairs, which are added together or not at all" with test_tabs {
   play(() => {
     mia = signed_in("admin")
