@@ -65,6 +65,11 @@ fn Entry.mentions(self, word: Str) -> Bool {
   text_search.contains(@source, word) or text_search.contains(@target, word)
 }
 
+// Gives none once the pair has been deleted.
+export query entry(manager: Staff, db: State, id: Text) -> Entry? {
+  db.pairs.get(id).map(pair => Entry(manager, pair))
+}
+
 export mutation add(manager: Staff, edit db: State, edit tx: Tx, typed: Entry) {
   entry = typed.trimmed()
   check_is_new(manager, db, entry)

@@ -89,8 +89,8 @@ view MemoryScreen(
   if @is_pasting {
     <PasteDialog clients={@clients} on.close={@is_pasting = false}/>
   }
-  if @found.rows.first_where(listed => @edited_id == listed.pair.id) is some(listed) {
-    <PairEditor pair={listed.pair} clients={@clients} on.close={@edited_id = none}/>
+  if @edited_id is some(id) {
+    <PairEditor id={id} clients={@clients} on.close={@edited_id = none}/>
   }
 }
 

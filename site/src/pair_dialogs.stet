@@ -42,7 +42,16 @@ pub view NewPairDialog(clients: List<ListedClient>, on.close) {
   </dialog.Dialog>
 }
 
-pub view PairEditor(pair: ShownPair, clients: List<ListedClient>, on.close) {
+// This asks for the pair itself, since someone else's change may take it off the table's page.
+pub view PairEditor(id: Text, clients: List<ListedClient>, on.close) {
+  live saved = Server.memory.entry(id)
+
+  if @saved is some(some(entry)) {
+    <CorrectionDialog pair={ShownPair { id, entry }} clients={clients} on.close={on.close()}/>
+  }
+}
+
+view CorrectionDialog(pair: ShownPair, clients: List<ListedClient>, on.close) {
   var draft = Draft.of(pair.entry)
 
   <dialog.Dialog class="roomy" aria-label="Correct a pair" on.close={on.close()}>
