@@ -155,10 +155,22 @@ test "a sign or a leading point is a word to change" with test_tabs {
     ("Sales grew (-3%) this year.", "Sales grew (3%) this year."),
     ("Set it to -.5 now.", "Set it to .5 now."),
     ("温度为-18度。", "温度为18度。"),
+    ("温度は\u{ff0d}１８度です。", "温度は１８度です。"),
+    ("Store at \u{2011}18 °C.", "Store at 18 °C."),
+    ("Store at -\u{2060}18 °C.", "Store at 18 °C."),
+    ("The balance is -US$40 today.", "The balance is US$40 today."),
+    ("The balance is -€ 40 today.", "The balance is € 40 today."),
   )
 
   play(() => {
     expect badges(page_beside(sentence, [past])) == ["1 word to change"]
+  })
+}
+
+test "a sign after a symbol isn't lost" with test_tabs {
+  play(() => {
+    expect badges(page_beside("Store it at ≤ 18 °C.", ["Store it at ≤–18 °C."]))
+      == ["2 words to change"]
   })
 }
 
