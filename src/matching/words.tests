@@ -62,6 +62,40 @@ test "a sign or a point counts after punctuation that touches a word" {
   }
 }
 
+// Unicode's own forms of the three signs: wide, small, non-breaking and so on.
+fn forms_of(marks: [Text]) -> List<Text> {
+  List
+    .filled_by(0x1_0000, code => code)
+    .filter_map(code => Char.of(code).map(c => "{c}"))
+    .filter(form => marks.has(unicode.nfkc(form)))
+}
+
+test "a sign counts, and is marked, in any form and before any way of writing an amount" {
+  // Vertical text and exponents have forms of their own, which aren't typed before an amount.
+  signs = forms_of(["-", "\u{2010}", "\u{2012}", "–", "−"])
+    .filter(sign => sign is not "\u{fe32}" | "\u{207b}" | "\u{208b}")
+  amount = each("5", ".5", "$5", "€ 5", "€\u{a0}5", "US$5", "R$ 5", "5€")
+  for sign in signs {
+    for unseen in ["", "\u{2060}", "\u{200e}", "\u{61c}", "\u{feff}"] {
+      for opening in ["", "at ", "温度は", "at ≤", "x=", "at $"] {
+        past = "{opening}{sign}{unseen}{amount}"
+        expect (past, keys(past)) == (past, keys("{opening}-{amount}"))
+        for wanted in ["{opening}{amount}", "{opening} {amount}"] {
+          expect marked(past, wanted, :removed)
+            .join("")
+            .contains("{sign}{unseen}{amount.words().list()[0]}")
+        }
+      }
+    }
+  }
+}
+
+test "a leading point counts in any form" {
+  for point in forms_of(["."]) + ["\u{66b}"] {
+    expect keys("{point}5 -{point}5 3{point}5") == [".5", "-.5", "3.5"]
+  }
+}
+
 // A fraction is a number too.
 expect keys("{each("-", "–", "−")}½") == ["-½"]
 
