@@ -2,7 +2,42 @@
 // and so do a number's sign and its leading point.
 import unicode
 
-// Where a word is in its sentence, in bytes.
+// ## What a reader sees
+
+// The plain form of a character that has several, or none if it can't be seen.
+fn plain_form(c: Char) -> Char? {
+  match c {
+    '\u{2010}' | '\u{2011}' | '\u{fe63}' | '\u{ff0d}' => '-'  // such as a wide or non-breaking one
+    '\u{2012}' => '–'                                         // a figure dash
+    '\u{66b}' | '\u{2024}' | '\u{fe52}' | '\u{ff0e}' => '.'   // such as a wide or an Arabic one
+    _ if unicode.is_default_ignorable(c) => none
+    else => c
+  }
+}
+
+fn as_read(sentence: Str) -> Text {
+  if sentence.is_ascii() { return Text(sentence) }
+  var seen = ""
+  for c in sentence.chars {
+    if plain_form(c) is some(plain) { seen.push_char(plain) }
+  }
+
+  seen
+}
+
+// For each byte of `as_read(sentence)`, where its character starts in the sentence.
+fn origins(sentence: Str) -> List<Size> {
+  var starts = List<Size>()
+  for (start, c) in unicode.char_indices(sentence) {
+    if plain_form(c) is some(plain) { starts.grow_by(plain.utf8_size(), start) }
+  }
+
+  starts
+}
+
+// ## Words
+
+// Where a word is in its sentence as it's read, in bytes.
 data Span { start: Size, end: Size }
 
 type CharKind =
@@ -10,7 +45,7 @@ type CharKind =
   | mark       // An accent that's typed after its letter.
   | ideograph  // Chinese and Japanese have no spaces, so each of their characters is a word.
   | joiner     // It's part of a word only between two letters, as in "don't" or "3.5".
-  | prefix     // A sign or a leading point. It begins a word, as in "-18" or ".5".
+  | prefix     // A sign or a leading point. It's part of the number after it, as in "-18" or ".5".
   | gap
 
 fn kind_of(c: Char) -> CharKind {
@@ -34,17 +69,37 @@ fn is_chinese_or_japanese(c: Char) -> Bool {
 
 fn is_dash(c: Char) -> Bool { c is '-' | '–' | '−' }
 
-// Whether `c`, at byte `at`, is a sign or a leading point. It mustn't directly follow a word.
-fn is_prefix(sentence: Str, at: Size, c: Char) -> Bool {
-  if is_dash(c) { return starts_with_number(sentence[at + c.utf8_size()..]) }
-  c == '.' and starts_with_point_and_digit(sentence[at..]) and not sentence[..at].ends_with(".")
+// Whether `c`, at byte `at`, is a sign or a leading point. Neither directly follows a word, except
+// that a sign may follow a symbol, as in "≤-5".
+fn is_prefix(sentence: Str, at: Size, c: Char, follows_word: Bool) -> Bool {
+  if is_dash(c) {
+    return (not follows_word or ends_with_symbol(sentence[..at]))
+      and starts_with_number(sentence[at + c.utf8_size()..])
+  }
+
+  c == '.'
+    and not follows_word
+    and starts_with_point_and_digit(sentence[at..])
+    and not sentence[..at].ends_with(".")
+}
+
+fn ends_with_symbol(text: Str) -> Bool {
+  text.chars.last().map(unicode.category) is some(:math_symbol | :currency_symbol)
 }
 
 // A number may begin with a currency symbol, a leading point or both. A fraction such as ½ is one.
 fn starts_with_number(text: Str) -> Bool {
-  (_, amount) = unicode.split_prefix_where(text, c => unicode.category(c) is :currency_symbol)
+  amount = after_currency(text)
   starts_with_point_and_digit(amount)
     or first_category(amount) is some(:decimal_number | :other_number)
+}
+
+// What follows a currency symbol, as in "$40", "US$40" or "€ 40", or else all of the text.
+fn after_currency(text: Str) -> Str {
+  (country, rest) = unicode.split_prefix_where(text, c => c is 'a'..='z' | 'A'..='Z')
+  (symbol, amount) = unicode.split_prefix_where(rest, c => unicode.category(c) is :currency_symbol)
+  if symbol.is_empty() or country.size > 3 { return text }
+  unicode.split_prefix_where(amount, c => c.is_space()).1
 }
 
 fn starts_with_point_and_digit(text: Str) -> Bool {
@@ -56,7 +111,7 @@ fn first_category(text: Str) -> unicode.Category? { text.chars.first().map(unico
 fn spans(sentence: Str) -> List<Span> {
   var found = List<Span>(), previous = CharKind.gap
   for (start, c) in unicode.char_indices(sentence) {
-    kind: CharKind = if previous is not :letter and is_prefix(sentence, start, c) {
+    kind: CharKind = if is_prefix(sentence, start, c, follows_word: previous is :letter) {
       :prefix
     } else {
       kind_of(c)
@@ -65,6 +120,7 @@ fn spans(sentence: Str) -> List<Span> {
     continues_word = match kind {
       :letter => previous is :letter | :joiner
       :mark => previous is :letter | :ideograph
+      :prefix => previous is :letter
       else => false
     }
 
@@ -87,30 +143,38 @@ fn spans(sentence: Str) -> List<Span> {
   found
 }
 
-pub fn count(sentence: Str) -> Size { spans(sentence).size }
+pub fn count(sentence: Str) -> Size { spans(as_read(sentence)).size }
 
 // The sentence's words, each spelled so that `==` tells whether two are the same word.
 pub fn keys(sentence: Str) -> List<Text> {
-  spans(sentence).map(span => key_of(sentence[span.start..span.end]))
+  seen = as_read(sentence)
+  spans(seen).map(span => key_of(seen[span.start..span.end]))
 }
 
 fn key_of(word: Str) -> Text {
   if word.is_ascii() { return word.lower_ascii() }
-  key = unicode.name_key(word).replace("’", "'")
+  with_plain_signs(unicode.name_key(word).replace("’", "'"))
+}
 
-  // The three dashes are the same sign.
-  match key.chars.first() {
-    some(c) if is_dash(c) and is_prefix(key, 0, c) => "-{key[c.utf8_size()..]}"
-    else => key
+// The three dashes are the same sign.
+fn with_plain_signs(word: Str) -> Text {
+  var plain = ""
+  for (at, c) in unicode.char_indices(word) {
+    is_sign =
+      is_dash(c) and (at == 0 or ends_with_symbol(word[..at])) and at + c.utf8_size() < word.size
+    plain.push_char(if is_sign { '-' } else { c })
   }
+
+  plain
 }
 
 // The sentence cut into one part for each word, as it's written and with what follows it.
 pub fn as_written(sentence: Str) -> List<Text> {
-  found = spans(sentence)
-  List.filled_by(found.size, i => {
-    start = if i == 0 { 0 } else { found[i].start }
-    Text(sentence[start..(found.get(i + 1)?.start else sentence.size)])
+  origin = origins(sentence)
+  starts = spans(as_read(sentence)).map(span => origin[span.start])
+  List.filled_by(starts.size, i => {
+    start = if i == 0 { 0 } else { starts[i] }
+    Text(sentence[start..(starts.get(i + 1) else sentence.size)])
   })
 }
 
@@ -120,6 +184,7 @@ expect keys("Pay $3.50 (or 10%) by e-mail... now")
   == ["pay", "$3.50", "or", "10%", "by", "e-mail", "now"]
 
 expect keys("CAFE\u{301}\u{a0}Straße") == keys("café straße")
+expect keys("Bedienungs\u{ad}anleitung e\u{2011}mail") == ["bedienungsanleitung", "e-mail"]
 expect keys("résumé") != keys("resume")
 expect keys("电池USB充电。") == ["电", "池", "usb", "充", "电"]
 expect keys("サーバー2") == ["サ", "ー", "バ", "ー", "2"]

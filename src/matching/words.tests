@@ -83,7 +83,7 @@ test "a sign counts, and is marked, in any form and before any way of writing an
         for wanted in ["{opening}{amount}", "{opening} {amount}"] {
           expect marked(past, wanted, :removed)
             .join("")
-            .contains("{sign}{unseen}{amount.words().list()[0]}")
+            .contains("{sign}{unseen}{unicode.words(amount)[0]}")
         }
       }
     }
@@ -106,6 +106,7 @@ expect keys("5-10 5–10 5−10 COVID-19 3.5 $-4")
 expect keys("cafe\u{301}–5 дом-2") == ["café", "5", "дом-2"]
 
 // Nor is there one without a number directly after it, or a leading point after another point.
-expect keys("- 5 – 6 . 7 -x .y -$ 8 -.") == ["5", "6", "7", "x", "y", "$", "8"]
+expect keys("- 5 – 6 . 7 -x .y -$ z -.") == ["5", "6", "7", "x", "y", "$", "z"]
+expect keys("-$ 8 -price$9") == ["-$", "8", "price$9"]
 expect keys("Wait...5 ..6 -..7") == ["wait", "5", "6", "7"]
 expect keys("5 − 3") == ["5", "−", "3"]
