@@ -193,3 +193,9 @@ test "a sign counts toward the half of the words that may change" with test_tabs
     expect page_beside("Keep below 18 °C.", ["Store at -18 °C."]).is_visible("No matches")
   })
 }
+
+test "five percent doesn't pass for five in Japanese" with test_tabs {
+  play(() => {
+    expect badges(page_beside("誤差は５です。", ["誤差は５％です。"])) == ["1 word to change"]
+  })
+}
