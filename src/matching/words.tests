@@ -96,6 +96,11 @@ test "a leading point counts in any form" {
   }
 }
 
+test "each sign for parts of a whole is part of its number, in any form" {
+  for percent in forms_of(["%"]) + ["\u{66a}"] { expect keys("5{percent}") == ["5%"] }
+  expect keys("5‰ 5\u{609} 5‱ 5\u{60a}") == ["5‰", "5‰", "5‱", "5‱"]
+}
+
 // A fraction is a number too.
 expect keys("{each("-", "–", "−")}½") == ["-½"]
 
