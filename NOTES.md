@@ -39,9 +39,9 @@ Each says what the program does today.
 - A new client shares nothing until its terms are saved. A competitor has to be a client, so add one that isn't yet. No two clients have the same name, whatever its case.
 - A client can't be deleted while it has pairs or jobs, has lent to one, or is named as a competitor.
 - A match is in the same two languages as the job, in the same direction.
-- Case and punctuation don't count as changes, but accents and symbols such as € do. Each Chinese or Japanese character counts as a word.
+- Case and punctuation don't count as changes, but accents and symbols such as €, % and ‰ do. Each Chinese or Japanese character counts as a word.
 - A hyphen, an en dash or a minus directly before a number is its sign, and the three are the same sign. The number may begin with a currency symbol, as in "-US$40" or "-€ 40", or with a leading point, and may be in any script's digits, or a fraction such as ½. A point directly before a digit is a leading point, unless it directly follows another point. Each is part of its number's word, and is marked with it, so ".5", "0.5" and "5" are three different words.
-- A wide or a non-breaking hyphen is a hyphen, and a wide or an Arabic decimal point is a point. Characters that can't be seen, such as a soft hyphen, don't count.
+- A wide or a non-breaking hyphen is a hyphen, and a wide or an Arabic point or percent sign is the plain one. Characters that can't be seen, such as a soft hyphen, don't count.
 - There's no sign or leading point directly after another word, as in "5-10", "COVID-19" or "3.5", unless that word is a Chinese or Japanese character. A sign may also follow a symbol such as =, ≤ or $. A hyphen or an en dash with a space after it is punctuation, and a minus with one is a symbol.
 - The three closest matches are shown, with the total if there are more. A tie goes to the very same text, then to the job's own client, and then by the wording. A pair that several clients have counts once, and only one copy lends it: the job's own client's, or else the one that the fewest other clients have a say in. A tie between copies is settled by the order in which the clients were added.
 - A manager who opens a job sees the same matches as its freelancer, and sees them after it's finished too.

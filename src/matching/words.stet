@@ -10,6 +10,9 @@ fn plain_form(c: Char) -> Char? {
     '\u{2010}' | '\u{2011}' | '\u{fe63}' | '\u{ff0d}' => '-'  // such as a wide or non-breaking one
     '\u{2012}' => '–'                                         // a figure dash
     '\u{66b}' | '\u{2024}' | '\u{fe52}' | '\u{ff0e}' => '.'   // such as a wide or an Arabic one
+    '\u{66a}' | '\u{fe6a}' | '\u{ff05}' => '%'
+    '\u{609}' => '‰'
+    '\u{60a}' => '‱'
     _ if unicode.is_default_ignorable(c) => none
     else => c
   }
@@ -49,7 +52,7 @@ type CharKind =
   | gap
 
 fn kind_of(c: Char) -> CharKind {
-  if c is 'a'..='z' | 'A'..='Z' | '0'..='9' | '%' { return :letter }
+  if c is 'a'..='z' | 'A'..='Z' | '0'..='9' | '%' | '‰' | '‱' { return :letter }
   if c is '\'' | '’' | '-' | '.' | ',' | ':' { return :joiner }
   if c == ' ' { return :gap }
   match unicode.category(c) {
