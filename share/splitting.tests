@@ -39,3 +39,17 @@ test "nothing but spaces is lost, and no sentence is blank" (fragments: List<Fra
   expect parts(text).all(part => not part.is_blank())
   expect parts(text).join("").replace(" ", "") == text.replace(" ", "").replace("\n", "")
 }
+
+test "sentences end where a reader would end them" {
+  sentences: List<Text> = each(
+    ["他走了。", "“你好。”"],
+    ["（注意。）", "『はい。』"],
+    ["Store at 18 °C. ", "Keep dry."],
+    ["No, I don't. ", "Go on."],
+    ["Stop.\u{a0} ", "Go."],
+    ["Il dit « Va. » ", "Elle part."],
+    ["Safety\u{2028}", "Stop."],
+  )
+
+  expect parts(sentences.join("")) == sentences.map(sentence => Text(unicode.trim(sentence)))
+}
