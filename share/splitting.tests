@@ -53,3 +53,52 @@ test "sentences end where a reader would end them" {
 
   expect parts(sentences.join("")) == sentences.map(sentence => Text(unicode.trim(sentence)))
 }
+
+// Whole sentences, with what their languages put around them.
+const spaced: List<Text> = [
+  "Stop.",
+  "Is it on?",
+  "(Wait.)",
+  "“Go!”",
+  "‘Go.’",
+  "\"Go.\"",
+  "„Los.“",
+  "‚Los.‘",
+  "»Los!«",
+  "«Va.»",
+  "« Va. »",
+  "«\u{a0}Va\u{202f}!\u{a0}»",
+  "Ask Dr. J. Roe.",
+  "Keep it at 18 °C.",
+  "Drive at 30 km/h.",
+  "It isn't.",
+  "It’s Bob’s.",
+  "Wait...",
+  "네.",
+  "עצור.\u{200f}",
+  "रुको।",
+  "لماذا؟",
+]
+
+const unspaced: List<Text> = [
+  "他走了。", "“你好。”", "‘好！’", "「はい。」", "『はい？』", "（注意。）", "【注意！】",
+  "《书。》", "好吗？！",
+]
+
+test "any two whole sentences come apart again, whatever kind of space is between them" {
+  (sentences, spaces): (List<Text>, List<Text>) =
+    each((spaced, [" ", "\t", "\u{a0} ", "\u{2003}", "\u{3000}"]), (unspaced, ["", "\u{3000}"]))
+  for first in sentences {
+    for second in sentences {
+      for space in spaces { expect parts("{first}{space}{second}") == [first, second] }
+    }
+  }
+}
+
+test "each of Unicode's line breaks ends a sentence" {
+  line_break = each("\n", "\r", "\r\n", "\u{b}", "\u{c}", "\u{85}", "\u{2028}", "\u{2029}")
+  expect parts("one{line_break}two", by_lines: each(true, false)) == ["one", "two"]
+}
+
+// This would take minutes if each stop were looked at with all those after it.
+expect parts(".".repeat(300_000)).size == 1
