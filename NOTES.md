@@ -45,7 +45,7 @@ Each says what the program does today.
 - There's no sign or leading point directly after another word, as in "5-10", "COVID-19" or "3.5", unless that word is a Chinese or Japanese character. A sign may also follow a symbol such as =, ≤ or $. A hyphen or an en dash with a space after it is punctuation, and a minus with one is a symbol.
 - The three closest matches are shown, with the total if there are more. A tie goes to the very same text, then to the job's own client, and then by the wording. A pair that several clients have counts once, and only one copy lends it: the job's own client's, or else the one that the fewest other clients have a say in. A tie between copies is settled by the order in which the clients were added.
 - A manager who opens a job sees the same matches as its freelancer, and sees them after it's finished too.
-- A line break always ends a sentence. So does a stop that isn't followed by a small letter, and doesn't follow an initial or a common abbreviation, unless "Each line is one sentence" is ticked.
+- A line break always ends a sentence. Unless "Each line is one sentence" is ticked, so does a Chinese or Japanese stop, and any other that has a space after it, isn't followed by a small letter, and doesn't follow an initial or a common abbreviation. A no-break space alone isn't enough. Closing quotes and brackets stay with their sentence, and a straight quote after a stop is taken for a closing one.
 - A job's sentences are shown 20 to a page. One bad row stops a whole paste.
 - Each pasted row is one pair, even if a quotation runs over several. Straight quotes around a whole cell may be taken for the spreadsheet's own, and dropped. A paste that has both a quotation that runs on and a line break inside a cell may be refused.
 - A client never has the same pair twice. Repeats are skipped when pairs are pasted or a job is added to the memory. A translation that a job has twice makes one pair, with the lenders of both.

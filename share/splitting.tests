@@ -10,6 +10,7 @@ expect parts("She said “Go.” He went... and stayed.")
 expect parts("Ask Dr. Lee or J. Roe, e.g. Monday. Pay 3.50 at gate 4. Go.")
   == ["Ask Dr. Lee or J. Roe, e.g. Monday.", "Pay 3.50 at gate 4.", "Go."]
 
+expect parts("See Art.\u{a0}5. Go.") == ["See Art.\u{a0}5.", "Go."]
 expect parts("1.2. Scope of work") == ["1.2. Scope of work"]
 expect parts("关上门。等一下！") == ["关上门。", "等一下！"]
 expect parts("剂量如下。.5毫克。") == ["剂量如下。", ".5毫克。"]
