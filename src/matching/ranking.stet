@@ -3,6 +3,7 @@
 part ranking_rules
 
 import ./distance
+import ./overlap
 import ./sketch
 import ./words
 
@@ -87,12 +88,14 @@ fn resembling(wanted: [Text], candidates: [Candidate]) -> List<Match> {
   var matches = List<Match>()
   if wanted.is_empty() { return matches }
   (limit, wanted_bits) = (wanted.size / 2, wanted.map(word => sketch.bit_of(word)))
+  vocabulary = Set.of(wanted)
   for candidate in candidates {
     proof sketch.missing_words_must_change(
       candidate.sketch, candidate.words, wanted, candidate.words.size, wanted.size,
     )
     surplus = max(0, candidate.words.size - wanted.size)
     if sketch.missing(candidate.sketch, wanted_bits) + surplus > limit { continue }
+    if overlap.least_changes(candidate.words, wanted, vocabulary) > limit { continue }
 
     changes = distance.changes(candidate.words, wanted)
     if changes <= limit { matches.push(Match { candidate, changes }) }
