@@ -62,6 +62,10 @@ export query overview(_: Staff, db: State, id: Text) -> Overview {
 
 // A new client shares nothing until a manager has recorded its terms.
 export mutation add(_: Staff, edit db: State, edit tx: Tx, name: ClientName) -> Text {
+  claim if succeeds {
+    db.clients.row(result) is some(added) and not added.terms.allows_reuse
+  }
+
   id = tx.new_id()
   check_name_is_free(db, id, name)
   db.clients.insert(id, Client { name, terms: state.no_sharing })
@@ -70,6 +74,19 @@ export mutation add(_: Staff, edit db: State, edit tx: Tx, name: ClientName) -> 
 
 // This takes an Edit so that an old form can't undo a restriction that was added meanwhile.
 export mutation update(_: Staff, edit db: State, id: Text, change: Edit<Details>) -> Details {
+  // The terms that are saved are those that the manager gave, and no other client's change.
+  claim if succeeds {
+    (old db).clients.row(id) is some(was)
+      and change.over(Details(was)) returns given
+      and db.clients.row(id) is some(saved)
+      and saved.terms.allows_reuse == given.allows_reuse
+      and saved.terms.competitor_ids == given.competitor_ids
+  }
+
+  claim every other: Text {
+    other == id or db.clients.row(other) == (old db).clients.row(other)
+  }
+
   details = change.over(Details(find(db, id)))
   Details { name, allows_reuse, competitor_ids } = details
   check_name_is_free(db, id, name)

@@ -71,6 +71,8 @@ export query entry(manager: Staff, db: State, id: Text) -> Entry? {
 }
 
 export mutation add(manager: Staff, edit db: State, edit tx: Tx, typed: Entry) {
+  claim adds_only_for(typed.client_id, old db, db)
+
   entry = typed.trimmed()
   check_is_new(manager, db, entry)
   db.pairs.insert(tx.new_id(), entry.to_pair())
@@ -91,6 +93,8 @@ export mutation add_batch(
   edit tx: Tx,
   batch: Batch,
 ) -> BatchOutcome {
+  claim adds_only_for(batch.client_id, old db, db)
+
   Batch { client_id, languages, rows } = batch
   _ = clients.find(db, client_id)
   pasted = match pasting.read(rows) {
@@ -102,6 +106,16 @@ export mutation add_batch(
     pasted.map(it => Entry { client_id, languages, source: it.source, target: it.target }.to_pair())
   added = add_missing(manager, edit db, edit tx, client_id, pairs)
   BatchOutcome { added, skipped: pairs.size - added }
+}
+
+// Whether each new pair is on this client's terms, and each old one is as it was.
+spec fn adds_only_for(client_id: Str, before: State, after: State) -> Bool {
+  every id: Text {
+    after.pairs.row(id) == before.pairs.row(id)
+      or (before.pairs.row(id) is none
+        and after.pairs.row(id) is some(added)
+        and added.wording.owner == client_id)
+  }
 }
 
 export mutation update(manager: Staff, edit db: State, id: Text, change: Edit<Entry>) -> Entry {
