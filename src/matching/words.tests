@@ -115,3 +115,29 @@ expect keys("- 5 – 6 . 7 -x .y -$ z -.") == ["5", "6", "7", "x", "y", "$", "z"
 expect keys("-$ 8 -price$9") == ["-$", "8", "price$9"]
 expect keys("Wait...5 ..6 -..7") == ["wait", "5", "6", "7"]
 expect keys("5 − 3") == ["5", "−", "3"]
+
+// Random text would seldom have these side by side. A panic here could stop the server, since an
+// index counts each sentence's words.
+table Fragment | text: Str {
+  letter       | "a"
+  digit        | "5"
+  ideograph    | "度"
+  accent       | "\u{301}"
+  symbol       | "≤"
+  currency     | "€"
+  en_dash      | "–"
+  minus        | "−"
+  wide_hyphen  | "\u{ff0d}"
+  wide_point   | "\u{ff0e}"
+  soft_hyphen  | "\u{ad}"
+  space        | " "
+}
+
+test "a sentence's written parts add up to it, however its signs and forms are mixed" (
+  fragments: List<Fragment>,
+) {
+  sentence = fragments.map(fragment => Text(fragment.text)).join("")
+  parts = as_written(sentence)
+  expect parts.size == keys(sentence).size and parts.size == count(sentence)
+  expect parts.is_empty() or parts.join("") == sentence
+}
