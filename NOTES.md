@@ -3,8 +3,18 @@
 ## Open questions
 Each says what the program does today.
 
-1. **Is the dash in "-USD 40" or "-CHF40" a sign?** No, since a currency's code can't be told from a word, as in the list item "-USB 2". So those have the same words as "USD 40" and "CHF40". Nor is an em dash a sign, as in "—18".
-2. **If a job's translation is a pair that its client already has, does that pair take on the translation's lenders?** No. The repeat is skipped, and the pair keeps the lenders that it had, since the client had those words already.
+1. **A competitor can get a client's very words at second hand. Should the app record more lenders?** It records only those of the matches that a sentence has when it's saved. In each case below, the finished job's pair is then free of Alder's terms, and is shown to the competitor that Alder named. Decide this before relying on the app for such a client.
+   - A freelancer presses Use on Alder's match, and Alder stops sharing before the save arrives. That's about a second, or as long as the freelancer is offline. Deleting the pair, or adding three closer ones, leaves the same gap. The alternative is to record lenders whenever matches are shown.
+   - A freelancer copies Alder's match into another sentence of the job. The alternative is to put all of a job's pairs on the terms of all its lenders.
+   - A manager enters Alder's pair under the wrong client, and corrects that after a job has borrowed it. The alternative is to add Alder to everything that the wrong client has lent to.
+
+   Each alternative would also keep some translations from their own client, though nothing of Alder's is in them.
+2. **How large does the memory have to grow?** Once a job may draw on somewhat over 100,000 pairs, it doesn't open and its translations can't be saved. README.md has the figures. The alternative is an index of the memory's words, in place of comparing every pair on each call.
+3. **Does it matter that forbidden pairs take time?** 200,000 of them add about 20 ms to a reply, from which a freelancer could guess how many there are, but not what they say. That index could end this too.
+4. **Is the dash in "-USD 40" or "-CHF40" a sign?** No, since a currency's code can't be told from a word, as in the list item "-USB 2". So those have the same words as "USD 40" and "CHF40". Nor is an em dash a sign, as in "—18".
+5. **Is ß the same as ss?** Yes, so that "STRASSE" is "Straße" in capitals. But "Maße" then passes for "Masse". The alternative is to count both as a change.
+6. **Should case follow the job's language?** It doesn't, so in Turkish "İlk" and "ilk", or "IŞIK" and "ışık", count as a change.
+7. **If a job's translation is a pair that its client already has, does that pair take on the translation's lenders?** No. The repeat is skipped, and the pair keeps the lenders that it had, since the client had those words already.
 
 ## Rules that must always hold
 ### Who may do what
@@ -50,6 +60,7 @@ Each says what the program does today.
 - Each pasted row is one pair, even if a quotation runs over several. Straight quotes around a whole cell may be taken for the spreadsheet's own, and dropped. A paste that has both a quotation that runs on and a line break inside a cell may be refused.
 - A client never has the same pair twice. Repeats are skipped when pairs are pasted or a job is added to the memory. A translation that a job has twice makes one pair, with the lenders of both.
 - Text that has only spaces, including zero-width ones such as U+200B, is blank. It's left out when a job is cut into sentences, and doesn't count as a translation. If an earlier release let a job keep such a sentence, or be finished with such a translation, the job is added to the memory without that sentence.
+- After a freelancer has tried one match or several, Undo gives back what they last typed.
 - Translations are saved as they're typed. What hasn't been sent yet waits on the freelancer's device.
 - A reassigned job keeps its translations. A freelancer who is disabled or promoted loses their unfinished jobs, which become unassigned.
 - Once a job is finished, its freelancer keeps its title and details, but not its text. A manager can send it back until it has been added to the memory. Deleting a job leaves its pairs there.
