@@ -1,0 +1,72 @@
+#!/usr/bin/env python3
+"""A job opens, saves and is filed when it may draw on 300,000 pairs. It takes a few minutes.
+
+    stet build && PROGRAM=$PWD/tmp/main slow/huge_memory.py
+"""
+import os
+import random
+import sys
+import tempfile
+
+sys.path.append(os.path.join(os.path.dirname(os.path.abspath(__file__)), "../test"))
+from built_server import LANGUAGES, invite_freelancer, running
+
+PAIR_COUNT = 300_000
+randomness = random.Random(1)
+
+
+def clause(n):
+    return (
+        f"Clause {n}: The supplier shall notify the customer in writing of any change to the delivery "
+        "schedule within five working days.",
+        f"Klausel {n}: Der Lieferant teilt dem Kunden jede Änderung des Lieferplans binnen fünf "
+        "Werktagen schriftlich mit.",
+    )
+
+
+def unrelated_pair(_):
+    # As in real text, a few words are very common.
+    source = " ".join(f"word{int(3000 ** randomness.random())}" for _ in range(randomness.randint(25, 90)))
+    return source, source.upper()
+
+
+def open_job(manager, freelancer, pair, job_lines):
+    """Pastes `pair(n)` for each n, and gives the freelancer a job of those on `job_lines`."""
+    client_id = manager.call("clients/add", name="Birch")
+    pairs = [pair(n) for n in range(1, PAIR_COUNT + 1)]
+    for first in range(0, PAIR_COUNT, 1500):
+        rows = "\n".join("\t".join(pair) for pair in pairs[first : first + 1500])
+        manager.call("memory/add_batch", batch={"client_id": client_id, "languages": LANGUAGES, "rows": rows})
+
+    brief = {"title": "Contract", "instructions": ""}
+    order = {"client_id": client_id, "languages": LANGUAGES, "brief": brief, "by_lines": True}
+    number = manager.call("jobs/create", order={**order, "text": "\n".join(pairs[n - 1][0] for n in job_lines)})
+    freelancer_id = manager.call("assignments/freelancers", number=number)[0]["id"]
+    manager.call("assignments/assign", seen={"number": number, "revision": 1}, freelancer_id=freelancer_id)
+
+    page = freelancer.timed_call("work/matches", number=number, page=1)
+    assert [found["closest"][0]["target"] for found in page] == [pairs[n - 1][1] for n in job_lines]
+    assert all(found["closest"][0]["is_exact"] for found in page)
+    return number, page
+
+
+def check(pair, job_lines, count):
+    print(f"{pair.__name__}, in a job of {len(job_lines)}:")
+    with tempfile.TemporaryDirectory() as folder:
+        os.chdir(folder)
+        with running() as manager:
+            freelancer = invite_freelancer(manager)
+            number, page = open_job(manager, freelancer, pair, job_lines)
+            assert [found["count"] for found in page] == [count] * len(job_lines)
+
+            typed = {"text": "Neu.", "id": {"run_id": "first", "number": 1}, "revision": 0, "typed_over": []}
+            freelancer.timed_call("work/write", number=number, position=0, typed=typed)
+            for position in range(1, len(job_lines)):
+                freelancer.call("work/write", number=number, position=position, typed=typed)
+            freelancer.call("handover/finish", seen={"number": number, "revision": 2})
+            assert manager.timed_call("handover/file", seen={"number": number, "revision": 3}) == len(job_lines)
+
+
+os.environ.setdefault("PORT", "8097")
+check(clause, [7], count=PAIR_COUNT)
+check(unrelated_pair, range(1, 21), count=1)
