@@ -1,8 +1,9 @@
 #!/usr/bin/env python3
-"""Pairs that a job may not use can't use up the memory of its requests.
+"""No amount of pairs can use up the memory of a job's requests, whether or not it may use them.
 
 One client gets more text than a request could hold. It's then kept from another client's job in each
-of the ways that a pair's own client can, and the job has to go on just as if it weren't there.
+of the ways that a pair's own client can, and the job has to go on just as if it weren't there. Then
+it's all lent, and every pair is a match, so the job can't afford to keep those either.
 """
 from built_server import LANGUAGES, invite_freelancer, running
 
@@ -15,11 +16,13 @@ def add_pairs(manager, client_id, languages, rows):
 
 
 def add_more_than_a_request_holds(manager, client_id):
-    size = 0
+    """Returns how many pairs that took."""
+    count = size = 0
     while size < REQUEST_MEMORY * 1.1:
         rows = "\n".join(f"{SENTENCE}\t{size} {i} {'語' * 460}" for i in range(5000))
         add_pairs(manager, client_id, LANGUAGES, rows)
-        size += len(rows.encode())
+        count, size = count + 5000, size + len(rows.encode())
+    return count
 
 
 def set_terms(manager, client_id, **terms):
@@ -53,7 +56,7 @@ def check(manager):
     assert [found["count"] for found in expected] == [1]
 
     # Birch shares nothing at first.
-    add_more_than_a_request_holds(manager, birch)
+    count = add_more_than_a_request_holds(manager, birch)
     assert carry_out_job(manager, freelancer, alder, LANGUAGES) == expected
 
     set_terms(manager, birch, allows_reuse=True, competitor_ids=[alder])
@@ -61,6 +64,9 @@ def check(manager):
 
     set_terms(manager, birch, competitor_ids=[])
     assert carry_out_job(manager, freelancer, alder, into_french) == expected
+
+    [found] = carry_out_job(manager, freelancer, alder, LANGUAGES)
+    assert found["count"] == 1 + count and found["closest"][0] == expected[0]["closest"][0]
 
 
 with running() as manager:
