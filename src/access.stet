@@ -4,6 +4,7 @@ import server/backend { Staff, User }
 import server/private_rows { Private, Reader }
 import ./consent
 import ./lending
+import ./matching/ranking { Candidate }
 import ./roles { Role }
 import ./state { Job, Pair, State, Wording }
 
@@ -84,37 +85,28 @@ pub fn JobPass.read<T: Copy + Owned>(self, stored: Private<T>) -> T {
   copy (stored.read(@reader) else panic("that text is from another job"))
 }
 
-// A pair that has been opened for one job. `lender_ids` are the other clients who allowed that.
-pub data Loan { wording: Wording, is_own: Bool, lender_ids: List<Text> }
-
 // This is the only way from the memory to a freelancer.
-pub fn borrow(db: State, pass: JobPass) -> List<Loan> {
-  // Whatever is lent is a saved pair, and none of those whose words are in it has forbidden that.
-  claim every loan in result {
-    any row in db.pairs.entries() {
-      loan.is_of(row.1, pass.job) and not consent.is_forbidden(db, row.1, pass.job)
-    }
-  }
+pub fn borrow(db: State, pass: JobPass, pair: Pair) -> Candidate? {
+  // None of those whose words are in the pair has forbidden that it's lent.
+  claim if result is not none { not consent.is_forbidden(db, pair, pass.job) }
 
   // Every pair that the job may use is lent, and no other.
-  spec usable = consent.usable_pairs(db, pass.job)
-  claim result.size == usable.size and every i, loan in result { loan.is_of(usable[i], pass.job) }
+  claim (result is not none) == consent.is_usable(db, pair, pass.job)
+  claim if result is some(candidate) { candidate == as_candidate(pair, pass.job) }
 
-  pairs = lending.permitted_pairs(db, pass.job)
-  prove every pair in pairs { not consent.is_forbidden(db, pair, pass.job) }
-
-  loans = pairs.map(pair => Loan {
-    wording: copy (pair.wording.read(private_rows.read_as(pair.client_id())) else never),
+  if not lending.permits(db, pass.job, pair) { return none }
+  wording = pair.wording.read(private_rows.read_as(pair.client_id())) else never
+  Candidate {
+    source: wording.source,
+    target: wording.target,
     is_own: pair.client_id() == pass.job.client_id,
     lender_ids: pair.owner_ids().filter(id => id != pass.job.client_id),
-  })
-
-  prove every i in 0..loans.size { loans[i].is_of(pairs[i], pass.job) }
-  loans
+  }
 }
 
-pub spec fn Loan.is_of(self, pair: Pair, job: Job) -> Bool {
-  pair.wording == Private(pair.wording.owner, @wording)
-    and @is_own == (pair.wording.owner == job.client_id)
-    and @lender_ids == consent.contributors(pair).filter(id => id != job.client_id)
+pub spec fn as_candidate(pair: Pair, job: Job) -> Candidate {
+  Wording { source, target } = state.inside(pair.wording)
+  others = consent.contributors(pair).filter(id => id != job.client_id)
+  lender_ids = others[..min(others.size, Size.max_items())]  // No real list is longer.
+  Candidate { source, target, is_own: pair.wording.owner == job.client_id, lender_ids }
 }

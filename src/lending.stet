@@ -32,34 +32,6 @@ pub fn permits(db: State, job: Job, pair: Pair) -> Bool {
     and pair.lender_ids.all(id => may_lend(db, id, job.client_id))
 }
 
-// All of the memory that a job may draw on. Matching starts from this list and never sees the rest,
-// so a forbidden pair has no way to affect a count or an order.
-pub fn permitted_pairs(db: State, job: Job) -> List<Pair> {
-  claim identical(result, consent.usable_pairs(db, job))
-
-  // Only the permitted pairs are copied, or the rest could use up the request's memory.
-  var permitted = List<Pair>()
-  spec rows = db.pairs.entries()
-  spec var done = 0
-  for row in db.pairs.all() {
-    // The walk has given the first `done` rows, and the usable ones among those have been kept.
-    invariant 0 <= done <= rows.size
-    invariant every i in 0..rows.size { _rest.rows_left().has(rows[i].0) == (i >= done) }
-    invariant identical(
-      permitted,
-      rows[..done].filter(it => consent.is_usable(db, it.1, job)).map(it => it.1),
-    )
-
-    prove done < rows.size and rows[done].0 == row.key()
-    if row.read(pair => permits(db, job, pair)) { permitted.push(row.value()) }
-    spec done += 1
-  }
-
-  prove done == rows.size
-
-  permitted
-}
-
 // Adds those that aren't listed yet.
 pub fn add_lenders(edit lender_ids: List<Text>, more: [Text]) {
   claim every id: Text {

@@ -29,6 +29,9 @@ const room_for_long_texts = http.Options {
   memory: 512 << 20,
 }
 
+// A job's matches are found by reading every pair, which may take all the time that a request has.
+const time_for_a_large_memory = http.Options { cpu: 30s }
+
 // A file's add_routes serves its queries and mutations.
 pub fn add(edit router: backend.Router) {
   account.add_routes(edit router)
@@ -42,7 +45,7 @@ pub fn add(edit router: backend.Router) {
 
   people.add_routes(edit router)
   reset.add_routes(edit router)
-  work.add_routes(edit router)
+  router.with(time_for_a_large_memory, group => work.add_routes(edit group))
   backend.add_sign_out(edit router, database)
   router.background(() => account_mail.send_codes(database))
   router.background(() => account_mail.send_links(database))

@@ -1,12 +1,11 @@
 // Nothing calls these. They're here to be proved.
 import calls { TextEdit }
 import server/backend { User }
-import ./access
 import ./consent
 import ./matching/ranking
-import ./matching/ranking { Candidate, have_same_members }
+import ./matching/ranking { Shortlist, have_same_members }
 import ./state { Job, Pair, State }
-import ./suggestions { Suggestions }
+import ./suggestions { candidates }
 import ./work
 
 // Two stores have the same jobs, and this job may use the same pairs in both. Anything else may
@@ -49,12 +48,9 @@ pub fn matches_agree(
   from_one = reply_to(() => work.matches(user, one, number, page))
   from_other = reply_to(() => work.matches(user, other, number, page))
   if from_one is :answered(a) and from_other is :answered(b) {
-    spec these = candidates_for(one, user, number)
-    spec those = candidates_for(other, user, number)
-    proof candidates_agree(one, other, number, these, those)
     prove a.size == b.size and every i in 0..a.size { a[i].position == b[i].position }
     prove every i in 0..a.size { identical(a[i], b[i]) } by {
-      suggestions_agree(a[i].position, source_at(one, number, a[i].position), these, those)
+      shortlists_agree(one, other, number, source_at(one, number, a[i].position))
     }
 
     prove identical(a, b)
@@ -79,10 +75,12 @@ pub fn saves_agree(
   from_one = reply_to(() => work.write(user, edit one, number, position, typed))
   from_other = reply_to(() => work.write(user, edit other, number, position, typed))
   if from_one is :answered(_) and from_other is :answered(_) {
-    spec these = candidates_for(one_before, user, number)
-    spec those = candidates_for(other_before, user, number)
-    proof candidates_agree(one_before, other_before, number, these, those)
-    proof rankings_agree(source_at(one_before, number, position), these, those)
+    proof shortlists_agree(
+      one_before,
+      other_before,
+      number,
+      source_at(one_before, number, position),
+    )
   }
 
   proof_only(
@@ -112,46 +110,29 @@ proof fn keeps_usable_pairs(job: Job, id: Str, one: State, other: State) {
   }
 }
 
-spec fn candidates_for(db: State, user: User, number: Int) -> [Candidate] {
-  suggestions.candidates(db, access.open_job(db, user, number) catch _ { return [] })
-}
-
 spec fn source_at(db: State, number: Int, position: Int) -> Text {
   sentence = db.sentences.row((number, position)) else return ""
   state.inside(sentence.source)
 }
 
-proof fn candidates_agree(
-  one: State,
-  other: State,
-  number: Int,
-  these: [Candidate],
-  those: [Candidate],
-) {
+proof fn shortlists_agree(one: State, other: State, number: Int, sentence: Str) {
   require are_alike_for(number, one, other)
-  require one.jobs.row(number) is some(job)
-    and suggestions.stand_for(these, consent.usable_pairs(one, job), job)
-    and suggestions.stand_for(those, consent.usable_pairs(other, job), job)
-  claim have_same_members(these, those)
-}
-
-proof fn suggestions_agree(position: Int, sentence: Str, these: [Candidate], those: [Candidate]) {
-  require have_same_members(these, those)
-  claim if Suggestions(position, sentence, these) returns a
-      and Suggestions(position, sentence, those) returns b {
-    identical(a, b)
+  claim if one.jobs.row(number) is some(job) {
+    every a: Shortlist, b: Shortlist {
+      if a.is_right_for(sentence, candidates(one, job))
+          and b.is_right_for(sentence, candidates(other, job)) {
+        a == b
+      }
+    }
   }
 
-  rankings_agree(sentence, these, those)
-}
-
-proof fn rankings_agree(sentence: Str, these: [Candidate], those: [Candidate]) {
-  require have_same_members(these, those)
-  claim if ranking.rank(sentence, these) returns a and ranking.rank(sentence, those) returns b {
-    identical(a, b)
-  }
-
-  if ranking.rank(sentence, these) returns a and ranking.rank(sentence, those) returns b {
-    ranking.rankings_agree(sentence, these, those, a, b)
+  if one.jobs.row(number) is some(job) {
+    spec (these, those) = (candidates(one, job), candidates(other, job))
+    prove have_same_members(these, those)
+    prove every a: Shortlist, b: Shortlist {
+      if a.is_right_for(sentence, these) and b.is_right_for(sentence, those) { a == b }
+    } by {
+      ranking.shortlists_agree(sentence, these, those, a, b)
+    }
   }
 }

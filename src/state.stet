@@ -5,6 +5,7 @@ part rules
 import calls { SavedText }
 import time
 import unicode
+import xxh
 import server/members
 import server/private_rows { Private }
 import server/saved_state
@@ -72,10 +73,24 @@ pub fn Pair.client_id(self) -> Str { @wording.owner }
 
 pub fn Pair.owner_ids(self) -> List<Text> { @lender_ids + [@wording.owner] }
 
-pub data PairIndexes { client: store.Index<Text>, lender: store.Index<Text> }
+// Two pairs with the same wording have the same checksum, and two others hardly ever do.
+pub fn checksum(source: Str, target: Str) -> u64 { xxh.xxh64(target, seed: xxh.xxh64(source)) }
+
+pub data PairIndexes {
+  client: store.Index<Text>,
+  lender: store.Index<Text>,
+  checksum: store.Index<u64>,
+}
 
 pub PairIndexes is store.Indexes<Text, Pair> {
   fn add_keys(edit self, _id: Text, pair: Pair) {
+    spec said = inside(pair.wording)
+    claim every sum: u64 {
+      @checksum.has(sum) == ((old @checksum).has(sum) or sum == checksum(said.source, said.target))
+    }
+
+    wording = pair.wording.read_for_index(@checksum)
+    @checksum.add(checksum(wording.source, wording.target))
     @client.add(pair.client_id())
     for id in pair.lender_ids { @lender.add(id) }
   }

@@ -4,12 +4,8 @@ import ./access { JobPass }
 import ./consent
 import ./matching/distance
 import ./matching/distance { Piece }
-import ./matching/ranking
-import ./matching/ranking { Candidate, Match }
-import ./matching/words
-import ./state { Job, Pair, State, Wording }
-
-const most_shown = 3
+import ./matching/ranking { Candidate, Match, Ranker, Shortlist, has_wording }
+import ./state { Job, Pair, State }
 
 // `past` is the past sentence with its changes marked. Nothing here says whose pair it is, beyond
 // whether it's the job's own client's.
@@ -18,44 +14,102 @@ pub data Suggestion { changes: Int, is_exact: Bool, is_own: Bool, past: List<Pie
 // `count` is how many permitted matches there are, of which only the closest are shown.
 pub data Suggestions { key position: Int, count: Int, closest: List<Suggestion> }
 
-pub fn candidates(db: State, pass: JobPass) -> List<Candidate> {
-  // There's one for each pair that the job may use, and no other.
-  claim stand_for(result, consent.usable_pairs(db, pass.job), pass.job)
-
-  access.borrow(db, pass)
-    .map(loan => Candidate(loan.wording.source, loan.wording.target, loan.is_own, loan.lender_ids))
+// There's one for each pair that the job may use, and no other.
+pub spec fn candidates(db: State, job: Job) -> [Candidate] {
+  consent.usable_pairs(db, job).map(pair => access.as_candidate(pair, job))
 }
 
-pub spec fn stand_for(candidates: [Candidate], pairs: [Pair], job: Job) -> Bool {
-  candidates.size == pairs.size and every i, it in candidates { stands_for(it, pairs[i], job) }
-}
+// Gives each sentence its matches, among all that the job may use.
+pub fn shortlists(db: State, pass: JobPass, sentences: [Text]) -> List<Shortlist> {
+  claim result.size == sentences.size
+  claim every at, it in result { it.is_right_for(sentences[at], candidates(db, pass.job)) }
 
-spec fn stands_for(candidate: Candidate, pair: Pair, job: Job) -> Bool {
-  Wording { source, target } = state.inside(pair.wording)
-  (candidate.source, candidate.target) == (source, target)
-    and candidate.is_own == (pair.wording.owner == job.client_id)
-    and candidate.lender_ids == consent.contributors(pair).filter(id => id != job.client_id)
-}
+  // No pair is kept but the closest, or a large memory would use up the request's.
+  var ranker = Ranker(sentences)
+  spec rows = db.pairs.entries()
+  spec var done = 0
+  for row in db.pairs.all() {
+    // The walk has given the first `done` rows, and the usable ones among those have been offered.
+    invariant 0 <= done <= rows.size and ranker.comparer.sentences == sentences
+    invariant every i in 0..rows.size { _rest.rows_left().has(rows[i].0) == (i >= done) }
+    invariant identical(ranker.offered[..], candidates_in(db, pass.job, rows[..done]))
 
-pub fn Suggestions.new(position: Int, sentence: Str, permitted: [Candidate]) -> Suggestions {
-  // It counts all of the matches, and shows the first three.
-  spec ranked = ranking.rank(sentence, permitted)
-  claim result.position == position and result.count == ranked.size
-  claim result.closest.size == min(3, ranked.size)
-  claim every i, suggestion in result.closest { suggestion.shows(ranked[i], sentence) }
-
-  // A match is only left out if three are shown, and none of those needs more changes.
-  spec wanted = words.keys(sentence)
-  claim every candidate in permitted {
-    if ranking.resembles(candidate, wanted) {
-      changes = ranking.changes_needed(candidate, wanted)
-      (any it in result.closest { it.target == candidate.target and it.changes == changes })
-        or (result.closest.size == 3 and every it in result.closest { it.changes <= changes })
-    }
+    prove every i in 0..rows.size { db.pairs.row(rows[i].0) == rows[i].1 }
+    prove db.pairs.row(row.key()) == row.value()
+    prove rows.has((row.key(), row.value()))
+    prove done < rows.size and rows.size == db.pairs.size()
+    prove rows[done].0 == row.key()
+    offer(edit ranker, db, pass, row.key(), row.value(), proof_only(done))
+    spec done += 1
   }
 
-  matches = ranking.rank(sentence, permitted)
-  closest = shown(matches).map(found => Suggestion {
+  prove done == rows.size
+  prove identical(ranker.offered[..], candidates(db, pass.job))
+  copy ranker.shortlists
+}
+
+fn offer(edit ranker: Ranker, db: State, pass: JobPass, id: Str, pair: Pair, at: ProofOnly<Int>) {
+  spec rows = db.pairs.entries()
+  proved require 0 <= at < rows.size and rows[at].0 == id and rows[at].1 == pair
+  proved require identical(ranker.offered[..], candidates_in(db, pass.job, rows[..at]))
+  claim identical(ranker.offered[..], candidates_in(db, pass.job, rows[..at + 1]))
+  claim ranker.comparer.sentences == old ranker.comparer.sentences
+
+  candidate = access.borrow(db, pass, pair) else return
+  answers = ranker.comparer.changes_from(candidate.source)
+  is_match = answers.any(answer => answer is not none)
+  is_repeat = is_match and has_earlier_copy(db, pass, id, candidate)
+  proof earlier_rows_have_lower_ids(db, pass.job, at, candidate)
+  ranker.offer(candidate, answers, is_repeat)
+}
+
+spec fn candidates_in(db: State, job: Job, rows: [(Text, Pair)]) -> [Candidate] {
+  opaque
+
+  rows.filter(row => consent.is_usable(db, row.1, job)).map(row => access.as_candidate(row.1, job))
+}
+
+spec fn is_copy(db: State, job: Job, pair: Pair, candidate: Candidate) -> Bool {
+  consent.is_usable(db, pair, job) and access.as_candidate(pair, job).has_wording_of(candidate)
+}
+
+proof fn earlier_rows_have_lower_ids(db: State, job: Job, at: Int, candidate: Candidate) {
+  spec rows = db.pairs.entries()
+
+  require 0 <= at < rows.size
+
+  claim has_wording(candidates_in(db, job, rows[..at]), candidate)
+    == any id, pair in db.pairs.contents() { id < rows[at].0 and is_copy(db, job, pair, candidate) }
+}
+
+// Whether the job may use a pair that has the same wording and a lower id.
+fn has_earlier_copy(db: State, pass: JobPass, id: Str, candidate: Candidate) -> Bool {
+  claim result == any other_id, pair in db.pairs.contents() {
+    other_id < id and is_copy(db, pass.job, pair, candidate)
+  }
+
+  checksum = state.checksum(candidate.source, candidate.target)
+  for row in db.pairs.all_with_key(it => it.checksum, checksum) {
+    invariant every other_id, pair in db.pairs.contents() {
+      if other_id < id and is_copy(db, pass.job, pair, candidate) {
+        _rest.rows_left().has(other_id)
+      }
+    }
+
+    if row.key() >= id { continue }
+    other = access.borrow(db, pass, row.value()) else continue
+    if other.has_wording_of(candidate) { return true }
+  }
+
+  false
+}
+
+pub fn Suggestions.new(position: Int, sentence: Str, shortlist: Shortlist) -> Suggestions {
+  claim result.position == position and result.count == shortlist.count
+  claim result.closest.size == shortlist.closest.size
+  claim every i, suggestion in result.closest { suggestion.shows(shortlist.closest[i], sentence) }
+
+  closest = shortlist.closest.map(found => Suggestion {
     changes: found.changes,
     is_exact: found.candidate.source == sentence,
     is_own: found.candidate.is_own,
@@ -63,7 +117,7 @@ pub fn Suggestions.new(position: Int, sentence: Str, permitted: [Candidate]) -> 
     target: found.candidate.target,
   })
 
-  Suggestions { position, count: matches.size, closest }
+  Suggestions { position, count: shortlist.count, closest }
 }
 
 pub spec fn Suggestion.shows(self, found: Match, sentence: Str) -> Bool {
@@ -73,51 +127,30 @@ pub spec fn Suggestion.shows(self, found: Match, sentence: Str) -> Bool {
     and @past == distance.mark_changes(source, sentence)
 }
 
+pub fn shortlist(db: State, pass: JobPass, sentence: Text) -> Shortlist {
+  claim result.is_right_for(sentence, candidates(db, pass.job))
+
+  copy shortlists(db, pass, [sentence])[0]
+}
+
 // The other clients whose words are in the matches that are shown beside a sentence.
-pub fn lenders_beside(db: State, pass: JobPass, sentence: Str) -> List<Text> {
-  spec permitted = candidates(db, pass)
-  spec ranked = ranking.rank(sentence, permitted)
-  claim result == ranked[..min(3, ranked.size)].flat_map(found => found.candidate.lender_ids)
+pub fn lenders_beside(db: State, pass: JobPass, sentence: Text) -> List<Text> {
+  claim result
+    == shortlist(db, pass, sentence).closest.flat_map(found => found.candidate.lender_ids)
 
-  // Nobody's words are shown without their being named here.
-  spec usable = consent.usable_pairs(db, pass.job)
-  claim if Suggestions(0, sentence, permitted) returns beside {
-    every suggestion in beside.closest {
-      any pair in usable { is_credited(pair, suggestion.target, pass.job, result) }
-    }
-  }
-
-  // Nor is a client named who forbids this job its words.
+  // No client is named who forbids this job its words.
   claim every id in result {
     id != pass.job.client_id and not consent.forbids(db, id, pass.job)
   }
 
-  matches = ranking.rank(sentence, candidates(db, pass))
-  lender_ids = shown(matches).flat_map(found => found.candidate.lender_ids)
-
-  // Each match stands for a usable pair, and none of such a pair's contributors forbids the job.
-  prove every found in matches {
-    any pair in usable { stands_for(found.candidate, pair, pass.job) }
-  }
-
-  prove every pair in usable { not consent.is_forbidden(db, pair, pass.job) }
-  prove every found in matches {
-    every id in found.candidate.lender_ids {
-      id != pass.job.client_id and not consent.forbids(db, id, pass.job)
-    }
-  }
-
-  prove every i in 0..min(3, matches.size) {
-    every id in matches[i].candidate.lender_ids { lender_ids.has(id) }
-  }
-
-  lender_ids
+  closest = copy shortlist(db, pass, sentence).closest
+  prove every found in closest { candidates(db, pass.job).has(found.candidate) }
+  proof lenders_agree_to_lend(db, pass.job)
+  closest.flat_map(found => found.candidate.lender_ids)
 }
 
-// Whether the pair has this translation, and all its contributors but the job's client are listed.
-spec fn is_credited(pair: Pair, target: Str, job: Job, lender_ids: [Text]) -> Bool {
-  state.inside(pair.wording).target == target
-    and every id in consent.contributors(pair) { id == job.client_id or lender_ids.has(id) }
+proof fn lenders_agree_to_lend(db: State, job: Job) {
+  claim every candidate in candidates(db, job) {
+    every id in candidate.lender_ids { id != job.client_id and not consent.forbids(db, id, job) }
+  }
 }
-
-fn shown(matches: [Match]) -> [Match] { matches[..min(most_shown, matches.size)] }

@@ -7,6 +7,7 @@ import ./access
 import ./access { JobPass }
 import ./jobs { Summary }
 import ./lending
+import ./matching/ranking { Shortlist }
 import ./suggestions { Suggestions }
 import ./state { Sentence, State }
 
@@ -57,17 +58,19 @@ export query matches(user: User, db: State, number: Int, page: Int) -> List<Sugg
   }
 
   // What's sent for each position is that sentence's matches, among all that the job may use.
-  claim if succeeds {
-    permitted = suggestions.candidates(db, access.open_job(db, user, number))
+  claim if succeeds and db.jobs.row(number) is some(job) {
     every found in result {
-      db.sentences.row((number, found.position)) is some(sentence)
-        and found == Suggestions(found.position, state.inside(sentence.source), permitted)
+      db.sentences.row((number, found.position)) is some(sentence) and any shortlist: Shortlist {
+        shortlist.is_right_for(state.inside(sentence.source), suggestions.candidates(db, job))
+          and found == Suggestions(found.position, state.inside(sentence.source), shortlist)
+      }
     }
   }
 
   pass = access.open_job(db, user, number)
-  candidates = suggestions.candidates(db, pass)
-  rows_on(db, pass, page).map(row => Suggestions(row.position, row.source, candidates))
+  rows = rows_on(db, pass, page)
+  shortlists = suggestions.shortlists(db, pass, rows.map(row => row.source))
+  List.filled_by(rows.size, i => Suggestions(rows[i].position, rows[i].source, shortlists[i]))
 }
 
 // The page calls this as a translation is typed, so the text may be half written, or blank.

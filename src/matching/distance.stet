@@ -3,7 +3,7 @@ import ./words
 
 // The fewest words that have to be added, removed or replaced to turn the first `i` words of `past`
 // into the first `j` of `wanted`. This is the definition, and the code is proved to agree with it.
-pub spec fn fewest_changes(past: [Text], wanted: [Text], i: Int, j: Int) -> Int {
+pub spec fn fewest_changes<T: Equal>(past: [T], wanted: [T], i: Int, j: Int) -> Int {
   require 0 <= i <= past.size and 0 <= j <= wanted.size
   decreases i + j
 

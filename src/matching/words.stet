@@ -52,9 +52,8 @@ type CharKind =
   | gap
 
 fn kind_of(c: Char) -> CharKind {
-  if c is 'a'..='z' | 'A'..='Z' | '0'..='9' | '%' | '‰' | '‱' { return :letter }
+  if c is '%' | '‰' | '‱' { return :letter }
   if c is '\'' | '’' | '-' | '.' | ',' | ':' { return :joiner }
-  if c == ' ' { return :gap }
   match unicode.category(c) {
     :nonspacing_mark | :spacing_mark | :enclosing_mark => :mark
     :currency_symbol | :math_symbol | :other_symbol | :other_number => :letter
@@ -111,15 +110,27 @@ fn starts_with_point_and_digit(text: Str) -> Bool {
 
 fn first_category(text: Str) -> unicode.Category? { text.chars.first().map(unicode.category) }
 
-fn spans(sentence: Str) -> List<Span> {
-  var found = List<Span>(), previous = CharKind.gap
-  for (start, c) in unicode.char_indices(sentence) {
-    kind: CharKind = if is_prefix(sentence, start, c, follows_word: previous is :letter) {
-      :prefix
-    } else {
-      kind_of(c)
-    }
+const plain_letters = ascii_set_where(c => c is 'a'..='z' | 'A'..='Z' | '0'..='9')
 
+// The kind of character at `start`, and where it ends. A run of plain letters is taken at once.
+inline fn piece_at(sentence: Str, start: Size, follows_word: Bool) -> (CharKind, Size) {
+  if sentence[start] == ' ' { return (:gap, start + 1) }
+  if plain_letters.has(sentence[start]) {
+    return (:letter, sentence.bytes.skip(start, plain_letters))
+  }
+
+  c = sentence[start..].chars.first() else panic("the sentence goes on")
+  end = start + c.utf8_size()
+  if is_prefix(sentence, start, c, follows_word) { (:prefix, end) } else { (kind_of(c), end) }
+}
+
+fn spans(sentence: Str) -> List<Span> {
+  var found = List<Span>(), previous = CharKind.gap, end: Size = 0
+  found.reserve(sentence.size / 4)
+  while end < sentence.size {
+    start = end
+    (kind, next) = piece_at(sentence, start, follows_word: previous is :letter)
+    end = next
     continues_word = match kind {
       :letter => previous is :letter | :joiner
       :mark => previous is :letter | :ideograph
@@ -127,7 +138,6 @@ fn spans(sentence: Str) -> List<Span> {
       else => false
     }
 
-    end = start + c.utf8_size()
     if continues_word {
       found[found.size - 1].end = end
     } else if kind is :letter | :ideograph | :prefix {
@@ -150,14 +160,60 @@ pub fn count(sentence: Str) -> Size { spans(as_read(sentence)).size }
 
 // The sentence's words, each spelled so that `==` tells whether two are the same word.
 pub fn keys(sentence: Str) -> List<Text> {
-  seen = as_read(sentence)
-  spans(seen).map(span => key_of(seen[span.start..span.end]))
+  packed = PackedKeys(sentence)
+  packed.spans.map(span => Text(packed.key_at(span)))
 }
 
-fn key_of(word: Str) -> Text {
-  if word.is_ascii() { return word.lower_ascii() }
-  with_plain_signs(unicode.name_key(word).replace("’", "'"))
+// Gives each key's number, without making a text for each, since the whole memory goes through
+// this.
+pub fn numbers(sentence: Str, vocabulary: Set<Text>) -> List<Size> {
+  claim are_numbers(result, keys(sentence), vocabulary)
+
+  packed = PackedKeys(sentence)
+  packed.spans.map(span => number_of(packed.key_at(span), vocabulary))
 }
+
+// The words that aren't in the vocabulary all get the same number.
+fn number_of(key: Str, vocabulary: Set<Text>) -> Size {
+  claim is_number(result, key, vocabulary)
+
+  vocabulary.position(key) else vocabulary.size
+}
+
+pub spec fn are_numbers(numbers: [Size], keys: [Text], vocabulary: Set<Text>) -> Bool {
+  numbers.size == keys.size
+    and every i, number in numbers { is_number(number, keys[i], vocabulary) }
+}
+
+spec fn is_number(number: Size, key: Str, vocabulary: Set<Text>) -> Bool {
+  if not vocabulary.has(key) { return number == vocabulary.size }
+  number < vocabulary.size
+    and vocabulary.key_at(number) == key
+    and vocabulary.position(key) == number
+}
+
+// A sentence's keys, as parts of one text.
+data PackedKeys { text: Text, spans: List<Span> }
+
+fn PackedKeys.new(sentence: Str) -> PackedKeys {
+  if sentence.is_ascii() {
+    return PackedKeys { text: sentence.lower_ascii(), spans: spans(sentence) }
+  }
+
+  seen = as_read(sentence)
+  var packed = PackedKeys { text: seen.lower_ascii(), spans: spans(seen) }
+  for edit span in packed.spans {
+    word = seen[span.start..span.end]
+    if word.is_ascii() { continue }
+    start = packed.text.size
+    packed.text.add(with_plain_signs(unicode.name_key(word).replace("’", "'")))
+    span = Span { start, end: packed.text.size }
+  }
+
+  packed
+}
+
+fn PackedKeys.key_at(self, span: Span) -> Str { @text[span.start..span.end] }
 
 // The three dashes are the same sign.
 fn with_plain_signs(word: Str) -> Text {
