@@ -1,0 +1,149 @@
+// A client's words mustn't reach its competitor by way of someone else's job.
+import calls { Seen }
+import test_tabs { BrowserTab }
+import extra/data_table { Query }
+import server/scenarios { becomes_true, kill, start, wait }
+import ./account { signed_in }
+import ./agency { Agency }
+import ./assignments { assign_job }
+import ./clients { add_sharing_client, delete_client, set_terms }
+import ./handover { finish_job }
+import ./jobs { standing, summary }
+import ./main { play }
+import ./memory { add_pair, all_pairs }
+import ./people { invited }
+import ./work { translate }
+
+with scenarios
+
+const red = "Close the red valve first."
+const rot = "Zuerst das rote Ventil schließen."
+const blue = "Close the blue valve first."
+const blau = "Zuerst das blaue Ventil schließen."
+
+// Here everyone shares, except that Alder names Cedar as a competitor.
+fn open_sharing_agency() -> Agency {
+  (mia, (jonas, jonas_id)) = (signed_in("admin"), invited("jonas"))
+  (birch, cedar) = (add_sharing_client(mia, "Birch"), add_sharing_client(mia, "Cedar"))
+  alder = add_sharing_client(mia, "Alder", except: [copy cedar])
+  Agency { mia, jonas, jonas_id, alder, birch, cedar }
+}
+
+fn agency_with_alders_red_pair() -> Agency {
+  agency = open_sharing_agency()
+  add_pair(agency.mia, agency.alder, red, rot)
+  agency
+}
+
+// Leaves Jonas's page on a job, once its matches have come.
+fn open_page(agency: Agency, number: Int, page: Int = 1) -> BrowserTab {
+  tab = agency.jonas.open_tab("/jobs/{number}?page={page}")
+  wait(1s)
+  tab
+}
+
+fn finish_and_file(agency: Agency, number: Int) {
+  finish_job(agency.jonas, number)
+  _ = agency.mia.send(Server.handover.file(standing(agency.mia, number)))
+}
+
+// How many matches a new job of this client's gets beside the sentence.
+fn count_for(agency: Agency, client_id: Str, sentence: Str) -> Int {
+  agency.jonas.send(Server.work.matches(agency.give_job(client_id, sentence), 1))[0].count
+}
+
+// Those that the Memory screen lists for the newest pair that has this sentence.
+fn lenders_of(agency: Agency, sentence: Str) -> List<Text> {
+  rows = agency.mia.send(Server.memory.list(Query {})).rows
+  copy (rows.first_where(it => it.pair.entry.source == sentence)
+    else panic("no such pair")).lender_names
+}
+
+// ## A match that has gone when the save arrives
+
+// Jonas makes Birch's blue sentence from Alder's match while he's offline, and the job is filed.
+fn save_late(agency: Agency, meanwhile: fn()) {
+  number = agency.give_job(agency.birch, blue)
+  tab = open_page(agency, number)
+  tab.set_network(:offline)
+  tab.click("Use match 1 for sentence 1")
+  tab.type(
+    "Translation of sentence 1",
+    tab.value("Translation of sentence 1").replace("rote", "blaue"),
+  )
+  meanwhile()
+  kill()
+  start([])
+  tab.set_network(:ok)
+  expect becomes_true(2m, () => summary(agency.mia, number).untranslated_count == 0)
+  finish_and_file(agency, number)
+  expect all_pairs(agency.mia)[0].entry.target == blau and lenders_of(agency, blue) == ["Alder"]
+}
+
+test "a translation stays on its lender's terms if the lender stops sharing before it's saved"
+    with test_tabs {
+  play(() => {
+    agency = agency_with_alders_red_pair()
+    save_late(agency, () => set_terms(agency.mia, agency.alder, allows_reuse: false))
+    expect count_for(agency, agency.cedar, blue) == 0 and count_for(agency, agency.birch, blue) == 0
+  })
+}
+
+test "so it does if the lender's pair is deleted" with test_tabs {
+  play(() => {
+    agency = agency_with_alders_red_pair()
+    save_late(agency, () => {
+      agency.mia.send(Server.memory.delete(Seen.of(all_pairs(agency.mia))))
+      expect delete_client(agency.mia, agency.alder) fails e
+        and e.message.contains("has lent to a job")
+    })
+
+    expect count_for(agency, agency.cedar, blue) == 0 and count_for(agency, agency.birch, blue) == 1
+  })
+}
+
+test "so it does if three closer pairs are added" with test_tabs {
+  play(() => {
+    agency = agency_with_alders_red_pair()
+    save_late(agency, () => {
+      for n in 1..=3 { add_pair(agency.mia, agency.birch, blue, "Fassung {n}.") }
+    })
+
+    expect count_for(agency, agency.cedar, blue) == 3 and count_for(agency, agency.birch, blue) == 5
+  })
+}
+
+test "a match that only someone else saw before it went doesn't count" with test_tabs {
+  play(() => {
+    (agency, (lena, lena_id)) = (agency_with_alders_red_pair(), invited("lena"))
+    number = agency.give_job(agency.birch, blue)
+    is_manager = each(true, false)
+    if not is_manager { assign_job(agency.mia, number, lena_id) }
+    tab = (if is_manager { agency.mia } else { lena }).open_tab("/jobs/{number}")
+    expect becomes_true(1s, () => tab.is_visible(rot))
+
+    set_terms(agency.mia, agency.alder, allows_reuse: false)
+    assign_job(agency.mia, number, agency.jonas_id)
+    _ = open_page(agency, number)
+    translate(agency.jonas, number, 0, blau)
+    finish_and_file(agency, number)
+    expect lenders_of(agency, blue).is_empty() and count_for(agency, agency.cedar, blue) == 1
+  })
+}
+
+test "nor does one that came and went while the freelancer was offline" with test_tabs {
+  play(() => {
+    agency = open_sharing_agency()
+    number = agency.give_job(agency.birch, blue)
+    tab = open_page(agency, number)
+    tab.set_network(:offline)
+    add_pair(agency.mia, agency.alder, red, rot)
+    tab.type("Translation of sentence 1", blau)
+    wait(5s)
+    set_terms(agency.mia, agency.alder, allows_reuse: false)
+    tab.set_network(:ok)
+    expect becomes_true(2m, () => summary(agency.mia, number).untranslated_count == 0)
+    finish_and_file(agency, number)
+    expect lenders_of(agency, blue).is_empty()
+  })
+}
