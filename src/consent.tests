@@ -11,7 +11,8 @@ import ./jobs { add_job, standing }
 import ./main { play }
 import ./memory { add_pair, all_pairs }
 import ./people { invited }
-import ./work { translate }
+import ./suggestions { Suggestions }
+import ./work { look, translate }
 
 with scenarios
 
@@ -28,6 +29,7 @@ type Step =
   | add(Firm, Source, Target)
   | delete_oldest
   | share(Firm, Sharing)
+  | look(Firm)
   | save(Firm, Position, Target)
   | file(Firm, next: [Source; 2])
   | restart
@@ -43,7 +45,14 @@ fn Source.changes_to(self, other: Source) -> Int {
 // ## The model
 
 data ModelPair { owner: Firm, source: Source, target: Target, lenders: List<Firm> = [] }
-data ModelSentence { source: Source, target: Target? = none, lenders: List<Firm> = [] }
+
+// `seen` is every match that the freelancer has been shown for it.
+data ModelSentence {
+  source: Source,
+  target: Target? = none,
+  lenders: List<Firm> = [],
+  seen: List<ModelPair> = [],
+}
 
 data Model {
   sharing: List<Sharing> = [:with_all, :with_all, :with_all],  // by firm
@@ -93,14 +102,18 @@ fn Model.has(self, owner: Firm, source: Source, target: Target) -> Bool {
   @pairs.any(pair => (pair.owner, pair.source, pair.target) == (owner, source, target))
 }
 
+fn Model.look(edit self, firm: Firm) {
+  for position in 0..2 {
+    closest = @matches(firm, @jobs[Int(firm)][position].source).first_items(3)
+    @jobs[Int(firm)][position].seen += closest
+  }
+}
+
 fn Model.save(edit self, firm: Firm, position: Position, target: Target) {
   was = copy @jobs[Int(firm)][position]
-  shown = @matches(firm, was.source).first_items(3).flat_map(pair => pair.others_than(firm))
-  @jobs[Int(firm)][position] = ModelSentence {
-    source: was.source,
-    target,
-    lenders: once_each(was.lenders + shown),
-  }
+  beside = @matches(firm, was.source).first_items(3) + was.seen
+  lenders = once_each(was.lenders + beside.flat_map(pair => pair.others_than(firm)))
+  @jobs[Int(firm)][position] = ModelSentence { ..was, target, lenders }
 }
 
 fn Model.file(edit self, firm: Firm) {
@@ -145,6 +158,7 @@ fn start_run() -> Run {
     run.perform(:add(firm, if firm == :birch { mixed } else { reds }, :rot))
   }
 
+  for firm in Firm.all { run.perform(:look(firm)) }
   run
 }
 
@@ -171,6 +185,10 @@ fn Run.perform(edit self, step: Step) {
       set_terms(@mia, @client_ids[Int(firm)], allows_reuse: sharing != :with_nobody, rival_ids)
       @model.sharing[Int(firm)] = sharing
     }
+    :look(firm) => {
+      @compare_matches(firm, look(@jonas, @numbers[Int(firm)]))
+      @model.look(firm)
+    }
     :save(firm, position, target) => @save(firm, position, target)
     :file(firm, next) => {
       for position in 0..2 {
@@ -194,17 +212,21 @@ fn Run.save(edit self, firm: Firm, position: Position, target: Target) {
   @model.save(firm, position, target)
 }
 
+fn Run.compare_matches(self, firm: Firm, sent: [Suggestions]) {
+  for position, sentence in @model.jobs[Int(firm)] {
+    expected = @model.matches(firm, sentence.source)
+    expect sent[position].count == expected.size
+    expect sent[position].closest.map(it => (it.changes, it.is_own, it.target))
+      == expected.first_items(3).map(pair => {
+        (pair.source.changes_to(sentence.source), pair.owner == firm, Text(pair.target.name))
+      })
+  }
+}
+
+// It's the manager who looks here, which has to make no difference.
 fn Run.compare(self) {
   for firm in Firm.all {
-    sent = @jonas.send(Server.work.matches(@numbers[Int(firm)], 1))
-    for position, sentence in @model.jobs[Int(firm)] {
-      expected = @model.matches(firm, sentence.source)
-      expect sent[position].count == expected.size
-      expect sent[position].closest.map(it => (it.changes, it.is_own, it.target))
-        == expected.first_items(3).map(pair => {
-          (pair.source.changes_to(sentence.source), pair.owner == firm, Text(pair.target.name))
-        })
-    }
+    @compare_matches(firm, @mia.send(Server.work.matches(@numbers[Int(firm)], 1)))
   }
 
   listed = @mia.send(Server.memory.list(Query {})).rows.reversed()

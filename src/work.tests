@@ -9,6 +9,11 @@ import ./people { invited }
 
 with scenarios
 
+// Gets the matches for a job's first page, as its freelancer's page would.
+pub fn look(freelancer: TestClient, number: Int) -> List<Suggestions> {
+  freelancer.send(Server.work.matches(number, 1))
+}
+
 // Saves a translation of one of a job's first sentences, as the page would.
 pub fn translate(freelancer: TestClient, number: Int, position: Int, text: Str) {
   saved = copy freelancer.send(Server.work.sheet(number, 1)).rows[position].translation
