@@ -44,7 +44,7 @@ def open_job(manager, freelancer, pair, job_lines):
     freelancer_id = manager.call("assignments/freelancers", number=number)[0]["id"]
     manager.call("assignments/assign", seen={"number": number, "revision": 1}, freelancer_id=freelancer_id)
 
-    page = freelancer.timed_call("work/matches", number=number, page=1)
+    page = freelancer.look(number, page=1)
     assert [found["closest"][0]["target"] for found in page] == [pairs[n - 1][1] for n in job_lines]
     assert all(found["closest"][0]["is_exact"] for found in page)
     return number, page

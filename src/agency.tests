@@ -5,7 +5,7 @@ import ./assignments { assign_job }
 import ./clients { add_private_client, add_sharing_client }
 import ./jobs { add_job }
 import ./people { invited }
-import ./work
+import ./work { look }
 
 // Mia is the manager, and Jonas is a freelancer. Alder shares with everyone but Birch, Birch shares
 // nothing, and Cedar shares with everyone.
@@ -34,5 +34,5 @@ pub fn Agency.give_job(self, client_id: Str, text: Str) -> Int {
 
 // The translations that Jonas is shown beside a job's first sentence.
 pub fn Agency.shown_targets(self, number: Int) -> List<Text> {
-  @jonas.send(Server.work.matches(number, 1))[0].closest.map(suggestion => suggestion.target)
+  look(@jonas, number)[0].closest.map(suggestion => suggestion.target)
 }

@@ -9,6 +9,7 @@ import ./filing
 import ./filing { Translated }
 import ./jobs { Standing }
 import ./memory
+import ./showings
 import ./state { Job, Pair, State }
 
 pub type Feedback = state.Note
@@ -119,6 +120,7 @@ export mutation file(manager: Staff, edit db: State, edit tx: Tx, seen: Seen<Sta
   pairs = filing.pairs_from(job, sentences)
   prove every pair in pairs { is_filed_from(db, number, job, pair) }
   db.jobs.put(number, Job { ..job, stage: :filed, revision: job.revision + 1 })
+  showings.forget(edit db, number)
   memory.add_missing(manager, edit db, edit tx, job.client_id, pairs)
 }
 

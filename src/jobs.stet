@@ -10,6 +10,7 @@ import ../share/splitting
 import ./account
 import ./clients
 import ./matching/words
+import ./showings
 import ./state { Job, Sentence, SourceText, Stage, State }
 
 pub type Brief = state.Brief
@@ -137,6 +138,7 @@ export mutation delete(_: Staff, edit db: State, seen: Seen<Standing>) {
   _ = find_as_seen(db, seen)
   db.jobs.remove(number)
   for key in db.sentences.all().under(number).keys() { db.sentences.remove(key) }
+  showings.forget(edit db, number)
 }
 
 pub fn find(db: State, number: Int) -> Job {

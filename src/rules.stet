@@ -9,7 +9,7 @@ pub State is saved_state.Stored {
 
   fn rules(before: State, after: State, edit tx: saved_state.Tx) {
     // A new table won't compile until it's listed here.
-    State { names, clients, pairs, jobs, sentences, last_job_number: _ } = after
+    State { names, clients, pairs, jobs, sentences, showings, last_job_number: _ } = after
     is_manager = tx.role >= Role.manager.rank()
 
     only_own_name = names.all_changes(before.names, (user_id, _, _) => user_id == tx.user_id)
@@ -70,7 +70,7 @@ pub State is saved_state.Stored {
       "only a job's freelancer writes in it, until it's finished",
       sentences.all_changes(before.sentences, (key, was, sentence) => {
         if was is none or sentence is none { return true }
-        jobs.get(key.0) is some(job) and job.stage == :open and job.freelancer_id == tx.user_id
+        after.is_in_hand(key.0, tx.user_id)
       }),
     )
     proved require kept_writers
@@ -80,11 +80,28 @@ pub State is saved_state.Stored {
       sentences.all_changes(before.sentences, (_, was, sentence) => loses_no_lender(was, sentence)),
     )
     proved require kept_debts
+
+    kept_viewers = tx.keeps_rule(
+      "a match is only shown to a job's freelancer, until it's finished",
+      showings.all_changes(before.showings, (key, _, showing) => {
+        showing is none or (key.1 == tx.user_id and after.is_in_hand(key.0, tx.user_id))
+      }),
+    )
+    proved require kept_viewers
+
+    kept_showings = tx.keeps_rule(
+      "what was shown stays on record until its job is filed or deleted",
+      showings.all_changes(before.showings, (key, was, showing) => {
+        if showing is none { return (jobs.get(key.0)?.stage else :filed) == :filed }
+        loses_no_match(was, showing)
+      }),
+    )
+    proved require kept_showings
   }
 
   // These are about how rows agree, so a new release also tests them on the rows that it finds.
   fn invariants(before: State, after: State, edit checks: saved_state.Checks) {
-    State { clients, pairs, jobs, sentences, .. } = after
+    State { clients, pairs, jobs, sentences, showings, .. } = after
 
     competitors_exist = clients.all_new_values(
       before.clients,
@@ -111,6 +128,11 @@ pub State is saved_state.Stored {
         sentence => sentence.lender_ids,
         ids => after.has_clients(ids),
       )
+      and showings.all_new_values(
+        before.showings,
+        showing => showing.lender_ids(),
+        ids => after.has_clients(ids),
+      )
     checks.guard_rule("a lender is a client", lenders_exist)
 
     no_loose_ends = clients.all_changes(before.clients, (id, _, client) => {
@@ -119,6 +141,10 @@ pub State is saved_state.Stored {
 
     checks.guard_rule("nothing refers to a deleted client", no_loose_ends)
   }
+}
+
+fn State.is_in_hand(self, number: Int, user_id: Str) -> Bool {
+  @jobs.get(number) is some(job) and job.stage == :open and job.freelancer_id == user_id
 }
 
 fn State.has_clients(self, ids: [Text]) -> Bool { ids.all(id => @clients.has(id)) }
@@ -130,6 +156,7 @@ pub fn State.refers_to_client(self, id: Str) -> Bool {
     or @pairs.count_by(it => it.lender, id) > 0
     or @jobs.count_by(it => it.client, id) > 0
     or @sentences.count_by(it => it.lender, id) > 0
+    or @showings.count_by(it => it.lender, id) > 0
 }
 
 // Each of these is given a row before and after a change. It's none if it didn't or doesn't exist.
@@ -142,6 +169,11 @@ fn keeps_lenders(old_pair: Pair?, new_pair: Pair?) -> Bool {
 fn loses_no_lender(old_sentence: Sentence?, new_sentence: Sentence?) -> Bool {
   (some(was), some(sentence)) = (old_sentence, new_sentence) else return true
   was.lender_ids.all(id => sentence.lender_ids.has(id))
+}
+
+fn loses_no_match(old_showing: Showing?, new_showing: Showing?) -> Bool {
+  (some(was), some(showing)) = (old_showing, new_showing) else return true
+  was.matches.all(earlier => showing.matches.any(shown => shown.covers(earlier)))
 }
 
 fn keeps_subject(old_job: Job?, new_job: Job?) -> Bool {

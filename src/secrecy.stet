@@ -13,6 +13,7 @@ import ./work
 spec fn are_alike_for(number: Int, one: State, other: State) -> Bool {
   identical(one.jobs, other.jobs)
     and identical(one.sentences, other.sentences)
+    and identical(one.showings, other.showings)
     and if one.jobs.row(number) is some(job) {
       have_same_members(consent.usable_pairs(one, job), consent.usable_pairs(other, job))
     }

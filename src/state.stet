@@ -169,6 +169,30 @@ pub SentenceIndexes is store.Indexes<(Int, Int), Sentence> {
   }
 }
 
+// What's kept of a match that a freelancer has been shown.
+pub data ShownMatch { lender_ids: List<Text> }
+
+// Whether this says all that the other does.
+pub fn ShownMatch.covers(self, other: ShownMatch) -> Bool {
+  other.lender_ids.all(id => @lender_ids.has(id))
+}
+
+// Every match that one freelancer has been shown beside one sentence.
+pub data Showing { matches: List<ShownMatch> }
+
+pub fn Showing.lender_ids(self) -> List<Text> { @matches.flat_map(shown => shown.lender_ids) }
+
+// The job's number, the freelancer's id and the sentence's position.
+pub type ShowingKey = (Int, Text, Int)
+
+pub data ShowingIndexes { lender: store.Index<Text> }
+
+pub ShowingIndexes is store.Indexes<ShowingKey, Showing> {
+  fn add_keys(edit self, _key: ShowingKey, showing: Showing) {
+    for id in showing.lender_ids() { @lender.add(id) }
+  }
+}
+
 // The owner of a job's private texts.
 pub fn owner_for_job(number: Int) -> Text { "job {number}" }
 
@@ -186,6 +210,7 @@ pub type State {
 
   // By job number and position.
   pub sentences: store.Table<(Int, Int), Sentence, store.InMemory, SentenceIndexes> = store.Table(),
+  pub showings: store.Table<ShowingKey, Showing, store.InMemory, ShowingIndexes> = store.Table(),
 }
 
 pub State is store.Tables

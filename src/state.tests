@@ -165,3 +165,31 @@ test "a lender is a client" {
   expect is_allowed("mia", db => db.pairs.put("new", Pair { ..pair_of("cedar"), lender_ids }))
     == exist
 }
+
+fn show(edit db: State, freelancer_id: Str, lender_ids: List<Text>) {
+  db.showings.put((1, freelancer_id, 0), Showing { matches: [ShownMatch { lender_ids }] })
+}
+
+test "a match is only shown to a job's freelancer, until it's finished" {
+  expect is_allowed("jonas", db => show(edit db, "jonas", ["alder"]))
+  expect not is_allowed(each("jonas", "lena", "mia"), db => show(edit db, "lena", ["alder"]))
+  expect not is_allowed(each("lena", "mia"), db => show(edit db, "jonas", ["alder"]))
+  expect not is_allowed("jonas", db => show(edit db, "jonas", ["nobody"]))
+  expect not is_allowed_from(sample_after(finish), "jonas", db => show(edit db, "jonas", ["alder"]))
+}
+
+test "what was shown stays on record, with its lenders, until its job is filed" {
+  before = sample_after(db => {
+    show(edit db, "jonas", ["alder"])
+    translate(edit db)
+    if each(true, false) { finish(edit db) }
+  })
+
+  expect not is_allowed_from(before, "jonas", db => show(edit db, "jonas", ["cedar"]))
+  expect not is_allowed_from(
+    before,
+    each("jonas", "mia"),
+    db => db.showings.remove((1, "jonas", 0)),
+  )
+  expect not is_allowed_from(before, "mia", db => db.clients.remove("alder"))
+}

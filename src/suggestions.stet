@@ -4,15 +4,16 @@ import ./access { JobPass }
 import ./consent
 import ./matching/distance
 import ./matching/distance { Piece }
-import ./matching/ranking { Candidate, Match, Ranker, Shortlist, has_wording }
+import ./matching/ranking { Candidate, Match, Ranker, Shortlist, has_wording, most_shown }
 import ./state { Job, Pair, State }
 
 // `past` is the past sentence with its changes marked. Nothing here says whose pair it is, beyond
 // whether it's the job's own client's.
 pub data Suggestion { changes: Int, is_exact: Bool, is_own: Bool, past: List<Piece>, target: Text }
 
-// `count` is how many permitted matches there are, of which only the closest are shown.
-pub data Suggestions { key position: Int, count: Int, closest: List<Suggestion> }
+// `count` is how many permitted matches there are, of which only the closest are shown. Some of
+// those are held back if `is_waiting`, until the freelancer's page calls `work.open_matches`.
+pub data Suggestions { key position: Int, count: Int, closest: List<Suggestion>, is_waiting: Bool }
 
 // There's one for each pair that the job may use, and no other.
 pub spec fn candidates(db: State, job: Job) -> [Candidate] {
@@ -107,6 +108,7 @@ fn has_earlier_copy(db: State, pass: JobPass, id: Str, candidate: Candidate) -> 
 pub fn Suggestions.new(position: Int, sentence: Str, shortlist: Shortlist) -> Suggestions {
   claim result.position == position and result.count == shortlist.count
   claim result.closest.size == shortlist.closest.size
+  claim result.is_waiting == (shortlist.closest.size < min(3, shortlist.count))
   claim every i, suggestion in result.closest { suggestion.shows(shortlist.closest[i], sentence) }
 
   closest = shortlist.closest.map(found => Suggestion {
@@ -117,7 +119,8 @@ pub fn Suggestions.new(position: Int, sentence: Str, shortlist: Shortlist) -> Su
     target: found.candidate.target,
   })
 
-  Suggestions { position, count: shortlist.count, closest }
+  is_waiting = closest.size < min(most_shown, shortlist.count)
+  Suggestions { position, count: shortlist.count, closest, is_waiting }
 }
 
 pub spec fn Suggestion.shows(self, found: Match, sentence: Str) -> Bool {

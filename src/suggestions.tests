@@ -1,5 +1,5 @@
 import test_tabs { BrowserTab, css }
-import server/scenarios { anonymous, becomes_true, kill, start }
+import server/scenarios { anonymous, becomes_true, kill, start, wait }
 import ../share/languages { Languages }
 import ./agency { open_agency }
 import ./assignments { assign_job }
@@ -7,7 +7,7 @@ import ./clients { set_terms }
 import ./main { play }
 import ./memory { Entry, add_pair }
 import ./people { invited }
-import ./work
+import ./work { look }
 
 with scenarios
 
@@ -76,6 +76,40 @@ test "a match leaves an open screen as soon as its client forbids it" with test_
   })
 }
 
+test "a freelancer isn't sent a match until it's on record, and keeps those that are" {
+  play(() => {
+    agency = open_agency()
+    add_pair(agency.mia, agency.cedar, "Stop.", "Halt.")
+    number = agency.give_job(agency.alder, "Stop.")
+    _ = look(agency.jonas, number)
+    add_pair(agency.mia, agency.alder, "Stop.", "Stopp.")
+    set_terms(agency.mia, agency.birch, allows_reuse: true)
+    add_pair(agency.mia, agency.birch, "Stop.", "Anhalten.")
+
+    sent = copy agency.jonas.send(Server.work.matches(number, 1))[0]
+    targets = sent.closest.map(it => it.target)
+    expect sent.is_waiting and targets.has("Halt.") and not targets.has("Anhalten.")
+    expect agency.shown_targets(number) == ["Stopp.", "Anhalten.", "Halt."]
+    expect not look(agency.jonas, number)[0].is_waiting
+  })
+}
+
+test "a new match reaches an open screen in the end, whatever the network does" with test_tabs {
+  play(() => {
+    agency = open_agency()
+    tab = agency.jonas.open_tab("/jobs/{agency.give_job(agency.alder, "Stop.")}")
+    tab.set_network(each(:ok, :lost_request(100), :lost_reply(1), :late_request(5s)))
+    add_pair(agency.mia, agency.cedar, "Stop.", "Halt.")
+    expect becomes_true(1s, () => tab.is_visible("Halt.") or tab.is_visible("Getting matches…"))
+    wait(1m)
+    tab.set_network(:ok)
+    expect becomes_true(
+      1m,
+      () => tab.is_visible("Halt.") and not tab.is_visible("Getting matches…"),
+    )
+  })
+}
+
 test "nobody sees the text or the matches of a job that isn't theirs" {
   play(() => {
     (agency, (lena, lena_id)) = (open_agency(), invited("lena"))
@@ -97,8 +131,8 @@ test "the matches are the same for a manager, and after a restart" {
       add_pair(agency.mia, agency.cedar, "Close the {word}.", word)
     }
 
-    asking = Server.work.matches(agency.give_job(agency.alder, "Close the window."), 1)
-    first = agency.jonas.send(asking)
+    number = agency.give_job(agency.alder, "Close the window.")
+    (first, asking) = (look(agency.jonas, number), Server.work.matches(number, 1))
     expect first[0].closest.map(suggestion => suggestion.target) == ["box", "door", "gate"]
     kill()
     start([])

@@ -8,6 +8,7 @@ import ./access { JobPass }
 import ./jobs { Summary }
 import ./lending
 import ./matching/ranking { Shortlist }
+import ./showings
 import ./suggestions { Suggestions }
 import ./state { Sentence, State }
 
@@ -57,12 +58,17 @@ export query matches(user: User, db: State, number: Int, page: Int) -> List<Sugg
     succeeds
   }
 
-  // What's sent for each position is that sentence's matches, among all that the job may use.
+  // What's sent for each position is that sentence's matches, among all that the job may use. A
+  // freelancer gets just those that are on record.
   claim if succeeds and db.jobs.row(number) is some(job) {
     every found in result {
       db.sentences.row((number, found.position)) is some(sentence) and any shortlist: Shortlist {
         shortlist.is_right_for(state.inside(sentence.source), suggestions.candidates(db, job))
-          and found == Suggestions(found.position, state.inside(sentence.source), shortlist)
+          and found == Suggestions(
+            found.position,
+            state.inside(sentence.source),
+            visible_part(db, user, number, found.position, shortlist),
+          )
       }
     }
   }
@@ -70,14 +76,34 @@ export query matches(user: User, db: State, number: Int, page: Int) -> List<Sugg
   pass = access.open_job(db, user, number)
   rows = rows_on(db, pass, page)
   shortlists = suggestions.shortlists(db, pass, rows.map(row => row.source))
-  List.filled_by(rows.size, i => Suggestions(rows[i].position, rows[i].source, shortlists[i]))
+  List.filled_by(rows.size, i => {
+    visible = visible_part(db, user, number, rows[i].position, shortlists[i])
+    Suggestions(rows[i].position, rows[i].source, visible)
+  })
+}
+
+fn visible_part(db: State, user: User, number: Int, position: Int, all: Shortlist) -> Shortlist {
+  if access.is_manager(user) { return copy all }
+  showings.recorded_part(all, showings.beside(db, number, user.id, position))
+}
+
+// Puts a page's matches on record as shown to the freelancer, after which `matches` gives them.
+export mutation open_matches(user: User, edit db: State, number: Int, page: Int) {
+  run in background
+
+  pass = access.job_to_translate(db, user, number)
+  rows = rows_on(db, pass, page)
+  for i, shortlist in suggestions.shortlists(db, pass, rows.map(row => row.source)) {
+    showings.record(edit db, pass, user.id, rows[i].position, shortlist)
+  }
 }
 
 // The page calls this as a translation is typed, so the text may be half written, or blank.
 export mutation write(user: User, edit db: State, number: Int, position: Int, typed: TextEdit) {
   run in background
 
-  // The sentence gains the lenders of the matches that it has now, and no others.
+  // The sentence gains the lenders of the matches that it has now, and of all that the freelancer
+  // has been shown beside it, and no others.
   claim if succeeds {
     opened = access.open_job(old db, user, number)
     (old db).sentences.row((number, position)) is some(was)
@@ -85,7 +111,8 @@ export mutation write(user: User, edit db: State, number: Int, position: Int, ty
       and gains_lenders(
         was,
         saved,
-        suggestions.lenders_beside(old db, opened, state.inside(was.source)),
+        suggestions.lenders_beside(old db, opened, state.inside(was.source))
+          + showings.beside(old db, number, user.id, position).flat_map(shown => shown.lender_ids),
       )
   }
 
@@ -105,6 +132,10 @@ export mutation write(user: User, edit db: State, number: Int, position: Int, ty
   sentence.translation = Private(state.owner_for_job(number), translation)
   lender_ids = suggestions.lenders_beside(db, pass, pass.read(sentence.source))
   lending.add_lenders(edit sentence.lender_ids, lender_ids)
+  for shown in showings.beside(db, number, user.id, position) {
+    lending.add_lenders(edit sentence.lender_ids, shown.lender_ids)
+  }
+
   db.sentences.put((number, position), sentence)
 }
 

@@ -11,6 +11,7 @@ with scenarios
 
 // Gets the matches for a job's first page, as its freelancer's page would.
 pub fn look(freelancer: TestClient, number: Int) -> List<Suggestions> {
+  freelancer.send(Server.work.open_matches(number, 1))
   freelancer.send(Server.work.matches(number, 1))
 }
 

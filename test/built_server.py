@@ -39,6 +39,11 @@ class Person:
         print(f"{name}: {(time.monotonic() - started) * 1000:.0f} ms")
         return result
 
+    def look(self, number, page):
+        """Gets a page's matches, as a freelancer's screen does."""
+        self.timed_call("work/open_matches", number=number, page=page)
+        return self.timed_call("work/matches", number=number, page=page)
+
 
 def wait_for(attempt):
     for _ in range(600):

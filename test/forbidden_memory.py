@@ -38,7 +38,7 @@ def carry_out_job(manager, freelancer, client_id, languages):
     freelancer_id = manager.call("assignments/freelancers", number=number)[0]["id"]
     manager.call("assignments/assign", seen={"number": number, "revision": 1}, freelancer_id=freelancer_id)
 
-    matches = freelancer.timed_call("work/matches", number=number, page=1)
+    matches = freelancer.look(number, page=1)
     typed = {"text": "Zu.", "id": {"run_id": "first", "number": 1}, "revision": 0, "typed_over": []}
     freelancer.timed_call("work/write", number=number, position=0, typed=typed)
     freelancer.call("handover/finish", seen={"number": number, "revision": 2})

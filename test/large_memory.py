@@ -64,7 +64,7 @@ def check(manager):
     seen = {"number": number, "revision": 1}
     manager.call("assignments/assign", seen=seen, freelancer_id=freelancer_id)
 
-    last_page = freelancer.timed_call("work/matches", number=number, page=100)
+    last_page = freelancer.look(number, page=100)
     assert len(last_page) == 20
     for found in last_page[:3]:
         expected = expected_matches(themes[found["position"]], own, lent | more_lent)

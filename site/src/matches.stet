@@ -39,7 +39,9 @@ pub view MatchList(
         <p class="target" dir="auto" lang={languages.target.code}>{suggestion.target}</p>
       </div>
     }
-    if found.count == 0 {
+    if found.is_waiting {
+      <small class="muted match-count">"Getting matches…"</small>
+    } else if found.count == 0 {
       <small class="muted match-count">"No matches"</small>
     } else if found.count > found.closest.size {
       <small class="muted match-count">

@@ -2,6 +2,7 @@
 import calls
 import icons { Icon }
 import router
+import tab
 import typing
 import widgets/dialog
 import widgets/menus
@@ -22,6 +23,18 @@ pub view Workbench(sheet: Sheet, suggestions: List<Suggestions>) {
 
   // The sentence that gets the focus once its page has loaded.
   var awaited_position: Int? = none
+
+  // The server holds a match back until it has recorded that this freelancer is being shown it.
+  task open_matches {
+    run while tab.visible and suggestions.any(it => it.is_waiting)
+    restart on suggestions
+
+    loop {
+      // The page already says when the server can't be reached, or the job has been taken away.
+      _ = await Server.work.open_matches(@job.number, sheet.page) catch _ {}
+      await sleep(5s)
+    }
+  }
 
   fn go_to(position: Int, on_page: Int) {
     if on_page == sheet.page { return focus_translation(position) }

@@ -1,0 +1,44 @@
+// The record of the matches that each freelancer has been shown. A freelancer is only sent a match
+// that's on record, so a save can tell what it was written beside, whatever has changed since.
+import ./access { JobPass }
+import ./matching/ranking { Candidate, Shortlist }
+import ./state { Showing, ShownMatch, State }
+
+// All that a freelancer has been shown beside one sentence.
+pub fn beside(db: State, number: Int, freelancer_id: Str, position: Int) -> List<ShownMatch> {
+  db.showings.get((number, freelancer_id, position))?.matches else []
+}
+
+// What the record has to say of a match.
+pub fn entry_for(candidate: Candidate) -> ShownMatch {
+  ShownMatch { lender_ids: candidate.lender_ids }
+}
+
+// Leaves out the matches that aren't on record yet.
+pub fn recorded_part(shortlist: Shortlist, shown: [ShownMatch]) -> Shortlist {
+  closest = shortlist.closest.filter(found => is_on_record(entry_for(found.candidate), shown))
+  Shortlist { ..shortlist, closest }
+}
+
+fn is_on_record(entry: ShownMatch, shown: [ShownMatch]) -> Bool {
+  shown.any(it => it.covers(entry))
+}
+
+pub fn record(
+  edit db: State,
+  pass: JobPass,
+  freelancer_id: Str,
+  position: Int,
+  shortlist: Shortlist,
+) {
+  shown = beside(db, pass.number, freelancer_id, position)
+  entries = shortlist.closest.map(found => entry_for(found.candidate))
+  unrecorded = entries.filter(entry => not is_on_record(entry, shown))
+  if unrecorded.is_empty() { return }
+  db.showings.put((pass.number, freelancer_id, position), Showing { matches: shown + unrecorded })
+}
+
+// For a job in which nothing more can be written.
+pub fn forget(edit db: State, number: Int) {
+  for key in db.showings.all().under(number).keys() { db.showings.remove(key) }
+}
