@@ -12,7 +12,7 @@ import ./jobs { standing, summary }
 import ./main { play }
 import ./memory { add_pair, all_pairs }
 import ./people { invited }
-import ./work { translate }
+import ./work { first_draft, translate }
 
 with scenarios
 
@@ -20,6 +20,9 @@ const red = "Close the red valve first."
 const rot = "Zuerst das rote Ventil schließen."
 const blue = "Close the blue valve first."
 const blau = "Zuerst das blaue Ventil schließen."
+const thanks = "Thank you for your order."
+const danke = "Danke für Ihre Bestellung."
+const supply = "Begin by shutting off the supply."
 
 // Here everyone shares, except that Alder names Cedar as a competitor.
 fn open_sharing_agency() -> Agency {
@@ -145,5 +148,70 @@ test "nor does one that came and went while the freelancer was offline" with tes
     expect becomes_true(2m, () => summary(agency.mia, number).untranslated_count == 0)
     finish_and_file(agency, number)
     expect lenders_of(agency, blue).is_empty()
+  })
+}
+
+// ## A match that's copied into another sentence
+
+test "a match that's copied into another sentence takes its lender along" with test_tabs {
+  play(() => {
+    agency = agency_with_alders_red_pair()
+    number = agency.give_job(agency.birch, "{blue}\n{supply}\n{thanks}")
+    _ = open_page(agency, number)
+    for position, text in [blau, "zuerst das rote Ventil schließen!", danke] {
+      translate(agency.jonas, number, position, text)
+    }
+
+    finish_and_file(agency, number)
+    expect [blue, supply].all(it => lenders_of(agency, it) == ["Alder"])
+    expect lenders_of(agency, thanks).is_empty()
+    expect [blue, supply, thanks].map(it => count_for(agency, agency.cedar, it)) == [0, 0, 1]
+  })
+}
+
+// Birch's job has the blue sentence on its first page, and the one about the supply on its second.
+fn give_long_job(agency: Agency) -> Int {
+  agency.give_job(agency.birch, "{blue}\n{"Go.\n".repeat(19)}{supply}")
+}
+
+fn finish_long_job(agency: Agency, number: Int) {
+  for position in 0..20 { agency.jonas.send(first_draft(number, position, "Los.")) }
+  finish_and_file(agency, number)
+}
+
+test "so does one from another page, though it has gone, or is only shown afterward"
+    with test_tabs {
+  play(() => {
+    agency = agency_with_alders_red_pair()
+    (number, is_shown_first) = (give_long_job(agency), each(true, false))
+    if not is_shown_first { agency.jonas.send(first_draft(number, 20, rot)) }
+    open_page(agency, number).close()
+    agency.mia.send(Server.memory.delete(Seen.of(all_pairs(agency.mia))))
+    if is_shown_first { agency.jonas.send(first_draft(number, 20, rot)) }
+    finish_long_job(agency, number)
+    expect lenders_of(agency, supply) == ["Alder"] and lenders_of(agency, "Go.").is_empty()
+  })
+}
+
+test "the same words aren't a copy if the freelancer never opened the match's page" with test_tabs {
+  play(() => {
+    agency = agency_with_alders_red_pair()
+    number = give_long_job(agency)
+    _ = open_page(agency, number, page: 2)
+    agency.jonas.send(first_draft(number, 20, rot))
+    finish_long_job(agency, number)
+    expect lenders_of(agency, supply).is_empty()
+  })
+}
+
+test "a translation with no words isn't a copy of a match with none" with test_tabs {
+  play(() => {
+    agency = open_sharing_agency()
+    add_pair(agency.mia, agency.alder, red, "—")
+    number = agency.give_job(agency.birch, "{blue}\n***")
+    _ = open_page(agency, number)
+    for position, text in [blau, "***"] { translate(agency.jonas, number, position, text) }
+    finish_and_file(agency, number)
+    expect lenders_of(agency, "***").is_empty()
   })
 }
