@@ -19,7 +19,7 @@ with scenarios
 // With so few of everything, sentences often match, tie and repeat.
 type Firm = alder | birch | cedar
 type Word = red | blue
-type Target = rot | blau
+type Target = rot | blau | lila
 type Position = Int where 0 <= it <= 1
 data Source { first: Word, second: Word }
 type Sharing = with_nobody | with_all | all_but(Firm)
@@ -107,13 +107,30 @@ fn Model.look(edit self, firm: Firm) {
     closest = @matches(firm, @jobs[Int(firm)][position].source).first_items(3)
     @jobs[Int(firm)][position].seen += closest
   }
+
+  @trace_copies(firm)
 }
 
 fn Model.save(edit self, firm: Firm, position: Position, target: Target) {
   was = copy @jobs[Int(firm)][position]
   beside = @matches(firm, was.source).first_items(3) + was.seen
-  lenders = once_each(was.lenders + beside.flat_map(pair => pair.others_than(firm)))
-  @jobs[Int(firm)][position] = ModelSentence { ..was, target, lenders }
+  @jobs[Int(firm)][position].target = target
+  @write_beside(firm, position, beside)
+  @trace_copies(firm)
+}
+
+// A translation with the words of a match that was seen anywhere in its job was written beside it.
+fn Model.trace_copies(edit self, firm: Firm) {
+  seen = @jobs[Int(firm)].flat_map(sentence => sentence.seen)
+  for position in 0..2 {
+    target = @jobs[Int(firm)][position].target
+    @write_beside(firm, position, seen.filter(pair => pair.target == target))
+  }
+}
+
+fn Model.write_beside(edit self, firm: Firm, position: Position, pairs: [ModelPair]) {
+  edit sentence = @jobs[Int(firm)][position]
+  sentence.lenders = once_each(sentence.lenders + pairs.flat_map(pair => pair.others_than(firm)))
 }
 
 fn Model.file(edit self, firm: Firm) {
@@ -147,14 +164,18 @@ data Run {
   model: Model = Model {},
 }
 
-// Each firm starts with a pair that matches a sentence of every job.
+// Each firm starts with a pair that matches a sentence of every job. In Birch's job, the other
+// sentence matches only Birch's own.
 fn start_run() -> Run {
   (mia, (jonas, jonas_id)) = (signed_in("admin"), invited("jonas"))
   client_ids = Firm.all.map(firm => add_sharing_client(mia, firm.name))
   var run = Run { mia, jonas, jonas_id, client_ids }
   (reds, mixed) = (Source { first: :red, second: :red }, Source { first: :red, second: :blue })
   for firm in Firm.all {
-    run.open_job(firm, [reds, mixed])
+    run.open_job(firm, [
+      reds,
+      if firm == :birch { Source { first: :blue, second: :blue } } else { mixed },
+    ])
     run.perform(:add(firm, if firm == :birch { mixed } else { reds }, :rot))
   }
 
