@@ -1,6 +1,6 @@
 // Whose sentences may be used for whose jobs.
 import ./consent
-import ./state { Job, Pair, State }
+import ./state { Job, Pair, Sentence, ShownMatch, State }
 
 // Whether one client's sentences may be shown beside another's job.
 pub fn may_lend(db: State, lender_id: Str, borrower_id: Str) -> Bool {
@@ -30,6 +30,11 @@ pub fn permits(db: State, job: Job, pair: Pair) -> Bool {
   pair.languages == job.languages
     and may_lend(db, pair.client_id(), job.client_id)
     and pair.lender_ids.all(id => may_lend(db, id, job.client_id))
+}
+
+// Puts a sentence on the terms of these matches.
+pub fn write_beside(edit sentence: Sentence, matches: [ShownMatch]) {
+  add_lenders(edit sentence.lender_ids, matches.flat_map(it => it.lender_ids))
 }
 
 // Adds those that aren't listed yet.

@@ -1,7 +1,9 @@
 // The record of the matches that each freelancer has been shown. A freelancer is only sent a match
 // that's on record, so a save can tell what it was written beside, whatever has changed since.
 import ./access { JobPass }
+import ./lending
 import ./matching/ranking { Candidate, Shortlist }
+import ./matching/words
 import ./state { Showing, ShownMatch, State }
 
 // All that a freelancer has been shown beside one sentence.
@@ -9,9 +11,31 @@ pub fn beside(db: State, number: Int, freelancer_id: Str, position: Int) -> List
   db.showings.get((number, freelancer_id, position))?.matches else []
 }
 
+// All that they've been shown anywhere in the job.
+pub fn in_job(db: State, number: Int, freelancer_id: Str) -> List<ShownMatch> {
+  db.showings.all().under((number, freelancer_id)).values().flat_map(showing => showing.matches)
+}
+
+// Those of the matches that have this translation's words.
+pub fn originals(translation: Str, shown: [ShownMatch]) -> List<ShownMatch> {
+  fingerprint = words.fingerprint(translation) else return []
+  shown.filter(it => it.fingerprint == fingerprint)
+}
+
+// Counts each of the job's translations as written beside any of these matches that has its words.
+pub fn trace_copies(edit db: State, pass: JobPass, shown: [ShownMatch]) {
+  for key in db.sentences.all().under(pass.number).keys() {
+    var sentence = db.sentences.get(key) else panic("it has just been found")
+    copied = originals(pass.read(sentence.translation).text, shown)
+    if copied.is_empty() { continue }
+    lending.write_beside(edit sentence, copied)
+    db.sentences.put(key, sentence)
+  }
+}
+
 // What the record has to say of a match.
 pub fn entry_for(candidate: Candidate) -> ShownMatch {
-  ShownMatch { lender_ids: candidate.lender_ids }
+  ShownMatch { fingerprint: words.fingerprint(candidate.target), lender_ids: candidate.lender_ids }
 }
 
 // Leaves out the matches that aren't on record yet.

@@ -169,12 +169,12 @@ pub SentenceIndexes is store.Indexes<(Int, Int), Sentence> {
   }
 }
 
-// What's kept of a match that a freelancer has been shown.
-pub data ShownMatch { lender_ids: List<Text> }
+// What's kept of a match that a freelancer has been shown. `fingerprint` is its translation's.
+pub data ShownMatch { fingerprint: u64?, lender_ids: List<Text> }
 
 // Whether this says all that the other does.
 pub fn ShownMatch.covers(self, other: ShownMatch) -> Bool {
-  other.lender_ids.all(id => @lender_ids.has(id))
+  @fingerprint == other.fingerprint and other.lender_ids.all(id => @lender_ids.has(id))
 }
 
 // Every match that one freelancer has been shown beside one sentence.

@@ -167,7 +167,9 @@ test "a lender is a client" {
 }
 
 fn show(edit db: State, freelancer_id: Str, lender_ids: List<Text>) {
-  db.showings.put((1, freelancer_id, 0), Showing { matches: [ShownMatch { lender_ids }] })
+  db.showings.put((1, freelancer_id, 0), Showing {
+    matches: [ShownMatch { fingerprint: 1, lender_ids }],
+  })
 }
 
 test "a match is only shown to a job's freelancer, until it's finished" {

@@ -96,6 +96,10 @@ export mutation open_matches(user: User, edit db: State, number: Int, page: Int)
   for i, shortlist in suggestions.shortlists(db, pass, rows.map(row => row.source)) {
     showings.record(edit db, pass, user.id, rows[i].position, shortlist)
   }
+
+  // A translation counts as a copy whether it's saved before its original is shown, or after.
+  shown = rows.flat_map(row => showings.beside(db, number, user.id, row.position))
+  showings.trace_copies(edit db, pass, shown)
 }
 
 // The page calls this as a translation is typed, so the text may be half written, or blank.
@@ -103,7 +107,7 @@ export mutation write(user: User, edit db: State, number: Int, position: Int, ty
   run in background
 
   // The sentence gains the lenders of the matches that it has now, and of all that the freelancer
-  // has been shown beside it, and no others.
+  // has been shown beside it or with its words, and no others.
   claim if succeeds {
     opened = access.open_job(old db, user, number)
     (old db).sentences.row((number, position)) is some(was)
@@ -112,7 +116,12 @@ export mutation write(user: User, edit db: State, number: Int, position: Int, ty
         was,
         saved,
         suggestions.lenders_beside(old db, opened, state.inside(was.source))
-          + showings.beside(old db, number, user.id, position).flat_map(shown => shown.lender_ids),
+          + (
+            showings.beside(old db, number, user.id, position) + showings.originals(
+              state.inside(saved.translation).text,
+              showings.in_job(old db, number, user.id),
+            )
+          ).flat_map(shown => shown.lender_ids),
       )
   }
 
@@ -129,13 +138,11 @@ export mutation write(user: User, edit db: State, number: Int, position: Int, ty
 
   var translation = pass.read(sentence.translation)
   translation.apply(typed)
-  sentence.translation = Private(state.owner_for_job(number), translation)
+  sentence.translation = Private(state.owner_for_job(number), copy translation)
   lender_ids = suggestions.lenders_beside(db, pass, pass.read(sentence.source))
   lending.add_lenders(edit sentence.lender_ids, lender_ids)
-  for shown in showings.beside(db, number, user.id, position) {
-    lending.add_lenders(edit sentence.lender_ids, shown.lender_ids)
-  }
-
+  copied = showings.originals(translation.text, showings.in_job(db, number, user.id))
+  lending.write_beside(edit sentence, showings.beside(db, number, user.id, position) + copied)
   db.sentences.put((number, position), sentence)
 }
 

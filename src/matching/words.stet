@@ -1,6 +1,7 @@
 // What counts as a word. Case and punctuation don't count, but accents and symbols such as € do,
 // and so do a number's sign and its leading point.
 import unicode
+import xxh
 
 // ## What a reader sees
 
@@ -162,6 +163,13 @@ pub fn count(sentence: Str) -> Size { spans(as_read(sentence)).size }
 pub fn keys(sentence: Str) -> List<Text> {
   packed = PackedKeys(sentence)
   packed.spans.map(span => Text(packed.key_at(span)))
+}
+
+// Two texts with the same words have the same fingerprint, and two others hardly ever do. A text with
+// no words has none.
+pub fn fingerprint(text: Str) -> u64? {
+  found = keys(text)
+  if found.is_empty() { none } else { xxh.xxh64(found.join(" ")) }
 }
 
 // Gives each key's number, without making a text for each, since the whole memory goes through
