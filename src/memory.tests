@@ -17,6 +17,11 @@ pub fn all_pairs(manager: TestClient) -> List<ShownPair> {
   manager.send(Server.memory.list(Query {})).rows.map(listed => listed.pair)
 }
 
+// The call that corrects a pair's client.
+pub fn moving(pair: ShownPair, client_id: Str) -> calls.ExportCall<Entry> {
+  Server.memory.update(pair.id, Edit.of(pair.entry, Entry { ..pair.entry, client_id }))
+}
+
 fn listed_sentences(tab: BrowserTab) -> List<Text> { tab.texts(css("td [lang=en]")) }
 
 test "a manager enters a run of pairs, corrects one and deletes another" with test_tabs {

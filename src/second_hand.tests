@@ -1,6 +1,7 @@
 // A client's words mustn't reach its competitor by way of someone else's job.
 import calls { Seen }
-import test_tabs { BrowserTab }
+import tasks
+import test_tabs { BrowserTab, css }
 import extra/data_table { Query }
 import server/scenarios { becomes_true, kill, start, wait }
 import ./account { signed_in }
@@ -10,9 +11,9 @@ import ./clients { add_sharing_client, delete_client, set_terms }
 import ./handover { finish_job }
 import ./jobs { standing, summary }
 import ./main { play }
-import ./memory { add_pair, all_pairs }
+import ./memory { ShownPair, add_pair, all_pairs, moving }
 import ./people { invited }
-import ./work { first_draft, translate }
+import ./work { first_draft, look, translate }
 
 with scenarios
 
@@ -23,6 +24,8 @@ const blau = "Zuerst das blaue Ventil schließen."
 const thanks = "Thank you for your order."
 const danke = "Danke für Ihre Bestellung."
 const supply = "Begin by shutting off the supply."
+const tap = "Close the blue tap slowly."
+const hahn = "Den blauen Hahn langsam schließen."
 
 // Here everyone shares, except that Alder names Cedar as a competitor.
 fn open_sharing_agency() -> Agency {
@@ -213,5 +216,125 @@ test "a translation with no words isn't a copy of a match with none" with test_t
     for position, text in [blau, "***"] { translate(agency.jonas, number, position, text) }
     finish_and_file(agency, number)
     expect lenders_of(agency, "***").is_empty()
+  })
+}
+
+// ## A pair that was entered under the wrong client
+
+// Also gives Dogwood's id.
+fn agency_with_dogwoods_red_pair() -> (Agency, Text) {
+  agency = open_sharing_agency()
+  dogwood = add_sharing_client(agency.mia, "Dogwood")
+  add_pair(agency.mia, dogwood, red, rot)
+  (agency, dogwood)
+}
+
+fn pair_for(agency: Agency, sentence: Str) -> ShownPair {
+  copy (all_pairs(agency.mia).first_where(it => it.entry.source == sentence)
+    else panic("no such pair"))
+}
+
+fn move_pair(agency: Agency, sentence: Str, client_id: Str) {
+  _ = agency.mia.send(moving(pair_for(agency, sentence), client_id))
+}
+
+// Gives Jonas a job, which he opens and translates. Returns its number.
+fn translated_job(agency: Agency, client_id: Str, lines: [(Str, Str)]) -> Int {
+  number = agency.give_job(client_id, lines.map(line => Text(line.0)).join("\n"))
+  _ = look(agency.jonas, number)
+  for position, line in lines { translate(agency.jonas, number, position, line.1) }
+  number
+}
+
+test "a pair's new client becomes a lender of what was written from it, and from that"
+    with test_tabs {
+  play(() => {
+    (agency, _) = agency_with_dogwoods_red_pair()
+    finish_and_file(agency, translated_job(agency, agency.birch, [(blue, blau), (thanks, danke)]))
+    number = translated_job(agency, agency.birch, [(tap, hahn)])
+    expect agency.shown_targets(number) == [blau]
+    finish_and_file(agency, number)
+
+    move_pair(agency, red, agency.alder)
+    expect agency.mia.open_tab("/memory").texts(css(".lenders"))
+      == ["Also on the terms of Alder and Dogwood", "Also on the terms of Alder and Dogwood"]
+    expect lenders_of(agency, thanks).is_empty()
+    expect [blue, tap, thanks].map(it => count_for(agency, agency.cedar, it)) == [0, 0, 1]
+  })
+}
+
+test "so it does in the wrong client's own job, which isn't in the memory yet" {
+  play(() => {
+    (agency, dogwood) = agency_with_dogwoods_red_pair()
+    number = translated_job(agency, dogwood, [(blue, blau)])
+    is_finished = each(true, false)
+    if is_finished { finish_job(agency.jonas, number) }
+    move_pair(agency, red, agency.alder)
+    if not is_finished { finish_job(agency.jonas, number) }
+    _ = agency.mia.send(Server.handover.file(standing(agency.mia, number)))
+    expect lenders_of(agency, blue) == ["Alder"]
+    expect count_for(agency, agency.cedar, blue) == 0 and count_for(agency, dogwood, blue) == 2
+  })
+}
+
+test "so it does past a pair and a job that have been deleted, and for a save that comes later" {
+  play(() => {
+    (agency, _) = agency_with_dogwoods_red_pair()
+    first = translated_job(agency, agency.birch, [(blue, blau)])
+    finish_and_file(agency, first)
+    (number, is_saved_first) = (agency.give_job(agency.birch, tap), each(true, false))
+    _ = look(agency.jonas, number)
+    if is_saved_first { translate(agency.jonas, number, 0, hahn) }
+    agency.mia.send(Server.memory.delete(Seen.of(List.filled(1, pair_for(agency, blue)))))
+    agency.mia.send(Server.jobs.delete(standing(agency.mia, first)))
+
+    move_pair(agency, red, agency.alder)
+    if not is_saved_first { translate(agency.jonas, number, 0, hahn) }
+    finish_and_file(agency, number)
+    expect lenders_of(agency, tap) == ["Alder", "Dogwood"]
+  })
+}
+
+test "so it does if the move and the save come at the same moment" {
+  play(() => {
+    (agency, _) = agency_with_dogwoods_red_pair()
+    number = agency.give_job(agency.cedar, blue)
+    _ = look(agency.jonas, number)
+    correcting = moving(pair_for(agency, red), agency.alder)
+    simulate(only: [], () => {
+      replies = tasks.map_index(2, i => match i {
+        0 => agency.jonas.post_call(first_draft(number, 0, blau))
+        else => agency.mia.post_call(correcting)
+      })
+
+      expect replies.all(reply => reply.status() < 300)
+      finish_and_file(agency, number)
+      expect lenders_of(agency, blue) == ["Alder", "Dogwood"]
+    })
+  })
+}
+
+test "what was written from the wrong client's other pairs doesn't change" {
+  play(() => {
+    (agency, dogwood) = agency_with_dogwoods_red_pair()
+    add_pair(agency.mia, dogwood, "Thank you for your call.", "Danke für Ihren Anruf.")
+    finish_and_file(agency, translated_job(agency, agency.birch, [(blue, blau), (thanks, danke)]))
+    move_pair(agency, red, agency.alder)
+    expect lenders_of(agency, thanks) == ["Dogwood"] and lenders_of(agency, red).is_empty()
+  })
+}
+
+test "a translation that was written beside its own client's match stays on those terms if it's moved" {
+  play(() => {
+    (agency, _) = agency_with_dogwoods_red_pair()
+    is_corrected_first = each(true, false)
+    if is_corrected_first { move_pair(agency, red, agency.alder) }
+    finish_and_file(agency, translated_job(agency, agency.alder, [(blue, blau), (thanks, danke)]))
+    if not is_corrected_first { move_pair(agency, red, agency.alder) }
+    expect not lenders_of(agency, blue).has("Alder")
+
+    for sentence in [blue, thanks] { move_pair(agency, sentence, agency.birch) }
+    expect lenders_of(agency, blue).has("Alder")
+    expect [blue, thanks].map(it => count_for(agency, agency.cedar, it)) == [0, 1]
   })
 }
