@@ -9,7 +9,7 @@ import ./clients { add_sharing_client, set_terms }
 import ./handover { finish_job }
 import ./jobs { add_job, standing }
 import ./main { play }
-import ./memory { add_pair, all_pairs }
+import ./memory { add_pair, all_pairs, moving }
 import ./people { invited }
 import ./suggestions { Suggestions }
 import ./work { look, translate }
@@ -21,6 +21,7 @@ type Firm = alder | birch | cedar
 type Word = red | blue
 type Target = rot | blau | lila
 type Position = Int where 0 <= it <= 1
+type Age = Int where 0 <= it <= 4  // of a pair, where 0 is the oldest
 data Source { first: Word, second: Word }
 type Sharing = with_nobody | with_all | all_but(Firm)
 
@@ -28,6 +29,8 @@ type Sharing = with_nobody | with_all | all_but(Firm)
 type Step =
   | add(Firm, Source, Target)
   | delete_oldest
+  | delete_newest
+  | move(age: Age, to: Firm)
   | share(Firm, Sharing)
   | look(Firm)
   | save(Firm, Position, Target)
@@ -44,25 +47,41 @@ fn Source.changes_to(self, other: Source) -> Int {
 
 // ## The model
 
-data ModelPair { owner: Firm, source: Source, target: Target, lenders: List<Firm> = [] }
+// `lenders` may have the owner too. `ancestors` has the id of each pair that it was written beside,
+// and of all of theirs.
+data ModelPair {
+  id: Int,
+  owner: Firm,
+  source: Source,
+  target: Target,
+  lenders: List<Firm> = [],
+  ancestors: List<Int> = [],
+}
+
+// A match as it was shown. `lineage` is its pair's id, with those of that pair's ancestors.
+data ModelMatch { target: Target, firms: List<Firm>, lineage: List<Int> }
 
 // `seen` is every match that the freelancer has been shown for it.
 data ModelSentence {
   source: Source,
   target: Target? = none,
   lenders: List<Firm> = [],
-  seen: List<ModelPair> = [],
+  ancestors: List<Int> = [],
+  seen: List<ModelMatch> = [],
 }
 
 data Model {
   sharing: List<Sharing> = [:with_all, :with_all, :with_all],  // by firm
   jobs: List<List<ModelSentence>> = [[], [], []],              // by firm
   pairs: List<ModelPair> = [],                                 // oldest first
+  last_id: Int = 0,
 }
 
-fn ModelPair.others_than(self, firm: Firm) -> List<Firm> {
-  (@lenders + [@owner]).filter(other => other != firm)
-}
+fn ModelPair.other_lenders(self) -> List<Firm> { @lenders.filter(firm => firm != @owner) }
+
+fn ModelPair.firms(self) -> List<Firm> { @other_lenders() + [@owner] }
+
+fn ModelPair.others_than(self, firm: Firm) -> List<Firm> { @firms().filter(other => other != firm) }
 
 fn Model.lends(self, lender: Firm, borrower: Firm) -> Bool {
   match @sharing[Int(lender)] {
@@ -98,13 +117,21 @@ fn Model.matches(self, firm: Firm, source: Source) -> List<ModelPair> {
   firsts
 }
 
+fn Model.closest(self, firm: Firm, source: Source) -> List<ModelMatch> {
+  @matches(firm, source).first_items(3).map(pair => ModelMatch {
+    target: pair.target,
+    firms: pair.firms(),
+    lineage: pair.ancestors + [pair.id],
+  })
+}
+
 fn Model.has(self, owner: Firm, source: Source, target: Target) -> Bool {
   @pairs.any(pair => (pair.owner, pair.source, pair.target) == (owner, source, target))
 }
 
 fn Model.look(edit self, firm: Firm) {
   for position in 0..2 {
-    closest = @matches(firm, @jobs[Int(firm)][position].source).first_items(3)
+    closest = @closest(firm, @jobs[Int(firm)][position].source)
     @jobs[Int(firm)][position].seen += closest
   }
 
@@ -113,7 +140,7 @@ fn Model.look(edit self, firm: Firm) {
 
 fn Model.save(edit self, firm: Firm, position: Position, target: Target) {
   was = copy @jobs[Int(firm)][position]
-  beside = @matches(firm, was.source).first_items(3) + was.seen
+  beside = @closest(firm, was.source) + was.seen
   @jobs[Int(firm)][position].target = target
   @write_beside(firm, position, beside)
   @trace_copies(firm)
@@ -124,13 +151,36 @@ fn Model.trace_copies(edit self, firm: Firm) {
   seen = @jobs[Int(firm)].flat_map(sentence => sentence.seen)
   for position in 0..2 {
     target = @jobs[Int(firm)][position].target
-    @write_beside(firm, position, seen.filter(pair => pair.target == target))
+    @write_beside(firm, position, seen.filter(it => it.target == target))
   }
 }
 
-fn Model.write_beside(edit self, firm: Firm, position: Position, pairs: [ModelPair]) {
+fn Model.write_beside(edit self, firm: Firm, position: Position, matches: [ModelMatch]) {
   edit sentence = @jobs[Int(firm)][position]
-  sentence.lenders = once_each(sentence.lenders + pairs.flat_map(pair => pair.others_than(firm)))
+  sentence.lenders = once_each(sentence.lenders + matches.flat_map(it => it.firms))
+  sentence.ancestors += matches.flat_map(it => it.lineage)
+}
+
+fn Model.new_id(edit self) -> Int {
+  @last_id += 1
+  @last_id
+}
+
+fn Model.move(edit self, age: Age, firm: Firm) {
+  @pairs[age].owner = firm
+  id = @pairs[age].id
+  for edit pair in @pairs {
+    if pair.ancestors.has(id) { pair.lenders = once_each(pair.lenders + [firm]) }
+  }
+
+  for edit job in @jobs {
+    for edit sentence in job {
+      if sentence.ancestors.has(id) { sentence.lenders = once_each(sentence.lenders + [firm]) }
+      for edit seen in sentence.seen {
+        if seen.lineage.has(id) { seen.firms = once_each(seen.firms + [firm]) }
+      }
+    }
+  }
 }
 
 fn Model.file(edit self, firm: Firm) {
@@ -140,7 +190,8 @@ fn Model.file(edit self, firm: Firm) {
     if @has(firm, source, target) { continue }
     copies = sentences.filter(it => it.source == source and it.target == target)
     lenders = once_each(copies.flat_map(it => it.lenders))
-    @pairs.push(ModelPair { owner: firm, source, target, lenders })
+    (id, ancestors) = (@new_id(), copies.flat_map(it => it.ancestors))
+    @pairs.push(ModelPair { id, owner: firm, source, target, lenders, ancestors })
   }
 }
 
@@ -194,11 +245,22 @@ fn Run.perform(edit self, step: Step) {
   match step {
     :add(firm, source, target) => if not @model.has(firm, source, target) {
       add_pair(@mia, @client_ids[Int(firm)], source.text(), target.name)
-      @model.pairs.push(ModelPair { owner: firm, source, target })
+      id = @model.new_id()
+      @model.pairs.push(ModelPair { id, owner: firm, source, target })
     }
     :delete_oldest => if all_pairs(@mia).last() is some(oldest) {
       @mia.send(Server.memory.delete(Seen.of(List.filled(1, oldest))))
       @model.pairs.remove(0)
+    }
+    :delete_newest => if all_pairs(@mia).first() is some(newest) {
+      @mia.send(Server.memory.delete(Seen.of(List.filled(1, newest))))
+      _ = @model.pairs.pop()
+    }
+    :move(age, firm) => {
+      ModelPair { source, target, .. } = copy (@model.pairs.get(age) else return)
+      if @model.has(firm, source, target) { return }
+      _ = @mia.send(moving(all_pairs(@mia).reversed()[age], @client_ids[Int(firm)]))
+      @model.move(age, firm)
     }
     :share(firm, sharing) => {
       rivals = Firm.all.filter(other => other != firm and sharing == :all_but(other))
@@ -253,12 +315,17 @@ fn Run.compare(self) {
   listed = @mia.send(Server.memory.list(Query {})).rows.reversed()
   expect listed.map(it => (it.client_name, Text(it.pair.entry.source), it.lender_names))
     == @model.pairs.map(pair => {
-      (Text(pair.owner.name), pair.source.text(), pair.lenders.map(it => Text(it.name)).sorted())
+      (
+        Text(pair.owner.name),
+        pair.source.text(),
+        pair.other_lenders().map(it => Text(it.name)).sorted(),
+      )
     })
 }
 
-test "matches and lenders follow the model, through saves, filing and changes of terms" (
+test "matches and lenders follow the model, through saves, filing, moves and changes of terms" (
   steps: Steps,
+  last_move: (Age, Firm),
 ) {
   set_time_limit(2m)
   play(() => {
@@ -273,5 +340,8 @@ test "matches and lenders follow the model, through saves, filing and changes of
       run.perform(:file(firm, next: [Source { first: :red, second: :red }; 2]))
       run.compare()
     }
+
+    run.perform(:move(last_move.0, last_move.1))
+    run.compare()
   })
 }
