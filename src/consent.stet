@@ -8,8 +8,10 @@ pub spec fn forbids(db: State, client_id: Str, job: Job) -> Bool {
   not client.terms.allows_reuse or any id in client.terms.competitor_ids { id == job.client_id }
 }
 
-// The clients whose words may be in a pair.
-pub spec fn contributors(pair: Pair) -> [Text] { pair.lender_ids + [pair.wording.owner] }
+// The clients whose words may be in a pair, with its own client once and last.
+pub spec fn contributors(pair: Pair) -> [Text] {
+  pair.lender_ids.filter(id => id != pair.wording.owner) + [pair.wording.owner]
+}
 
 pub spec fn is_forbidden(db: State, pair: Pair, job: Job) -> Bool {
   forbids(db, pair.wording.owner, job) or any id in pair.lender_ids { forbids(db, id, job) }

@@ -4,13 +4,19 @@ import ./lending
 import ./state { Job, Pair, Sentence, SourceText, Wording }
 
 // One of the job's sentences, opened.
-pub data Translated { source: Text, translation: Text, lender_ids: List<Text> }
+pub data Translated {
+  source: Text,
+  translation: Text,
+  lender_ids: List<Text>,
+  pair_ids: List<Text> = [],
+}
 
 pub spec fn opened(sentence: Sentence) -> Translated {
   Translated {
     source: state.inside(sentence.source),
     translation: state.inside(sentence.translation).text,
     lender_ids: sentence.lender_ids,
+    pair_ids: sentence.pair_ids,
   }
 }
 
@@ -52,7 +58,7 @@ pub fn pairs_from(job: Job, sentences: [Translated]) -> List<Pair> {
 
     wording = sentence.wording() else continue
     edit lender_ids = lenders.get_or_insert(wording, [])
-    lending.add_lenders(edit lender_ids, sentence.lender_ids)
+    lending.add_ids(edit lender_ids, sentence.lender_ids)
   }
 
   pairs = lenders.map((wording, lender_ids) => Pair {
@@ -72,6 +78,17 @@ pub fn pairs_from(job: Job, sentences: [Translated]) -> List<Pair> {
   }
 
   pairs
+}
+
+// For each wording, the pairs that any of the job's sentences with it was written beside.
+pub fn parent_ids(sentences: [Translated]) -> Map<Wording, List<Text>> {
+  var parents = Map<Wording, List<Text>>()
+  for sentence in sentences {
+    edit ids = parents.get_or_insert(sentence.wording() else continue, [])
+    lending.add_ids(edit ids, sentence.pair_ids)
+  }
+
+  parents
 }
 
 pub spec fn has_words_of(pair: Pair, job: Job, sentence: Translated) -> Bool {

@@ -8,6 +8,7 @@ import ./assignments
 import ./filing
 import ./filing { Translated }
 import ./jobs { Standing }
+import ./lineage
 import ./memory
 import ./showings
 import ./state { Job, Pair, State }
@@ -103,6 +104,7 @@ export mutation file(manager: Staff, edit db: State, edit tx: Tx, seen: Seen<Sta
     source: access.read_as_manager(manager, sentence.source),
     translation: access.read_as_manager(manager, sentence.translation).text,
     lender_ids: sentence.lender_ids,
+    pair_ids: sentence.pair_ids,
   })
 
   prove every i, row in rows {
@@ -121,7 +123,18 @@ export mutation file(manager: Staff, edit db: State, edit tx: Tx, seen: Seen<Sta
   prove every pair in pairs { is_filed_from(db, number, job, pair) }
   db.jobs.put(number, Job { ..job, stage: :filed, revision: job.revision + 1 })
   showings.forget(edit db, number)
-  memory.add_missing(manager, edit db, edit tx, job.client_id, pairs)
+  new_ids = memory.add_missing(manager, edit db, edit tx, job.client_id, pairs)
+  record_parents(manager, edit db, new_ids, sentences)
+  new_ids.size
+}
+
+fn record_parents(manager: Staff, edit db: State, new_ids: [Text], sentences: [Translated]) {
+  parent_ids = filing.parent_ids(sentences)
+  for id in new_ids {
+    pair = db.pairs.get(id) else panic("it has just been added")
+    wording = access.read_as_manager(manager, pair.wording)
+    lineage.record(edit db, id, parent_ids.get(wording) else panic("it's one of the sentences"))
+  }
 }
 
 spec fn is_filed_from(db: State, number: Int, job: Job, pair: Pair) -> Bool {

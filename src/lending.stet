@@ -34,16 +34,29 @@ pub fn permits(db: State, job: Job, pair: Pair) -> Bool {
 
 // Puts a sentence on the terms of these matches.
 pub fn write_beside(edit sentence: Sentence, matches: [ShownMatch]) {
-  add_lenders(edit sentence.lender_ids, matches.flat_map(it => it.lender_ids))
+  claim was_written_beside(old sentence, sentence, matches)
+  claim sentence
+    == Sentence { ..old sentence, lender_ids: sentence.lender_ids, pair_ids: sentence.pair_ids }
+
+  add_ids(edit sentence.lender_ids, matches.flat_map(it => it.lender_ids))
+  add_ids(edit sentence.pair_ids, matches.map(it => it.pair_id))
+}
+
+// Whether a sentence has gained these matches' pairs and lenders, and no others.
+pub spec fn was_written_beside(was: Sentence, sentence: Sentence, matches: [ShownMatch]) -> Bool {
+  every id: Text {
+    sentence.lender_ids.has(id)
+        == (was.lender_ids.has(id) or any it in matches { it.lender_ids.has(id) })
+      and sentence.pair_ids.has(id)
+        == (was.pair_ids.has(id) or any it in matches { it.pair_id == id })
+  }
 }
 
 // Adds those that aren't listed yet.
-pub fn add_lenders(edit lender_ids: List<Text>, more: [Text]) {
-  claim every id: Text {
-    lender_ids.has(id) == ((old lender_ids).has(id) or more.has(id))
-  }
+pub fn add_ids(edit ids: List<Text>, more: [Text]) {
+  claim every id: Text { ids.has(id) == ((old ids).has(id) or more.has(id)) }
 
   for id in more {
-    if not lender_ids.has(id) { lender_ids.push(id) }
+    if not ids.has(id) { ids.push(id) }
   }
 }

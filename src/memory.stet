@@ -11,6 +11,7 @@ import ../share/limits { max_text_length }
 import ../share/pasting
 import ./access
 import ./clients
+import ./lineage
 import ./state { Pair, SourceText, State, TargetText, Wording }
 
 // What a manager enters for a pair.
@@ -57,7 +58,7 @@ fn ListedPair.new(manager: Staff, db: State, id: Str) -> ListedPair {
   ListedPair {
     pair: ShownPair { id, entry: Entry(manager, pair) },
     client_name: clients.name_of(db, pair.client_id()),
-    lender_names: clients.names_of(db, pair.lender_ids),
+    lender_names: clients.names_of(db, pair.other_lender_ids()),
   }
 }
 
@@ -104,7 +105,7 @@ export mutation add_batch(
 
   pairs =
     pasted.map(it => Entry { client_id, languages, source: it.source, target: it.target }.to_pair())
-  added = add_missing(manager, edit db, edit tx, client_id, pairs)
+  added = add_missing(manager, edit db, edit tx, client_id, pairs).size
   BatchOutcome { added, skipped: pairs.size - added }
 }
 
@@ -125,6 +126,7 @@ export mutation update(manager: Staff, edit db: State, id: Text, change: Edit<En
   if entry != saved {
     check_is_new(manager, db, entry)
     db.pairs.put(id, entry.to_pair(pair.lender_ids))
+    if entry.client_id != saved.client_id { lineage.follow_move(edit db, id, entry.client_id) }
   }
 
   entry
@@ -140,14 +142,14 @@ export mutation delete(manager: Staff, edit db: State, seen: Seen<List<ShownPair
   for shown in seen.value { db.pairs.remove(shown.id) }
 }
 
-// Adds those of a client's pairs that it doesn't have yet, and returns how many that was.
+// Adds those of a client's pairs that it doesn't have yet, and returns their new ids.
 pub fn add_missing(
   manager: Staff,
   edit db: State,
   edit tx: Tx,
   client_id: Str,
   pairs: [Pair],
-) -> Int {
+) -> List<Text> {
   // Nothing else is added, and nothing that was there is changed.
   claim every id: Text {
     db.pairs.row(id) == (old db).pairs.row(id)
@@ -158,7 +160,7 @@ pub fn add_missing(
   claim every pair in pairs { has_words(db, pair) }
 
   // The client's pairs are read one at a time, since a copy of them all may not fit in a request.
-  var missing = Set.of(pairs.map(pair => Entry(manager, pair))), added = 0
+  var missing = Set.of(pairs.map(pair => Entry(manager, pair))), new_ids = List<Text>()
   for row in db.pairs.all_with_key(it => it.client, client_id) {
     invariant every pair in pairs { missing.has(Entry(manager, pair)) or has_words(db, pair) }
 
@@ -179,10 +181,10 @@ pub fn add_missing(
       if Entry(manager, it) == Entry(manager, pair) { have_same_words(it, pair) }
     }
 
-    added += 1
+    new_ids.push(id)
   }
 
-  added
+  new_ids
 }
 
 pub spec fn has_words(db: State, pair: Pair) -> Bool {

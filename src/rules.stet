@@ -9,7 +9,7 @@ pub State is saved_state.Stored {
 
   fn rules(before: State, after: State, edit tx: saved_state.Tx) {
     // A new table won't compile until it's listed here.
-    State { names, clients, pairs, jobs, sentences, showings, last_job_number: _ } = after
+    State { names, clients, pairs, descents, jobs, sentences, showings, last_job_number: _ } = after
     is_manager = tx.role >= Role.manager.rank()
 
     only_own_name = names.all_changes(before.names, (user_id, _, _) => user_id == tx.user_id)
@@ -32,6 +32,19 @@ pub State is saved_state.Stored {
       pairs.all_changes(before.pairs, (_, was, pair) => keeps_lenders(was, pair)),
     )
     proved require kept_lenders
+
+    kept_descents = tx.keeps_rule(
+      "only a manager adds to a pair's descent, and nobody takes from it",
+      descents.all_changes(before.descents, (_, was, _) => is_manager and was is none),
+    )
+    proved require kept_descents
+
+    heirs_follow = pairs.all_changes(before.pairs, (id, was, pair) => {
+      (some(_), some(changed)) = (was, pair) else return true
+      after.heirs_have(id, changed.owner_ids())
+    })
+
+    tx.guard_rule("what was written beside a pair is on the terms of all its clients", heirs_follow)
 
     kept_jobs = tx.keeps_rule(
       "only a manager changes a job, other than to finish it",
@@ -69,8 +82,9 @@ pub State is saved_state.Stored {
     kept_writers = tx.keeps_rule(
       "only a job's freelancer writes in it, until it's finished",
       sentences.all_changes(before.sentences, (key, was, sentence) => {
-        if was is none or sentence is none { return true }
+        (some(earlier), some(later)) = (was, sentence) else return true
         after.is_in_hand(key.0, tx.user_id)
+          or (is_manager and later == Sentence { ..earlier, lender_ids: later.lender_ids })
       }),
     )
     proved require kept_writers
@@ -83,8 +97,10 @@ pub State is saved_state.Stored {
 
     kept_viewers = tx.keeps_rule(
       "a match is only shown to a job's freelancer, until it's finished",
-      showings.all_changes(before.showings, (key, _, showing) => {
-        showing is none or (key.1 == tx.user_id and after.is_in_hand(key.0, tx.user_id))
+      showings.all_changes(before.showings, (key, was, showing) => {
+        later = showing else return true
+        (key.1 == tx.user_id and after.is_in_hand(key.0, tx.user_id))
+          or (is_manager and was?.matches.size == later.matches.size)
       }),
     )
     proved require kept_viewers
@@ -147,6 +163,23 @@ fn State.is_in_hand(self, number: Int, user_id: Str) -> Bool {
   @jobs.get(number) is some(job) and job.stage == :open and job.freelancer_id == user_id
 }
 
+// Whether these clients are lenders of each pair, sentence and shown match that came straight from
+// a pair.
+fn State.heirs_have(self, pair_id: Str, client_ids: [Text]) -> Bool {
+  var heirs = @sentences.all_with_key(it => it.pair, pair_id).map(row => row.value().lender_ids)
+  for (_, child_id) in @descents.all().under(pair_id).keys() {
+    if @pairs.get(child_id) is some(child) { heirs.push(child.lender_ids) }
+  }
+
+  for showing in @showings.all_with_key(it => it.pair, pair_id).values() {
+    for shown in showing.matches {
+      if shown.pair_id == pair_id { heirs.push(shown.lender_ids) }
+    }
+  }
+
+  heirs.all(lender_ids => client_ids.all(id => lender_ids.has(id)))
+}
+
 fn State.has_clients(self, ids: [Text]) -> Bool { ids.all(id => @clients.has(id)) }
 
 // A competitor that was deleted and added again would no longer be barred, so that counts too.
@@ -163,12 +196,13 @@ pub fn State.refers_to_client(self, id: Str) -> Bool {
 
 fn keeps_lenders(old_pair: Pair?, new_pair: Pair?) -> Bool {
   (some(was), some(pair)) = (old_pair, new_pair) else return true
-  pair.lender_ids == was.lender_ids
+  was.lender_ids.all(id => pair.lender_ids.has(id))
 }
 
 fn loses_no_lender(old_sentence: Sentence?, new_sentence: Sentence?) -> Bool {
   (some(was), some(sentence)) = (old_sentence, new_sentence) else return true
   was.lender_ids.all(id => sentence.lender_ids.has(id))
+    and was.pair_ids.all(id => sentence.pair_ids.has(id))
 }
 
 fn loses_no_match(old_showing: Showing?, new_showing: Showing?) -> Bool {

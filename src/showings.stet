@@ -1,5 +1,6 @@
 // The record of the matches that each freelancer has been shown. A freelancer is only sent a match
 // that's on record, so a save can tell what it was written beside, whatever has changed since.
+import ./access
 import ./access { JobPass }
 import ./lending
 import ./matching/ranking { Candidate, Shortlist }
@@ -33,14 +34,36 @@ pub fn trace_copies(edit db: State, pass: JobPass, shown: [ShownMatch]) {
   }
 }
 
-// What the record has to say of a match.
-pub fn entry_for(candidate: Candidate) -> ShownMatch {
-  ShownMatch { fingerprint: words.fingerprint(candidate.target), lender_ids: candidate.lender_ids }
+// What the record has to say of a match. Its pair is found by its wording, since a candidate has no
+// id for a freelancer to learn anything from.
+fn entries_for(db: State, pass: JobPass, candidate: Candidate) -> List<ShownMatch> {
+  checksum = state.checksum(candidate.source, candidate.target)
+  fingerprint = words.fingerprint(candidate.target)
+  var found = List<ShownMatch>()
+  for row in db.pairs.all_with_key(it => it.checksum, checksum) {
+    pair = row.value()
+    if access.borrow(db, pass, pair) != candidate { continue }
+    found.push(ShownMatch { pair_id: row.key(), fingerprint, lender_ids: pair.owner_ids() })
+  }
+
+  found
+}
+
+pub fn entries(db: State, pass: JobPass, shortlist: Shortlist) -> List<ShownMatch> {
+  shortlist.closest.flat_map(found => entries_for(db, pass, found.candidate))
 }
 
 // Leaves out the matches that aren't on record yet.
-pub fn recorded_part(shortlist: Shortlist, shown: [ShownMatch]) -> Shortlist {
-  closest = shortlist.closest.filter(found => is_on_record(entry_for(found.candidate), shown))
+pub fn recorded_part(
+  db: State,
+  pass: JobPass,
+  shortlist: Shortlist,
+  shown: [ShownMatch],
+) -> Shortlist {
+  closest = shortlist.closest.filter(found => {
+    entries_for(db, pass, found.candidate).all(entry => is_on_record(entry, shown))
+  })
+
   Shortlist { ..shortlist, closest }
 }
 
@@ -56,8 +79,7 @@ pub fn record(
   shortlist: Shortlist,
 ) {
   shown = beside(db, pass.number, freelancer_id, position)
-  entries = shortlist.closest.map(found => entry_for(found.candidate))
-  unrecorded = entries.filter(entry => not is_on_record(entry, shown))
+  unrecorded = entries(db, pass, shortlist).filter(entry => not is_on_record(entry, shown))
   if unrecorded.is_empty() { return }
   db.showings.put((pass.number, freelancer_id, position), Showing { matches: shown + unrecorded })
 }

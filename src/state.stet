@@ -65,13 +65,16 @@ pub fn as_target(translation: Str) -> TargetText? {
 }
 
 // A sentence and its translation. The wording's owner is the client that it was translated for.
-// `lender_ids` are the other clients whose matches the translator had beside it. Their terms apply
-// too, or a competitor could get their words at second hand.
+// `lender_ids` are the clients whose matches the translator had beside it. Their terms apply too,
+// or a competitor could get their words at second hand. The owner may be one, in case the pair is
+// moved.
 pub data Pair { languages: Languages, wording: Private<Wording>, lender_ids: List<Text> = [] }
 
 pub fn Pair.client_id(self) -> Str { @wording.owner }
 
-pub fn Pair.owner_ids(self) -> List<Text> { @lender_ids + [@wording.owner] }
+pub fn Pair.other_lender_ids(self) -> List<Text> { @lender_ids.filter(id => id != @wording.owner) }
+
+pub fn Pair.owner_ids(self) -> List<Text> { @other_lender_ids() + [@wording.owner] }
 
 // Two pairs with the same wording have the same checksum, and two others hardly ever do.
 pub fn checksum(source: Str, target: Str) -> u64 { xxh.xxh64(target, seed: xxh.xxh64(source)) }
@@ -95,6 +98,10 @@ pub PairIndexes is store.Indexes<Text, Pair> {
     for id in pair.lender_ids { @lender.add(id) }
   }
 }
+
+// Its key says that the second pair was written beside the first. It outlasts them both, so that
+// deleting a pair doesn't cut its descendants off from its ancestors.
+pub data Descent {}
 
 // ## Jobs
 
@@ -131,12 +138,14 @@ pub JobIndexes is store.Indexes<Int, Job> {
   }
 }
 
-// `lender_ids` become the pair's when the job is filed.
+// `pair_ids` are the pairs that it was written beside, and `lender_ids` are the clients that have a
+// say in those. Both pass to its own pair when the job is filed.
 pub data Sentence {
   source: Private<Text>,
   starts_paragraph: Bool,
   translation: Private<SavedText>,
   lender_ids: List<Text> = [],
+  pair_ids: List<Text> = [],
 }
 
 // Whether it has a translation that the memory could keep.
@@ -153,6 +162,7 @@ pub data SentenceIndexes {
   untranslated: store.Index<Int>,  // by job number
   words: store.Index<Int>,         // by job number, with each sentence's count
   lender: store.Index<Text>,
+  pair: store.Index<Text>,
 }
 
 pub SentenceIndexes is store.Indexes<(Int, Int), Sentence> {
@@ -166,15 +176,18 @@ pub SentenceIndexes is store.Indexes<(Int, Int), Sentence> {
     if as_target(translation.text) is none { @untranslated.add(key.0) }
     @words.add_amount(key.0, words.count(sentence.source.read_for_index(@words)))
     for id in sentence.lender_ids { @lender.add(id) }
+    for id in sentence.pair_ids { @pair.add(id) }
   }
 }
 
 // What's kept of a match that a freelancer has been shown. `fingerprint` is its translation's.
-pub data ShownMatch { fingerprint: u64?, lender_ids: List<Text> }
+pub data ShownMatch { pair_id: Text, fingerprint: u64?, lender_ids: List<Text> }
 
 // Whether this says all that the other does.
 pub fn ShownMatch.covers(self, other: ShownMatch) -> Bool {
-  @fingerprint == other.fingerprint and other.lender_ids.all(id => @lender_ids.has(id))
+  @pair_id == other.pair_id
+    and @fingerprint == other.fingerprint
+    and other.lender_ids.all(id => @lender_ids.has(id))
 }
 
 // Every match that one freelancer has been shown beside one sentence.
@@ -185,11 +198,12 @@ pub fn Showing.lender_ids(self) -> List<Text> { @matches.flat_map(shown => shown
 // The job's number, the freelancer's id and the sentence's position.
 pub type ShowingKey = (Int, Text, Int)
 
-pub data ShowingIndexes { lender: store.Index<Text> }
+pub data ShowingIndexes { lender: store.Index<Text>, pair: store.Index<Text> }
 
 pub ShowingIndexes is store.Indexes<ShowingKey, Showing> {
   fn add_keys(edit self, _key: ShowingKey, showing: Showing) {
     for id in showing.lender_ids() { @lender.add(id) }
+    for shown in showing.matches { @pair.add(shown.pair_id) }
   }
 }
 
@@ -202,6 +216,7 @@ pub type State {
   pub names: store.Table<Text, UserName> = store.Table(),  // by user id
   pub clients: store.Table<Text, Client, store.InMemory, ClientIndexes> = store.Table(),
   pub pairs: store.Table<Text, Pair, store.InMemory, PairIndexes> = store.Table(),
+  pub descents: store.Table<(Text, Text), Descent> = store.Table(),
 
   // Freelancers see a job's number. An id from `tx.new_id` would let them count the pairs that were
   // added between two jobs, including forbidden ones.

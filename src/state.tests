@@ -168,7 +168,7 @@ test "a lender is a client" {
 
 fn show(edit db: State, freelancer_id: Str, lender_ids: List<Text>) {
   db.showings.put((1, freelancer_id, 0), Showing {
-    matches: [ShownMatch { fingerprint: 1, lender_ids }],
+    matches: [ShownMatch { pair_id: "stop", fingerprint: 1, lender_ids }],
   })
 }
 
@@ -194,4 +194,63 @@ test "what was shown stays on record, with its lenders, until its job is filed" 
     db => db.showings.remove((1, "jonas", 0)),
   )
   expect not is_allowed_from(before, "mia", db => db.clients.remove("alder"))
+}
+
+test "a manager may give a sentence or a shown match a lender, but adds no translation or match" {
+  before = sample_after(db => {
+    set_lenders(edit db, ["alder"])
+    show(edit db, "jonas", ["alder"])
+    finish(edit db)
+  })
+
+  expect is_allowed_from(before, "mia", db => set_lenders(edit db, ["alder", "birch"]))
+  expect is_allowed_from(before, "mia", db => show(edit db, "jonas", ["alder", "birch"]))
+  expect not is_allowed_from(before, "lena", db => set_lenders(edit db, ["alder", "birch"]))
+  expect not is_allowed_from(before, "mia", db => {
+    _ = db.sentences.update((1, 0), it => {
+      it.translation = sentence_saying("Stop.", "Nein.").translation
+    })
+  })
+
+  expect not is_allowed_from(before, "mia", db => {
+    _ = db.showings.update((1, "jonas", 0), it => { it.matches += copy it.matches })
+  })
+}
+
+test "only a manager adds to a pair's descent, and nobody takes from it" {
+  expect only_a_manager_may(db => db.descents.put(("stop", "heir"), Descent {}))
+  before = sample_after(db => {
+    db.descents.put(("stop", "heir"), Descent {})
+    add_heir(edit db, :sentence, ["cedar"])
+  })
+
+  expect not is_allowed_from(before, "mia", db => db.descents.remove(("stop", "heir")))
+  expect not is_allowed_from(before, "jonas", db => set_lenders(edit db, ["cedar"]))
+}
+
+type Heir = pair | sentence | shown_match
+
+fn add_heir(edit db: State, heir: Heir, lender_ids: List<Text>) {
+  match heir {
+    :pair => {
+      db.pairs.put("heir", Pair { ..pair_of("birch"), lender_ids })
+      db.descents.put(("stop", "heir"), Descent {})
+    }
+    :sentence => db.sentences.put((1, 0), Sentence {
+      ..sentence_saying("Stop.", "Halt."),
+      lender_ids,
+      pair_ids: ["stop"],
+    })
+    :shown_match => show(edit db, "jonas", lender_ids)
+  }
+}
+
+test "a pair can't be moved without what was written beside it" {
+  heir = each(Heir.pair, Heir.sentence, Heir.shown_match)
+  before = sample_after(db => add_heir(edit db, heir, ["cedar"]))
+  expect not is_allowed_from(before, "mia", db => db.pairs.put("stop", pair_of("alder")))
+  expect is_allowed_from(before, "mia", db => {
+    db.pairs.put("stop", pair_of("alder"))
+    add_heir(edit db, heir, ["cedar", "alder"])
+  })
 }

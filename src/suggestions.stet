@@ -135,25 +135,3 @@ pub fn shortlist(db: State, pass: JobPass, sentence: Text) -> Shortlist {
 
   copy shortlists(db, pass, [sentence])[0]
 }
-
-// The other clients whose words are in the matches that are shown beside a sentence.
-pub fn lenders_beside(db: State, pass: JobPass, sentence: Text) -> List<Text> {
-  claim result
-    == shortlist(db, pass, sentence).closest.flat_map(found => found.candidate.lender_ids)
-
-  // No client is named who forbids this job its words.
-  claim every id in result {
-    id != pass.job.client_id and not consent.forbids(db, id, pass.job)
-  }
-
-  closest = copy shortlist(db, pass, sentence).closest
-  prove every found in closest { candidates(db, pass.job).has(found.candidate) }
-  proof lenders_agree_to_lend(db, pass.job)
-  closest.flat_map(found => found.candidate.lender_ids)
-}
-
-proof fn lenders_agree_to_lend(db: State, job: Job) {
-  claim every candidate in candidates(db, job) {
-    every id in candidate.lender_ids { id != job.client_id and not consent.forbids(db, id, job) }
-  }
-}

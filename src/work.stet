@@ -67,7 +67,7 @@ export query matches(user: User, db: State, number: Int, page: Int) -> List<Sugg
           and found == Suggestions(
             found.position,
             state.inside(sentence.source),
-            visible_part(db, user, number, found.position, shortlist),
+            visible_part(db, user, access.open_job(db, user, number), found.position, shortlist),
           )
       }
     }
@@ -77,14 +77,14 @@ export query matches(user: User, db: State, number: Int, page: Int) -> List<Sugg
   rows = rows_on(db, pass, page)
   shortlists = suggestions.shortlists(db, pass, rows.map(row => row.source))
   List.filled_by(rows.size, i => {
-    visible = visible_part(db, user, number, rows[i].position, shortlists[i])
+    visible = visible_part(db, user, pass, rows[i].position, shortlists[i])
     Suggestions(rows[i].position, rows[i].source, visible)
   })
 }
 
-fn visible_part(db: State, user: User, number: Int, position: Int, all: Shortlist) -> Shortlist {
+fn visible_part(db: State, user: User, pass: JobPass, position: Int, all: Shortlist) -> Shortlist {
   if access.is_manager(user) { return copy all }
-  showings.recorded_part(all, showings.beside(db, number, user.id, position))
+  showings.recorded_part(db, pass, all, showings.beside(db, pass.number, user.id, position))
 }
 
 // Puts a page's matches on record as shown to the freelancer, after which `matches` gives them.
@@ -106,22 +106,25 @@ export mutation open_matches(user: User, edit db: State, number: Int, page: Int)
 export mutation write(user: User, edit db: State, number: Int, position: Int, typed: TextEdit) {
   run in background
 
-  // The sentence gains the lenders of the matches that it has now, and of all that the freelancer
-  // has been shown beside it or with its words, and no others.
+  // The sentence is then written beside the matches that it has now, and all that the freelancer
+  // has been shown beside it or with its words. It gains no other lender.
   claim if succeeds {
     opened = access.open_job(old db, user, number)
     (old db).sentences.row((number, position)) is some(was)
       and db.sentences.row((number, position)) is some(saved)
-      and gains_lenders(
+      and lending.was_written_beside(
         was,
         saved,
-        suggestions.lenders_beside(old db, opened, state.inside(was.source))
-          + (
-            showings.beside(old db, number, user.id, position) + showings.originals(
-              state.inside(saved.translation).text,
-              showings.in_job(old db, number, user.id),
-            )
-          ).flat_map(shown => shown.lender_ids),
+        showings.entries(
+          old db,
+          opened,
+          suggestions.shortlist(old db, opened, state.inside(was.source)),
+        )
+          + showings.beside(old db, number, user.id, position)
+          + showings.originals(
+            state.inside(saved.translation).text,
+            showings.in_job(old db, number, user.id),
+          ),
       )
   }
 
@@ -139,17 +142,11 @@ export mutation write(user: User, edit db: State, number: Int, position: Int, ty
   var translation = pass.read(sentence.translation)
   translation.apply(typed)
   sentence.translation = Private(state.owner_for_job(number), copy translation)
-  lender_ids = suggestions.lenders_beside(db, pass, pass.read(sentence.source))
-  lending.add_lenders(edit sentence.lender_ids, lender_ids)
+  current = showings.entries(db, pass, suggestions.shortlist(db, pass, pass.read(sentence.source)))
+  shown = showings.beside(db, number, user.id, position)
   copied = showings.originals(translation.text, showings.in_job(db, number, user.id))
-  lending.write_beside(edit sentence, showings.beside(db, number, user.id, position) + copied)
+  lending.write_beside(edit sentence, current + shown + copied)
   db.sentences.put((number, position), sentence)
-}
-
-spec fn gains_lenders(was: Sentence, sentence: Sentence, lender_ids: [Text]) -> Bool {
-  every id: Text {
-    sentence.lender_ids.has(id) == (was.lender_ids.has(id) or lender_ids.has(id))
-  }
 }
 
 fn page_count(db: State, number: Int) -> Size {

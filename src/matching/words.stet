@@ -165,8 +165,8 @@ pub fn keys(sentence: Str) -> List<Text> {
   packed.spans.map(span => Text(packed.key_at(span)))
 }
 
-// Two texts with the same words have the same fingerprint, and two others hardly ever do. A text with
-// no words has none.
+// Two texts with the same words have the same fingerprint, and two others hardly ever do. A text
+// with no words has none.
 pub fn fingerprint(text: Str) -> u64? {
   found = keys(text)
   if found.is_empty() { none } else { xxh.xxh64(found.join(" ")) }
