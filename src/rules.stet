@@ -207,7 +207,7 @@ fn loses_no_lender(old_sentence: Sentence?, new_sentence: Sentence?) -> Bool {
 
 fn loses_no_match(old_showing: Showing?, new_showing: Showing?) -> Bool {
   (some(was), some(showing)) = (old_showing, new_showing) else return true
-  was.matches.all(earlier => showing.matches.any(shown => shown.covers(earlier)))
+  showing.covers(was)
 }
 
 fn keeps_subject(old_job: Job?, new_job: Job?) -> Bool {

@@ -193,6 +193,20 @@ pub fn ShownMatch.covers(self, other: ShownMatch) -> Bool {
 // Every match that one freelancer has been shown beside one sentence.
 pub data Showing { matches: List<ShownMatch> }
 
+// Whether this says all that an earlier record did.
+pub fn Showing.covers(self, earlier: Showing) -> Bool {
+  claim result
+    == (earlier.matches.size <= @matches.size
+      and every i, it in earlier.matches { @matches[i].covers(it) })
+
+  if @matches.size < earlier.matches.size { return false }
+  for i, shown in earlier.matches {
+    if not @matches[i].covers(shown) { return false }
+  }
+
+  true
+}
+
 pub fn Showing.lender_ids(self) -> List<Text> { @matches.flat_map(shown => shown.lender_ids) }
 
 // The job's number, the freelancer's id and the sentence's position.

@@ -8,9 +8,10 @@ import ./access { JobPass }
 import ./jobs { Summary }
 import ./lending
 import ./matching/ranking { Shortlist }
+import ./matching/words
 import ./showings
 import ./suggestions { Suggestions }
-import ./state { Sentence, State }
+import ./state { Job, Sentence, State }
 
 // Gives the newest first.
 export query list(user: User, db: State) -> List<Summary> {
@@ -60,17 +61,8 @@ export query matches(user: User, db: State, number: Int, page: Int) -> List<Sugg
 
   // What's sent for each position is that sentence's matches, among all that the job may use. A
   // freelancer gets just those that are on record.
-  claim if succeeds and db.jobs.row(number) is some(job) {
-    every found in result {
-      db.sentences.row((number, found.position)) is some(sentence) and any shortlist: Shortlist {
-        shortlist.is_right_for(state.inside(sentence.source), suggestions.candidates(db, job))
-          and found == Suggestions(
-            found.position,
-            state.inside(sentence.source),
-            visible_part(db, user, access.open_job(db, user, number), found.position, shortlist),
-          )
-      }
-    }
+  claim every found: Suggestions {
+    if succeeds and result.has(found) { is_right(db, user, number, found) }
   }
 
   pass = access.open_job(db, user, number)
@@ -82,7 +74,36 @@ export query matches(user: User, db: State, number: Int, page: Int) -> List<Sugg
   })
 }
 
+pub spec fn is_right(db: State, user: User, number: Int, found: Suggestions) -> Bool {
+  db.jobs.row(number) is some(job)
+    and db.sentences.row((number, found.position)) is some(sentence)
+    and any all: Shortlist, visible: Shortlist {
+      all.is_right_for(state.inside(sentence.source), suggestions.candidates(db, job))
+        and is_visible_part(db, user, number, job, found.position, all, visible)
+        and found == Suggestions(found.position, state.inside(sentence.source), visible)
+    }
+}
+
+pub spec fn is_visible_part(
+  db: State,
+  user: User,
+  number: Int,
+  job: Job,
+  position: Int,
+  all: Shortlist,
+  visible: Shortlist,
+) -> Bool {
+  opaque
+
+  if access.is_manager(user) { return visible == all }
+  shown = db.showings.row((number, user.id, position))?.matches else []
+  visible.count == all.count
+    and visible.closest == showings.with_entries(db, job, all.closest, shown)
+}
+
 fn visible_part(db: State, user: User, pass: JobPass, position: Int, all: Shortlist) -> Shortlist {
+  claim is_visible_part(db, user, pass.number, pass.job, position, all, result)
+
   if access.is_manager(user) { return copy all }
   showings.recorded_part(db, pass, all, showings.beside(db, pass.number, user.id, position))
 }
@@ -128,7 +149,33 @@ export mutation write(user: User, edit db: State, number: Int, position: Int, ty
       )
   }
 
-  // No other sentence changes.
+  // However late the save comes, no client is left out whose match was shown beside the sentence,
+  // or was shown anywhere in the job and has the translation's words.
+  claim every at: Int {
+    if succeeds
+        and db.sentences.row((number, position)) is some(saved)
+        and (old db).showings.row((number, user.id, at)) is some(showing) {
+      fingerprint = words.fingerprint(state.inside(saved.translation).text)
+      every shown in showing.matches {
+        if at == position or (fingerprint is not none and shown.fingerprint == fingerprint) {
+          saved.pair_ids.has(shown.pair_id)
+            and every id in shown.lender_ids { saved.lender_ids.has(id) }
+        }
+      }
+    }
+  }
+
+  // What was typed is saved, and nothing else about the sentence changes.
+  claim if succeeds {
+    (old db).sentences.row((number, position)) is some(was)
+      and db.sentences.row((number, position)) is some(saved)
+      and (saved.source, saved.starts_paragraph) == (was.source, was.starts_paragraph)
+      and saved.translation
+        == Private(state.owner_for_job(number), edited(state.inside(was.translation), typed))
+  }
+
+  // No other sentence changes, and a refusal changes none.
+  claim if fails { identical(db.sentences, old db.sentences) }
   claim every key: (Int, Int) {
     key == (number, position) or db.sentences.row(key) == (old db).sentences.row(key)
   }
@@ -139,14 +186,19 @@ export mutation write(user: User, edit db: State, number: Int, position: Int, ty
     fail calls.invalid("A translation can have up to 3,000 characters.")
   }
 
-  var translation = pass.read(sentence.translation)
-  translation.apply(typed)
-  sentence.translation = Private(state.owner_for_job(number), copy translation)
+  translation = edited(pass.read(sentence.translation), typed)
+  sentence.translation = Private(state.owner_for_job(number), translation)
   current = showings.entries(db, pass, suggestions.shortlist(db, pass, pass.read(sentence.source)))
   shown = showings.beside(db, number, user.id, position)
   copied = showings.originals(translation.text, showings.in_job(db, number, user.id))
   lending.write_beside(edit sentence, current + shown + copied)
   db.sentences.put((number, position), sentence)
+}
+
+fn edited(saved: SavedText, typed: TextEdit) -> SavedText {
+  var text = copy saved
+  text.apply(typed)
+  text
 }
 
 fn page_count(db: State, number: Int) -> Size {

@@ -162,7 +162,7 @@ pub fn count(sentence: Str) -> Size { spans(as_read(sentence)).size }
 // The sentence's words, each spelled so that `==` tells whether two are the same word.
 pub fn keys(sentence: Str) -> List<Text> {
   packed = PackedKeys(sentence)
-  packed.spans.map(span => Text(packed.key_at(span)))
+  packed.list().map(key => Text(key))
 }
 
 // Two texts with the same words have the same fingerprint, and two others hardly ever do. A text
@@ -178,7 +178,7 @@ pub fn numbers(sentence: Str, vocabulary: Set<Text>) -> List<Size> {
   claim are_numbers(result, keys(sentence), vocabulary)
 
   packed = PackedKeys(sentence)
-  packed.spans.map(span => number_of(packed.key_at(span), vocabulary))
+  packed.list().map(key => number_of(key, vocabulary))
 }
 
 // The words that aren't in the vocabulary all get the same number.
@@ -221,7 +221,7 @@ fn PackedKeys.new(sentence: Str) -> PackedKeys {
   packed
 }
 
-fn PackedKeys.key_at(self, span: Span) -> Str { @text[span.start..span.end] }
+fn PackedKeys.list(self) -> List<Str> { @spans.map(span => @text[span.start..span.end]) }
 
 // The three dashes are the same sign.
 fn with_plain_signs(word: Str) -> Text {
