@@ -268,4 +268,5 @@ pub const store_options: saved_state.Options = saved_state.Options {
     names: :confirmed_emails,
     top_role: Role.admin.rank(),  // so that an admin who leaves can be removed by another
   },
+  max_change_bytes: 256 << 20,  // Moving a pair saves again all that was written from it.
 }
