@@ -19,8 +19,9 @@ pub fn may_lend(db: State, lender_id: Str, borrower_id: Str) -> Bool {
   }
 
   if lender_id == borrower_id { return true }
-  terms = db.clients.get(lender_id)?.terms else return false
-  terms.allows_reuse and not terms.competitor_ids.has(borrower_id)
+  db.clients.read(lender_id, it => {
+    it.terms.allows_reuse and not it.terms.competitor_ids.has(borrower_id)
+  }) else false
 }
 
 // Whether a pair may be shown beside a job. Everyone whose words may be in it has to agree.

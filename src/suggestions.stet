@@ -2,6 +2,7 @@
 import ./access
 import ./access { JobPass }
 import ./consent
+import ./lending
 import ./matching/distance
 import ./matching/distance { Piece }
 import ./matching/ranking { Candidate, Match, Ranker, Shortlist, has_wording, most_shown }
@@ -40,7 +41,12 @@ pub fn shortlists(db: State, pass: JobPass, sentences: [Text]) -> List<Shortlist
     prove rows.has((row.key(), row.value()))
     prove done < rows.size and rows.size == db.pairs.size()
     prove rows[done].0 == row.key()
-    offer(edit ranker, db, pass, row.key(), row.value(), proof_only(done))
+
+    // A forbidden pair isn't even copied, so that it takes as little time as it can.
+    if row.read(pair => lending.permits(db, pass.job, pair)) {
+      offer(edit ranker, db, pass, row.key(), row.value(), proof_only(done))
+    }
+
     spec done += 1
   }
 
