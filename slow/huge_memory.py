@@ -1,5 +1,5 @@
 #!/usr/bin/env python3
-"""A job opens, saves and is filed when it may draw on 300,000 pairs. It takes a few minutes.
+"""A job opens, saves and is filed when it may draw on 300,000 pairs. It takes over a minute.
 
     stet build && PROGRAM=$PWD/tmp/main slow/huge_memory.py
 """

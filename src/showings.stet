@@ -33,26 +33,7 @@ pub fn in_job(db: State, number: Int, freelancer_id: Str) -> List<ShownMatch> {
   rows.flat_map(row => row.1.matches)
 }
 
-// Those of the matches that have this translation's words.
-pub fn originals(translation: Str, shown: [ShownMatch]) -> List<ShownMatch> {
-  fingerprint = words.fingerprint(translation) else return []
-  shown.filter(it => it.fingerprint == fingerprint)
-}
-
-// Counts each of the job's translations as written beside any of these matches that has its words.
-pub fn trace_copies(edit db: State, pass: JobPass, shown: [ShownMatch]) {
-  claim every key: (Int, Int) {
-    key.0 == pass.number or db.sentences.row(key) == (old db).sentences.row(key)
-  }
-
-  for key in db.sentences.all().under(pass.number).keys() {
-    var sentence = db.sentences.get(key) else panic("it has just been found")
-    copied = originals(pass.read(sentence.translation).text, shown)
-    if copied.is_empty() { continue }
-    lending.write_beside(edit sentence, copied)
-    db.sentences.put(key, sentence)
-  }
-}
+// ## Putting matches on record
 
 // What the record has to say of a match. Its pair is found by its wording, since a candidate has no
 // id for a freelancer to learn anything from.
@@ -95,35 +76,6 @@ fn entries_for(db: State, pass: JobPass, candidate: Candidate) -> List<ShownMatc
   found
 }
 
-pub spec fn lends(db: State, job: Job, pair: Pair, candidate: Candidate) -> Bool {
-  opaque
-
-  consent.is_usable(db, pair, job) and access.as_candidate(pair, job) == candidate
-}
-
-pub spec fn describes(entry: ShownMatch, pair: Pair) -> Bool {
-  opaque
-
-  entry.lender_ids == consent.contributors(pair)
-    and entry.fingerprint == words.fingerprint(state.inside(pair.wording).target)
-}
-
-// Whether there's an entry for each pair behind the closest matches, and no other.
-pub spec fn are_entries(list: [ShownMatch], db: State, job: Job, shortlist: Shortlist) -> Bool {
-  (every entry in list {
-    db.pairs.row(entry.pair_id) is some(pair)
-      and describes(entry, pair)
-      and any found in shortlist.closest { lends(db, job, pair, found.candidate) }
-  })
-    and every found in shortlist.closest {
-      every id, pair in db.pairs.contents() {
-        if lends(db, job, pair, found.candidate) {
-          any entry in list { entry.pair_id == id }
-        }
-      }
-    }
-}
-
 pub fn entries(db: State, pass: JobPass, shortlist: Shortlist) -> List<ShownMatch> {
   claim are_entries(result, db, pass.job, shortlist)
 
@@ -156,26 +108,6 @@ fn is_recorded(db: State, pass: JobPass, candidate: Candidate, shown: [ShownMatc
   entries_for(db, pass, candidate).all(entry => is_on_record(entry, shown))
 }
 
-pub spec fn with_entries(db: State, job: Job, matches: [Match], shown: [ShownMatch]) -> [Match] {
-  matches.filter(found => has_entries(db, job, found.candidate, shown))
-}
-
-// Whether the record has the pair behind a match, with its words and all who have a say in it.
-pub spec fn has_entries(db: State, job: Job, candidate: Candidate, shown: [ShownMatch]) -> Bool {
-  opaque
-
-  every id, pair in db.pairs.contents() {
-    if lends(db, job, pair, candidate) {
-      any entry in shown { entry.pair_id == id and credits(entry, pair) }
-    }
-  }
-}
-
-spec fn credits(entry: ShownMatch, pair: Pair) -> Bool {
-  entry.fingerprint == words.fingerprint(state.inside(pair.wording).target)
-    and every id in consent.contributors(pair) { entry.lender_ids.has(id) }
-}
-
 fn is_on_record(entry: ShownMatch, shown: [ShownMatch]) -> Bool {
   shown.any(it => it.covers(entry))
 }
@@ -196,4 +128,79 @@ pub fn record(
 // For a job in which nothing more can be written.
 pub fn forget(edit db: State, number: Int) {
   for key in db.showings.all().under(number).keys() { db.showings.remove(key) }
+}
+
+// ## Copies
+
+// Those of the matches that have this translation's words.
+pub fn originals(translation: Str, shown: [ShownMatch]) -> List<ShownMatch> {
+  fingerprint = words.fingerprint(translation) else return []
+  shown.filter(it => it.fingerprint == fingerprint)
+}
+
+// Counts each of the job's translations as written beside any of these matches that has its words.
+pub fn trace_copies(edit db: State, pass: JobPass, shown: [ShownMatch]) {
+  claim every key: (Int, Int) {
+    key.0 == pass.number or db.sentences.row(key) == (old db).sentences.row(key)
+  }
+
+  for key in db.sentences.all().under(pass.number).keys() {
+    var sentence = db.sentences.get(key) else panic("it has just been found")
+    copied = originals(pass.read(sentence.translation).text, shown)
+    if copied.is_empty() { continue }
+    lending.write_beside(edit sentence, copied)
+    db.sentences.put(key, sentence)
+  }
+}
+
+// ## What the claims mean
+
+// Whether the job may use the pair, and the candidate stands for it.
+pub spec fn lends(db: State, job: Job, pair: Pair, candidate: Candidate) -> Bool {
+  opaque
+
+  consent.is_usable(db, pair, job) and access.as_candidate(pair, job) == candidate
+}
+
+pub spec fn describes(entry: ShownMatch, pair: Pair) -> Bool {
+  opaque
+
+  entry.lender_ids == consent.contributors(pair)
+    and entry.fingerprint == words.fingerprint(state.inside(pair.wording).target)
+}
+
+// Whether there's an entry for each pair behind the closest matches, and no other.
+pub spec fn are_entries(list: [ShownMatch], db: State, job: Job, shortlist: Shortlist) -> Bool {
+  (every entry in list {
+    db.pairs.row(entry.pair_id) is some(pair)
+      and describes(entry, pair)
+      and any found in shortlist.closest { lends(db, job, pair, found.candidate) }
+  })
+    and every found in shortlist.closest {
+      every id, pair in db.pairs.contents() {
+        if lends(db, job, pair, found.candidate) {
+          any entry in list { entry.pair_id == id }
+        }
+      }
+    }
+}
+
+pub spec fn with_entries(db: State, job: Job, matches: [Match], shown: [ShownMatch]) -> [Match] {
+  matches.filter(found => has_entries(db, job, found.candidate, shown))
+}
+
+// Whether the record has the pair behind a match, with its words and all who have a say in it.
+pub spec fn has_entries(db: State, job: Job, candidate: Candidate, shown: [ShownMatch]) -> Bool {
+  opaque
+
+  every id, pair in db.pairs.contents() {
+    if lends(db, job, pair, candidate) {
+      any entry in shown { entry.pair_id == id and credits(entry, pair) }
+    }
+  }
+}
+
+spec fn credits(entry: ShownMatch, pair: Pair) -> Bool {
+  entry.fingerprint == words.fingerprint(state.inside(pair.wording).target)
+    and every id in consent.contributors(pair) { entry.lender_ids.has(id) }
 }

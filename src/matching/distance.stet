@@ -43,6 +43,7 @@ fn advance(edit row: List<Int>, past: [Text], wanted: [Text], i: Size) {
   }
 }
 
+// The plain way to count them, which tests compare stretches.stet with.
 pub fn changes(past: [Text], wanted: [Text]) -> Int {
   claim result == fewest_changes(past, wanted, past.size, wanted.size)
 
