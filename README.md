@@ -6,36 +6,46 @@ A translation agency's memory. A manager enters past translations and each clien
 
 Open http://127.0.0.1:8081 and sign in with those. Everyone else joins by an invitation from the People screen, and `stet run` prints the mail that has their link. The server starts with no settings too, but nobody can sign in until it has had those two once. Admins can demote or disable each other.
 
-`stet test` runs the tests, and `stet prove` the proofs. They need Node 22.15 or later, and `stet test --scripts` needs Python 3 too. NOTES.md has the rules and the open questions.
+`stet test` runs the tests, and `stet prove` the proofs. They need Node 22.15 or later, and `stet test --scripts` needs Python 3 too. slow/huge_memory.py is run by hand, as its top says. NOTES.md has the rules.
 
 ## Limits
 - A sentence has up to 1,000 characters, and a translation 3,000.
 - A paste has up to 5,000 pairs, and a job up to 2,000 sentences. Each has up to 2,500,000 characters in all, in any script, counting tabs, spaces and line breaks. A longer one saves nothing.
 - A dash directly before a number is read as its sign, so a list item that's typed as "-5 screws" reads as minus 5. Type "- 5 screws" instead.
-- The app can't trace a lender's words that were copied from beside another sentence, or from a match that had gone by the time of the save. Nor does it follow a pair that's moved to another client after it was lent. A competitor can then be shown those words (NOTES.md, question 1).
+- "-USD 40" has the same words as "USD 40", and "Maße" the same as "Masse". In Turkish, "İlk" and "ilk", or "IŞIK" and "ışık", count as a change.
+- In these cases the app can't trace a client's words, so its competitor may be shown them:
+  - A copy of a match was put in another sentence and reworded before it was saved, or was taken from another job. The same goes for one that's copied from an earlier freelancer's translation, once the match has gone.
+  - A translation was saved before the app recorded which pairs it was written beside. It keeps its lenders, but gains none when such a pair is moved. Nor is there a record of the matches that were shown before then.
+  - A pair is deleted and entered again under another client. That's a new pair, and what was written from the old one doesn't follow it. Correct the pair's client instead.
+- Moving a pair saves again all that was written from it, and is refused if that comes to over 256 MB. That's roughly 30,000 translations of 3,000 characters, or ten times as many ordinary ones.
+- A job's matches and saves take longer as the memory grows, and fail once one takes 30 seconds. See Size, below.
 
 ## What's proved
 A job *may use* a pair that's in its languages, unless the pair's client or one of its recorded lenders forbids that. src/consent.stet says so for the proofs, and shares no code with the server's own test.
 
 - **Terms are saved as the manager gave them,** a new client shares nothing, and a typed or pasted pair never goes to another client than the one she chose (`clients.update`, `clients.add`, `memory.add`, `memory.add_batch`). That a new job or a corrected pair gets the chosen client is only tested.
-- **A job draws on every pair that it may use, and on no other** (`access.borrow`).
-- **A forbidden pair leaves no trace, and the same memory gives the same matches in the same order** (src/secrecy.stet). The reply depends only on which pairs the job may use, and not on any others, on their ids or on the order they were entered in. So do the answer to a save and the lenders that it records. That covers those two calls, and not the time or memory that they take.
+- **A job draws on every pair that it may use, and on no other** (`access.borrow`, `suggestions.shortlists`).
+- **A forbidden pair leaves no trace, and the same memory gives the same matches in the same order** (src/secrecy.stet). A manager's reply depends only on which pairs the job may use, and not on any others, on their ids or on the order they were entered in. A freelancer's also depends on the record of what they've been shown, which knows those pairs by their ids. So do the answer to a save and the lenders that it records. That covers `work.matches` and `work.write`, and not the time or memory that they take. That opening a page leaves no such trace is only tested.
 - **Each sentence in a reply has its closest three matches and the right count** (`work.matches`, src/suggestions.stet, src/matching/). A match's number is the fewest words that must change, ties are broken as NOTES.md says, and each wording counts once. Cutting text into words, marking the changes and choosing a page's sentences are only tested.
-- **A freelancer gets a job's matches and its text only for their own unfinished job** (`work.matches`, `work.sheet`), and isn't refused those matches. Only the ranks of a manager and above get more (`access.is_manager`).
-- **A lender that a save records stays with that sentence.** A save records the other clients behind the three matches that the sentence then has, and no others (`work.write`). Those may not be the matches that the freelancer saw. That it saves the typed text is only tested. Each pair that a job adds to the memory has all the lenders of the sentences with its words (`handover.file`). If the client already has that pair, it keeps the lenders that it had.
+- **A freelancer gets a job's matches and its text only for their own unfinished job** (`work.matches`, `work.sheet`). Only the ranks of a manager and above get more (`access.is_manager`).
+- **A freelancer is sent just those of the closest three that are on record as shown to them,** with their pair and all its clients (`work.matches`). That opening a page puts its matches on record, and no others, is only tested.
+- **A save takes on the lenders of what's on record, however late it comes** (`work.write`). It stores the typed text, and gains the lenders of the matches that the freelancer was shown for that sentence, of those shown anywhere in the job that have its words, and of the three that it has now, and no others. Telling that two texts have the same words is only tested, and so is tracing a copy that was saved before its match was shown.
+- **Each pair that a job adds to the memory has all the lenders of the sentences with its words** (`handover.file`). If the client already has that pair, it keeps the lenders that it had.
+- **Following a move gives the new client a say in every pair that's recorded as a descendant,** and changes no other pair (`lineage.follow_move`). Recording a new pair's parents is only tested, and so is leaving other sentences alone.
 - **A job that can be finished can be added to the memory.** Every sentence of a new job, and every translation when it's marked finished, is text that the memory can keep (`jobs.create`, `handover.finish`). Filing is refused only for a job that isn't finished or has changed, and leaves every such sentence in the memory (`handover.file`). Making its pairs can't panic. That the store then saves them is only tested.
-- **No mutation breaks these** (src/rules.stet): only a manager changes a client, the memory or a job, except that a job's freelancer, and nobody else, finishes it. Only that freelancer writes in it, and only until then. It's finished only when no translation is blank. A job's client, languages and sentences never change, and nor do a pair's lenders. A sentence never loses a lender. They're also checked on every change.
+- **No mutation breaks these** (src/rules.stet): only a manager changes a client, the memory or a job, except that a job's freelancer, and nobody else, finishes it. Only that freelancer writes in it or has matches put on record, and only until then, though a manager's change may add a lender. It's finished only when no translation is blank. A job's client, languages and sentences never change. No pair or sentence loses a lender, or a pair that it was written beside. What was shown stays on record until its job is filed or deleted. They're also checked on every change.
 
-The compiler also checks that only three functions in src/access.stet can unlock a pair's or a job's text. That doesn't cover an index, which may read its own rows. The one in src/state.stet keeps only a sentence's word count and whether it's translated. The proofs take Stet's store and sign-in on trust. Except where it says so above, they say nothing of a call that panics or runs out of memory.
+The compiler also checks that only three functions in src/access.stet can unlock a pair's or a job's text. That doesn't cover an index, which may read its own rows. Those in src/state.stet keep only a sentence's word count, whether it's translated, and a checksum of each pair. The record of a shown match keeps a checksum of its translation's words, and no text. The proofs take Stet's store and sign-in on trust. Except where it says so above, they say nothing of a call that panics or runs out of memory.
 
 ## Checked on every change, and not proved
 - Nothing refers to a client who doesn't exist: no pair, job, competitor or lender. A new release also checks that of the rows that it finds.
+- When a pair is moved or gains a lender, every pair, sentence and shown match that came straight from it has all of its clients as lenders.
 - Only a manager sets someone else's name.
 
 ## What's only tested
-- Pairs that a job may not use can't use up its requests' memory. test/forbidden_memory.py gives one client more text than a request could hold, and carries out another's jobs on the built server.
+- No amount of pairs can use up the memory of a job's requests. test/forbidden_memory.py gives one client more text than a request could hold, and carries out another's jobs on the built server, with all of it forbidden and then all of it matching.
 - A manager can browse a memory that's larger than a request could hold (test/browse_memory.py).
-- The whole path of a lender's words, through saves, filing, changes of terms and restarts. src/consent.tests compares the server with a plain model on generated steps.
+- The whole path of a lender's words, through what's shown, saves, copies, filing, moves, changes of terms and restarts. src/consent.tests compares the server with a plain model on generated steps, and src/second_hand.tests has cases that were worked out by hand.
 - A number's sign and leading point count as part of its word, and are marked with it.
 - Where a job's text is cut into sentences, and a paste into pairs.
 - Someone who can no longer take jobs loses their unfinished ones.
@@ -44,10 +54,22 @@ The compiler also checks that only three functions in src/access.stet can unlock
 - Everything on the page, and what happens with old screens, lost replies, races and crashes.
 
 ## Size
-test/large_memory.py runs the built server with 20,000 pairs and a job of 2,000 sentences. A page of matches then takes about 70 ms, or just over a second if every sentence has 100 to 180 words (test/long_sentences.py). Sentences of 1,000 Chinese characters are far slower: a page of them took 9 seconds against only 200 such pairs. Each open job's page is worked out again after every save by anyone, so expect a memory that large to suit a handful of people typing at once, and not dozens. The server then manages about 25 saves a second. A job's matches and saves fail for lack of memory once it may draw on about 110,000 pairs of 25 words each, or 45,000 if they all resemble one of its sentences. Longer pairs reach that sooner. Pairs that it may not use don't count toward that, but 200,000 of them add about 20 ms. The store's files aren't encrypted.
+A page of matches and a save each read every pair once, and keep only the closest. So the limit that remains is time, and that the rows fit in half of the server's memory. A page is read three times when its freelancer first opens it.
+
+| A job of 20 sentences may draw on | A page of matches | A save |
+|-|-|-|
+| 15,000 pairs of up to 25 words (test/large_memory.py) | 25 ms | 20 ms |
+| 300,000 unrelated pairs of 25 to 90 words (slow/huge_memory.py) | 0.8 s | 0.6 s |
+| 300,000 pairs of 21 words that all resemble every sentence | 1.5 s | 0.7 s |
+| The same with 90 words | 7 s | 2 s |
+| 300,000 unrelated pairs of 25 to 90 words in Russian | 5 s | 5 s |
+
+Those times grow in step with the memory. A call is stopped at 30 seconds, which by those figures would take about 10 million unrelated pairs in English, or 1.3 million in the worst case here. Once a page takes over 8 seconds, an open screen may say that it's out of date. Pairs that the job may not use add about 20 ms for 200,000. A page of sentences of 1,000 Chinese characters takes a second against 200 such pairs.
+
+Other changes wait for a save, and each open job's page is worked out again after every save by anyone. So expect 20,000 pairs to suit a handful of people typing at once, and 300,000 only one or two. The store's files aren't encrypted.
 
 ## The code
-Start at src/state.stet and src/rules.stet for the data, src/lending.stet for the terms, and src/access.stet for who sees what. src/consent.stet and src/secrecy.stet are only for proofs, and src/filing.stet turns a finished job into pairs. src/matching/ compares sentences, and the other files in src/ export what the screens in site/src/ call. share/ is used by both sides.
+Start at src/state.stet and src/rules.stet for the data, src/lending.stet for the terms, and src/access.stet for who sees what. src/showings.stet records what freelancers are shown, and src/lineage.stet what came of each pair. src/consent.stet and src/secrecy.stet are only for proofs, and src/filing.stet turns a finished job into pairs. src/matching/ compares sentences, and the other files in src/ export what the screens in site/src/ call. share/ is used by both sides.
 
 The page uses Stet's look, data_table, dialog, toasts, menus, combobox, shortcuts and icons. It leaves these parts, which might have fitted:
 - extra/diff_view makes its own guess at what changed, so its marks could disagree with a match's count. The server marks the words that it counted.
@@ -61,5 +83,6 @@ For a hosting service, run `stet release --verify --target x86_64-linux-gnu` and
 - HOST=0.0.0.0 serves other machines, and PORT is 8080 by default. HOSTS lists the names that people call it by, separated by commas, such as notes.example.com or a router's nas.lan or nas.fritz.box. The server refuses any other, apart from an address or a local name such as localhost.
 - STET_BEHIND_PROXY=https says that a proxy in front of it handles TLS. With no proxy, as on a local network, set it to `none`. Passwords and cookies then travel unencrypted. A proxy has to let through requests of up to 31 MB, or it will refuse a long paste itself.
 - DATA is the folder that it saves in, which has to be on a disk that lasts. After the first start, set DATA_THERE=1, so that it won't start empty if that disk is missing. Back it up with `out/backup --from FOLDER --to NEW_FOLDER`, and never with cp.
+- A release from before shown matches were recorded can't open the data once there's such a record, and a tab that's left open from one shows no matches until it's reloaded.
 - ADMIN_EMAIL and ADMIN_PASSWORD add an admin. Use an address that's yours, since its mail can reset the password. If no admin can sign in, a new address adds another.
 - SMTP is the mail relay's HOST:PORT, and SMTP_LOGIN is user:password@HOST if it needs a login. MAIL_FROM is the sender's address, and SITE_URL is where a mail's links lead.
