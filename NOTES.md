@@ -9,7 +9,7 @@ None.
 - A **manager** keeps the clients, their terms, the memory and the jobs, and can read all of them. She invites and disables freelancers. An **admin** is a manager who also gives out roles.
 - A **freelancer** sees only the jobs that are assigned to them. They can't browse or search the memory, or see the list of clients, anyone's terms, or which other client a match came from.
 - Only a manager changes a client, the memory, or who has a job. Nobody can overwrite a client's terms from a screen that's out of date.
-- Only a job's freelancer writes its translations and marks it finished.
+- Only a job's freelancer writes, fills and checks its translations, and marks it finished.
 
 ### Matches
 - A freelancer sees matches only for their own unfinished jobs.
@@ -20,26 +20,32 @@ None.
 - A pair that a job has never been allowed to use leaves no trace in it.
 - Material that's forbidden now never appears, and never affects a match count or the order of the matches.
 - No amount of pairs, permitted or forbidden, can use up the memory of a job's requests.
-- A change of terms applies at once, even to jobs that are under way. A match that was already copied into a translation stays in that job.
+- A change of terms applies at once, even to jobs that are under way. A match that was already copied into a translation stays in that job, unless a fill put it there and it's still to check.
 - Two sentences that differ in a number's sign or leading point never count as having the same words.
 - Closeness is the fewest words that have to be added, removed or replaced. At most half as many may change as the job's sentence has, and the closest matches come first.
 - The same job, memory and permissions always give the same matches in the same order.
 
+### Filling
+- A finished job has only translations that a freelancer typed or checked, and filling never replaces one of those.
+- A filled translation stays on the terms of every client whose words it came from.
+- A pair that a job may not use is never taken by a fill, never stops one, and never affects the count for a quote.
+
 ### Jobs
 - A job's client, languages and sentences never change, so nobody can use a job to fish in the memory.
-- A job can't be finished while a sentence has no translation, and a finished job's translations don't change.
+- A job can't be finished while a sentence is blank or still to check, and a finished job's translations don't change.
 - Every job that can be finished can be added to the memory.
 - A freelancer may work for two competitors at once, but the manager is warned when she chooses them.
 - Nothing refers to a client who has been deleted.
 
 ### Size
 - A job opens and saves when it may draw on 300,000 pairs of up to 90 words, even if they all resemble one of its sentences.
+- Filling or counting 2,000 sentences against 300,000 pairs takes under ten seconds.
 - Whatever is within the limits that we state is accepted, in any script, and a refusal for size names the limit.
 
 ## Other rules that people will notice
 - A translation is written beside the matches that its sentence has at each save, and beside every match that the freelancer who saves it has been shown for that sentence. One that they were shown earlier counts, even if it had gone before they typed. One that only a manager or another freelancer saw doesn't.
 - A match counts as shown once the freelancer's page, in a tab that's in view, has asked the server for it. Until then its place says "Getting matches…". So if it goes just then, or the connection does, it counts though it never reached the screen.
-- A translation with the same words as the translation of a match that the freelancer was shown anywhere in the job is written beside that match too, whichever came first. Text with no words isn't a copy of anything. The job's other sentences aren't affected.
+- A translation with the same words as the translation of a match that the freelancer was shown anywhere in the job is written beside that match too, whichever came first. Text with no words isn't a copy of anything, and nor is a filled match or its filled repeat until it's edited, since its source is known. The job's other sentences aren't affected.
 - Moving a pair makes its new client a lender of every translation that was written beside it, and beside those, and so on, even past a pair or a job that has been deleted. The old client stays a lender, and no other translation changes.
 - A pair's own client isn't listed among its lenders. But if it was written beside that client's match and is then moved, that client is listed and keeps its say.
 - A new client shares nothing until its terms are saved. A competitor has to be a client, so add one that isn't yet. No two clients have the same name, whatever its case.
@@ -63,3 +69,20 @@ None.
 - A reassigned job keeps its translations. A freelancer who is disabled or promoted loses their unfinished jobs, which become unassigned.
 - Once a job is finished, its freelancer keeps its title and details, but not its text. A manager can send it back until it has been added to the memory. Deleting a job leaves its pairs there.
 - An unfinished job is overdue from the day after its date, by the reader's own calendar. It can still be worked on.
+
+### Filling and checking
+- "Fill known sentences" gives each sentence in the job that's blank or still to check the first of these, or else leaves it as it is:
+  1. The translation of the lowest-numbered sentence with the very same text, among those that were typed or checked. This is a *filled repeat*.
+  2. Its exact match's translation. If the job's own client has exact matches, only those count. If those that count differ at all in their translations, none is taken. This is a *filled match*.
+- "Same words, not exact" never fills. A sentence with no words, such as "***", has no matches, so only a repeat fills it.
+- The screen says how many sentences changed, and how many were left because their matches disagree. One that's filled again with the text that it had hasn't changed, though it now counts as coming from the new source.
+- A filled translation is marked "To check", for the manager too, and the job's progress counts these apart. Marks survive a restart and a reassignment. Translations from before there were fills count as typed.
+- The freelancer checks one by editing it, by Use, by going on to the next sentence with the shortcut, or by "Accept this page". Only text that their screen showed is accepted, and the rest is left as it is.
+- Typed text wins over a fill, with no question about a conflict, even if it's saved afterward. So it does over a fill that has been accepted meanwhile.
+- A button goes to the first sentence that's blank or to check, and a refusal to finish names that sentence.
+- A filled match counts as shown, and the translation is written beside it, but not beside the sentence's other matches. Of several copies of a pair, it's the one that would lend the match. A filled repeat takes on all that its original was written beside. Accepting adds no lender. Editing and Use are ordinary saves, and so is Undo after Use.
+- A filled match that's still to check goes blank at once if its pair is corrected, moved or deleted, or the job may no longer use it. The sentence keeps its lenders, and stays blank until it's typed or filled again. Checked translations and filled repeats stay.
+
+### The count for a quote
+- Until a job is added to the memory, and even before it's assigned, a manager sees its sentences and words in three groups, which add up to its totals. *Exact* are those that a match would fill, *Repeats* are any others whose very same text comes earlier in the job, and *To translate* are the rest.
+- The count follows the memory and terms as they are now, whatever has been typed. Freelancers don't get it.
