@@ -4,6 +4,7 @@ import ./account { signed_in }
 import ./assignments { assign_job }
 import ./clients { add_private_client, add_sharing_client }
 import ./jobs { add_job }
+import ./memory { add_pair }
 import ./people { invited }
 import ./work { look }
 
@@ -23,6 +24,38 @@ pub fn open_agency() -> Agency {
   birch = add_private_client(mia, "Birch")
   alder = add_sharing_client(mia, "Alder", except: [copy birch])
   Agency { jonas, jonas_id, alder, birch, cedar: add_sharing_client(mia, "Cedar"), mia }
+}
+
+// Here everyone shares, except that Alder names Cedar as a competitor.
+pub fn open_sharing_agency() -> Agency {
+  (mia, (jonas, jonas_id)) = (signed_in("admin"), invited("jonas"))
+  (birch, cedar) = (add_sharing_client(mia, "Birch"), add_sharing_client(mia, "Cedar"))
+  alder = add_sharing_client(mia, "Alder", except: [copy cedar])
+  Agency { mia, jonas, jonas_id, alder, birch, cedar }
+}
+
+pub const red = "Close the red valve first."
+pub const rot = "Zuerst das rote Ventil schließen."
+pub const blue = "Close the blue valve first."
+pub const blau = "Zuerst das blaue Ventil schließen."
+pub const oil = "Check the oil level."
+pub const oel = "Den Ölstand prüfen."
+
+pub const manual = """
+  Wear safety gloves.
+  Close the red valve first.
+  Check the oil level.
+  Wear safety gloves.
+  close the red valve first!
+  Close the red valve first.
+  """
+
+// The same, where Alder has the red pair and Birch the one about oil.
+pub fn open_valve_agency() -> Agency {
+  agency = open_sharing_agency()
+  add_pair(agency.mia, agency.alder, red, rot)
+  add_pair(agency.mia, agency.birch, oil, oel)
+  agency
 }
 
 // Gives Jonas a job, and returns its number.

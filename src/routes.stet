@@ -11,6 +11,7 @@ import ./handover
 import ./jobs
 import ./memory
 import ./people
+import ./quotes
 import ./reset
 import ./state { database }
 import ./work
@@ -45,7 +46,11 @@ pub fn add(edit router: backend.Router) {
 
   people.add_routes(edit router)
   reset.add_routes(edit router)
-  router.with(time_for_a_large_memory, group => work.add_routes(edit group))
+  router.with(time_for_a_large_memory, group => {
+    quotes.add_routes(edit group)
+    work.add_routes(edit group)
+  })
+
   backend.add_sign_out(edit router, database)
   router.background(() => account_mail.send_codes(database))
   router.background(() => account_mail.send_links(database))

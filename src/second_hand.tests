@@ -4,8 +4,7 @@ import tasks
 import test_tabs { BrowserTab, css }
 import extra/data_table { Query }
 import server/scenarios { becomes_true, kill, start, wait }
-import ./account { signed_in }
-import ./agency { Agency }
+import ./agency { Agency, blau, blue, open_sharing_agency, red, rot }
 import ./assignments { assign_job }
 import ./clients { add_sharing_client, delete_client, set_terms }
 import ./handover { finish_job }
@@ -17,23 +16,11 @@ import ./work { first_draft, look, translate }
 
 with scenarios
 
-const red = "Close the red valve first."
-const rot = "Zuerst das rote Ventil schließen."
-const blue = "Close the blue valve first."
-const blau = "Zuerst das blaue Ventil schließen."
 const thanks = "Thank you for your order."
 const danke = "Danke für Ihre Bestellung."
 const supply = "Begin by shutting off the supply."
 const tap = "Close the blue tap slowly."
 const hahn = "Den blauen Hahn langsam schließen."
-
-// Here everyone shares, except that Alder names Cedar as a competitor.
-fn open_sharing_agency() -> Agency {
-  (mia, (jonas, jonas_id)) = (signed_in("admin"), invited("jonas"))
-  (birch, cedar) = (add_sharing_client(mia, "Birch"), add_sharing_client(mia, "Cedar"))
-  alder = add_sharing_client(mia, "Alder", except: [copy cedar])
-  Agency { mia, jonas, jonas_id, alder, birch, cedar }
-}
 
 fn agency_with_alders_red_pair() -> Agency {
   agency = open_sharing_agency()

@@ -79,10 +79,13 @@ pub fn Pair.owner_ids(self) -> List<Text> { @other_lender_ids() + [@wording.owne
 // Two pairs with the same wording have the same checksum, and two others hardly ever do.
 pub fn checksum(source: Str, target: Str) -> u64 { xxh.xxh64(target, seed: xxh.xxh64(source)) }
 
+pub fn source_checksum(source: Str) -> u64 { xxh.xxh64(source) }
+
 pub data PairIndexes {
   client: store.Index<Text>,
   lender: store.Index<Text>,
   checksum: store.Index<u64>,
+  source: store.Index<u64>,  // by `source_checksum`
 }
 
 pub PairIndexes is store.Indexes<Text, Pair> {
@@ -92,7 +95,12 @@ pub PairIndexes is store.Indexes<Text, Pair> {
       @checksum.has(sum) == ((old @checksum).has(sum) or sum == checksum(said.source, said.target))
     }
 
+    claim every sum: u64 {
+      @source.has(sum) == ((old @source).has(sum) or sum == source_checksum(said.source))
+    }
+
     wording = pair.wording.read_for_index(@checksum)
+    @source.add(source_checksum(wording.source))
     @checksum.add(checksum(wording.source, wording.target))
     @client.add(pair.client_id())
     for id in pair.lender_ids { @lender.add(id) }

@@ -5,6 +5,7 @@ import icons { Icon }
 import router
 import widgets/dialog
 import ../../src/jobs { Standing, Summary }
+import ../../src/quotes { Tally }
 import ../../src/suggestions { Suggestions }
 import ../../src/work { Row, Sheet }
 import ./job_parts { BriefFields, Instructions, JobHeading }
@@ -22,6 +23,7 @@ pub view JobOverview(sheet: Sheet, suggestions: List<Suggestions>) {
     <DeleteButton job={@job}/>
   </header>
   <NextStep job={@job}/>
+  <QuoteCount number={@job.number}/>
   <Instructions job={@job}/>
   <ol class="sheet">
     for row in sheet.rows {
@@ -35,6 +37,26 @@ pub view JobOverview(sheet: Sheet, suggestions: List<Suggestions>) {
   </ol>
   <Pages sheet={sheet}/>
   if @is_editing { <BriefEditor job={@job} on.close={@is_editing = false}/> }
+}
+
+view QuoteCount(number: Int) {
+  live counted = Server.quotes.count(number)
+
+  if @counted is some(some(quote)) {
+    <dl class="stats quote" aria-label="Count for a quote">
+      <QuoteGroup label="Exact" tally={quote.exact}/>
+      <QuoteGroup label="Repeats" tally={quote.repeats}/>
+      <QuoteGroup label="To translate" tally={quote.to_translate}/>
+    </dl>
+  }
+}
+
+view QuoteGroup(label: Str, tally: Tally) {
+  <div>
+    <dt>{label}</dt>
+    <dd>{tally.words.with_noun("word", "words")}</dd>
+    <dd>{tally.sentences.with_noun("sentence", "sentences")}</dd>
+  </div>
 }
 
 view WrittenTranslation(row: Row, job: Summary) {
