@@ -21,7 +21,9 @@ pub spec fn is_usable(db: State, pair: Pair, job: Job) -> Bool {
   pair.languages == job.languages and not is_forbidden(db, pair, job)
 }
 
-// All of the memory that a job may draw on.
-pub spec fn usable_pairs(db: State, job: Job) -> [Pair] {
-  db.pairs.entries().filter(row => is_usable(db, row.1, job)).map(row => row.1)
+// All of the memory that a job may draw on, in the order of its ids.
+pub spec fn usable_rows(db: State, job: Job) -> [(Text, Pair)] {
+  db.pairs.entries().filter(row => is_usable(db, row.1, job))
 }
+
+pub spec fn usable_pairs(db: State, job: Job) -> [Pair] { usable_rows(db, job).map(row => row.1) }

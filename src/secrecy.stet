@@ -5,7 +5,7 @@ import ./access
 import ./consent
 import ./matching/ranking
 import ./matching/ranking { Match, Shortlist, have_same_members }
-import ./showings
+import ./showings { Display }
 import ./state { Job, Pair, Sentence, ShownMatch, State }
 import ./suggestions { Suggestions, candidates }
 import ./work
@@ -13,12 +13,16 @@ import ./work
 // Two stores have the same jobs, and this job may use the same pairs in both. Anything else may
 // differ: the pairs that it may not use, anyone's terms, and the pairs' ids, order and repeats.
 spec fn are_alike_for(number: Int, one: State, other: State) -> Bool {
-  identical(one.jobs, other.jobs)
-    and identical(one.sentences, other.sentences)
-    and identical(one.showings, other.showings)
+  have_same_jobs(one, other)
     and if one.jobs.row(number) is some(job) {
       have_same_members(consent.usable_pairs(one, job), consent.usable_pairs(other, job))
     }
+}
+
+spec fn have_same_jobs(one: State, other: State) -> Bool {
+  identical(one.jobs, other.jobs)
+    and identical(one.sentences, other.sentences)
+    and identical(one.showings, other.showings)
 }
 
 // Those pairs have the same ids too, by which the record knows what a freelancer has been shown.
@@ -28,18 +32,22 @@ spec fn have_same_ids(number: Int, one: State, other: State) -> Bool {
   }
 }
 
+spec fn are_twins_for(number: Int, one: State, other: State) -> Bool {
+  are_alike_for(number, one, other) and have_same_ids(number, one, other)
+}
+
 spec fn usable_row(db: State, job: Job, id: Text) -> Pair? {
   pair = try db.pairs.row(id)
   if consent.is_usable(db, pair, job) { pair } else { none }
 }
 
-// Adding, correcting or deleting a pair that a job may not use leaves the store alike for that job.
-// So by the next two proofs, it leaves no trace.
+// Adding, correcting or deleting a pair that a job may not use leaves a twin of the store. So by
+// the proofs that follow, it leaves no trace.
 pub fn change_unusable_pair(edit db: State, number: Int, id: Str, pair: Pair?) {
   proved require db.jobs.row(number) is some(job)
     and (if db.pairs.row(id) is some(was) { not consent.is_usable(db, was, job) })
     and if pair is some(it) { not consent.is_usable(db, it, job) }
-  claim are_alike_for(number, old db, db) and have_same_ids(number, old db, db)
+  claim are_twins_for(number, old db, db)
 
   spec earlier = db
   if pair is some(it) { db.pairs.put(id, it) } else { db.pairs.remove(id) }
@@ -77,7 +85,41 @@ pub fn matches_agree(
   proof_only(identical(from_one, from_other))
 }
 
-// So are the answer to a save and what it saves, including the lenders that it records.
+// Opening a page gets the same answer, and records the same. So the stores are still twins, and
+// these proofs cover whatever the freelancer does next.
+pub fn openings_agree(
+  edit one: State,
+  edit other: State,
+  user: User,
+  number: Int,
+  page: Int,
+) -> ProofOnly<Bool> fails nothing {
+  proved require are_twins_for(number, one, other)
+  claim result and are_twins_for(number, one, other)
+
+  spec (one_before, other_before) = (one, other)
+  from_one = reply_to(() => work.open_matches(user, edit one, number, page))
+  from_other = reply_to(() => work.open_matches(user, edit other, number, page))
+  if from_one is :answered(_) and from_other is :answered(_) {
+    spec pass = access.job_to_translate(one_before, user, number)
+    prove identical(pass, access.job_to_translate(other_before, user, number))
+    spec (a, b) =
+      (work.displays_on(one_before, pass, page), work.displays_on(other_before, pass, page))
+    prove a.size == b.size and every i in 0..a.size { a[i].position == b[i].position }
+    prove every i in 0..a.size { identical(a[i], b[i]) } by {
+      prove a.has(a[i]) and b.has(b[i])
+      displays_agree(one_before, other_before, number, pass.job, a[i], b[i])
+    }
+
+    prove identical(a, b)
+    prove identical(one.showings, other.showings) and identical(one.sentences, other.sentences)
+  }
+
+  proof stay_twins(number, one_before, other_before, one, other)
+  proof_only(identical(from_one, from_other))
+}
+
+// So does a save, including the lenders that it records.
 pub fn saves_agree(
   edit one: State,
   edit other: State,
@@ -86,56 +128,29 @@ pub fn saves_agree(
   position: Int,
   typed: TextEdit,
 ) -> ProofOnly<Bool> fails nothing {
-  proved require are_alike_for(number, one, other) and have_same_ids(number, one, other)
-  claim result
+  proved require are_twins_for(number, one, other)
+  claim result and are_twins_for(number, one, other)
 
   spec (one_before, other_before) = (one, other)
   from_one = reply_to(() => work.write(user, edit one, number, position, typed))
   from_other = reply_to(() => work.write(user, edit other, number, position, typed))
   if from_one is :answered(_) and from_other is :answered(_) {
-    spec (pass, other_pass) =
-      (access.open_job(one_before, user, number), access.open_job(other_before, user, number))
+    spec pass = access.job_to_translate(one_before, user, number)
+    prove identical(pass, access.job_to_translate(other_before, user, number))
     spec source = source_at(one_before, number, position)
     spec shortlist = suggestions.shortlist(one_before, pass, source)
     proof shortlists_agree(one_before, other_before, number, source)
-    prove suggestions.shortlist(other_before, other_pass, source) == shortlist
-    proof entries_agree(
-      one_before,
-      other_before,
-      number,
-      pass.job,
-      shortlist,
+    prove identical(suggestions.shortlist(other_before, pass, source), shortlist)
+    proof rows_agree(one_before, other_before, pass.job)
+    prove identical(
       showings.entries(one_before, pass, shortlist),
-      showings.entries(other_before, other_pass, shortlist),
+      showings.entries(other_before, pass, shortlist),
     )
-    prove have_same_members(
-      showings.in_job(one_before, number, user.id),
-      showings.in_job(other_before, number, user.id),
-    )
-    prove one.sentences.row((number, position)) is some(a)
-      and other.sentences.row((number, position)) is some(b)
-      and a.translation == b.translation
-    prove are_alike(one.sentences.row((number, position)), other.sentences.row((number, position)))
+    prove identical(one.sentences, other.sentences)
   }
 
-  prove identical(from_one, from_other)
-  prove are_alike(one.sentences.row((number, position)), other.sentences.row((number, position)))
-  prove every key: (Int, Int) {
-    key == (number, position) or one.sentences.row(key) == other.sentences.row(key)
-  }
-
-  proof_only(
-    identical(from_one, from_other)
-      and every key: (Int, Int) { are_alike(one.sentences.row(key), other.sentences.row(key)) }
-  )
-}
-
-// They're the same, but for the order of their lists.
-spec fn are_alike(one: Sentence?, other: Sentence?) -> Bool {
-  (some(a), some(b)) = (one, other) else return one == other
-  a == Sentence { ..b, lender_ids: a.lender_ids, pair_ids: a.pair_ids } and every id: Text {
-    a.lender_ids.has(id) == b.lender_ids.has(id) and a.pair_ids.has(id) == b.pair_ids.has(id)
-  }
+  proof stay_twins(number, one_before, other_before, one, other)
+  proof_only(identical(from_one, from_other))
 }
 
 // A refusal could give a secret away too, so it's compared like an answer.
@@ -233,32 +248,40 @@ proof fn suggestions_agree(
   }
 }
 
-proof fn entries_agree(
-  one: State,
-  other: State,
-  number: Int,
-  job: Job,
-  shortlist: Shortlist,
-  these: [ShownMatch],
-  those: [ShownMatch],
-) {
-  require one.jobs.row(number) == job and have_same_ids(number, one, other)
-  require showings.are_entries(these, one, job, shortlist)
-    and showings.are_entries(those, other, job, shortlist)
-  claim have_same_members(these, those)
+proof fn stay_twins(number: Int, one_before: State, other_before: State, one: State, other: State) {
+  require are_twins_for(number, one_before, other_before)
+  require has_same_memory(one_before, one) and has_same_memory(other_before, other)
+  require have_same_jobs(one, other) and identical(one.jobs, one_before.jobs)
+  claim are_twins_for(number, one, other)
 
-  prove every id: Text { usable_row(one, job, id) == usable_row(other, job, id) }
-  prove every entry in these {
-    any twin in those { twin.pair_id == entry.pair_id }
+  if one.jobs.row(number) is some(job) {
+    rows_agree(one, one_before, job)
+    rows_agree(other, other_before, job)
   }
+}
 
-  prove every entry in those {
-    any twin in these { twin.pair_id == entry.pair_id }
-  }
+spec fn has_same_memory(before: State, after: State) -> Bool {
+  identical(before.pairs, after.pairs) and identical(before.clients, after.clients)
+}
 
-  prove every entry in these {
-    every twin in those {
-      if twin.pair_id == entry.pair_id { twin == entry }
-    }
-  }
+proof fn rows_agree(one: State, other: State, job: Job) {
+  require every id: Text { usable_row(one, job, id) == usable_row(other, job, id) }
+  claim identical(consent.usable_rows(one, job), consent.usable_rows(other, job))
+
+  spec (these, those) = (consent.usable_rows(one, job), consent.usable_rows(other, job))
+  prove every row in these { usable_row(one, job, row.0) == row.1 and those.has(row) }
+  prove every row in those { usable_row(other, job, row.0) == row.1 and these.has(row) }
+  same_members_sorted(these, those, (a, b) => a.0 < b.0)
+}
+
+proof fn displays_agree(one: State, other: State, number: Int, job: Job, a: Display, b: Display) {
+  require one.jobs.row(number) == job
+  require are_twins_for(number, one, other)
+  require work.is_right_display(one, number, job, a)
+    and work.is_right_display(other, number, job, b)
+  require a.position == b.position
+  claim identical(a, b)
+
+  shortlists_agree(one, other, number, source_at(one, number, a.position))
+  rows_agree(one, other, job)
 }

@@ -6,26 +6,31 @@ import ./consent
 import ./lending
 import ./matching/ranking { Candidate, Match, Shortlist }
 import ./matching/words
-import ./state { Job, Pair, Showing, ShownMatch, State }
+import ./state { Job, Pair, Sentences, Showing, ShowingKey, Showings, ShownMatch, State }
 
 // All that a freelancer has been shown beside one sentence.
-pub fn beside(db: State, number: Int, freelancer_id: Str, position: Int) -> List<ShownMatch> {
-  db.showings.get((number, freelancer_id, position))?.matches else []
+pub fn beside(
+  showings: Showings,
+  number: Int,
+  freelancer_id: Str,
+  position: Int,
+) -> List<ShownMatch> {
+  showings.get((number, freelancer_id, position))?.matches else []
 }
 
 // All that they've been shown anywhere in the job.
-pub fn in_job(db: State, number: Int, freelancer_id: Str) -> List<ShownMatch> {
+pub fn in_job(showings: Showings, number: Int, freelancer_id: Str) -> List<ShownMatch> {
   claim every shown: ShownMatch {
     result.has(shown) == any position: Int {
-      db.showings.row((number, freelancer_id, position)) is some(showing)
+      showings.row((number, freelancer_id, position)) is some(showing)
         and showing.matches.has(shown)
     }
   }
 
-  rows = db.showings.all().under((number, freelancer_id)).to_list()
-  prove every row in rows { db.showings.row((number, freelancer_id, row.0.2)) == row.1 }
+  rows = showings.all().under((number, freelancer_id)).to_list()
+  prove every row in rows { showings.row((number, freelancer_id, row.0.2)) == row.1 }
   prove every position: Int {
-    if db.showings.row((number, freelancer_id, position)) is some(showing) {
+    if showings.row((number, freelancer_id, position)) is some(showing) {
       any row in rows { row.1 == showing }
     }
   }
@@ -37,7 +42,7 @@ pub fn in_job(db: State, number: Int, freelancer_id: Str) -> List<ShownMatch> {
 
 // What the record has to say of a match. Its pair is found by its wording, since a candidate has no
 // id for a freelancer to learn anything from.
-fn entries_for(db: State, pass: JobPass, candidate: Candidate) -> List<ShownMatch> {
+pub fn entries_for(db: State, pass: JobPass, candidate: Candidate) -> List<ShownMatch> {
   // There's an entry for each pair that the job may use and that the match stands for, and no
   // other.
   claim every entry in result {
@@ -51,6 +56,9 @@ fn entries_for(db: State, pass: JobPass, candidate: Candidate) -> List<ShownMatc
       any entry in result { entry.pair_id == id }
     }
   }
+
+  // Nothing else has a say in them, or in their order.
+  claim identical(result[..], entries_among(consent.usable_rows(db, pass.job), pass.job, candidate))
 
   checksum = state.checksum(candidate.source, candidate.target)
   fingerprint = words.fingerprint(candidate.target)
@@ -68,16 +76,28 @@ fn entries_for(db: State, pass: JobPass, candidate: Candidate) -> List<ShownMatc
       }
     }
 
+    invariant is_in_id_order(found)
+    invariant every entry in found {
+      every id: Text {
+        if _rest.rows_left().has(id) { entry.pair_id < id }
+      }
+    }
+
     pair = row.value()
     if access.borrow(db, pass, pair) != candidate { continue }
     found.push(ShownMatch { pair_id: row.key(), fingerprint, lender_ids: pair.owner_ids() })
   }
 
+  proof entries_are_fixed(db, pass.job, candidate, found)
   found
 }
 
 pub fn entries(db: State, pass: JobPass, shortlist: Shortlist) -> List<ShownMatch> {
   claim are_entries(result, db, pass.job, shortlist)
+  claim identical(
+    result[..],
+    all_entries_among(consent.usable_rows(db, pass.job), pass.job, shortlist),
+  )
 
   shortlist.closest.flat_map(found => entries_for(db, pass, found.candidate))
 }
@@ -112,17 +132,32 @@ fn is_on_record(entry: ShownMatch, shown: [ShownMatch]) -> Bool {
   shown.any(it => it.covers(entry))
 }
 
-pub fn record(
-  edit db: State,
+fn record(edit showings: Showings, key: ShowingKey, matches: [ShownMatch]) {
+  shown = showings.get(key)?.matches else []
+  unrecorded = matches.filter(entry => not is_on_record(entry, shown))
+  if unrecorded.is_empty() { return }
+  showings.put(key, Showing { matches: shown + unrecorded })
+}
+
+// The matches that are about to be shown beside one sentence.
+pub data Display { position: Int, matches: List<ShownMatch> }
+
+// Puts these on record. A translation counts as a copy whether it's saved before its original is
+// shown, or after.
+pub fn show(
+  edit showings: Showings,
+  edit sentences: Sentences,
   pass: JobPass,
   freelancer_id: Str,
-  position: Int,
-  shortlist: Shortlist,
+  displays: [Display],
 ) {
-  shown = beside(db, pass.number, freelancer_id, position)
-  unrecorded = entries(db, pass, shortlist).filter(entry => not is_on_record(entry, shown))
-  if unrecorded.is_empty() { return }
-  db.showings.put((pass.number, freelancer_id, position), Showing { matches: shown + unrecorded })
+  var shown = List<ShownMatch>()
+  for Display { position, matches } in displays {
+    record(edit showings, (pass.number, freelancer_id, position), matches)
+    shown += beside(showings, pass.number, freelancer_id, position)
+  }
+
+  trace_copies(edit sentences, pass, shown)
 }
 
 // For a job in which nothing more can be written.
@@ -139,17 +174,17 @@ pub fn originals(translation: Str, shown: [ShownMatch]) -> List<ShownMatch> {
 }
 
 // Counts each of the job's translations as written beside any of these matches that has its words.
-pub fn trace_copies(edit db: State, pass: JobPass, shown: [ShownMatch]) {
+fn trace_copies(edit sentences: Sentences, pass: JobPass, shown: [ShownMatch]) {
   claim every key: (Int, Int) {
-    key.0 == pass.number or db.sentences.row(key) == (old db).sentences.row(key)
+    key.0 == pass.number or sentences.row(key) == (old sentences).row(key)
   }
 
-  for key in db.sentences.all().under(pass.number).keys() {
-    var sentence = db.sentences.get(key) else panic("it has just been found")
+  for key in sentences.all().under(pass.number).keys() {
+    var sentence = sentences.get(key) else panic("it has just been found")
     copied = originals(pass.read(sentence.translation).text, shown)
     if copied.is_empty() { continue }
     lending.write_beside(edit sentence, copied)
-    db.sentences.put(key, sentence)
+    sentences.put(key, sentence)
   }
 }
 
@@ -203,4 +238,86 @@ pub spec fn has_entries(db: State, job: Job, candidate: Candidate, shown: [Shown
 spec fn credits(entry: ShownMatch, pair: Pair) -> Bool {
   entry.fingerprint == words.fingerprint(state.inside(pair.wording).target)
     and every id in consent.contributors(pair) { entry.lender_ids.has(id) }
+}
+
+// ## The entries depend only on the rows that the job may use
+
+pub spec fn entries_among(rows: [(Text, Pair)], job: Job, candidate: Candidate) -> [ShownMatch] {
+  opaque
+
+  rows
+    .filter(row => access.as_candidate(row.1, job) == candidate)
+    .map(row => entry_for(row.0, row.1))
+}
+
+spec fn entry_for(pair_id: Text, pair: Pair) -> ShownMatch {
+  opaque
+
+  claim result.pair_id == pair_id
+
+  owners = consent.contributors(pair)
+  ShownMatch {
+    pair_id,
+    fingerprint: words.fingerprint(state.inside(pair.wording).target),
+    lender_ids: owners[..min(owners.size, Size.max_items())],  // No real list is longer.
+  }
+}
+
+pub spec fn all_entries_among(
+  rows: [(Text, Pair)],
+  job: Job,
+  shortlist: Shortlist,
+) -> [ShownMatch] {
+  shortlist.closest.flat_map(found => entries_among(rows, job, found.candidate))
+}
+
+spec fn is_in_id_order(list: [ShownMatch]) -> Bool {
+  every j in 0..list.size {
+    every i in 0..j { list[i].pair_id < list[j].pair_id }
+  }
+}
+
+proof fn entries_are_fixed(db: State, job: Job, candidate: Candidate, found: [ShownMatch]) {
+  require is_in_id_order(found)
+  require every entry in found {
+    db.pairs.row(entry.pair_id) is some(pair)
+      and lends(db, job, pair, candidate)
+      and describes(entry, pair)
+  }
+
+  require every id, pair in db.pairs.contents() {
+    if lends(db, job, pair, candidate) {
+      any entry in found { entry.pair_id == id }
+    }
+  }
+
+  claim identical(found, entries_among(consent.usable_rows(db, job), job, candidate))
+
+  spec fixed = entries_among(consent.usable_rows(db, job), job, candidate)
+  spec rows = consent.usable_rows(db, job)
+  spec lent = rows.filter(row => access.as_candidate(row.1, job) == candidate)
+  prove identical(fixed, lent.map(row => entry_for(row.0, row.1)))
+  prove every j in 0..rows.size {
+    every i in 0..j { rows[i].0 < rows[j].0 }
+  }
+
+  prove every j in 0..lent.size {
+    every i in 0..j { lent[i].0 < lent[j].0 }
+  }
+
+  prove is_in_id_order(fixed)
+  prove every row in lent {
+    db.pairs.row(row.0) == row.1 and lends(db, job, row.1, candidate)
+  }
+
+  prove every entry in found {
+    db.pairs.row(entry.pair_id) is some(pair)
+      and lent.has((entry.pair_id, pair))
+      and identical(entry, entry_for(entry.pair_id, pair))
+  }
+
+  prove every entry in found { fixed.has(entry) }
+  prove every row in lent { found.has(entry_for(row.0, row.1)) }
+  prove every entry in fixed { found.has(entry) }
+  same_members_sorted(found, fixed, (a, b) => a.pair_id < b.pair_id)
 }

@@ -234,6 +234,10 @@ pub fn owner_for_job(number: Int) -> Text { "job {number}" }
 
 // ## The whole store
 
+// Code that's given these tables, and not the State, can't be swayed by what's in the memory.
+pub type Sentences = store.Table<(Int, Int), Sentence, store.InMemory, SentenceIndexes>
+pub type Showings = store.Table<ShowingKey, Showing, store.InMemory, ShowingIndexes>
+
 pub type State {
   pub names: store.Table<Text, UserName> = store.Table(),  // by user id
   pub clients: store.Table<Text, Client, store.InMemory, ClientIndexes> = store.Table(),
@@ -246,8 +250,8 @@ pub type State {
   pub jobs: store.Table<Int, Job, store.InMemory, JobIndexes> = store.Table(),
 
   // By job number and position.
-  pub sentences: store.Table<(Int, Int), Sentence, store.InMemory, SentenceIndexes> = store.Table(),
-  pub showings: store.Table<ShowingKey, Showing, store.InMemory, ShowingIndexes> = store.Table(),
+  pub sentences: Sentences = store.Table(),
+  pub showings: Showings = store.Table(),
 }
 
 pub State is store.Tables

@@ -5,11 +5,12 @@ import server/private_rows { Private }
 import ../share/limits { max_translation_length }
 import ./access
 import ./access { JobPass }
+import ./consent
 import ./jobs { Summary }
 import ./lending
 import ./matching/ranking { Shortlist }
 import ./matching/words
-import ./showings
+import ./showings { Display }
 import ./suggestions { Suggestions }
 import ./state { Job, Sentence, State }
 
@@ -105,7 +106,12 @@ fn visible_part(db: State, user: User, pass: JobPass, position: Int, all: Shortl
   claim is_visible_part(db, user, pass.number, pass.job, position, all, result)
 
   if access.is_manager(user) { return copy all }
-  showings.recorded_part(db, pass, all, showings.beside(db, pass.number, user.id, position))
+  showings.recorded_part(
+    db,
+    pass,
+    all,
+    showings.beside(db.showings, pass.number, user.id, position),
+  )
 }
 
 // Puts a page's matches on record as shown to the freelancer, after which `matches` gives them.
@@ -113,14 +119,32 @@ export mutation open_matches(user: User, edit db: State, number: Int, page: Int)
   run in background
 
   pass = access.job_to_translate(db, user, number)
-  rows = rows_on(db, pass, page)
-  for i, shortlist in suggestions.shortlists(db, pass, rows.map(row => row.source)) {
-    showings.record(edit db, pass, user.id, rows[i].position, shortlist)
+  displays = displays_on(db, pass, page)
+  showings.show(edit db.showings, edit db.sentences, pass, user.id, displays)
+}
+
+pub fn displays_on(db: State, pass: JobPass, page: Int) -> List<Display> {
+  claim every display: Display {
+    if result.has(display) { is_right_display(db, pass.number, pass.job, display) }
   }
 
-  // A translation counts as a copy whether it's saved before its original is shown, or after.
-  shown = rows.flat_map(row => showings.beside(db, number, user.id, row.position))
-  showings.trace_copies(edit db, pass, shown)
+  rows = rows_on(db, pass, page)
+  shortlists = suggestions.shortlists(db, pass, rows.map(row => row.source))
+  List.filled_by(rows.size, i => Display {
+    position: rows[i].position,
+    matches: showings.entries(db, pass, shortlists[i]),
+  })
+}
+
+// Whether it has the entries of its sentence's closest matches, and no others.
+pub spec fn is_right_display(db: State, number: Int, job: Job, display: Display) -> Bool {
+  db.sentences.row((number, display.position)) is some(sentence) and any all: Shortlist {
+    all.is_right_for(state.inside(sentence.source), suggestions.candidates(db, job))
+      and identical(
+        display.matches[..],
+        showings.all_entries_among(consent.usable_rows(db, job), job, all),
+      )
+  }
 }
 
 // The page calls this as a translation is typed, so the text may be half written, or blank.
@@ -141,10 +165,10 @@ export mutation write(user: User, edit db: State, number: Int, position: Int, ty
           opened,
           suggestions.shortlist(old db, opened, state.inside(was.source)),
         )
-          + showings.beside(old db, number, user.id, position)
+          + showings.beside(old db.showings, number, user.id, position)
           + showings.originals(
             state.inside(saved.translation).text,
-            showings.in_job(old db, number, user.id),
+            showings.in_job(old db.showings, number, user.id),
           ),
       )
   }
@@ -189,8 +213,8 @@ export mutation write(user: User, edit db: State, number: Int, position: Int, ty
   translation = edited(pass.read(sentence.translation), typed)
   sentence.translation = Private(state.owner_for_job(number), translation)
   current = showings.entries(db, pass, suggestions.shortlist(db, pass, pass.read(sentence.source)))
-  shown = showings.beside(db, number, user.id, position)
-  copied = showings.originals(translation.text, showings.in_job(db, number, user.id))
+  shown = showings.beside(db.showings, number, user.id, position)
+  copied = showings.originals(translation.text, showings.in_job(db.showings, number, user.id))
   lending.write_beside(edit sentence, current + shown + copied)
   db.sentences.put((number, position), sentence)
 }
