@@ -1,12 +1,12 @@
 // Who may see what. main.stet claims that nothing else can look inside a private row.
-import calls
+import calls { SavedText }
 import server/backend { Staff, User }
 import server/private_rows { Private, Reader }
 import ./consent
 import ./lending
 import ./matching/ranking { Candidate }
 import ./roles { Role }
-import ./state { Job, Pair, State, Wording }
+import ./state { Fill, Job, Pair, Sentence, State, Wording }
 
 pub fn is_manager(user: User) -> Bool {
   // It agrees with the role that the People screen shows.
@@ -83,6 +83,19 @@ fn no_such_job() -> calls.CallError {
 
 pub fn JobPass.read<T: Copy + Owned>(self, stored: Private<T>) -> T {
   copy (stored.read(@reader) else panic("that text is from another job"))
+}
+
+pub fn JobPass.is_translated(self, sentence: Sentence) -> Bool {
+  claim result == sentence.is_translated()
+
+  state.as_target(@read(sentence.translation).text) is not none
+}
+
+// A sentence's translation as it's shown, which may be a fill. That leaves its revision alone, so
+// that typing from before the fill isn't taken for a conflict.
+pub fn JobPass.shown_text(self, sentence: Sentence, fill: Fill?) -> SavedText {
+  saved = @read(sentence.translation)
+  if fill is some(it) { SavedText { ..saved, text: @read(it.text) } } else { saved }
 }
 
 // This is the only way from the memory to a freelancer.

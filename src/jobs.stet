@@ -96,7 +96,8 @@ pub data Summary {
   languages: Languages,
   word_count: Int,
   sentence_count: Int,
-  untranslated_count: Int,
+  untranslated_count: Int,  // including those that are to check
+  to_check_count: Int,
   freelancer_id: Text?,
   freelancer_name: Text,
   status: Status,
@@ -117,6 +118,7 @@ pub fn Summary.new(db: State, number: Int, job: Job) -> Summary {
     word_count: db.word_count(number),
     sentence_count: db.sentences.count_under(number),
     untranslated_count: db.untranslated_count(number),
+    to_check_count: db.fills.count_under(number),
     freelancer_id: job.freelancer_id,
     freelancer_name: account.name_of(db, job.freelancer_id else ""),
     status: status_of(job.stage, has_freelancer: job.freelancer_id is not none),
@@ -138,6 +140,7 @@ export mutation delete(_: Staff, edit db: State, seen: Seen<Standing>) {
   _ = find_as_seen(db, seen)
   db.jobs.remove(number)
   for key in db.sentences.all().under(number).keys() { db.sentences.remove(key) }
+  for key in db.fills.all().under(number).keys() { db.fills.remove(key) }
   showings.forget(edit db, number)
 }
 

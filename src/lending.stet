@@ -43,6 +43,12 @@ pub fn write_beside(edit sentence: Sentence, matches: [ShownMatch]) {
   add_ids(edit sentence.pair_ids, matches.map(it => it.pair_id))
 }
 
+// Puts a sentence on the terms of all that another was written beside.
+pub fn write_as_repeat(edit sentence: Sentence, original: Sentence) {
+  add_ids(edit sentence.lender_ids, original.lender_ids)
+  add_ids(edit sentence.pair_ids, original.pair_ids)
+}
+
 // Whether a sentence has gained these matches' pairs and lenders, and no others.
 pub spec fn was_written_beside(was: Sentence, sentence: Sentence, matches: [ShownMatch]) -> Bool {
   every id: Text {

@@ -9,7 +9,18 @@ pub State is saved_state.Stored {
 
   fn rules(before: State, after: State, edit tx: saved_state.Tx) {
     // A new table won't compile until it's listed here.
-    State { names, clients, pairs, descents, jobs, sentences, showings, last_job_number: _ } = after
+    State {
+      names,
+      clients,
+      pairs,
+      descents,
+      jobs,
+      sentences,
+      fills,
+      showings,
+      last_job_number: _,
+    } = after
+
     is_manager = tx.role >= Role.manager.rank()
 
     only_own_name = names.all_changes(before.names, (user_id, _, _) => user_id == tx.user_id)
@@ -95,6 +106,18 @@ pub State is saved_state.Stored {
     )
     proved require kept_debts
 
+    kept_fillers = tx.keeps_rule(
+      "only a job's freelancer fills it, until it's finished",
+      fills.all_changes(before.fills, (key, _, fill) => {
+        after.is_in_hand(key.0, tx.user_id) or (is_manager and fill is none)
+      }),
+    )
+    proved require kept_fillers
+
+    fills_are_in_gaps = fills.all_changes(before.fills, (key, _, _) => after.hides_nothing(key))
+      and sentences.all_changes(before.sentences, (key, _, _) => after.hides_nothing(key))
+    tx.guard_rule("a sentence only has a fill while nothing is typed or checked", fills_are_in_gaps)
+
     kept_viewers = tx.keeps_rule(
       "a match is only shown to a job's freelancer, until it's finished",
       showings.all_changes(before.showings, (key, was, showing) => {
@@ -161,6 +184,11 @@ pub State is saved_state.Stored {
 
 fn State.is_in_hand(self, number: Int, user_id: Str) -> Bool {
   @jobs.get(number) is some(job) and job.stage == :open and job.freelancer_id == user_id
+}
+
+fn State.hides_nothing(self, key: (Int, Int)) -> Bool {
+  not @fills.has(key)
+    or @sentences.all_with_key(it => it.untranslated, key.0).from(key).through(key).count() > 0
 }
 
 // Whether these clients are lenders of each pair, sentence and shown match that came straight from

@@ -22,6 +22,7 @@ spec fn are_alike_for(number: Int, one: State, other: State) -> Bool {
 spec fn have_same_jobs(one: State, other: State) -> Bool {
   identical(one.jobs, other.jobs)
     and identical(one.sentences, other.sentences)
+    and identical(one.fills, other.fills)
     and identical(one.showings, other.showings)
 }
 

@@ -6,7 +6,7 @@ import ./consent
 import ./lending
 import ./matching/ranking { Candidate, Match, Shortlist }
 import ./matching/words
-import ./state { Job, Pair, Sentences, Showing, ShowingKey, Showings, ShownMatch, State }
+import ./state { Fills, Job, Pair, Sentences, Showing, ShowingKey, Showings, ShownMatch, State }
 
 // All that a freelancer has been shown beside one sentence.
 pub fn beside(
@@ -147,6 +147,7 @@ pub data Display { position: Int, matches: List<ShownMatch> }
 pub fn show(
   edit showings: Showings,
   edit sentences: Sentences,
+  fills: Fills,
   pass: JobPass,
   freelancer_id: Str,
   displays: [Display],
@@ -157,7 +158,7 @@ pub fn show(
     shown += beside(showings, pass.number, freelancer_id, position)
   }
 
-  trace_copies(edit sentences, pass, shown)
+  trace_copies(edit sentences, fills, pass, shown)
 }
 
 // For a job in which nothing more can be written.
@@ -174,14 +175,15 @@ pub fn originals(translation: Str, shown: [ShownMatch]) -> List<ShownMatch> {
 }
 
 // Counts each of the job's translations as written beside any of these matches that has its words.
-fn trace_copies(edit sentences: Sentences, pass: JobPass, shown: [ShownMatch]) {
+fn trace_copies(edit sentences: Sentences, fills: Fills, pass: JobPass, shown: [ShownMatch]) {
   claim every key: (Int, Int) {
     key.0 == pass.number or sentences.row(key) == (old sentences).row(key)
   }
 
   for key in sentences.all().under(pass.number).keys() {
     var sentence = sentences.get(key) else panic("it has just been found")
-    copied = originals(pass.read(sentence.translation).text, shown)
+    if sentence.is_from_memory { continue }  // It's known where those words came from.
+    copied = originals(pass.shown_text(sentence, fills.get(key)).text, shown)
     if copied.is_empty() { continue }
     lending.write_beside(edit sentence, copied)
     sentences.put(key, sentence)

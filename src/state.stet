@@ -147,13 +147,15 @@ pub JobIndexes is store.Indexes<Int, Job> {
 }
 
 // `pair_ids` are the pairs that it was written beside, and `lender_ids` are the clients that have a
-// say in those. Both pass to its own pair when the job is filed.
+// say in those. Both pass to its own pair when the job is filed. `is_from_memory` says that it was
+// last filled with a match's words, and hasn't been edited since.
 pub data Sentence {
   source: Private<Text>,
   starts_paragraph: Bool,
   translation: Private<SavedText>,
   lender_ids: List<Text> = [],
   pair_ids: List<Text> = [],
+  is_from_memory: Bool = false,
 }
 
 // Whether it has a translation that the memory could keep.
@@ -185,6 +187,17 @@ pub SentenceIndexes is store.Indexes<(Int, Int), Sentence> {
     @words.add_amount(key.0, words.count(sentence.source.read_for_index(@words)))
     for id in sentence.lender_ids { @lender.add(id) }
     for id in sentence.pair_ids { @pair.add(id) }
+  }
+}
+
+// A translation that was filled in, and is still to check. A filled repeat has no `pair_id`.
+pub data Fill { text: Private<Text>, pair_id: Text? }
+
+pub data FillIndexes { pair: store.Index<Text> }
+
+pub FillIndexes is store.Indexes<(Int, Int), Fill> {
+  fn add_keys(edit self, _key: (Int, Int), fill: Fill) {
+    if fill.pair_id is some(id) { @pair.add(id) }
   }
 }
 
@@ -236,6 +249,7 @@ pub fn owner_for_job(number: Int) -> Text { "job {number}" }
 
 // Code that's given these tables, and not the State, can't be swayed by what's in the memory.
 pub type Sentences = store.Table<(Int, Int), Sentence, store.InMemory, SentenceIndexes>
+pub type Fills = store.Table<(Int, Int), Fill, store.InMemory, FillIndexes>
 pub type Showings = store.Table<ShowingKey, Showing, store.InMemory, ShowingIndexes>
 
 pub type State {
@@ -251,6 +265,7 @@ pub type State {
 
   // By job number and position.
   pub sentences: Sentences = store.Table(),
+  pub fills: Fills = store.Table(),
   pub showings: Showings = store.Table(),
 }
 
@@ -259,6 +274,7 @@ pub State is store.Tables
 // An index is built afresh at each start, so this follows any change to what counts as a word.
 pub fn State.word_count(self, number: Int) -> Int { @sentences.sum_by(it => it.words, number) }
 
+// A sentence that's still to check counts as untranslated.
 pub fn State.untranslated_count(self, number: Int) -> Int {
   claim (result == 0) == every position: Int {
     if @sentences.row((number, position)) is some(sentence) { sentence.is_translated() }

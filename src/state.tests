@@ -254,3 +254,30 @@ test "a pair can't be moved without what was written beside it" {
     add_heir(edit db, heir, ["cedar", "alder"])
   })
 }
+
+fn fill_in(edit db: State, position: Int = 0) {
+  db.fills.put((1, position), Fill {
+    text: Private(owner_for_job(1), Text("Halt.")),
+    pair_id: none,
+  })
+}
+
+test "only a job's freelancer fills it, though a manager may take a fill away" {
+  expect is_allowed("jonas", db => fill_in(edit db))
+  expect not is_allowed(each("lena", "mia"), db => fill_in(edit db))
+  expect not is_allowed_from(sample_after(finish), "jonas", db => fill_in(edit db))
+  filled = sample_after(db => fill_in(edit db))
+  expect is_allowed_from(filled, "mia", db => db.fills.remove((1, 0)))
+  expect not is_allowed_from(filled, "lena", db => db.fills.remove((1, 0)))
+}
+
+test "a sentence only has a fill while nothing is typed or checked" {
+  expect not is_allowed_from(sample_after(translate), "jonas", db => fill_in(edit db))
+  expect not is_allowed("jonas", db => fill_in(edit db, position: 1))
+  filled = sample_after(db => fill_in(edit db))
+  expect not is_allowed_from(filled, "jonas", db => translate(edit db))
+  expect is_allowed_from(filled, "jonas", db => {
+    translate(edit db)
+    db.fills.remove((1, 0))
+  })
+}

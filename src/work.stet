@@ -6,6 +6,7 @@ import ../share/limits { max_translation_length }
 import ./access
 import ./access { JobPass }
 import ./consent
+import ./fills { Outcome }
 import ./jobs { Summary }
 import ./lending
 import ./matching/ranking { Shortlist }
@@ -21,7 +22,13 @@ export query list(user: User, db: State) -> List<Summary> {
 
 const page_size = 20
 
-pub data Row { key position: Int, source: Text, starts_paragraph: Bool, translation: SavedText }
+pub data Row {
+  key position: Int,
+  source: Text,
+  starts_paragraph: Bool,
+  translation: SavedText,
+  is_to_check: Bool,
+}
 
 // A sentence that has no translation yet.
 pub data Gap { position: Int, page: Int }
@@ -120,7 +127,7 @@ export mutation open_matches(user: User, edit db: State, number: Int, page: Int)
 
   pass = access.job_to_translate(db, user, number)
   displays = displays_on(db, pass, page)
-  showings.show(edit db.showings, edit db.sentences, pass, user.id, displays)
+  showings.show(edit db.showings, edit db.sentences, db.fills, pass, user.id, displays)
 }
 
 pub fn displays_on(db: State, pass: JobPass, page: Int) -> List<Display> {
@@ -145,6 +152,13 @@ pub spec fn is_right_display(db: State, number: Int, job: Job, display: Display)
         showings.all_entries_among(consent.usable_rows(db, job), job, all),
       )
   }
+}
+
+// Fills in each sentence that's blank or still to check, and whose translation is known.
+export mutation fill_known(user: User, edit db: State, number: Int) -> Outcome {
+  pass = access.job_to_translate(db, user, number)
+  offers = fills.offers(db, pass)
+  fills.fill_job(edit db.sentences, edit db.fills, edit db.showings, pass, user.id, offers)
 }
 
 // The page calls this as a translation is typed, so the text may be half written, or blank.
@@ -194,8 +208,11 @@ export mutation write(user: User, edit db: State, number: Int, position: Int, ty
     (old db).sentences.row((number, position)) is some(was)
       and db.sentences.row((number, position)) is some(saved)
       and (saved.source, saved.starts_paragraph) == (was.source, was.starts_paragraph)
-      and saved.translation
-        == Private(state.owner_for_job(number), edited(state.inside(was.translation), typed))
+      and saved.translation.owner == state.owner_for_job(number)
+      and state.inside(saved.translation) == match (old db).fills.row((number, position)) {
+        some(fill) => edited_fill(state.inside(was.translation), state.inside(fill.text), typed)
+        none => edited(state.inside(was.translation), typed)
+      }
   }
 
   // No other sentence changes, and a refusal changes none.
@@ -210,7 +227,18 @@ export mutation write(user: User, edit db: State, number: Int, position: Int, ty
     fail calls.invalid("A translation can have up to 3,000 characters.")
   }
 
-  translation = edited(pass.read(sentence.translation), typed)
+  (earlier, fill) = (pass.read(sentence.translation), db.fills.get((number, position)))
+  translation = match fill {
+    some(it) => edited_fill(earlier, pass.read(it.text), typed)
+    none => edited(earlier, typed)
+  }
+
+  // A fill stays only if this is an edit from before it that has come twice, or been overtaken.
+  if fill is none or translation != earlier {
+    db.fills.remove((number, position))
+    sentence.is_from_memory = false
+  }
+
   sentence.translation = Private(state.owner_for_job(number), translation)
   current = showings.entries(db, pass, suggestions.shortlist(db, pass, pass.read(sentence.source)))
   shown = showings.beside(db.showings, number, user.id, position)
@@ -223,6 +251,20 @@ fn edited(saved: SavedText, typed: TextEdit) -> SavedText {
   var text = copy saved
   text.apply(typed)
   text
+}
+
+// The same for a sentence that has been filled, where there's nobody's typing to conflict with.
+fn edited_fill(blank: SavedText, filled: Str, typed: TextEdit) -> SavedText {
+  // An edit that changes no text would be ignored, so it's made to whichever text it differs from.
+  before = SavedText { ..blank, text: if typed.text == filled { blank.text } else { filled } }
+  var winner = copy typed
+  if before.conflicts_with(typed) {
+    winner.revision = blank.revision
+    if blank.last_edit is some(id) { winner.typed_over.push(id) }
+  }
+
+  after = edited(before, winner)
+  if after == before { blank } else { after }
 }
 
 fn page_count(db: State, number: Int) -> Size {
@@ -239,12 +281,13 @@ fn rows_on(db: State, pass: JobPass, page: Int) -> List<Row> {
 
   first = (nearest_page(db, pass.number, page) - 1) * page_size
   db.sentences.all().under(pass.number).from((pass.number, first)).limit(page_size).map(row => {
-    Sentence { source, starts_paragraph, translation, .. } = row.value()
+    (sentence, fill) = (row.value(), db.fills.get(row.key()))
     Row {
       position: row.key().1,
-      source: pass.read(source),
-      starts_paragraph,
-      translation: pass.read(translation),
+      source: pass.read(sentence.source),
+      starts_paragraph: sentence.starts_paragraph,
+      translation: pass.shown_text(sentence, fill),
+      is_to_check: fill is not none,
     }
   })
 }
