@@ -73,3 +73,30 @@ fn first_translations(sentences: Sentences, pass: JobPass) -> Map<Text, Sentence
 
   firsts
 }
+
+// ## Checking
+
+// What a freelancer's screen showed for a sentence that was still to check.
+pub data SeenFill { position: Int, text: Text }
+
+pub fn accept(
+  edit sentences: Sentences,
+  edit fills: Fills,
+  pass: JobPass,
+  seen: [SeenFill],
+) -> Int {
+  var count = 0
+  for SeenFill { position, text } in seen {
+    key = (pass.number, position)
+    fill = fills.get(key) else continue
+    if pass.read(fill.text) != text { continue }
+    var sentence = sentences.get(key) else panic("a fill has a sentence")
+    sentence.translation =
+      Private(state.owner_for_job(pass.number), pass.shown_text(sentence, fill))
+    sentences.put(key, sentence)
+    fills.remove(key)
+    count += 1
+  }
+
+  count
+}

@@ -1,8 +1,10 @@
+import calls
 import tasks
 import server/scenarios { kill, start }
 import ./agency { Agency, manual, oel, oil, open_valve_agency, red, rot }
 import ./assignments { assign_job }
 import ./clients { add_sharing_client }
+import ./handover { finish_job }
 import ./jobs { standing, summary }
 import ./main { play }
 import ./memory { add_pair }
@@ -24,6 +26,15 @@ pub fn marked(agency: Agency, number: Int) -> List<Text> {
   rows.map(row => "{if row.is_to_check { "? " } else { "" }}{row.translation.text}")
 }
 
+// The call that "Accept this page" would make from a job's first page as it is now.
+pub fn accepting(agency: Agency, number: Int) -> calls.ExportCall<Int> {
+  rows = agency.mia.send(Server.work.sheet(number, 1)).rows.filter(row => row.is_to_check)
+  Server.work.accept(number, rows.map(row => SeenFill {
+    position: row.position,
+    text: row.translation.text,
+  }))
+}
+
 const gloves = "Schutzhandschuhe tragen."
 const erst = "Erst das rote Ventil schließen."
 
@@ -38,9 +49,9 @@ test "a fill takes only what the job may use, and only its freelancer can ask fo
   })
 }
 
-test "a repeat gets what was typed, and the marks outlast a restart and a reassignment" {
+test "a repeat gets what was typed, and the job is finished only once it's all checked" {
   play(() => {
-    (agency, (_, lena_id)) = (open_valve_agency(), invited("lena"))
+    (agency, (lena, lena_id)) = (open_valve_agency(), invited("lena"))
     number = agency.give_job(agency.birch, manual)
     expect fill(agency, number) == (3, 0)
     expect marked(agency, number) == ["", "? {rot}", "? {oel}", "", "", "? {rot}"]
@@ -49,13 +60,51 @@ test "a repeat gets what was typed, and the marks outlast a restart and a reassi
     translate(agency.jonas, number, 4, "Rotes Ventil zu!")
     translate(agency.jonas, number, 1, erst)
     expect fill(agency, number) == (2, 0)
+    refusal = "Sentence 3 is still to check."
+    expect finish_job(agency.jonas, number) fails e and e.message == refusal
+
     kill()
     start([])
     assign_job(agency.mia, number, lena_id)
     expect marked(agency, number)
       == [gloves, erst, "? {oel}", "? {gloves}", "Rotes Ventil zu!", "? {erst}"]
     expect summary(agency.mia, number).to_check_count == 3
+    expect finish_job(lena, number) fails e and e.message == refusal
+
+    expect agency.mia.send(accepting(agency, number)) fails e and e.kind is :forbidden
+    expect agency.jonas.send(accepting(agency, number)) fails e and e.kind is :not_found
+    expect lena.send(accepting(agency, number)) == 3
+    finish_job(lena, number)
+    expect agency.mia.send(Server.handover.translated_text(number)).lines().filter(it => it != "")
+      == [gloves, erst, oel, gloves, "Rotes Ventil zu!", erst]
+    expect lena.send(Server.work.fill_known(number)) fails e and e.kind is :forbidden
+  })
+}
+
+test "a job's fills are deleted with it" {
+  play(() => {
+    agency = open_valve_agency()
+    number = agency.give_job(agency.birch, manual)
+    _ = fill(agency, number)
     agency.mia.send(Server.jobs.delete(standing(agency.mia, number)))
+    expect agency.mia.send(Server.work.list()).is_empty()
+  })
+}
+
+test "only the text that was seen is accepted, and a later fill leaves it alone" {
+  play(() => {
+    agency = open_valve_agency()
+    number = agency.give_job(agency.birch, manual)
+    _ = fill(agency, number)
+    stale = accepting(agency, number)
+    add_pair(agency.mia, agency.birch, red, erst)
+    expect fill(agency, number) == (2, 0) and agency.jonas.send(stale) == 1
+    expect marked(agency, number) == ["", "? {erst}", oel, "", "", "? {erst}"]
+
+    expect agency.jonas.send(accepting(agency, number)) == 2
+    add_pair(agency.mia, agency.birch, oil, "Öl.")
+    expect fill(agency, number) == (0, 0)
+    expect marked(agency, number) == ["", erst, oel, "", "", erst]
   })
 }
 
@@ -113,6 +162,17 @@ test "typing wins over a fill even if another device has cleared the sentence me
     number = agency.give_job(agency.birch, oil)
     for text in ["Öl", ""] { translate(agency.jonas, number, 0, text) }
     _ = fill(agency, number)
+    agency.jonas.send(first_draft(number, 0, "Öl prüfen."))
+    expect marked(agency, number) == ["Öl prüfen."]
+  })
+}
+
+test "so it does over a fill that has been accepted meanwhile" {
+  play(() => {
+    agency = open_valve_agency()
+    number = agency.give_job(agency.birch, oil)
+    _ = fill(agency, number)
+    _ = agency.jonas.send(accepting(agency, number))
     agency.jonas.send(first_draft(number, 0, "Öl prüfen."))
     expect marked(agency, number) == ["Öl prüfen."]
   })

@@ -27,7 +27,7 @@ export mutation finish(user: User, edit db: State, edit tx: Tx, seen: Seen<Stand
   seen.check_unchanged(Standing { number, revision: job.revision })
   if db.untranslated_count(number) > 0 {
     first = db.first_untranslated(number) else panic("one has just been counted")
-    fail calls.invalid("Sentence {first + 1} has no translation yet.")
+    fail calls.invalid("{db.describe_gap(number, first)}")
   }
 
   db.jobs.put(number, Job {

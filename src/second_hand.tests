@@ -7,6 +7,7 @@ import server/scenarios { becomes_true, kill, start, wait }
 import ./agency { Agency, blau, blue, open_sharing_agency, red, rot }
 import ./assignments { assign_job }
 import ./clients { add_sharing_client, delete_client, set_terms }
+import ./fills { accepting, fill, marked }
 import ./handover { finish_job }
 import ./jobs { standing, summary }
 import ./main { play }
@@ -323,5 +324,85 @@ test "a translation that was written beside its own client's match stays on thos
     for sentence in [blue, thanks] { move_pair(agency, sentence, agency.birch) }
     expect lenders_of(agency, blue).has("Alder")
     expect [blue, thanks].map(it => count_for(agency, agency.cedar, it)) == [0, 1]
+  })
+}
+
+// ## Translations that were filled in
+
+fn accept_and_file(agency: Agency, number: Int) {
+  _ = agency.jonas.send(accepting(agency, number))
+  finish_and_file(agency, number)
+}
+
+test "a filled repeat follows a move of what its original was written beside" {
+  play(() => {
+    (agency, _) = agency_with_dogwoods_red_pair()
+    number = agency.give_job(agency.birch, "{blue}\n{blue}")
+    translate(agency.jonas, number, 0, blau)
+    expect fill(agency, number) == (1, 0)
+    translate(agency.jonas, number, 0, "Blaues Ventil zu.")
+    accept_and_file(agency, number)
+
+    move_pair(agency, red, agency.alder)
+    rows = agency.mia.send(Server.memory.list(Query {})).rows
+    expect rows.map(it => (Text(it.pair.entry.target), it.lender_names.join(" ")))
+      == [(blau, "Alder Dogwood"), ("Blaues Ventil zu.", "Alder Dogwood"), (rot, "")]
+    expect count_for(agency, agency.cedar, blue) == 0
+  })
+}
+
+test "a filled match is written beside that match alone, unless it's then saved as usual" {
+  play(() => {
+    // Alder's match may even have the same words.
+    agency = open_sharing_agency()
+    add_pair(agency.mia, agency.alder, red, each(rot, blau))
+    add_pair(agency.mia, add_sharing_client(agency.mia, "Dogwood"), blue, blau)
+    (number, is_saved) = (agency.give_job(agency.birch, blue), each(false, true))
+    expect agency.shown_targets(number).size == 2
+    _ = fill(agency, number)
+    _ = look(agency.jonas, number)
+    if is_saved { translate(agency.jonas, number, 0, blau) }
+    _ = agency.jonas.send(accepting(agency, number))
+    _ = look(agency.jonas, number)
+    finish_and_file(agency, number)
+    expect lenders_of(agency, blue).join(" ") == if is_saved { "Alder Dogwood" } else { "Dogwood" }
+  })
+}
+
+test "of two copies of a pair, a fill takes the one that would be shown" {
+  play(() => {
+    agency = agency_with_alders_red_pair()
+    add_pair(agency.mia, agency.cedar, red, rot)
+    number = agency.give_job(agency.birch, red)
+    _ = fill(agency, number)
+    accept_and_file(agency, number)
+    expect lenders_of(agency, red) == ["Cedar"]
+  })
+}
+
+test "a filled match counts as shown, for a copy that's typed before it or after" {
+  play(() => {
+    agency = agency_with_alders_red_pair()
+    (number, is_filled_first) =
+      (agency.give_job(agency.birch, "{red}\n{supply}"), each(true, false))
+    if is_filled_first { _ = fill(agency, number) }
+    translate(agency.jonas, number, 1, rot)
+    if not is_filled_first { _ = fill(agency, number) }
+    accept_and_file(agency, number)
+    expect lenders_of(agency, supply) == ["Alder"]
+  })
+}
+
+test "a filled repeat of a copy is traced, though its original has changed by then" {
+  play(() => {
+    agency = agency_with_alders_red_pair()
+    number = agency.give_job(agency.birch, "{blue}\n{supply}\n{supply}")
+    translate(agency.jonas, number, 1, rot)
+    _ = fill(agency, number)
+    translate(agency.jonas, number, 1, "Zufuhr zu.")
+    _ = look(agency.jonas, number)
+    translate(agency.jonas, number, 0, blau)
+    accept_and_file(agency, number)
+    expect pair_for(agency, supply).entry.target == rot and lenders_of(agency, supply) == ["Alder"]
   })
 }

@@ -287,6 +287,12 @@ pub fn State.first_untranslated(self, number: Int) -> Int? {
   @sentences.all_with_key(it => it.untranslated, number).limit(1).keys().first()?.1
 }
 
+// What's said of a sentence that keeps its job from being finished.
+pub fn State.describe_gap(self, number: Int, position: Int) -> Text {
+  problem = if @fills.has((number, position)) { "is still to check" } else { "has no translation yet" }
+  "Sentence {position + 1} {problem}."
+}
+
 pub const database = saved_state.Database<State>.new()
 
 // Users sign in with an email address that they've shown is theirs. Their session is in a cookie.

@@ -6,7 +6,7 @@ import ../share/limits { max_translation_length }
 import ./access
 import ./access { JobPass }
 import ./consent
-import ./fills { Outcome }
+import ./fills { Outcome, SeenFill }
 import ./jobs { Summary }
 import ./lending
 import ./matching/ranking { Shortlist }
@@ -30,8 +30,8 @@ pub data Row {
   is_to_check: Bool,
 }
 
-// A sentence that has no translation yet.
-pub data Gap { position: Int, page: Int }
+// A sentence that's blank or still to check.
+pub data Gap { position: Int, page: Int, description: Text }
 
 // One page of a job's sentences. Pages are numbered from 1.
 pub data Sheet { job: Summary, rows: List<Row>, page: Size, page_count: Size, first_gap: Gap? }
@@ -49,7 +49,7 @@ export query sheet(user: User, db: State, number: Int, page: Int) -> Sheet {
     page: nearest_page(db, number, page),
     page_count: page_count(db, number),
     first_gap: db.first_untranslated(number)
-      .map(position => Gap { position, page: position / page_size + 1 }),
+      .map(position => Gap { position, page: position / page_size + 1, description: db.describe_gap(number, position) }),
   }
 }
 
@@ -159,6 +159,12 @@ export mutation fill_known(user: User, edit db: State, number: Int) -> Outcome {
   pass = access.job_to_translate(db, user, number)
   offers = fills.offers(db, pass)
   fills.fill_job(edit db.sentences, edit db.fills, edit db.showings, pass, user.id, offers)
+}
+
+// Checks those of these fills that still have the text that was seen, and returns how many did.
+export mutation accept(user: User, edit db: State, number: Int, seen: List<SeenFill>) -> Int {
+  pass = access.job_to_translate(db, user, number)
+  fills.accept(edit db.sentences, edit db.fills, pass, seen)
 }
 
 // The page calls this as a translation is typed, so the text may be half written, or blank.

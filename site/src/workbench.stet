@@ -49,7 +49,7 @@ pub view Workbench(sheet: Sheet, suggestions: List<Suggestions>) {
   }
 
   fn show_gap(gap: Gap) {
-    toasts.show("Sentence {gap.position + 1} has no translation yet.", kind: :warning)
+    toasts.show(gap.description, kind: :warning)
     go_to(gap.position, on_page: gap.page)
   }
 
