@@ -3,6 +3,7 @@ import calls { Edit, Seen }
 import fields
 import unicode
 import server/backend { Staff, Tx }
+import ./fills
 import ./lending
 import ./state { Client, State, Terms }
 
@@ -92,6 +93,7 @@ export mutation update(_: Staff, edit db: State, id: Text, change: Edit<Details>
   check_name_is_free(db, id, name)
   check_competitors(db, id, competitor_ids)
   db.clients.put(id, Client { name, terms: Terms { allows_reuse, competitor_ids } })
+  fills.withdraw_forbidden(edit db)
   details
 }
 

@@ -100,3 +100,17 @@ pub fn accept(
 
   count
 }
+
+// ## Taking a filled match back
+
+// Blanks the sentences that are filled from a pair, and still to check. They keep their lenders.
+pub fn withdraw(edit fills: Fills, pair_id: Str) {
+  for key in fills.all_with_key(it => it.pair, pair_id).keys() { fills.remove(key) }
+}
+
+// The same, for each whose job may no longer use its pair.
+pub fn withdraw_forbidden(edit db: State) {
+  for key in db.fills.all().keys() {
+    if not lending.permits_fill(db, key) { db.fills.remove(key) }
+  }
+}

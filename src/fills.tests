@@ -1,13 +1,13 @@
-import calls
+import calls { Seen }
 import tasks
 import server/scenarios { kill, start }
 import ./agency { Agency, manual, oel, oil, open_valve_agency, red, rot }
 import ./assignments { assign_job }
-import ./clients { add_sharing_client }
+import ./clients { add_sharing_client, set_terms }
 import ./handover { finish_job }
 import ./jobs { standing, summary }
 import ./main { play }
-import ./memory { add_pair }
+import ./memory { add_pair, all_pairs, correcting, moving }
 import ./people { invited }
 import ./work { first_draft, translate }
 
@@ -201,6 +201,79 @@ test "typing wins if it comes at the same moment as a fill" {
 
       expect replies.all(reply => reply.status() < 300)
       expect marked(agency, number) == ["Öl prüfen."]
+    })
+  })
+}
+
+// ## Taking a filled match back
+
+test "a filled match goes blank when its client stops sharing, and a checked one stays" {
+  play(() => {
+    agency = open_valve_agency()
+    number = agency.give_job(agency.birch, manual)
+    _ = fill(agency, number)
+    _ = agency.jonas.send(Server.work.accept(number, [SeenFill { position: 1, text: rot }]))
+    stale = accepting(agency, number)
+    set_terms(agency.mia, agency.alder, allows_reuse: false)
+    expect marked(agency, number) == ["", rot, "? {oel}", "", "", ""]
+    set_terms(agency.mia, agency.alder, allows_reuse: true)
+    expect marked(agency, number) == ["", rot, "? {oel}", "", "", ""]
+
+    expect agency.jonas.send(stale) == 1
+    _ = agency.mia.send(correcting(all_pairs(agency.mia)[0], "Ölstand prüfen."))
+    expect marked(agency, number) == ["", rot, oel, "", "", ""]
+  })
+}
+
+type Upset = deleted | corrected | moved | forbidden
+
+fn upset_red_pair(agency: Agency, upset: Upset) {
+  pair = copy all_pairs(agency.mia)[1]
+  match upset {
+    :deleted => agency.mia.send(Server.memory.delete(Seen.of(List.filled(1, pair))))
+    :corrected => _ = agency.mia.send(correcting(pair, erst))
+    :moved => _ = agency.mia.send(moving(pair, agency.cedar))
+    :forbidden => set_terms(agency.mia, agency.alder, allows_reuse: true, [copy agency.birch])
+  }
+}
+
+test "so it does in each job when its pair is deleted, corrected or moved, but a repeat stays" {
+  play(() => {
+    agency = open_valve_agency()
+    numbers = [0, 1, 2].map(_ => agency.give_job(agency.birch, "{red}\n{red}\n{oil}"))
+    translate(agency.jonas, numbers[1], 0, rot)
+    for number in numbers { _ = fill(agency, number) }
+    _ = agency.jonas.send(Server.work.accept(numbers[2], [SeenFill { position: 0, text: rot }]))
+    expect fill(agency, numbers[2]) == (0, 0)  // Its second sentence is now a repeat.
+
+    upset_red_pair(agency, each(Upset.all))
+    expect marked(agency, numbers[0]) == ["", "", "? {oel}"]
+    expect numbers[1..].all(it => marked(agency, it) == [rot, "? {rot}", "? {oel}"])
+  })
+}
+
+test "it stays if the pair is saved as it was, or the new terms still allow it" {
+  play(() => {
+    agency = open_valve_agency()
+    number = agency.give_job(agency.birch, red)
+    _ = fill(agency, number)
+    _ = agency.mia.send(correcting(all_pairs(agency.mia)[1], rot))
+    set_terms(agency.mia, agency.alder, allows_reuse: true)
+    expect marked(agency, number) == ["? {rot}"]
+  })
+}
+
+test "a fill that comes at the same moment as a ban leaves nothing behind" {
+  play(() => {
+    agency = open_valve_agency()
+    number = agency.give_job(agency.birch, red)
+    simulate(only: [], () => {
+      _ = tasks.map_index(2, i => match i {
+        0 => _ = fill(agency, number)
+        else => upset_red_pair(agency, :forbidden)
+      })
+
+      expect marked(agency, number) == [""]
     })
   })
 }

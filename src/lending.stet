@@ -33,6 +33,12 @@ pub fn permits(db: State, job: Job, pair: Pair) -> Bool {
     and pair.lender_ids.all(id => may_lend(db, id, job.client_id))
 }
 
+// Whether a sentence may keep its fill, if it has one. A filled repeat always may.
+pub fn permits_fill(db: State, key: (Int, Int)) -> Bool {
+  some(some(pair_id)) = db.fills.read(key, fill => copy fill.pair_id) else return true
+  db.jobs.get(key.0) is some(job) and db.pairs.read(pair_id, pair => permits(db, job, pair)) == true
+}
+
 // Puts a sentence on the terms of these matches.
 pub fn write_beside(edit sentence: Sentence, matches: [ShownMatch]) {
   claim was_written_beside(old sentence, sentence, matches)

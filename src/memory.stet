@@ -11,6 +11,7 @@ import ../share/limits { max_text_length }
 import ../share/pasting
 import ./access
 import ./clients
+import ./fills
 import ./lineage
 import ./state { Pair, SourceText, State, TargetText, Wording }
 
@@ -126,7 +127,11 @@ export mutation update(manager: Staff, edit db: State, id: Text, change: Edit<En
   if entry != saved {
     check_is_new(manager, db, entry)
     db.pairs.put(id, entry.to_pair(pair.lender_ids))
-    if entry.client_id != saved.client_id { lineage.follow_move(edit db, id, entry.client_id) }
+    fills.withdraw(edit db.fills, id)
+    if entry.client_id != saved.client_id {
+      lineage.follow_move(edit db, id, entry.client_id)
+      fills.withdraw_forbidden(edit db)
+    }
   }
 
   entry
@@ -139,7 +144,10 @@ export mutation delete(manager: Staff, edit db: State, seen: Seen<List<ShownPair
     none => copy shown
   }))
 
-  for shown in seen.value { db.pairs.remove(shown.id) }
+  for shown in seen.value {
+    db.pairs.remove(shown.id)
+    fills.withdraw(edit db.fills, shown.id)
+  }
 }
 
 // Adds those of a client's pairs that it doesn't have yet, and returns their new ids.

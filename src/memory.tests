@@ -22,6 +22,11 @@ pub fn moving(pair: ShownPair, client_id: Str) -> calls.ExportCall<Entry> {
   Server.memory.update(pair.id, Edit.of(pair.entry, Entry { ..pair.entry, client_id }))
 }
 
+// The call that corrects a pair's translation.
+pub fn correcting(pair: ShownPair, target: Str) -> calls.ExportCall<Entry> {
+  Server.memory.update(pair.id, Edit.of(pair.entry, Entry { ..pair.entry, target }))
+}
+
 fn listed_sentences(tab: BrowserTab) -> List<Text> { tab.texts(css("td [lang=en]")) }
 
 test "a manager enters a run of pairs, corrects one and deletes another" with test_tabs {

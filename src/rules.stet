@@ -118,6 +118,21 @@ pub State is saved_state.Stored {
       and sentences.all_changes(before.sentences, (key, _, _) => after.hides_nothing(key))
     tx.guard_rule("a sentence only has a fill while nothing is typed or checked", fills_are_in_gaps)
 
+    keeps_terms =
+      clients.all_changes(before.clients, (_, was, client) => was?.terms == client?.terms)
+    fills_are_permitted = (keeps_terms or after.permits_fills(fills.all().keys()))
+      and fills.all_changes(before.fills, (key, _, _) => lending.permits_fill(after, key))
+      and pairs.all_changes(before.pairs, (id, was, pair) => {
+        earlier = was else return true
+        keys = fills.all_with_key(it => it.pair, id).keys()
+        keys.is_empty() or (pair?.wording == earlier.wording and after.permits_fills(keys))
+      })
+
+    tx.guard_rule(
+      "a filled match goes with its pair, or with the right to use it",
+      fills_are_permitted,
+    )
+
     kept_viewers = tx.keeps_rule(
       "a match is only shown to a job's freelancer, until it's finished",
       showings.all_changes(before.showings, (key, was, showing) => {
@@ -189,6 +204,10 @@ fn State.is_in_hand(self, number: Int, user_id: Str) -> Bool {
 fn State.hides_nothing(self, key: (Int, Int)) -> Bool {
   not @fills.has(key)
     or @sentences.all_with_key(it => it.untranslated, key.0).from(key).through(key).count() > 0
+}
+
+fn State.permits_fills(self, keys: [(Int, Int)]) -> Bool {
+  keys.all(key => lending.permits_fill(self, key))
 }
 
 // Whether these clients are lenders of each pair, sentence and shown match that came straight from

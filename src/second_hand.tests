@@ -406,3 +406,22 @@ test "a filled repeat of a copy is traced, though its original has changed by th
     expect pair_for(agency, supply).entry.target == rot and lenders_of(agency, supply) == ["Alder"]
   })
 }
+
+test "a filled match goes when its pair's ancestor is moved to a rival, and its lenders stay" {
+  play(() => {
+    (agency, _) = agency_with_dogwoods_red_pair()
+    finish_and_file(agency, translated_job(agency, agency.birch, [(blue, blau)]))
+    (cedars, birchs) = (agency.give_job(agency.cedar, blue), agency.give_job(agency.birch, blue))
+    for number in [cedars, birchs] { expect fill(agency, number) == (1, 0) }
+    move_pair(agency, red, agency.alder)
+    expect marked(agency, cedars) == [""] and marked(agency, birchs) == ["? {blau}"]
+
+    // Lena has been shown nothing, so these can only be the sentence's own.
+    (lena, lena_id) = invited("lena")
+    assign_job(agency.mia, cedars, lena_id)
+    translate(lena, cedars, 0, "Blaues Ventil zu.")
+    finish_job(lena, cedars)
+    _ = agency.mia.send(Server.handover.file(standing(agency.mia, cedars)))
+    expect lenders_of(agency, blue) == ["Alder", "Birch", "Dogwood"]
+  })
+}

@@ -12,6 +12,7 @@ import server/saved_state
 import server/store
 import ../share/languages { Languages }
 import ../share/limits { max_source_length, max_translation_length }
+import ./lending
 import ./matching/words
 import ./roles { Role }
 
@@ -289,7 +290,12 @@ pub fn State.first_untranslated(self, number: Int) -> Int? {
 
 // What's said of a sentence that keeps its job from being finished.
 pub fn State.describe_gap(self, number: Int, position: Int) -> Text {
-  problem = if @fills.has((number, position)) { "is still to check" } else { "has no translation yet" }
+  problem = if @fills.has((number, position)) {
+    "is still to check"
+  } else {
+    "has no translation yet"
+  }
+
   "Sentence {position + 1} {problem}."
 }
 

@@ -281,3 +281,39 @@ test "a sentence only has a fill while nothing is typed or checked" {
     db.fills.remove((1, 0))
   })
 }
+
+fn fill_from(edit db: State, pair_id: Text) {
+  db.fills.put((1, 0), Fill { text: Private(owner_for_job(1), Text("Halt.")), pair_id })
+}
+
+type Upset = deleted | corrected | moved | forbidden | lent_by_a_rival
+
+fn upset_pair(edit db: State, upset: Upset) {
+  match upset {
+    :deleted => db.pairs.remove("stop")
+    :corrected => db.pairs.put("stop", Pair {
+      ..pair_of("cedar"),
+      wording: Private("cedar", Wording { source: "Stop.", target: "Stopp." }),
+    })
+    :moved => db.pairs.put("stop", pair_of("birch"))
+    :forbidden => db.clients.put("cedar", client_named("Cedar", ["elm"]))
+    :lent_by_a_rival => {
+      db.clients.put("new", client_named("Dogwood", ["elm"]))
+      db.pairs.put("stop", Pair { ..pair_of("cedar"), lender_ids: ["new"] })
+    }
+  }
+}
+
+test "a filled match goes with its pair, or with the right to use it" {
+  upset = each(Upset.all)
+  filled = sample_after(db => fill_from(edit db, "stop"))
+  expect not is_allowed_from(filled, "mia", db => upset_pair(edit db, upset))
+  expect is_allowed_from(filled, "mia", db => {
+    upset_pair(edit db, upset)
+    db.fills.remove((1, 0))
+  })
+
+  is_usable = upset is :corrected | :moved
+  upset_first = sample_after(db => upset_pair(edit db, upset))
+  expect is_allowed_from(upset_first, "jonas", db => fill_from(edit db, "stop")) == is_usable
+}
