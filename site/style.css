@@ -69,6 +69,7 @@
 .source { font-size: 1.05rem; font-weight: 500 }
 .sentence:focus-within { border-color: var(--primary) }
 .sentence textarea { width: 100%; min-height: 3.75rem; scroll-margin-block: 8rem }
+.to-check { justify-self: start }
 .translation { white-space: pre-line }
 .work-bar { position: sticky; top: 3.5rem; z-index: 1; padding: 0.625rem 1rem; box-shadow: 0 2px 8px rgb(0 0 0 / 8%) }
 .work-bar .typing-status { flex: 1; max-width: none; margin-inline-start: 0.75rem; color: var(--muted-foreground) }

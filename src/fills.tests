@@ -1,6 +1,7 @@
 import calls { Seen }
 import tasks
-import server/scenarios { kill, start }
+import test_tabs { BrowserTab, css }
+import server/scenarios { becomes_true, kill, start, wait }
 import ./agency { Agency, manual, oel, oil, open_valve_agency, red, rot }
 import ./assignments { assign_job }
 import ./clients { add_sharing_client, set_terms }
@@ -275,5 +276,157 @@ test "a fill that comes at the same moment as a ban leaves nothing behind" {
 
       expect marked(agency, number) == [""]
     })
+  })
+}
+
+// ## The page
+
+fn field(sentence: Int) -> Text { "Translation of sentence {sentence}" }
+
+// The numbers of the sentences that a screen marks.
+fn marks(tab: BrowserTab) -> Text {
+  tab.texts(css(".sentence:has(.to-check) .position")).join(" ")
+}
+
+fn filled_page(agency: Agency, text: Str) -> BrowserTab {
+  tab = agency.jonas.open_tab("/jobs/{agency.give_job(agency.birch, text)}")
+  wait(1s)
+  tab.click("Fill known sentences")
+  wait(1s)
+  tab
+}
+
+test "a freelancer fills a job, types, fills again, accepts the page and finishes" with test_tabs {
+  play(() => {
+    agency = open_valve_agency()
+    tab = filled_page(agency, manual)
+    office = agency.mia.open_tab("/jobs/1")
+    expect tab.is_visible("3 sentences changed.") and tab.value(field(6)) == rot
+    for screen in [copy tab, copy office] {
+      expect marks(screen) == "2 3 6"
+        and screen.texts(css(".progress span")) == ["0 of 6", "3 to check"]
+    }
+
+    // The second fill doesn't wait for these to be saved by themselves.
+    tab.type(field(1), gloves)
+    tab.type(field(5), "Rotes Ventil zu!")
+    tab.type(field(2), erst)
+    expect marks(tab) == "3 6"
+    tab.click("Fill known sentences")
+    expect becomes_true(2s, () => tab.is_visible("2 sentences changed."))
+    expect [4, 6].map(it => tab.value(field(it))) == [gloves, erst] and marks(tab) == "3 4 6"
+
+    wait(1s)
+    tab.click("Mark finished")
+    expect tab.is_visible("Sentence 3 is still to check.") and tab.is_focused(field(3))
+    tab.click("Accept this page")
+    expect marks(tab) == "" and tab.texts(css(".progress span")) == ["6 of 6"]
+    expect tab.is_disabled("Accept this page") and becomes_true(2s, () => marks(office) == "")
+    tab.click("Mark finished")
+    tab.click("Finish")
+    expect summary(agency.mia, 1).status is :finished
+  })
+}
+
+test "the screen says how many were left because their matches disagree" with test_tabs {
+  play(() => {
+    agency = open_valve_agency()
+    add_pair(agency.mia, agency.cedar, red, erst)
+    expect filled_page(agency, manual)
+      .is_visible("1 sentence changed. 2 were left because their matches disagree.")
+    expect filled_page(agency, red)
+      .is_visible("0 sentences changed. 1 was left because its matches disagree.")
+  })
+}
+
+type Checking = shortcut | use_button | use_key | clearing | retyping
+
+test "a fill is checked by the shortcut, by Use or by an edit" with test_tabs {
+  play(() => {
+    (agency, way) = (open_valve_agency(), each(Checking.all))
+    tab = filled_page(agency, manual)
+    match way {
+      :shortcut => tab.press_in(field(2), "ctrl+enter")
+      :use_button => tab.click("Use match 1 for sentence 2")
+      :use_key => tab.press_in(field(2), "ctrl+1")
+      :clearing => tab.type(field(2), "")
+      :retyping => for text in ["Zuerst", rot] { tab.type(field(2), text) }
+    }
+
+    wait(5s)
+    expect marks(tab) == "3 6" and tab.is_focused(field(if way is :shortcut { 3 } else { 2 }))
+    expect marked(agency, 1)[1] == tab.value(field(2))
+      and tab.value(field(2)) == if way is :clearing { "" } else { rot }
+
+    set_terms(agency.mia, agency.alder, allows_reuse: false)
+    expect becomes_true(1s, () => marks(tab) == "3" and tab.value(field(6)) == "")
+  })
+}
+
+test "a sentence that was cleared shows its fill, and can be cleared again" with test_tabs {
+  play(() => {
+    agency = open_valve_agency()
+    tab = filled_page(agency, oil)
+    for _ in 0..2 {
+      tab.type(field(1), "")
+      tab.click("Fill known sentences")
+      wait(3s)
+      expect tab.value(field(1)) == oel and marks(tab) == "1"
+    }
+  })
+}
+
+test "a screen that's out of date accepts only what it showed, and says so" with test_tabs {
+  play(() => {
+    agency = open_valve_agency()
+    tab = filled_page(agency, manual)
+    tab.set_network(:offline)
+    add_pair(agency.mia, agency.birch, red, erst)
+    _ = fill(agency, 1)
+    tab.click("Accept this page")
+    tab.set_network(:ok)
+    expect becomes_true(
+      30s,
+      () => tab.is_visible("Some had changed meanwhile, so those weren't accepted."),
+    )
+    expect marked(agency, 1) == ["", "? {erst}", oel, "", "", "? {erst}"]
+  })
+}
+
+test "what's typed offline wins over a fill from another device, with no question" with test_tabs {
+  play(() => {
+    agency = open_valve_agency()
+    number = agency.give_job(agency.birch, manual)
+    tab = agency.jonas.open_tab("/jobs/{number}")
+    wait(1s)
+    tab.set_network(:offline)
+    tab.type(field(3), "Öl prüfen.")
+    wait(5s)
+    expect fill(agency, number) == (3, 0)
+    tab.set_network(:ok)
+    expect becomes_true(2m, () => {
+      expect not tab.is_visible("Keep mine")
+      marked(agency, number)[2] == "Öl prüfen." and marks(tab) == "2 6"
+    })
+
+    expect tab.value(field(3)) == "Öl prüfen." and fill(agency, number) == (0, 0)
+  })
+}
+
+test "a fill covers every page, but only one is accepted, and a button goes to what's left"
+    with test_tabs {
+  play(() => {
+    agency = open_valve_agency()
+    tab = filled_page(agency, "{"{oil}\n".repeat(21)}Go.")
+    tab.click("Accept this page")
+    expect tab.texts(css(".progress span")) == ["20 of 22", "1 to check"]
+    tab.click("Go to first blank or to check")
+    expect tab.address() == "/jobs/1?page=2" and tab.is_focused(field(21))
+    tab.type(field(21), "Öl.")
+    wait(600ms)
+    tab.click("Go to first blank or to check")
+    expect becomes_true(2s, () => tab.is_focused(field(22)))
+    tab.type(field(22), "Los.")
+    expect becomes_true(3s, () => tab.is_disabled("Go to first blank or to check"))
   })
 }

@@ -11,7 +11,7 @@ import ../../src/work { Row, Sheet }
 import ./job_parts { BriefFields, Instructions, JobHeading }
 import ./matches { MatchList }
 import ./next_step { NextStep }
-import ./sheet { Pages, SheetRow }
+import ./sheet { Pages, SheetRow, ToCheck }
 
 pub view JobOverview(sheet: Sheet, suggestions: List<Suggestions>) {
   live job = sheet.job
@@ -65,6 +65,7 @@ view WrittenTranslation(row: Row, job: Summary) {
   } else {
     <p class="translation" dir="auto" lang={job.languages.target.code}>{row.translation.text}</p>
   }
+  if row.is_to_check { <ToCheck/> }
 }
 
 view BriefEditor(job: Summary, on.close) {

@@ -16,6 +16,8 @@ pub view SheetRow(row: Row, languages: Languages, children: view(), aside: view(
   </li>
 }
 
+pub view ToCheck() { <span class="badge warning to-check">"To check"</span> }
+
 pub view Pages(sheet: Sheet) {
   if sheet.page_count > 1 {
     <pagination.Pagination

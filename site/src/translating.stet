@@ -3,11 +3,12 @@ import calls
 import typing
 import widgets/shortcuts { Command }
 import widgets/toasts
+import ../../src/fills { SeenFill }
 import ../../src/jobs { Summary }
 import ../../src/suggestions { Suggestions }
 import ../../src/work { Row }
 import ./matches { MatchList }
-import ./sheet { SheetRow }
+import ./sheet { SheetRow, ToCheck }
 
 // This is at the top of the file, so that it goes on saving after they've left the screen.
 pub live translations = typing.saver("translations")
@@ -25,6 +26,16 @@ pub fn field_prefix(number: Int) -> Text { "{number}/" }
 fn read_field(field: Str) -> (Int, Int)? {
   (number, some(position)) = field.cut('/') else return none
   (try number.to_int(), try position.to_int())
+}
+
+fn field_of(number: Int, row: Row) -> Text { "{field_prefix(number)}{row.position}" }
+
+// Those of the rows that show a fill, which nothing has been typed over.
+pub fn seen_fills(number: Int, rows: [Row]) -> List<SeenFill> {
+  edited = @translations.edited_fields()
+  rows
+    .filter(row => row.is_to_check and not edited.has(field_of(number, row)))
+    .map(row => SeenFill { position: row.position, text: row.translation.text })
 }
 
 pub fn focus_translation(position: Int) { Window.focus("translation-{position}") }
@@ -46,7 +57,8 @@ pub view TranslationRow(
   takes_focus: Bool,
   on.next,
 ) {
-  live field: Text = "{field_prefix(job.number)}{row.position}"
+  live field = field_of(job.number, row)
+  live unchecked = seen_fills(job.number, [row])
   live text = @translations.get(@field, row.translation)
   var listener = shortcuts.Listener()
   var replaced: Text? = none
@@ -78,7 +90,10 @@ pub view TranslationRow(
 
   fn run(shortcut: Shortcut) {
     match shortcut {
-      :next => on.next()
+      :next => {
+        if not @unchecked.is_empty() { Server.work.accept(job.number, @unchecked) }
+        on.next()
+      }
       :copy_source => replace_with(row.source)
       :use_match(rank) => {
         found = suggestions.first_where(it => it.position == row.position) else return
@@ -99,6 +114,7 @@ pub view TranslationRow(
       on.input={@translations.set(@field, row.translation, value)}
       on.keydown={if @listener.press(event, commands) is some(shortcut) { run(shortcut) }}
     ></textarea>
+    if not @unchecked.is_empty() { <ToCheck/> }
     <typing.Problem texts={@translations} field={@field} saved={row.translation}/>
     view aside() {
       <MatchList

@@ -8,6 +8,7 @@ import widgets/dialog
 import widgets/menus
 import widgets/shortcuts
 import widgets/toasts
+import ../../src/fills { Outcome }
 import ../../src/handover
 import ../../src/jobs { Standing, Summary }
 import ../../src/suggestions { Suggestions }
@@ -20,6 +21,8 @@ import ./translating { TranslationRow, focus_translation }
 pub view Workbench(sheet: Sheet, suggestions: List<Suggestions>) {
   live job = sheet.job
   live decision = calls.deciding_on(Standing { number: @job.number, revision: @job.revision })
+
+  live unchecked = translating.seen_fills(@job.number, sheet.rows)
 
   // The sentence that gets the focus once its page has loaded.
   var awaited_position: Int? = none
@@ -53,16 +56,41 @@ pub view Workbench(sheet: Sheet, suggestions: List<Suggestions>) {
     go_to(gap.position, on_page: gap.page)
   }
 
-  fn finish() {
-    if not await translating.translations.finish_saving(
-      prefix: translating.field_prefix(@job.number)
-    ) {
-      return toasts.show("Some of what you typed isn't saved yet.", kind: :warning)
-    }
+  fn save_typing() -> Bool {
+    prefix = translating.field_prefix(@job.number)
+    is_saved = await translating.translations.finish_saving(prefix: prefix)
+    if not is_saved { toasts.show("Some of what you typed isn't saved yet.", kind: :warning) }
+    is_saved
+  }
 
-    // A handler keeps the `sheet` that it began with, which is from before that save.
+  // A handler keeps the `sheet` that it began with, which is from before any save that it awaited.
+  fn first_gap() -> Gap? {
     latest = await Server.work.sheet(@job.number, sheet.page)
-    if latest.first_gap is some(gap) { return show_gap(gap) }
+    copy latest.first_gap
+  }
+
+  fn fill_known() {
+    if not await save_typing() { return }
+    outcome = await Server.work.fill_known(@job.number)
+    toasts.show(describe(outcome), duration: 10s)
+  }
+
+  fn accept_page() {
+    seen = copy @unchecked
+    if await Server.work.accept(@job.number, seen) < seen.size {
+      toasts.show("Some had changed meanwhile, so those weren't accepted.", kind: :warning)
+    }
+  }
+
+  fn go_to_first_gap() {
+    if not await save_typing() { return }
+    gap = await first_gap() else return Window.focus("finish")
+    go_to(gap.position, on_page: gap.page)
+  }
+
+  fn finish() {
+    if not await save_typing() { return }
+    if await first_gap() is some(gap) { return show_gap(gap) }
     detail = "You won't be able to see its text or its matches afterward."
     if await dialog.confirm("Mark this job finished?", detail, accept: "Finish") {
       await Server.handover.finish(@decision.seen)
@@ -79,6 +107,15 @@ pub view Workbench(sheet: Sheet, suggestions: List<Suggestions>) {
       <Icon name={icons.check}/>"Mark finished"
     </button>
   </WorkBar>
+  <div class="row">
+    <button on.click={await fill_known()}><Icon name={icons.wand_sparkles}/>"Fill known sentences"</button>
+    <button disabled={@unchecked.is_empty()} on.click={await accept_page()}>
+      <Icon name={icons.check_check}/>"Accept this page"
+    </button>
+    <button class="ghost" disabled={sheet.first_gap is none} on.click={await go_to_first_gap()}>
+      <Icon name={icons.arrow_down}/>"Go to first blank or to check"
+    </button>
+  </div>
   <ol class="sheet">
     for row in sheet.rows {
       <TranslationRow
@@ -91,6 +128,15 @@ pub view Workbench(sheet: Sheet, suggestions: List<Suggestions>) {
     }
   </ol>
   <Pages sheet={sheet}/>
+}
+
+fn describe(outcome: Outcome) -> Text {
+  changed = "{outcome.changed.with_noun("sentence", "sentences")} changed."
+  match outcome.disputed {
+    0 => changed
+    1 => "{changed} 1 was left because its matches disagree."
+    else => "{changed} {outcome.disputed.with_commas()} were left because their matches disagree."
+  }
 }
 
 view WorkBar(job: Summary, children: view()) {
