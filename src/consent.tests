@@ -1,18 +1,21 @@
 // Runs generated steps on the server and on a plain model of NOTES.md, and compares what each job
-// is shown and whose terms each pair is on. The model calls none of the server's code.
+// is shown, filled with and counted as, and whose terms each pair is on. The model calls none of
+// the server's code.
 import calls { Seen }
 import extra/data_table { Query }
 import server/scenarios { TestClient, kill, start }
 import ./account { signed_in }
 import ./assignments { assign_job }
 import ./clients { add_sharing_client, set_terms }
+import ./fills { SeenFill }
 import ./handover { finish_job }
 import ./jobs { add_job, standing }
 import ./main { play }
-import ./memory { add_pair, all_pairs, moving }
+import ./memory { add_pair, all_pairs, correcting, moving }
 import ./people { invited }
 import ./suggestions { Suggestions }
 import ./work { look, translate }
+import ./quotes
 
 with scenarios
 
@@ -31,9 +34,13 @@ type Step =
   | delete_oldest
   | delete_newest
   | move(age: Age, to: Firm)
+  | correct(age: Age, to: Target)
   | share(Firm, Sharing)
   | look(Firm)
   | save(Firm, Position, Target)
+  | clear(Firm, Position)
+  | fill(Firm)
+  | accept(Firm, Position, seen: Target)
   | file(Firm, next: [Source; 2])
   | restart
 
@@ -61,14 +68,21 @@ data ModelPair {
 // A match as it was shown. `lineage` is its pair's id, with those of that pair's ancestors.
 data ModelMatch { target: Target, firms: List<Firm>, lineage: List<Int> }
 
+// Whether a sentence's translation is still to check, and if so where it's from.
+type Mark = unmarked | from_repeat | from_pair(id: Int)
+
 // `seen` is every match that the freelancer has been shown for it.
 data ModelSentence {
   source: Source,
   target: Target? = none,
+  mark: Mark = :unmarked,
+  is_from_memory: Bool = false,
   lenders: List<Firm> = [],
   ancestors: List<Int> = [],
   seen: List<ModelMatch> = [],
 }
+
+fn ModelSentence.is_done(self) -> Bool { @target is not none and @mark == :unmarked }
 
 data Model {
   sharing: List<Sharing> = [:with_all, :with_all, :with_all],  // by firm
@@ -82,6 +96,10 @@ fn ModelPair.other_lenders(self) -> List<Firm> { @lenders.filter(firm => firm !=
 fn ModelPair.firms(self) -> List<Firm> { @other_lenders() + [@owner] }
 
 fn ModelPair.others_than(self, firm: Firm) -> List<Firm> { @firms().filter(other => other != firm) }
+
+fn ModelPair.as_match(self) -> ModelMatch {
+  ModelMatch { target: @target, firms: @firms(), lineage: @ancestors + [@id] }
+}
 
 fn Model.lends(self, lender: Firm, borrower: Firm) -> Bool {
   match @sharing[Int(lender)] {
@@ -118,11 +136,26 @@ fn Model.matches(self, firm: Firm, source: Source) -> List<ModelPair> {
 }
 
 fn Model.closest(self, firm: Firm, source: Source) -> List<ModelMatch> {
-  @matches(firm, source).first_items(3).map(pair => ModelMatch {
-    target: pair.target,
-    firms: pair.firms(),
-    lineage: pair.ancestors + [pair.id],
-  })
+  @matches(firm, source).first_items(3).map(pair => pair.as_match())
+}
+
+// The exact matches that count, with one for each translation.
+fn Model.exact(self, firm: Firm, source: Source) -> List<ModelPair> {
+  all = @matches(firm, source).filter(pair => pair.source == source)
+  own = all.filter(pair => pair.owner == firm)
+  if own.is_empty() { all } else { own }
+}
+
+// The sentences that are exact, repeats and to translate.
+fn Model.count(self, firm: Firm) -> List<Int> {
+  var groups: List<Int> = [0, 0, 0]
+  job = @jobs[Int(firm)]
+  for position, sentence in job {
+    is_repeat = job[..position].any(it => it.source == sentence.source)
+    groups[if @exact(firm, sentence.source).size == 1 { 0 } else if is_repeat { 1 } else { 2 }] += 1
+  }
+
+  groups
 }
 
 fn Model.has(self, owner: Firm, source: Source, target: Target) -> Bool {
@@ -138,18 +171,74 @@ fn Model.look(edit self, firm: Firm) {
   @trace_copies(firm)
 }
 
-fn Model.save(edit self, firm: Firm, position: Position, target: Target) {
+fn Model.save(edit self, firm: Firm, position: Position, target: Target?) {
   was = copy @jobs[Int(firm)][position]
   beside = @closest(firm, was.source) + was.seen
-  @jobs[Int(firm)][position].target = target
+  @jobs[Int(firm)][position] = ModelSentence {
+    ..was,
+    target,
+    mark: :unmarked,
+    is_from_memory: false,
+  }
+
   @write_beside(firm, position, beside)
   @trace_copies(firm)
+}
+
+// Returns how many sentences changed, and how many were left because their matches disagree.
+fn Model.fill(edit self, firm: Firm) -> (Int, Int) {
+  job = copy @jobs[Int(firm)]
+  var disputed = 0
+  for position in 0..2 {
+    was = job[position]
+    if was.is_done() { continue }
+    exact = @exact(firm, was.source)
+    if job.first_where(it => it.is_done() and it.source == was.source) is some(original) {
+      @jobs[Int(firm)][position] = ModelSentence {
+        ..original,
+        mark: :from_repeat,
+        lenders: once_each(was.lenders + original.lenders),
+        ancestors: was.ancestors + original.ancestors,
+        seen: was.seen,
+      }
+    } else if exact is [pair] {
+      @jobs[Int(firm)][position] = ModelSentence {
+        ..was,
+        target: pair.target,
+        mark: :from_pair(pair.id),
+        is_from_memory: true,
+        seen: was.seen + [pair.as_match()],
+      }
+
+      @write_beside(firm, position, [pair.as_match()])
+    } else if exact.size > 1 {
+      disputed += 1
+    }
+  }
+
+  @trace_copies(firm)
+  ([0, 1].count(at => @jobs[Int(firm)][at].target != job[at].target), disputed)
+}
+
+// Blanks each filled match whose pair has gone, is forbidden, or is the one that was corrected.
+fn Model.withdraw(edit self, corrected_id: Int? = none) {
+  for firm in Firm.all {
+    for position in 0..2 {
+      :from_pair(id) = copy (@jobs[Int(firm)].get(position) else continue).mark else continue
+      is_usable =
+        @pairs.any(pair => pair.id == id and pair.others_than(firm).all(it => @lends(it, firm)))
+      if is_usable and corrected_id != id { continue }
+      @jobs[Int(firm)][position].target = none
+      @jobs[Int(firm)][position].mark = :unmarked
+    }
+  }
 }
 
 // A translation with the words of a match that was seen anywhere in its job was written beside it.
 fn Model.trace_copies(edit self, firm: Firm) {
   seen = @jobs[Int(firm)].flat_map(sentence => sentence.seen)
   for position in 0..2 {
+    if @jobs[Int(firm)][position].is_from_memory { continue }
     target = @jobs[Int(firm)][position].target
     @write_beside(firm, position, seen.filter(it => it.target == target))
   }
@@ -181,6 +270,8 @@ fn Model.move(edit self, age: Age, firm: Firm) {
       }
     }
   }
+
+  @withdraw(corrected_id: id)
 }
 
 fn Model.file(edit self, firm: Firm) {
@@ -216,8 +307,8 @@ data Run {
 }
 
 // Each firm starts with a pair that matches a sentence of every job. In Birch's job, the other
-// sentence matches only Birch's own.
-fn start_run() -> Run {
+// sentence matches only Birch's own. Cedar's job may be one sentence twice.
+fn start_run(has_repeat: Bool) -> Run {
   (mia, (jonas, jonas_id)) = (signed_in("admin"), invited("jonas"))
   client_ids = Firm.all.map(firm => add_sharing_client(mia, firm.name))
   var run = Run { mia, jonas, jonas_id, client_ids }
@@ -225,7 +316,11 @@ fn start_run() -> Run {
   for firm in Firm.all {
     run.open_job(firm, [
       reds,
-      if firm == :birch { Source { first: :blue, second: :blue } } else { mixed },
+      match firm {
+        :birch => Source { first: :blue, second: :blue }
+        :cedar if has_repeat => reds
+        else => mixed
+      },
     ])
     run.perform(:add(firm, if firm == :birch { mixed } else { reds }, :rot))
   }
@@ -262,6 +357,13 @@ fn Run.perform(edit self, step: Step) {
       _ = @mia.send(moving(all_pairs(@mia).reversed()[age], @client_ids[Int(firm)]))
       @model.move(age, firm)
     }
+    :correct(age, target) => {
+      ModelPair { id, owner, source, .. } = copy (@model.pairs.get(age) else return)
+      if @model.has(owner, source, target) { return }
+      _ = @mia.send(correcting(all_pairs(@mia).reversed()[age], target.name))
+      @model.pairs[age].target = target
+      @model.withdraw(corrected_id: id)
+    }
     :share(firm, sharing) => {
       rivals = Firm.all.filter(other => other != firm and sharing == :all_but(other))
       rival_ids = rivals.map(rival => @client_ids[Int(rival)])
@@ -273,9 +375,23 @@ fn Run.perform(edit self, step: Step) {
       @model.look(firm)
     }
     :save(firm, position, target) => @save(firm, position, target)
+    :clear(firm, position) => @save(firm, position, none)
+    :fill(firm) => {
+      outcome = @jonas.send(Server.work.fill_known(@numbers[Int(firm)]))
+      expected = @model.fill(firm)
+      expect (outcome.changed, outcome.disputed) == expected
+    }
+    :accept(firm, position, seen) => @accept(firm, position, seen)
     :file(firm, next) => {
+      if not @model.jobs[Int(firm)].all(it => it.is_done()) {
+        expect finish_job(@jonas, @numbers[Int(firm)]) fails e and e.kind is :invalid
+      }
+
       for position in 0..2 {
-        if @model.jobs[Int(firm)][position].target is none { @save(firm, position, :blau) }
+        match copy @model.jobs[Int(firm)][position].target {
+          some(target) => @accept(firm, position, target)
+          none => @save(firm, position, :blau)
+        }
       }
 
       finish_job(@jonas, @numbers[Int(firm)])
@@ -288,10 +404,18 @@ fn Run.perform(edit self, step: Step) {
       start([])
     }
   }
+
+  @model.withdraw()
 }
 
-fn Run.save(edit self, firm: Firm, position: Position, target: Target) {
-  translate(@jonas, @numbers[Int(firm)], position, target.name)
+fn Run.accept(edit self, firm: Firm, position: Position, seen: Target) {
+  _ = @jonas.send(Server.work.accept(@numbers[Int(firm)], [SeenFill { position, text: seen.name }]))
+  edit sentence = @model.jobs[Int(firm)][position]
+  if sentence.target == seen { sentence.mark = :unmarked }
+}
+
+fn Run.save(edit self, firm: Firm, position: Position, target: Target?) {
+  translate(@jonas, @numbers[Int(firm)], position, target?.name else "")
   @model.save(firm, position, target)
 }
 
@@ -309,7 +433,15 @@ fn Run.compare_matches(self, firm: Firm, sent: [Suggestions]) {
 // It's the manager who looks here, which has to make no difference.
 fn Run.compare(self) {
   for firm in Firm.all {
-    @compare_matches(firm, @mia.send(Server.work.matches(@numbers[Int(firm)], 1)))
+    number = @numbers[Int(firm)]
+    @compare_matches(firm, @mia.send(Server.work.matches(number, 1)))
+    expect @mia.send(Server.work.sheet(number, 1)).rows
+        .map(it => (it.translation.text, it.is_to_check))
+      == @model.jobs[Int(firm)].map(it => (Text(it.target?.name else ""), it.mark != :unmarked))
+
+    quote = @mia.send(Server.quotes.count(number)) else panic("the job is open")
+    expect [quote.exact, quote.repeats, quote.to_translate].map(it => it.sentences)
+      == @model.count(firm)
   }
 
   listed = @mia.send(Server.memory.list(Query {})).rows.reversed()
@@ -323,13 +455,19 @@ fn Run.compare(self) {
     })
 }
 
-test "matches and lenders follow the model, through saves, filing, moves and changes of terms" (
+test "matches and lenders follow the model, through saves, fills, filing, moves and changes of terms" (
   steps: Steps,
   last_move: (Age, Firm),
+  has_repeat: Bool,
+  starts_filled: Bool,
 ) {
   set_time_limit(2m)
   play(() => {
-    var run = start_run()
+    var run = start_run(has_repeat)
+    for firm in Firm.all {
+      if starts_filled { run.perform(:fill(firm)) }
+    }
+
     for step in steps {
       run.perform(step)
       run.compare()
