@@ -18,24 +18,29 @@ pub fn beside(
   showings.get((number, freelancer_id, position))?.matches else []
 }
 
-// All that they've been shown anywhere in the job.
-pub fn in_job(showings: Showings, number: Int, freelancer_id: Str) -> List<ShownMatch> {
+// All that they've been shown anywhere in the job with this translation's words. A fill may have
+// put the whole job on record, so the rest isn't read.
+pub fn with_words(showings: Showings, number: Int, freelancer_id: Str, translation: Str) -> List<ShownMatch> {
   claim every shown: ShownMatch {
-    result.has(shown) == any position: Int {
-      showings.row((number, freelancer_id, position)) is some(showing)
-        and showing.matches.has(shown)
-    }
+    result.has(shown) == (shown.fingerprint is not none
+      and shown.fingerprint == words.fingerprint(translation)
+      and any position: Int {
+        showings.row((number, freelancer_id, position)) is some(showing)
+          and showing.matches.has(shown)
+      })
   }
 
-  rows = showings.all().under((number, freelancer_id)).to_list()
+  fingerprint = words.fingerprint(translation) else return []
+  rows = showings.all_with_key(it => it.fingerprint, (number, freelancer_id, fingerprint)).to_list()
   prove every row in rows { showings.row((number, freelancer_id, row.0.2)) == row.1 }
   prove every position: Int {
-    if showings.row((number, freelancer_id, position)) is some(showing) {
+    if showings.row((number, freelancer_id, position)) is some(showing)
+        and any shown in showing.matches { shown.fingerprint == fingerprint } {
       any row in rows { row.1 == showing }
     }
   }
 
-  rows.flat_map(row => row.1.matches)
+  rows.flat_map(row => row.1.matches).filter(shown => shown.fingerprint == fingerprint)
 }
 
 // ## Putting matches on record
@@ -169,7 +174,7 @@ pub fn forget(edit db: State, number: Int) {
 // ## Copies
 
 // Those of the matches that have this translation's words.
-pub fn originals(translation: Str, shown: [ShownMatch]) -> List<ShownMatch> {
+fn originals(translation: Str, shown: [ShownMatch]) -> List<ShownMatch> {
   fingerprint = words.fingerprint(translation) else return []
   shown.filter(it => it.fingerprint == fingerprint)
 }

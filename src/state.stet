@@ -234,10 +234,23 @@ pub fn Showing.lender_ids(self) -> List<Text> { @matches.flat_map(shown => shown
 // The job's number, the freelancer's id and the sentence's position.
 pub type ShowingKey = (Int, Text, Int)
 
-pub data ShowingIndexes { lender: store.Index<Text>, pair: store.Index<Text> }
+pub data ShowingIndexes {
+  lender: store.Index<Text>,
+  pair: store.Index<Text>,
+  fingerprint: store.Index<(Int, Text, u64)>,  // after the job's number and the freelancer's id
+}
 
 pub ShowingIndexes is store.Indexes<ShowingKey, Showing> {
-  fn add_keys(edit self, _key: ShowingKey, showing: Showing) {
+  fn add_keys(edit self, key: ShowingKey, showing: Showing) {
+    claim every it: (Int, Text, u64) {
+      @fingerprint.has(it) == ((old @fingerprint).has(it)
+        or (it.0 == key.0 and it.1 == key.1 and any shown in showing.matches { shown.fingerprint == it.2 }))
+    }
+
+    for shown in showing.matches {
+      if shown.fingerprint is some(it) { @fingerprint.add((key.0, key.1, it)) }
+    }
+
     for id in showing.lender_ids() { @lender.add(id) }
     for shown in showing.matches { @pair.add(shown.pair_id) }
   }

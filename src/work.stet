@@ -186,10 +186,7 @@ export mutation write(user: User, edit db: State, number: Int, position: Int, ty
           suggestions.shortlist(old db, opened, state.inside(was.source)),
         )
           + showings.beside(old db.showings, number, user.id, position)
-          + showings.originals(
-            state.inside(saved.translation).text,
-            showings.in_job(old db.showings, number, user.id),
-          ),
+          + showings.with_words(old db.showings, number, user.id, state.inside(saved.translation).text),
       )
   }
 
@@ -248,7 +245,7 @@ export mutation write(user: User, edit db: State, number: Int, position: Int, ty
   sentence.translation = Private(state.owner_for_job(number), translation)
   current = showings.entries(db, pass, suggestions.shortlist(db, pass, pass.read(sentence.source)))
   shown = showings.beside(db.showings, number, user.id, position)
-  copied = showings.originals(translation.text, showings.in_job(db.showings, number, user.id))
+  copied = showings.with_words(db.showings, number, user.id, translation.text)
   lending.write_beside(edit sentence, current + shown + copied)
   db.sentences.put((number, position), sentence)
 }
