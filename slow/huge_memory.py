@@ -1,5 +1,5 @@
 #!/usr/bin/env python3
-"""A job opens, saves and is filed when it may draw on 300,000 pairs. It takes over a minute.
+"""A job opens, saves, is filed, counted and filled when it may draw on 300,000 pairs. It takes over a minute.
 
     stet build && PROGRAM=$PWD/tmp/main slow/huge_memory.py
 """
@@ -7,6 +7,7 @@ import os
 import random
 import sys
 import tempfile
+import time
 
 sys.path.append(os.path.join(os.path.dirname(os.path.abspath(__file__)), "../test"))
 from built_server import LANGUAGES, invite_freelancer, running
@@ -30,20 +31,25 @@ def unrelated_pair(_):
     return source, source.upper()
 
 
-def open_job(manager, freelancer, pair, job_lines):
-    """Pastes `pair(n)` for each n, and gives the freelancer a job of those on `job_lines`."""
+def give_job(manager, pairs, sentences):
+    """Pastes the pairs for a new client, and gives the freelancer a job of theirs."""
     client_id = manager.call("clients/add", name="Birch")
-    pairs = [pair(n) for n in range(1, PAIR_COUNT + 1)]
     for first in range(0, PAIR_COUNT, 1500):
         rows = "\n".join("\t".join(pair) for pair in pairs[first : first + 1500])
         manager.call("memory/add_batch", batch={"client_id": client_id, "languages": LANGUAGES, "rows": rows})
 
     brief = {"title": "Contract", "instructions": ""}
     order = {"client_id": client_id, "languages": LANGUAGES, "brief": brief, "by_lines": True}
-    number = manager.call("jobs/create", order={**order, "text": "\n".join(pairs[n - 1][0] for n in job_lines)})
+    number = manager.call("jobs/create", order={**order, "text": "\n".join(sentences)})
     freelancer_id = manager.call("assignments/freelancers", number=number)[0]["id"]
     manager.call("assignments/assign", seen={"number": number, "revision": 1}, freelancer_id=freelancer_id)
+    return number
 
+
+def open_job(manager, freelancer, pair, job_lines):
+    """Pastes `pair(n)` for each n, and gives the freelancer a job of those on `job_lines`."""
+    pairs = [pair(n) for n in range(1, PAIR_COUNT + 1)]
+    number = give_job(manager, pairs, [pairs[n - 1][0] for n in job_lines])
     page = freelancer.look(number, page=1)
     assert [found["closest"][0]["target"] for found in page] == [pairs[n - 1][1] for n in job_lines]
     assert all(found["closest"][0]["is_exact"] for found in page)
@@ -67,6 +73,41 @@ def check(pair, job_lines, count):
             assert manager.timed_call("handover/file", seen={"number": number, "revision": 3}) == len(job_lines)
 
 
+def in_ten_seconds(person, name, /, **arguments):
+    started = time.monotonic()
+    result = person.timed_call(name, **arguments)
+    assert time.monotonic() - started < 10
+    return result
+
+
+def check_fill():
+    print("2,000 clauses, of which half are known:")
+    with tempfile.TemporaryDirectory() as folder:
+        os.chdir(folder)
+        with running() as manager:
+            freelancer = invite_freelancer(manager)
+            pairs = [(clause(n)[0], f"Klausel {n}.") for n in range(1, PAIR_COUNT + 1)]
+            number = give_job(manager, pairs, [clause(n)[0] for n in range(299_001, 301_001)])
+
+            def translations():
+                sheets = [freelancer.call("work/sheet", number=number, page=page) for page in range(1, 101)]
+                return [row["translation"]["text"] for sheet in sheets for row in sheet["rows"]]
+
+            half, nothing = {"sentences": 1000, "words": 21_000}, {"sentences": 0, "words": 0}
+            quote = in_ten_seconds(manager, "quotes/count", number=number)
+            assert quote == {"exact": half, "repeats": nothing, "to_translate": half}
+            assert in_ten_seconds(freelancer, "work/fill_known", number=number) == {"changed": 1000, "disputed": 0}
+            expected = [target for _, target in pairs[299_000:]] + [""] * 1000
+            assert translations() == expected
+
+            search = {"search": "299500", "filter": "", "sort": "", "page": 1, "page_size": 25}
+            [found] = manager.call("memory/list", query=search)["rows"]
+            manager.timed_call("memory/delete", seen=[found["pair"]])
+            expected[499] = ""
+            assert translations() == expected
+
+
 os.environ.setdefault("PORT", "8097")
+check_fill()
 check(clause, [7], count=PAIR_COUNT)
 check(unrelated_pair, range(1, 21), count=1)

@@ -20,14 +20,20 @@ pub fn beside(
 
 // All that they've been shown anywhere in the job with this translation's words. A fill may have
 // put the whole job on record, so the rest isn't read.
-pub fn with_words(showings: Showings, number: Int, freelancer_id: Str, translation: Str) -> List<ShownMatch> {
+pub fn with_words(
+  showings: Showings,
+  number: Int,
+  freelancer_id: Str,
+  translation: Str,
+) -> List<ShownMatch> {
   claim every shown: ShownMatch {
-    result.has(shown) == (shown.fingerprint is not none
-      and shown.fingerprint == words.fingerprint(translation)
-      and any position: Int {
-        showings.row((number, freelancer_id, position)) is some(showing)
-          and showing.matches.has(shown)
-      })
+    result.has(shown)
+      == (shown.fingerprint is not none
+        and shown.fingerprint == words.fingerprint(translation)
+        and any position: Int {
+          showings.row((number, freelancer_id, position)) is some(showing)
+            and showing.matches.has(shown)
+        })
   }
 
   fingerprint = words.fingerprint(translation) else return []

@@ -243,8 +243,11 @@ pub data ShowingIndexes {
 pub ShowingIndexes is store.Indexes<ShowingKey, Showing> {
   fn add_keys(edit self, key: ShowingKey, showing: Showing) {
     claim every it: (Int, Text, u64) {
-      @fingerprint.has(it) == ((old @fingerprint).has(it)
-        or (it.0 == key.0 and it.1 == key.1 and any shown in showing.matches { shown.fingerprint == it.2 }))
+      @fingerprint.has(it)
+        == ((old @fingerprint).has(it)
+          or (it.0 == key.0
+            and it.1 == key.1
+            and any shown in showing.matches { shown.fingerprint == it.2 }))
     }
 
     for shown in showing.matches {

@@ -48,8 +48,11 @@ export query sheet(user: User, db: State, number: Int, page: Int) -> Sheet {
     rows: rows_on(db, pass, page),
     page: nearest_page(db, number, page),
     page_count: page_count(db, number),
-    first_gap: db.first_untranslated(number)
-      .map(position => Gap { position, page: position / page_size + 1, description: db.describe_gap(number, position) }),
+    first_gap: db.first_untranslated(number).map(position => Gap {
+      position,
+      page: position / page_size + 1,
+      description: db.describe_gap(number, position),
+    }),
   }
 }
 
@@ -186,7 +189,12 @@ export mutation write(user: User, edit db: State, number: Int, position: Int, ty
           suggestions.shortlist(old db, opened, state.inside(was.source)),
         )
           + showings.beside(old db.showings, number, user.id, position)
-          + showings.with_words(old db.showings, number, user.id, state.inside(saved.translation).text),
+          + showings.with_words(
+            old db.showings,
+            number,
+            user.id,
+            state.inside(saved.translation).text,
+          ),
       )
   }
 

@@ -39,6 +39,8 @@ def carry_out_job(manager, freelancer, client_id, languages):
     manager.call("assignments/assign", seen={"number": number, "revision": 1}, freelancer_id=freelancer_id)
 
     matches = freelancer.look(number, page=1)
+    assert manager.timed_call("quotes/count", number=number)["exact"]["sentences"] == 1
+    assert freelancer.timed_call("work/fill_known", number=number) == {"changed": 1, "disputed": 0}
     typed = {"text": "Zu.", "id": {"run_id": "first", "number": 1}, "revision": 0, "typed_over": []}
     freelancer.timed_call("work/write", number=number, position=0, typed=typed)
     freelancer.call("handover/finish", seen={"number": number, "revision": 2})

@@ -85,7 +85,7 @@ def check_jobs(manager, freelancer):
         number = create(full_job(character))
         assert manager.call("work/sheet", number=number, page=1)["job"]["sentence_count"] == 2000
 
-    # The largest job goes all the way into the memory, and 500 of those pairs are deleted at once.
+    # The largest job goes all the way into the memory.
     def write(position, text):
         typed = {"text": text, "id": {"run_id": "first", "number": 1}, "revision": 0, "typed_over": []}
         freelancer.call("work/write", number=number, position=position, typed=typed)
@@ -99,7 +99,20 @@ def check_jobs(manager, freelancer):
     freelancer.call("handover/finish", seen={"number": number, "revision": 2})
     assert manager.call("handover/translated_text", number=number).count("𠮷") == 2000 * 3000
     assert manager.call("handover/file", seen={"number": number, "revision": 3}) == 2000
+
+    # The same text again is all filled from those, and a page of it is accepted.
+    sources = [row["source"] for page in range(1, 101) for row in manager.call("work/sheet", number=number, page=page)["rows"]]
+    again = create("\n".join(sources))
+    manager.call("assignments/assign", seen={"number": again, "revision": 1}, freelancer_id=freelancer_id)
+    assert manager.timed_call("quotes/count", number=again)["exact"]["sentences"] == 2000
+    assert freelancer.timed_call("work/fill_known", number=again) == {"changed": 2000, "disputed": 0}
+    seen = [{"position": position, "text": "𠮷" * 3000} for position in range(20)]
+    assert freelancer.timed_call("work/accept", number=again, seen=seen) == 20
+
+    # 500 of those pairs are deleted at once.
     manager.call("memory/delete", seen=[row["pair"] for row in list_pairs(manager, 500)["rows"]])
+    left = manager.call("work/sheet", number=again, page=1)["job"]["to_check_count"]
+    assert left == 2000 - 20 - 500
 
 
 def check_other_calls(manager):

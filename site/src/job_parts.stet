@@ -70,7 +70,9 @@ pub view Progress(job: Summary) {
   <span class="progress">
     <progress aria-label="Sentences translated" value={@done} max={job.sentence_count}></progress>
     <span>"{@done} of {job.sentence_count}"</span>
-    if job.to_check_count > 0 { <span class="badge warning">"{job.to_check_count} to check"</span> }
+    if job.to_check_count > 0 {
+      <span class="badge warning">"{job.to_check_count} to check"</span>
+    }
   </span>
 }
 

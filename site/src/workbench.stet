@@ -59,7 +59,10 @@ pub view Workbench(sheet: Sheet, suggestions: List<Suggestions>) {
   fn save_typing() -> Bool {
     prefix = translating.field_prefix(@job.number)
     is_saved = await translating.translations.finish_saving(prefix: prefix)
-    if not is_saved { toasts.show("Some of what you typed isn't saved yet.", kind: :warning) }
+    if not is_saved {
+      toasts.show("Some of what you typed isn't saved yet.", kind: :warning)
+    }
+
     is_saved
   }
 
@@ -108,7 +111,9 @@ pub view Workbench(sheet: Sheet, suggestions: List<Suggestions>) {
     </button>
   </WorkBar>
   <div class="row">
-    <button on.click={await fill_known()}><Icon name={icons.wand_sparkles}/>"Fill known sentences"</button>
+    <button on.click={await fill_known()}>
+      <Icon name={icons.wand_sparkles}/>"Fill known sentences"
+    </button>
     <button disabled={@unchecked.is_empty()} on.click={await accept_page()}>
       <Icon name={icons.check_check}/>"Accept this page"
     </button>
