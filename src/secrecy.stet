@@ -1,10 +1,12 @@
 // Nothing calls these. They're here to be proved.
 import calls { TextEdit }
-import server/backend { User }
+import server/backend { Staff, User }
 import ./access
 import ./consent
+import ./exact
 import ./matching/ranking
 import ./matching/ranking { Match, Shortlist, have_same_members }
+import ./quotes
 import ./showings { Display }
 import ./state { Job, Pair, Sentence, ShownMatch, State }
 import ./suggestions { Suggestions, candidates }
@@ -151,6 +153,36 @@ pub fn saves_agree(
   }
 
   proof stay_twins(number, one_before, other_before, one, other)
+  proof_only(identical(from_one, from_other))
+}
+
+// A job's count for a quote is the same in two stores that are alike.
+pub fn counts_agree(one: State, other: State, manager: Staff, number: Int) -> ProofOnly<Bool>
+    fails nothing {
+  proved require are_alike_for(number, one, other)
+  claim result
+
+  from_one = reply_to(() => quotes.count(manager, one, number))
+  from_other = reply_to(() => quotes.count(manager, other, number))
+  if from_one is :answered(some(_)) and from_other is :answered(some(_)) {
+    spec pass = access.open_job(one, User.of_staff(manager), number)
+    prove identical(pass, access.open_job(other, User.of_staff(manager), number))
+    spec sources = quotes.sources_of(one.sentences, pass)
+    spec (a, b) = (exact.find_all(one, pass, sources), exact.find_all(other, pass, sources))
+    prove have_same_members(candidates(one, pass.job), candidates(other, pass.job))
+    prove every i in 0..a.size { identical(a[i], b[i]) } by {
+      exact.answers_agree(
+        sources[i],
+        candidates(one, pass.job),
+        candidates(other, pass.job),
+        a[i],
+        b[i],
+      )
+    }
+
+    prove identical(a, b)
+  }
+
   proof_only(identical(from_one, from_other))
 }
 
