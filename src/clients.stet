@@ -3,6 +3,7 @@ import calls { Edit, Seen }
 import fields
 import unicode
 import server/backend { Staff, Tx }
+import ./consent
 import ./fills
 import ./lending
 import ./state { Client, State, Terms }
@@ -86,6 +87,11 @@ export mutation update(_: Staff, edit db: State, id: Text, change: Edit<Details>
 
   claim every other: Text {
     other == id or db.clients.row(other) == (old db).clients.row(other)
+  }
+
+  // No sentence is left filled from a pair that its job may not use.
+  claim if succeeds {
+    every key: (Int, Int) { consent.allows_fill(db, key) }
   }
 
   details = change.over(Details(find(db, id)))

@@ -27,3 +27,11 @@ pub spec fn usable_rows(db: State, job: Job) -> [(Text, Pair)] {
 }
 
 pub spec fn usable_pairs(db: State, job: Job) -> [Pair] { usable_rows(db, job).map(row => row.1) }
+
+// Whether a sentence is free of any filled match that's gone from the memory, or is forbidden.
+pub spec fn allows_fill(db: State, key: (Int, Int)) -> Bool {
+  pair_id = db.fills.row(key)?.pair_id else return true
+  db.jobs.row(key.0) is some(job)
+    and db.pairs.row(pair_id) is some(pair)
+    and is_usable(db, pair, job)
+}

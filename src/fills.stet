@@ -1,25 +1,53 @@
 // Filling in the sentences that have been translated before. A fill is kept apart from its
 // sentence's translation, which only ever holds what a freelancer has typed or checked.
+part fills_rules
+
 import server/private_rows { Private }
-import ./access
 import ./access { JobPass }
-import ./exact
+import ./consent
 import ./exact { Exact }
 import ./lending
 import ./showings { Display }
-import ./state { Fill, Fills, Sentence, Sentences, Showings, ShownMatch, State }
+import ./suggestions
+import ./state { Fill, Fills, Job, Sentence, Sentences, Showings, ShownMatch, State }
 
 // What the memory has for one sentence. `entries` are for the record, if there's a match to take.
 pub data Offer { position: Int, exact: Exact, entries: List<ShownMatch> }
 
 pub fn offers(db: State, pass: JobPass) -> List<Offer> {
-  rows = db.sentences.all().under(pass.number).to_list()
-  found = exact.find_all(db, pass, rows.map(row => pass.read(row.1.source)))
-  List.filled_by(rows.size, i => Offer {
-    position: rows[i].0.1,
-    exact: found[i],
-    entries: if found[i] is :agreed(it) { showings.entries_for(db, pass, it) } else { [] },
-  })
+  spec listed = positions_of(db.sentences, pass.number)
+  claim result.size == listed.size and every i, it in result { it.position == listed[i] }
+  claim every it in result { it.is_right_for(db, pass.number, pass.job) }
+
+  positions = positions_of(db.sentences, pass.number)
+  sources = positions.map(position => source_at(db, pass, position))
+  found = exact.find_all(db, pass, sources)
+  List.filled_by(positions.size, i => Offer(db, pass, positions[i], found[i]))
+}
+
+fn Offer.new(db: State, pass: JobPass, position: Int, found: Exact) -> Offer {
+  proved require db.sentences.row((pass.number, position)) is some(sentence)
+    and found.is_right_for(state.inside(sentence.source), suggestions.candidates(db, pass.job))
+  claim result.position == position and result.is_right_for(db, pass.number, pass.job)
+
+  :agreed(candidate) = found else return Offer { position, exact: found, entries: [] }
+  Offer { position, exact: found, entries: showings.entries_for(db, pass, candidate) }
+}
+
+pub fn positions_of(sentences: Sentences, number: Int) -> List<Int> {
+  claim every at: Int { result.has(at) == (sentences.row((number, at)) is not none) }
+  claim every j in 0..result.size {
+    every i in 0..j { result[i] < result[j] }
+  }
+
+  sentences.all().under(number).keys().map(key => key.1)
+}
+
+fn source_at(db: State, pass: JobPass, position: Int) -> Text {
+  claim db.sentences.row((pass.number, position)) is some(it) and result == state.inside(it.source)
+
+  sentence = db.sentences.get((pass.number, position)) else panic("it has just been found")
+  pass.read(sentence.source)
 }
 
 // How many sentences got a new text, and how many were left because their matches disagree.
@@ -33,24 +61,41 @@ pub fn fill_job(
   freelancer_id: Str,
   offered: [Offer],
 ) -> Outcome {
+  proved require are_in_order(offered)
+  claim showings.only_adds_for(pass.number, freelancer_id, old record, record)
+  claim showings.only_gain_lenders(old sentences, sentences, pass.number)
+  claim every offer in offered {
+    follows(offer, pass.number, old sentences, old fills, sentences, fills)
+  }
+
+  claim every key: (Int, Int) {
+    fills.row(key) == (old fills).row(key)
+      or (key.0 == pass.number and any it in offered { it.position == key.1 })
+  }
+
   originals = first_translations(sentences, pass)
-  owner = state.owner_for_job(pass.number)
   var outcome = Outcome {}, displays = List<Display>()
-  for Offer { position, exact: found, entries } in offered {
-    key = (pass.number, position)
+  for at, offer in offered {
+    invariant showings.only_gain_lenders(old sentences, sentences, pass.number)
+    invariant every done in offered[..at] {
+      follows(done, pass.number, old sentences, old fills, sentences, fills)
+    }
+
+    invariant every key: (Int, Int) {
+      (fills.row(key) == (old fills).row(key) and sentences.row(key) == (old sentences).row(key))
+        or (key.0 == pass.number and any it in offered[..at] { it.position == key.1 })
+    }
+
+    key = (pass.number, offer.position)
     var sentence = sentences.get(key) else panic("it has just been found")
     if pass.is_translated(sentence) { continue }
     fill = if originals.get(pass.read(sentence.source)) is some(original) {
-      lending.write_as_repeat(edit sentence, original)
-      sentence.is_from_memory = original.is_from_memory
-      Fill { text: Private(owner, pass.read(original.translation).text), pair_id: none }
-    } else if found is :agreed(candidate) {
-      lending.write_beside(edit sentence, entries)
-      sentence.is_from_memory = true
-      displays.push(Display { position, matches: entries })
-      Fill { text: Private(owner, candidate.target), pair_id: entries[0].pair_id }
+      fill_as_repeat(edit sentence, pass, original)
+    } else if offer.exact is :agreed(candidate) {
+      displays.push(Display { position: offer.position, matches: offer.entries })
+      fill_from_match(edit sentence, pass, candidate.target, offer.entries)
     } else {
-      if found is :disputed { outcome.disputed += 1 }
+      if offer.exact is :disputed { outcome.disputed += 1 }
       continue
     }
 
@@ -63,10 +108,67 @@ pub fn fill_job(
   outcome
 }
 
+fn fill_as_repeat(edit sentence: Sentence, pass: JobPass, original: Sentence) -> Fill {
+  claim sentence.keeps_all_of(old sentence) and is_repeat_of(original, sentence, result)
+
+  lending.add_ids(edit sentence.lender_ids, original.lender_ids)
+  lending.add_ids(edit sentence.pair_ids, original.pair_ids)
+  sentence.is_from_memory = original.is_from_memory
+  text = pass.read(original.translation).text
+  Fill { text: Private(state.owner_for_job(pass.number), text), pair_id: none }
+}
+
+fn fill_from_match(
+  edit sentence: Sentence,
+  pass: JobPass,
+  target: Text,
+  entries: [ShownMatch],
+) -> Fill {
+  claim sentence.keeps_all_of(old sentence)
+    and is_taken_from(target, entries, old sentence, sentence, result)
+
+  lending.write_beside(edit sentence, entries)
+  sentence.is_from_memory = true
+  Fill { text: Private(state.owner_for_job(pass.number), target), pair_id: entries[0].pair_id }
+}
+
 // For each text, the lowest-numbered sentence with it that has been typed or checked.
 fn first_translations(sentences: Sentences, pass: JobPass) -> Map<Text, Sentence> {
+  claim every source: Text {
+    match result.get(source) {
+      some(first) => any at: Int {
+        is_first_translation(sentences, pass.number, at, source)
+          and sentences.row((pass.number, at)) == first
+      }
+      none => every at: Int { not is_translation(sentences, pass.number, at, source) }
+    }
+  }
+
   var firsts = Map<Text, Sentence>()
-  for sentence in sentences.all().under(pass.number).values() {
+  rows = sentences.all().under(pass.number).to_list()
+  prove every row in rows { row.0.0 == pass.number and sentences.row(row.0) == row.1 }
+  prove every at: Int {
+    if sentences.row((pass.number, at)) is some(sentence) {
+      rows.has(((pass.number, at), sentence))
+    }
+  }
+
+  prove every j in 0..rows.size {
+    every i in 0..j { rows[i].0.1 < rows[j].0.1 }
+  }
+
+  for done, (_, sentence) in rows {
+    invariant every source, first in firsts {
+      any at: Int {
+        is_first_translation(sentences, pass.number, at, source)
+          and sentences.row((pass.number, at)) == first
+      }
+    }
+
+    invariant every row in rows[..done] {
+      not row.1.is_translated() or firsts.has(state.inside(row.1.source))
+    }
+
     source = pass.read(sentence.source)
     if pass.is_translated(sentence) and not firsts.has(source) { firsts[source] = sentence }
   }
@@ -85,8 +187,16 @@ pub fn accept(
   pass: JobPass,
   seen: [SeenFill],
 ) -> Int {
+  claim every key: (Int, Int) {
+    is_accepted_or_left(key, pass.number, seen, old sentences, old fills, sentences, fills)
+  }
+
   var count = 0
   for SeenFill { position, text } in seen {
+    invariant every key: (Int, Int) {
+      is_accepted_or_left(key, pass.number, seen, old sentences, old fills, sentences, fills)
+    }
+
     key = (pass.number, position)
     fill = fills.get(key) else continue
     if pass.read(fill.text) != text { continue }
@@ -105,12 +215,34 @@ pub fn accept(
 
 // Blanks the sentences that are filled from a pair, and still to check. They keep their lenders.
 pub fn withdraw(edit fills: Fills, pair_id: Str) {
-  for key in fills.all_with_key(it => it.pair, pair_id).keys() { fills.remove(key) }
+  claim every key: (Int, Int) {
+    fills.row(key)
+      == if (old fills).row(key)?.pair_id == pair_id { none } else { (old fills).row(key) }
+  }
+
+  keys = fills.all_with_key(it => it.pair, pair_id).keys()
+  for at, key in keys {
+    invariant every it: (Int, Int) {
+      fills.row(it) == if keys[..at].has(it) { none } else { (old fills).row(it) }
+    }
+
+    fills.remove(key)
+  }
 }
 
 // The same, for each whose job may no longer use its pair.
 pub fn withdraw_forbidden(edit db: State) {
-  for key in db.fills.all().keys() {
-    if not lending.permits_fill(db, key) { db.fills.remove(key) }
+  claim every key: (Int, Int) {
+    db.fills.row(key)
+      == if consent.allows_fill(old db, key) { (old db).fills.row(key) } else { none }
+  }
+
+  keys = db.fills.all().keys().filter(key => not lending.permits_fill(db, key))
+  for at, key in keys {
+    invariant every it: (Int, Int) {
+      db.fills.row(it) == if keys[..at].has(it) { none } else { (old db).fills.row(it) }
+    }
+
+    db.fills.remove(key)
   }
 }

@@ -35,6 +35,8 @@ pub fn permits(db: State, job: Job, pair: Pair) -> Bool {
 
 // Whether a sentence may keep its fill, if it has one. A filled repeat always may.
 pub fn permits_fill(db: State, key: (Int, Int)) -> Bool {
+  claim result == consent.allows_fill(db, key)
+
   some(some(pair_id)) = db.fills.read(key, fill => copy fill.pair_id) else return true
   db.jobs.get(key.0) is some(job) and db.pairs.read(pair_id, pair => permits(db, job, pair)) == true
 }
@@ -47,12 +49,6 @@ pub fn write_beside(edit sentence: Sentence, matches: [ShownMatch]) {
 
   add_ids(edit sentence.lender_ids, matches.flat_map(it => it.lender_ids))
   add_ids(edit sentence.pair_ids, matches.map(it => it.pair_id))
-}
-
-// Puts a sentence on the terms of all that another was written beside.
-pub fn write_as_repeat(edit sentence: Sentence, original: Sentence) {
-  add_ids(edit sentence.lender_ids, original.lender_ids)
-  add_ids(edit sentence.pair_ids, original.pair_ids)
 }
 
 // Whether a sentence has gained these matches' pairs and lenders, and no others.

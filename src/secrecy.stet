@@ -4,6 +4,7 @@ import server/backend { Staff, User }
 import ./access
 import ./consent
 import ./exact
+import ./fills { Offer, SeenFill }
 import ./matching/ranking
 import ./matching/ranking { Match, Shortlist, have_same_members }
 import ./quotes
@@ -149,10 +150,66 @@ pub fn saves_agree(
       showings.entries(one_before, pass, shortlist),
       showings.entries(other_before, pass, shortlist),
     )
-    prove identical(one.sentences, other.sentences)
+    prove identical(one.sentences, other.sentences) and identical(one.fills, other.fills)
   }
 
   proof stay_twins(number, one_before, other_before, one, other)
+  proof_only(identical(from_one, from_other))
+}
+
+// So does a fill, with its numbers and all that it puts in.
+pub fn fills_agree(edit one: State, edit other: State, user: User, number: Int) -> ProofOnly<Bool>
+    fails nothing {
+  proved require are_twins_for(number, one, other)
+  claim result and are_twins_for(number, one, other)
+
+  spec (one_before, other_before) = (one, other)
+  from_one = reply_to(() => work.fill_known(user, edit one, number))
+  from_other = reply_to(() => work.fill_known(user, edit other, number))
+  if from_one is :answered(_) and from_other is :answered(_) {
+    spec pass = access.job_to_translate(one_before, user, number)
+    prove identical(pass, access.job_to_translate(other_before, user, number))
+    spec (a, b) = (fills.offers(one_before, pass), fills.offers(other_before, pass))
+    prove a.size == b.size and every i in 0..a.size { a[i].position == b[i].position }
+    prove every i in 0..a.size { identical(a[i], b[i]) } by {
+      prove a.has(a[i]) and b.has(b[i])
+      offers_agree(one_before, other_before, number, pass.job, a[i], b[i])
+    }
+
+    prove identical(a, b)
+  }
+
+  proof stay_twins(number, one_before, other_before, one, other)
+  proof_only(identical(from_one, from_other))
+}
+
+// So does accepting.
+pub fn acceptances_agree(
+  edit one: State,
+  edit other: State,
+  user: User,
+  number: Int,
+  seen: List<SeenFill>,
+) -> ProofOnly<Bool> fails nothing {
+  proved require are_twins_for(number, one, other)
+  claim result and are_twins_for(number, one, other)
+
+  spec (one_before, other_before) = (one, other)
+  from_one = reply_to(() => work.accept(user, edit one, number, seen))
+  from_other = reply_to(() => work.accept(user, edit other, number, seen))
+  proof stay_twins(number, one_before, other_before, one, other)
+  proof_only(identical(from_one, from_other))
+}
+
+// A page's sentences, fills and progress are the same too, as long as the names that it shows are.
+pub fn sheets_agree(one: State, other: State, user: User, number: Int, page: Int) -> ProofOnly<Bool>
+    fails nothing {
+  proved require have_same_jobs(one, other) and identical(one.names, other.names)
+  proved require every id: Text { one.clients.row(id)?.name == other.clients.row(id)?.name }
+  claim result
+
+  from_one = reply_to(() => work.sheet(user, one, number, page))
+  from_other = reply_to(() => work.sheet(user, other, number, page))
   proof_only(identical(from_one, from_other))
 }
 
@@ -317,4 +374,15 @@ proof fn displays_agree(one: State, other: State, number: Int, job: Job, a: Disp
 
   shortlists_agree(one, other, number, source_at(one, number, a.position))
   rows_agree(one, other, job)
+}
+
+proof fn offers_agree(one: State, other: State, number: Int, job: Job, a: Offer, b: Offer) {
+  require one.jobs.row(number) == job and are_twins_for(number, one, other)
+  require a.is_right_for(one, number, job) and b.is_right_for(other, number, job)
+  require a.position == b.position
+  claim identical(a, b)
+
+  rows_agree(one, other, job)
+  spec source = source_at(one, number, a.position)
+  exact.answers_agree(source, candidates(one, job), candidates(other, job), a.exact, b.exact)
 }

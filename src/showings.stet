@@ -26,14 +26,18 @@ pub fn with_words(
   freelancer_id: Str,
   translation: Str,
 ) -> List<ShownMatch> {
-  claim every shown: ShownMatch {
-    result.has(shown)
-      == (shown.fingerprint is not none
-        and shown.fingerprint == words.fingerprint(translation)
-        and any position: Int {
-          showings.row((number, freelancer_id, position)) is some(showing)
-            and showing.matches.has(shown)
-        })
+  spec wanted = words.fingerprint(translation)
+  claim every shown in result {
+    wanted is not none and shown.fingerprint == wanted and any position: Int {
+      showings.row((number, freelancer_id, position)) is some(showing)
+        and showing.matches.has(shown)
+    }
+  }
+
+  claim every position: Int {
+    if wanted is not none and showings.row((number, freelancer_id, position)) is some(showing) {
+      every shown in showing.matches { shown.fingerprint != wanted or result.has(shown) }
+    }
   }
 
   fingerprint = words.fingerprint(translation) else return []
@@ -46,7 +50,12 @@ pub fn with_words(
     }
   }
 
-  rows.flat_map(row => row.1.matches).filter(shown => shown.fingerprint == fingerprint)
+  all = rows.flat_map(row => row.1.matches)
+  prove every row in rows {
+    every shown in row.1.matches { all.has(shown) }
+  }
+
+  all.filter(shown => shown.fingerprint == fingerprint)
 }
 
 // ## Putting matches on record
@@ -163,8 +172,17 @@ pub fn show(
   freelancer_id: Str,
   displays: [Display],
 ) {
+  claim only_adds_for(pass.number, freelancer_id, old showings, showings)
+  claim only_gain_lenders(old sentences, sentences, pass.number)
+  claim every key: (Int, Int) {
+    (old sentences).row(key)?.is_from_memory != true
+      or sentences.row(key) == (old sentences).row(key)
+  }
+
   var shown = List<ShownMatch>()
   for Display { position, matches } in displays {
+    invariant only_adds_for(pass.number, freelancer_id, old showings, showings)
+
     record(edit showings, (pass.number, freelancer_id, position), matches)
     shown += beside(showings, pass.number, freelancer_id, position)
   }
@@ -187,11 +205,19 @@ fn originals(translation: Str, shown: [ShownMatch]) -> List<ShownMatch> {
 
 // Counts each of the job's translations as written beside any of these matches that has its words.
 fn trace_copies(edit sentences: Sentences, fills: Fills, pass: JobPass, shown: [ShownMatch]) {
+  claim only_gain_lenders(old sentences, sentences, pass.number)
   claim every key: (Int, Int) {
-    key.0 == pass.number or sentences.row(key) == (old sentences).row(key)
+    (old sentences).row(key)?.is_from_memory != true
+      or sentences.row(key) == (old sentences).row(key)
   }
 
   for key in sentences.all().under(pass.number).keys() {
+    invariant only_gain_lenders(old sentences, sentences, pass.number)
+    invariant every it: (Int, Int) {
+      (old sentences).row(it)?.is_from_memory != true
+        or sentences.row(it) == (old sentences).row(it)
+    }
+
     var sentence = sentences.get(key) else panic("it has just been found")
     if sentence.is_from_memory { continue }  // It's known where those words came from.
     copied = originals(pass.shown_text(sentence, fills.get(key)).text, shown)
@@ -202,6 +228,33 @@ fn trace_copies(edit sentences: Sentences, fills: Fills, pass: JobPass, shown: [
 }
 
 // ## What the claims mean
+
+// Whether the record is as it was, but for more that this freelancer has been shown in this job.
+pub spec fn only_adds_for(
+  number: Int,
+  freelancer_id: Str,
+  before: Showings,
+  after: Showings,
+) -> Bool {
+  every key: ShowingKey {
+    after.row(key) == before.row(key)
+      or (key.0 == number
+        and key.1 == freelancer_id
+        and after.row(key) is some(it)
+        and if before.row(key) is some(was) { it.covers(was) })
+  }
+}
+
+// Whether no translation has changed, nothing has lost a lender, and other jobs are as they were.
+pub spec fn only_gain_lenders(before: Sentences, after: Sentences, number: Int) -> Bool {
+  every key: (Int, Int) {
+    after.row(key) == before.row(key)
+      or (key.0 == number
+        and before.row(key) is some(was)
+        and after.row(key) is some(it)
+        and it.keeps_all_of(was))
+  }
+}
 
 // Whether the job may use the pair, and the candidate stands for it.
 pub spec fn lends(db: State, job: Job, pair: Pair, candidate: Candidate) -> Bool {

@@ -164,6 +164,13 @@ pub spec fn Sentence.is_translated(self) -> Bool {
   as_target(inside(@translation).text) is not none
 }
 
+// Whether it has the text that it had, and all that it was written beside.
+pub spec fn Sentence.keeps_all_of(self, was: Sentence) -> Bool {
+  (@source, @starts_paragraph, @translation) == (was.source, was.starts_paragraph, was.translation)
+    and (every id in was.lender_ids { @lender_ids.has(id) })
+    and every id in was.pair_ids { @pair_ids.has(id) }
+}
+
 // Lets a claim speak of a private text. No code can call this.
 pub spec fn inside<T: Copy + Owned>(stored: Private<T>) -> T {
   stored.read(private_rows.read_as(stored.owner)) else never

@@ -6,14 +6,14 @@ import ../share/limits { max_translation_length }
 import ./access
 import ./access { JobPass }
 import ./consent
-import ./fills { Outcome, SeenFill }
+import ./fills { Offer, Outcome, SeenFill }
 import ./jobs { Summary }
 import ./lending
 import ./matching/ranking { Shortlist }
 import ./matching/words
 import ./showings { Display }
 import ./suggestions { Suggestions }
-import ./state { Job, Sentence, State }
+import ./state { Fills, Job, Sentence, Sentences, Showings, ShownMatch, State }
 
 // Gives the newest first.
 export query list(user: User, db: State) -> List<Summary> {
@@ -159,13 +159,60 @@ pub spec fn is_right_display(db: State, number: Int, job: Job, display: Display)
 
 // Fills in each sentence that's blank or still to check, and whose translation is known.
 export mutation fill_known(user: User, edit db: State, number: Int) -> Outcome {
+  // It changes no translation that was typed or checked.
+  claim showings.only_gain_lenders(old db.sentences, db.sentences, number)
+
+  // Each sentence is filled by the rules, from all that the job may use.
+  claim every position: Int {
+    if succeeds
+        and db.jobs.row(number) is some(job)
+        and (old db).sentences.row((number, position)) is not none {
+      any offer: Offer {
+        offer.position == position
+          and offer.is_right_for(old db, number, job)
+          and fills.follows(offer, number, old db.sentences, old db.fills, db.sentences, db.fills)
+      }
+    }
+  }
+
+  // Whatever it puts in is on the terms of every client whose words those are.
+  claim every key: (Int, Int) {
+    db.fills.row(key) == (old db).fills.row(key)
+      or (key.0 == number and fills.is_accounted_for(old db, db, key))
+  }
+
   pass = access.job_to_translate(db, user, number)
   offers = fills.offers(db, pass)
-  fills.fill_job(edit db.sentences, edit db.fills, edit db.showings, pass, user.id, offers)
+  prove every position: Int {
+    db.sentences.row((number, position)) is none or any it in offers { it.position == position }
+  }
+
+  outcome =
+    fills.fill_job(edit db.sentences, edit db.fills, edit db.showings, pass, user.id, offers)
+  prove every it in offers {
+    db.fills.row((number, it.position)) == (old db).fills.row((number, it.position))
+      or fills.is_accounted_for(old db, db, (number, it.position))
+  } by {
+    fills.rules_keep_terms(old db, db, number, pass.job, it)
+  }
+
+  outcome
 }
 
 // Checks those of these fills that still have the text that was seen, and returns how many did.
 export mutation accept(user: User, edit db: State, number: Int, seen: List<SeenFill>) -> Int {
+  claim every key: (Int, Int) {
+    fills.is_accepted_or_left(
+      key,
+      number,
+      seen,
+      old db.sentences,
+      old db.fills,
+      db.sentences,
+      db.fills,
+    )
+  }
+
   pass = access.job_to_translate(db, user, number)
   fills.accept(edit db.sentences, edit db.fills, pass, seen)
 }
@@ -198,20 +245,10 @@ export mutation write(user: User, edit db: State, number: Int, position: Int, ty
       )
   }
 
-  // However late the save comes, no client is left out whose match was shown beside the sentence,
-  // or was shown anywhere in the job and has the translation's words.
-  claim every at: Int {
-    if succeeds
-        and db.sentences.row((number, position)) is some(saved)
-        and (old db).showings.row((number, user.id, at)) is some(showing) {
-      fingerprint = words.fingerprint(state.inside(saved.translation).text)
-      every shown in showing.matches {
-        if at == position or (fingerprint is not none and shown.fingerprint == fingerprint) {
-          saved.pair_ids.has(shown.pair_id)
-            and every id in shown.lender_ids { saved.lender_ids.has(id) }
-        }
-      }
-    }
+  // However late the save comes, no client is left out whose match was shown.
+  claim if succeeds {
+    db.sentences.row((number, position)) is some(saved)
+      and credits_all_shown(saved, old db.showings, number, user.id, position)
   }
 
   // What was typed is saved, and nothing else about the sentence changes.
@@ -219,11 +256,14 @@ export mutation write(user: User, edit db: State, number: Int, position: Int, ty
     (old db).sentences.row((number, position)) is some(was)
       and db.sentences.row((number, position)) is some(saved)
       and (saved.source, saved.starts_paragraph) == (was.source, was.starts_paragraph)
-      and saved.translation.owner == state.owner_for_job(number)
-      and state.inside(saved.translation) == match (old db).fills.row((number, position)) {
-        some(fill) => edited_fill(state.inside(was.translation), state.inside(fill.text), typed)
-        none => edited(state.inside(was.translation), typed)
-      }
+      and saved.translation == Private(
+        state.owner_for_job(number),
+        typed_into(
+          state.inside(was.translation),
+          (old db).fills.row((number, position)).map(fill => state.inside(fill.text)),
+          typed,
+        ),
+      )
   }
 
   // No other sentence changes, and a refusal changes none.
@@ -233,29 +273,101 @@ export mutation write(user: User, edit db: State, number: Int, position: Int, ty
   }
 
   pass = access.job_to_translate(db, user, number)
-  var sentence = db.sentences.get((number, position)) else fail calls.not_found()
+  sentence = db.sentences.get((number, position)) else fail calls.not_found()
   if typed.text.char_count() > max_translation_length {
     fail calls.invalid("A translation can have up to 3,000 characters.")
   }
 
-  (earlier, fill) = (pass.read(sentence.translation), db.fills.get((number, position)))
-  translation = match fill {
-    some(it) => edited_fill(earlier, pass.read(it.text), typed)
-    none => edited(earlier, typed)
+  filled = db.fills.get((number, position)).map(fill => pass.read(fill.text))
+  translation = typed_into(pass.read(sentence.translation), filled, typed)
+  current = showings.entries(db, pass, suggestions.shortlist(db, pass, pass.read(sentence.source)))
+  save(edit db.sentences, edit db.fills, db.showings, pass, user.id, position, translation, current)
+}
+
+fn save(
+  edit sentences: Sentences,
+  edit fills: Fills,
+  record: Showings,
+  pass: JobPass,
+  freelancer_id: Str,
+  position: Int,
+  translation: SavedText,
+  current: [ShownMatch],
+) {
+  spec at = (pass.number, position)
+  claim (old sentences).row(at) is some(was)
+    and sentences.row(at) is some(saved)
+    and (saved.source, saved.starts_paragraph) == (was.source, was.starts_paragraph)
+    and saved.translation == Private(state.owner_for_job(pass.number), translation)
+    and lending.was_written_beside(
+      was,
+      saved,
+      current
+        + showings.beside(record, pass.number, freelancer_id, position)
+        + showings.with_words(record, pass.number, freelancer_id, translation.text),
+    )
+  claim sentences.row(at) is some(saved)
+    and credits_all_shown(saved, record, pass.number, freelancer_id, position)
+  claim every other: (Int, Int) {
+    other == at
+      or (sentences.row(other) == (old sentences).row(other)
+        and fills.row(other) == (old fills).row(other))
   }
 
+  key = (pass.number, position)
+  var sentence = sentences.get(key) else panic("it has just been found")
+
   // A fill stays only if this is an edit from before it that has come twice, or been overtaken.
-  if fill is none or translation != earlier {
-    db.fills.remove((number, position))
+  if not fills.has(key) or translation != pass.read(sentence.translation) {
+    fills.remove(key)
     sentence.is_from_memory = false
   }
 
-  sentence.translation = Private(state.owner_for_job(number), translation)
-  current = showings.entries(db, pass, suggestions.shortlist(db, pass, pass.read(sentence.source)))
-  shown = showings.beside(db.showings, number, user.id, position)
-  copied = showings.with_words(db.showings, number, user.id, translation.text)
-  lending.write_beside(edit sentence, current + shown + copied)
-  db.sentences.put((number, position), sentence)
+  sentence.translation = Private(state.owner_for_job(pass.number), translation)
+  shown = showings.beside(record, pass.number, freelancer_id, position)
+  copied = showings.with_words(record, pass.number, freelancer_id, translation.text)
+  spec (seen_here, seen_anywhere) = (shown, copied)
+  beside = current + shown + copied
+  prove (every it in seen_here { beside.has(it) }) and every it in seen_anywhere { beside.has(it) }
+  lending.write_beside(edit sentence, beside)
+  prove every it in beside {
+    sentence.pair_ids.has(it.pair_id) and every id in it.lender_ids { sentence.lender_ids.has(id) }
+  }
+
+  prove state.inside(sentence.translation).text == translation.text
+  prove credits_all_shown(sentence, record, pass.number, freelancer_id, position)
+  sentences.put(key, sentence)
+}
+
+// Whether a sentence is on the terms of each match that was shown beside it, or was shown anywhere
+// in the job and has its translation's words.
+spec fn credits_all_shown(
+  saved: Sentence,
+  record: Showings,
+  number: Int,
+  freelancer_id: Str,
+  position: Int,
+) -> Bool {
+  opaque
+
+  fingerprint = words.fingerprint(state.inside(saved.translation).text)
+  every at: Int {
+    if record.row((number, freelancer_id, at)) is some(showing) {
+      every shown in showing.matches {
+        if at == position or (fingerprint is not none and shown.fingerprint == fingerprint) {
+          saved.pair_ids.has(shown.pair_id)
+            and every id in shown.lender_ids { saved.lender_ids.has(id) }
+        }
+      }
+    }
+  }
+}
+
+fn typed_into(saved: SavedText, filled: Text?, typed: TextEdit) -> SavedText {
+  claim if succeeds { result.text == typed.text or result == saved }
+  claim if succeeds and filled is none { result == edited(saved, typed) }
+
+  if filled is some(text) { edited_fill(saved, text, typed) } else { edited(saved, typed) }
 }
 
 fn edited(saved: SavedText, typed: TextEdit) -> SavedText {
