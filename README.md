@@ -1,6 +1,6 @@
 # Loanword
 
-A translation agency's memory. A manager enters past translations and each client's terms for sharing them, types in a job and assigns it. Beside each sentence, the freelancer sees the closest matches that those terms permit, with the words to change marked, and writes a translation. The manager can then send the finished job back, download it, or add it to the memory.
+A translation agency's memory. A manager enters past translations and each client's terms for sharing them, types in a job and assigns it. Beside each sentence, the freelancer sees the closest matches that those terms permit, with the words to change marked, and writes a translation. They can also fill in every sentence that has been translated before, and then check those. The manager sees how much of a job is known text, to quote from. She can send the finished job back, download it, or add it to the memory.
 
     ADMIN_EMAIL=you@example.com ADMIN_PASSWORD=a-long-password stet run --watch
 
@@ -25,27 +25,35 @@ A job *may use* a pair that's in its languages, unless the pair's client or one 
 
 - **Terms are saved as the manager gave them,** a new client shares nothing, and a typed or pasted pair never goes to another client than the one she chose (`clients.update`, `clients.add`, `memory.add`, `memory.add_batch`). That a new job or a corrected pair gets the chosen client is only tested.
 - **A job draws on every pair that it may use, and on no other** (`access.borrow`, `suggestions.shortlists`).
-- **A forbidden pair leaves no trace, and the same memory gives the same matches in the same order** (src/secrecy.stet). A manager's reply depends only on which pairs the job may use, and not on any others, on their ids or on the order they were entered in. A freelancer's also depends on the record of what they've been shown, which knows those pairs by their ids. So do the answer to a save and the lenders that it records. That covers `work.matches` and `work.write`, and not the time or memory that they take. That opening a page leaves no such trace is only tested.
+- **A forbidden pair leaves no trace, and the same memory gives the same matches in the same order** (src/secrecy.stet). A manager's matches and her count for a quote depend only on which pairs the job may use, and not on any others, on their ids or on the order they were entered in. A freelancer's matches also depend on the record of what they've been shown, which knows those pairs by their ids. So do the answers to opening a page, saving, filling and accepting, and all that those record, so it holds from one call to the next. A page's sentences and progress don't depend on the memory at all. That covers `work.matches`, `work.open_matches`, `work.write`, `work.fill_known`, `work.accept`, `work.sheet` and `quotes.count`, and not the time or memory that they take.
 - **Each sentence in a reply has its closest three matches and the right count** (`work.matches`, src/suggestions.stet, src/matching/). A match's number is the fewest words that must change, ties are broken as NOTES.md says, and each wording counts once. Cutting text into words, marking the changes and choosing a page's sentences are only tested.
 - **A freelancer gets a job's matches and its text only for their own unfinished job** (`work.matches`, `work.sheet`). Only the ranks of a manager and above get more (`access.is_manager`).
 - **A freelancer is sent just those of the closest three that are on record as shown to them,** with their pair and all its clients (`work.matches`). That opening a page puts its matches on record, and no others, is only tested.
 - **A save takes on the lenders of what's on record, however late it comes** (`work.write`). It stores the typed text, and gains the lenders of the matches that the freelancer was shown for that sentence, of those shown anywhere in the job that have its words, and of the three that it has now, and no others. Telling that two texts have the same words is only tested, and so is tracing a copy that was saved before its match was shown.
+- **A fill never changes a translation that was typed or checked, and gives every other sentence what NOTES.md says** (`work.fill_known`, src/exact.stet). That's its first translated repeat, or else the exact match that those which count agree on, among all that the job may use and no others. The two numbers on the screen are only tested.
+- **A filled translation is on the terms of every client whose words it came from** (`work.fill_known`). A filled match gains its pair and that pair's clients, and no other lender. A filled repeat gains all that its original was written beside. That a filled match is put on record as shown is only tested.
+- **Accepting only turns a fill into its sentence's translation if the call has that very text,** and adds no lender (`work.accept`). That it takes all such fills, and that the page sends just what it showed, are only tested.
+- **No change of terms leaves a sentence filled from a pair that its job may not use** (`clients.update`). Correcting and deleting a pair are checked on every change, below.
 - **Each pair that a job adds to the memory has all the lenders of the sentences with its words** (`handover.file`). If the client already has that pair, it keeps the lenders that it had.
 - **Following a move gives the new client a say in every pair that's recorded as a descendant,** and changes no other pair (`lineage.follow_move`). Recording a new pair's parents is only tested, and so is leaving other sentences alone.
 - **A job that can be finished can be added to the memory.** Every sentence of a new job, and every translation when it's marked finished, is text that the memory can keep (`jobs.create`, `handover.finish`). Filing is refused only for a job that isn't finished or has changed, and leaves every such sentence in the memory (`handover.file`). Making its pairs can't panic. That the store then saves them is only tested.
-- **No mutation breaks these** (src/rules.stet): only a manager changes a client, the memory or a job, except that a job's freelancer, and nobody else, finishes it. Only that freelancer writes in it or has matches put on record, and only until then, though a manager's change may add a lender. It's finished only when no translation is blank. A job's client, languages and sentences never change. No pair or sentence loses a lender, or a pair that it was written beside. What was shown stays on record until its job is filed or deleted. They're also checked on every change.
+- **No mutation breaks these** (src/rules.stet): only a manager changes a client, the memory or a job, except that a job's freelancer, and nobody else, finishes it. Only that freelancer writes in it, fills it or has matches put on record, and only until then, though a manager's change may add a lender or take a fill away. It's finished only when no translation is blank, and a fill that's still to check doesn't count as one. A job's client, languages and sentences never change. No pair or sentence loses a lender, or a pair that it was written beside. What was shown stays on record until its job is filed or deleted. They're also checked on every change.
 
-The compiler also checks that only three functions in src/access.stet can unlock a pair's or a job's text. That doesn't cover an index, which may read its own rows. Those in src/state.stet keep only a sentence's word count, whether it's translated, and a checksum of each pair. The record of a shown match keeps a checksum of its translation's words, and no text. The proofs take Stet's store and sign-in on trust. Except where it says so above, they say nothing of a call that panics or runs out of memory.
+The compiler also checks that only three functions in src/access.stet can unlock a pair's or a job's text. That doesn't cover an index, which may read its own rows. Those in src/state.stet keep only a sentence's word count, whether it's translated, and checksums of each pair and its sentence. The record of a shown match keeps a checksum of its translation's words, and no text. The proofs take Stet's store and sign-in on trust. Except where it says so above, they say nothing of a call that panics or runs out of memory.
 
 ## Checked on every change, and not proved
 - Nothing refers to a client who doesn't exist: no pair, job, competitor or lender. A new release also checks that of the rows that it finds.
 - When a pair is moved or gains a lender, every pair, sentence and shown match that came straight from it has all of its clients as lenders.
+- A sentence only has a fill while it has no translation. So a finished job has none, and typing does away with one.
+- A filled match that's still to check goes when its pair's words or client change, when the pair is deleted, and when the job may no longer use it.
 - Only a manager sets someone else's name.
 
 ## What's only tested
 - No amount of pairs can use up the memory of a job's requests. test/forbidden_memory.py gives one client more text than a request could hold, and carries out another's jobs on the built server, with all of it forbidden and then all of it matching.
 - A manager can browse a memory that's larger than a request could hold (test/browse_memory.py).
-- The whole path of a lender's words, through what's shown, saves, copies, filing, moves, changes of terms and restarts. src/consent.tests compares the server with a plain model on generated steps, and src/second_hand.tests has cases that were worked out by hand.
+- The whole path of a lender's words, through what's shown, saves, copies, fills, filing, moves, changes of terms and restarts. src/consent.tests compares the server with a plain model on generated steps, and src/second_hand.tests has cases that were worked out by hand.
+- Typed text wins over a fill, with no question about a conflict.
+- The figures in a quote. The model checks each group's sentences, and src/quotes.tests their words.
 - A number's sign and leading point count as part of its word, and are marked with it.
 - Where a job's text is cut into sentences, and a paste into pairs.
 - Someone who can no longer take jobs loses their unfinished ones.
@@ -66,10 +74,12 @@ A page of matches and a save each read every pair once, and keep only the closes
 
 Those times grow in step with the memory. A call is stopped at 30 seconds, which by those figures would take about 10 million unrelated pairs in English, or 1.3 million in the worst case here. Once a page takes over 8 seconds, an open screen may say that it's out of date. Pairs that the job may not use add about 20 ms for 200,000. A page of sentences of 1,000 Chinese characters takes a second against 200 such pairs.
 
+A fill and a count only read the pairs that have the job's very sentences. For 2,000 sentences against 300,000 pairs, each takes under 0.1 s (slow/huge_memory.py). With sentences and translations of the greatest length, a fill takes 1.5 s and a count 0.2 s. The slowest fill that was measured took 6 s, with 1,000 filled matches and 1,000 typed translations that all had the same words. The index for this adds about 10 ms to a paste of 5,000 pairs.
+
 Other changes wait for a save, and each open job's page is worked out again after every save by anyone. So expect 20,000 pairs to suit a handful of people typing at once, and 300,000 only one or two. The store's files aren't encrypted.
 
 ## The code
-Start at src/state.stet and src/rules.stet for the data, src/lending.stet for the terms, and src/access.stet for who sees what. src/showings.stet records what freelancers are shown, and src/lineage.stet what came of each pair. src/consent.stet and src/secrecy.stet are only for proofs, and src/filing.stet turns a finished job into pairs. src/matching/ compares sentences, and the other files in src/ export what the screens in site/src/ call. share/ is used by both sides.
+Start at src/state.stet and src/rules.stet for the data, src/lending.stet for the terms, and src/access.stet for who sees what. src/showings.stet records what freelancers are shown, and src/lineage.stet what came of each pair. src/fills.stet fills sentences in and takes fills back, src/quotes.stet counts a job, and both get their exact matches from src/exact.stet. src/consent.stet and src/secrecy.stet are only for proofs, and src/filing.stet turns a finished job into pairs. src/matching/ compares sentences, and the other files in src/ export what the screens in site/src/ call. share/ is used by both sides.
 
 The page uses Stet's look, data_table, dialog, toasts, menus, combobox, shortcuts and icons. It leaves these parts, which might have fitted:
 - extra/diff_view makes its own guess at what changed, so its marks could disagree with a match's count. The server marks the words that it counted.
@@ -83,6 +93,7 @@ For a hosting service, run `stet release --verify --target x86_64-linux-gnu` and
 - HOST=0.0.0.0 serves other machines, and PORT is 8080 by default. HOSTS lists the names that people call it by, separated by commas, such as notes.example.com or a router's nas.lan or nas.fritz.box. The server refuses any other, apart from an address or a local name such as localhost.
 - STET_BEHIND_PROXY=https says that a proxy in front of it handles TLS. With no proxy, as on a local network, set it to `none`. Passwords and cookies then travel unencrypted. A proxy has to let through requests of up to 31 MB, or it will refuse a long paste itself.
 - DATA is the folder that it saves in, which has to be on a disk that lasts. After the first start, set DATA_THERE=1, so that it won't start empty if that disk is missing. Back it up with `out/backup --from FOLDER --to NEW_FOLDER`, and never with cp.
+- A release from before fills can't open the data once this one has saved a sentence, so back up before you upgrade.
 - A release from before shown matches were recorded can't open the data once there's such a record, and a tab that's left open from one shows no matches until it's reloaded.
 - ADMIN_EMAIL and ADMIN_PASSWORD add an admin. Use an address that's yours, since its mail can reset the password. If no admin can sign in, a new address adds another.
 - SMTP is the mail relay's HOST:PORT, and SMTP_LOGIN is user:password@HOST if it needs a login. MAIL_FROM is the sender's address, and SITE_URL is where a mail's links lead.

@@ -36,6 +36,7 @@ spec fn have_same_ids(number: Int, one: State, other: State) -> Bool {
   }
 }
 
+// Twins differ only in what the job may not use.
 spec fn are_twins_for(number: Int, one: State, other: State) -> Bool {
   are_alike_for(number, one, other) and have_same_ids(number, one, other)
 }
