@@ -6,7 +6,7 @@ A translation agency's memory. A manager enters past translations and each clien
 
 Open http://127.0.0.1:8081 and sign in with those. Everyone else joins by an invitation from the People screen, and `stet run` prints the mail that has their link. The server starts with no settings too, but nobody can sign in until it has had those two once. Admins can demote or disable each other.
 
-`stet test` runs the tests, and `stet prove` the proofs. They need Node 22.15 or later, and `stet test --scripts` needs Python 3 too. slow/huge_memory.py is run by hand, as its top says. NOTES.md has the rules.
+`stet test` runs the tests, and `stet prove` the proofs. They need Node 22.15 or later, and `stet test --scripts` needs Python 3 too. slow/huge_memory.py is run by hand, as its top says. test/play.sh starts Chromium through support/chromium.sh, whose top says why. NOTES.md has the rules.
 
 ## Limits
 - A sentence has up to 1,000 characters, and a translation 3,000.
