@@ -1,7 +1,7 @@
 # Notes
 
 ## Open questions
-None.
+- Should moving a reversed pair to another client also give that client a say in its original? The ticket doesn't mention moves. For now it doesn't, since a move only reaches what came of a pair. So to correct a wrong client, move the original too.
 
 ## Rules that must always hold
 ### Who may do what
@@ -16,7 +16,7 @@ None.
 - A client's sentences are used for another client's job only if the first allows reuse and hasn't named the second as a competitor. They can be used for the client's own jobs, unless a lender forbids it.
 - Naming a competitor works one way. If Alder names Birch, Alder's jobs still get whatever Birch shares.
 - A translation that was written beside a client's match stays on that lender's terms too, whatever changes before or after it's saved, and even once it's in the memory under a new owner. So if the lender stops sharing, the new owner's own jobs lose the pair as well.
-- A translation never loses a lender, and gains one only through a match that its job has had.
+- A translation never loses a lender, and gains one only through a match that its job has had, or the pair that it's the reverse of.
 - A pair that a job has never been allowed to use leaves no trace in it.
 - Material that's forbidden now never appears, and never affects a match count or the order of the matches.
 - No amount of pairs, permitted or forbidden, can use up the memory of a job's requests.
@@ -30,6 +30,11 @@ None.
 - A filled translation stays on the terms of every client whose words it came from.
 - A pair that a job may not use is never taken by a fill, never stops one, and never affects the count for a quote.
 
+### Reversing
+- Only a manager reverses pairs.
+- Reversing changes no pair that's already in the memory, and never gives a client the same pair twice.
+- A reversed pair stays on the terms of every client who has a say in its original, including one who gains that later by a move.
+
 ### Jobs
 - A job's client, languages and sentences never change, so nobody can use a job to fish in the memory.
 - A job can't be finished while a sentence is blank or still to check, and a finished job's translations don't change.
@@ -40,6 +45,7 @@ None.
 ### Size
 - A job opens and saves when it may draw on 300,000 pairs of up to 90 words, even if they all resemble one of its sentences.
 - Filling or counting 2,000 sentences against 300,000 pairs takes under ten seconds.
+- One press of "Add reversed pairs" takes under ten seconds, even for a client with 300,000 pairs.
 - Whatever is within the limits that we state is accepted, in any script, and a refusal for size names the limit.
 
 ## Other rules that people will notice
@@ -86,3 +92,14 @@ None.
 ### The count for a quote
 - Until a job is added to the memory, and even before it's assigned, a manager sees its sentences and words in three groups, which add up to its totals. *Exact* are those that a match would fill, *Repeats* are any others whose very same text comes earlier in the job, and *To translate* are the rest.
 - The count follows the memory and terms as they are now, whatever has been typed. Freelancers don't get it.
+
+### Reversed pairs
+- "Add reversed pairs", on a client's page, takes that client's own pairs in one direction, and gives it each the other way round, with the text neither cut nor changed. The new pairs are listed, matched, filled from and counted like any other.
+- One press adds up to 5,000, oldest first. A pair is skipped if its translation has over 1,000 characters, or if the client has its reverse, with the very same text. That reverse keeps the lenders that it had, and isn't tied to the skipped pair.
+- The screen says how many were added, there already, too long and left, which add up to the client's pairs in that direction. *Left* counts only those that another press would add.
+- A reversed pair counts as written beside its original. So it has the original's lenders, and moving the original, or a pair that the original came of, makes the new client a lender too. Moving the reversed pair leaves the original as it is, and the old client keeps its say in the one that was moved.
+- Correcting the words of either pair, or deleting it, leaves the other as it is. Nothing is reversed until the next press, which also brings back a reverse that has been deleted, corrected or moved.
+
+### The screens
+- "Accept this page" stays in view as a freelancer scrolls, down to the foot of the page.
+- The manager's count is headed "Count for a quote".
