@@ -68,7 +68,7 @@ fn set_up_freelancer(name: Str) -> Customer {
     staff_only: [
       "/_calls/assignments/*", "/_calls/clients/*", "/_calls/jobs/*", "/_calls/memory/*",
       "/_calls/people/*", "/_calls/handover/file", "/_calls/handover/send_back",
-      "/_calls/handover/translated_text", "/_calls/quotes/*",
+      "/_calls/handover/translated_text", "/_calls/quotes/*", "/_calls/reversing/*",
     ],
     refused: [
       (signed_out, "/_calls/account/profile /_calls/work/*"),

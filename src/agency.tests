@@ -1,5 +1,6 @@
 // The small agency that many scenes start from.
 import server/scenarios { TestClient }
+import ../share/languages { Languages, usual_languages }
 import ./account { signed_in }
 import ./assignments { assign_job }
 import ./clients { add_private_client, add_sharing_client }
@@ -59,8 +60,8 @@ pub fn open_valve_agency() -> Agency {
 }
 
 // Gives Jonas a job, and returns its number.
-pub fn Agency.give_job(self, client_id: Str, text: Str) -> Int {
-  number = add_job(@mia, client_id, text)
+pub fn Agency.give_job(self, client_id: Str, text: Str, languages: Languages = usual_languages) -> Int {
+  number = add_job(@mia, client_id, text, languages: languages)
   assign_job(@mia, number, @jonas_id)
   number
 }

@@ -8,18 +8,19 @@ import ./work
 
 with scenarios
 
-// Adds a job from English into German, and returns its number.
+// Adds a job, and returns its number.
 pub fn add_job(
   manager: TestClient,
   client_id: Str,
   text: Str,
   title: Str = "Manual",
   due: time.Date? = none,
+  languages: Languages = usual_languages,
 ) -> Int {
   brief = Brief { title, due, instructions: "" }
   manager.send(Server.jobs.create(Order {
     client_id,
-    languages: usual_languages,
+    languages,
     brief,
     text,
     by_lines: false,

@@ -7,9 +7,8 @@ import ./main { play }
 
 with scenarios
 
-// Adds a pair from English into German.
-pub fn add_pair(manager: TestClient, client_id: Str, source: Str, target: Str) {
-  manager.send(Server.memory.add(Entry { client_id, languages: usual_languages, source, target }))
+pub fn add_pair(manager: TestClient, client_id: Str, source: Str, target: Str, languages: Languages = usual_languages) {
+  manager.send(Server.memory.add(Entry { client_id, languages, source, target }))
 }
 
 // The newest comes first.

@@ -13,6 +13,7 @@ import ./memory
 import ./people
 import ./quotes
 import ./reset
+import ./reversing
 import ./state { database }
 import ./work
 
@@ -30,7 +31,8 @@ const room_for_long_texts = http.Options {
   memory: 512 << 20,
 }
 
-// A job's matches are found by reading every pair, which may take all the time that a request has.
+// Finding a job's matches and reversing a client's pairs may each read every pair, which may take all
+// the time that a request has.
 const time_for_a_large_memory = http.Options { cpu: 30s }
 
 // A file's add_routes serves its queries and mutations.
@@ -48,6 +50,7 @@ pub fn add(edit router: backend.Router) {
   reset.add_routes(edit router)
   router.with(time_for_a_large_memory, group => {
     quotes.add_routes(edit group)
+    reversing.add_routes(edit group)
     work.add_routes(edit group)
   })
 
