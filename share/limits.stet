@@ -2,8 +2,8 @@
 pub const max_source_length = 1_000
 pub const max_translation_length = 3_000
 
-pub const max_sentences = 2_000     // in one job
-pub const max_pasted_pairs = 5_000  // at one time
+pub const max_sentences = 2_000       // in one job
+pub const max_pasted_pairs = 5_000    // at one time
 pub const max_reversed_pairs = 5_000  // in one press
 
 // The characters in one paste or one job's text, counting its tabs and line breaks.

@@ -60,7 +60,12 @@ pub fn open_valve_agency() -> Agency {
 }
 
 // Gives Jonas a job, and returns its number.
-pub fn Agency.give_job(self, client_id: Str, text: Str, languages: Languages = usual_languages) -> Int {
+pub fn Agency.give_job(
+  self,
+  client_id: Str,
+  text: Str,
+  languages: Languages = usual_languages,
+) -> Int {
   number = add_job(@mia, client_id, text, languages: languages)
   assign_job(@mia, number, @jonas_id)
   number

@@ -1,9 +1,10 @@
 // Runs generated steps on the server and on a plain model of NOTES.md, and compares what each job
 // is shown, filled with and counted as, and whose terms each pair is on. The model calls none of
 // the server's code.
-import calls { Seen }
+import calls { Edit, Seen }
 import extra/data_table { Query }
 import server/scenarios { TestClient, kill, start }
+import ../share/languages { usual_languages }
 import ./account { signed_in }
 import ./assignments { assign_job }
 import ./clients { add_sharing_client, set_terms }
@@ -11,8 +12,9 @@ import ./fills { SeenFill }
 import ./handover { finish_job }
 import ./jobs { add_job, standing }
 import ./main { play }
-import ./memory { add_pair, all_pairs, correcting, moving }
+import ./memory { Entry, add_pair, all_pairs, moving }
 import ./people { invited }
+import ./reversing { from_german }
 import ./suggestions { Suggestions }
 import ./work { look, translate }
 import ./quotes
@@ -35,6 +37,7 @@ type Step =
   | delete_newest
   | move(age: Age, to: Firm)
   | correct(age: Age, to: Target)
+  | reverse(Firm, is_from_german: Bool)
   | share(Firm, Sharing)
   | look(Firm)
   | save(Firm, Position, Target)
@@ -55,12 +58,14 @@ fn Source.changes_to(self, other: Source) -> Int {
 // ## The model
 
 // `lenders` may have the owner too. `ancestors` has the id of each pair that it was written beside,
-// and of all of theirs.
+// and of all of theirs. In a pair from German, `target` is the sentence and `source` its
+// translation.
 data ModelPair {
   id: Int,
   owner: Firm,
   source: Source,
   target: Target,
+  is_from_german: Bool = false,
   lenders: List<Firm> = [],
   ancestors: List<Int> = [],
 }
@@ -97,6 +102,11 @@ fn ModelPair.firms(self) -> List<Firm> { @other_lenders() + [@owner] }
 
 fn ModelPair.others_than(self, firm: Firm) -> List<Firm> { @firms().filter(other => other != firm) }
 
+// Its sentence and its translation.
+fn ModelPair.texts(self) -> (Text, Text) {
+  if @is_from_german { (@target.name, @source.text()) } else { (@source.text(), @target.name) }
+}
+
 fn ModelPair.as_match(self) -> ModelMatch {
   ModelMatch { target: @target, firms: @firms(), lineage: @ancestors + [@id] }
 }
@@ -111,7 +121,9 @@ fn Model.lends(self, lender: Firm, borrower: Firm) -> Bool {
 
 fn Model.matches(self, firm: Firm, source: Source) -> List<ModelPair> {
   var found = @pairs.filter(pair => {
-    pair.source.changes_to(source) <= 1 and pair.others_than(firm).all(it => @lends(it, firm))
+    not pair.is_from_german
+      and pair.source.changes_to(source) <= 1
+      and pair.others_than(firm).all(it => @lends(it, firm))
   })
 
   found.sort_by(
@@ -158,8 +170,28 @@ fn Model.count(self, firm: Firm) -> List<Int> {
   groups
 }
 
-fn Model.has(self, owner: Firm, source: Source, target: Target) -> Bool {
-  @pairs.any(pair => (pair.owner, pair.source, pair.target) == (owner, source, target))
+// How many matches a job from German has for a sentence of one word.
+fn Model.german_count(self, firm: Firm, sentence: Target) -> Int {
+  found = @pairs.filter(pair => {
+    pair.is_from_german
+      and pair.target == sentence
+      and pair.others_than(firm).all(it => @lends(it, firm))
+  })
+
+  Set.of(found.map(pair => pair.source)).size
+}
+
+fn Model.has(
+  self,
+  owner: Firm,
+  source: Source,
+  target: Target,
+  is_from_german: Bool = false,
+) -> Bool {
+  @pairs.any(
+    it => (it.owner, it.source, it.target, it.is_from_german)
+      == (owner, source, target, is_from_german)
+  )
 }
 
 fn Model.look(edit self, firm: Firm) {
@@ -274,6 +306,24 @@ fn Model.move(edit self, age: Age, firm: Firm) {
   @withdraw(corrected_id: id)
 }
 
+// Returns how many were added, and how many were there already.
+fn Model.reverse(edit self, firm: Firm, is_from_german: Bool) -> (Int, Int) {
+  chosen = @pairs.filter(it => it.owner == firm and it.is_from_german == is_from_german)
+  missing = chosen.filter(it => not @has(firm, it.source, it.target, not is_from_german))
+  for pair in missing {
+    (id, beside) = (@new_id(), pair.as_match())
+    @pairs.push(ModelPair {
+      ..pair,
+      id,
+      is_from_german: not is_from_german,
+      lenders: beside.firms,
+      ancestors: beside.lineage,
+    })
+  }
+
+  (missing.size, chosen.size - missing.size)
+}
+
 fn Model.file(edit self, firm: Firm) {
   sentences = copy @jobs[Int(firm)]
   for ModelSentence { source, target: translation, .. } in sentences {
@@ -352,17 +402,25 @@ fn Run.perform(edit self, step: Step) {
       _ = @model.pairs.pop()
     }
     :move(age, firm) => {
-      ModelPair { source, target, .. } = copy (@model.pairs.get(age) else return)
-      if @model.has(firm, source, target) { return }
+      ModelPair { source, target, is_from_german, .. } = copy (@model.pairs.get(age) else return)
+      if @model.has(firm, source, target, is_from_german) { return }
       _ = @mia.send(moving(all_pairs(@mia).reversed()[age], @client_ids[Int(firm)]))
       @model.move(age, firm)
     }
     :correct(age, target) => {
-      ModelPair { id, owner, source, .. } = copy (@model.pairs.get(age) else return)
-      if @model.has(owner, source, target) { return }
-      _ = @mia.send(correcting(all_pairs(@mia).reversed()[age], target.name))
+      ModelPair { id, owner, source, is_from_german, .. } = copy (@model.pairs.get(age) else return)
+      if @model.has(owner, source, target, is_from_german) { return }
       @model.pairs[age].target = target
+      (saved, texts) = (copy all_pairs(@mia).reversed()[age], @model.pairs[age].texts())
+      corrected = Entry { ..saved.entry, source: texts.0, target: texts.1 }
+      _ = @mia.send(Server.memory.update(saved.id, Edit.of(saved.entry, corrected)))
       @model.withdraw(corrected_id: id)
+    }
+    :reverse(firm, is_from_german) => {
+      languages = if is_from_german { from_german } else { usual_languages }
+      outcome = @mia.send(Server.reversing.add(@client_ids[Int(firm)], languages))
+      expected = @model.reverse(firm, is_from_german)
+      expect (outcome.added, outcome.already_there) == expected
     }
     :share(firm, sharing) => {
       rivals = Firm.all.filter(other => other != firm and sharing == :all_but(other))
@@ -444,18 +502,29 @@ fn Run.compare(self) {
       == @model.count(firm)
   }
 
-  listed = @mia.send(Server.memory.list(Query {})).rows.reversed()
-  expect listed.map(it => (it.client_name, Text(it.pair.entry.source), it.lender_names))
+  listed = @mia.send(Server.memory.list(Query { page_size: 500 })).rows.reversed()
+  expect listed.map(
+    it => (
+      it.client_name,
+      (Text(it.pair.entry.source), Text(it.pair.entry.target)),
+      it.lender_names,
+    )
+  )
     == @model.pairs.map(pair => {
-      (
-        Text(pair.owner.name),
-        pair.source.text(),
-        pair.other_lenders().map(it => Text(it.name)).sorted(),
-      )
+      (Text(pair.owner.name), pair.texts(), pair.other_lenders().map(it => Text(it.name)).sorted())
     })
 }
 
-test "matches and lenders follow the model, through saves, fills, filing, moves and changes of terms" (
+fn Run.compare_german_jobs(self) {
+  text = Target.all.map(it => Text(it.name)).join("\n")
+  for firm in Firm.all {
+    number = add_job(@mia, @client_ids[Int(firm)], text, languages: from_german)
+    expect @mia.send(Server.work.matches(number, 1)).map(it => it.count)
+      == Target.all.map(it => @model.german_count(firm, it))
+  }
+}
+
+test "matches and lenders follow the model, through saves, fills, filing, reversing, moves and changes of terms" (
   steps: Steps,
   last_move: (Age, Firm),
   has_repeat: Bool,
@@ -479,7 +548,9 @@ test "matches and lenders follow the model, through saves, fills, filing, moves 
       run.compare()
     }
 
+    for firm in Firm.all { run.perform(:reverse(firm, is_from_german: false)) }
     run.perform(:move(last_move.0, last_move.1))
     run.compare()
+    run.compare_german_jobs()
   })
 }

@@ -18,13 +18,7 @@ pub fn add_job(
   languages: Languages = usual_languages,
 ) -> Int {
   brief = Brief { title, due, instructions: "" }
-  manager.send(Server.jobs.create(Order {
-    client_id,
-    languages,
-    brief,
-    text,
-    by_lines: false,
-  }))
+  manager.send(Server.jobs.create(Order { client_id, languages, brief, text, by_lines: false }))
 }
 
 // The job as a manager sees it now, to decide about.

@@ -7,13 +7,19 @@ import ./main { play }
 
 with scenarios
 
-pub fn add_pair(manager: TestClient, client_id: Str, source: Str, target: Str, languages: Languages = usual_languages) {
+pub fn add_pair(
+  manager: TestClient,
+  client_id: Str,
+  source: Str,
+  target: Str,
+  languages: Languages = usual_languages,
+) {
   manager.send(Server.memory.add(Entry { client_id, languages, source, target }))
 }
 
 // The newest comes first.
 pub fn all_pairs(manager: TestClient) -> List<ShownPair> {
-  manager.send(Server.memory.list(Query {})).rows.map(listed => listed.pair)
+  manager.send(Server.memory.list(Query { page_size: 500 })).rows.map(listed => listed.pair)
 }
 
 // The call that corrects a pair's client.

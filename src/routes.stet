@@ -31,8 +31,8 @@ const room_for_long_texts = http.Options {
   memory: 512 << 20,
 }
 
-// Finding a job's matches and reversing a client's pairs may each read every pair, which may take all
-// the time that a request has.
+// Finding a job's matches and reversing a client's pairs may each read every pair, which may take
+// all the time that a request has.
 const time_for_a_large_memory = http.Options { cpu: 30s }
 
 // A file's add_routes serves its queries and mutations.

@@ -13,6 +13,7 @@ import ./jobs { standing, summary }
 import ./main { play }
 import ./memory { ShownPair, add_pair, all_pairs, moving }
 import ./people { invited }
+import ./reversing { from_german, reverse_pairs }
 import ./work { first_draft, look, translate }
 
 with scenarios
@@ -423,5 +424,82 @@ test "a filled match goes when its pair's ancestor is moved to a rival, and its 
     finish_job(lena, cedars)
     _ = agency.mia.send(Server.handover.file(standing(agency.mia, cedars)))
     expect lenders_of(agency, blue) == ["Alder", "Birch", "Dogwood"]
+  })
+}
+
+// ## Reversed pairs
+
+// How many matches a new job from German gets, for each of these clients.
+fn german_counts(agency: Agency, client_ids: [Text], sentence: Str) -> List<Int> {
+  client_ids.map(id => {
+    look(agency.jonas, agency.give_job(id, sentence, languages: from_german))[0].count
+  })
+}
+
+test "a reversed pair keeps its original's lenders, even one that has stopped sharing" {
+  play(() => {
+    agency = agency_with_alders_red_pair()
+    finish_and_file(agency, translated_job(agency, agency.birch, [(blue, blau), (thanks, danke)]))
+    set_terms(agency.mia, agency.alder, allows_reuse: false)
+    expect reverse_pairs(agency, agency.birch) == (2, 0, 0, 0)
+    expect lenders_of(agency, blau) == ["Alder"] and lenders_of(agency, danke).is_empty()
+    expect german_counts(agency, [agency.birch, agency.cedar], blau) == [0, 0]
+
+    set_terms(agency.mia, agency.alder, allows_reuse: true, [copy agency.cedar])
+    expect german_counts(agency, [agency.birch, agency.cedar], blau) == [1, 0]
+    expect german_counts(agency, [agency.birch, agency.cedar], danke) == [1, 1]
+  })
+}
+
+test "a move of the original reaches its reverse, a fill from that, and what was written from it" {
+  play(() => {
+    (agency, dogwood) = agency_with_dogwoods_red_pair()
+    _ = reverse_pairs(agency, dogwood)
+    birchs = agency.give_job(agency.birch, blau, languages: from_german)
+    translate(agency.jonas, birchs, 0, blue)
+    finish_and_file(agency, birchs)
+    cedars = agency.give_job(agency.cedar, rot, languages: from_german)
+    expect fill(agency, cedars) == (1, 0)
+
+    move_pair(agency, red, agency.alder)
+    expect pair_for(agency, rot).entry.client_id == dogwood and lenders_of(agency, rot) == ["Alder"]
+    expect lenders_of(agency, blau) == ["Alder", "Dogwood"]
+    expect marked(agency, cedars) == [""] and agency.shown_targets(cedars).is_empty()
+  })
+}
+
+test "so does a move of what the original was written beside, even once the original has gone" {
+  play(() => {
+    (agency, _) = agency_with_dogwoods_red_pair()
+    finish_and_file(agency, translated_job(agency, agency.birch, [(blue, blau)]))
+    _ = reverse_pairs(agency, agency.birch)
+    if each(false, true) {
+      agency.mia.send(Server.memory.delete(Seen.of(List.filled(1, pair_for(agency, blue)))))
+    }
+
+    move_pair(agency, red, agency.alder)
+    expect lenders_of(agency, blau) == ["Alder", "Dogwood"]
+    expect german_counts(agency, [agency.birch, agency.cedar], blau) == [1, 0]
+  })
+}
+
+test "a reversed pair that's moved stays on its old client's terms, and its original is left alone" {
+  play(() => {
+    agency = agency_with_alders_red_pair()
+    _ = reverse_pairs(agency, agency.alder)
+    move_pair(agency, rot, agency.birch)
+    expect lenders_of(agency, rot) == ["Alder"] and lenders_of(agency, red).is_empty()
+    expect german_counts(agency, [agency.birch, agency.cedar], rot) == [1, 0]
+  })
+}
+
+test "a reverse that was there already gains no lender, then or from a later move" {
+  play(() => {
+    agency = agency_with_alders_red_pair()
+    finish_and_file(agency, translated_job(agency, agency.birch, [(blue, blau)]))
+    add_pair(agency.mia, agency.birch, blau, blue, languages: from_german)
+    expect reverse_pairs(agency, agency.birch) == (0, 1, 0, 0)
+    move_pair(agency, blue, agency.cedar)
+    expect lenders_of(agency, blau).is_empty()
   })
 }
