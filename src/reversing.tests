@@ -1,7 +1,8 @@
 import calls { Edit, Seen }
 import tasks
+import test_tabs { BrowserTab, css }
 import extra/data_table { Query }
-import server/scenarios { kill, start }
+import server/scenarios { becomes_true, kill, start, wait }
 import ../share/languages { usual_languages }
 import ./agency { Agency, oel, oil, open_valve_agency, red, rot }
 import ./fills { fill, marked }
@@ -197,5 +198,73 @@ test "two presses and a typed reverse at the same moment give the client each pa
       expect replies[1..].all(reply => reply.status() < 300)
       expect pairs_in(agency, from_german).map(it => it.entry.source).sorted() == [oel, handschuhe]
     })
+  })
+}
+
+// ## The page
+
+fn open_dialog(agency: Agency, client_id: Str) -> BrowserTab {
+  tab = agency.mia.open_tab("/clients/{client_id}")
+  tab.click("Add reversed pairs")
+  tab
+}
+
+fn report(tab: BrowserTab) -> List<Text> { tab.texts(css("dialog [role=status] :is(p, li)")) }
+
+test "a manager reverses the direction that she chooses, and is told what became of each pair"
+    with test_tabs {
+  play(() => {
+    agency = agency_with_four_pairs()
+    add_pair(agency.mia, agency.birch, "Longer.", "ä".repeat(1_001))
+    tab = open_dialog(agency, agency.birch)
+    tab.click("Add to memory")
+    expect report(tab) == [
+      "Of its pairs from English into German:",
+      "2 added in reverse",
+      "0 there already",
+      "1 too long for a sentence",
+      "0 left for another press",
+    ]
+
+    tab.type("Into", "French")
+    tab.click("Add to memory")
+    expect report(tab)[..2] == ["Of its pairs from English into French:", "1 added in reverse"]
+
+    // The direction stays as she chose it.
+    wait(1s)
+    tab.click("Add to memory")
+    expect report(tab)[1..3] == ["0 added in reverse", "1 there already"]
+
+    tab.type("From", "French")
+    tab.click("Add to memory")
+    expect tab.has_text(css("dialog"), "Choose two different languages.")
+
+    tab.click("Close")
+    tab.click("Its pairs")
+    expect tab.texts(css("tbody td:nth-child(5)"))[..4]
+      == ["FR → EN", "DE → EN", "DE → EN", "EN → DE"]
+  })
+}
+
+test "a press whose reply is lost still adds only 5,000, and says how many are left"
+    with test_tabs {
+  set_time_limit(2m)
+  play(() => {
+    agency = agency_with_four_pairs()
+    for first in [1, 3_501] { paste_clauses(agency, first, first + 3_499) }
+    tab = open_dialog(agency, agency.cedar)
+    tab.set_network(:lost_reply(1))
+    tab.click("Add to memory")
+    expect becomes_true(30s, () => not report(tab).is_empty())
+    expect report(tab)[1..] == [
+      "5,000 added in reverse",
+      "0 there already",
+      "0 too long for a sentence",
+      "2,000 left for another press",
+    ]
+
+    wait(1s)
+    tab.click("Add to memory")
+    expect report(tab)[1..3] == ["2,000 added in reverse", "5,000 there already"]
   })
 }

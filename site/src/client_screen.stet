@@ -9,11 +9,13 @@ import widgets/dialog
 import widgets/toasts
 import ../../src/clients { Details, ListedClient, ShownClient }
 import ./layout { Field, Shell }
+import ./reverse_dialog { ReverseDialog }
 
 view ClientScreen(id: Text) at "/clients/{id}" in Shell {
   live overview = await Server.clients.overview(id)
   live everyone = await Server.clients.list()
   live name = @overview.client.details.name
+  var is_reversing = false
 
   <title>{@name}</title>
   <header>
@@ -24,6 +26,9 @@ view ClientScreen(id: Text) at "/clients/{id}" in Shell {
     <a class="button ghost" href="/memory?filter=client:{id}">
       <Icon name={icons.library}/>"Its pairs"
     </a>
+    <button class="ghost" on.click={@is_reversing = true}>
+      <Icon name={icons.arrow_left_right}/>"Add reversed pairs"
+    </button>
     if @overview.may_delete { <DeleteButton client={@overview.client}/> }
   </header>
   <div class="columns top-aligned">
@@ -33,6 +38,9 @@ view ClientScreen(id: Text) at "/clients/{id}" in Shell {
       <NameList id="borrows-from" title="Its jobs borrow from" names={@overview.borrows_from}/>
     </div>
   </div>
+  if @is_reversing {
+    <ReverseDialog client_id={id} client_name={@name} on.close={@is_reversing = false}/>
+  }
 }
 
 view TermsForm(client: ShownClient, others: List<ListedClient>) {
