@@ -92,6 +92,7 @@
 .past ins { color: light-dark(#14633a, #8fdcb0); background: light-dark(#dff3e6, #173324); text-underline-offset: 0.2em }
 @media (max-width: 48rem) {
   .sentence { grid-template-columns: 2.25rem minmax(0, 1fr) }
+  .sentence textarea { scroll-margin-top: 10rem } /* The work bar has two rows here. */
   .work-bar progress { display: none }
   .matches { grid-column: 1 / -1; border-inline-start: 0; border-top: 1px solid var(--border); border-radius: 0 0 var(--radius) var(--radius) }
 }

@@ -1,6 +1,6 @@
 import calls { Seen }
 import tasks
-import test_tabs { BrowserTab, css }
+import test_tabs { BrowserTab, css, role }
 import server/scenarios { becomes_true, kill, start, wait }
 import ./agency { Agency, manual, oel, oil, open_valve_agency, red, rot }
 import ./assignments { assign_job }
@@ -428,5 +428,23 @@ test "a fill covers every page, but only one is accepted, and a button goes to w
     expect becomes_true(2s, () => tab.is_focused(field(22)))
     tab.type(field(22), "Los.")
     expect becomes_true(3s, () => tab.is_disabled("Go to first blank or to check"))
+  })
+}
+
+test "a page can be accepted from its foot, on a wide screen or a phone" with test_tabs {
+  set_time_limit(2m)
+  play(() => {
+    (agency, (width, height)) = (open_valve_agency(), each((1280, 800), (390, 700)))
+    tab = filled_page(agency, "{oil}\n".repeat(25))
+    tab.resize(width, height)
+    tab.scroll_by(field(1), 0.0, 100_000.0)
+    for target in [field(20), "Accept this page"] {
+      box = tab.bounding_box(target)
+      expect 0.0 <= box.y and box.y + box.height <= F64(height)
+    }
+
+    tab.click("Accept this page")
+    expect tab.texts(css(".progress span")) == ["20 of 25", "5 to check"]
+    expect agency.mia.open_tab("/jobs/1").is_visible(role(:heading, "Count for a quote"))
   })
 }

@@ -1,4 +1,4 @@
-import test_tabs { css }
+import test_tabs { css, role }
 import server/scenarios { becomes_true, wait }
 import ./agency { Agency, manual, oil, open_valve_agency, red, rot }
 import ./clients { add_sharing_client, set_terms }
@@ -59,6 +59,7 @@ test "the manager's count follows the terms and not the typing, and a freelancer
     number = agency.give_job(agency.birch, manual)
     for position in [0, 1] { translate(agency.jonas, number, position, "Text.") }
     office = agency.mia.open_tab("/jobs/{number}")
+    expect office.is_visible(role(:heading, "Count for a quote"))
     expect office.texts(css(".quote dt")) == ["Exact", "Repeats", "To translate"]
     expect office.texts(css(".quote dd"))
       == ["14 words", "3 sentences", "3 words", "1 sentence", "8 words", "2 sentences"]
@@ -82,6 +83,7 @@ test "a job is counted until it's added to the memory" with test_tabs {
     expect counted(agency, number) == [(1, 4), (0, 0), (0, 0)]
     _ = agency.mia.send(Server.handover.file(standing(agency.mia, number)))
     expect agency.mia.send(Server.quotes.count(number)) is none
-    expect agency.mia.open_tab("/jobs/{number}").count(css(".quote")) == 0
+    office = agency.mia.open_tab("/jobs/{number}")
+    expect office.count(css(".quote")) == 0 and not office.is_visible("Count for a quote")
   })
 }

@@ -43,7 +43,8 @@ view QuoteCount(number: Int) {
   live counted = Server.quotes.count(number)
 
   if @counted is some(some(quote)) {
-    <dl class="stats quote" aria-label="Count for a quote">
+    <h2 id="quote-heading">"Count for a quote"</h2>
+    <dl class="stats quote" aria-labelledby="quote-heading">
       <QuoteGroup label="Exact" tally={quote.exact}/>
       <QuoteGroup label="Repeats" tally={quote.repeats}/>
       <QuoteGroup label="To translate" tally={quote.to_translate}/>

@@ -106,6 +106,9 @@ pub view Workbench(sheet: Sheet, suggestions: List<Suggestions>) {
   <header><JobHeading job={@job}/></header>
   <Instructions job={@job}/>
   <WorkBar job={@job}>
+    <button disabled={@unchecked.is_empty()} on.click={await accept_page()}>
+      <Icon name={icons.check_check}/>"Accept this page"
+    </button>
     <button id="finish" class="primary" on.click={await finish()}>
       <Icon name={icons.check}/>"Mark finished"
     </button>
@@ -113,9 +116,6 @@ pub view Workbench(sheet: Sheet, suggestions: List<Suggestions>) {
   <div class="row">
     <button on.click={await fill_known()}>
       <Icon name={icons.wand_sparkles}/>"Fill known sentences"
-    </button>
-    <button disabled={@unchecked.is_empty()} on.click={await accept_page()}>
-      <Icon name={icons.check_check}/>"Accept this page"
     </button>
     <button class="ghost" disabled={sheet.first_gap is none} on.click={await go_to_first_gap()}>
       <Icon name={icons.arrow_down}/>"Go to first blank or to check"
