@@ -1,5 +1,6 @@
 #!/usr/bin/env python3
-"""A job opens, saves, is filed, counted and filled when it may draw on 300,000 pairs. It takes over a minute.
+"""A job opens, saves, is filed, counted and filled when it may draw on 300,000 pairs, and a client's
+300,000 are reversed. It takes over a minute.
 
     stet build && PROGRAM=$PWD/tmp/main slow/huge_memory.py
 """
@@ -31,13 +32,17 @@ def unrelated_pair(_):
     return source, source.upper()
 
 
-def give_job(manager, pairs, sentences):
-    """Pastes the pairs for a new client, and gives the freelancer a job of theirs."""
+def add_client(manager, pairs):
     client_id = manager.call("clients/add", name="Birch")
     for first in range(0, PAIR_COUNT, 1500):
         rows = "\n".join("\t".join(pair) for pair in pairs[first : first + 1500])
         manager.call("memory/add_batch", batch={"client_id": client_id, "languages": LANGUAGES, "rows": rows})
+    return client_id
 
+
+def give_job(manager, pairs, sentences):
+    """Pastes the pairs for a new client, and gives the freelancer a job of theirs."""
+    client_id = add_client(manager, pairs)
     brief = {"title": "Contract", "instructions": ""}
     order = {"client_id": client_id, "languages": LANGUAGES, "brief": brief, "by_lines": True}
     number = manager.call("jobs/create", order={**order, "text": "\n".join(sentences)})
@@ -107,7 +112,20 @@ def check_fill():
             assert translations() == expected
 
 
+def check_reversing():
+    print("Reversing every clause:")
+    with tempfile.TemporaryDirectory() as folder:
+        os.chdir(folder)
+        with running() as manager:
+            client_id = add_client(manager, [clause(n) for n in range(1, PAIR_COUNT + 1)])
+            for done in range(0, PAIR_COUNT + 1, 5000):
+                added = min(5000, PAIR_COUNT - done)
+                outcome = in_ten_seconds(manager, "reversing/add", client_id=client_id, languages=LANGUAGES)
+                assert outcome == {"added": added, "already_there": done, "too_long": 0, "left": PAIR_COUNT - done - added}
+
+
 os.environ.setdefault("PORT", "8097")
+check_reversing()
 check_fill()
 check(clause, [7], count=PAIR_COUNT)
 check(unrelated_pair, range(1, 21), count=1)

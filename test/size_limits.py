@@ -115,6 +115,16 @@ def check_jobs(manager, freelancer):
     assert left == 2000 - 20 - 500
 
 
+def check_reversing(manager):
+    client_id = manager.call("clients/add", name="Reversing")
+    for _ in range(5):
+        rows = "\n".join(f"{unique('𠮷', 1000)}\t{'𠮷' * 1000}" for _ in range(1200))
+        manager.call("memory/add_batch", batch={"client_id": client_id, "languages": LANGUAGES, "rows": rows})
+
+    outcome = manager.timed_call("reversing/add", client_id=client_id, languages=LANGUAGES)
+    assert outcome == {"added": 5000, "already_there": 0, "too_long": 0, "left": 1000}
+
+
 def check_other_calls(manager):
     expect_refusal("Send up to 2 MB at a time.", lambda: manager.call("clients/add", name="a" * MOST))
     expect_refusal("Send up to 31 MB at a time.", lambda: manager.call("memory/delete", seen="a" * FAR_TOO_MANY))
@@ -123,4 +133,5 @@ def check_other_calls(manager):
 with running() as manager:
     check_jobs(manager, invite_freelancer(manager))
     check_pastes(manager)
+    check_reversing(manager)
     check_other_calls(manager)
