@@ -4,6 +4,11 @@ import ./state { Descent, Showing, ShowingKey, State }
 
 // Records the pairs that a new one was written beside.
 pub fn record(edit db: State, id: Str, parent_ids: [Text]) {
+  claim every key: (Text, Text) {
+    (db.descents.row(key) is not none)
+      == ((old db).descents.row(key) is not none or (key.1 == id and parent_ids.has(key.0)))
+  }
+
   for parent_id in parent_ids { db.descents.put((parent_id, id), Descent {}) }
 }
 

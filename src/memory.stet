@@ -199,7 +199,7 @@ pub spec fn has_words(db: State, pair: Pair) -> Bool {
   any _, saved in db.pairs.contents() { have_same_words(saved, pair) }
 }
 
-spec fn have_same_words(a: Pair, b: Pair) -> Bool {
+pub spec fn have_same_words(a: Pair, b: Pair) -> Bool {
   a.languages == b.languages and a.wording == b.wording
 }
 

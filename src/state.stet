@@ -100,6 +100,10 @@ pub PairIndexes is store.Indexes<Text, Pair> {
       @source.has(sum) == ((old @source).has(sum) or sum == source_checksum(said.source))
     }
 
+    claim every id: Text {
+      @client.has(id) == ((old @client).has(id) or id == pair.wording.owner)
+    }
+
     wording = pair.wording.read_for_index(@checksum)
     @source.add(source_checksum(wording.source))
     @checksum.add(checksum(wording.source, wording.target))
