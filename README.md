@@ -1,22 +1,24 @@
 # Loanword
 
-A translation agency's memory. A manager enters past translations and each client's terms for sharing them, types in a job and assigns it. Beside each sentence, the freelancer sees the closest matches that those terms permit, with the words to change marked, and writes a translation. They can also fill in every sentence that has been translated before, and then check those. The manager sees how much of a job is known text, to quote from. She can send the finished job back, download it, or add it to the memory.
+A translation agency's memory. A manager enters past translations and each client's terms for sharing them, types in a job and assigns it. Beside each sentence, the freelancer sees the closest matches that those terms permit, with the words to change marked, and writes a translation. They can also fill in every sentence that has been translated before, and then check those. The manager sees how much of a job is known text, to quote from. She can send the finished job back, download it, or add it to the memory. She can also reverse a client's pairs, for its jobs in the other direction.
 
     ADMIN_EMAIL=you@example.com ADMIN_PASSWORD=a-long-password stet run --watch
 
 Open http://127.0.0.1:8081 and sign in with those. Everyone else joins by an invitation from the People screen, and `stet run` prints the mail that has their link. The server starts with no settings too, but nobody can sign in until it has had those two once. Admins can demote or disable each other.
 
-`stet test` runs the tests, and `stet prove` the proofs. They need Node 22.15 or later, and `stet test --scripts` needs Python 3 too. slow/huge_memory.py is run by hand, as its top says. test/play.sh starts Chromium through support/chromium.sh, whose top says why. NOTES.md has the rules.
+`stet test` runs the tests, and `stet prove` the proofs. They need Node 22.15 or later, one test of the layout needs Chromium, and `stet test --scripts` needs Python 3 too. slow/huge_memory.py is run by hand, as its top says. test/play.sh starts Chromium through support/chromium.sh, whose top says why. NOTES.md has the rules.
 
 ## Limits
 - A sentence has up to 1,000 characters, and a translation 3,000.
 - A paste has up to 5,000 pairs, and a job up to 2,000 sentences. Each has up to 2,500,000 characters in all, in any script, counting tabs, spaces and line breaks. A longer one saves nothing.
+- One press of "Add reversed pairs" adds up to 5,000. A pair whose translation has over 1,000 characters can't be reversed.
 - A dash directly before a number is read as its sign, so a list item that's typed as "-5 screws" reads as minus 5. Type "- 5 screws" instead.
 - "-USD 40" has the same words as "USD 40", and "Maße" the same as "Masse". In Turkish, "İlk" and "ilk", or "IŞIK" and "ışık", count as a change.
 - In these cases the app can't trace a client's words, so its competitor may be shown them:
   - A copy of a match was put in another sentence and reworded before it was saved, or was taken from another job. The same goes for one that's copied from an earlier freelancer's translation, once the match has gone.
   - A translation was saved before the app recorded which pairs it was written beside. It keeps its lenders, but gains none when such a pair is moved. Nor is there a record of the matches that were shown before then.
   - A pair is deleted and entered again under another client. That's a new pair, and what was written from the old one doesn't follow it. Correct the pair's client instead.
+  - A pair's reverse is typed or pasted by hand. That's a new pair too, with no lenders, and reversing leaves it as it is.
 - Moving a pair saves again all that was written from it, and is refused if that comes to over 256 MB. That's roughly 30,000 translations of 3,000 characters, or ten times as many ordinary ones.
 - A job's matches and saves take longer as the memory grows, and fail once one takes 30 seconds. See Size, below.
 
@@ -35,7 +37,9 @@ A job *may use* a pair that's in its languages, unless the pair's client or one 
 - **Accepting only turns a fill into its sentence's translation if the call has that very text,** and adds no lender (`work.accept`). That it takes all such fills, and that the page sends just what it showed, are only tested.
 - **No change of terms leaves a sentence filled from a pair that its job may not use** (`clients.update`). Correcting and deleting a pair are checked on every change, below.
 - **Each pair that a job adds to the memory has all the lenders of the sentences with its words** (`handover.file`). If the client already has that pair, it keeps the lenders that it had.
-- **Following a move gives the new client a say in every pair that's recorded as a descendant,** and changes no other pair (`lineage.follow_move`). Recording a new pair's parents is only tested, and so is leaving other sentences alone.
+- **Reversing changes no pair that's there, and never gives a client the same pair twice** (`reversing.add`). Each new pair is one of the chosen client's in the chosen direction, with its languages and its two texts swapped. A press adds at most 5,000, and only says that some are left if it added that many. If it says that none is, each pair whose translation fits has its reverse. That the oldest go first, and that the four numbers are otherwise right, are only tested.
+- **A reversed pair starts on the very same terms as its original** (`reversing.add`). Its lenders are all the clients with a say in the original, so a job is barred from both or from neither. It's also recorded as the original's descendant, which is what a later move follows.
+- **Following a move gives the new client a say in every pair that's recorded as a descendant,** and changes no other pair (`lineage.follow_move`). Recording a filed pair's parents is only tested, and so is leaving other sentences alone.
 - **A job that can be finished can be added to the memory.** Every sentence of a new job, and every translation when it's marked finished, is text that the memory can keep (`jobs.create`, `handover.finish`). Filing is refused only for a job that isn't finished or has changed, and leaves every such sentence in the memory (`handover.file`). Making its pairs can't panic. That the store then saves them is only tested.
 - **No mutation breaks these** (src/rules.stet): only a manager changes a client, the memory or a job, except that a job's freelancer, and nobody else, finishes it. Only that freelancer writes in it, fills it or has matches put on record, and only until then, though a manager's change may add a lender or take a fill away. It's finished only when no translation is blank, and a fill that's still to check doesn't count as one. A job's client, languages and sentences never change. No pair or sentence loses a lender, or a pair that it was written beside. What was shown stays on record until its job is filed or deleted. They're also checked on every change.
 
@@ -51,13 +55,14 @@ The compiler also checks that only three functions in src/access.stet can unlock
 ## What's only tested
 - No amount of pairs can use up the memory of a job's requests. test/forbidden_memory.py gives one client more text than a request could hold, and carries out another's jobs on the built server, with all of it forbidden and then all of it matching.
 - A manager can browse a memory that's larger than a request could hold (test/browse_memory.py).
-- The whole path of a lender's words, through what's shown, saves, copies, fills, filing, moves, changes of terms and restarts. src/consent.tests compares the server with a plain model on generated steps, and src/second_hand.tests has cases that were worked out by hand.
+- The whole path of a lender's words, through what's shown, saves, copies, fills, filing, reversing, moves, changes of terms and restarts. src/consent.tests compares the server with a plain model on generated steps, and src/second_hand.tests has cases that were worked out by hand.
 - Typed text wins over a fill, with no question about a conflict.
+- Correcting the words of a pair or its reverse, or deleting it, leaves the other as it is.
 - The figures in a quote. The model checks each group's sentences, and src/quotes.tests their words.
 - A number's sign and leading point count as part of its word, and are marked with it.
 - Where a job's text is cut into sentences, and a paste into pairs.
 - Someone who can no longer take jobs loses their unfinished ones.
-- The limits on size. test/size_limits.py sends the built server the largest paste and job, in characters of every width, and then longer ones.
+- The limits on size. test/size_limits.py sends the built server the largest paste and job, in characters of every width, and then longer ones. It also reverses 5,000 of the longest pairs.
 - No other call tells a freelancer of a forbidden pair or of another's job, and every manager's call refuses them.
 - Everything on the page, and what happens with old screens, lost replies, races and crashes.
 
@@ -76,10 +81,12 @@ Those times grow in step with the memory. A call is stopped at 30 seconds, which
 
 A fill and a count only read the pairs that have the job's very sentences. For 2,000 sentences against 300,000 pairs, each takes under 0.1 s (slow/huge_memory.py). With sentences and translations of the greatest length, a fill takes 1.5 s and a count 0.2 s. The slowest fill that was measured took 6 s, with 1,000 filled matches and 1,000 typed translations that all had the same words. The index for this adds about 10 ms to a paste of 5,000 pairs.
 
-Other changes wait for a save, and each open job's page is worked out again after every save by anyone. So expect 20,000 pairs to suit a handful of people typing at once, and 300,000 only one or two. The store's files aren't encrypted.
+A press of "Add reversed pairs" reads all of the client's pairs, to count them. With 300,000 it takes about a second (slow/huge_memory.py), or 2.5 s if they're all of the greatest length.
+
+Other changes wait for a save or a press, and each open job's page is worked out again after every save by anyone. So expect 20,000 pairs to suit a handful of people typing at once, and 300,000 only one or two. The store's files aren't encrypted.
 
 ## The code
-Start at src/state.stet and src/rules.stet for the data, src/lending.stet for the terms, and src/access.stet for who sees what. src/showings.stet records what freelancers are shown, and src/lineage.stet what came of each pair. src/fills.stet fills sentences in and takes fills back, src/quotes.stet counts a job, and both get their exact matches from src/exact.stet. src/consent.stet and src/secrecy.stet are only for proofs, and src/filing.stet turns a finished job into pairs. src/matching/ compares sentences, and the other files in src/ export what the screens in site/src/ call. share/ is used by both sides.
+Start at src/state.stet and src/rules.stet for the data, src/lending.stet for the terms, and src/access.stet for who sees what. src/showings.stet records what freelancers are shown, and src/lineage.stet what came of each pair. src/fills.stet fills sentences in and takes fills back, src/quotes.stet counts a job, and both get their exact matches from src/exact.stet. src/consent.stet and src/secrecy.stet are only for proofs, src/filing.stet turns a finished job into pairs, and src/reversing.stet turns pairs round. src/matching/ compares sentences, and the other files in src/ export what the screens in site/src/ call. share/ is used by both sides.
 
 The page uses Stet's look, data_table, dialog, toasts, menus, combobox, shortcuts and icons. It leaves these parts, which might have fitted:
 - extra/diff_view makes its own guess at what changed, so its marks could disagree with a match's count. The server marks the words that it counted.
