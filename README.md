@@ -23,27 +23,53 @@ Open http://127.0.0.1:8081 and sign in with those. Everyone else joins by an inv
 - A job's matches and saves take longer as the memory grows, and fail once one takes 30 seconds. See Size, below.
 
 ## What's proved
-A job *may use* a pair that's in its languages, unless the pair's client or one of its recorded lenders forbids that. src/consent.stet says so for the proofs, and shares no code with the server's own test.
+A pair's *lenders* are the clients whose matches it was written beside. A job *may use* a pair that's in its languages, unless the pair's client or one of its lenders forbids that. src/consent.stet says so for the proofs, and shares no code with the server's own test.
 
-- **Terms are saved as the manager gave them,** a new client shares nothing, and a typed or pasted pair never goes to another client than the one she chose (`clients.update`, `clients.add`, `memory.add`, `memory.add_batch`). That a new job or a corrected pair gets the chosen client is only tested.
+These gaps apply to all the rules below:
+- The proofs go by the lenders that are on record. Limits, above, lists the cases in which a client's words aren't traced.
+- Most say what a call does if it goes through, and not that it will. Unless a rule says otherwise, they don't cover a call that panics, or runs out of time or memory.
+- Cutting text into words is only tested, and so is telling that two texts have the same words.
+- They're about the server, and not the page. They take Stet's store and sign-in on trust.
+
+### Terms and access
+- **Terms are saved as the manager gave them,** and a new client shares nothing (`clients.update`, `clients.add`).
+- **A typed or pasted pair only goes to the client that she chose** (`memory.add`, `memory.add_batch`). That its text is kept as she gave it is only tested, and so is the client of a new job or a corrected pair.
+- **A freelancer gets a job's text and matches only for their own unfinished job** (`work.matches`, `work.sheet`). Only managers and admins get more (`access.is_manager`).
+
+### Matches
 - **A job draws on every pair that it may use, and on no other** (`access.borrow`, `suggestions.shortlists`).
-- **A forbidden pair leaves no trace, and the same memory gives the same matches in the same order** (src/secrecy.stet). A manager's matches and her count for a quote depend only on which pairs the job may use, and not on any others, on their ids or on the order they were entered in. A freelancer's matches also depend on the record of what they've been shown, which knows those pairs by their ids. So do the answers to opening a page, saving, filling and accepting, and all that those record, so it holds from one call to the next. A page's sentences and progress don't depend on the memory at all. That covers `work.matches`, `work.open_matches`, `work.write`, `work.fill_known`, `work.accept`, `work.sheet` and `quotes.count`, and not the time or memory that they take.
-- **Each sentence in a reply has its closest three matches and the right count** (`work.matches`, src/suggestions.stet, src/matching/). A match's number is the fewest words that must change, ties are broken as NOTES.md says, and each wording counts once. Cutting text into words, marking the changes and choosing a page's sentences are only tested.
-- **A freelancer gets a job's matches and its text only for their own unfinished job** (`work.matches`, `work.sheet`). Only the ranks of a manager and above get more (`access.is_manager`).
-- **A freelancer is sent just those of the closest three that are on record as shown to them,** with their pair and all its clients (`work.matches`). That opening a page puts its matches on record, and no others, is only tested.
-- **A save takes on the lenders of what's on record, however late it comes** (`work.write`). It stores the typed text, and gains the lenders of the matches that the freelancer was shown for that sentence, of those shown anywhere in the job that have its words, and of the three that it has now, and no others. Telling that two texts have the same words is only tested, and so is tracing a copy that was saved before its match was shown.
-- **A fill never changes a translation that was typed or checked, and gives every other sentence what NOTES.md says** (`work.fill_known`, src/exact.stet). That's its first translated repeat, or else the exact match that those which count agree on, among all that the job may use and no others. The two numbers on the screen are only tested.
-- **A filled translation is on the terms of every client whose words it came from** (`work.fill_known`). A filled match gains its pair and that pair's clients, and no other lender. A filled repeat gains all that its original was written beside. That a filled match is put on record as shown is only tested.
-- **Accepting only turns a fill into its sentence's translation if the call has that very text,** and adds no lender (`work.accept`). That it takes all such fills, and that the page sends just what it showed, are only tested.
-- **No change of terms leaves a sentence filled from a pair that its job may not use** (`clients.update`). Correcting and deleting a pair are checked on every change, below.
-- **Each pair that a job adds to the memory has all the lenders of the sentences with its words** (`handover.file`). If the client already has that pair, it keeps the lenders that it had.
-- **Reversing changes no pair that's there, and never gives a client the same pair twice** (`reversing.add`). Each new pair is one of the chosen client's in the chosen direction, with its languages and its two texts swapped. A press adds at most 5,000, and only says that some are left if it added that many. If it says that none is, each pair whose translation fits has its reverse. That the oldest go first, and that the four numbers are otherwise right, are only tested.
-- **A reversed pair starts on the very same terms as its original** (`reversing.add`). Its lenders are all the clients with a say in the original, so a job is barred from both or from neither. It's also recorded as the original's descendant, which is what a later move follows.
-- **Following a move gives the new client a say in every pair that's recorded as a descendant,** and changes no other pair (`lineage.follow_move`). Recording a filed pair's parents is only tested, and so is leaving other sentences alone.
-- **A job that can be finished can be added to the memory.** Every sentence of a new job, and every translation when it's marked finished, is text that the memory can keep (`jobs.create`, `handover.finish`). Filing is refused only for a job that isn't finished or has changed, and leaves every such sentence in the memory (`handover.file`). Making its pairs can't panic. That the store then saves them is only tested.
-- **No mutation breaks these** (src/rules.stet): only a manager changes a client, the memory or a job, except that a job's freelancer, and nobody else, finishes it. Only that freelancer writes in it, fills it or has matches put on record, and only until then, though a manager's change may add a lender or take a fill away. It's finished only when no translation is blank, and a fill that's still to check doesn't count as one. A job's client, languages and sentences never change. No pair or sentence loses a lender, or a pair that it was written beside. What was shown stays on record until its job is filed or deleted. They're also checked on every change.
+- **A pair that a job may not use leaves no trace in it** (src/secrecy.stet). It makes no difference to the matches, the count for a quote or a page's sentences, or to what opening a page, saving, filling and accepting do. That doesn't cover how long they take.
+- **The same usable pairs give the same matches in the same order,** and the same count for a quote, whatever order they were entered in (src/secrecy.stet).
+- **Each sentence has its closest three matches and the right count** (`work.matches`, src/matching/). A match's number is the fewest words that must change, ties are broken as NOTES.md says, and each wording counts once. Marking the changes and choosing a page's sentences are only tested.
+- **A freelancer is only sent a match once it's on record as shown to them,** with all the clients who have a say in it (`work.matches`). That opening a page records its matches, and no others, is only tested.
 
-The compiler also checks that only three functions in src/access.stet can unlock a pair's or a job's text. That doesn't cover an index, which may read its own rows. Those in src/state.stet keep only a sentence's word count, whether it's translated, and checksums of each pair and its sentence. The record of a shown match keeps a checksum of its translation's words, and no text. The proofs take Stet's store and sign-in on trust. Except where it says so above, they say nothing of a call that panics or runs out of memory.
+### Saving and filling
+- **A saved translation takes on the lenders of the matches that were shown, however late it comes** (`work.write`). Those are the matches that the freelancer was shown for that sentence, and any with the same words that they were shown elsewhere in the job. It also takes on those of the sentence's closest three now, and no others. Tracing a copy that was saved before its match was shown is only tested.
+- **A save stores the typed text or leaves the translation as it was,** and changes no other sentence (`work.write`). That typing over a fill does get stored is only tested.
+- **A fill never changes a translation that was typed or checked** (`work.fill_known`).
+- **It fills the other sentences as NOTES.md says** (`work.fill_known`, src/exact.stet). Each gets the translation of its first translated repeat, or else of its exact matches if they agree. The client's own matches come before others'. The two numbers on the screen are only tested.
+- **A filled translation is on the terms of every client whose words it came from** (`work.fill_known`). A filled match gains its pair's client and lenders, and no others. A filled repeat gains all the lenders of its original. That a filled match is put on record as shown is only tested.
+- **A fill is only accepted if it still has the text that the page sent,** and accepting adds no lender (`work.accept`). That all such fills are accepted is only tested.
+- **No change of terms leaves a match to check that its job may not use** (`clients.update`). The same is checked on every change, and not proved, when a pair is corrected, moved or deleted.
+
+### Adding to the memory
+- **A job that can be finished can be added to the memory** (`jobs.create`, `handover.finish`, `handover.file`). It's refused only if it isn't finished, or has changed since the manager saw it. Each of its sentences is then in the memory, and making the pairs can't panic. That the store has room to save them is only tested.
+- **A pair that a job adds keeps its sentence's lenders** (`handover.file`). If the job has that very pair twice, it keeps those of both. If the client already had the pair, that one keeps just the lenders that it had.
+- **Reversing changes no pair that's there, and never gives a client the same pair twice** (`reversing.add`). Each new pair is one of the chosen client's in the chosen direction, with its languages and its two texts swapped.
+- **If a press says that none is left, every pair that's short enough has its reverse** (`reversing.add`). That it adds at most 5,000, oldest first, and that its four numbers are otherwise right, are only tested.
+- **A reversed pair starts on the very same terms as its original,** so a job is barred from both or from neither (`reversing.add`). It's also recorded as coming of the original.
+- **When a pair is moved, its new client gets a say in every pair that's recorded as coming of it,** directly or not, and in no other (`lineage.follow_move`). That each move takes this step is checked on every change. Recording what a job's pairs came of is only tested, and so is leaving unrelated sentences alone.
+
+### What no change can break
+These are proved in src/rules.stet, and are also checked on every change.
+- Only a manager changes a client, the memory or a job. The exception is finishing a job, which only its freelancer can do.
+- Only a job's freelancer writes in it, fills it or has matches put on record, and only until it's finished. A manager's change can only add a lender or take a fill away.
+- A job is only finished when no translation is blank or still to check.
+- A job's client, languages and sentences never change.
+- No pair or sentence loses a lender, or the record of a pair that it was written beside.
+- What was shown stays on record until its job is added to the memory or deleted.
+
+The compiler also checks that only three functions in src/access.stet can unlock a pair's or a job's text. That doesn't cover an index, which may read its own rows. Those in src/state.stet keep only a sentence's word count, whether it's translated, and checksums of each pair and its sentence. The record of a shown match keeps a checksum of its translation's words, and no text.
 
 ## Checked on every change, and not proved
 - Nothing refers to a client who doesn't exist: no pair, job, competitor or lender. A new release also checks that of the rows that it finds.
