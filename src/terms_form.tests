@@ -1,0 +1,63 @@
+// The form for a client's terms saves what it shows.
+import test_tabs { BrowserTab, css, role }
+import server/scenarios { wait }
+import ./agency { Agency, open_sharing_agency, red, rot }
+import ./clients { add_private_client }
+import ./main { play }
+import ./memory { add_pair }
+
+with scenarios
+
+const reuse = "Allows reuse for other clients"
+const picker = "Competitors who must never benefit"
+const pick_or_clear = "Pick this name from the list, or clear it."
+
+// Elm shares nothing, and has the red pair. Returns its id.
+fn add_elm(agency: Agency) -> Text {
+  elm = add_private_client(agency.mia, "Elm")
+  add_pair(agency.mia, elm, red, rot)
+  elm
+}
+
+// Whether Elm allows reuse, and whom it names.
+fn saved_terms(agency: Agency) -> (Bool, List<Text>) {
+  elm = agency.mia.send(Server.clients.list()).first_where(it => it.name == "Elm")
+    else panic("it has gone")
+  (elm.allows_reuse, copy elm.competitor_names)
+}
+
+fn has_red_match(agency: Agency, client_id: Str) -> Bool {
+  agency.shown_targets(agency.give_job(client_id, red)) == [rot]
+}
+
+fn pick(tab: BrowserTab, name: Str) {
+  tab.type(picker, name)
+  tab.click(role(:option, name))
+}
+
+// The page drops a press that comes just after another, or on a button that has just moved.
+fn press_save(tab: BrowserTab) {
+  wait(1s)
+  tab.click("Save terms")
+}
+
+test "terms aren't saved while a competitor is typed but not picked" with test_tabs {
+  play(() => {
+    agency = open_sharing_agency()
+    tab = agency.mia.open_tab("/clients/{add_elm(agency)}")
+    tab.click(reuse)
+    typed = each("Cedar", "Nobody Inc")
+    tab.type(picker, typed)
+    if each(false, true) { tab.press("tab") }
+    press_save(tab)
+    expect saved_terms(agency) == (false, [])
+    expect tab.texts(css("form .field-error")) == [pick_or_clear]
+    expect tab.is_checked(reuse) and tab.value(picker) == typed
+    expect not tab.is_visible("The terms are saved.")
+
+    pick(tab, "Cedar")
+    expect not tab.is_visible(pick_or_clear)
+    press_save(tab)
+    expect has_red_match(agency, agency.birch) and not has_red_match(agency, agency.cedar)
+  })
+}
