@@ -61,3 +61,70 @@ test "terms aren't saved while a competitor is typed but not picked" with test_t
     expect has_red_match(agency, agency.birch) and not has_red_match(agency, agency.cedar)
   })
 }
+
+// ## Whatever she does with the form
+
+type Rival = birch | cedar
+
+fn Rival.label(self) -> Str {
+  if self is :birch { "Birch" } else { "Cedar" }
+}
+
+table Typed | text: Str {
+  nothing   | ""
+  spaces    | " \u{a0}"
+  name      | "Cedar"
+  part      | " bir"
+  stranger  | "Nobody Inc"
+}
+
+table Key | pressed: Str {
+  tab     | "tab"
+  escape  | "escape"
+  down    | "down"
+}
+
+type Step = switch_reuse | enter(Typed) | press(Key) | pick(Rival) | remove(Rival) | save | reload
+type Steps = List<Step> where it.size <= 8
+
+fn shown_terms(tab: BrowserTab) -> (Bool, List<Text>) {
+  shown = Rival.all.filter(rival => tab.is_visible("Remove: {rival.label()}"))
+  (tab.is_checked(reuse), shown.map(rival => Text(rival.label())))
+}
+
+// A save stores all that the form shows, or else it stores nothing and says so.
+fn check_save(agency: Agency, tab: BrowserTab) {
+  wait(1s)
+  (before, shown, typed) = (saved_terms(agency), shown_terms(tab), tab.value(picker))
+  tab.press_in("Save terms", "enter")
+  if typed.is_blank() {
+    expect saved_terms(agency) == shown
+  } else {
+    expect saved_terms(agency) == before and tab.is_visible(pick_or_clear)
+    expect shown_terms(tab) == shown and tab.value(picker) == typed
+  }
+}
+
+test "the terms that are saved are those that the form shows" (steps: Steps) with test_tabs {
+  set_time_limit(2m)
+  play(() => {
+    agency = open_sharing_agency()
+    tab = agency.mia.open_tab("/clients/{add_private_client(agency.mia, "Elm")}")
+    for step in steps + [:save] {
+      match step {
+        :switch_reuse => tab.press_in(reuse, "space")
+        :enter(typed) => tab.type(picker, typed.text)
+        :press(key) => tab.press_in(picker, key.pressed)
+        :pick(rival) => if not shown_terms(tab).1.has(rival.label()) {
+          tab.type(picker, rival.label())
+          tab.press("enter")
+        }
+        :remove(rival) => if shown_terms(tab).1.has(rival.label()) {
+          tab.press_in("Remove: {rival.label()}", "enter")
+        }
+        :save => check_save(agency, tab)
+        :reload => tab.reload()
+      }
+    }
+  })
+}
