@@ -11,6 +11,9 @@
 - Only a manager changes a client, the memory, or who has a job. Nobody can overwrite a client's terms from a screen that's out of date.
 - Only a job's freelancer writes, fills and checks its translations, and marks it finished.
 
+### Forms and typing
+- A form saves the client, languages and competitors that it shows.
+
 ### Matches
 - A freelancer sees matches only for their own unfinished jobs.
 - A client's sentences are used for another client's job only if the first allows reuse and hasn't named the second as a competitor. They can be used for the client's own jobs, unless a lender forbids it.
@@ -101,5 +104,6 @@
 - Correcting the words of either pair, or deleting it, leaves the other as it is. Nothing is reversed until the next press, which also brings back a reverse that has been deleted, corrected or moved.
 
 ### The screens
+- "Save terms" saves nothing while the competitors' field has text that hasn't been picked, unless that's blank. A message beside the field says to pick the name or clear it.
 - "Accept this page" stays in view as a freelancer scrolls, down to the foot of the page.
 - The manager's count is headed "Count for a quote".

@@ -46,11 +46,17 @@ view ClientScreen(id: Text) at "/clients/{id}" in Shell {
 view TermsForm(client: ShownClient, others: List<ListedClient>) {
   var draft = Draft.of(client.details)
 
+  // The draft has only the competitors who were picked, and not what's still in their field.
+  var search = ""
+  var was_refused = false
+
   <form
     class="card"
     edits={edit @draft}
     key={client.id}
     on.submit={
+      @was_refused = not @search.is_blank()
+      if @was_refused { return Window.focus("competitors") }
       await Server.clients.update(client.id, form)
       toasts.show("The terms are saved.", kind: :success)
     }
@@ -61,13 +67,21 @@ view TermsForm(client: ShownClient, others: List<ListedClient>) {
       <input type="checkbox" role="switch" checked={edit @draft.allows_reuse}/>
       "Allows reuse for other clients"
     </label>
-    <CompetitorPicker ids={edit @draft.competitor_ids} others={others}/>
+    <CompetitorPicker
+      ids={edit @draft.competitor_ids}
+      others={others}
+      search={@search}
+      was_refused={@was_refused}
+      on.search={
+        @search = value
+        @was_refused = false
+      }
+    />
     <footer><button class="primary">"Save terms"</button></footer>
   </form>
 }
 
-view CompetitorPicker(edit ids: Draft<List<Text>>, others: List<ListedClient>) {
-  var search = ""
+view CompetitorPicker(edit ids: Draft<List<Text>>, others: List<ListedClient>, search: Text, was_refused: Bool, on.search: Text) {
   live options = others.map(other => Option { value: other.id, label: other.name })
   live chosen = (@ids.value() else []).map(id => Option {
     value: id,
@@ -79,11 +93,16 @@ view CompetitorPicker(edit ids: Draft<List<Text>>, others: List<ListedClient>) {
     <MultiSelect
       id="competitors"
       chosen={@chosen}
-      options={@options.filter(option => text_search.contains(option.label, @search))}
+      options={@options.filter(option => text_search.contains(option.label, search))}
       no_options="No client has that name."
-      on.search={@search = value}
+      aria-invalid={was_refused}
+      aria-describedby={if was_refused { "unpicked" }}
+      on.search={on.search(value)}
       on.change={@ids.set(value.map(option => option.value))}
     />
+    if was_refused {
+      <small id="unpicked" class="field-error" role="alert">"Pick this name from the list, or clear it."</small>
+    }
     <small class="muted">"To name one that isn't a client yet, add it under Clients first."</small>
   </div>
 }
