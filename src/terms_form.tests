@@ -5,6 +5,7 @@ import ./agency { Agency, open_sharing_agency, red, rot }
 import ./clients { add_private_client }
 import ./main { play }
 import ./memory { add_pair }
+import ./people { invited }
 
 with scenarios
 
@@ -59,6 +60,35 @@ test "terms aren't saved while a competitor is typed but not picked" with test_t
     expect not tab.is_visible(pick_or_clear)
     press_save(tab)
     expect has_red_match(agency, agency.birch) and not has_red_match(agency, agency.cedar)
+  })
+}
+
+fn keep_mine_if_asked(tab: BrowserTab) {
+  if tab.is_visible("Keep mine") { tab.click("Keep mine") }
+}
+
+test "another manager's competitor is shown, and stays unless it's then removed" with test_tabs {
+  play(() => {
+    (agency, (noor, _)) = (open_sharing_agency(), invited("noor", :manager))
+    address = "/clients/{add_elm(agency)}"
+    (first, second) = (agency.mia.open_tab(address), noor.open_tab(address))
+    first.click(reuse)
+    pick(first, "Birch")
+    pick(second, "Cedar")
+    press_save(second)
+    press_save(first)
+    expect saved_terms(agency) == (false, ["Cedar"])
+    expect first.is_visible("Remove: Cedar")
+    expect first.is_visible("Named since you opened this: Cedar.")
+
+    keep_mine_if_asked(first)
+    removes_it = each(false, true)
+    if removes_it { first.click("Remove: Cedar") }
+    press_save(first)
+    expect saved_terms(agency) == (true, if removes_it { ["Birch"] } else { ["Birch", "Cedar"] })
+    expect not first.has_text(css("form"), "Named since")
+    expect not has_red_match(agency, agency.birch)
+    expect has_red_match(agency, agency.cedar) == removes_it
   })
 }
 
