@@ -28,6 +28,11 @@ pub fn set_terms(
   _ = manager.send(Server.clients.update(id, Edit.of(saved, changed)))
 }
 
+pub fn rename(manager: TestClient, id: Str, name: Str) {
+  saved = shown(manager, id).details
+  _ = manager.send(Server.clients.update(id, Edit.of(saved, Details { ..saved, name })))
+}
+
 pub fn delete_client(manager: TestClient, id: Str) {
   manager.send(Server.clients.delete(Seen.of(shown(manager, id))))
 }

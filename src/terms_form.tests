@@ -2,7 +2,7 @@
 import test_tabs { BrowserTab, css, role }
 import server/scenarios { wait }
 import ./agency { Agency, open_sharing_agency, red, rot }
-import ./clients { add_private_client }
+import ./clients { add_private_client, rename, set_terms }
 import ./main { play }
 import ./memory { add_pair }
 import ./people { invited }
@@ -22,7 +22,7 @@ fn add_elm(agency: Agency) -> Text {
 
 // Whether Elm allows reuse, and whom it names.
 fn saved_terms(agency: Agency) -> (Bool, List<Text>) {
-  elm = agency.mia.send(Server.clients.list()).first_where(it => it.name == "Elm")
+  elm = agency.mia.send(Server.clients.list()).first_where(it => it.name.starts_with("Elm"))
     else panic("it has gone")
   (elm.allows_reuse, copy elm.competitor_names)
 }
@@ -63,8 +63,12 @@ test "terms aren't saved while a competitor is typed but not picked" with test_t
   })
 }
 
+// The form asks beside each field in question, of which the name is the first.
 fn keep_mine_if_asked(tab: BrowserTab) {
-  if tab.is_visible("Keep mine") { tab.click("Keep mine") }
+  for buttons in ["form > div:first-of-type button", "form button"] {
+    keep_mine = css(buttons, text: "Keep mine")
+    if tab.is_visible(keep_mine) { tab.press_in(keep_mine, "enter") }
+  }
 }
 
 test "another manager's competitor is shown, and stays unless it's then removed" with test_tabs {
@@ -122,6 +126,13 @@ fn shown_terms(tab: BrowserTab) -> (Bool, List<Text>) {
   (tab.is_checked(reuse), shown.map(rival => Text(rival.label())))
 }
 
+fn set_named(tab: BrowserTab, rival: Rival, is_named: Bool) {
+  if shown_terms(tab).1.has(rival.label()) == is_named { return }
+  if not is_named { return tab.press_in("Remove: {rival.label()}", "enter") }
+  tab.type(picker, rival.label())
+  tab.press("enter")
+}
+
 // A save stores all that the form shows, or else it stores nothing and says so.
 fn check_save(agency: Agency, tab: BrowserTab) {
   wait(1s)
@@ -145,16 +156,70 @@ test "the terms that are saved are those that the form shows" (steps: Steps) wit
         :switch_reuse => tab.press_in(reuse, "space")
         :enter(typed) => tab.type(picker, typed.text)
         :press(key) => tab.press_in(picker, key.pressed)
-        :pick(rival) => if not shown_terms(tab).1.has(rival.label()) {
-          tab.type(picker, rival.label())
-          tab.press("enter")
-        }
-        :remove(rival) => if shown_terms(tab).1.has(rival.label()) {
-          tab.press_in("Remove: {rival.label()}", "enter")
-        }
+        :pick(rival) => set_named(tab, rival, true)
+        :remove(rival) => set_named(tab, rival, false)
         :save => check_save(agency, tab)
         :reload => tab.reload()
       }
     }
   })
+}
+
+// ## Whatever two managers do
+
+// Whether a rival is named when she opens the form, and who then changes that.
+data Story { starts_named: Bool, she_changes: Bool, other_changes: Bool }
+
+fn Story.after_other(self) -> Bool { @starts_named != @other_changes }
+
+fn Story.after_both(self) -> Bool { @starts_named != (@she_changes or @other_changes) }
+
+// If they both rename the client, the form has to ask her. If the other's save overtakes hers, it's
+// the server that refuses.
+fn check_two_managers(stories: [Story; 2], both_rename: Bool, is_overtaken: Bool) {
+  (agency, (noor, _)) = (open_sharing_agency(), invited("noor", :manager))
+  (elm, ids) = (add_private_client(agency.mia, "Elm"), [copy agency.birch, copy agency.cedar])
+  starting = Rival.all.filter(it => stories[Int(it)].starts_named)
+  set_terms(noor, elm, false, starting.map(it => copy ids[Int(it)]))
+
+  tab = agency.mia.open_tab("/clients/{elm}")
+  tab.press_in(reuse, "space")
+  if both_rename { tab.type("Name", "Elm Ltd") }
+  for rival in Rival.all {
+    story = stories[Int(rival)]
+    set_named(tab, rival, story.starts_named != story.she_changes)
+  }
+
+  if is_overtaken {
+    tab.set_network(:late_request(1s))
+    tab.press_in("Save terms", "enter")
+  }
+
+  theirs = Rival.all.filter(it => stories[Int(it)].after_other())
+  set_terms(noor, elm, false, theirs.map(it => copy ids[Int(it)]))
+  if both_rename { rename(noor, elm, "Elm Inc") }
+  wait(5s)
+  for _ in 0..2 {
+    keep_mine_if_asked(tab)
+    tab.press_in("Save terms", "enter")
+    wait(1s)
+  }
+
+  named = Rival.all.filter(it => stories[Int(it)].after_both()).map(it => Text(it.label()))
+  expect saved_terms(agency) == (true, named) and shown_terms(tab) == (true, named)
+}
+
+test "a competitor is named or removed only by a manager who chose to" (
+  stories: [Story; 2],
+  both_rename: Bool,
+  is_overtaken: Bool,
+) with test_tabs {
+  set_time_limit(2m)
+  play(() => check_two_managers(stories, both_rename, is_overtaken))
+}
+
+test "keeping her own name for the client doesn't drop the other's competitor" with test_tabs {
+  hers = Story { starts_named: each(false, true), she_changes: true, other_changes: false }
+  theirs = Story { starts_named: false, she_changes: false, other_changes: true }
+  play(() => check_two_managers([hers, theirs], both_rename: true, is_overtaken: each(false, true)))
 }
