@@ -13,6 +13,7 @@
 
 ### Forms and typing
 - A form saves the client, languages and competitors that it shows.
+- A competitor stops being barred only when a manager who has seen it named removes it.
 
 ### Matches
 - A freelancer sees matches only for their own unfinished jobs.
@@ -105,5 +106,6 @@
 
 ### The screens
 - "Save terms" saves nothing while the competitors' field has text that hasn't been picked, unless that's blank. A message beside the field says to pick the name or clear it.
+- A competitor whom another manager names or removes while the terms are open is added to the form or taken from it, beside her own changes. The form lists those that have been named, and if she had begun, her next save is refused once so that she can look.
 - "Accept this page" stays in view as a freelancer scrolls, down to the foot of the page.
 - The manager's count is headed "Count for a quote".

@@ -34,12 +34,17 @@ export query list(_: Staff, db: State) -> List<ListedClient> {
   })
 }
 
+// With a key, a form combines two managers' changes one competitor at a time. A list of plain ids
+// would be a single part, of which "Keep mine" drops all that the other manager named.
+pub data Competitor { key id: Text }
+
 // What a manager can change about a client.
-pub data Details { name: ClientName, allows_reuse: Bool, competitor_ids: List<Text> }
+pub data Details { name: ClientName, allows_reuse: Bool, competitors: List<Competitor> }
 
 fn Details.new(client: Client) -> Details {
   Terms { allows_reuse, competitor_ids } = client.terms
-  Details { name: client.name, allows_reuse, competitor_ids }
+  competitors = competitor_ids.map(id => Competitor { id })
+  Details { name: client.name, allows_reuse, competitors }
 }
 
 pub data ShownClient { id: Text, details: Details }
@@ -82,7 +87,7 @@ export mutation update(_: Staff, edit db: State, id: Text, change: Edit<Details>
       and change.over(Details(was)) returns given
       and db.clients.row(id) is some(saved)
       and saved.terms.allows_reuse == given.allows_reuse
-      and saved.terms.competitor_ids == given.competitor_ids
+      and saved.terms.competitor_ids == given.competitors.map(it => it.id)
   }
 
   claim every other: Text {
@@ -95,7 +100,8 @@ export mutation update(_: Staff, edit db: State, id: Text, change: Edit<Details>
   }
 
   details = change.over(Details(find(db, id)))
-  Details { name, allows_reuse, competitor_ids } = details
+  Details { name, allows_reuse, competitors } = details
+  competitor_ids = competitors.map(it => it.id)
   check_name_is_free(db, id, name)
   check_competitors(db, id, competitor_ids)
   db.clients.put(id, Client { name, terms: Terms { allows_reuse, competitor_ids } })

@@ -24,7 +24,8 @@ pub fn set_terms(
   competitor_ids: List<Text> = [],
 ) {
   saved = shown(manager, id).details
-  changed = Details { name: saved.name, allows_reuse, competitor_ids }
+  competitors = competitor_ids.map(it => Competitor { id: it })
+  changed = Details { name: saved.name, allows_reuse, competitors }
   _ = manager.send(Server.clients.update(id, Edit.of(saved, changed)))
 }
 
@@ -96,7 +97,7 @@ test "a form that's out of date can't undo another manager's restriction" {
     renaming = Edit.of(as_it_was, Details { ..as_it_was, name: "Alder Ltd" })
     expect mia.send(Server.clients.update(alder, renaming)) fails e
       and e.code == "changed_elsewhere"
-    expect shown(mia, alder).details.competitor_ids == [birch]
+    expect shown(mia, alder).details.competitors == [Competitor { id: birch }]
   })
 }
 

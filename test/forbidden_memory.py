@@ -61,10 +61,10 @@ def check(manager):
     count = add_more_than_a_request_holds(manager, birch)
     assert carry_out_job(manager, freelancer, alder, LANGUAGES) == expected
 
-    set_terms(manager, birch, allows_reuse=True, competitor_ids=[alder])
+    set_terms(manager, birch, allows_reuse=True, competitors=[{"id": alder}])
     assert carry_out_job(manager, freelancer, alder, LANGUAGES) == expected
 
-    set_terms(manager, birch, competitor_ids=[])
+    set_terms(manager, birch, competitors=[])
     assert carry_out_job(manager, freelancer, alder, into_french) == expected
 
     [found] = carry_out_job(manager, freelancer, alder, LANGUAGES)

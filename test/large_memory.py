@@ -21,7 +21,7 @@ def variation_of(sentence):
 
 def add_client(manager, name, allows_reuse, sources):
     client_id = manager.call("clients/add", name=name)
-    was = {"name": name, "allows_reuse": False, "competitor_ids": []}
+    was = {"name": name, "allows_reuse": False, "competitors": []}
     change = {"was": was, "now": {**was, "allows_reuse": allows_reuse}}
     manager.call("clients/update", id=client_id, change=change)
     rows = "\n".join(f"{source}\t{source.upper()}" for source in sources)

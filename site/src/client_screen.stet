@@ -2,12 +2,13 @@
 import calls
 import editing { Draft }
 import icons { Icon }
+import locale
 import router
 import text_search
 import widgets/combobox { MultiSelect, Option }
 import widgets/dialog
 import widgets/toasts
-import ../../src/clients { Details, ListedClient, ShownClient }
+import ../../src/clients { Competitor, Details, ListedClient, ShownClient }
 import ./layout { Field, Shell }
 import ./reverse_dialog { ReverseDialog }
 
@@ -50,6 +51,10 @@ view TermsForm(client: ShownClient, others: List<ListedClient>) {
   var search = ""
   var was_refused = false
 
+  // Another manager's competitors join the draft by themselves, where they'd be easy to miss.
+  var known = copy client.details.competitors
+  live newly_named = client.details.competitors.filter(it => not @known.has(it))
+
   <form
     class="card"
     edits={edit @draft}
@@ -58,6 +63,7 @@ view TermsForm(client: ShownClient, others: List<ListedClient>) {
       @was_refused = not @search.is_blank()
       if @was_refused { return Window.focus("competitors") }
       await Server.clients.update(client.id, form)
+      @known = @draft.competitors.value() else []
       toasts.show("The terms are saved.", kind: :success)
     }
   >
@@ -68,7 +74,7 @@ view TermsForm(client: ShownClient, others: List<ListedClient>) {
       "Allows reuse for other clients"
     </label>
     <CompetitorPicker
-      ids={edit @draft.competitor_ids}
+      competitors={edit @draft.competitors}
       others={others}
       search={@search}
       was_refused={@was_refused}
@@ -77,18 +83,20 @@ view TermsForm(client: ShownClient, others: List<ListedClient>) {
         @was_refused = false
       }
     />
+    if not @newly_named.is_empty() {
+      <p class="alert warning" role="status">
+        "Named since you opened this: {locale.list(@newly_named.map(it => name_of(it, others)))}."
+      </p>
+    }
     <footer><button class="primary">"Save terms"</button></footer>
   </form>
 }
 
-view CompetitorPicker(edit ids: Draft<List<Text>>, others: List<ListedClient>, search: Text, was_refused: Bool, on.search: Text) {
+view CompetitorPicker(edit competitors: Draft<List<Competitor>>, others: List<ListedClient>, search: Text, was_refused: Bool, on.search: Text) {
   live options = others.map(other => Option { value: other.id, label: other.name })
-  live chosen = (@ids.value() else []).map(id => Option {
-    value: id,
-    label: others.first_where(other => other.id == id)?.name else "A deleted client",
-  })
+  live chosen = (@competitors.value() else []).map(it => Option { value: it.id, label: name_of(it, others) })
 
-  <div class="stack tight" form-part={edit @ids}>
+  <div class="stack tight" form-part={edit @competitors}>
     <label for="competitors">"Competitors who must never benefit"</label>
     <MultiSelect
       id="competitors"
@@ -98,13 +106,17 @@ view CompetitorPicker(edit ids: Draft<List<Text>>, others: List<ListedClient>, s
       aria-invalid={was_refused}
       aria-describedby={if was_refused { "unpicked" }}
       on.search={on.search(value)}
-      on.change={@ids.set(value.map(option => option.value))}
+      on.change={@competitors.set(value.map(option => Competitor { id: option.value }))}
     />
     if was_refused {
       <small id="unpicked" class="field-error" role="alert">"Pick this name from the list, or clear it."</small>
     }
     <small class="muted">"To name one that isn't a client yet, add it under Clients first."</small>
   </div>
+}
+
+fn name_of(competitor: Competitor, clients: [ListedClient]) -> Text {
+  clients.first_where(client => client.id == competitor.id)?.name else "A deleted client"
 }
 
 view NameList(id: HtmlName, title: Str, names: List<Text>) {
