@@ -1,0 +1,79 @@
+// "Add a pair" saves what it shows, even if she goes on while the last pair is being saved.
+import test_tabs { BrowserTab, css, role }
+import server/scenarios { wait }
+import ../share/languages { Languages }
+import ./agency { Agency, oel, oil, open_sharing_agency }
+import ./main { play }
+import ./memory { Entry, all_pairs }
+
+with scenarios
+
+fn client_field() -> Text { css("dialog .field-row > :first-child select") }
+
+fn open_form(agency: Agency) -> BrowserTab {
+  tab = agency.mia.open_tab("/memory")
+  tab.click("Add a pair")
+  tab
+}
+
+// Types at the end of a field, as a person would, where `type` would replace what's there.
+fn type_in(tab: BrowserTab, field: Str, text: Str) {
+  tab.focus(role(:field, field))
+  for c in text.chars {
+    tab.press(if c == ' ' { "space" } else { "{c}" })
+  }
+}
+
+// The page drops a press that comes just after another.
+fn press_add(tab: BrowserTab) {
+  wait(600ms)
+  tab.click("Add to memory")
+}
+
+fn add(tab: BrowserTab, source: Str, target: Str) {
+  type_in(tab, "Sentence", source)
+  type_in(tab, "Translation", target)
+  press_add(tab)
+}
+
+// The client, the language that it's into, the sentence and the translation.
+fn shown(tab: BrowserTab) -> List<Text> {
+  [client_field(), "Into", role(:field, "Sentence"), role(:field, "Translation")].map(
+    field => tab.value(field)
+  )
+}
+
+// The same for each pair in the memory, oldest first.
+fn saved(agency: Agency) -> List<List<Text>> {
+  all_pairs(agency.mia).reversed().map(pair => {
+    Entry { client_id, languages, source, target } = pair.entry
+    [client_id, Text(languages.target.name), source, target]
+  })
+}
+
+test "the client and languages stay as she chose them while she types ahead" with test_tabs {
+  play(() => {
+    agency = open_sharing_agency()
+    tab = open_form(agency)
+    tab.type(client_field(), "Birch")
+    add(tab, oil, oel)
+    tab.type(client_field(), "Alder")
+    tab.type("Into", "French")
+    tab.set_network(:late_reply(3s))
+    add(tab, "Stop.", "Arrêtez.")
+    type_in(tab, "Sentence", "Wait.")
+    expect not tab.is_visible("2 pairs added")
+    wait(5s)
+    expect shown(tab) == [copy agency.alder, "french", "Wait.", ""]
+
+    add(tab, "", "Attendez.")
+    expect saved(agency) == [
+      [copy agency.birch, "german", oil, oel],
+      [copy agency.alder, "french", "Stop.", "Arrêtez."],
+      [copy agency.alder, "french", "Wait.", "Attendez."],
+    ]
+
+    into_french = Languages { source: :english, target: :french }
+    expect agency.shown_targets(agency.give_job(agency.cedar, "Wait.", into_french)).is_empty()
+  })
+}
