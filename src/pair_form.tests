@@ -77,3 +77,56 @@ test "the client and languages stay as she chose them while she types ahead" wit
     expect agency.shown_targets(agency.give_job(agency.cedar, "Wait.", into_french)).is_empty()
   })
 }
+
+// ## Whatever she enters, however slow the saves
+
+type Choice = alder | birch
+type Into = german | french
+
+table Pause | time: Duration {
+  no_time   | 0s
+  brief     | 400ms
+  long      | 3s
+}
+
+// One pair, with what she changes for it, how long she waits before each field, and its save's
+// delay.
+data Turn { client: Choice?, into: Into?, pauses: (Pause, Pause), delay: Pause }
+type Turns = List<Turn> where it.size <= 4
+
+test "each pair is saved with her last choices, and all that she typed" (turns: Turns)
+    with test_tabs {
+  set_time_limit(2m)
+  play(() => {
+    agency = open_sharing_agency()
+    tab = open_form(agency)
+    tab.type(client_field(), "Cedar")
+    var client_id = copy agency.cedar, into = Into.german, entered = List<List<Text>>()
+    for i, turn in turns {
+      if turn.client is some(client) {
+        client_id = if client is :alder { copy agency.alder } else { copy agency.birch }
+        tab.type(client_field(), if client is :alder { "Alder" } else { "Birch" })
+      }
+
+      if turn.into is some(language) {
+        into = language
+        tab.type("Into", if language is :german { "German" } else { "French" })
+      }
+
+      wait(turn.pauses.0.time)
+      type_in(tab, "Sentence", "Go {i}")
+      wait(turn.pauses.1.time)
+      type_in(tab, "Translation", "Los {i}")
+      entered.push([copy client_id, Text(into.name), "Go {i}", "Los {i}"])
+      if turn.delay != :no_time {
+        tab.set_network(:late_reply(turn.delay.time), optional: true)
+      }
+
+      press_add(tab)
+    }
+
+    wait(20s)
+    expect saved(agency) == entered
+    expect shown(tab) == [client_id, Text(into.name), "", ""]
+  })
+}
