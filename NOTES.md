@@ -107,5 +107,6 @@
 ### The screens
 - "Save terms" saves nothing while the competitors' field has text that hasn't been picked, unless that's blank. A message beside the field says to pick the name or clear it.
 - A competitor whom another manager names or removes while the terms are open is added to the form or taken from it, beside her own changes. The form lists those that have been named, and if she had begun, her next save is refused once so that she can look.
+- "Add a pair" empties its two texts as soon as it's pressed, and takes the next pair while that one is being saved. Its client and languages change only when she changes them. A pair that's refused comes back to the form, or is quoted under it with "Try again" if she has gone on. The dialog can't be closed during a save.
 - "Accept this page" stays in view as a freelancer scrolls, down to the foot of the page.
 - The manager's count is headed "Count for a quote".

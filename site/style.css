@@ -20,6 +20,7 @@
 /* The memory */
 .pasted-rows { min-height: 8rem; max-height: 14rem; white-space: pre }
 .paste-preview { max-width: none }
+.refused-pair p { margin: 0 0 0.375rem; overflow-wrap: anywhere }
 @media (min-width: 40rem) {
   td.wrap { padding-block: 0.5rem }
 }

@@ -4,7 +4,7 @@ import server/scenarios { wait }
 import ../share/languages { Languages }
 import ./agency { Agency, oel, oil, open_sharing_agency }
 import ./main { play }
-import ./memory { Entry, all_pairs }
+import ./memory { Entry, add_pair, all_pairs }
 
 with scenarios
 
@@ -75,6 +75,61 @@ test "the client and languages stay as she chose them while she types ahead" wit
 
     into_french = Languages { source: :english, target: :french }
     expect agency.shown_targets(agency.give_job(agency.cedar, "Wait.", into_french)).is_empty()
+  })
+}
+
+test "a pair that's refused comes back to the form, unless she has gone on" with test_tabs {
+  play(() => {
+    agency = open_sharing_agency()
+    add_pair(agency.mia, agency.alder, "Stop.", "Halt.")
+    tab = open_form(agency)
+    tab.type(client_field(), "Alder")
+    add(tab, "Stop.", "Halt.")
+    expect shown(tab) == [copy agency.alder, "german", "Stop.", "Halt."]
+    expect tab.texts(css(".form-error")) == ["Alder already has that pair."]
+
+    tab.set_network(:late_reply(1500ms))
+    press_add(tab)
+    match each("types", "adds", "chooses") {
+      "types" => type_in(tab, "Sentence", "Go.")
+      "adds" => add(tab, "Go.", "Los.")
+      else => tab.type(client_field(), "Birch")
+    }
+
+    before = shown(tab)
+    wait(5s)
+    expect shown(tab) == before
+    expect tab.texts(css(".form-error p")) == [
+      "This wasn't added for Alder, English → German. Alder already has that pair.",
+      "Stop.",
+      "Halt.",
+    ]
+  })
+}
+
+test "pairs that are entered in an outage stay on the screen until they're saved" with test_tabs {
+  play(() => {
+    agency = open_sharing_agency()
+    tab = open_form(agency)
+    tab.type(client_field(), "Alder")
+    tab.set_network(:offline)
+    add(tab, "Stop.", "Halt.")
+    tab.type(client_field(), "Birch")
+    add(tab, "Go.", "Los.")
+    tab.press("escape")
+    expect tab.is_disabled("Close")
+    wait(1m)
+    expect shown(tab) == [copy agency.birch, "german", "Go.", "Los."]
+
+    tab.set_network(:ok)
+    wait(10s)
+    tab.click("Try again")
+    press_add(tab)
+    expect tab.is_visible("2 pairs added") and tab.count(css(".form-error")) == 0
+    expect saved(agency) == [
+      [copy agency.alder, "german", "Stop.", "Halt."],
+      [copy agency.birch, "german", "Go.", "Los."],
+    ]
   })
 }
 
