@@ -73,3 +73,69 @@ test "that typing stays on the screen if the next page can't be loaded" with tes
     expect saved(agency) == ["20: Zwanzig.", "21: Das ist der Satz"]
   })
 }
+
+// ## Wherever they go, and whatever the network does
+
+table Pause | time: Duration {
+  brief     | 150ms
+  saving    | 1500ms
+  long      | 10s
+}
+
+// With `think_again`, they ask for the next page by its button, and go back to their sentence
+// before that has come.
+type Step =
+  | key
+  | next
+  | to_next_page
+  | think_again
+  | pause(Pause)
+  | slow_down(Pause)
+  | cut
+  | reconnect
+
+type Steps = List<Step> where it.size <= 10
+
+test "each key is saved in the sentence that they had moved to" (steps: Steps) with test_tabs {
+  set_time_limit(2m)
+  play(() => {
+    agency = open_agency()
+    tab = open_job(agency, 65)
+    var at = 19, typed = Map<Int, Text>(), is_cut = false
+    tab.focus(field(at))
+    for i, step in steps {
+      match step {
+        :key => {}
+        :next | :to_next_page => {
+          goal = if step is :next { at + 1 } else { at.ceil_div(20) * 20 + 1 }
+          while at < min(goal, 65) {
+            tab.press("ctrl+enter")
+            at += 1
+          }
+        }
+        :think_again => if at <= 60 {
+          if not is_cut { delay_next_page(tab, 1s) }
+          tab.press_in("Next page", "enter")
+          tab.focus(field(at))
+        }
+        :pause(pause) => wait(pause.time)
+        :slow_down(pause) => if not is_cut {
+          tab.set_network(:late_reply(pause.time), only: "/_calls/work/", optional: true)
+        }
+        :cut | :reconnect => {
+          is_cut = step is :cut
+          tab.set_network(if is_cut { :offline } else { :ok }, optional: true)
+        }
+      }
+
+      type_on(tab, "{i}")
+      typed.get_or_insert(at, "").add("{i}")
+      expect tab.is_focused(field(at)) and tab.value(field(at)) == typed[at]
+    }
+
+    tab.set_network(:ok)
+    wait(1m)
+    expect saved(agency) == typed.map((number, text) => "{number}: {text}")
+    expect has_no_notice(tab)
+  })
+}
