@@ -14,6 +14,7 @@
 ### Forms and typing
 - A form saves the client, languages and competitors that it shows.
 - A competitor stops being barred only when a manager who has seen it named removes it.
+- What a freelancer types goes only into the sentence that they've moved to, and none of it is silently lost.
 
 ### Matches
 - A freelancer sees matches only for their own unfinished jobs.
@@ -108,5 +109,7 @@
 - "Save terms" saves nothing while the competitors' field has text that hasn't been picked, unless that's blank. A message beside the field says to pick the name or clear it.
 - A competitor whom another manager names or removes while the terms are open is added to the form or taken from it, beside her own changes. The form lists those that have been named, and if she had begun, her next save is refused once so that she can look.
 - "Add a pair" empties its two texts as soon as it's pressed, and takes the next pair while that one is being saved. Its client and languages change only when she changes them. A pair that's refused comes back to the form, or is quoted under it with "Try again" if she has gone on. The dialog can't be closed during a save.
+- The shortcut in a page's last sentence shows the next page's sentences at once, even with no connection, and their matches follow. If that page hasn't come by the end of it, the one after has empty fields that say "Getting this sentence…". What's typed in those is saved too, and they're asked before it replaces a translation.
+- Going into a sentence while another page is on its way calls off that page.
 - "Accept this page" stays in view as a freelancer scrolls, down to the foot of the page.
 - The manager's count is headed "Count for a quote".

@@ -8,3 +8,5 @@ pub const max_reversed_pairs = 5_000  // in one press
 
 // The characters in one paste or one job's text, counting its tabs and line breaks.
 pub const max_text_length = 2_500_000
+
+pub const page_size = 20  // the sentences on one page of a job

@@ -2,8 +2,10 @@
 import test_tabs { BrowserTab, css }
 import server/scenarios { wait }
 import ./agency { Agency, open_agency }
+import ./fills { fill }
 import ./main { play }
-import ./work
+import ./memory { add_pair }
+import ./work { first_draft }
 
 with scenarios
 
@@ -71,6 +73,77 @@ test "that typing stays on the screen if the next page can't be loaded" with tes
     tab.set_network(:ok)
     wait(1m)
     expect saved(agency) == ["20: Zwanzig.", "21: Das ist der Satz"]
+  })
+}
+
+test "a translation or a fill on a late page is typed into as it is within a page" with test_tabs {
+  play(() => {
+    (agency, is_filled) = (open_agency(), each(false, true))
+    tab = open_job(agency, 25)
+    for number in [19, 21] {
+      if is_filled {
+        add_pair(agency.mia, agency.alder, "Step {number}.", "Schritt.")
+        _ = fill(agency, 1)
+      } else {
+        agency.jonas.send(first_draft(1, number - 1, "Schritt."))
+      }
+    }
+
+    wait(5s)
+    tab.press_in(field(18), "ctrl+enter")
+    type_on(tab, "Ein ")
+    within_a_page = tab.value(field(19))
+    expect within_a_page.contains("Ein ") and within_a_page.contains("Schritt.")
+
+    delay_next_page(tab, 2s)
+    tab.press_in(field(20), "ctrl+enter")
+    type_on(tab, "Ein ")
+    wait(5s)
+    expect saved(agency) == ["19: {within_a_page}", "21: {within_a_page}"] and has_no_notice(tab)
+  })
+}
+
+test "typing two pages on from the last that came doesn't overwrite a translation unasked"
+    with test_tabs {
+  play(() => {
+    agency = open_agency()
+    tab = open_job(agency, 45)
+    agency.jonas.send(first_draft(1, 40, "Alt."))
+    tab.focus(field(20))
+    tab.set_network(:offline)
+    for _ in 20..41 { tab.press("ctrl+enter") }
+    type_on(tab, "Neu.")
+    tab.press("ctrl+i")
+    expect tab.count(css(".sentence"), showing: "Getting this sentence…") == 5
+
+    tab.set_network(:ok)
+    wait(1m)
+    expect saved(agency) == ["41: Alt."] and tab.value(field(41)) == "Neu."
+    tab.click("Keep mine")
+    wait(5s)
+    expect saved(agency) == ["41: Neu."]
+  })
+}
+
+test "a link that hasn't loaded doesn't take a sentence that they've gone back to" with test_tabs {
+  play(() => {
+    agency = open_agency()
+    tab = open_job(agency, 45)
+    (number, link) = (each(20, 21), each("Next page", "Your jobs"))
+    if link == "Next page" {
+      tab.set_network(:offline)
+    } else {
+      tab.set_network(:late_reply(1500ms), only: "work/list")
+    }
+
+    tab.press_in(field(number - 1), "ctrl+enter")
+    tab.click(link)
+    tab.focus(field(number))
+    type_on(tab, "Das ist ")
+    tab.set_network(:ok)
+    type_on(tab, "der Satz", each_key: 1s)
+    wait(5s)
+    expect saved(agency) == ["{number}: Das ist der Satz"] and has_no_notice(tab)
   })
 }
 

@@ -2,7 +2,7 @@
 import calls { SavedText, TextEdit }
 import server/backend { User }
 import server/private_rows { Private }
-import ../share/limits { max_translation_length }
+import ../share/limits { max_translation_length, page_size }
 import ./access
 import ./access { JobPass }
 import ./consent
@@ -20,8 +20,6 @@ export query list(user: User, db: State) -> List<Summary> {
   access.listed_jobs(db, user).reversed().map(((number, job)) => Summary(db, number, job))
 }
 
-const page_size = 20
-
 pub data Row {
   key position: Int,
   source: Text,
@@ -33,8 +31,16 @@ pub data Row {
 // A sentence that's blank or still to check.
 pub data Gap { position: Int, page: Int, description: Text }
 
-// One page of a job's sentences. Pages are numbered from 1.
-pub data Sheet { job: Summary, rows: List<Row>, page: Size, page_count: Size, first_gap: Gap? }
+// One page of a job's sentences. Pages are numbered from 1. `next_rows` are the next page's, so
+// that a freelancer can type straight on into it.
+pub data Sheet {
+  job: Summary,
+  rows: List<Row>,
+  next_rows: List<Row>,
+  page: Size,
+  page_count: Size,
+  first_gap: Gap?,
+}
 
 export query sheet(user: User, db: State, number: Int, page: Int) -> Sheet {
   // A freelancer sees the text only of their own unfinished jobs.
@@ -43,11 +49,13 @@ export query sheet(user: User, db: State, number: Int, page: Int) -> Sheet {
   }
 
   pass = access.open_job(db, user, number)
+  (shown, last) = (nearest_page(db, number, page), page_count(db, number))
   Sheet {
     job: Summary(db, number, pass.job),
     rows: rows_on(db, pass, page),
-    page: nearest_page(db, number, page),
-    page_count: page_count(db, number),
+    next_rows: if shown < last { rows_on(db, pass, shown + 1) } else { [] },
+    page: shown,
+    page_count: last,
     first_gap: db.first_untranslated(number).map(position => Gap {
       position,
       page: position / page_size + 1,

@@ -35,7 +35,7 @@ pub view JobOverview(sheet: Sheet, suggestions: List<Suggestions>) {
       </SheetRow>
     }
   </ol>
-  <Pages sheet={sheet}/>
+  <Pages sheet={sheet} page={sheet.page}/>
   if @is_editing { <BriefEditor job={@job} on.close={@is_editing = false}/> }
 }
 

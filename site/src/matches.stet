@@ -12,7 +12,9 @@ pub view MatchList(
   can_use: Bool = false,
   on.use: Text,
 ) {
-  found = suggestions.first_where(it => it.position == row.position) else return
+  // There are none yet for a page that's drawn before it has come.
+  found = suggestions.first_where(it => it.position == row.position)
+    else Suggestions { position: row.position, count: 0, closest: [], is_waiting: true }
 
   <aside class="matches" aria-label="Matches for sentence {row.position + 1}">
     for i, suggestion in found.closest key i {

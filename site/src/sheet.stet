@@ -9,7 +9,11 @@ pub view SheetRow(row: Row, languages: Languages, children: view(), aside: view(
   <li class="sentence" class.starts-paragraph={row.starts_paragraph} ...>
     <span class="position">"{row.position + 1}"</span>
     <div class="sentence-body">
-      <p class="source" dir="auto" lang={languages.source.code}>{row.source}</p>
+      if row.source.is_empty() {
+        <p class="muted">"Getting this sentence…"</p>
+      } else {
+        <p class="source" dir="auto" lang={languages.source.code}>{row.source}</p>
+      }
       children()
     </div>
     aside()
@@ -18,12 +22,14 @@ pub view SheetRow(row: Row, languages: Languages, children: view(), aside: view(
 
 pub view ToCheck() { <span class="badge warning to-check">"To check"</span> }
 
-pub view Pages(sheet: Sheet) {
+pub fn page_address(number: Int, page: Int) -> Href { "/jobs/{number}?page={page}" }
+
+pub view Pages(sheet: Sheet, page: Int) {
   if sheet.page_count > 1 {
     <pagination.Pagination
-      page={sheet.page}
+      page={page}
       page_count={sheet.page_count}
-      on.change={router.push("/jobs/{sheet.job.number}?page={value}")}
+      on.change={router.push(page_address(sheet.job.number, value))}
     />
   }
 }

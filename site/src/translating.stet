@@ -94,7 +94,7 @@ pub view TranslationRow(
         if not @unchecked.is_empty() { Server.work.accept(job.number, @unchecked) }
         on.next()
       }
-      :copy_source => replace_with(row.source)
+      :copy_source => if not row.source.is_empty() { replace_with(row.source) }
       :use_match(rank) => {
         found = suggestions.first_where(it => it.position == row.position) else return
         if found.closest.get(rank) is some(suggestion) { replace_with(suggestion.target) }
