@@ -2,8 +2,11 @@ import test_tabs { BrowserTab, css, role }
 import server/scenarios { TestClient, kill, start, wait }
 import ../share/languages { usual_languages }
 import ./account { signed_in }
+import ./agency { open_sharing_agency }
 import ./clients { add_private_client, delete_client }
+import ./fills { fill, marked }
 import ./main { play }
+import ./quotes { counted }
 
 with scenarios
 
@@ -169,6 +172,35 @@ test "a manager pastes many pairs, which are added together or not at all" with 
     tab.click("Add to memory")
     expect tab.is_visible("3 pairs added, and 2 already there.")
     expect listed_sentences(tab) == ["Run.", "Wait.", "Go.", "Stop."]
+  })
+}
+
+test "a paste keeps its apostrophes, so its pairs are matched, filled in and not repeated" {
+  play(() => {
+    agency = open_sharing_agency()
+    sources: List<Text> = [
+      "'+' turns the volume up.",
+      "Press '-' to go back.",
+      "'=' and '@' are reserved.",
+    ]
+    targets: List<Text> = [
+      "'+' erhöht die Lautstärke.",
+      "'-' führt zurück.",
+      "'@' und '=' sind reserviert.",
+    ]
+    rows = List.filled_by(3, i => "{sources[i]}\t{targets[i]}").join("\n")
+    batch = Batch { client_id: agency.birch, languages: usual_languages, rows }
+    expect agency.mia.send(Server.memory.add_batch(batch)) == BatchOutcome { added: 3, skipped: 0 }
+    saved = all_pairs(agency.mia).reversed().map(pair => pair.entry)
+    expect saved.map(it => Text(it.source)) == sources
+      and saved.map(it => Text(it.target)) == targets
+
+    number = agency.give_job(agency.birch, sources.join("\n"))
+    expect counted(agency, number).map(group => group.0) == [3, 0, 0]
+    expect fill(agency, number) == (3, 0)
+    expect marked(agency, number) == targets.map(target => "? {target}")
+    expect add_pair(agency.mia, agency.birch, sources[0], targets[0]) fails e
+      and e.message == "Birch already has that pair."
   })
 }
 
