@@ -54,3 +54,63 @@ test "each row is one pair with its own words, whatever its quotation marks" (ro
     expect described(copied).replace("\"", "") == expected.join("|")
   }
 }
+
+// Every character that a spreadsheet or a reader of one might give a meaning to.
+const marks: List<Text> = [
+  "'",
+  "+",
+  "-",
+  "=",
+  "@",
+  "\"",
+  " ",
+  "\\",
+  ",",
+  ";",
+  "#",
+  "’",
+  "0",
+  "a",
+  "\u{1c}",
+]
+
+type Mark = Int where 0 <= it < marks.size
+type Marks = List<Mark> where it.size <= 4
+
+// What's in a cell, around a word. A spreadsheet has to quote one with a line break, and may any.
+data Content { before: Marks, after: Marks, has_line_break: Bool, is_quoted: Bool }
+type Contents = List<(Content, Content)> where 1 <= it.size <= 3
+
+fn Content.text(self) -> Text {
+  word = if @has_line_break { "two\n'+lines" } else { "word" }
+  "{@before.map(i => copy marks[i]).join("")}{word}{@after.map(i => copy marks[i]).join("")}"
+}
+
+// Without the spreadsheet's quotes, a cell's own opening one would be ambiguous.
+fn Content.as_copied(self) -> Text {
+  if @is_quoted or @has_line_break or @text().starts_with("\"") {
+    "\"{@text().replace("\"", "\"\"")}\""
+  } else {
+    @text()
+  }
+}
+
+test "a cell is read as it was copied, but for spaces at its ends" (rows: Contents) {
+  copied = rows.map(((source, target)) => "{source.as_copied()}\t{target.as_copied()}").join("\n")
+  expect read(copied) == :pairs(rows.map(((source, target)) => PastedPair {
+    source: source.text().trim(),
+    target: target.text().trim(),
+  }))
+}
+
+test "so is a cell that begins with any three marks, however the paste is read" {
+  count = marks.size
+  for i in 0..count.pow(3) {
+    cell = "{marks[i % count]}{marks[i / count % count]}{marks[i / count / count]}word"
+    for last_row in ["Go.\tLos.", "\"Two\nlines\"\tZwei"] {
+      copied = if cell.starts_with("\"") { "\"{cell.replace("\"", "\"\"")}\"" } else { copy cell }
+      :pairs(pairs) = read("{copied}\t{copied}\n{last_row}") else panic("it was refused")
+      expect pairs[0] == PastedPair { source: cell.trim(), target: cell.trim() }
+    }
+  }
+}
