@@ -15,6 +15,7 @@
 - A form saves the client, languages and competitors that it shows.
 - A competitor stops being barred only when a manager who has seen it named removes it.
 - What a freelancer types goes only into the sentence that they've moved to, and none of it is silently lost.
+- A pasted cell is saved as it was copied, apart from spaces at its ends and a spreadsheet's quoting.
 
 ### Matches
 - A freelancer sees matches only for their own unfinished jobs.

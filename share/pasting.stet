@@ -32,13 +32,20 @@ pub fn read(text: Str) -> Pasted {
 fn rows_of(text: Str) -> List<List<Text>> {
   lines = text.lines()
   if not lines.all(line => line.is_blank() or line.bytes.count(byte => byte == '\t') == 1) {
-    return clipboard_text.read(text)
+    return read_cells(text)
   }
 
   lines.map(line => line.split('\t').list().map(cell => unquoted(cell)))
 }
 
-fn unquoted(cell: Str) -> Text { clipboard_text.read(cell).first()?.first() else "" }
+fn unquoted(cell: Str) -> Text { read_cells(cell).first()?.first() else "" }
+
+// The library drops an apostrophe before whatever a spreadsheet might not take for text, as in '+'.
+// So it's never shown one: they're written as ~1 while it reads, and a real ~ as ~0.
+fn read_cells(text: Str) -> List<List<Text>> {
+  rows = clipboard_text.read(text.replace("~", "~0").replace("'", "~1"))
+  rows.map(row => row.map(cell => cell.replace("~1", "'").replace("~0", "~")))
+}
 
 fn problem_with(cells: [Text]) -> Str? {
   if cells.size != 2 {

@@ -69,7 +69,9 @@ const marks: List<Text> = [
   ";",
   "#",
   "’",
+  "~",
   "0",
+  "1",
   "a",
   "\u{1c}",
 ]
@@ -87,16 +89,27 @@ fn Content.text(self) -> Text {
 }
 
 // Without the spreadsheet's quotes, a cell's own opening one would be ambiguous.
-fn Content.as_copied(self) -> Text {
-  if @is_quoted or @has_line_break or @text().starts_with("\"") {
-    "\"{@text().replace("\"", "\"\"")}\""
-  } else {
-    @text()
-  }
+fn Content.has_quotes_added(self) -> Bool {
+  @is_quoted or @has_line_break or @text().starts_with("\"")
 }
+
+fn Content.as_copied(self) -> Text {
+  if @has_quotes_added() { in_quotes(@text()) } else { @text() }
+}
+
+fn in_quotes(cell: Str) -> Text { "\"{cell.replace("\"", "\"\"")}\"" }
 
 test "a cell is read as it was copied, but for spaces at its ends" (rows: Contents) {
   copied = rows.map(((source, target)) => "{source.as_copied()}\t{target.as_copied()}").join("\n")
+  cells = rows.flat_map(((source, target)) => [source, target])
+  has_bare_quote = cells.any(cell => cell.text().has('"') and not cell.has_quotes_added())
+
+  // README.md lists this refusal among the limits.
+  if has_bare_quote and cells.any(cell => cell.has_line_break) {
+    expect described(copied).ends_with("should have two columns, a sentence and its translation.")
+    return
+  }
+
   expect read(copied) == :pairs(rows.map(((source, target)) => PastedPair {
     source: source.text().trim(),
     target: target.text().trim(),
@@ -108,7 +121,7 @@ test "so is a cell that begins with any three marks, however the paste is read" 
   for i in 0..count.pow(3) {
     cell = "{marks[i % count]}{marks[i / count % count]}{marks[i / count / count]}word"
     for last_row in ["Go.\tLos.", "\"Two\nlines\"\tZwei"] {
-      copied = if cell.starts_with("\"") { "\"{cell.replace("\"", "\"\"")}\"" } else { copy cell }
+      copied = if cell.has('"') { in_quotes(cell) } else { copy cell }
       :pairs(pairs) = read("{copied}\t{copied}\n{last_row}") else panic("it was refused")
       expect pairs[0] == PastedPair { source: cell.trim(), target: cell.trim() }
     }
