@@ -1,13 +1,14 @@
 // Cuts a job's text into sentences. The page shows the result as the text is typed, and the server
 // cuts it again when the job is saved.
 import unicode
+import ./blanks
 
 pub data Sentence { text: Text, starts_paragraph: Bool }
 
 // A line break always ends a sentence. With `by_lines`, nothing else does.
 pub fn split(text: Str, by_lines: Bool) -> List<Sentence> {
   // A blank sentence couldn't be translated, or go in the memory.
-  claim every sentence in result { not sentence.text.is_blank() }
+  claim every sentence in result { blanks.has_text(sentence.text) }
 
   var sentences = List<Sentence>()
   for line in unicode.split_where(text, is_line_break) {

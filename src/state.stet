@@ -10,6 +10,7 @@ import server/members
 import server/private_rows { Private }
 import server/saved_state
 import server/store
+import ../share/blanks
 import ../share/languages { Languages }
 import ../share/limits { max_source_length, max_translation_length }
 import ./lending
@@ -59,7 +60,7 @@ pub data Wording { source: SourceText, target: TargetText }
 // it both go by this, so they can't disagree about what's blank.
 pub fn as_target(translation: Str) -> TargetText? {
   spec trimmed = unicode.trim(translation)
-  claim (result is none) == (trimmed.is_blank() or trimmed.char_count() > 3_000)
+  claim (result is none) == (not blanks.has_text(trimmed) or trimmed.char_count() > 3_000)
   claim if result is some(target) { target == trimmed }
 
   TargetText.of(unicode.trim(translation))
