@@ -75,7 +75,7 @@
 - A job's sentences are shown 20 to a page. One bad row stops a whole paste.
 - Each pasted row is one pair, even if a quotation runs over several. Straight quotes around a whole cell may be taken for the spreadsheet's own, and dropped. A paste that has both a quotation that runs on and a line break inside a cell may be refused.
 - A client never has the same pair twice. Repeats are skipped when pairs are pasted or a job is added to the memory, and the pair that's there keeps the lenders that it had, since the client had those words already. A translation that a job has twice makes one pair, with the lenders of both.
-- Text that has only spaces, including zero-width ones such as U+200B, is blank. It's left out when a job is cut into sentences, and doesn't count as a translation. If an earlier release let a job keep such a sentence, or be finished with such a translation, the job is added to the memory without that sentence.
+- Text that has only spaces, including zero-width ones such as U+200B, and control characters, such as U+0000, is blank. It's left out when a job is cut into sentences or a paste into rows, and doesn't count as a translation, a name, a title or a note. If an earlier release let a job keep such a sentence, or be finished with such a translation, the job is added to the memory without that sentence. A pair, a name or a title that one saved like that stays, and is used like any other, but has to be put right before its form will save.
 - After a freelancer has tried one match or several, Undo gives back what they last typed.
 - Translations are saved as they're typed. What hasn't been sent yet waits on the freelancer's device.
 - A reassigned job keeps its translations. A freelancer who is disabled or promoted loses their unfinished jobs, which become unassigned.

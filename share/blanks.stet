@@ -1,6 +1,28 @@
-// What counts as no text at all.
+// What counts as no text at all. `Str.is_blank` isn't enough, since it only knows spaces.
+import calls
 
-// For claims: whether it has a character that's neither a space nor a control character.
+// Whether it has only spaces, including zero-width ones, and control characters.
+pub fn is_blank(text: Str) -> Bool {
+  claim result == not has_text(text)
+
+  for c in text.chars {
+    if not (is_control(c) or c.is_space() or has_no_width(c)) { return false }
+  }
+
+  true
+}
+
+fn is_control(c: Char) -> Bool { c is '\u{0}'..='\u{1f}' | '\u{7f}'..='\u{9f}' }
+
+fn has_no_width(c: Char) -> Bool { c is '\u{200b}'..='\u{200d}' | '\u{2060}' | '\u{feff}' }
+
+// The saved types let a control character by, so that what earlier releases saved still opens. So
+// each mutation has to refuse one itself.
+pub fn refuse_blank(text: Str, message: Literal, field: Literal) {
+  if is_blank(text) { fail calls.invalid(message, field: field) }
+}
+
+// The same for claims, by the characters' numbers.
 pub spec fn has_text(text: Str) -> Bool {
   any n in utf8_chars(text) { not is_blank_char(n) and 0x1f < n and not 0x7f <= n <= 0x9f }
 }

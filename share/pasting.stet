@@ -2,6 +2,7 @@
 // preview, and the server reads the text again when it's saved.
 import unicode
 import extra/data_table/clipboard_text
+import ./blanks { is_blank }
 import ./limits { max_pasted_pairs, max_source_length, max_text_length, max_translation_length }
 
 pub data PastedPair { source: Text, target: Text }
@@ -17,7 +18,7 @@ pub fn read(text: Str) -> Pasted {
   var pairs = List<PastedPair>()
   for i, row in rows_of(text) {
     cells = row.map(cell => Text(unicode.trim(cell)))
-    if cells.all(cell => cell.is_empty()) { continue }
+    if cells.all(cell => is_blank(cell)) { continue }
     if problem_with(cells) is some(problem) { return :problem("Row {i + 1} {problem}.") }
     pairs.push(PastedPair { source: cells[0], target: cells[1] })
   }
@@ -31,7 +32,7 @@ pub fn read(text: Str) -> Pasted {
 // another cell looks just like that. So if each line is a whole row, its cells are read one by one.
 fn rows_of(text: Str) -> List<List<Text>> {
   lines = text.lines()
-  if not lines.all(line => line.is_blank() or line.bytes.count(byte => byte == '\t') == 1) {
+  if not lines.all(line => is_blank(line) or line.bytes.count(byte => byte == '\t') == 1) {
     return read_cells(text)
   }
 
@@ -57,8 +58,8 @@ fn problem_with(cells: [Text]) -> Str? {
   }
 
   (source, target) = (cells[0], cells[1])
-  if source.is_blank() { return "has no sentence" }
-  if target.is_blank() { return "has no translation" }
+  if is_blank(source) { return "has no sentence" }
+  if is_blank(target) { return "has no translation" }
   if source.char_count() > max_source_length { return "has a sentence of over 1,000 characters" }
   if target.char_count() > max_translation_length {
     return "has a translation of over 3,000 characters"

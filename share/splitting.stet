@@ -16,7 +16,7 @@ pub fn split(text: Str, by_lines: Bool) -> List<Sentence> {
     if paragraph.is_empty() { continue }
     parts: List<Text> = if by_lines { [Text(paragraph)] } else { split_paragraph(paragraph) }
     for i, part in parts {
-      if part.is_blank() { continue }  // Trimming leaves a zero-width space.
+      if blanks.is_blank(part) { continue }  // Trimming only takes off ordinary spaces.
       sentences.push(Sentence { text: part, starts_paragraph: i == 0 })
     }
   }

@@ -3,6 +3,7 @@ import calls { Edit, Seen }
 import fields
 import unicode
 import server/backend { Staff, Tx }
+import ../share/blanks { refuse_blank }
 import ./consent
 import ./fills
 import ./lending
@@ -74,7 +75,7 @@ export mutation add(_: Staff, edit db: State, edit tx: Tx, name: ClientName) -> 
   }
 
   id = tx.new_id()
-  check_name_is_free(db, id, name)
+  check_name(db, id, name)
   db.clients.insert(id, Client { name, terms: state.no_sharing })
   id
 }
@@ -102,7 +103,7 @@ export mutation update(_: Staff, edit db: State, id: Text, change: Edit<Details>
   details = change.over(Details(find(db, id)))
   Details { name, allows_reuse, competitors } = details
   competitor_ids = competitors.map(it => it.id)
-  check_name_is_free(db, id, name)
+  check_name(db, id, name)
   check_competitors(db, id, competitor_ids)
   db.clients.put(id, Client { name, terms: Terms { allows_reuse, competitor_ids } })
   fills.withdraw_forbidden(edit db)
@@ -134,7 +135,8 @@ pub fn names_of(db: State, ids: [Text]) -> List<Text> {
   ids.map(id => name_of(db, id)).sorted_by(name => unicode.name_key(name))
 }
 
-fn check_name_is_free(db: State, id: Str, name: Str) {
+fn check_name(db: State, id: Str, name: Str) {
+  refuse_blank(name, "Enter a name.", field: "name")
   (holder_id, holder) = db.clients.find(it => it.name, unicode.name_key(name)) else return
   if holder_id != id {
     fail calls.invalid("{holder.name} is already a client.", field: "name")

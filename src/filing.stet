@@ -1,5 +1,6 @@
 // The pairs that a finished job adds to the memory.
 import server/private_rows { Private }
+import ../share/blanks
 import ./lending
 import ./state { Job, Pair, Sentence, SourceText, Wording }
 
@@ -20,12 +21,15 @@ pub spec fn opened(sentence: Sentence) -> Translated {
   }
 }
 
-// Earlier releases took a zero-width space for a sentence or a translation. Those make no pair.
+// Earlier releases took a zero-width space or a control character for a sentence or a translation.
+// Those make no pair.
 pub fn Translated.wording(self) -> Wording? {
   spec target = state.as_target(@translation)
-  claim (result is none) == (SourceText.of(@source) is none or target is none)
+  claim (result is none)
+    == (not blanks.has_text(@source) or SourceText.of(@source) is none or target is none)
   claim if result is some(wording) { wording.source == @source and target == wording.target }
 
+  if blanks.is_blank(@source) { return none }
   Wording { source: try SourceText.of(@source), target: try state.as_target(@translation) }
 }
 

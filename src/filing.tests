@@ -25,6 +25,8 @@ test "a job that an earlier release finished is filed without its blank sentence
     Translated { source: "\u{200b}", translation: "Nichts.", lender_ids: [] },
     Translated { source: "Stop.", translation: " Halt.\n", lender_ids: ["alder"] },
     Translated { source: "Go.", translation: "\u{200b}", lender_ids: [] },
+    Translated { source: "\u{1a}", translation: "Nichts.", lender_ids: [] },
+    Translated { source: "Wait.", translation: "\u{0}", lender_ids: [] },
   ]
 
   expect pairs_from(cedars_job(), sentences) == [cedars_pair("Stop.", "Halt.", ["alder"])]
@@ -73,7 +75,7 @@ test "whatever job can be finished can be added to the memory, with all of its s
       translate(agency.jonas, number, position, text_of(translation))
     }
 
-    if text_of(translation).is_blank() {
+    if translation.all(it => it is not :word | :stop | :wide_stop | :soft_hyphen) {
       expect finish_job(agency.jonas, number) fails e
         and e.message == "Sentence 1 has no translation yet."
       return

@@ -1,7 +1,6 @@
 // The end of a job. Its freelancer marks it finished, and a manager sends it back, or downloads and
 // files it.
 import calls { Seen }
-import unicode
 import server/backend { Staff, Tx, User }
 import ./access
 import ./assignments
@@ -160,7 +159,8 @@ export query translated_text(manager: Staff, db: State, number: Int) -> Text {
       text.add(if sentence.starts_paragraph { "\n\n" } else { space })
     }
 
-    text.add(unicode.trim(access.read_as_manager(manager, sentence.translation).text))
+    // An earlier release may have let the job be finished with a blank one.
+    text.add(state.as_target(access.read_as_manager(manager, sentence.translation).text) else "")
   }
 
   "{text}\n"

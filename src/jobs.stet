@@ -4,6 +4,7 @@ import fields
 import time
 import server/backend { Staff }
 import server/private_rows { Private }
+import ../share/blanks { refuse_blank }
 import ../share/languages { Languages }
 import ../share/limits { max_sentences, max_source_length, max_text_length }
 import ../share/splitting
@@ -33,12 +34,14 @@ export mutation create(_: Staff, edit db: State, order: Order) -> Int {
   // Each of its sentences is one that the memory could keep.
   claim every key: (Int, Int) {
     if succeeds and (old db).sentences.row(key) is none and db.sentences.row(key) is some(added) {
-      SourceText.of(state.inside(added.source)) is not none
+      blanks.has_text(state.inside(added.source))
+        and SourceText.of(state.inside(added.source)) is not none
     }
   }
 
   Order { client_id, languages, brief, text, by_lines } = order
   _ = clients.find(db, client_id)
+  refuse_blank(brief.title, "Enter a title.", field: "brief.title")
   sentences = splitting.split(text, by_lines)
   check_sentences(sentences)
 
@@ -131,6 +134,7 @@ pub fn Summary.new(db: State, number: Int, job: Job) -> Summary {
 export mutation update_brief(_: Staff, edit db: State, number: Int, change: Edit<Brief>) -> Brief {
   job = find(db, number)
   brief = change.over(job.brief)
+  refuse_blank(brief.title, "Enter a title.", field: "title")
   db.jobs.put(number, Job { ..job, brief })
   brief
 }

@@ -6,6 +6,7 @@ import unicode
 import extra/data_table { Query, ServerPage }
 import server/backend { Staff, Tx }
 import server/private_rows { Private }
+import ../share/blanks { refuse_blank }
 import ../share/languages { Languages }
 import ../share/limits { max_text_length }
 import ../share/pasting
@@ -76,7 +77,7 @@ export mutation add(manager: Staff, edit db: State, edit tx: Tx, typed: Entry) {
   claim adds_only_for(typed.client_id, old db, db)
 
   entry = typed.trimmed()
-  check_is_new(manager, db, entry)
+  check_can_add(manager, db, entry)
   db.pairs.insert(tx.new_id(), entry.to_pair())
 }
 
@@ -125,7 +126,7 @@ export mutation update(manager: Staff, edit db: State, id: Text, change: Edit<En
   saved = Entry(manager, pair)
   entry = change.over(saved).trimmed()
   if entry != saved {
-    check_is_new(manager, db, entry)
+    check_can_add(manager, db, entry)
     db.pairs.put(id, entry.to_pair(pair.lender_ids))
     fills.withdraw(edit db.fills, id)
     if entry.client_id != saved.client_id {
@@ -211,7 +212,9 @@ proof fn new_pair_adds_its_words(earlier: State, db: State, id: Str, added: Pair
   }
 }
 
-fn check_is_new(manager: Staff, db: State, entry: Entry) {
+fn check_can_add(manager: Staff, db: State, entry: Entry) {
+  refuse_blank(entry.source, "Enter a sentence.", field: "source")
+  refuse_blank(entry.target, "Enter a translation.", field: "target")
   client = clients.find(db, entry.client_id)
   for row in db.pairs.all_with_key(it => it.client, entry.client_id) {
     if Entry(manager, row.value()) == entry {

@@ -63,7 +63,8 @@ pub fn as_target(translation: Str) -> TargetText? {
   claim (result is none) == (not blanks.has_text(trimmed) or trimmed.char_count() > 3_000)
   claim if result is some(target) { target == trimmed }
 
-  TargetText.of(unicode.trim(translation))
+  kept = unicode.trim(translation)
+  if blanks.is_blank(kept) { none } else { TargetText.of(kept) }
 }
 
 // A sentence and its translation. The wording's owner is the client that it was translated for.

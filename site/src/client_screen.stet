@@ -8,6 +8,7 @@ import text_search
 import widgets/combobox { MultiSelect, Option }
 import widgets/dialog
 import widgets/toasts
+import ../../share/blanks { is_blank }
 import ../../src/clients { Competitor, Details, ListedClient, ShownClient }
 import ./layout { Field, Shell }
 import ./reverse_dialog { ReverseDialog }
@@ -60,7 +61,7 @@ view TermsForm(client: ShownClient, others: List<ListedClient>) {
     edits={edit @draft}
     key={client.id}
     on.submit={
-      @was_refused = not @search.is_blank()
+      @was_refused = not is_blank(@search)
       if @was_refused { return Window.focus("competitors") }
       await Server.clients.update(client.id, form)
       @known = @draft.competitors.value() else []
@@ -92,9 +93,16 @@ view TermsForm(client: ShownClient, others: List<ListedClient>) {
   </form>
 }
 
-view CompetitorPicker(edit competitors: Draft<List<Competitor>>, others: List<ListedClient>, search: Text, was_refused: Bool, on.search: Text) {
+view CompetitorPicker(
+  edit competitors: Draft<List<Competitor>>,
+  others: List<ListedClient>,
+  search: Text,
+  was_refused: Bool,
+  on.search: Text,
+) {
   live options = others.map(other => Option { value: other.id, label: other.name })
-  live chosen = (@competitors.value() else []).map(it => Option { value: it.id, label: name_of(it, others) })
+  live chosen =
+    (@competitors.value() else []).map(it => Option { value: it.id, label: name_of(it, others) })
 
   <div class="stack tight" form-part={edit @competitors}>
     <label for="competitors">"Competitors who must never benefit"</label>
@@ -109,7 +117,9 @@ view CompetitorPicker(edit competitors: Draft<List<Competitor>>, others: List<Li
       on.change={@competitors.set(value.map(option => Competitor { id: option.value }))}
     />
     if was_refused {
-      <small id="unpicked" class="field-error" role="alert">"Pick this name from the list, or clear it."</small>
+      <small id="unpicked" class="field-error" role="alert">
+        "Pick this name from the list, or clear it."
+      </small>
     }
     <small class="muted">"To name one that isn't a client yet, add it under Clients first."</small>
   </div>

@@ -4,6 +4,7 @@ import editing { Draft }
 import icons { Icon }
 import router
 import widgets/dialog
+import ../../share/blanks { is_blank }
 import ../../src/jobs { Standing, Summary }
 import ../../src/quotes { Tally }
 import ../../src/suggestions { Suggestions }
@@ -61,7 +62,7 @@ view QuoteGroup(label: Str, tally: Tally) {
 }
 
 view WrittenTranslation(row: Row, job: Summary) {
-  if row.translation.text.is_blank() {
+  if is_blank(row.translation.text) {
     <p class="translation muted">"Not translated yet"</p>
   } else {
     <p class="translation" dir="auto" lang={job.languages.target.code}>{row.translation.text}</p>

@@ -1,6 +1,7 @@
 // What several screens show of a job.
 import editing { Draft }
 import locale
+import ../../share/blanks { is_blank }
 import ../../src/jobs { Brief, Status, Summary }
 import ./layout { Field }
 
@@ -77,10 +78,10 @@ pub view Progress(job: Summary) {
 }
 
 pub view Instructions(job: Summary) {
-  if not job.brief.instructions.is_blank() {
+  if not is_blank(job.brief.instructions) {
     <p class="instructions"><strong>"Instructions: "</strong> {job.brief.instructions}</p>
   }
-  if not job.feedback.is_blank() {
+  if not is_blank(job.feedback) {
     <p class="instructions feedback"><strong>"Sent back: "</strong> {job.feedback}</p>
   }
 }

@@ -1,5 +1,6 @@
 // A freelancer's list of their jobs.
 import locale
+import ../../share/blanks { is_blank }
 import ../../src/jobs { Summary }
 import ./job_parts { JobFacts, Progress }
 
@@ -36,7 +37,7 @@ view JobCard(job: Summary) {
     <JobFacts job={job}/>
     <div class="row">
       <Progress job={job}/>
-      if not job.feedback.is_blank() { <span class="badge warning end">"Sent back"</span> }
+      if not is_blank(job.feedback) { <span class="badge warning end">"Sent back"</span> }
     </div>
   </li>
 }

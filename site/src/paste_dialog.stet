@@ -2,6 +2,7 @@
 import editing { Draft }
 import widgets/dialog
 import widgets/toasts
+import ../../share/blanks { is_blank }
 import ../../share/languages { usual_languages }
 import ../../share/pasting
 import ../../src/clients { ListedClient }
@@ -37,7 +38,7 @@ pub view PasteDialog(clients: List<ListedClient>, on.close) {
           </small>
         </label>
       </div>
-      if not @draft.rows.text().is_blank() { <Preview rows={@draft.rows.text()}/> }
+      if not is_blank(@draft.rows.text()) { <Preview rows={@draft.rows.text()}/> }
       <footer>
         <button type="button" on.click={on.close()}>"Cancel"</button>
         <button class="primary">"Add to memory"</button>

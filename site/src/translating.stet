@@ -3,6 +3,7 @@ import calls
 import typing
 import widgets/shortcuts { Command }
 import widgets/toasts
+import ../../share/blanks { is_blank }
 import ../../src/fills { SeenFill }
 import ../../src/jobs { Summary }
 import ../../src/suggestions { Suggestions }
@@ -67,7 +68,7 @@ pub view TranslationRow(
   fn replace_with(replacement: Text) {
     // Someone who tries one match after another wants their own words back, and not the last match.
     is_trying_another = @replaced is not none and @text == @last_replacement
-    if not is_trying_another and not @text.is_blank() and @text != replacement {
+    if not is_trying_another and not is_blank(@text) and @text != replacement {
       @replaced = copy @text
     }
 

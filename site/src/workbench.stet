@@ -72,7 +72,9 @@ pub view Workbench(sheet: Sheet, suggestions: List<Suggestions>) {
 
   // Another page or screen that's on its way would take the field from under their fingers.
   fn stay_on_page() {
-    if @asked_page != @page or router.url != router.shown_url() { router.replace(page_address(@job.number, @page)) }
+    if @asked_page != @page or router.url != router.shown_url() {
+      router.replace(page_address(@job.number, @page))
+    }
   }
 
   fn show_gap(gap: Gap) {
