@@ -103,6 +103,26 @@ test "a translation or a fill on a late page is typed into as it is within a pag
   })
 }
 
+test "the shortcut checks the fills on both sides of a page that's late" with test_tabs {
+  play(() => {
+    agency = open_agency()
+    for number in 20..=22 {
+      add_pair(agency.mia, agency.alder, "Step {number}.", "Schritt.")
+    }
+
+    tab = open_job(agency, 25)
+    tab.click("Fill known sentences")
+    tab.set_network(:offline)
+    tab.press_in(field(20), "ctrl+enter")
+    tab.press("ctrl+enter")
+    tab.set_network(:ok)
+    wait(20s)
+    rows = [1, 2].flat_map(page => agency.mia.send(Server.work.sheet(1, page)).rows)
+    expect rows.filter(row => row.is_to_check).map(row => row.source) == ["Step 22."]
+    expect tab.is_focused(field(22))
+  })
+}
+
 test "typing two pages on from the last that came doesn't overwrite a translation unasked"
     with test_tabs {
   play(() => {
