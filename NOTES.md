@@ -1,7 +1,7 @@
 # Notes
 
 ## Open questions
-- Should moving a reversed pair to another client also give that client a say in its original? The ticket doesn't mention moves. For now it doesn't, since a move only reaches what came of a pair. So to correct a wrong client, move the original too.
+- None.
 
 ## Rules that must always hold
 ### Who may do what
@@ -49,7 +49,7 @@
 - Nothing refers to a client who has been deleted.
 
 ### Size
-- A job opens and saves when it may draw on 300,000 pairs of up to 90 words, even if they all resemble one of its sentences.
+- A job opens and saves when it may draw on 300,000 pairs of up to 90 words, even if they all resemble one of its sentences. README.md's limits give the one known exception, which stays as built.
 - Filling or counting 2,000 sentences against 300,000 pairs takes under ten seconds.
 - One press of "Add reversed pairs" takes under ten seconds, even for a client with 300,000 pairs.
 - Whatever is within the limits that we state is accepted, in any script, and a refusal for size names the limit.
@@ -63,7 +63,7 @@
 - A new client shares nothing until its terms are saved. A competitor has to be a client, so add one that isn't yet. No two clients have the same name, whatever its case.
 - A client can't be deleted while it has pairs or jobs, has lent to one, or is named as a competitor. A match that a freelancer has been shown counts as lent until that job is added to the memory or deleted.
 - A match is in the same two languages as the job, in the same direction.
-- Case and punctuation don't count as changes, but accents and symbols such as €, % and ‰ do. Each Chinese or Japanese character counts as a word.
+- Case and punctuation don't count as changes, but accents and symbols such as €, % and ‰ do. Each Chinese or Japanese character counts as a word. A hyphen, an apostrophe, a point, a comma or a colon with no space on either side joins two words into one, so "5-10" is one word and "5–10" is two.
 - Case is the same in every language, and ß is the same as ss, so that "STRASSE" is "Straße" in capitals.
 - A hyphen, an en dash or a minus directly before a number is its sign, and the three are the same sign. The number may begin with a currency symbol, as in "-US$40" or "-€ 40", or with a leading point, and may be in any script's digits, or a fraction such as ½. A point directly before a digit is a leading point, unless it directly follows another point. Each is part of its number's word, and is marked with it, so ".5", "0.5" and "5" are three different words.
 - A wide or a non-breaking hyphen is a hyphen, and a wide or an Arabic point or percent sign is the plain one. Characters that can't be seen, such as a soft hyphen, don't count.
@@ -73,10 +73,10 @@
 - A manager who opens a job sees the same matches as its freelancer, and sees them after it's finished too.
 - A line break always ends a sentence. Unless "Each line is one sentence" is ticked, so does a Chinese or Japanese stop, and any other that has a space after it, isn't followed by a small letter, and doesn't follow an initial or a common abbreviation. A no-break space alone isn't enough. Closing quotes and brackets stay with their sentence, and a straight quote after a stop is taken for a closing one.
 - A job's sentences are shown 20 to a page. One bad row stops a whole paste.
-- Each pasted row is one pair, even if a quotation runs over several. Straight quotes around a whole cell may be taken for the spreadsheet's own, and dropped. A paste that has both a quotation that runs on and a line break inside a cell may be refused.
+- Each pasted row is one pair, even if a quotation runs over several. Straight quotes around a whole cell may be taken for the spreadsheet's own, and dropped. A paste may be refused if one cell has a line break, and another has straight double quotes with none of the spreadsheet's around it.
 - A client never has the same pair twice. Repeats are skipped when pairs are pasted or a job is added to the memory, and the pair that's there keeps the lenders that it had, since the client had those words already. A translation that a job has twice makes one pair, with the lenders of both.
 - Text that has only spaces, including zero-width ones such as U+200B, and control characters, such as U+0000, is blank. It's left out when a job is cut into sentences or a paste into rows, and doesn't count as a translation, a name, a title or a note. If an earlier release let a job keep such a sentence, or be finished with such a translation, the job is added to the memory without that sentence. A pair, a name or a title that one saved like that stays, and is used like any other, but has to be put right before its form will save.
-- After a freelancer has tried one match or several, Undo gives back what they last typed.
+- After a freelancer has tried one match or several, Undo gives back what they last typed. It's offered for ten seconds, and after that the match counts as what they typed.
 - Translations are saved as they're typed. What hasn't been sent yet waits on the freelancer's device.
 - A reassigned job keeps its translations. A freelancer who is disabled or promoted loses their unfinished jobs, which become unassigned.
 - Once a job is finished, its freelancer keeps its title and details, but not its text. A manager can send it back until it has been added to the memory. Deleting a job leaves its pairs there.

@@ -6,21 +6,44 @@ A translation agency's memory. A manager enters past translations and each clien
 
 Open http://127.0.0.1:8081 and sign in with those. Everyone else joins by an invitation from the People screen, and `stet run` prints the mail that has their link. The server starts with no settings too, but nobody can sign in until it has had those two once. Admins can demote or disable each other.
 
-`stet test` runs the tests, and `stet prove` the proofs. They need Node 22.15 or later, one test of the layout needs Chromium, and `stet test --scripts` needs Python 3 too. slow/huge_memory.py is run by hand, as its top says. test/play.sh starts Chromium through support/chromium.sh, whose top says why. NOTES.md has the rules.
+`stet test` runs the tests, and `stet prove` the proofs. They need Node 22.15 or later, the tests of the terms form and one of the layout need Chromium, and `stet test --scripts` needs Python 3 too. slow/huge_memory.py is run by hand, as its top says. test/play.sh starts Chromium through support/chromium.sh, whose top says why. NOTES.md has the rules.
 
 ## Limits
+### Size and time
 - A sentence has up to 1,000 characters, and a translation 3,000.
 - A paste has up to 5,000 pairs, and a job up to 2,000 sentences. Each has up to 2,500,000 characters in all, in any script, counting tabs, spaces and line breaks. A longer one saves nothing.
 - One press of "Add reversed pairs" adds up to 5,000. A pair whose translation has over 1,000 characters can't be reversed.
-- A dash directly before a number is read as its sign, so a list item that's typed as "-5 screws" reads as minus 5. Type "- 5 screws" instead.
-- "-USD 40" has the same words as "USD 40", and "Maße" the same as "Masse". In Turkish, "İlk" and "ilk", or "IŞIK" and "ışık", count as a change.
-- In these cases the app can't trace a client's words, so its competitor may be shown them:
-  - A copy of a match was put in another sentence and reworded before it was saved, or was taken from another job. The same goes for one that's copied from an earlier freelancer's translation, once the match has gone.
-  - A translation was saved before the app recorded which pairs it was written beside. It keeps its lenders, but gains none when such a pair is moved. Nor is there a record of the matches that were shown before then.
-  - A pair is deleted and entered again under another client. That's a new pair, and what was written from the old one doesn't follow it. Correct the pair's client instead.
-  - A pair's reverse is typed or pasted by hand. That's a new pair too, with no lenders, and reversing leaves it as it is.
 - Moving a pair saves again all that was written from it, and is refused if that comes to over 256 MB. That's roughly 30,000 translations of 3,000 characters, or ten times as many ordinary ones.
-- A job's matches and saves take longer as the memory grows, and fail once one takes 30 seconds. See Size, below.
+- A job's matches and saves take longer as the memory grows. Any call fails at 30 seconds, and a change that takes over 10 can be dropped when others are waiting. So with 300,000 pairs of 90 Russian words, a freelancer got no matches and couldn't save, though 150,000 worked. See Size, below.
+
+### Where a client's words can reach its competitor
+The app can't trace them in these cases:
+- A copy of a match was put in another sentence and reworded before it was saved, even by one word, or was taken from another job. The same goes for one that's copied from an earlier freelancer's translation, once the match has gone.
+- A translation was saved before the app recorded which pairs it was written beside. It keeps its lenders, but gains none when such a pair is moved. Nor is there a record of the matches that were shown before then.
+- A pair is deleted and entered again under another client. That's a new pair, and what was written from the old one doesn't follow it. Correct the pair's client instead.
+- A pair's reverse is typed or pasted by hand. That's a new pair too, with no lenders, and reversing leaves it as it is. Delete it, and use "Add reversed pairs".
+
+These need a manager's care:
+- Two clients' names can look the same, as with a double or a no-break space, and naming one as a competitor doesn't bar the other. Look for a client before adding it.
+- "Choose a freelancer" shows no addresses, so invite two people who have one name under names that differ.
+- Its warning about competitors misses a job that's sent back, and a freelancer who was shown the competitor's matches in a third client's job. Look at their other jobs first.
+
+### Putting a mistake right
+- **A wrong client, after reversing.** Moving a reversed pair leaves its original as it is, so the new client's competitors are still shown the original. Instead, move the original, which is the older of the two and further down the Memory screen. Then delete the reverse, and press "Add reversed pairs" for the right client. If the reverse is moved too, the wrong client keeps a say in it, which can keep it from the right client's own jobs.
+- If the move is refused because the right client already has that pair, delete the wrong client's pair and its reverse too. What was written from them isn't put on the right client's terms.
+- **A paste under the wrong client** is lent on that client's terms at once, and its pairs can only be moved one at a time. Turn off that client's reuse until they are, which keeps them from all jobs but its own. Deleting them is quicker, a page at a time, but loses track of what was written from them.
+- **A wrong translation, after reversing.** Correct both pairs. Otherwise reversing back adds the mistake again, and the sentence is no longer filled because its matches disagree.
+- A pair that's ticked and then corrected can't be deleted until it's unticked and ticked again.
+- A pair that an earlier release saved with a dropped apostrophe, or with only a control character on one side, stays in use until it's corrected or deleted.
+
+### Text and matches
+- A paste is refused, as if a row didn't have two columns, when one cell has a line break and another has a straight double quote that the spreadsheet left as it was. Paste those rows separately.
+- German is cut into sentences after an ordinal or "Abs.", as in "am 3. Mai". The preview shows that. Put each sentence on a line, and tick "Each line is one sentence".
+- A dash directly before a number is read as its sign, so a list item that's typed as "-5 screws" reads as minus 5. Type "- 5 screws" instead.
+- Some different amounts are called "Same words, not exact", with nothing marked: 5′ and 5″, "5 mW" and "5 MW", "(40)" or "40-" and "40", and "-USD 40" and "USD 40". So are "Maße" and "Masse". They never fill, so read such a match before using it.
+- Punctuation with no space beside it can count as a change, and cost a short sentence its match, as between "5-10" and "5–10", or "Stop,then" and "Stop, then". Type the job as the memory has it. In Turkish, "İlk" and "ilk", or "IŞIK" and "ışık", count as a change too.
+- Undo lasts ten seconds. If a freelancer tries a second match after that, it gives back the first match, so they should copy their own words first.
+- A sentence whose fill was withdrawn keeps that fill's lenders, even if someone who never saw it translates it. So its own client's jobs may not get the new pair. If it owes them nothing, delete the pair and type it in again.
 
 ## What's proved
 A pair's *lenders* are the clients whose matches it was written beside. A job *may use* a pair that's in its languages, unless the pair's client or one of its lenders forbids that. src/consent.stet says so for the proofs, and shares no code with the server's own test.
@@ -32,8 +55,8 @@ These gaps apply to all the rules below:
 - They're about the server, and not the page. They take Stet's store and sign-in on trust.
 
 ### Terms and access
-- **Terms are saved as the manager gave them,** and a new client shares nothing (`clients.update`, `clients.add`).
-- **A typed or pasted pair only goes to the client that she chose** (`memory.add`, `memory.add_batch`). That its text is kept as she gave it is only tested, and so is the client of a new job or a corrected pair.
+- **Terms are saved as the manager's page sent them,** and a new client shares nothing (`clients.update`, `clients.add`). That the page sends what its form shows is only tested.
+- **A typed or pasted pair only goes to the client that her page sent** (`memory.add`, `memory.add_batch`). That its text is kept as she gave it is only tested, and so is the client of a new job or a corrected pair.
 - **A freelancer gets a job's text and matches only for their own unfinished job** (`work.matches`, `work.sheet`). Only managers and admins get more (`access.is_manager`).
 
 ### Matches
@@ -53,7 +76,8 @@ These gaps apply to all the rules below:
 - **No change of terms leaves a match to check that its job may not use** (`clients.update`). The same is checked on every change, and not proved, when a pair is corrected, moved or deleted.
 
 ### Adding to the memory
-- **A job that can be finished can be added to the memory** (`jobs.create`, `handover.finish`, `handover.file`). It's refused only if it isn't finished, or has changed since the manager saw it. Each of its sentences is then in the memory, and making the pairs can't panic. That the store has room to save them is only tested.
+- **No sentence of a new job is blank, and no job is finished with a blank translation** (`jobs.create`, `handover.finish`, share/blanks.stet). Blank means only spaces and control characters. That a typed or pasted pair, a name or a title is refused for it is only tested.
+- **A job that can be finished can be added to the memory** (`jobs.create`, `handover.finish`, `handover.file`). It's refused only if it isn't finished, or has changed since the manager saw it. Each of its sentences is then in the memory, but for blank ones from an earlier release, and making the pairs can't panic. That the store has room to save them is only tested.
 - **A pair that a job adds keeps its sentence's lenders** (`handover.file`). If the job has that very pair twice, it keeps those of both. If the client already had the pair, that one keeps just the lenders that it had.
 - **Reversing changes no pair that's there, and never gives a client the same pair twice** (`reversing.add`). Each new pair is one of the chosen client's in the chosen direction, with its languages and its two texts swapped.
 - **If a press says that none is left, every pair that's short enough has its reverse** (`reversing.add`). That it adds at most 5,000, oldest first, and that its four numbers are otherwise right, are only tested.
@@ -86,7 +110,9 @@ The compiler also checks that only three functions in src/access.stet can unlock
 - Correcting the words of a pair or its reverse, or deleting it, leaves the other as it is.
 - The figures in a quote. The model checks each group's sentences, and src/quotes.tests their words.
 - A number's sign and leading point count as part of its word, and are marked with it.
-- Where a job's text is cut into sentences, and a paste into pairs.
+- Where a job's text is cut into sentences, and a paste into pairs, and that each cell is kept as it was copied.
+- The terms form and "Add a pair" save what they show, and two managers' competitors are both kept (src/terms_form.tests, src/pair_form.tests).
+- Each key is saved in the sentence that the freelancer has moved to, through page turns, delays and outages (src/page_turns.tests).
 - Someone who can no longer take jobs loses their unfinished ones.
 - The limits on size. test/size_limits.py sends the built server the largest paste and job, in characters of every width, and then longer ones. It also reverses 5,000 of the longest pairs.
 - No other call tells a freelancer of a forbidden pair or of another's job, and every manager's call refuses them.
@@ -103,7 +129,7 @@ A page of matches and a save each read every pair once, and keep only the closes
 | The same with 90 words | 7 s | 2 s |
 | 300,000 unrelated pairs of 25 to 90 words in Russian | 5 s | 5 s |
 
-Those times grow in step with the memory. A call is stopped at 30 seconds, which by those figures would take about 10 million unrelated pairs in English, or 1.3 million in the worst case here. Once a page takes over 8 seconds, an open screen may say that it's out of date. Pairs that the job may not use add about 20 ms for 200,000. A page of sentences of 1,000 Chinese characters takes a second against 200 such pairs.
+Those times grow in step with the memory. A save that takes over 10 seconds can be dropped when other changes are waiting, which by those figures would take about 5 million unrelated pairs in English, or 600,000 in Russian, and under 200,000 if those all have 90 words. Any call is stopped at 30 seconds. Once a page takes over 8 seconds, an open screen may say that it's out of date. Pairs that the job may not use add about 20 ms for 200,000. A page of sentences of 1,000 Chinese characters takes a second against 200 such pairs.
 
 A fill and a count only read the pairs that have the job's very sentences. For 2,000 sentences against 300,000 pairs, each takes under 0.1 s (slow/huge_memory.py). With sentences and translations of the greatest length, a fill takes 1.5 s and a count 0.2 s. The slowest fill that was measured took 6 s, with 1,000 filled matches and 1,000 typed translations that all had the same words. The index for this adds about 10 ms to a paste of 5,000 pairs.
 

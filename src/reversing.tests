@@ -4,10 +4,11 @@ import test_tabs { BrowserTab, css }
 import extra/data_table { Query }
 import server/scenarios { becomes_true, kill, start, wait }
 import ../share/languages { usual_languages }
-import ./agency { Agency, oel, oil, open_valve_agency, red, rot }
+import ./agency { Agency, oel, oil, open_sharing_agency, open_valve_agency, red, rot }
+import ./clients { set_terms }
 import ./fills { fill, marked }
 import ./main { play }
-import ./memory { Batch, Entry, ShownPair, add_pair, all_pairs, correcting }
+import ./memory { Batch, Entry, ShownPair, add_pair, all_pairs, correcting, moving }
 import ./quotes { counted }
 import ./work { look }
 
@@ -136,6 +137,24 @@ test "correcting or deleting a pair leaves its reverse alone, until the next pre
 
     expect reverse_pairs(agency, agency.birch, changed) == (1, 0, 0, 0)
     expect pairs_in(agency, other).count(pair => pair.entry.client_id == agency.birch) == 3
+  })
+}
+
+test "a wrong client is put right after reversing, as README.md says" {
+  play(() => {
+    agency = open_sharing_agency()
+    add_pair(agency.mia, agency.birch, red, rot)
+    _ = reverse_pairs(agency, agency.birch)
+    (original, reversed) = (pairs_in(agency, usual_languages), pairs_in(agency, from_german))
+    _ = agency.mia.send(moving(original[0], agency.alder))
+    agency.mia.send(Server.memory.delete(Seen.of(reversed)))
+    expect reverse_pairs(agency, agency.alder) == (1, 0, 0, 0)
+
+    // Alder's competitor gets neither pair, and the wrong client has no say in either.
+    set_terms(agency.mia, agency.birch, allows_reuse: false)
+    (text, languages, target) = each((red, usual_languages, rot), (rot, from_german, red))
+    expect agency.shown_targets(agency.give_job(agency.cedar, text, languages)).is_empty()
+    expect agency.shown_targets(agency.give_job(agency.alder, text, languages)) == [target]
   })
 }
 
