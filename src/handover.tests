@@ -2,6 +2,7 @@ import tasks
 import test_tabs { css }
 import time
 import server/scenarios { TestClient, becomes_true, wait }
+import ../share/languages { Language, Languages }
 import ./agency { Agency, open_agency }
 import ./assignments { assign_job }
 import ./jobs { add_job, standing, summary }
@@ -159,6 +160,22 @@ test "a manager downloads a finished translation, in the source's paragraphs" wi
     tab.click("Download")
     expect tab.downloads().map(file => (file.name, file.text()))
       == [("Manual (German).txt", "Sicherheit\n\nHalt. Los.\n")]
+  })
+}
+
+test "a download has no space between Japanese sentences, but has one between Korean ones" {
+  (target, translations, download) = each(
+    (Language.japanese, ["安全", "止まれ。", "進め。"], "安全\n\n止まれ。進め。\n"),
+    (Language.korean, ["안전", "멈춰.", "가."], "안전\n\n멈춰. 가.\n"),
+  )
+
+  play(() => {
+    agency = open_agency()
+    languages = Languages { source: :english, target }
+    number = agency.give_job(agency.alder, "Safety\nStop. Go.", languages)
+    for position, text in translations { translate(agency.jonas, number, position, text) }
+    finish_job(agency.jonas, number)
+    expect agency.mia.send(Server.handover.translated_text(number)) == download
   })
 }
 

@@ -2,10 +2,11 @@ import test_tabs { BrowserTab, css, role }
 import server/scenarios { TestClient, kill, start, wait }
 import ../share/languages { usual_languages }
 import ./account { signed_in }
-import ./agency { open_sharing_agency }
+import ./agency { blau, blue, open_sharing_agency, red, rot }
 import ./clients { add_private_client, delete_client }
 import ./fills { fill, marked }
 import ./main { play }
+import ./people { invited }
 import ./quotes { counted }
 
 with scenarios
@@ -115,6 +116,22 @@ test "a pair that has been corrected isn't deleted from a screen that's behind" 
     expect mia.send(Server.memory.delete(Seen.of(as_it_was))) fails e
       and e.code == "changed_elsewhere"
     expect all_pairs(mia).size == 1
+  })
+}
+
+test "a pair that someone else has deleted can be deleted again, but not corrected" {
+  play(() => {
+    (agency, (noor, _)) = (open_sharing_agency(), invited("noor", :manager))
+    add_pair(agency.mia, agency.birch, red, rot)
+    add_pair(agency.mia, agency.birch, blue, blau)
+    both = all_pairs(agency.mia)
+    noor.send(Server.memory.delete(Seen.of(List.filled(1, both[0]))))
+    agency.mia.send(Server.memory.delete(Seen.of(both)))
+    expect all_pairs(agency.mia).is_empty()
+    for pair in both {
+      expect agency.mia.send(correcting(pair, "Zu.")) fails e
+        and e.message == "That pair has been deleted."
+    }
   })
 }
 
@@ -259,5 +276,45 @@ test "a pair's two languages have to differ" with test_tabs {
     tab.click("Add to memory")
     expect tab.has_text(css("dialog"), "Choose two different languages.")
       and all_pairs(mia).is_empty()
+  })
+}
+
+// ## Whether a client already has a pair
+
+test "a paste skips only what that client has in those languages, with the very same text" {
+  play(() => {
+    agency = open_sharing_agency()
+    add_pair(agency.mia, agency.birch, red, rot)
+    in_small_letters = "close the red valve first.\t{rot}"
+    rows = "{red}\t{rot}\n{in_small_letters}\n{red}\t{rot.replace(".", "!")}\n{in_small_letters}"
+    for (client_id, languages, added, skipped) in [
+      (agency.birch, usual_languages, 2, 2),
+      (agency.cedar, usual_languages, 3, 1),
+      (agency.birch, Languages { source: :english, target: :french }, 3, 1),
+    ] {
+      expect agency.mia.send(Server.memory.add_batch(Batch { client_id, languages, rows }))
+        == BatchOutcome { added, skipped }
+    }
+  })
+}
+
+test "a correction or a move can't give a client a pair twice, and a space alone changes nothing" {
+  play(() => {
+    agency = open_sharing_agency()
+    add_pair(agency.mia, agency.alder, red, rot)
+    for source in [red, blue] { add_pair(agency.mia, agency.birch, source, rot) }
+    number = agency.give_job(agency.birch, blue)
+    expect fill(agency, number) == (1, 0)
+
+    pairs = all_pairs(agency.mia)
+    (ShownPair { id, entry }, alders) = (pairs[0], pairs[2])
+    to_red = Server.memory.update(id, Edit.of(entry, Entry { ..entry, source: "{red} " }))
+    for call in [to_red, moving(alders, agency.birch)] {
+      expect agency.mia.send(call) fails e and e.message == "Birch already has that pair."
+    }
+
+    to_blue = Server.memory.update(id, Edit.of(entry, Entry { ..entry, source: "{blue} " }))
+    expect agency.mia.send(to_blue) == entry
+    expect all_pairs(agency.mia) == pairs and marked(agency, number) == ["? {rot}"]
   })
 }

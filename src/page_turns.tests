@@ -1,7 +1,7 @@
 // What a freelancer types goes in the sentence that they've moved to, even on a page that's late.
 import test_tabs { BrowserTab, css }
-import server/scenarios { wait }
-import ./agency { Agency, open_agency }
+import server/scenarios { becomes_true, wait }
+import ./agency { Agency, open_agency, open_sharing_agency, red, rot }
 import ./fills { fill }
 import ./main { play }
 import ./memory { add_pair }
@@ -164,6 +164,50 @@ test "a link that hasn't loaded doesn't take a sentence that they've gone back t
     type_on(tab, "der Satz", each_key: 1s)
     wait(5s)
     expect saved(agency) == ["{number}: Das ist der Satz"] and has_no_notice(tab)
+  })
+}
+
+test "the shortcut turns no page from the end of a full last one" with test_tabs {
+  play(() => {
+    agency = open_agency()
+    number = agency.give_job(agency.alder, "Go.\n".repeat(40))
+    tab = agency.jonas.open_tab("/jobs/{number}?page=99")
+    last_page = List.filled_by(20, i => "{i + 21}")
+    expect tab.texts(css(".position")) == last_page
+
+    tab.type(field(40), "Ende.")
+    tab.press("ctrl+enter")
+    expect tab.is_focused("Mark finished") and tab.texts(css(".position")) == last_page
+
+    tab.click("Go to first blank or to check")
+    expect becomes_true(5s, () => tab.address() == "/jobs/{number}?page=1")
+    expect tab.is_focused(field(1))
+  })
+}
+
+test "a sentence on a late page has no match to use until its own have come" with test_tabs {
+  play(() => {
+    agency = open_sharing_agency()
+    add_pair(agency.mia, agency.alder, red, rot)
+    add_pair(agency.mia, agency.birch, "Go.", "Los.")
+    number = agency.give_job(agency.birch, "{"Go.\n".repeat(20)}{red}")
+    tab = agency.jonas.open_tab("/jobs/{number}")
+    expect tab.count(css(".match")) == 20
+
+    tab.set_network(:offline)
+    tab.press_in(field(20), "ctrl+enter")
+    expect tab.texts(css(".matches")) == ["Getting matches…"] and tab.count(css(".match")) == 0
+    tab.press("ctrl+1")
+    expect tab.value(field(21)) == ""
+    tab.press("ctrl+i")
+    expect tab.value(field(21)) == red
+
+    tab.set_network(:ok)
+    expect becomes_true(1m, () => tab.count(css(".match")) == 1)
+    tab.press("ctrl+2")
+    expect tab.value(field(21)) == red
+    tab.press("ctrl+1")
+    expect tab.value(field(21)) == rot
   })
 }
 
