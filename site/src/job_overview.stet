@@ -10,9 +10,9 @@ import ../../src/quotes { Tally }
 import ../../src/suggestions { Suggestions }
 import ../../src/work { Row, Sheet }
 import ./job_parts { BriefFields, Instructions, JobHeading }
-import ./matches { MatchList }
+import ./matches { MatchList, suggestions_for }
 import ./next_step { NextStep }
-import ./sheet { Pages, SheetRow, ToCheck }
+import ./sheet { Pages, SheetRow, Source, ToCheck }
 
 pub view JobOverview(sheet: Sheet, suggestions: List<Suggestions>) {
   live job = sheet.job
@@ -28,10 +28,15 @@ pub view JobOverview(sheet: Sheet, suggestions: List<Suggestions>) {
   <Instructions job={@job}/>
   <ol class="sheet">
     for row in sheet.rows {
-      <SheetRow row={row} languages={@job.languages}>
+      <SheetRow position={row.position} starts_paragraph={row.starts_paragraph}>
+        <Source row={row} languages={@job.languages}/>
         <WrittenTranslation row={row} job={@job}/>
         view aside() {
-          <MatchList row={row} suggestions={suggestions} languages={@job.languages}/>
+          <MatchList
+            position={row.position}
+            suggestions={suggestions_for(row.position, suggestions)}
+            languages={@job.languages}
+          />
         }
       </SheetRow>
     }

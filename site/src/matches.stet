@@ -2,22 +2,22 @@
 import ../../share/languages { Languages }
 import ../../src/matching/distance { Piece }
 import ../../src/suggestions { Suggestion, Suggestions }
-import ../../src/work { Row }
+
+// Gives none for a sentence whose page hasn't come.
+pub fn suggestions_for(position: Int, on_page: [Suggestions]) -> Suggestions? {
+  copy on_page.first_where(it => it.position == position)
+}
 
 // With `can_use`, each has a button that sends its translation to `on.use`.
 pub view MatchList(
-  row: Row,
-  suggestions: [Suggestions],
+  position: Int,
+  suggestions: Suggestions?,
   languages: Languages,
   can_use: Bool = false,
   on.use: Text,
 ) {
-  // There are none yet for a page that's drawn before it has come.
-  found = suggestions.first_where(it => it.position == row.position)
-    else Suggestions { position: row.position, count: 0, closest: [], is_waiting: true }
-
-  <aside class="matches" aria-label="Matches for sentence {row.position + 1}">
-    for i, suggestion in found.closest key i {
+  <aside class="matches" aria-label="Matches for sentence {position + 1}">
+    for i, suggestion in suggestions?.closest else [] key i {
       <div class="match">
         <div class="row">
           <Closeness suggestion={suggestion}/>
@@ -28,7 +28,7 @@ pub view MatchList(
             <button
               class="small end"
               tabindex="-1"
-              aria-label="Use match {i + 1} for sentence {row.position + 1}"
+              aria-label="Use match {i + 1} for sentence {position + 1}"
               on.click={on.use(suggestion.target)}
             >
               "Use"
@@ -41,16 +41,23 @@ pub view MatchList(
         <p class="target" dir="auto" lang={languages.target.code}>{suggestion.target}</p>
       </div>
     }
-    if found.is_waiting {
-      <small class="muted match-count">"Getting matches…"</small>
-    } else if found.count == 0 {
-      <small class="muted match-count">"No matches"</small>
-    } else if found.count > found.closest.size {
-      <small class="muted match-count">
-        "The closest {found.closest.size} of {found.count} matches"
-      </small>
-    }
+    if count_line(suggestions) is some(line) { <small class="muted match-count">{line}</small> }
   </aside>
+}
+
+// Gives none if all the matches are shown.
+fn count_line(suggestions: Suggestions?) -> Text? {
+  match suggestions {
+    some(it) if not it.is_waiting => {
+      if it.count == 0 { return "No matches" }
+      if it.count > it.closest.size {
+        "The closest {it.closest.size} of {it.count} matches"
+      } else {
+        none
+      }
+    }
+    else => "Getting matches…"
+  }
 }
 
 view Closeness(suggestion: Suggestion) {

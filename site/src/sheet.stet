@@ -4,20 +4,17 @@ import extra/data_table/pagination
 import ../../share/languages { Languages }
 import ../../src/work { Row, Sheet }
 
-// `children` goes under the sentence, and `aside` beside it.
-pub view SheetRow(row: Row, languages: Languages, children: view(), aside: view(), ...li) {
-  <li class="sentence" class.starts-paragraph={row.starts_paragraph} ...>
-    <span class="position">"{row.position + 1}"</span>
-    <div class="sentence-body">
-      if row.source.is_empty() {
-        <p class="muted">"Getting this sentence…"</p>
-      } else {
-        <p class="source" dir="auto" lang={languages.source.code}>{row.source}</p>
-      }
-      children()
-    </div>
+// `children` are the sentence and what goes under it, and `aside` goes beside them.
+pub view SheetRow(position: Int, starts_paragraph: Bool, children: view(), aside: view()) {
+  <li class="sentence" class.starts-paragraph={starts_paragraph}>
+    <span class="position">"{position + 1}"</span>
+    <div class="sentence-body">children()</div>
     aside()
   </li>
+}
+
+pub view Source(row: Row, languages: Languages) {
+  <p class="source" dir="auto" lang={languages.source.code}>{row.source}</p>
 }
 
 pub view ToCheck() { <span class="badge warning to-check">"To check"</span> }

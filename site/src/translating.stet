@@ -9,7 +9,7 @@ import ../../src/jobs { Summary }
 import ../../src/suggestions { Suggestions }
 import ../../src/work { Row }
 import ./matches { MatchList }
-import ./sheet { SheetRow, ToCheck }
+import ./sheet { SheetRow, Source, ToCheck }
 
 // This is at the top of the file, so that it goes on saving after they've left the screen.
 pub live translations = typing.saver("translations")
@@ -29,13 +29,13 @@ fn read_field(field: Str) -> (Int, Int)? {
   (try number.to_int(), try position.to_int())
 }
 
-fn field_of(number: Int, row: Row) -> Text { "{field_prefix(number)}{row.position}" }
+fn field_of(number: Int, position: Int) -> Text { "{field_prefix(number)}{position}" }
 
 // Those of the rows that show a fill, which nothing has been typed over.
 pub fn seen_fills(number: Int, rows: [Row]) -> List<SeenFill> {
   edited = @translations.edited_fields()
   rows
-    .filter(row => row.is_to_check and not edited.has(field_of(number, row)))
+    .filter(row => row.is_to_check and not edited.has(field_of(number, row.position)))
     .map(row => SeenFill { position: row.position, text: row.translation.text })
 }
 
@@ -51,16 +51,20 @@ pub const commands: List<Command<Shortcut>> = [
   Command { id: :copy_source, label: "Copy the source sentence", keys: "mod+i" },
 ]
 
+// `row` is none until the sentence has come. What's typed meanwhile is saved as an edit of a blank
+// translation, so they're asked before it replaces one.
 pub view TranslationRow(
   job: Summary,
-  row: Row,
-  suggestions: List<Suggestions>,
+  position: Int,
+  row: Row?,
+  suggestions: Suggestions?,
   takes_focus: Bool,
   on.next,
 ) {
-  live field = field_of(job.number, row)
-  live unchecked = seen_fills(job.number, [row])
-  live text = @translations.get(@field, row.translation)
+  live field = field_of(job.number, position)
+  live saved = row?.translation else calls.SavedText {}
+  live unchecked = if row is some(it) { seen_fills(job.number, [it]) } else { [] }
+  live text = @translations.get(@field, @saved)
   var listener = shortcuts.Listener()
   var replaced: Text? = none
   var last_replacement = ""
@@ -73,8 +77,8 @@ pub view TranslationRow(
     }
 
     @last_replacement = replacement
-    @translations.set(@field, row.translation, replacement)
-    focus_translation(row.position)
+    @translations.set(@field, @saved, replacement)
+    focus_translation(position)
   }
 
   // This is a task so that it has the latest `row`, whose text may be saved while the toast shows.
@@ -83,7 +87,7 @@ pub view TranslationRow(
 
     earlier = copy (@replaced else return)
     if await toasts.show_with_button("Your translation was replaced.", "Undo") {
-      @translations.set(@field, row.translation, earlier)
+      @translations.set(@field, @saved, earlier)
     }
 
     @replaced = none
@@ -95,31 +99,33 @@ pub view TranslationRow(
         if not @unchecked.is_empty() { Server.work.accept(job.number, @unchecked) }
         on.next()
       }
-      :copy_source => if not row.source.is_empty() { replace_with(row.source) }
-      :use_match(rank) => {
-        found = suggestions.first_where(it => it.position == row.position) else return
-        if found.closest.get(rank) is some(suggestion) { replace_with(suggestion.target) }
-      }
+      :copy_source => if row is some(it) { replace_with(it.source) }
+      :use_match(rank) => if suggestions?.closest.get(rank) is some(it) { replace_with(it.target) }
     }
   }
 
-  <SheetRow row={row} languages={job.languages}>
+  <SheetRow position={position} starts_paragraph={row?.starts_paragraph == true}>
+    if row is some(it) {
+      <Source row={it} languages={job.languages}/>
+    } else {
+      <p class="muted">"Getting this sentence…"</p>
+    }
     <textarea
-      id="translation-{row.position}"
-      aria-label="Translation of sentence {row.position + 1}"
+      id="translation-{position}"
+      aria-label="Translation of sentence {position + 1}"
       placeholder="Your {job.languages.target.label} translation"
       autofocus={takes_focus}
       dir="auto"
       lang={job.languages.target.code}
       value={@text}
-      on.input={@translations.set(@field, row.translation, value)}
+      on.input={@translations.set(@field, @saved, value)}
       on.keydown={if @listener.press(event, commands) is some(shortcut) { run(shortcut) }}
     ></textarea>
     if not @unchecked.is_empty() { <ToCheck/> }
-    <typing.Problem texts={@translations} field={@field} saved={row.translation}/>
+    <typing.Problem texts={@translations} field={@field} saved={@saved}/>
     view aside() {
       <MatchList
-        row={row}
+        position={position}
         suggestions={suggestions}
         languages={job.languages}
         can_use={true}

@@ -8,14 +8,15 @@ import widgets/dialog
 import widgets/menus
 import widgets/shortcuts
 import widgets/toasts
-import ../../share/limits { page_size }
 import ../../src/fills { Outcome }
 import ../../src/handover
 import ../../src/jobs { Standing, Summary }
 import ../../src/suggestions { Suggestions }
 import ../../src/work { Gap, Row, Sheet }
 import ./job_parts { Instructions, JobHeading, Progress }
-import ./sheet { Pages, page_address }
+import ./matches { suggestions_for }
+import ./page_turner { page_turner }
+import ./sheet { Pages }
 import ./translating
 import ./translating { TranslationRow, focus_translation }
 
@@ -23,22 +24,8 @@ pub view Workbench(sheet: Sheet, suggestions: List<Suggestions>) {
   live job = sheet.job
   live decision = calls.deciding_on(Standing { number: @job.number, revision: @job.revision })
 
-  // The sentence that gets the focus once its page is drawn.
-  var awaited_position: Int? = none
-
-  // A page that the shortcut has turned to is drawn before it has come, to take the next key.
-  var early_page: Int? = none
-  live asked_page = ((router.query("page") else "").to_int() else 1).clamp(1, sheet.page_count)
-  live has_come = @asked_page == sheet.page
-  live page: Int = if @has_come { sheet.page } else { @early_page else sheet.page }
-  live rows = rows_on(sheet, @page)
-  live unchecked = translating.seen_fills(@job.number, @rows)
-
-  task forget_early_page {
-    run while @has_come
-
-    @early_page = none
-  }
+  live turner = page_turner(sheet)
+  live unchecked = translating.seen_fills(@job.number, @turner.places.filter_map(it => it.row))
 
   // The server holds a match back until it has recorded that this freelancer is being shown it.
   task open_matches {
@@ -52,34 +39,14 @@ pub view Workbench(sheet: Sheet, suggestions: List<Suggestions>) {
     }
   }
 
-  fn go_to(position: Int, on_page: Int) {
-    if on_page == @page { return focus_translation(position) }
-    @awaited_position = position
-    router.push(page_address(@job.number, on_page))
-  }
-
   fn go_past(position: Int) {
     if position + 1 == @job.sentence_count { return Window.focus("finish") }
-    if @rows.last()?.position != position { return focus_translation(position + 1) }
-    next_page = @page + 1
-    @early_page = next_page
-    @awaited_position = position + 1
-
-    // A push would scroll when the page comes, by when they may be further down.
-    router.step(page_address(@job.number, next_page))
-    Window.scroll("html", 0, 0)
-  }
-
-  // Another page or screen that's on its way would take the field from under their fingers.
-  fn stay_on_page() {
-    if @asked_page != @page or router.url != router.shown_url() {
-      router.replace(page_address(@job.number, @page))
-    }
+    @turner.go_past(position)
   }
 
   fn show_gap(gap: Gap) {
     toasts.show(gap.description, kind: :warning)
-    go_to(gap.position, on_page: gap.page)
+    @turner.go_to(gap)
   }
 
   fn save_typing() -> Bool {
@@ -114,7 +81,7 @@ pub view Workbench(sheet: Sheet, suggestions: List<Suggestions>) {
   fn go_to_first_gap() {
     if not await save_typing() { return }
     gap = await first_gap() else return Window.focus("finish")
-    go_to(gap.position, on_page: gap.page)
+    @turner.go_to(gap)
   }
 
   fn finish() {
@@ -147,33 +114,19 @@ pub view Workbench(sheet: Sheet, suggestions: List<Suggestions>) {
       <Icon name={icons.arrow_down}/>"Go to first blank or to check"
     </button>
   </div>
-  <ol class="sheet" on.focusin={stay_on_page()}>
-    for row in @rows {
+  <ol class="sheet" on.focusin={@turner.stay()}>
+    for place in @turner.places {
       <TranslationRow
         job={@job}
-        row={row}
-        suggestions={suggestions}
-        takes_focus={@awaited_position == row.position}
-        on.next={go_past(row.position)}
+        position={place.position}
+        row={place.row}
+        suggestions={suggestions_for(place.position, suggestions)}
+        takes_focus={@turner.position_to_focus == place.position}
+        on.next={go_past(place.position)}
       />
     }
   </ol>
-  <Pages sheet={sheet} page={@page}/>
-}
-
-// Nothing is known of a page beyond the next, so its sentences have no source and look blank.
-// What's typed there is saved like any other edit, which never overwrites a translation unasked.
-fn rows_on(sheet: Sheet, page: Int) -> List<Row> {
-  if page == sheet.page { return copy sheet.rows }
-  if page == sheet.page + 1 { return copy sheet.next_rows }
-  first = (page - 1) * page_size
-  List.filled_by(min(page_size, sheet.job.sentence_count - first), i => Row {
-    position: first + i,
-    source: "",
-    starts_paragraph: false,
-    translation: calls.SavedText {},
-    is_to_check: false,
-  })
+  <Pages sheet={sheet} page={@turner.page}/>
 }
 
 fn describe(outcome: Outcome) -> Text {
