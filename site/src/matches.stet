@@ -1,7 +1,24 @@
-// The matches beside one sentence.
+// The matches beside a job's sentences.
+import tab
 import ../../share/languages { Languages }
 import ../../src/matching/distance { Piece }
 import ../../src/suggestions { Suggestion, Suggestions }
+import ../../src/work
+
+// The server holds a match back until it has recorded that this freelancer is being shown it. This
+// draws nothing, and asks it to do that.
+pub view MatchOpener(number: Int, page: Int, suggestions: List<Suggestions>) {
+  task open_matches {
+    run while tab.visible and suggestions.any(it => it.is_waiting)
+    restart on suggestions
+
+    loop {
+      // The page already says when the server can't be reached, or the job has been taken away.
+      _ = await Server.work.open_matches(number, page) catch _ {}
+      await sleep(5s)
+    }
+  }
+}
 
 // Gives none for a sentence whose page hasn't come.
 pub fn suggestions_for(position: Int, on_page: [Suggestions]) -> Suggestions? {
@@ -41,22 +58,19 @@ pub view MatchList(
         <p class="target" dir="auto" lang={languages.target.code}>{suggestion.target}</p>
       </div>
     }
-    if count_line(suggestions) is some(line) { <small class="muted match-count">{line}</small> }
+    if suggestions is some(found) and not found.is_waiting {
+      <MatchCount shown={found.closest.size} total={found.count}/>
+    } else {
+      <small class="muted match-count">"Getting matches…"</small>
+    }
   </aside>
 }
 
-// Gives none if all the matches are shown.
-fn count_line(suggestions: Suggestions?) -> Text? {
-  match suggestions {
-    some(it) if not it.is_waiting => {
-      if it.count == 0 { return "No matches" }
-      if it.count > it.closest.size {
-        "The closest {it.closest.size} of {it.count} matches"
-      } else {
-        none
-      }
-    }
-    else => "Getting matches…"
+view MatchCount(shown: Int, total: Int) {
+  if total == 0 {
+    <small class="muted match-count">"No matches"</small>
+  } else if total > shown {
+    <small class="muted match-count">"The closest {shown} of {total} matches"</small>
   }
 }
 

@@ -21,8 +21,18 @@ task save_translations {
   })
 }
 
+// Returns whether all that's been typed in a job could be saved, and warns them if not.
+pub fn finish_saving(number: Int) -> Bool {
+  is_saved = await @translations.finish_saving(prefix: field_prefix(number))
+  if not is_saved {
+    toasts.show("Some of what you typed isn't saved yet.", kind: :warning)
+  }
+
+  is_saved
+}
+
 // The saver knows a field by a name such as "12/0", for the first sentence of job 12.
-pub fn field_prefix(number: Int) -> Text { "{number}/" }
+fn field_prefix(number: Int) -> Text { "{number}/" }
 
 fn read_field(field: Str) -> (Int, Int)? {
   (number, some(position)) = field.cut('/') else return none
