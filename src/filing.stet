@@ -40,11 +40,11 @@ pub fn pairs_from(job: Job, sentences: [Translated]) -> List<Pair> {
 
   // The pairs are the job's sentences, and each has all the lenders of those that it stands for.
   claim every sentence in sentences {
-    sentence.wording() is none or any pair in result { has_words_of(pair, job, sentence) }
+    sentence.wording() is none or any pair in result { has_wording_of(pair, job, sentence) }
   }
 
   claim every pair in result {
-    (any sentence in sentences { has_words_of(pair, job, sentence) })
+    (any sentence in sentences { has_wording_of(pair, job, sentence) })
       and every sentence in sentences { keeps_lenders_of(pair, sentence) }
   }
 
@@ -95,7 +95,7 @@ pub fn parent_ids(sentences: [Translated]) -> Map<Wording, List<Text>> {
   parents
 }
 
-pub spec fn has_words_of(pair: Pair, job: Job, sentence: Translated) -> Bool {
+pub spec fn has_wording_of(pair: Pair, job: Job, sentence: Translated) -> Bool {
   pair.languages == job.languages
     and pair.wording.owner == job.client_id
     and sentence.wording() == state.inside(pair.wording)

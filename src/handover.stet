@@ -79,12 +79,12 @@ export mutation file(manager: Staff, edit db: State, edit tx: Tx, seen: Seen<Sta
         and db.jobs.row(seen.value.number) is some(filed)
         and db.sentences.row((seen.value.number, position)) is some(sentence) {
       filing.opened(sentence).wording() is none or any _, pair in db.pairs.contents() {
-        filing.has_words_of(pair, filed, filing.opened(sentence))
+        filing.has_wording_of(pair, filed, filing.opened(sentence))
       }
     }
   }
 
-  // A pair that it adds is one of those, and has every lender of every sentence with its words.
+  // A pair that it adds is one of those, and has every lender of every sentence with its wording.
   claim every id: Text {
     if succeeds and db.pairs.row(id) != (old db).pairs.row(id) {
       db.pairs.row(id) is some(pair)
@@ -122,7 +122,7 @@ export mutation file(manager: Staff, edit db: State, edit tx: Tx, seen: Seen<Sta
   prove every pair in pairs { is_filed_from(db, number, job, pair) }
   db.jobs.put(number, Job { ..job, stage: :filed, revision: job.revision + 1 })
   showings.forget(edit db, number)
-  new_ids = memory.add_missing(manager, edit db, edit tx, job.client_id, pairs)
+  new_ids = memory.add_missing(manager, edit db, edit tx, pairs)
   record_parents(manager, edit db, new_ids, sentences)
   new_ids.size
 }
@@ -139,7 +139,7 @@ fn record_parents(manager: Staff, edit db: State, new_ids: [Text], sentences: [T
 spec fn is_filed_from(db: State, number: Int, job: Job, pair: Pair) -> Bool {
   (any position: Int {
     db.sentences.row((number, position)) is some(sentence)
-      and filing.has_words_of(pair, job, filing.opened(sentence))
+      and filing.has_wording_of(pair, job, filing.opened(sentence))
   })
     and every position: Int {
       if db.sentences.row((number, position)) is some(sentence) {

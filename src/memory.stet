@@ -107,7 +107,7 @@ export mutation add_batch(
 
   pairs =
     pasted.map(it => Entry { client_id, languages, source: it.source, target: it.target }.to_pair())
-  added = add_missing(manager, edit db, edit tx, client_id, pairs).size
+  added = add_missing(manager, edit db, edit tx, pairs).size
   BatchOutcome { added, skipped: pairs.size - added }
 }
 
@@ -151,74 +151,68 @@ export mutation delete(manager: Staff, edit db: State, seen: Seen<List<ShownPair
   }
 }
 
-// Adds those of a client's pairs that it doesn't have yet, and returns their new ids.
-pub fn add_missing(
-  manager: Staff,
-  edit db: State,
-  edit tx: Tx,
-  client_id: Str,
-  pairs: [Pair],
-) -> List<Text> {
-  // Nothing else is added, and nothing that was there is changed.
-  claim every id: Text {
-    db.pairs.row(id) == (old db).pairs.row(id)
-      or ((old db).pairs.row(id) is none and db.pairs.row(id) is some(added) and pairs.has(added))
+// ## A client never has the same pair twice
+
+// Whether the pair's client has it already, in those languages and with the very same text.
+pub fn has_pair(manager: Staff, db: State, pair: Pair) -> Bool {
+  claim result == is_in_memory(db, pair)
+
+  Wording { source, target } = access.read_as_manager(manager, pair.wording)
+  for row in db.pairs.all_with_key(it => it.checksum, state.checksum(source, target)) {
+    if row.read(it => it.languages == pair.languages and it.wording == pair.wording) { return true }
   }
 
-  // The memory then has the words of each.
-  claim every pair in pairs { has_words(db, pair) }
-
-  // The client's pairs are read one at a time, since a copy of them all may not fit in a request.
-  var missing = Set.of(pairs.map(pair => Entry(manager, pair))), new_ids = List<Text>()
-  for row in db.pairs.all_with_key(it => it.client, client_id) {
-    invariant every pair in pairs { missing.has(Entry(manager, pair)) or has_words(db, pair) }
-
-    prove db.pairs.row(row.key()) == row.value()
-    _ = missing.swap_remove(Entry(manager, row.value()))
-  }
-
-  for at, pair in pairs {
-    invariant every it in pairs { missing.has(Entry(manager, it)) or has_words(db, it) }
-    invariant every done in pairs[..at] { not missing.has(Entry(manager, done)) }
-
-    if not missing.swap_remove(Entry(manager, pair)) { continue }
-    id = tx.new_id()
-    spec earlier = db
-    db.pairs.insert(id, pair)
-    proof new_pair_adds_its_words(earlier, db, id, pair, pairs)
-    prove every it in pairs {
-      if Entry(manager, it) == Entry(manager, pair) { have_same_words(it, pair) }
-    }
-
-    new_ids.push(id)
-  }
-
-  new_ids
-}
-
-pub spec fn has_words(db: State, pair: Pair) -> Bool {
-  any _, saved in db.pairs.contents() { have_same_words(saved, pair) }
-}
-
-pub spec fn have_same_words(a: Pair, b: Pair) -> Bool {
-  a.languages == b.languages and a.wording == b.wording
-}
-
-proof fn new_pair_adds_its_words(earlier: State, db: State, id: Str, added: Pair, pairs: [Pair]) {
-  require earlier.pairs.row(id) is none and db.pairs.row(id) == added
-  require db.pairs.differs_only_at(earlier.pairs, id)
-  claim every pair in pairs {
-    if has_words(earlier, pair) or have_same_words(pair, added) { has_words(db, pair) }
-  }
+  false
 }
 
 fn check_can_add(manager: Staff, db: State, entry: Entry) {
   refuse_blank(entry.source, "Enter a sentence.", field: "source")
   refuse_blank(entry.target, "Enter a translation.", field: "target")
   client = clients.find(db, entry.client_id)
-  for row in db.pairs.all_with_key(it => it.client, entry.client_id) {
-    if Entry(manager, row.value()) == entry {
-      fail calls.invalid("{client.name} already has that pair.")
-    }
+  if has_pair(manager, db, entry.to_pair()) {
+    fail calls.invalid("{client.name} already has that pair.")
+  }
+}
+
+// Adds the pairs that their clients don't have yet, and returns their new ids.
+pub fn add_missing(manager: Staff, edit db: State, edit tx: Tx, pairs: [Pair]) -> List<Text> {
+  // Nothing else is added, and nothing that was there is changed.
+  claim every id: Text {
+    db.pairs.row(id) == (old db).pairs.row(id)
+      or ((old db).pairs.row(id) is none and db.pairs.row(id) is some(added) and pairs.has(added))
+  }
+
+  // The memory then has each of them.
+  claim every pair in pairs { is_in_memory(db, pair) }
+
+  var new_ids = List<Text>()
+  for at, pair in pairs {
+    invariant every done in pairs[..at] { is_in_memory(db, done) }
+
+    if has_pair(manager, db, pair) { continue }
+    id = tx.new_id()
+    spec earlier = db
+    db.pairs.insert(id, pair)
+    proof stay_in_memory(earlier, db, id, pair, pairs)
+    new_ids.push(id)
+  }
+
+  new_ids
+}
+
+pub spec fn is_in_memory(db: State, pair: Pair) -> Bool {
+  any _, saved in db.pairs.contents() { are_same_pair(saved, pair) }
+}
+
+// A wording has its client and both texts, so only their lenders may differ.
+pub spec fn are_same_pair(a: Pair, b: Pair) -> Bool {
+  a.languages == b.languages and a.wording == b.wording
+}
+
+proof fn stay_in_memory(earlier: State, db: State, id: Str, added: Pair, pairs: [Pair]) {
+  require earlier.pairs.row(id) is none and db.pairs.row(id) == added
+  require db.pairs.differs_only_at(earlier.pairs, id)
+  claim every pair in pairs {
+    if is_in_memory(earlier, pair) or are_same_pair(pair, added) { is_in_memory(db, pair) }
   }
 }

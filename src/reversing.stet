@@ -7,7 +7,7 @@ import ./access
 import ./clients
 import ./consent
 import ./lineage
-import ./memory { have_same_words }
+import ./memory { are_same_pair }
 import ./state { Job, Pair, SourceText, State, Wording }
 
 // Each of the client's pairs in the chosen direction is in one of these. Another press would add
@@ -22,7 +22,7 @@ export mutation add(
   client_id: Text,
   languages: Languages,
 ) -> Outcome {
-  // No pair that was there changes, and no other has the client, languages and words of a new one.
+  // No pair that was there changes, and the client gets none that it has already.
   claim only_adds_missing(old db, db)
 
   // Each new pair is the reverse of one that was chosen, and is on record as coming of it.
@@ -32,7 +32,7 @@ export mutation add(
   // A job that's barred from a client's words doesn't get them by way of a new pair.
   claim every id, pair in db.pairs.contents() {
     (old db).pairs.row(id) is not none or any _, original in (old db).pairs.contents() {
-      has_words_reversed(pair, original) and every job: Job {
+      has_wording_reversed(pair, original) and every job: Job {
         consent.is_forbidden(db, pair, job) == consent.is_forbidden(db, original, job)
       }
     }
@@ -71,7 +71,7 @@ export mutation add(
       continue
     }
 
-    if is_in_memory(manager, db, reversed) {
+    if memory.has_pair(manager, db, reversed) {
       outcome.already_there += 1
     } else if outcome.added == max_reversed_pairs {
       outcome.left += 1
@@ -105,19 +105,6 @@ fn reverse_of(manager: Staff, original: Pair) -> Pair? {
   }
 }
 
-// Whether the pair's client has those words in those languages.
-fn is_in_memory(manager: Staff, db: State, pair: Pair) -> Bool {
-  claim result == memory.has_words(db, pair)
-
-  Wording { source, target } = access.read_as_manager(manager, pair.wording)
-  for row in db.pairs.all_with_key(it => it.checksum, state.checksum(source, target)) {
-    saved = row.value()
-    if saved.languages == pair.languages and saved.wording == pair.wording { return true }
-  }
-
-  false
-}
-
 // ## What the claims mean
 
 spec fn is_chosen(pair: Pair, client_id: Str, languages: Languages) -> Bool {
@@ -126,7 +113,7 @@ spec fn is_chosen(pair: Pair, client_id: Str, languages: Languages) -> Bool {
 
 spec fn is_too_long(pair: Pair) -> Bool { state.inside(pair.wording).target.char_count() > 1_000 }
 
-spec fn has_words_reversed(pair: Pair, original: Pair) -> Bool {
+spec fn has_wording_reversed(pair: Pair, original: Pair) -> Bool {
   (said, was) = (state.inside(pair.wording), state.inside(original.wording))
   pair.wording.owner == original.wording.owner
     and pair.languages.source == original.languages.target
@@ -136,11 +123,12 @@ spec fn has_words_reversed(pair: Pair, original: Pair) -> Bool {
 }
 
 spec fn is_reverse(pair: Pair, original: Pair) -> Bool {
-  has_words_reversed(pair, original) and pair.lender_ids == consent.contributors(original)
+  has_wording_reversed(pair, original) and pair.lender_ids == consent.contributors(original)
 }
 
 spec fn is_dealt_with(db: State, original: Pair) -> Bool {
-  is_too_long(original) or any _, pair in db.pairs.contents() { has_words_reversed(pair, original) }
+  is_too_long(original)
+    or any _, pair in db.pairs.contents() { has_wording_reversed(pair, original) }
 }
 
 spec fn only_adds_missing(before: State, after: State) -> Bool {
@@ -149,7 +137,7 @@ spec fn only_adds_missing(before: State, after: State) -> Bool {
       or (before.pairs.row(id) is none
         and after.pairs.row(id) is some(added)
         and every other_id, other in after.pairs.contents() {
-          other_id == id or not have_same_words(other, added)
+          other_id == id or not are_same_pair(other, added)
         })
   }
 }

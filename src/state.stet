@@ -54,6 +54,8 @@ pub type TargetText = Text
   where not it.is_blank() and it.char_count() <= max_translation_length,
     "Enter a translation of up to 3,000 characters."
 
+// Two wordings are the same only if their texts are the very same. "The same words" is a looser
+// test, which ignores case and punctuation, and is in matching/words.stet.
 pub data Wording { source: SourceText, target: TargetText }
 
 // What the memory would keep of a translation, or none if it couldn't. Finishing a job and filing
