@@ -138,7 +138,7 @@ A press of "Add reversed pairs" reads all of the client's pairs, to count them. 
 Other changes wait for a save or a press, and each open job's page is worked out again after every save by anyone. So expect 20,000 pairs to suit a handful of people typing at once, and 300,000 only one or two. The store's files aren't encrypted.
 
 ## The code
-Start at src/state.stet and src/rules.stet for the data, src/lending.stet for the terms, and src/access.stet for who sees what. src/showings.stet records what freelancers are shown, and src/lineage.stet what came of each pair. src/fills.stet fills sentences in and takes fills back, src/quotes.stet counts a job, and both get their exact matches from src/exact.stet. src/consent.stet and src/secrecy.stet are only for proofs, src/filing.stet turns a finished job into pairs, and src/reversing.stet turns pairs round. src/matching/ compares sentences, and the other files in src/ export what the screens in site/src/ call. share/ is used by both sides.
+Start at src/state.stet and src/rules.stet for the data, src/lending.stet for the terms, and src/access.stet for who sees what. src/shown_matches.stet records what freelancers are shown, and src/lineage.stet what came of each pair. src/autofill.stet fills sentences in and takes fills back, src/quotes.stet counts a job, and both get their exact matches from src/exact.stet. src/consent.stet and src/secrecy.stet are only for proofs, src/filing.stet turns a finished job into pairs, and src/reversing.stet turns pairs round. src/matching/ compares sentences, and the other files in src/ export what the screens in site/src/ call. share/ is used by both sides.
 
 The page uses Stet's look, data_table, dialog, toasts, menus, combobox, shortcuts and icons. It leaves these parts, which might have fitted:
 - extra/diff_view makes its own guess at what changed, so its marks could disagree with a match's count. The server marks the words that it counted.

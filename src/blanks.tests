@@ -6,7 +6,7 @@ import ../share/languages { usual_languages }
 import ../share/pasting
 import ./agency { open_agency }
 import ./clients { add_private_client, rename }
-import ./fills { fill }
+import ./autofill { fill }
 import ./handover { finish_job, finished_job }
 import ./jobs { Brief, add_job, standing, summary }
 import ./main { play }

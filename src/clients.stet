@@ -5,7 +5,7 @@ import unicode
 import server/backend { Staff, Tx }
 import ../share/blanks { refuse_blank }
 import ./consent
-import ./fills
+import ./autofill
 import ./lending
 import ./state { Client, State, Terms }
 
@@ -106,7 +106,7 @@ export mutation update(_: Staff, edit db: State, id: Text, change: Edit<Details>
   check_name(db, id, name)
   check_competitors(db, id, competitor_ids)
   db.clients.put(id, Client { name, terms: Terms { allows_reuse, competitor_ids } })
-  fills.withdraw_forbidden(edit db)
+  autofill.withdraw_forbidden(edit db)
   details
 }
 

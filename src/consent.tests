@@ -8,7 +8,7 @@ import ../share/languages { usual_languages }
 import ./account { signed_in }
 import ./assignments { assign_job }
 import ./clients { add_sharing_client, set_terms }
-import ./fills { SeenFill }
+import ./autofill { SeenFill }
 import ./handover { finish_job }
 import ./jobs { add_job, standing }
 import ./main { play }

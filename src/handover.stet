@@ -9,7 +9,7 @@ import ./filing { Translated }
 import ./jobs { Standing }
 import ./lineage
 import ./memory
-import ./showings
+import ./shown_matches
 import ./state { Job, Pair, State }
 
 pub type Feedback = state.Note
@@ -121,7 +121,7 @@ export mutation file(manager: Staff, edit db: State, edit tx: Tx, seen: Seen<Sta
   pairs = filing.pairs_from(job, sentences)
   prove every pair in pairs { is_filed_from(db, number, job, pair) }
   db.jobs.put(number, Job { ..job, stage: :filed, revision: job.revision + 1 })
-  showings.forget(edit db, number)
+  shown_matches.forget(edit db, number)
   new_ids = memory.add_missing(manager, edit db, edit tx, pairs)
   record_parents(manager, edit db, new_ids, sentences)
   new_ids.size
@@ -132,7 +132,11 @@ fn record_parents(manager: Staff, edit db: State, new_ids: [Text], sentences: [T
   for id in new_ids {
     pair = db.pairs.get(id) else panic("it has just been added")
     wording = access.read_as_manager(manager, pair.wording)
-    lineage.record(edit db, id, parent_ids.get(wording) else panic("it's one of the sentences"))
+    lineage.add_parents(
+      edit db,
+      id,
+      parent_ids.get(wording) else panic("it's one of the sentences"),
+    )
   }
 }
 

@@ -11,7 +11,7 @@ import ../share/splitting
 import ./account
 import ./clients
 import ./matching/words
-import ./showings
+import ./shown_matches
 import ./state { Job, Sentence, SourceText, Stage, State }
 
 pub type Brief = state.Brief
@@ -145,7 +145,7 @@ export mutation delete(_: Staff, edit db: State, seen: Seen<Standing>) {
   db.jobs.remove(number)
   for key in db.sentences.all().under(number).keys() { db.sentences.remove(key) }
   for key in db.fills.all().under(number).keys() { db.fills.remove(key) }
-  showings.forget(edit db, number)
+  shown_matches.forget(edit db, number)
 }
 
 pub fn find(db: State, number: Int) -> Job {

@@ -3,7 +3,7 @@ import ./lending
 import ./state { Descent, Showing, ShowingKey, State }
 
 // Records the pairs that a new one was written beside.
-pub fn record(edit db: State, id: Str, parent_ids: [Text]) {
+pub fn add_parents(edit db: State, id: Str, parent_ids: [Text]) {
   claim every key: (Text, Text) {
     (db.descents.row(key) is not none)
       == ((old db).descents.row(key) is not none or (key.1 == id and parent_ids.has(key.0)))

@@ -12,7 +12,7 @@ import ../share/limits { max_text_length }
 import ../share/pasting
 import ./access
 import ./clients
-import ./fills
+import ./autofill
 import ./lineage
 import ./state { Pair, SourceText, State, TargetText, Wording }
 
@@ -128,10 +128,10 @@ export mutation update(manager: Staff, edit db: State, id: Text, change: Edit<En
   if entry != saved {
     check_can_add(manager, db, entry)
     db.pairs.put(id, entry.to_pair(pair.lender_ids))
-    fills.withdraw(edit db.fills, id)
+    autofill.withdraw(edit db.fills, id)
     if entry.client_id != saved.client_id {
       lineage.follow_move(edit db, id, entry.client_id)
-      fills.withdraw_forbidden(edit db)
+      autofill.withdraw_forbidden(edit db)
     }
   }
 
@@ -147,7 +147,7 @@ export mutation delete(manager: Staff, edit db: State, seen: Seen<List<ShownPair
 
   for shown in seen.value {
     db.pairs.remove(shown.id)
-    fills.withdraw(edit db.fills, shown.id)
+    autofill.withdraw(edit db.fills, shown.id)
   }
 }
 

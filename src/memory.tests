@@ -4,7 +4,7 @@ import ../share/languages { usual_languages }
 import ./account { signed_in }
 import ./agency { blau, blue, open_sharing_agency, red, rot }
 import ./clients { add_private_client, delete_client }
-import ./fills { fill, marked }
+import ./autofill { fill, marked }
 import ./main { play }
 import ./people { invited }
 import ./quotes { counted }

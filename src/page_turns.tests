@@ -2,7 +2,7 @@
 import test_tabs { BrowserTab, css }
 import server/scenarios { becomes_true, wait }
 import ./agency { Agency, open_agency, open_sharing_agency, red, rot }
-import ./fills { fill }
+import ./autofill { fill }
 import ./main { play }
 import ./memory { add_pair }
 import ./work { first_draft }

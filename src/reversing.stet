@@ -79,7 +79,7 @@ export mutation add(
       new_id = tx.new_id()
       spec earlier = db
       db.pairs.insert(new_id, reversed)
-      lineage.record(edit db, new_id, [id])
+      lineage.add_parents(edit db, new_id, [id])
       proof stay_dealt_with(earlier, db, new_id)
       proof one_more_reverse(old db, earlier, db, id, new_id, client_id, languages)
       outcome.added += 1

@@ -6,7 +6,7 @@ import server/scenarios { becomes_true, kill, start, wait }
 import ../share/languages { usual_languages }
 import ./agency { Agency, oel, oil, open_sharing_agency, open_valve_agency, red, rot }
 import ./clients { set_terms }
-import ./fills { fill, marked }
+import ./autofill { fill, marked }
 import ./main { play }
 import ./memory { Batch, Entry, ShownPair, add_pair, all_pairs, correcting, moving }
 import ./quotes { counted }

@@ -7,7 +7,7 @@ import server/scenarios { becomes_true, kill, start, wait }
 import ./agency { Agency, blau, blue, open_sharing_agency, red, rot }
 import ./assignments { assign_job }
 import ./clients { add_sharing_client, delete_client, set_terms }
-import ./fills { accepting, fill, marked }
+import ./autofill { accepting, fill, marked }
 import ./handover { finish_job }
 import ./jobs { standing, summary }
 import ./main { play }

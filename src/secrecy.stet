@@ -4,11 +4,11 @@ import server/backend { Staff, User }
 import ./access
 import ./consent
 import ./exact
-import ./fills { Offer, SeenFill }
+import ./autofill { Offer, SeenFill }
 import ./matching/ranking
 import ./matching/ranking { Match, Shortlist, have_same_members }
 import ./quotes
-import ./showings { Display }
+import ./shown_matches { Display }
 import ./state { Job, Pair, Sentence, ShownMatch, State }
 import ./suggestions { Suggestions, candidates }
 import ./work
@@ -148,8 +148,8 @@ pub fn saves_agree(
     prove identical(suggestions.shortlist(other_before, pass, source), shortlist)
     proof rows_agree(one_before, other_before, pass.job)
     prove identical(
-      showings.entries(one_before, pass, shortlist),
-      showings.entries(other_before, pass, shortlist),
+      shown_matches.entries(one_before, pass, shortlist),
+      shown_matches.entries(other_before, pass, shortlist),
     )
     prove identical(one.sentences, other.sentences) and identical(one.fills, other.fills)
   }
@@ -170,7 +170,7 @@ pub fn fills_agree(edit one: State, edit other: State, user: User, number: Int) 
   if from_one is :answered(_) and from_other is :answered(_) {
     spec pass = access.job_to_translate(one_before, user, number)
     prove identical(pass, access.job_to_translate(other_before, user, number))
-    spec (a, b) = (fills.offers(one_before, pass), fills.offers(other_before, pass))
+    spec (a, b) = (autofill.offers(one_before, pass), autofill.offers(other_before, pass))
     prove a.size == b.size and every i in 0..a.size { a[i].position == b[i].position }
     prove every i in 0..a.size { identical(a[i], b[i]) } by {
       prove a.has(a[i]) and b.has(b[i])
@@ -302,12 +302,12 @@ proof fn records_agree(
   shown: [ShownMatch],
 ) {
   require one.jobs.row(number) == job and have_same_ids(number, one, other)
-  claim showings.with_entries(one, job, matches, shown)
-    == showings.with_entries(other, job, matches, shown)
+  claim shown_matches.with_entries(one, job, matches, shown)
+    == shown_matches.with_entries(other, job, matches, shown)
 
   last = matches.last() else return
-  prove showings.has_entries(one, job, last.candidate, shown)
-    == showings.has_entries(other, job, last.candidate, shown)
+  prove shown_matches.has_entries(one, job, last.candidate, shown)
+    == shown_matches.has_entries(other, job, last.candidate, shown)
   records_agree(one, other, number, job, matches[..matches.size - 1], shown)
 }
 

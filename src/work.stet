@@ -6,12 +6,12 @@ import ../share/limits { max_translation_length, page_size }
 import ./access
 import ./access { JobPass }
 import ./consent
-import ./fills { Offer, Outcome, SeenFill }
+import ./autofill { Offer, Outcome, SeenFill }
 import ./jobs { Summary }
 import ./lending
 import ./matching/ranking { Shortlist }
 import ./matching/words
-import ./showings { Display }
+import ./shown_matches { Display }
 import ./suggestions { Suggestions }
 import ./state { Fills, Job, Sentence, Sentences, Showings, ShownMatch, State }
 
@@ -117,18 +117,18 @@ pub spec fn is_visible_part(
   if access.is_manager(user) { return visible == all }
   shown = db.showings.row((number, user.id, position))?.matches else []
   visible.count == all.count
-    and visible.closest == showings.with_entries(db, job, all.closest, shown)
+    and visible.closest == shown_matches.with_entries(db, job, all.closest, shown)
 }
 
 fn visible_part(db: State, user: User, pass: JobPass, position: Int, all: Shortlist) -> Shortlist {
   claim is_visible_part(db, user, pass.number, pass.job, position, all, result)
 
   if access.is_manager(user) { return copy all }
-  showings.recorded_part(
+  shown_matches.recorded_part(
     db,
     pass,
     all,
-    showings.beside(db.showings, pass.number, user.id, position),
+    shown_matches.beside(db.showings, pass.number, user.id, position),
   )
 }
 
@@ -138,7 +138,7 @@ export mutation open_matches(user: User, edit db: State, number: Int, page: Int)
 
   pass = access.job_to_translate(db, user, number)
   displays = displays_on(db, pass, page)
-  showings.show(edit db.showings, edit db.sentences, db.fills, pass, user.id, displays)
+  shown_matches.show(edit db.showings, edit db.sentences, db.fills, pass, user.id, displays)
 }
 
 pub fn displays_on(db: State, pass: JobPass, page: Int) -> List<Display> {
@@ -150,7 +150,7 @@ pub fn displays_on(db: State, pass: JobPass, page: Int) -> List<Display> {
   shortlists = suggestions.shortlists(db, pass, rows.map(row => row.source))
   List.filled_by(rows.size, i => Display {
     position: rows[i].position,
-    matches: showings.entries(db, pass, shortlists[i]),
+    matches: shown_matches.entries(db, pass, shortlists[i]),
   })
 }
 
@@ -160,7 +160,7 @@ pub spec fn is_right_display(db: State, number: Int, job: Job, display: Display)
     all.is_right_for(state.inside(sentence.source), suggestions.candidates(db, job))
       and identical(
         display.matches[..],
-        showings.all_entries_among(consent.usable_rows(db, job), job, all),
+        shown_matches.all_entries_among(consent.usable_rows(db, job), job, all),
       )
   }
 }
@@ -168,7 +168,7 @@ pub spec fn is_right_display(db: State, number: Int, job: Job, display: Display)
 // Fills in each sentence that's blank or still to check, and whose translation is known.
 export mutation fill_known(user: User, edit db: State, number: Int) -> Outcome {
   // It changes no translation that was typed or checked.
-  claim showings.only_gain_lenders(old db.sentences, db.sentences, number)
+  claim shown_matches.only_gain_lenders(old db.sentences, db.sentences, number)
 
   // Each sentence is filled by the rules, from all that the job may use.
   claim every position: Int {
@@ -178,7 +178,14 @@ export mutation fill_known(user: User, edit db: State, number: Int) -> Outcome {
       any offer: Offer {
         offer.position == position
           and offer.is_right_for(old db, number, job)
-          and fills.follows(offer, number, old db.sentences, old db.fills, db.sentences, db.fills)
+          and autofill.follows(
+            offer,
+            number,
+            old db.sentences,
+            old db.fills,
+            db.sentences,
+            db.fills,
+          )
       }
     }
   }
@@ -186,22 +193,22 @@ export mutation fill_known(user: User, edit db: State, number: Int) -> Outcome {
   // Whatever it puts in is on the terms of every client whose words those are.
   claim every key: (Int, Int) {
     db.fills.row(key) == (old db).fills.row(key)
-      or (key.0 == number and fills.is_accounted_for(old db, db, key))
+      or (key.0 == number and autofill.is_accounted_for(old db, db, key))
   }
 
   pass = access.job_to_translate(db, user, number)
-  offers = fills.offers(db, pass)
+  offers = autofill.offers(db, pass)
   prove every position: Int {
     db.sentences.row((number, position)) is none or any it in offers { it.position == position }
   }
 
   outcome =
-    fills.fill_job(edit db.sentences, edit db.fills, edit db.showings, pass, user.id, offers)
+    autofill.fill_job(edit db.sentences, edit db.fills, edit db.showings, pass, user.id, offers)
   prove every it in offers {
     db.fills.row((number, it.position)) == (old db).fills.row((number, it.position))
-      or fills.is_accounted_for(old db, db, (number, it.position))
+      or autofill.is_accounted_for(old db, db, (number, it.position))
   } by {
-    fills.rules_keep_terms(old db, db, number, pass.job, it)
+    autofill.rules_keep_terms(old db, db, number, pass.job, it)
   }
 
   outcome
@@ -210,7 +217,7 @@ export mutation fill_known(user: User, edit db: State, number: Int) -> Outcome {
 // Checks those of these fills that still have the text that was seen, and returns how many did.
 export mutation accept(user: User, edit db: State, number: Int, seen: List<SeenFill>) -> Int {
   claim every key: (Int, Int) {
-    fills.is_accepted_or_left(
+    autofill.is_accepted_or_left(
       key,
       number,
       seen,
@@ -222,7 +229,7 @@ export mutation accept(user: User, edit db: State, number: Int, seen: List<SeenF
   }
 
   pass = access.job_to_translate(db, user, number)
-  fills.accept(edit db.sentences, edit db.fills, pass, seen)
+  autofill.accept(edit db.sentences, edit db.fills, pass, seen)
 }
 
 // The page calls this as a translation is typed, so the text may be half written, or blank.
@@ -238,13 +245,13 @@ export mutation write(user: User, edit db: State, number: Int, position: Int, ty
       and lending.was_written_beside(
         was,
         saved,
-        showings.entries(
+        shown_matches.entries(
           old db,
           opened,
           suggestions.shortlist(old db, opened, state.inside(was.source)),
         )
-          + showings.beside(old db.showings, number, user.id, position)
-          + showings.with_words(
+          + shown_matches.beside(old db.showings, number, user.id, position)
+          + shown_matches.with_words(
             old db.showings,
             number,
             user.id,
@@ -288,14 +295,15 @@ export mutation write(user: User, edit db: State, number: Int, position: Int, ty
 
   filled = db.fills.get((number, position)).map(fill => pass.read(fill.text))
   translation = typed_into(pass.read(sentence.translation), filled, typed)
-  current = showings.entries(db, pass, suggestions.shortlist(db, pass, pass.read(sentence.source)))
+  current =
+    shown_matches.entries(db, pass, suggestions.shortlist(db, pass, pass.read(sentence.source)))
   save(edit db.sentences, edit db.fills, db.showings, pass, user.id, position, translation, current)
 }
 
 fn save(
   edit sentences: Sentences,
   edit fills: Fills,
-  record: Showings,
+  showings: Showings,
   pass: JobPass,
   freelancer_id: Str,
   position: Int,
@@ -311,11 +319,11 @@ fn save(
       was,
       saved,
       current
-        + showings.beside(record, pass.number, freelancer_id, position)
-        + showings.with_words(record, pass.number, freelancer_id, translation.text),
+        + shown_matches.beside(showings, pass.number, freelancer_id, position)
+        + shown_matches.with_words(showings, pass.number, freelancer_id, translation.text),
     )
   claim sentences.row(at) is some(saved)
-    and credits_all_shown(saved, record, pass.number, freelancer_id, position)
+    and credits_all_shown(saved, showings, pass.number, freelancer_id, position)
   claim every other: (Int, Int) {
     other == at
       or (sentences.row(other) == (old sentences).row(other)
@@ -332,8 +340,8 @@ fn save(
   }
 
   sentence.translation = Private(state.owner_for_job(pass.number), translation)
-  shown = showings.beside(record, pass.number, freelancer_id, position)
-  copied = showings.with_words(record, pass.number, freelancer_id, translation.text)
+  shown = shown_matches.beside(showings, pass.number, freelancer_id, position)
+  copied = shown_matches.with_words(showings, pass.number, freelancer_id, translation.text)
   spec (seen_here, seen_anywhere) = (shown, copied)
   beside = current + shown + copied
   prove (every it in seen_here { beside.has(it) }) and every it in seen_anywhere { beside.has(it) }
@@ -343,7 +351,7 @@ fn save(
   }
 
   prove state.inside(sentence.translation).text == translation.text
-  prove credits_all_shown(sentence, record, pass.number, freelancer_id, position)
+  prove credits_all_shown(sentence, showings, pass.number, freelancer_id, position)
   sentences.put(key, sentence)
 }
 
@@ -351,7 +359,7 @@ fn save(
 // in the job and has its translation's words.
 spec fn credits_all_shown(
   saved: Sentence,
-  record: Showings,
+  showings: Showings,
   number: Int,
   freelancer_id: Str,
   position: Int,
@@ -360,7 +368,7 @@ spec fn credits_all_shown(
 
   fingerprint = words.fingerprint(state.inside(saved.translation).text)
   every at: Int {
-    if record.row((number, freelancer_id, at)) is some(showing) {
+    if showings.row((number, freelancer_id, at)) is some(showing) {
       every shown in showing.matches {
         if at == position or (fingerprint is not none and shown.fingerprint == fingerprint) {
           saved.pair_ids.has(shown.pair_id)

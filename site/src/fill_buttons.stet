@@ -1,7 +1,7 @@
 // The buttons that fill in a job's known sentences, and accept a page of fills.
 import icons { Icon }
 import widgets/toasts
-import ../../src/fills { Outcome }
+import ../../src/autofill { Outcome }
 import ../../src/work { Row }
 import ./translating
 

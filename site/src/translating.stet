@@ -4,7 +4,7 @@ import typing
 import widgets/shortcuts { Command }
 import widgets/toasts
 import ../../share/blanks { is_blank }
-import ../../src/fills { SeenFill }
+import ../../src/autofill { SeenFill }
 import ../../src/jobs { Summary }
 import ../../src/suggestions { Suggestions }
 import ../../src/work { Row }

@@ -1,13 +1,13 @@
 // Filling in the sentences that have been translated before. A fill is kept apart from its
 // sentence's translation, which only ever holds what a freelancer has typed or checked.
-part fills_rules
+part autofill_rules
 
 import server/private_rows { Private }
 import ./access { JobPass }
 import ./consent
 import ./exact { Exact }
 import ./lending
-import ./showings { Display }
+import ./shown_matches { Display }
 import ./suggestions
 import ./state { Fill, Fills, Job, Sentence, Sentences, Showings, ShownMatch, State }
 
@@ -31,7 +31,7 @@ fn Offer.new(db: State, pass: JobPass, position: Int, found: Exact) -> Offer {
   claim result.position == position and result.is_right_for(db, pass.number, pass.job)
 
   :agreed(candidate) = found else return Offer { position, exact: found, entries: [] }
-  Offer { position, exact: found, entries: showings.entries_for(db, pass, candidate) }
+  Offer { position, exact: found, entries: shown_matches.entries_for(db, pass, candidate) }
 }
 
 pub fn positions_of(sentences: Sentences, number: Int) -> List<Int> {
@@ -56,14 +56,14 @@ pub data Outcome { changed: Int = 0, disputed: Int = 0 }
 pub fn fill_job(
   edit sentences: Sentences,
   edit fills: Fills,
-  edit record: Showings,
+  edit showings: Showings,
   pass: JobPass,
   freelancer_id: Str,
   offered: [Offer],
 ) -> Outcome {
   proved require are_in_order(offered)
-  claim showings.only_adds_for(pass.number, freelancer_id, old record, record)
-  claim showings.only_gain_lenders(old sentences, sentences, pass.number)
+  claim shown_matches.only_adds_for(pass.number, freelancer_id, old showings, showings)
+  claim shown_matches.only_gain_lenders(old sentences, sentences, pass.number)
   claim every offer in offered {
     follows(offer, pass.number, old sentences, old fills, sentences, fills)
   }
@@ -76,7 +76,7 @@ pub fn fill_job(
   originals = first_translations(sentences, pass)
   var outcome = Outcome {}, displays = List<Display>()
   for at, offer in offered {
-    invariant showings.only_gain_lenders(old sentences, sentences, pass.number)
+    invariant shown_matches.only_gain_lenders(old sentences, sentences, pass.number)
     invariant every done in offered[..at] {
       follows(done, pass.number, old sentences, old fills, sentences, fills)
     }
@@ -104,7 +104,7 @@ pub fn fill_job(
     fills.put(key, fill)
   }
 
-  showings.show(edit record, edit sentences, fills, pass, freelancer_id, displays)
+  shown_matches.show(edit showings, edit sentences, fills, pass, freelancer_id, displays)
   outcome
 }
 

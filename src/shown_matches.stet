@@ -152,7 +152,7 @@ fn is_on_record(entry: ShownMatch, shown: [ShownMatch]) -> Bool {
   shown.any(it => it.covers(entry))
 }
 
-fn record(edit showings: Showings, key: ShowingKey, matches: [ShownMatch]) {
+fn add_beside(edit showings: Showings, key: ShowingKey, matches: [ShownMatch]) {
   shown = showings.get(key)?.matches else []
   unrecorded = matches.filter(entry => not is_on_record(entry, shown))
   if unrecorded.is_empty() { return }
@@ -183,7 +183,7 @@ pub fn show(
   for Display { position, matches } in displays {
     invariant only_adds_for(pass.number, freelancer_id, old showings, showings)
 
-    record(edit showings, (pass.number, freelancer_id, position), matches)
+    add_beside(edit showings, (pass.number, freelancer_id, position), matches)
     shown += beside(showings, pass.number, freelancer_id, position)
   }
 

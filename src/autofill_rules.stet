@@ -1,5 +1,5 @@
-// What the claims in fills.stet mean, and the proof that its rules keep to the clients' terms.
-part of fills
+// What the claims in autofill.stet mean, and the proof that its rules keep to the clients' terms.
+part of autofill
 
 pub spec fn Offer.is_right_for(self, db: State, number: Int, job: Job) -> Bool {
   opaque
@@ -9,12 +9,12 @@ pub spec fn Offer.is_right_for(self, db: State, number: Int, job: Job) -> Bool {
     and match @exact {
       :agreed(it) => identical(
         @entries[..],
-        showings.entries_among(consent.usable_rows(db, job), job, it),
+        shown_matches.entries_among(consent.usable_rows(db, job), job, it),
       )
         and every entry in @entries {
           db.pairs.row(entry.pair_id) is some(pair)
-            and showings.lends(db, job, pair, it)
-            and showings.describes(entry, pair)
+            and shown_matches.lends(db, job, pair, it)
+            and shown_matches.describes(entry, pair)
         }
       else => @entries.is_empty()
     }
@@ -135,7 +135,7 @@ pub proof fn rules_keep_terms(before: State, after: State, number: Int, job: Job
   spec key = (number, offer.position)
 
   require before.jobs.row(number) == job and offer.is_right_for(before, number, job)
-  require showings.only_gain_lenders(before.sentences, after.sentences, number)
+  require shown_matches.only_gain_lenders(before.sentences, after.sentences, number)
   require follows(offer, number, before.sentences, before.fills, after.sentences, after.fills)
 
   claim after.fills.row(key) == before.fills.row(key) or is_accounted_for(before, after, key)
