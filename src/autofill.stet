@@ -11,8 +11,8 @@ import ./shown_matches { Display }
 import ./suggestions
 import ./state { Fill, Fills, Job, Sentence, Sentences, Showings, ShownMatch, State }
 
-// What the memory has for one sentence. `entries` are for the record, if there's a match to take.
-pub data Offer { position: Int, exact: Exact, entries: List<ShownMatch> }
+// What the memory has for one sentence. `to_record` is empty unless there's a match to take.
+pub data Offer { position: Int, exact: Exact, to_record: List<ShownMatch> }
 
 pub fn offers(db: State, pass: JobPass) -> List<Offer> {
   spec listed = positions_of(db.sentences, pass.number)
@@ -30,8 +30,8 @@ fn Offer.new(db: State, pass: JobPass, position: Int, found: Exact) -> Offer {
     and found.is_right_for(state.inside(sentence.source), suggestions.candidates(db, pass.job))
   claim result.position == position and result.is_right_for(db, pass.number, pass.job)
 
-  :agreed(candidate) = found else return Offer { position, exact: found, entries: [] }
-  Offer { position, exact: found, entries: shown_matches.entries_for(db, pass, candidate) }
+  :agreed(candidate) = found else return Offer { position, exact: found, to_record: [] }
+  Offer { position, exact: found, to_record: shown_matches.of_candidate(db, pass, candidate) }
 }
 
 pub fn positions_of(sentences: Sentences, number: Int) -> List<Int> {
@@ -92,8 +92,8 @@ pub fn fill_job(
     fill = if originals.get(pass.read(sentence.source)) is some(original) {
       fill_as_repeat(edit sentence, pass, original)
     } else if offer.exact is :agreed(candidate) {
-      displays.push(Display { position: offer.position, matches: offer.entries })
-      fill_from_match(edit sentence, pass, candidate.target, offer.entries)
+      displays.push(Display { position: offer.position, matches: offer.to_record })
+      fill_from_match(edit sentence, pass, candidate.target, offer.to_record)
     } else {
       if offer.exact is :disputed { outcome.disputed += 1 }
       continue
@@ -122,14 +122,14 @@ fn fill_from_match(
   edit sentence: Sentence,
   pass: JobPass,
   target: Text,
-  entries: [ShownMatch],
+  matches: [ShownMatch],
 ) -> Fill {
   claim sentence.keeps_all_of(old sentence)
-    and is_taken_from(target, entries, old sentence, sentence, result)
+    and is_taken_from(target, matches, old sentence, sentence, result)
 
-  lending.write_beside(edit sentence, entries)
+  lending.write_beside(edit sentence, matches)
   sentence.is_from_memory = true
-  Fill { text: Private(state.owner_for_job(pass.number), target), pair_id: entries[0].pair_id }
+  Fill { text: Private(state.owner_for_job(pass.number), target), pair_id: matches[0].pair_id }
 }
 
 // For each text, the lowest-numbered sentence with it that has been typed or checked.

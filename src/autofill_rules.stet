@@ -8,15 +8,15 @@ pub spec fn Offer.is_right_for(self, db: State, number: Int, job: Job) -> Bool {
     and @exact.is_right_for(state.inside(sentence.source), suggestions.candidates(db, job))
     and match @exact {
       :agreed(it) => identical(
-        @entries[..],
-        shown_matches.entries_among(consent.usable_rows(db, job), job, it),
+        @to_record[..],
+        shown_matches.of_candidate_among(consent.usable_rows(db, job), job, it),
       )
-        and every entry in @entries {
-          db.pairs.row(entry.pair_id) is some(pair)
+        and every shown in @to_record {
+          db.pairs.row(shown.pair_id) is some(pair)
             and shown_matches.lends(db, job, pair, it)
-            and shown_matches.describes(entry, pair)
+            and shown_matches.describes(shown, pair)
         }
-      else => @entries.is_empty()
+      else => @to_record.is_empty()
     }
 }
 
@@ -49,7 +49,7 @@ pub spec fn follows(
   }
 
   :agreed(it) = offer.exact else return fills.row(key) == earlier_fills.row(key)
-  fills.row(key) is some(fill) and is_taken_from(it.target, offer.entries, was, sentence, fill)
+  fills.row(key) is some(fill) and is_taken_from(it.target, offer.to_record, was, sentence, fill)
 }
 
 pub spec fn is_translation(sentences: Sentences, number: Int, at: Int, source: Str) -> Bool {
@@ -73,15 +73,15 @@ pub spec fn is_repeat_of(original: Sentence, sentence: Sentence, fill: Fill) -> 
 
 spec fn is_taken_from(
   target: Str,
-  entries: [ShownMatch],
+  matches: [ShownMatch],
   was: Sentence,
   sentence: Sentence,
   fill: Fill,
 ) -> Bool {
   state.inside(fill.text) == target
-    and (any it in entries { fill.pair_id == it.pair_id })
+    and (any it in matches { fill.pair_id == it.pair_id })
     and sentence.is_from_memory
-    and lending.was_written_beside(was, sentence, entries)
+    and lending.was_written_beside(was, sentence, matches)
 }
 
 // Whether a sentence is as it was, or else has only had a fill that was seen made its translation.

@@ -148,8 +148,8 @@ pub fn saves_agree(
     prove identical(suggestions.shortlist(other_before, pass, source), shortlist)
     proof rows_agree(one_before, other_before, pass.job)
     prove identical(
-      shown_matches.entries(one_before, pass, shortlist),
-      shown_matches.entries(other_before, pass, shortlist),
+      shown_matches.of_shortlist(one_before, pass, shortlist),
+      shown_matches.of_shortlist(other_before, pass, shortlist),
     )
     prove identical(one.sentences, other.sentences) and identical(one.fills, other.fills)
   }
@@ -302,12 +302,12 @@ proof fn records_agree(
   shown: [ShownMatch],
 ) {
   require one.jobs.row(number) == job and have_same_ids(number, one, other)
-  claim shown_matches.with_entries(one, job, matches, shown)
-    == shown_matches.with_entries(other, job, matches, shown)
+  claim shown_matches.recorded_matches(one, job, matches, shown)
+    == shown_matches.recorded_matches(other, job, matches, shown)
 
   last = matches.last() else return
-  prove shown_matches.has_entries(one, job, last.candidate, shown)
-    == shown_matches.has_entries(other, job, last.candidate, shown)
+  prove shown_matches.is_on_record(one, job, last.candidate, shown)
+    == shown_matches.is_on_record(other, job, last.candidate, shown)
   records_agree(one, other, number, job, matches[..matches.size - 1], shown)
 }
 

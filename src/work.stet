@@ -117,7 +117,7 @@ pub spec fn is_visible_part(
   if access.is_manager(user) { return visible == all }
   shown = db.showings.row((number, user.id, position))?.matches else []
   visible.count == all.count
-    and visible.closest == shown_matches.with_entries(db, job, all.closest, shown)
+    and visible.closest == shown_matches.recorded_matches(db, job, all.closest, shown)
 }
 
 fn visible_part(db: State, user: User, pass: JobPass, position: Int, all: Shortlist) -> Shortlist {
@@ -150,17 +150,17 @@ pub fn displays_on(db: State, pass: JobPass, page: Int) -> List<Display> {
   shortlists = suggestions.shortlists(db, pass, rows.map(row => row.source))
   List.filled_by(rows.size, i => Display {
     position: rows[i].position,
-    matches: shown_matches.entries(db, pass, shortlists[i]),
+    matches: shown_matches.of_shortlist(db, pass, shortlists[i]),
   })
 }
 
-// Whether it has the entries of its sentence's closest matches, and no others.
+// Whether it has what's to be recorded of its sentence's closest matches, and no others.
 pub spec fn is_right_display(db: State, number: Int, job: Job, display: Display) -> Bool {
   db.sentences.row((number, display.position)) is some(sentence) and any all: Shortlist {
     all.is_right_for(state.inside(sentence.source), suggestions.candidates(db, job))
       and identical(
         display.matches[..],
-        shown_matches.all_entries_among(consent.usable_rows(db, job), job, all),
+        shown_matches.of_shortlist_among(consent.usable_rows(db, job), job, all),
       )
   }
 }
@@ -245,13 +245,13 @@ export mutation write(user: User, edit db: State, number: Int, position: Int, ty
       and lending.was_written_beside(
         was,
         saved,
-        shown_matches.entries(
+        shown_matches.of_shortlist(
           old db,
           opened,
           suggestions.shortlist(old db, opened, state.inside(was.source)),
         )
           + shown_matches.beside(old db.showings, number, user.id, position)
-          + shown_matches.with_words(
+          + shown_matches.with_same_words(
             old db.showings,
             number,
             user.id,
@@ -295,8 +295,11 @@ export mutation write(user: User, edit db: State, number: Int, position: Int, ty
 
   filled = db.fills.get((number, position)).map(fill => pass.read(fill.text))
   translation = typed_into(pass.read(sentence.translation), filled, typed)
-  current =
-    shown_matches.entries(db, pass, suggestions.shortlist(db, pass, pass.read(sentence.source)))
+  current = shown_matches.of_shortlist(
+    db,
+    pass,
+    suggestions.shortlist(db, pass, pass.read(sentence.source)),
+  )
   save(edit db.sentences, edit db.fills, db.showings, pass, user.id, position, translation, current)
 }
 
@@ -320,7 +323,7 @@ fn save(
       saved,
       current
         + shown_matches.beside(showings, pass.number, freelancer_id, position)
-        + shown_matches.with_words(showings, pass.number, freelancer_id, translation.text),
+        + shown_matches.with_same_words(showings, pass.number, freelancer_id, translation.text),
     )
   claim sentences.row(at) is some(saved)
     and credits_all_shown(saved, showings, pass.number, freelancer_id, position)
@@ -341,7 +344,7 @@ fn save(
 
   sentence.translation = Private(state.owner_for_job(pass.number), translation)
   shown = shown_matches.beside(showings, pass.number, freelancer_id, position)
-  copied = shown_matches.with_words(showings, pass.number, freelancer_id, translation.text)
+  copied = shown_matches.with_same_words(showings, pass.number, freelancer_id, translation.text)
   spec (seen_here, seen_anywhere) = (shown, copied)
   beside = current + shown + copied
   prove (every it in seen_here { beside.has(it) }) and every it in seen_anywhere { beside.has(it) }
