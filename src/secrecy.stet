@@ -2,11 +2,12 @@
 import calls { TextEdit }
 import server/backend { Staff, User }
 import ./access
+import ./autofill { Offer, SeenFill }
 import ./consent
 import ./exact
-import ./autofill { Offer, SeenFill }
 import ./matching/ranking
 import ./matching/ranking { Match, Shortlist, have_same_members }
+import ./page_matches
 import ./quotes
 import ./shown_matches { Display }
 import ./state { Job, Pair, Sentence, ShownMatch, State }
@@ -108,8 +109,10 @@ pub fn openings_agree(
   if from_one is :answered(_) and from_other is :answered(_) {
     spec pass = access.job_to_translate(one_before, user, number)
     prove identical(pass, access.job_to_translate(other_before, user, number))
-    spec (a, b) =
-      (work.displays_on(one_before, pass, page), work.displays_on(other_before, pass, page))
+    spec (a, b) = (
+      page_matches.displays_on(one_before, pass, page),
+      page_matches.displays_on(other_before, pass, page),
+    )
     prove a.size == b.size and every i in 0..a.size { a[i].position == b[i].position }
     prove every i in 0..a.size { identical(a[i], b[i]) } by {
       prove a.has(a[i]) and b.has(b[i])
@@ -321,15 +324,16 @@ proof fn suggestions_agree(
 ) {
   require are_alike_for(number, one, other)
   require access.is_manager(user) or have_same_ids(number, one, other)
-  require work.is_right(one, user, number, a) and work.is_right(other, user, number, b)
+  require page_matches.are_right_suggestions(one, user, number, a)
+    and page_matches.are_right_suggestions(other, user, number, b)
   require a.position == b.position
   claim identical(a, b)
 
   shortlists_agree(one, other, number, source_at(one, number, a.position))
   if one.jobs.row(number) is some(job) {
     prove every all: Shortlist, here: Shortlist, there: Shortlist {
-      if work.is_visible_part(one, user, number, job, a.position, all, here)
-          and work.is_visible_part(other, user, number, job, a.position, all, there) {
+      if page_matches.is_visible_part(one, user, number, job, a.position, all, here)
+          and page_matches.is_visible_part(other, user, number, job, a.position, all, there) {
         here == there
       }
     } by {
@@ -368,8 +372,8 @@ proof fn rows_agree(one: State, other: State, job: Job) {
 proof fn displays_agree(one: State, other: State, number: Int, job: Job, a: Display, b: Display) {
   require one.jobs.row(number) == job
   require are_twins_for(number, one, other)
-  require work.is_right_display(one, number, job, a)
-    and work.is_right_display(other, number, job, b)
+  require page_matches.is_right_display(one, number, job, a)
+    and page_matches.is_right_display(other, number, job, b)
   require a.position == b.position
   claim identical(a, b)
 

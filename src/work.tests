@@ -1,4 +1,4 @@
-import calls { TextEditId }
+import calls { SavedText, TextEditId }
 import test_tabs { BrowserTab, css }
 import server/scenarios { TestClient, becomes_true, kill, start, wait }
 import ./agency { Agency, open_agency }

@@ -2,7 +2,8 @@
 import icons { Icon }
 import widgets/toasts
 import ../../src/autofill { Outcome }
-import ../../src/work { Row }
+import ../../src/job_sheet { Row }
+import ../../src/work
 import ./translating
 
 pub view FillButton(number: Int) {

@@ -5,8 +5,9 @@ import router
 import widgets/dialog
 import widgets/toasts
 import ../../src/handover
+import ../../src/job_sheet { Gap, Sheet }
 import ../../src/jobs { Standing }
-import ../../src/work { Gap, Sheet }
+import ../../src/work
 import ./page_turner { page_turner }
 import ./translating
 

@@ -5,10 +5,10 @@ import icons { Icon }
 import router
 import widgets/dialog
 import ../../share/blanks { is_blank }
+import ../../src/job_sheet { Row, Sheet }
 import ../../src/jobs { Standing, Summary }
 import ../../src/quotes { Tally }
 import ../../src/suggestions { Suggestions }
-import ../../src/work { Row, Sheet }
 import ./job_parts { BriefFields, Instructions, JobHeading }
 import ./matches { MatchList, suggestions_for }
 import ./next_step { NextStep }

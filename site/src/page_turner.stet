@@ -1,7 +1,7 @@
 // Which page of a job is on its freelancer's screen, and how the focus goes from one to another.
 import router
 import ../../share/limits { page_size }
-import ../../src/work { Gap, Row, Sheet }
+import ../../src/job_sheet { Gap, Row, Sheet }
 import ./sheet { page_address }
 import ./translating { focus_translation }
 

@@ -2,7 +2,7 @@
 import router
 import extra/data_table/pagination
 import ../../share/languages { Languages }
-import ../../src/work { Row, Sheet }
+import ../../src/job_sheet { Row, Sheet }
 
 // `children` are the sentence and what goes under it, and `aside` goes beside them.
 pub view SheetRow(position: Int, starts_paragraph: Bool, children: view(), aside: view()) {

@@ -5,9 +5,10 @@ import widgets/shortcuts { Command }
 import widgets/toasts
 import ../../share/blanks { is_blank }
 import ../../src/autofill { SeenFill }
+import ../../src/job_sheet { Row }
 import ../../src/jobs { Summary }
 import ../../src/suggestions { Suggestions }
-import ../../src/work { Row }
+import ../../src/work
 import ./matches { MatchList }
 import ./sheet { SheetRow, Source, ToCheck }
 

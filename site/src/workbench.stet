@@ -3,9 +3,9 @@ import icons { Icon }
 import typing
 import widgets/menus
 import widgets/shortcuts
+import ../../src/job_sheet { Sheet }
 import ../../src/jobs { Summary }
 import ../../src/suggestions { Suggestions }
-import ../../src/work { Sheet }
 import ./fill_buttons { AcceptButton, FillButton }
 import ./finish_buttons { FinishButton, FirstGapButton, focus_finish_button }
 import ./job_parts { Instructions, JobHeading, Progress }
