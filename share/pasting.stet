@@ -3,7 +3,9 @@
 import unicode
 import extra/data_table/clipboard_text
 import ./blanks { is_blank }
-import ./limits { max_pasted_pairs, max_source_length, max_text_length, max_translation_length }
+import ./limits {
+  max_pasted_pairs, max_source_length, max_text_length, max_translation_length, paste_too_long,
+}
 
 pub data PastedPair { source: Text, target: Text }
 
@@ -11,9 +13,7 @@ pub data PastedPair { source: Text, target: Text }
 pub type Pasted = pairs(List<PastedPair>) | problem(Text)
 
 pub fn read(text: Str) -> Pasted {
-  if text.char_count() > max_text_length {
-    return :problem("Paste up to 2,500,000 characters at a time.")
-  }
+  if text.char_count() > max_text_length { return :problem(paste_too_long) }
 
   var pairs = List<PastedPair>()
   for i, row in rows_of(text) {

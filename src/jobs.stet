@@ -6,7 +6,7 @@ import server/backend { Staff }
 import server/private_rows { Private }
 import ../share/blanks { refuse_blank }
 import ../share/languages { Languages }
-import ../share/limits { max_sentences, max_source_length, max_text_length }
+import ../share/limits { JobText, max_sentences, max_source_length }
 import ../share/splitting
 import ./account
 import ./clients
@@ -15,10 +15,6 @@ import ./shown_matches
 import ./state { Job, Sentence, SourceText, Stage, State }
 
 pub type Brief = state.Brief
-
-pub type JobText = Text
-  where it.char_count() <= max_text_length,
-    "A job can have up to 2,500,000 characters. Split this one."
 
 // What a manager types in for a new job. `by_lines` is as for `splitting.split`.
 pub data Order {

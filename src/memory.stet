@@ -8,7 +8,7 @@ import server/backend { Staff, Tx }
 import server/private_rows { Private }
 import ../share/blanks { refuse_blank }
 import ../share/languages { Languages }
-import ../share/limits { max_text_length }
+import ../share/limits { PastedRows }
 import ../share/pasting
 import ./access
 import ./clients
@@ -81,11 +81,8 @@ export mutation add(manager: Staff, edit db: State, edit tx: Tx, typed: Entry) {
   db.pairs.insert(tx.new_id(), entry.to_pair())
 }
 
-// Two columns from a spreadsheet. A form tests the `where` itself, and sends nothing that's longer.
-pub type Rows = Text
-  where it.char_count() <= max_text_length, "Paste up to 2,500,000 characters at a time."
-
-pub data Batch { client_id: Text, languages: Languages, rows: Rows }
+// `rows` are two columns from a spreadsheet.
+pub data Batch { client_id: Text, languages: Languages, rows: PastedRows }
 
 // Pairs are skipped if the client already has them.
 pub data BatchOutcome { added: Int, skipped: Int }

@@ -2,7 +2,7 @@
 import error
 import server/backend
 import server/http
-import ../share/limits { max_text_length }
+import ../share/limits { job_too_long, max_text_length, paste_too_long, translation_too_long }
 import ./account
 import ./account_mail
 import ./assignments
@@ -68,9 +68,9 @@ pub fn error_response(request: http.Request, e: error.Error) -> http.Response {
 
 fn size_refusal(path: Str) -> error.Sentence {
   match path {
-    "/_calls/memory/add_batch" => "Paste up to 2,500,000 characters at a time."
-    "/_calls/jobs/create" => "A job can have up to 2,500,000 characters. Split this one."
-    "/_calls/work/write" => "A translation can have up to 3,000 characters."
+    "/_calls/memory/add_batch" => paste_too_long
+    "/_calls/jobs/create" => job_too_long
+    "/_calls/work/write" => translation_too_long
     _ if path.starts_with("/_calls/jobs/") or path.starts_with("/_calls/memory/") =>
       "Send up to 31 MB at a time."
     else => "Send up to 2 MB at a time."

@@ -3,7 +3,7 @@
 import calls { TextEdit }
 import server/backend { User }
 import server/private_rows { Private }
-import ../share/limits { max_translation_length }
+import ../share/limits { max_translation_length, translation_too_long }
 import ./access
 import ./autofill { Offer, Outcome, SeenFill }
 import ./job_sheet { Sheet }
@@ -196,9 +196,7 @@ export mutation write(user: User, edit db: State, number: Int, position: Int, ty
 
   pass = access.job_to_translate(db, user, number)
   sentence = db.sentences.get((number, position)) else fail calls.not_found()
-  if typed.text.char_count() > max_translation_length {
-    fail calls.invalid("A translation can have up to 3,000 characters.")
-  }
+  if typed.text.char_count() > max_translation_length { fail calls.invalid(translation_too_long) }
 
   filled = db.fills.get((number, position)).map(fill => pass.read(fill.text))
   translation = typed_edits.merged(pass.read(sentence.translation), filled, typed)
