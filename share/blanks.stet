@@ -1,5 +1,4 @@
-// What counts as no text at all. `Str.is_blank` isn't enough, since it only knows spaces.
-import calls
+// What counts as no text at all. Don't call `Str.is_blank`, which only knows spaces.
 
 // Whether it has only spaces, including zero-width ones, and control characters.
 pub fn is_blank(text: Str) -> Bool {
@@ -16,13 +15,10 @@ fn is_control(c: Char) -> Bool { c is '\u{0}'..='\u{1f}' | '\u{7f}'..='\u{9f}' }
 
 fn has_no_width(c: Char) -> Bool { c is '\u{200b}'..='\u{200d}' | '\u{2060}' | '\u{feff}' }
 
-// The saved types let a control character by, so that what earlier releases saved still opens. So
-// each mutation has to refuse one itself.
-pub fn refuse_blank(text: Str, message: Literal, field: Literal) {
-  if is_blank(text) { fail calls.invalid(message, field: field) }
-}
-
-// The same for claims, by the characters' numbers.
+// For claims, this says what isn't blank, by the characters' numbers.
 pub spec fn has_text(text: Str) -> Bool {
   any n in utf8_chars(text) { not is_blank_char(n) and 0x1f < n and not 0x7f <= n <= 0x9f }
 }
+
+// The weaker test that the saved types in src/state.stet keep. It lets a control character by.
+pub fn is_only_spaces(text: Str) -> Bool { text.is_blank() }

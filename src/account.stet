@@ -1,7 +1,6 @@
 // Joining, signing in, and a user's own account.
 import calls
 import server/backend { Password, Session, User }
-import ../share/blanks { refuse_blank }
 import ../share/joining { anyone_may_join }
 import ./access
 import ./account_mail
@@ -36,7 +35,7 @@ export mutation join(
   safe to repeat
 
   if not anyone_may_join { fail calls.forbidden("You need an invitation to join.") }
-  refuse_blank(name, "Enter a name.", field: "name")
+  state.refuse_blank_name(name)
   account_mail.check_can_send()
   backend.sign_up_with_code(edit session, email, password, code, database, (draft, user) => {
     draft.state.names.insert(user.id, name)

@@ -3,7 +3,6 @@ import calls { Edit, Seen }
 import fields
 import unicode
 import server/backend { Staff, Tx }
-import ../share/blanks { refuse_blank }
 import ./consent
 import ./autofill
 import ./lending
@@ -136,7 +135,7 @@ pub fn names_of(db: State, ids: [Text]) -> List<Text> {
 }
 
 fn check_name(db: State, id: Str, name: Str) {
-  refuse_blank(name, "Enter a name.", field: "name")
+  state.refuse_blank_name(name)
   (holder_id, holder) = db.clients.find(it => it.name, unicode.name_key(name)) else return
   if holder_id != id {
     fail calls.invalid("{holder.name} is already a client.", field: "name")

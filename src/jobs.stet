@@ -4,7 +4,7 @@ import fields
 import time
 import server/backend { Staff }
 import server/private_rows { Private }
-import ../share/blanks { refuse_blank }
+import ../share/blanks
 import ../share/languages { Languages }
 import ../share/limits { JobText, max_sentences, max_source_length }
 import ../share/splitting
@@ -37,7 +37,7 @@ export mutation create(_: Staff, edit db: State, order: Order) -> Int {
 
   Order { client_id, languages, brief, text, by_lines } = order
   _ = clients.find(db, client_id)
-  refuse_blank(brief.title, "Enter a title.", field: "brief.title")
+  state.refuse_blank_title(brief.title, field: "brief.title")
   sentences = splitting.split(text, by_lines)
   check_sentences(sentences)
 
@@ -130,7 +130,7 @@ pub fn Summary.new(db: State, number: Int, job: Job) -> Summary {
 export mutation update_brief(_: Staff, edit db: State, number: Int, change: Edit<Brief>) -> Brief {
   job = find(db, number)
   brief = change.over(job.brief)
-  refuse_blank(brief.title, "Enter a title.", field: "title")
+  state.refuse_blank_title(brief.title, field: "title")
   db.jobs.put(number, Job { ..job, brief })
   brief
 }

@@ -6,7 +6,6 @@ import unicode
 import extra/data_table { Query, ServerPage }
 import server/backend { Staff, Tx }
 import server/private_rows { Private }
-import ../share/blanks { refuse_blank }
 import ../share/languages { Languages }
 import ../share/limits { PastedRows }
 import ../share/pasting
@@ -163,8 +162,7 @@ pub fn has_pair(manager: Staff, db: State, pair: Pair) -> Bool {
 }
 
 fn check_can_add(manager: Staff, db: State, entry: Entry) {
-  refuse_blank(entry.source, "Enter a sentence.", field: "source")
-  refuse_blank(entry.target, "Enter a translation.", field: "target")
+  state.refuse_blank_texts(entry.source, entry.target)
   client = clients.find(db, entry.client_id)
   if has_pair(manager, db, entry.to_pair()) {
     fail calls.invalid("{client.name} already has that pair.")

@@ -8,7 +8,6 @@ import fields
 import server/backend { After, Staff, Tx }
 import server/members
 import server/password_reset
-import ../share/blanks { refuse_blank }
 import ./account
 import ./account { UserName }
 import ./account_mail
@@ -58,7 +57,7 @@ export query list(staff: Staff) -> List<Person> {
 // Checking the mail settings needs a port, which a transaction can't use. So this returns `After`,
 // and Invitation's `save` is the transaction.
 export mutation invite(_: Staff, name: UserName, email: Text, role: Role) -> After<Invitation, ()> {
-  refuse_blank(name, "Enter a name.", field: "name")
+  state.refuse_blank_name(name)
   account_mail.check_can_send()
   After(Invitation { name, email, role })
 }

@@ -10,21 +10,52 @@ import server/members
 import server/private_rows { Private }
 import server/saved_state
 import server/store
-import ../share/blanks
+import ../share/blanks { is_blank, is_only_spaces }
 import ../share/languages { Languages }
 import ../share/limits { max_source_length, max_translation_length }
 import ./lending
 import ./matching/words
 import ./roles { Role }
 
-// A form shows the message that follows each `where`.
-pub type UserName = Text
-  where not it.is_blank() and it.char_count() <= 100, "Enter a name of up to 100 characters."
+// ## Texts that can't be blank
 
-// ## Clients
+// These types are weak on purpose. They refuse spaces alone but let a control character by, as
+// earlier releases did, or what those saved wouldn't open. So a mutation that takes one of them has
+// to call the `refuse_blank_…` below it too, and gets a line in blanks.tests.
+//
+// A form shows the message that follows each `where`.
+
+pub type UserName = Text
+  where not is_only_spaces(it) and it.char_count() <= 100, "Enter a name of up to 100 characters."
 
 pub type ClientName = Text
-  where not it.is_blank() and it.char_count() <= 100, "Enter a name of up to 100 characters."
+  where not is_only_spaces(it) and it.char_count() <= 100, "Enter a name of up to 100 characters."
+
+pub fn refuse_blank_name(name: Str) {
+  if is_blank(name) { fail calls.invalid("Enter a name.", field: "name") }
+}
+
+pub type Title = Text
+  where not is_only_spaces(it) and it.char_count() <= 120, "Enter a title of up to 120 characters."
+
+pub fn refuse_blank_title(title: Str, field: Str) {
+  if is_blank(title) { fail calls.invalid("Enter a title.", field: field) }
+}
+
+pub type SourceText = Text
+  where not is_only_spaces(it) and it.char_count() <= max_source_length,
+    "Enter a sentence of up to 1,000 characters."
+
+pub type TargetText = Text
+  where not is_only_spaces(it) and it.char_count() <= max_translation_length,
+    "Enter a translation of up to 3,000 characters."
+
+pub fn refuse_blank_texts(source: Str, target: Str) {
+  if is_blank(source) { fail calls.invalid("Enter a sentence.", field: "source") }
+  if is_blank(target) { fail calls.invalid("Enter a translation.", field: "target") }
+}
+
+// ## Clients
 
 // What a client lets the agency do with its sentences, beyond its own jobs. The competitors
 // are kept while reuse is off, so that turning it on again can't let one of them in.
@@ -46,14 +77,6 @@ pub ClientIndexes is store.Indexes<Text, Client> {
 
 // ## The memory
 
-pub type SourceText = Text
-  where not it.is_blank() and it.char_count() <= max_source_length,
-    "Enter a sentence of up to 1,000 characters."
-
-pub type TargetText = Text
-  where not it.is_blank() and it.char_count() <= max_translation_length,
-    "Enter a translation of up to 3,000 characters."
-
 // Two wordings are the same only if their texts are the very same. "The same words" is a looser
 // test, which ignores case and punctuation, and is in matching/words.stet.
 pub data Wording { source: SourceText, target: TargetText }
@@ -66,7 +89,7 @@ pub fn as_target(translation: Str) -> TargetText? {
   claim if result is some(target) { target == trimmed }
 
   kept = unicode.trim(translation)
-  if blanks.is_blank(kept) { none } else { TargetText.of(kept) }
+  if is_blank(kept) { none } else { TargetText.of(kept) }
 }
 
 // A sentence and its translation. The wording's owner is the client that it was translated for.
@@ -121,9 +144,6 @@ pub PairIndexes is store.Indexes<Text, Pair> {
 pub data Descent {}
 
 // ## Jobs
-
-pub type Title = Text
-  where not it.is_blank() and it.char_count() <= 120, "Enter a title of up to 120 characters."
 
 pub type Note = Text where it.char_count() <= 2_000, "Keep this to 2,000 characters."
 
