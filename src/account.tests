@@ -1,34 +1,21 @@
-// Scenes get their users from `joined` and `signed_in`, and from people.tests.
+// Scenes get their users from `signed_in`, and from `invited` in people.tests.
 import test_tabs { BrowserTab, open_tab }
-import server/scenarios {
-  Checkpoint, Reply, TestClient, anonymous, as_user, becomes_true, checkpoint, last_as_reply,
-}
+import server/scenarios { Checkpoint, TestClient, anonymous, as_user, becomes_true, last_as_reply }
 import ./main { play }
 import ./people { invited }
 
-// `Server.FILE.NAME(…)` makes the call that the page would. A client's `send` sends it and returns
-// the result, or fails as it would on the page. `post_call` returns the whole reply.
-pub fn joined(name: Str) -> TestClient {
-  if not anyone_may_join { return invited(name).0 }
-  since = checkpoint()
-  _ = post_join(name, none)
-  as_user(name).with_login(post_join(name, mailed_code(name, since)))
-}
-
-fn post_join(name: Str, code: Text?) -> Reply {
-  anonymous().post_call(Server.account.join(name, "{name}@example.com", "a-password", code))
-}
-
-// Returns the code in the newest mail to them, which starts with that or with a link that ends in
-// it.
+// Returns the code in the newest mail to them, which starts with a link that ends in it.
 pub fn mailed_code(name: Str, since: Checkpoint) -> Text {
   to_them: Text = "MAIL {name.lower_ascii()}@example.com"
   expect becomes_true(20s, () => not since.outgoing_calls(to_them).is_empty())
-  line = copy last_as_reply(since.outgoing_calls(to_them)).body.lines()[0]
-  Text(line.cut('#').1 else line)
+  link = copy last_as_reply(since.outgoing_calls(to_them)).body.lines()[0]
+  Text(link.cut('#').1 else panic("the link has no code"))
 }
 
 // The settings in `play` add an admin, who is `signed_in("admin")`.
+//
+// `Server.FILE.NAME(…)` makes the call that the page would. A client's `send` sends it and returns
+// the result, or fails as it would on the page. `post_call` returns the whole reply.
 pub fn signed_in(name: Str) -> TestClient {
   signing_in = Server.account.sign_in("{name}@example.com", "a-password")
   as_user(name).with_login(anonymous().post_call(signing_in))
@@ -42,7 +29,7 @@ pub fn sign_in_by_form(tab: BrowserTab, name: Str, password: Str) {
 
 test "signing in takes the right password, which its owner can change" with scenarios, test_tabs {
   play(() => {
-    (_, tab) = (joined("ann"), open_tab("/"))
+    (_, tab) = (invited("ann"), open_tab("/"))
     sign_in_by_form(tab, "ann", "a-wrong-one")
     expect tab.is_visible("Those details don't match an account.")
     sign_in_by_form(tab, "ann", "a-password")
@@ -54,13 +41,12 @@ test "signing in takes the right password, which its owner can change" with scen
   })
 }
 
-test "nobody joins without the code that was mailed to their address" with scenarios {
+test "nobody joins without an invitation" with scenarios {
   play(() => {
-    since = checkpoint()
-    _ = post_join("ann", none)
-    code = if anyone_may_join { mailed_code("ann", since) } else { "" }
-    refusal = if anyone_may_join { "That code is wrong" } else { "You need an invitation" }
-    expect post_join("bo", code).contains(refusal)
+    code: Text? = each(none, some(""), some("123456"))
+    expect anonymous().send(Server.account.join("bo", "bo@example.com", "a-password", code)) fails e
+      and e.kind is :forbidden
+      and e.message == "You need an invitation to join."
     expect anonymous().send(Server.account.sign_in("bo@example.com", "a-password")) fails _
   })
 }

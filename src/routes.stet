@@ -55,7 +55,6 @@ pub fn add(edit router: backend.Router) {
   })
 
   backend.add_sign_out(edit router, database)
-  router.background(() => account_mail.send_codes(database))
   router.background(() => account_mail.send_links(database))
 }
 
