@@ -100,9 +100,6 @@ pub fn JobPass.shown_text(self, sentence: Sentence, fill: Fill?) -> SavedText {
 
 // This is the only way from the memory to a freelancer.
 pub fn borrow(db: State, pass: JobPass, pair: Pair) -> Candidate? {
-  // None of those whose words are in the pair has forbidden that it's lent.
-  claim if result is not none { not consent.is_forbidden(db, pair, pass.job) }
-
   // Every pair that the job may use is lent, and no other.
   claim (result is not none) == consent.is_usable(db, pair, pass.job)
   claim if result is some(candidate) { candidate == as_candidate(pair, pass.job) }

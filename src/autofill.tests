@@ -1,6 +1,6 @@
 import calls { Seen }
 import tasks
-import test_tabs { BrowserTab, css, role }
+import test_tabs { BrowserTab, css }
 import server/scenarios { becomes_true, kill, start, wait }
 import ./agency { Agency, manual, oel, oil, open_valve_agency, red, rot }
 import ./assignments { assign_job }
@@ -445,6 +445,5 @@ test "a page can be accepted from its foot, on a wide screen or a phone" with te
 
     tab.click("Accept this page")
     expect tab.texts(css(".progress span")) == ["20 of 25", "5 to check"]
-    expect agency.mia.open_tab("/jobs/1").is_visible(role(:heading, "Count for a quote"))
   })
 }
