@@ -1,17 +1,16 @@
-import calls { Seen }
 import time
 import server/access_test { Customer }
-import server/scenarios { TestClient, anonymous }
+import server/scenarios { anonymous }
 import server/two_worlds
 import ../share/languages { usual_languages }
 import ./account { signed_in }
 import ./agency { open_agency }
 import ./assignments { assign_job }
-import ./clients { add_private_client, set_terms }
+import ./clients { add_private_client }
 import ./handover { finish_job }
 import ./jobs { add_job }
 import ./main { play }
-import ./memory { Entry, add_pair, all_pairs }
+import ./memory { Entry, add_pair, all_pairs, delete_pairs }
 import ./people { invited }
 import ./work { first_draft, translate }
 
@@ -156,6 +155,6 @@ test "only a manager can tell what a freelancer's email address is" {
     )
 
     // The test can't make up this call's arguments by itself.
-    expect bo.send(Server.memory.delete(Seen.of(all_pairs(admin)))) fails e and e.kind is :forbidden
+    expect delete_pairs(bo, all_pairs(admin)) fails e and e.kind is :forbidden
   })
 }

@@ -35,12 +35,18 @@ pub fn open_sharing_agency() -> Agency {
   Agency { mia, jonas, jonas_id, alder, birch, cedar }
 }
 
+pub const from_german = Languages { source: :german, target: :english }
+pub const into_french = Languages { source: :english, target: :french }
+
+// Each sentence has an English name, and its translation a German one.
 pub const red = "Close the red valve first."
 pub const rot = "Zuerst das rote Ventil schließen."
 pub const blue = "Close the blue valve first."
 pub const blau = "Zuerst das blaue Ventil schließen."
 pub const oil = "Check the oil level."
 pub const oel = "Den Ölstand prüfen."
+pub const gloves = "Wear safety gloves."
+pub const handschuhe = "Schutzhandschuhe tragen."
 
 pub const manual = """
   Wear safety gloves.

@@ -1,14 +1,14 @@
-import calls { Seen }
+import calls
 import tasks
 import test_tabs { BrowserTab, css }
 import server/scenarios { becomes_true, kill, start, wait }
-import ./agency { Agency, manual, oel, oil, open_valve_agency, red, rot }
+import ./agency { Agency, handschuhe, manual, oel, oil, open_valve_agency, red, rot }
 import ./assignments { assign_job }
 import ./clients { add_sharing_client, set_terms }
 import ./handover { finish_job }
-import ./jobs { standing, summary }
+import ./jobs { delete_job, summary }
 import ./main { play }
-import ./memory { add_pair, all_pairs, correcting, moving }
+import ./memory { add_pair, all_pairs, correcting, delete_pairs, moving }
 import ./people { invited }
 import ./work { first_draft, translate }
 
@@ -36,7 +36,6 @@ pub fn accepting(agency: Agency, number: Int) -> calls.ExportCall<Int> {
   }))
 }
 
-const gloves = "Schutzhandschuhe tragen."
 const erst = "Erst das rote Ventil schließen."
 
 test "a fill takes only what the job may use, and only its freelancer can ask for one" {
@@ -57,7 +56,7 @@ test "a repeat gets what was typed, and the job is finished only once it's all c
     expect fill(agency, number) == (3, 0)
     expect marked(agency, number) == ["", "? {rot}", "? {oel}", "", "", "? {rot}"]
 
-    translate(agency.jonas, number, 0, gloves)
+    translate(agency.jonas, number, 0, handschuhe)
     translate(agency.jonas, number, 4, "Rotes Ventil zu!")
     translate(agency.jonas, number, 1, erst)
     expect fill(agency, number) == (2, 0)
@@ -68,7 +67,7 @@ test "a repeat gets what was typed, and the job is finished only once it's all c
     start([])
     assign_job(agency.mia, number, lena_id)
     expect marked(agency, number)
-      == [gloves, erst, "? {oel}", "? {gloves}", "Rotes Ventil zu!", "? {erst}"]
+      == [handschuhe, erst, "? {oel}", "? {handschuhe}", "Rotes Ventil zu!", "? {erst}"]
     expect summary(agency.mia, number).to_check_count == 3
     expect finish_job(lena, number) fails e and e.message == refusal
 
@@ -77,7 +76,7 @@ test "a repeat gets what was typed, and the job is finished only once it's all c
     expect lena.send(accepting(agency, number)) == 3
     finish_job(lena, number)
     expect agency.mia.send(Server.handover.translated_text(number)).lines().filter(it => it != "")
-      == [gloves, erst, oel, gloves, "Rotes Ventil zu!", erst]
+      == [handschuhe, erst, oel, handschuhe, "Rotes Ventil zu!", erst]
     expect lena.send(Server.work.fill_known(number)) fails e and e.kind is :forbidden
   })
 }
@@ -87,7 +86,7 @@ test "a job's fills are deleted with it" {
     agency = open_valve_agency()
     number = agency.give_job(agency.birch, manual)
     _ = fill(agency, number)
-    agency.mia.send(Server.jobs.delete(standing(agency.mia, number)))
+    delete_job(agency.mia, number)
     expect agency.mia.send(Server.work.list()).is_empty()
   })
 }
@@ -231,7 +230,7 @@ type Upset = deleted | corrected | moved | forbidden
 fn upset_red_pair(agency: Agency, upset: Upset) {
   pair = copy all_pairs(agency.mia)[1]
   match upset {
-    :deleted => agency.mia.send(Server.memory.delete(Seen.of(List.filled(1, pair))))
+    :deleted => delete_pairs(agency.mia, [pair])
     :corrected => _ = agency.mia.send(correcting(pair, erst))
     :moved => _ = agency.mia.send(moving(pair, agency.cedar))
     :forbidden => set_terms(agency.mia, agency.alder, allows_reuse: true, [copy agency.birch])
@@ -308,13 +307,13 @@ test "a freelancer fills a job, types, fills again, accepts the page and finishe
     }
 
     // The second fill doesn't wait for these to be saved by themselves.
-    tab.type(field(1), gloves)
+    tab.type(field(1), handschuhe)
     tab.type(field(5), "Rotes Ventil zu!")
     tab.type(field(2), erst)
     expect marks(tab) == "3 6"
     tab.click("Fill known sentences")
     expect becomes_true(2s, () => tab.is_visible("2 sentences changed."))
-    expect [4, 6].map(it => tab.value(field(it))) == [gloves, erst] and marks(tab) == "3 4 6"
+    expect [4, 6].map(it => tab.value(field(it))) == [handschuhe, erst] and marks(tab) == "3 4 6"
 
     wait(1s)
     tab.click("Mark finished")

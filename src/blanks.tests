@@ -2,15 +2,14 @@
 import calls { Edit }
 import test_tabs { css }
 import server/scenarios
-import ../share/languages { usual_languages }
 import ../share/pasting
 import ./agency { open_agency }
-import ./clients { add_private_client, rename }
 import ./autofill { fill }
+import ./clients { add_private_client, rename }
 import ./handover { finish_job, finished_job }
 import ./jobs { Brief, add_job, standing, summary }
 import ./main { play }
-import ./memory { Batch, Entry, add_pair, all_pairs }
+import ./memory { Entry, add_pair, all_pairs, changing, paste_pairs }
 import ./people
 import ./work { translate }
 
@@ -33,8 +32,7 @@ test "a control character is neither a sentence nor a translation" {
 test "a pasted row whose translation is a control character has none" {
   play(() => {
     agency = open_agency()
-    batch = Batch { client_id: agency.alder, languages: usual_languages, rows: "One.\t\u{1c}" }
-    expect agency.mia.send(Server.memory.add_batch(batch)) fails e
+    expect paste_pairs(agency.mia, agency.alder, "One.\t\u{1c}") fails e
       and e.message == "Row 1 has no translation."
     expect all_pairs(agency.mia).is_empty()
   })
@@ -74,8 +72,7 @@ test "no name, title, sentence or translation that's entered may be blank" (blan
     add_pair(mia, alder, "Stop.", "Halt.")
     pair = copy all_pairs(mia)[0]
     for entry in [Entry { ..pair.entry, source: text }, Entry { ..pair.entry, target: text }] {
-      expect mia.send(Server.memory.update(pair.id, Edit.of(pair.entry, entry))) fails e
-        and e.kind is :invalid
+      expect mia.send(changing(pair, entry)) fails e and e.kind is :invalid
     }
 
     expect add_job(mia, alder, text) fails e and e.message == "Enter the text to translate."

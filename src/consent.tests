@@ -1,23 +1,23 @@
 // Runs generated steps on the server and on a plain model of NOTES.md, and compares what each job
 // is shown, filled with and counted as, and whose terms each pair is on. The model calls none of
 // the server's code.
-import calls { Edit, Seen }
 import extra/data_table { Query }
 import server/scenarios { TestClient, kill, start }
 import ../share/languages { usual_languages }
 import ./account { signed_in }
+import ./agency { from_german }
 import ./assignments { assign_job }
-import ./clients { add_sharing_client, set_terms }
 import ./autofill { SeenFill }
-import ./handover { finish_job }
-import ./jobs { add_job, standing }
+import ./clients { add_sharing_client, set_terms }
+import ./handover { file_job, finish_job }
+import ./jobs { add_job }
 import ./main { play }
-import ./memory { Entry, add_pair, all_pairs, moving }
+import ./memory { Entry, add_pair, all_pairs, changing, delete_pairs, moving }
 import ./people { invited }
-import ./reversing { from_german }
+import ./quotes
+import ./reversing
 import ./suggestions { Suggestions }
 import ./work { look, translate }
-import ./quotes
 
 with scenarios
 
@@ -394,11 +394,11 @@ fn Run.perform(edit self, step: Step) {
       @model.pairs.push(ModelPair { id, owner: firm, source, target })
     }
     :delete_oldest => if all_pairs(@mia).last() is some(oldest) {
-      @mia.send(Server.memory.delete(Seen.of(List.filled(1, oldest))))
+      delete_pairs(@mia, [oldest])
       @model.pairs.remove(0)
     }
     :delete_newest => if all_pairs(@mia).first() is some(newest) {
-      @mia.send(Server.memory.delete(Seen.of(List.filled(1, newest))))
+      delete_pairs(@mia, [newest])
       _ = @model.pairs.pop()
     }
     :move(age, firm) => {
@@ -413,7 +413,7 @@ fn Run.perform(edit self, step: Step) {
       @model.pairs[age].target = target
       (saved, texts) = (copy all_pairs(@mia).reversed()[age], @model.pairs[age].texts())
       corrected = Entry { ..saved.entry, source: texts.0, target: texts.1 }
-      _ = @mia.send(Server.memory.update(saved.id, Edit.of(saved.entry, corrected)))
+      _ = @mia.send(changing(saved, corrected))
       @model.withdraw(corrected_id: id)
     }
     :reverse(firm, is_from_german) => {
@@ -453,7 +453,7 @@ fn Run.perform(edit self, step: Step) {
       }
 
       finish_job(@jonas, @numbers[Int(firm)])
-      _ = @mia.send(Server.handover.file(standing(@mia, @numbers[Int(firm)])))
+      _ = file_job(@mia, @numbers[Int(firm)])
       @model.file(firm)
       @open_job(firm, next)
     }

@@ -1,8 +1,7 @@
 import server/scenarios
 import ../share/languages { usual_languages }
 import ./agency { open_agency }
-import ./handover { finish_job }
-import ./jobs { standing }
+import ./handover { file_job, finish_job }
 import ./main { play }
 import ./memory { all_pairs }
 import ./state { Brief }
@@ -38,7 +37,7 @@ test "a job with zero-width spaces in its text can be added to the memory" {
     number = agency.give_job(agency.alder, "\u{200b}\nStop. \u{200b}")
     translate(agency.jonas, number, 0, "Halt.")
     finish_job(agency.jonas, number)
-    expect agency.mia.send(Server.handover.file(standing(agency.mia, number))) == 1
+    expect file_job(agency.mia, number) == 1
   })
 }
 
@@ -82,8 +81,7 @@ test "whatever job can be finished can be added to the memory, with all of its s
     }
 
     finish_job(agency.jonas, number)
-    expect agency.mia.send(Server.handover.file(standing(agency.mia, number)))
-      == Set.of(sources).size
+    expect file_job(agency.mia, number) == Set.of(sources).size
     expect Set.of(all_pairs(agency.mia).map(pair => Text(pair.entry.source))) == Set.of(sources)
   })
 }

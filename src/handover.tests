@@ -17,6 +17,11 @@ pub fn finish_job(freelancer: TestClient, number: Int) {
   freelancer.send(Server.handover.finish(standing(freelancer, number)))
 }
 
+// Adds a finished job to the memory, and returns how many pairs were new.
+pub fn file_job(manager: TestClient, number: Int) -> Int {
+  manager.send(Server.handover.file(standing(manager, number)))
+}
+
 // Has Jonas translate a job of one sentence and finish it. Returns its number.
 pub fn finished_job(agency: Agency, client_id: Str, source: Str, target: Str) -> Int {
   number = agency.give_job(client_id, source)

@@ -21,6 +21,10 @@ pub fn add_job(
   manager.send(Server.jobs.create(Order { client_id, languages, brief, text, by_lines: false }))
 }
 
+pub fn delete_job(manager: TestClient, number: Int) {
+  manager.send(Server.jobs.delete(standing(manager, number)))
+}
+
 // The job as a manager sees it now, to decide about.
 pub fn standing(manager: TestClient, number: Int) -> Seen<Standing> {
   Seen.of(Standing { number, revision: summary(manager, number).revision })
@@ -113,7 +117,7 @@ test "a job is created once though it's sent again after a crash, and its number
     kill()
     start([])
     expect add_job(same_call, alder, "Go.") == 1
-    mia.send(Server.jobs.delete(standing(mia, 1)))
+    delete_job(mia, 1)
     expect add_job(mia, alder, "Go.") == 2
   })
 }

@@ -1,20 +1,15 @@
 // What becomes of a client's terms when a finished job goes into the memory.
-import calls { Edit, Seen }
 import test_tabs { css }
 import server/scenarios
-import ./agency { Agency, open_agency }
+import ./agency { open_agency }
 import ./clients { delete_client, set_terms }
-import ./handover { finish_job, finished_job }
-import ./jobs { standing }
+import ./handover { file_job, finish_job, finished_job }
+import ./jobs { delete_job, standing }
 import ./main { play }
-import ./memory { Entry, ShownPair, add_pair, all_pairs }
+import ./memory { add_pair, all_pairs, correcting, delete_pairs }
 import ./work { translate }
 
 with scenarios
-
-fn file_job(agency: Agency, number: Int) -> Int {
-  agency.mia.send(Server.handover.file(standing(agency.mia, number)))
-}
 
 test "a manager adds a finished job to the memory, where the next job finds it" with test_tabs {
   play(() => {
@@ -37,11 +32,12 @@ test "a manager adds a finished job to the memory, where the next job finds it" 
 test "only a finished job is filed, once, and without the pairs that its client has" {
   play(() => {
     agency = open_agency()
-    expect file_job(agency, agency.give_job(agency.alder, "Stop.")) fails e and e.kind is :invalid
+    expect file_job(agency.mia, agency.give_job(agency.alder, "Stop.")) fails e
+      and e.kind is :invalid
     add_pair(agency.mia, agency.alder, "Stop.", "Halt.")
     number = finished_job(agency, agency.alder, "Stop.", "Halt.")
-    expect file_job(agency, number) == 0
-    expect file_job(agency, number) fails e and e.kind is :invalid
+    expect file_job(agency.mia, number) == 0
+    expect file_job(agency.mia, number) fails e and e.kind is :invalid
     expect agency.mia.send(Server.handover.send_back(standing(agency.mia, number), "")) fails e
       and e.kind is :invalid
   })
@@ -52,16 +48,16 @@ test "a competitor doesn't get a client's words by way of other jobs" {
     agency = open_agency()
     add_pair(agency.mia, agency.alder, "Fold the red lever down.", "Geheim")
     _ = file_job(
-      agency,
+      agency.mia,
       finished_job(agency, agency.cedar, "Fold the red handle up.", "Zweite Hand"),
     )
 
     // This one is too far from Alder's sentence to match it, but it matches Cedar's copy.
     _ = file_job(
-      agency,
+      agency.mia,
       finished_job(agency, agency.cedar, "Push that red handle up.", "Dritte Hand"),
     )
-    _ = file_job(agency, finished_job(agency, agency.cedar, "Enjoy your ride.", "Gute Fahrt"))
+    _ = file_job(agency.mia, finished_job(agency, agency.cedar, "Enjoy your ride.", "Gute Fahrt"))
 
     expect agency.shown_targets(agency.give_job(agency.birch, "Fold the red handle up.")).is_empty()
     expect agency.shown_targets(agency.give_job(agency.birch, "Enjoy your ride.")) == ["Gute Fahrt"]
@@ -76,16 +72,12 @@ test "a lender's terms outlast a correction, and the deletion of its own pair" {
     add_pair(agency.mia, agency.alder, "Stop.", "Geheim")
     lent = all_pairs(agency.mia)
     number = finished_job(agency, agency.cedar, "Stop.", "Geheim!")
-    agency.mia.send(Server.memory.delete(Seen.of(lent)))
+    delete_pairs(agency.mia, lent)
     expect delete_client(agency.mia, agency.alder) fails e
       and e.message.contains("has lent to a job")
 
-    _ = file_job(agency, number)
-    ShownPair { id, entry } = copy all_pairs(agency.mia)[0]
-    _ = agency.mia.send(Server.memory.update(id, Edit.of(entry, Entry {
-      ..entry,
-      target: "Geheim.",
-    })))
+    _ = file_job(agency.mia, number)
+    _ = agency.mia.send(correcting(all_pairs(agency.mia)[0], "Geheim."))
 
     next_job = agency.give_job(agency.cedar, "Stop.")
     expect agency.shown_targets(next_job) == ["Geheim."]
@@ -103,7 +95,7 @@ test "a translation that a job has twice takes on the lenders of both" {
     add_pair(agency.mia, agency.alder, "Stop.", "Geheim")
     translate(agency.jonas, number, aided, "Geheim")
     finish_job(agency.jonas, number)
-    expect file_job(agency, number) == 1
+    expect file_job(agency.mia, number) == 1
     expect agency.shown_targets(agency.give_job(agency.birch, "Stop.")).is_empty()
   })
 }
@@ -112,7 +104,7 @@ test "a client whose pair was never shown has no say in a translation" {
   play(() => {
     agency = open_agency()
     add_pair(agency.mia, agency.birch, "Stop.", "Geheim")
-    _ = file_job(agency, finished_job(agency, agency.cedar, "Stop.", "Halt."))
+    _ = file_job(agency.mia, finished_job(agency, agency.cedar, "Stop.", "Halt."))
     expect agency.shown_targets(agency.give_job(agency.alder, "Stop.")) == ["Halt."]
   })
 }
@@ -122,7 +114,7 @@ test "nor has one whose pair was permitted, but wasn't among the closest three" 
     agency = open_agency()
     add_pair(agency.mia, agency.alder, "Close the door.", "Geheim")
     for target in ["a", "b", "c"] { add_pair(agency.mia, agency.cedar, "Close the lid.", target) }
-    _ = file_job(agency, finished_job(agency, agency.cedar, "Close the lid.", "Zu."))
+    _ = file_job(agency.mia, finished_job(agency, agency.cedar, "Close the lid.", "Zu."))
     expect agency.shown_targets(agency.give_job(agency.birch, "Close the lid.")).has("Zu.")
   })
 }
@@ -132,8 +124,8 @@ test "deleting a job takes its sentences with it, and so frees their lenders" {
     agency = open_agency()
     add_pair(agency.mia, agency.alder, "Stop.", "Geheim")
     number = finished_job(agency, agency.cedar, "Stop.", "Geheim!")
-    agency.mia.send(Server.memory.delete(Seen.of(all_pairs(agency.mia))))
-    agency.mia.send(Server.jobs.delete(standing(agency.mia, number)))
+    delete_pairs(agency.mia, all_pairs(agency.mia))
+    delete_job(agency.mia, number)
     delete_client(agency.mia, agency.alder)
   })
 }

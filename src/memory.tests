@@ -2,9 +2,9 @@ import test_tabs { BrowserTab, css, role }
 import server/scenarios { TestClient, kill, start, wait }
 import ../share/languages { usual_languages }
 import ./account { signed_in }
-import ./agency { blau, blue, open_sharing_agency, red, rot }
-import ./clients { add_private_client, delete_client }
+import ./agency { blau, blue, into_french, open_sharing_agency, red, rot }
 import ./autofill { fill, marked }
+import ./clients { add_private_client, delete_client }
 import ./main { play }
 import ./people { invited }
 import ./quotes { counted }
@@ -26,14 +26,34 @@ pub fn all_pairs(manager: TestClient) -> List<ShownPair> {
   manager.send(Server.memory.list(Query { page_size: 500 })).rows.map(listed => listed.pair)
 }
 
+// Returns how many were added, and how many were skipped.
+pub fn paste_pairs(
+  manager: TestClient,
+  client_id: Str,
+  rows: Str,
+  languages: Languages = usual_languages,
+) -> (Int, Int) {
+  outcome = manager.send(Server.memory.add_batch(Batch { client_id, languages, rows }))
+  (outcome.added, outcome.skipped)
+}
+
+pub fn delete_pairs(manager: TestClient, pairs: List<ShownPair>) {
+  manager.send(Server.memory.delete(Seen.of(pairs)))
+}
+
+// The call that saves a pair as this entry.
+pub fn changing(pair: ShownPair, entry: Entry) -> calls.ExportCall<Entry> {
+  Server.memory.update(pair.id, Edit.of(pair.entry, entry))
+}
+
 // The call that corrects a pair's client.
 pub fn moving(pair: ShownPair, client_id: Str) -> calls.ExportCall<Entry> {
-  Server.memory.update(pair.id, Edit.of(pair.entry, Entry { ..pair.entry, client_id }))
+  changing(pair, Entry { ..pair.entry, client_id })
 }
 
 // The call that corrects a pair's translation.
 pub fn correcting(pair: ShownPair, target: Str) -> calls.ExportCall<Entry> {
-  Server.memory.update(pair.id, Edit.of(pair.entry, Entry { ..pair.entry, target }))
+  changing(pair, Entry { ..pair.entry, target })
 }
 
 fn listed_sentences(tab: BrowserTab) -> List<Text> { tab.texts(css("td [lang=en]")) }
@@ -101,8 +121,7 @@ test "a typed pair and a pasted one lose the same spaces, so one is a repeat of 
     (client_id, space) = (add_private_client(mia, "Alder"), each("\u{a0}", "\u{3000}", "\u{feff}"))
     (source, target) = ("{space}Stop.{space}", "{space}Halt.{space}")
     add_pair(mia, client_id, source, target)
-    batch = Batch { client_id, languages: usual_languages, rows: "{source}\t{target}" }
-    expect mia.send(Server.memory.add_batch(batch)) == BatchOutcome { added: 0, skipped: 1 }
+    expect paste_pairs(mia, client_id, "{source}\t{target}") == (0, 1)
   })
 }
 
@@ -111,10 +130,8 @@ test "a pair that has been corrected isn't deleted from a screen that's behind" 
     mia = signed_in("admin")
     add_pair(mia, add_private_client(mia, "Alder"), "Stop.", "Hallt.")
     as_it_was = all_pairs(mia)
-    ShownPair { id, entry } = as_it_was[0]
-    _ = mia.send(Server.memory.update(id, Edit.of(entry, Entry { ..entry, target: "Halt." })))
-    expect mia.send(Server.memory.delete(Seen.of(as_it_was))) fails e
-      and e.code == "changed_elsewhere"
+    _ = mia.send(correcting(as_it_was[0], "Halt."))
+    expect delete_pairs(mia, as_it_was) fails e and e.code == "changed_elsewhere"
     expect all_pairs(mia).size == 1
   })
 }
@@ -125,8 +142,8 @@ test "a pair that someone else has deleted can be deleted again, but not correct
     add_pair(agency.mia, agency.birch, red, rot)
     add_pair(agency.mia, agency.birch, blue, blau)
     both = all_pairs(agency.mia)
-    noor.send(Server.memory.delete(Seen.of(List.filled(1, both[0]))))
-    agency.mia.send(Server.memory.delete(Seen.of(both)))
+    delete_pairs(noor, [both[0]])
+    delete_pairs(agency.mia, both)
     expect all_pairs(agency.mia).is_empty()
     for pair in both {
       expect agency.mia.send(correcting(pair, "Zu.")) fails e
@@ -160,9 +177,9 @@ test "a correction is saved beside someone else's, wherever that moves the pair"
     tab.click("Correct Stop.")
     tab.type(role(:field, "Translation"), "Halt.")
 
-    ShownPair { id, entry } = copy all_pairs(mia)[0]
-    theirs = each(Entry { ..entry, source: "Wait." }, Entry { ..entry, client_id: birch })
-    _ = mia.send(Server.memory.update(id, Edit.of(entry, theirs)))
+    pair = copy all_pairs(mia)[0]
+    theirs = each(Entry { ..pair.entry, source: "Wait." }, Entry { ..pair.entry, client_id: birch })
+    _ = mia.send(changing(pair, theirs))
     wait(5s)
 
     // The first press only points out the other change.
@@ -206,8 +223,7 @@ test "a paste keeps its apostrophes, so its pairs are matched, filled in and not
       "'@' und '=' sind reserviert.",
     ]
     rows = List.filled_by(3, i => "{sources[i]}\t{targets[i]}").join("\n")
-    batch = Batch { client_id: agency.birch, languages: usual_languages, rows }
-    expect agency.mia.send(Server.memory.add_batch(batch)) == BatchOutcome { added: 3, skipped: 0 }
+    expect paste_pairs(agency.mia, agency.birch, rows) == (3, 0)
     saved = all_pairs(agency.mia).reversed().map(pair => pair.entry)
     expect saved.map(it => Text(it.source)) == sources
       and saved.map(it => Text(it.target)) == targets
@@ -232,13 +248,9 @@ test "5,000 rows of a contract are pasted with their Russian, and are there afte
   set_time_limit(2m)
   play(() => {
     mia = signed_in("admin")
-    batch = Batch {
-      client_id: add_private_client(mia, "Alder"),
-      languages: Languages { source: :english, target: :russian },
-      rows: List.filled_by(5_000, i => contract_row(i + 1)).join("\n"),
-    }
-
-    expect mia.send(Server.memory.add_batch(batch)) == BatchOutcome { added: 5_000, skipped: 0 }
+    rows = List.filled_by(5_000, i => contract_row(i + 1)).join("\n")
+    into_russian = Languages { source: :english, target: :russian }
+    expect paste_pairs(mia, add_private_client(mia, "Alder"), rows, into_russian) == (5_000, 0)
     kill()
     start([])
     listed = mia.send(Server.memory.list(Query {}))
@@ -287,14 +299,9 @@ test "a paste skips only what that client has in those languages, with the very 
     add_pair(agency.mia, agency.birch, red, rot)
     in_small_letters = "close the red valve first.\t{rot}"
     rows = "{red}\t{rot}\n{in_small_letters}\n{red}\t{rot.replace(".", "!")}\n{in_small_letters}"
-    for (client_id, languages, added, skipped) in [
-      (agency.birch, usual_languages, 2, 2),
-      (agency.cedar, usual_languages, 3, 1),
-      (agency.birch, Languages { source: :english, target: :french }, 3, 1),
-    ] {
-      expect agency.mia.send(Server.memory.add_batch(Batch { client_id, languages, rows }))
-        == BatchOutcome { added, skipped }
-    }
+    expect paste_pairs(agency.mia, agency.birch, rows) == (2, 2)
+    expect paste_pairs(agency.mia, agency.cedar, rows) == (3, 1)
+    expect paste_pairs(agency.mia, agency.birch, rows, into_french) == (3, 1)
   })
 }
 
@@ -307,14 +314,14 @@ test "a correction or a move can't give a client a pair twice, and a space alone
     expect fill(agency, number) == (1, 0)
 
     pairs = all_pairs(agency.mia)
-    (ShownPair { id, entry }, alders) = (pairs[0], pairs[2])
-    to_red = Server.memory.update(id, Edit.of(entry, Entry { ..entry, source: "{red} " }))
-    for call in [to_red, moving(alders, agency.birch)] {
+    (birchs_blue, alders_red) = (pairs[0], pairs[2])
+    to_red = changing(birchs_blue, Entry { ..birchs_blue.entry, source: "{red} " })
+    for call in [to_red, moving(alders_red, agency.birch)] {
       expect agency.mia.send(call) fails e and e.message == "Birch already has that pair."
     }
 
-    to_blue = Server.memory.update(id, Edit.of(entry, Entry { ..entry, source: "{blue} " }))
-    expect agency.mia.send(to_blue) == entry
+    to_blue = changing(birchs_blue, Entry { ..birchs_blue.entry, source: "{blue} " })
+    expect agency.mia.send(to_blue) == birchs_blue.entry
     expect all_pairs(agency.mia) == pairs and marked(agency, number) == ["? {rot}"]
   })
 }

@@ -1,8 +1,7 @@
 // "Add a pair" saves what it shows, even if she goes on while the last pair is being saved.
 import test_tabs { BrowserTab, css, role }
 import server/scenarios { wait }
-import ../share/languages { Languages }
-import ./agency { Agency, oel, oil, open_sharing_agency }
+import ./agency { Agency, into_french, oel, oil, open_sharing_agency }
 import ./main { play }
 import ./memory { Entry, add_pair, all_pairs }
 
@@ -73,7 +72,6 @@ test "the client and languages stay as she chose them while she types ahead" wit
       [copy agency.alder, "french", "Wait.", "Attendez."],
     ]
 
-    into_french = Languages { source: :english, target: :french }
     expect agency.shown_targets(agency.give_job(agency.cedar, "Wait.", into_french)).is_empty()
   })
 }

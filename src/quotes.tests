@@ -2,8 +2,8 @@ import test_tabs { css, role }
 import server/scenarios { becomes_true, wait }
 import ./agency { Agency, manual, oil, open_valve_agency, red, rot }
 import ./clients { add_sharing_client, set_terms }
-import ./handover { finished_job }
-import ./jobs { add_job, standing }
+import ./handover { file_job, finished_job }
+import ./jobs { add_job }
 import ./main { play }
 import ./memory { add_pair }
 import ./work { translate }
@@ -81,7 +81,7 @@ test "a job is counted until it's added to the memory" with test_tabs {
     agency = open_valve_agency()
     number = finished_job(agency, agency.birch, oil, "Öl prüfen.")
     expect counted(agency, number) == [(1, 4), (0, 0), (0, 0)]
-    _ = agency.mia.send(Server.handover.file(standing(agency.mia, number)))
+    _ = file_job(agency.mia, number)
     expect agency.mia.send(Server.quotes.count(number)) is none
     office = agency.mia.open_tab("/jobs/{number}")
     expect office.count(css(".quote")) == 0 and not office.is_visible("Count for a quote")

@@ -1,23 +1,22 @@
-import calls { Edit, Seen }
 import tasks
 import test_tabs { BrowserTab, css }
 import extra/data_table { Query }
 import server/scenarios { becomes_true, kill, start, wait }
 import ../share/languages { usual_languages }
-import ./agency { Agency, oel, oil, open_sharing_agency, open_valve_agency, red, rot }
-import ./clients { set_terms }
+import ./agency {
+  Agency, from_german, gloves, handschuhe, into_french, oel, oil, open_sharing_agency,
+  open_valve_agency, red, rot,
+}
 import ./autofill { fill, marked }
+import ./clients { set_terms }
 import ./main { play }
-import ./memory { Batch, Entry, ShownPair, add_pair, all_pairs, correcting, moving }
+import ./memory {
+  Entry, ShownPair, add_pair, all_pairs, correcting, delete_pairs, moving, paste_pairs,
+}
 import ./quotes { counted }
 import ./work { look }
 
 with scenarios
-
-pub const from_german = Languages { source: :german, target: :english }
-const into_french = Languages { source: :english, target: :french }
-const gloves = "Wear safety gloves."
-const handschuhe = "Schutzhandschuhe tragen."
 
 // Returns how many were added, were there already, were too long, and are left.
 pub fn reverse_pairs(
@@ -132,7 +131,7 @@ test "correcting or deleting a pair leaves its reverse alone, until the next pre
     (changed, other) = each((usual_languages, from_german), (from_german, usual_languages))
     (pairs, others) = (pairs_in(agency, changed), pairs_in(agency, other))
     _ = agency.mia.send(correcting(pairs[1], "Ölstand prüfen."))
-    agency.mia.send(Server.memory.delete(Seen.of(List.filled(1, pairs[0]))))
+    delete_pairs(agency.mia, [pairs[0]])
     expect pairs_in(agency, other) == others
 
     expect reverse_pairs(agency, agency.birch, changed) == (1, 0, 0, 0)
@@ -147,7 +146,7 @@ test "a wrong client is put right after reversing, as README.md says" {
     _ = reverse_pairs(agency, agency.birch)
     (original, reversed) = (pairs_in(agency, usual_languages), pairs_in(agency, from_german))
     _ = agency.mia.send(moving(original[0], agency.alder))
-    agency.mia.send(Server.memory.delete(Seen.of(reversed)))
+    delete_pairs(agency.mia, reversed)
     expect reverse_pairs(agency, agency.alder) == (1, 0, 0, 0)
 
     // Alder's competitor gets neither pair, and the wrong client has no say in either.
@@ -172,8 +171,7 @@ test "only a manager reverses pairs, and they're lent on their client's terms" {
 
 fn paste_clauses(agency: Agency, first: Int, last: Int) {
   rows = List.filled_by(last - first + 1, i => "Clause {first + i}.\tKlausel {first + i}.")
-  batch = Batch { client_id: agency.cedar, languages: usual_languages, rows: rows.join("\n") }
-  _ = agency.mia.send(Server.memory.add_batch(batch))
+  _ = paste_pairs(agency.mia, agency.cedar, rows.join("\n"))
 }
 
 test "a press adds the oldest 5,000, and the next goes on from there" {

@@ -1,19 +1,18 @@
 // A client's words mustn't reach its competitor by way of someone else's job.
-import calls { Seen }
 import tasks
 import test_tabs { BrowserTab, css }
 import extra/data_table { Query }
 import server/scenarios { becomes_true, kill, start, wait }
-import ./agency { Agency, blau, blue, open_sharing_agency, red, rot }
+import ./agency { Agency, blau, blue, from_german, open_sharing_agency, red, rot }
 import ./assignments { assign_job }
-import ./clients { add_sharing_client, delete_client, set_terms }
 import ./autofill { accepting, fill, marked }
-import ./handover { finish_job }
-import ./jobs { standing, summary }
+import ./clients { add_sharing_client, delete_client, set_terms }
+import ./handover { file_job, finish_job }
+import ./jobs { delete_job, summary }
 import ./main { play }
-import ./memory { ShownPair, add_pair, all_pairs, moving }
+import ./memory { ShownPair, add_pair, all_pairs, delete_pairs, moving }
 import ./people { invited }
-import ./reversing { from_german, reverse_pairs }
+import ./reversing { reverse_pairs }
 import ./work { first_draft, look, translate }
 
 with scenarios
@@ -39,7 +38,7 @@ fn open_page(agency: Agency, number: Int, page: Int = 1) -> BrowserTab {
 
 fn finish_and_file(agency: Agency, number: Int) {
   finish_job(agency.jonas, number)
-  _ = agency.mia.send(Server.handover.file(standing(agency.mia, number)))
+  _ = file_job(agency.mia, number)
 }
 
 // How many matches a new job of this client's gets beside the sentence.
@@ -88,7 +87,7 @@ test "so it does if the lender's pair is deleted" with test_tabs {
   play(() => {
     agency = agency_with_alders_red_pair()
     save_late(agency, () => {
-      agency.mia.send(Server.memory.delete(Seen.of(all_pairs(agency.mia))))
+      delete_pairs(agency.mia, all_pairs(agency.mia))
       expect delete_client(agency.mia, agency.alder) fails e
         and e.message.contains("has lent to a job")
     })
@@ -178,7 +177,7 @@ test "so does one from another page, though it has gone, or is only shown afterw
     (number, is_shown_first) = (give_long_job(agency), each(true, false))
     if not is_shown_first { agency.jonas.send(first_draft(number, 20, rot)) }
     open_page(agency, number).close()
-    agency.mia.send(Server.memory.delete(Seen.of(all_pairs(agency.mia))))
+    delete_pairs(agency.mia, all_pairs(agency.mia))
     if is_shown_first { agency.jonas.send(first_draft(number, 20, rot)) }
     finish_long_job(agency, number)
     expect lenders_of(agency, supply) == ["Alder"] and lenders_of(agency, "Go.").is_empty()
@@ -260,7 +259,7 @@ test "so it does in the wrong client's own job, which isn't in the memory yet" {
     if is_finished { finish_job(agency.jonas, number) }
     move_pair(agency, red, agency.alder)
     if not is_finished { finish_job(agency.jonas, number) }
-    _ = agency.mia.send(Server.handover.file(standing(agency.mia, number)))
+    _ = file_job(agency.mia, number)
     expect lenders_of(agency, blue) == ["Alder"]
     expect count_for(agency, agency.cedar, blue) == 0 and count_for(agency, dogwood, blue) == 2
   })
@@ -274,8 +273,8 @@ test "so it does past a pair and a job that have been deleted, and for a save th
     (number, is_saved_first) = (agency.give_job(agency.birch, tap), each(true, false))
     _ = look(agency.jonas, number)
     if is_saved_first { translate(agency.jonas, number, 0, hahn) }
-    agency.mia.send(Server.memory.delete(Seen.of(List.filled(1, pair_for(agency, blue)))))
-    agency.mia.send(Server.jobs.delete(standing(agency.mia, first)))
+    delete_pairs(agency.mia, [pair_for(agency, blue)])
+    delete_job(agency.mia, first)
 
     move_pair(agency, red, agency.alder)
     if not is_saved_first { translate(agency.jonas, number, 0, hahn) }
@@ -422,7 +421,7 @@ test "a filled match goes when its pair's ancestor is moved to a rival, and its 
     assign_job(agency.mia, cedars, lena_id)
     translate(lena, cedars, 0, "Blaues Ventil zu.")
     finish_job(lena, cedars)
-    _ = agency.mia.send(Server.handover.file(standing(agency.mia, cedars)))
+    _ = file_job(agency.mia, cedars)
     expect lenders_of(agency, blue) == ["Alder", "Birch", "Dogwood"]
   })
 }
@@ -473,9 +472,7 @@ test "so does a move of what the original was written beside, even once the orig
     (agency, _) = agency_with_dogwoods_red_pair()
     finish_and_file(agency, translated_job(agency, agency.birch, [(blue, blau)]))
     _ = reverse_pairs(agency, agency.birch)
-    if each(false, true) {
-      agency.mia.send(Server.memory.delete(Seen.of(List.filled(1, pair_for(agency, blue)))))
-    }
+    if each(false, true) { delete_pairs(agency.mia, [pair_for(agency, blue)]) }
 
     move_pair(agency, red, agency.alder)
     expect lenders_of(agency, blau) == ["Alder", "Dogwood"]
