@@ -9,6 +9,7 @@ import ./handover { finish_job }
 import ./jobs { delete_job, summary }
 import ./main { play }
 import ./memory { add_pair, all_pairs, correcting, delete_pairs, moving }
+import ./page_steps { field_for }
 import ./people { invited }
 import ./work { first_draft, translate }
 
@@ -280,8 +281,6 @@ test "a fill that comes at the same moment as a ban leaves nothing behind" {
 
 // ## The page
 
-fn field(sentence: Int) -> Text { "Translation of sentence {sentence}" }
-
 // The numbers of the sentences that a screen marks.
 fn marks(tab: BrowserTab) -> Text {
   tab.texts(css(".sentence:has(.to-check) .position")).join(" ")
@@ -300,24 +299,25 @@ test "a freelancer fills a job, types, fills again, accepts the page and finishe
     agency = open_valve_agency()
     tab = filled_page(agency, manual)
     office = agency.mia.open_tab("/jobs/1")
-    expect tab.is_visible("3 sentences changed.") and tab.value(field(6)) == rot
+    expect tab.is_visible("3 sentences changed.") and tab.value(field_for(6)) == rot
     for screen in [copy tab, copy office] {
       expect marks(screen) == "2 3 6"
         and screen.texts(css(".progress span")) == ["0 of 6", "3 to check"]
     }
 
     // The second fill doesn't wait for these to be saved by themselves.
-    tab.type(field(1), handschuhe)
-    tab.type(field(5), "Rotes Ventil zu!")
-    tab.type(field(2), erst)
+    tab.type(field_for(1), handschuhe)
+    tab.type(field_for(5), "Rotes Ventil zu!")
+    tab.type(field_for(2), erst)
     expect marks(tab) == "3 6"
     tab.click("Fill known sentences")
     expect becomes_true(2s, () => tab.is_visible("2 sentences changed."))
-    expect [4, 6].map(it => tab.value(field(it))) == [handschuhe, erst] and marks(tab) == "3 4 6"
+    expect [4, 6].map(it => tab.value(field_for(it))) == [handschuhe, erst]
+      and marks(tab) == "3 4 6"
 
     wait(1s)
     tab.click("Mark finished")
-    expect tab.is_visible("Sentence 3 is still to check.") and tab.is_focused(field(3))
+    expect tab.is_visible("Sentence 3 is still to check.") and tab.is_focused(field_for(3))
     tab.click("Accept this page")
     expect marks(tab) == "" and tab.texts(css(".progress span")) == ["6 of 6"]
     expect tab.is_disabled("Accept this page") and becomes_true(2s, () => marks(office) == "")
@@ -345,20 +345,20 @@ test "a fill is checked by the shortcut, by Use or by an edit" with test_tabs {
     (agency, way) = (open_valve_agency(), each(Checking.all))
     tab = filled_page(agency, manual)
     match way {
-      :shortcut => tab.press_in(field(2), "ctrl+enter")
+      :shortcut => tab.press_in(field_for(2), "ctrl+enter")
       :use_button => tab.click("Use match 1 for sentence 2")
-      :use_key => tab.press_in(field(2), "ctrl+1")
-      :clearing => tab.type(field(2), "")
-      :retyping => for text in ["Zuerst", rot] { tab.type(field(2), text) }
+      :use_key => tab.press_in(field_for(2), "ctrl+1")
+      :clearing => tab.type(field_for(2), "")
+      :retyping => for text in ["Zuerst", rot] { tab.type(field_for(2), text) }
     }
 
     wait(5s)
-    expect marks(tab) == "3 6" and tab.is_focused(field(if way is :shortcut { 3 } else { 2 }))
-    expect marked(agency, 1)[1] == tab.value(field(2))
-      and tab.value(field(2)) == if way is :clearing { "" } else { rot }
+    expect marks(tab) == "3 6" and tab.is_focused(field_for(if way is :shortcut { 3 } else { 2 }))
+    expect marked(agency, 1)[1] == tab.value(field_for(2))
+      and tab.value(field_for(2)) == if way is :clearing { "" } else { rot }
 
     set_terms(agency.mia, agency.alder, allows_reuse: false)
-    expect becomes_true(1s, () => marks(tab) == "3" and tab.value(field(6)) == "")
+    expect becomes_true(1s, () => marks(tab) == "3" and tab.value(field_for(6)) == "")
   })
 }
 
@@ -367,10 +367,10 @@ test "a sentence that was cleared shows its fill, and can be cleared again" with
     agency = open_valve_agency()
     tab = filled_page(agency, oil)
     for _ in 0..2 {
-      tab.type(field(1), "")
+      tab.type(field_for(1), "")
       tab.click("Fill known sentences")
       wait(3s)
-      expect tab.value(field(1)) == oel and marks(tab) == "1"
+      expect tab.value(field_for(1)) == oel and marks(tab) == "1"
     }
   })
 }
@@ -399,7 +399,7 @@ test "what's typed offline wins over a fill from another device, with no questio
     tab = agency.jonas.open_tab("/jobs/{number}")
     wait(1s)
     tab.set_network(:offline)
-    tab.type(field(3), "Öl prüfen.")
+    tab.type(field_for(3), "Öl prüfen.")
     wait(5s)
     expect fill(agency, number) == (3, 0)
     tab.set_network(:ok)
@@ -408,7 +408,7 @@ test "what's typed offline wins over a fill from another device, with no questio
       marked(agency, number)[2] == "Öl prüfen." and marks(tab) == "2 6"
     })
 
-    expect tab.value(field(3)) == "Öl prüfen." and fill(agency, number) == (0, 0)
+    expect tab.value(field_for(3)) == "Öl prüfen." and fill(agency, number) == (0, 0)
   })
 }
 
@@ -420,12 +420,12 @@ test "a fill covers every page, but only one is accepted, and a button goes to w
     tab.click("Accept this page")
     expect tab.texts(css(".progress span")) == ["20 of 22", "1 to check"]
     tab.click("Go to first blank or to check")
-    expect tab.address() == "/jobs/1?page=2" and tab.is_focused(field(21))
-    tab.type(field(21), "Öl.")
+    expect tab.address() == "/jobs/1?page=2" and tab.is_focused(field_for(21))
+    tab.type(field_for(21), "Öl.")
     wait(600ms)
     tab.click("Go to first blank or to check")
-    expect becomes_true(2s, () => tab.is_focused(field(22)))
-    tab.type(field(22), "Los.")
+    expect becomes_true(2s, () => tab.is_focused(field_for(22)))
+    tab.type(field_for(22), "Los.")
     expect becomes_true(3s, () => tab.is_disabled("Go to first blank or to check"))
   })
 }
@@ -436,8 +436,8 @@ test "a page can be accepted from its foot, on a wide screen or a phone" with te
     (agency, (width, height)) = (open_valve_agency(), each((1280, 800), (390, 700)))
     tab = filled_page(agency, "{oil}\n".repeat(25))
     tab.resize(width, height)
-    tab.scroll_by(field(1), 0.0, 100_000.0)
-    for target in [field(20), "Accept this page"] {
+    tab.scroll_by(field_for(1), 0.0, 100_000.0)
+    for target in [field_for(20), "Accept this page"] {
       box = tab.bounding_box(target)
       expect 0.0 <= box.y and box.y + box.height <= F64(height)
     }

@@ -10,6 +10,7 @@ import ./handover { finish_job, finished_job }
 import ./jobs { Brief, add_job, standing, summary }
 import ./main { play }
 import ./memory { Entry, add_pair, all_pairs, changing, paste_pairs }
+import ./page_steps { field_for }
 import ./people
 import ./work { translate }
 
@@ -118,7 +119,7 @@ test "the screens show a control character as they would a space" with test_tabs
     expect not agency.jonas.open_tab("/").is_visible("Sent back")
 
     desk = agency.jonas.open_tab("/jobs/{number}")
-    desk.press_in("Translation of sentence 1", "ctrl+i")
+    desk.press_in(field_for(1), "ctrl+i")
     expect not desk.is_visible("Undo")
   })
 }

@@ -8,8 +8,9 @@ import ./assignments { assign_job }
 import ./jobs { add_job, standing, summary }
 import ./main { play }
 import ./memory { add_pair }
-import ./work { first_draft, translate }
+import ./page_steps { field_for }
 import ./people
+import ./work { first_draft, translate }
 
 with scenarios
 
@@ -35,12 +36,12 @@ test "a freelancer finishes a job, with the last thing that they typed" with tes
     agency = open_agency()
     number = agency.give_job(agency.alder, "Stop. Go.")
     tab = agency.jonas.open_tab("/jobs/{number}")
-    tab.type("Translation of sentence 1", "Halt.")
+    tab.type(field_for(1), "Halt.")
     tab.click("Mark finished")
     expect becomes_true(5s, () => tab.has_text(css("body"), "Sentence 2 has no translation yet."))
-    expect tab.is_focused("Translation of sentence 2")
+    expect tab.is_focused(field_for(2))
 
-    tab.type("Translation of sentence 2", "Los.")
+    tab.type(field_for(2), "Los.")
     tab.click("Mark finished")
     wait(2s)
     tab.click("Finish")

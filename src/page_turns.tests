@@ -5,24 +5,15 @@ import ./agency { Agency, open_agency, open_sharing_agency, red, rot }
 import ./autofill { fill }
 import ./main { play }
 import ./memory { add_pair }
+import ./page_steps { field_for, type_keys }
 import ./work { first_draft }
 
 with scenarios
-
-fn field(number: Int) -> Text { "Translation of sentence {number}" }
 
 // Opens job 1, whose sentences are "Step 1." and so on.
 fn open_job(agency: Agency, size: Int) -> BrowserTab {
   text = List.filled_by(size, i => "Step {i + 1}.").join("\n")
   agency.jonas.open_tab("/jobs/{agency.give_job(agency.alder, text)}")
-}
-
-// The keys go wherever the focus is.
-fn type_on(tab: BrowserTab, text: Str, each_key: Duration = 150ms) {
-  for c in text.chars {
-    tab.press(if c == ' ' { "space" } else { "{c}" })
-    wait(each_key)
-  }
 }
 
 fn delay_next_page(tab: BrowserTab, time: Duration) {
@@ -46,16 +37,16 @@ test "typing straight on from a page's last sentence goes in the next" with test
   play(() => {
     agency = open_agency()
     tab = open_job(agency, 25)
-    tab.type(field(20), "Zwanzig.")
+    tab.type(field_for(20), "Zwanzig.")
     delay_next_page(tab, each(50ms, 2s))
     tab.press("ctrl+enter")
-    type_on(tab, "Das ist der Satz")
+    type_keys(tab, "Das ist der Satz")
     wait(5s)
     expect saved(agency) == ["20: Zwanzig.", "21: Das ist der Satz"]
-    expect has_no_notice(tab) and tab.is_focused(field(21))
+    expect has_no_notice(tab) and tab.is_focused(field_for(21))
 
     tab.back()
-    expect tab.value(field(20)) == "Zwanzig."
+    expect tab.value(field_for(20)) == "Zwanzig."
   })
 }
 
@@ -63,12 +54,12 @@ test "that typing stays on the screen if the next page can't be loaded" with tes
   play(() => {
     agency = open_agency()
     tab = open_job(agency, 25)
-    tab.type(field(20), "Zwanzig.")
+    tab.type(field_for(20), "Zwanzig.")
     tab.set_network(:offline)
     tab.press("ctrl+enter")
-    type_on(tab, "Das ist der Satz")
+    type_keys(tab, "Das ist der Satz")
     wait(1m)
-    expect tab.is_visible("Step 21.") and tab.value(field(21)) == "Das ist der Satz"
+    expect tab.is_visible("Step 21.") and tab.value(field_for(21)) == "Das ist der Satz"
 
     tab.set_network(:ok)
     wait(1m)
@@ -90,14 +81,14 @@ test "a translation or a fill on a late page is typed into as it is within a pag
     }
 
     wait(5s)
-    tab.press_in(field(18), "ctrl+enter")
-    type_on(tab, "Ein ")
-    within_a_page = tab.value(field(19))
+    tab.press_in(field_for(18), "ctrl+enter")
+    type_keys(tab, "Ein ")
+    within_a_page = tab.value(field_for(19))
     expect within_a_page.contains("Ein ") and within_a_page.contains("Schritt.")
 
     delay_next_page(tab, 2s)
-    tab.press_in(field(20), "ctrl+enter")
-    type_on(tab, "Ein ")
+    tab.press_in(field_for(20), "ctrl+enter")
+    type_keys(tab, "Ein ")
     wait(5s)
     expect saved(agency) == ["19: {within_a_page}", "21: {within_a_page}"] and has_no_notice(tab)
   })
@@ -113,13 +104,13 @@ test "the shortcut checks the fills on both sides of a page that's late" with te
     tab = open_job(agency, 25)
     tab.click("Fill known sentences")
     tab.set_network(:offline)
-    tab.press_in(field(20), "ctrl+enter")
+    tab.press_in(field_for(20), "ctrl+enter")
     tab.press("ctrl+enter")
     tab.set_network(:ok)
     wait(20s)
     rows = [1, 2].flat_map(page => agency.mia.send(Server.work.sheet(1, page)).rows)
     expect rows.filter(row => row.is_to_check).map(row => row.source) == ["Step 22."]
-    expect tab.is_focused(field(22))
+    expect tab.is_focused(field_for(22))
   })
 }
 
@@ -129,16 +120,16 @@ test "typing two pages on from the last that came doesn't overwrite a translatio
     agency = open_agency()
     tab = open_job(agency, 45)
     agency.jonas.send(first_draft(1, 40, "Alt."))
-    tab.focus(field(20))
+    tab.focus(field_for(20))
     tab.set_network(:offline)
     for _ in 20..41 { tab.press("ctrl+enter") }
-    type_on(tab, "Neu.")
+    type_keys(tab, "Neu.")
     tab.press("ctrl+i")
     expect tab.count(css(".sentence"), showing: "Getting this sentence…") == 5
 
     tab.set_network(:ok)
     wait(1m)
-    expect saved(agency) == ["41: Alt."] and tab.value(field(41)) == "Neu."
+    expect saved(agency) == ["41: Alt."] and tab.value(field_for(41)) == "Neu."
     tab.click("Keep mine")
     wait(5s)
     expect saved(agency) == ["41: Neu."]
@@ -156,12 +147,12 @@ test "a link that hasn't loaded doesn't take a sentence that they've gone back t
       tab.set_network(:late_reply(1500ms), only: "work/list")
     }
 
-    tab.press_in(field(number - 1), "ctrl+enter")
+    tab.press_in(field_for(number - 1), "ctrl+enter")
     tab.click(link)
-    tab.focus(field(number))
-    type_on(tab, "Das ist ")
+    tab.focus(field_for(number))
+    type_keys(tab, "Das ist ")
     tab.set_network(:ok)
-    type_on(tab, "der Satz", each_key: 1s)
+    type_keys(tab, "der Satz", each_key: 1s)
     wait(5s)
     expect saved(agency) == ["{number}: Das ist der Satz"] and has_no_notice(tab)
   })
@@ -175,13 +166,13 @@ test "the shortcut turns no page from the end of a full last one" with test_tabs
     last_page = List.filled_by(20, i => "{i + 21}")
     expect tab.texts(css(".position")) == last_page
 
-    tab.type(field(40), "Ende.")
+    tab.type(field_for(40), "Ende.")
     tab.press("ctrl+enter")
     expect tab.is_focused("Mark finished") and tab.texts(css(".position")) == last_page
 
     tab.click("Go to first blank or to check")
     expect becomes_true(5s, () => tab.address() == "/jobs/{number}?page=1")
-    expect tab.is_focused(field(1))
+    expect tab.is_focused(field_for(1))
   })
 }
 
@@ -195,19 +186,19 @@ test "a sentence on a late page has no match to use until its own have come" wit
     expect tab.count(css(".match")) == 20
 
     tab.set_network(:offline)
-    tab.press_in(field(20), "ctrl+enter")
+    tab.press_in(field_for(20), "ctrl+enter")
     expect tab.texts(css(".matches")) == ["Getting matches…"] and tab.count(css(".match")) == 0
     tab.press("ctrl+1")
-    expect tab.value(field(21)) == ""
+    expect tab.value(field_for(21)) == ""
     tab.press("ctrl+i")
-    expect tab.value(field(21)) == red
+    expect tab.value(field_for(21)) == red
 
     tab.set_network(:ok)
     expect becomes_true(1m, () => tab.count(css(".match")) == 1)
     tab.press("ctrl+2")
-    expect tab.value(field(21)) == red
+    expect tab.value(field_for(21)) == red
     tab.press("ctrl+1")
-    expect tab.value(field(21)) == rot
+    expect tab.value(field_for(21)) == rot
   })
 }
 
@@ -239,7 +230,7 @@ test "each key is saved in the sentence that they had moved to" (steps: Steps) w
     agency = open_agency()
     tab = open_job(agency, 65)
     var at = 19, typed = Map<Int, Text>(), is_cut = false
-    tab.focus(field(at))
+    tab.focus(field_for(at))
     for i, step in steps {
       match step {
         :key => {}
@@ -253,7 +244,7 @@ test "each key is saved in the sentence that they had moved to" (steps: Steps) w
         :think_again => if at <= 60 {
           if not is_cut { delay_next_page(tab, 1s) }
           tab.press_in("Next page", "enter")
-          tab.focus(field(at))
+          tab.focus(field_for(at))
         }
         :pause(pause) => wait(pause.time)
         :slow_down(pause) => if not is_cut {
@@ -265,9 +256,9 @@ test "each key is saved in the sentence that they had moved to" (steps: Steps) w
         }
       }
 
-      type_on(tab, "{i}")
+      type_keys(tab, "{i}")
       typed.get_or_insert(at, "").add("{i}")
-      expect tab.is_focused(field(at)) and tab.value(field(at)) == typed[at]
+      expect tab.is_focused(field_for(at)) and tab.value(field_for(at)) == typed[at]
     }
 
     tab.set_network(:ok)

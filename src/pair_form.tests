@@ -4,6 +4,7 @@ import server/scenarios { wait }
 import ./agency { Agency, into_french, oel, oil, open_sharing_agency }
 import ./main { play }
 import ./memory { Entry, add_pair, all_pairs }
+import ./page_steps { pause_and_click, type_keys }
 
 with scenarios
 
@@ -15,24 +16,15 @@ fn open_form(agency: Agency) -> BrowserTab {
   tab
 }
 
-// Types at the end of a field, as a person would, where `type` would replace what's there.
 fn type_in(tab: BrowserTab, field: Str, text: Str) {
   tab.focus(role(:field, field))
-  for c in text.chars {
-    tab.press(if c == ' ' { "space" } else { "{c}" })
-  }
-}
-
-// The page drops a press that comes just after another.
-fn press_add(tab: BrowserTab) {
-  wait(600ms)
-  tab.click("Add to memory")
+  type_keys(tab, text, each_key: 0s)
 }
 
 fn add(tab: BrowserTab, source: Str, target: Str) {
   type_in(tab, "Sentence", source)
   type_in(tab, "Translation", target)
-  press_add(tab)
+  pause_and_click(tab, "Add to memory")
 }
 
 // The client, the language that it's into, the sentence and the translation.
@@ -87,7 +79,7 @@ test "a pair that's refused comes back to the form, unless she has gone on" with
     expect tab.texts(css(".form-error")) == ["Alder already has that pair."]
 
     tab.set_network(:late_reply(1500ms))
-    press_add(tab)
+    pause_and_click(tab, "Add to memory")
     match each("types", "adds", "chooses") {
       "types" => type_in(tab, "Sentence", "Go.")
       "adds" => add(tab, "Go.", "Los.")
@@ -122,7 +114,7 @@ test "pairs that are entered in an outage stay on the screen until they're saved
     tab.set_network(:ok)
     wait(10s)
     tab.click("Try again")
-    press_add(tab)
+    pause_and_click(tab, "Add to memory")
     expect tab.is_visible("2 pairs added") and tab.count(css(".form-error")) == 0
     expect saved(agency) == [
       [copy agency.alder, "german", "Stop.", "Halt."],
@@ -175,7 +167,7 @@ test "each pair is saved with her last choices, and all that she typed" (turns: 
         tab.set_network(:late_reply(turn.delay.time), optional: true)
       }
 
-      press_add(tab)
+      pause_and_click(tab, "Add to memory")
     }
 
     wait(20s)

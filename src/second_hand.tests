@@ -11,6 +11,7 @@ import ./handover { file_job, finish_job }
 import ./jobs { delete_job, summary }
 import ./main { play }
 import ./memory { ShownPair, add_pair, all_pairs, delete_pairs, moving }
+import ./page_steps { field_for }
 import ./people { invited }
 import ./reversing { reverse_pairs }
 import ./work { first_draft, look, translate }
@@ -61,10 +62,7 @@ fn save_late(agency: Agency, meanwhile: fn()) {
   tab = open_page(agency, number)
   tab.set_network(:offline)
   tab.click("Use match 1 for sentence 1")
-  tab.type(
-    "Translation of sentence 1",
-    tab.value("Translation of sentence 1").replace("rote", "blaue"),
-  )
+  tab.type(field_for(1), tab.value(field_for(1)).replace("rote", "blaue"))
   meanwhile()
   kill()
   start([])
@@ -132,7 +130,7 @@ test "nor does one that came and went while the freelancer was offline" with tes
     tab = open_page(agency, number)
     tab.set_network(:offline)
     add_pair(agency.mia, agency.alder, red, rot)
-    tab.type("Translation of sentence 1", blau)
+    tab.type(field_for(1), blau)
     wait(5s)
     set_terms(agency.mia, agency.alder, allows_reuse: false)
     tab.set_network(:ok)

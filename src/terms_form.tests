@@ -5,6 +5,7 @@ import ./agency { Agency, open_sharing_agency, red, rot }
 import ./clients { add_private_client, rename, set_terms }
 import ./main { play }
 import ./memory { add_pair }
+import ./page_steps { pause_and_click }
 import ./people { invited }
 
 with scenarios
@@ -36,12 +37,6 @@ fn pick(tab: BrowserTab, name: Str) {
   tab.click(role(:option, name))
 }
 
-// The page drops a press that comes just after another, or on a button that has just moved.
-fn press_save(tab: BrowserTab) {
-  wait(1s)
-  tab.click("Save terms")
-}
-
 test "terms aren't saved while a competitor is typed but not picked" with test_tabs {
   play(() => {
     agency = open_sharing_agency()
@@ -50,7 +45,7 @@ test "terms aren't saved while a competitor is typed but not picked" with test_t
     typed = each("Cedar", "Nobody Inc")
     tab.type(picker, typed)
     if each(false, true) { tab.press("tab") }
-    press_save(tab)
+    pause_and_click(tab, "Save terms")
     expect saved_terms(agency) == (false, [])
     expect tab.texts(css("form .field-error")) == [pick_or_clear]
     expect tab.is_checked(reuse) and tab.value(picker) == typed
@@ -58,7 +53,7 @@ test "terms aren't saved while a competitor is typed but not picked" with test_t
 
     pick(tab, "Cedar")
     expect not tab.is_visible(pick_or_clear)
-    press_save(tab)
+    pause_and_click(tab, "Save terms")
     expect has_red_match(agency, agency.birch) and not has_red_match(agency, agency.cedar)
   })
 }
@@ -79,8 +74,8 @@ test "another manager's competitor is shown, and stays unless it's then removed"
     first.click(reuse)
     pick(first, "Birch")
     pick(second, "Cedar")
-    press_save(second)
-    press_save(first)
+    pause_and_click(second, "Save terms")
+    pause_and_click(first, "Save terms")
     expect saved_terms(agency) == (false, ["Cedar"])
     expect first.is_visible("Remove: Cedar")
     expect first.is_visible("Named since you opened this: Cedar.")
@@ -88,7 +83,7 @@ test "another manager's competitor is shown, and stays unless it's then removed"
     keep_mine_if_asked(first)
     removes_it = each(false, true)
     if removes_it { first.click("Remove: Cedar") }
-    press_save(first)
+    pause_and_click(first, "Save terms")
     expect saved_terms(agency) == (true, if removes_it { ["Birch"] } else { ["Birch", "Cedar"] })
     expect not first.has_text(css("form"), "Named since")
     expect not has_red_match(agency, agency.birch)

@@ -5,6 +5,7 @@ import ./agency { Agency, open_agency }
 import ./assignments { assign_job }
 import ./main { play }
 import ./memory { add_pair }
+import ./page_steps { field_for }
 import ./people { invited }
 
 with scenarios
@@ -44,10 +45,10 @@ test "translations are saved as they're typed, and the manager can follow them" 
     agency = open_agency()
     number = agency.give_job(agency.alder, "Stop. Wait. Go.")
     (tab, office) = (agency.jonas.open_tab("/jobs/{number}"), agency.mia.open_tab("/jobs/{number}"))
-    tab.type("Translation of sentence 1", "Halt.")
+    tab.type(field_for(1), "Halt.")
     tab.press("ctrl+enter")
-    expect tab.is_focused("Translation of sentence 2")
-    tab.type("Translation of sentence 2", " ")
+    expect tab.is_focused(field_for(2))
+    tab.type(field_for(2), " ")
     wait(5s)
     expect tab.is_visible("1 of 3") and office.is_visible("1 of 3")
     expect office.texts(css(".translation"))
@@ -56,7 +57,7 @@ test "translations are saved as they're typed, and the manager can follow them" 
     kill()
     start([])
     tab.reload()
-    expect tab.value("Translation of sentence 1") == "Halt."
+    expect tab.value(field_for(1)) == "Halt."
   })
 }
 
@@ -71,7 +72,7 @@ test "a match is used by its button or its key, and what it replaced can be had 
   play(() => {
     agency = open_agency()
     tab = page_with_two_matches(agency)
-    field = "Translation of sentence 1"
+    field = field_for(1)
     tab.press_in(field, "ctrl+2")
     expect tab.value(field) == "Tür zu."
     tab.click("Use match 1 for sentence 1")
@@ -85,7 +86,7 @@ test "a match is used by its button or its key, and what it replaced can be had 
 
 test "a freelancer's own words can be had back after trying two matches" with test_tabs {
   play(() => {
-    (tab, field) = (page_with_two_matches(open_agency()), "Translation of sentence 1")
+    (tab, field) = (page_with_two_matches(open_agency()), field_for(1))
     tab.type(field, "Meins.")
     tab.press_in(field, "ctrl+1")
     tab.press_in(field, "ctrl+2")
@@ -96,7 +97,7 @@ test "a freelancer's own words can be had back after trying two matches" with te
 
 test "Undo gives back what was last typed, whatever has replaced it since" with test_tabs {
   play(() => {
-    (tab, field) = (page_with_two_matches(open_agency()), "Translation of sentence 1")
+    (tab, field) = (page_with_two_matches(open_agency()), field_for(1))
     var typed = "Meins."
     tab.type(field, typed)
     for step in 0..3 {
@@ -122,9 +123,9 @@ test "what's typed is saved in the end, whatever the network does" with test_tab
     agency = open_agency()
     tab = agency.jonas.open_tab("/jobs/{agency.give_job(agency.alder, "Stop.")}")
     tab.set_network(each(:offline, :lost_reply(1), :late_request(5s)))
-    tab.type("Translation of sentence 1", "Ha")
+    tab.type(field_for(1), "Ha")
     wait(3s)
-    tab.type("Translation of sentence 1", "Halt.")
+    tab.type(field_for(1), "Halt.")
     wait(1m)
     tab.set_network(:ok)
     expect becomes_true(2m, () => translations(agency.mia, 1) == ["Halt."])
@@ -136,7 +137,7 @@ test "a translation from a second device doesn't overwrite the first unasked" wi
     agency = open_agency()
     number = agency.give_job(agency.alder, "Stop.")
     tab = agency.jonas.open_tab("/jobs/{number}")
-    tab.type("Translation of sentence 1", "Stopp.")
+    tab.type(field_for(1), "Stopp.")
     translate(agency.jonas, number, 0, "Halt.")
     wait(5s)
     expect translations(agency.mia, number) == ["Halt."]
@@ -178,15 +179,15 @@ test "the focus follows a freelancer from one page to another" with test_tabs {
   play(() => {
     agency = open_agency()
     tab = agency.jonas.open_tab("/jobs/{agency.give_job(agency.alder, "Go.\n".repeat(21))}")
-    tab.press_in("Translation of sentence 20", "ctrl+enter")
-    expect tab.is_focused("Translation of sentence 21")
+    tab.press_in(field_for(20), "ctrl+enter")
+    expect tab.is_focused(field_for(21))
     tab.press("ctrl+i")
-    expect tab.value("Translation of sentence 21") == "Go."
+    expect tab.value(field_for(21)) == "Go."
     tab.press("ctrl+enter")
     expect tab.is_focused("Mark finished")
     tab.click("Mark finished")
     expect becomes_true(5s, () => tab.count(css(".source")) == 20)
-    expect tab.is_focused("Translation of sentence 1")
+    expect tab.is_focused(field_for(1))
   })
 }
 
@@ -196,7 +197,7 @@ test "a freelancer who is typing when the job is taken away is told that it wasn
     agency = open_agency()
     number = agency.give_job(agency.alder, "Stop.")
     tab = agency.jonas.open_tab("/jobs/{number}")
-    tab.type("Translation of sentence 1", "Halt!")
+    tab.type(field_for(1), "Halt!")
     assign_job(agency.mia, number, none)
     wait(5s)
     expect tab.has_text(css("main"), "It may have been deleted or reassigned.")
@@ -212,6 +213,6 @@ test "Mark finished goes to the first gap, even on a later page" with test_tabs 
     for position in 0..=20 { agency.jonas.send(first_draft(number, position, "Los.")) }
     tab = agency.jonas.open_tab("/jobs/{number}")
     tab.click("Mark finished")
-    expect tab.address() == "/jobs/{number}?page=2" and tab.is_focused("Translation of sentence 22")
+    expect tab.address() == "/jobs/{number}?page=2" and tab.is_focused(field_for(22))
   })
 }
