@@ -4,7 +4,7 @@ import server/scenarios { anonymous }
 import server/two_worlds
 import ../share/languages { usual_languages }
 import ./account { signed_in }
-import ./agency { open_agency }
+import ./agency { agency_where_alder_bars_birch }
 import ./assignments { assign_job }
 import ./clients { add_private_client }
 import ./handover { finish_job }
@@ -85,7 +85,7 @@ test "a freelancer can't tell whether the memory has a forbidden pair" {
   set_time_limit(5m)
   is_by_competitor = each(true, false)
   two_worlds.run(play, worlds => {
-    agency = open_agency()
+    agency = agency_where_alder_bars_birch()
     (lender, borrower) = if is_by_competitor {
       (agency.alder, agency.birch)
     } else {
@@ -123,7 +123,7 @@ test "a freelancer can't tell whether the memory has a forbidden pair" {
 test "a freelancer can't tell what a permitted pair says unless it resembles an unfinished job" {
   set_time_limit(5m)
   two_worlds.run(play, worlds => {
-    agency = open_agency()
+    agency = agency_where_alder_bars_birch()
     finished = agency.give_job(agency.cedar, "Close the lid.")
     translate(agency.jonas, finished, 0, "Zu.")
     finish_job(agency.jonas, finished)

@@ -9,8 +9,7 @@ import ./memory { add_pair }
 import ./people { invited }
 import ./work { look }
 
-// Mia is the manager, and Jonas is a freelancer. Alder shares with everyone but Birch, Birch shares
-// nothing, and Cedar shares with everyone.
+// Mia is the manager, and Jonas is a freelancer. The rest are the ids of three clients.
 pub data Agency {
   mia: TestClient,
   jonas: TestClient,
@@ -20,15 +19,16 @@ pub data Agency {
   cedar: Text,
 }
 
-pub fn open_agency() -> Agency {
+// Alder shares with everyone but Birch, Birch shares nothing, and Cedar shares with everyone.
+pub fn agency_where_alder_bars_birch() -> Agency {
   (mia, (jonas, jonas_id)) = (signed_in("admin"), invited("jonas"))
   birch = add_private_client(mia, "Birch")
   alder = add_sharing_client(mia, "Alder", except: [copy birch])
   Agency { jonas, jonas_id, alder, birch, cedar: add_sharing_client(mia, "Cedar"), mia }
 }
 
-// Here everyone shares, except that Alder names Cedar as a competitor.
-pub fn open_sharing_agency() -> Agency {
+// Alder shares with everyone but Cedar, and Birch and Cedar share with everyone.
+pub fn agency_where_alder_bars_cedar() -> Agency {
   (mia, (jonas, jonas_id)) = (signed_in("admin"), invited("jonas"))
   (birch, cedar) = (add_sharing_client(mia, "Birch"), add_sharing_client(mia, "Cedar"))
   alder = add_sharing_client(mia, "Alder", except: [copy cedar])
@@ -57,10 +57,16 @@ pub const manual = """
   Close the red valve first.
   """
 
-// The same, where Alder has the red pair and Birch the one about oil.
-pub fn open_valve_agency() -> Agency {
-  agency = open_sharing_agency()
+// Alder bars Cedar, and has the red pair.
+pub fn agency_with_alders_red_pair() -> Agency {
+  agency = agency_where_alder_bars_cedar()
   add_pair(agency.mia, agency.alder, red, rot)
+  agency
+}
+
+// The same, where Birch has the pair about oil too.
+pub fn agency_with_red_and_oil_pairs() -> Agency {
+  agency = agency_with_alders_red_pair()
   add_pair(agency.mia, agency.birch, oil, oel)
   agency
 }

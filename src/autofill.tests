@@ -2,7 +2,7 @@ import calls
 import tasks
 import test_tabs { BrowserTab, css }
 import server/scenarios { becomes_true, kill, start, wait }
-import ./agency { Agency, handschuhe, manual, oel, oil, open_valve_agency, red, rot }
+import ./agency { Agency, agency_with_red_and_oil_pairs, handschuhe, manual, oel, oil, red, rot }
 import ./assignments { assign_job }
 import ./clients { add_sharing_client, set_terms }
 import ./handover { finish_job }
@@ -41,7 +41,7 @@ const erst = "Erst das rote Ventil schließen."
 
 test "a fill takes only what the job may use, and only its freelancer can ask for one" {
   play(() => {
-    (agency, (lena, _)) = (open_valve_agency(), invited("lena"))
+    (agency, (lena, _)) = (agency_with_red_and_oil_pairs(), invited("lena"))
     number = agency.give_job(agency.cedar, manual)
     expect agency.mia.send(Server.work.fill_known(number)) fails e and e.kind is :forbidden
     expect lena.send(Server.work.fill_known(number)) fails e and e.kind is :not_found
@@ -52,7 +52,7 @@ test "a fill takes only what the job may use, and only its freelancer can ask fo
 
 test "a repeat gets what was typed, and the job is finished only once it's all checked" {
   play(() => {
-    (agency, (lena, lena_id)) = (open_valve_agency(), invited("lena"))
+    (agency, (lena, lena_id)) = (agency_with_red_and_oil_pairs(), invited("lena"))
     number = agency.give_job(agency.birch, manual)
     expect fill(agency, number) == (3, 0)
     expect marked(agency, number) == ["", "? {rot}", "? {oel}", "", "", "? {rot}"]
@@ -84,7 +84,7 @@ test "a repeat gets what was typed, and the job is finished only once it's all c
 
 test "a job's fills are deleted with it" {
   play(() => {
-    agency = open_valve_agency()
+    agency = agency_with_red_and_oil_pairs()
     number = agency.give_job(agency.birch, manual)
     _ = fill(agency, number)
     delete_job(agency.mia, number)
@@ -94,7 +94,7 @@ test "a job's fills are deleted with it" {
 
 test "only the text that was seen is accepted, and a later fill leaves it alone" {
   play(() => {
-    agency = open_valve_agency()
+    agency = agency_with_red_and_oil_pairs()
     number = agency.give_job(agency.birch, manual)
     _ = fill(agency, number)
     stale = accepting(agency, number)
@@ -111,7 +111,7 @@ test "only the text that was seen is accepted, and a later fill leaves it alone"
 
 test "a repeat follows the lowest-numbered translation, even one that comes after it" {
   play(() => {
-    agency = open_valve_agency()
+    agency = agency_with_red_and_oil_pairs()
     number = agency.give_job(agency.birch, "Go.\nGo.\nGo.\nGo.\ngo.\n***\n***")
     for (position, text) in [(3, "Vier."), (2, "Drei."), (1, " \u{200b}"), (6, "* * *")] {
       translate(agency.jonas, number, position, text)
@@ -130,7 +130,7 @@ test "a repeat follows the lowest-numbered translation, even one that comes afte
 
 test "matches that disagree fill nothing, unless one is forbidden or the client has its own" {
   play(() => {
-    (agency, zuerst) = (open_valve_agency(), "Das rote Ventil zuerst schließen.")
+    (agency, zuerst) = (agency_with_red_and_oil_pairs(), "Das rote Ventil zuerst schließen.")
     add_pair(agency.mia, add_sharing_client(agency.mia, "Dogwood"), red, zuerst)
     (birchs, cedars) =
       (agency.give_job(agency.birch, manual), agency.give_job(agency.cedar, manual))
@@ -148,7 +148,7 @@ test "matches that disagree fill nothing, unless one is forbidden or the client 
 
 test "any save checks a fill, even one that keeps its text or clears it" {
   play(() => {
-    agency = open_valve_agency()
+    agency = agency_with_red_and_oil_pairs()
     number = agency.give_job(agency.birch, oil)
     _ = fill(agency, number)
     text = each(oel, "", "Öl.")
@@ -159,7 +159,7 @@ test "any save checks a fill, even one that keeps its text or clears it" {
 
 test "typing wins over a fill even if another device has cleared the sentence meanwhile" {
   play(() => {
-    agency = open_valve_agency()
+    agency = agency_with_red_and_oil_pairs()
     number = agency.give_job(agency.birch, oil)
     for text in ["Öl", ""] { translate(agency.jonas, number, 0, text) }
     _ = fill(agency, number)
@@ -170,7 +170,7 @@ test "typing wins over a fill even if another device has cleared the sentence me
 
 test "so it does over a fill that has been accepted meanwhile" {
   play(() => {
-    agency = open_valve_agency()
+    agency = agency_with_red_and_oil_pairs()
     number = agency.give_job(agency.birch, oil)
     _ = fill(agency, number)
     _ = agency.jonas.send(accepting(agency, number))
@@ -181,7 +181,7 @@ test "so it does over a fill that has been accepted meanwhile" {
 
 test "an old edit that comes twice doesn't undo a fill" {
   play(() => {
-    agency = open_valve_agency()
+    agency = agency_with_red_and_oil_pairs()
     number = agency.give_job(agency.birch, oil)
     agency.jonas.send(first_draft(number, 0, " "))
     _ = fill(agency, number)
@@ -192,7 +192,7 @@ test "an old edit that comes twice doesn't undo a fill" {
 
 test "typing wins if it comes at the same moment as a fill" {
   play(() => {
-    agency = open_valve_agency()
+    agency = agency_with_red_and_oil_pairs()
     number = agency.give_job(agency.birch, oil)
     simulate(only: [], () => {
       replies = tasks.map_index(2, i => match i {
@@ -210,7 +210,7 @@ test "typing wins if it comes at the same moment as a fill" {
 
 test "a filled match goes blank when its client stops sharing, and a checked one stays" {
   play(() => {
-    agency = open_valve_agency()
+    agency = agency_with_red_and_oil_pairs()
     number = agency.give_job(agency.birch, manual)
     _ = fill(agency, number)
     _ = agency.jonas.send(Server.work.accept(number, [SeenFill { position: 1, text: rot }]))
@@ -240,7 +240,7 @@ fn upset_red_pair(agency: Agency, upset: Upset) {
 
 test "so it does in each job when its pair is deleted, corrected or moved, but a repeat stays" {
   play(() => {
-    agency = open_valve_agency()
+    agency = agency_with_red_and_oil_pairs()
     numbers = [0, 1, 2].map(_ => agency.give_job(agency.birch, "{red}\n{red}\n{oil}"))
     translate(agency.jonas, numbers[1], 0, rot)
     for number in numbers { _ = fill(agency, number) }
@@ -255,7 +255,7 @@ test "so it does in each job when its pair is deleted, corrected or moved, but a
 
 test "it stays if the pair is saved as it was, or the new terms still allow it" {
   play(() => {
-    agency = open_valve_agency()
+    agency = agency_with_red_and_oil_pairs()
     number = agency.give_job(agency.birch, red)
     _ = fill(agency, number)
     _ = agency.mia.send(correcting(all_pairs(agency.mia)[1], rot))
@@ -266,7 +266,7 @@ test "it stays if the pair is saved as it was, or the new terms still allow it" 
 
 test "a fill that comes at the same moment as a ban leaves nothing behind" {
   play(() => {
-    agency = open_valve_agency()
+    agency = agency_with_red_and_oil_pairs()
     number = agency.give_job(agency.birch, red)
     simulate(only: [], () => {
       _ = tasks.map_index(2, i => match i {
@@ -296,7 +296,7 @@ fn filled_page(agency: Agency, text: Str) -> BrowserTab {
 
 test "a freelancer fills a job, types, fills again, accepts the page and finishes" with test_tabs {
   play(() => {
-    agency = open_valve_agency()
+    agency = agency_with_red_and_oil_pairs()
     tab = filled_page(agency, manual)
     office = agency.mia.open_tab("/jobs/1")
     expect tab.is_visible("3 sentences changed.") and tab.value(field_for(6)) == rot
@@ -329,7 +329,7 @@ test "a freelancer fills a job, types, fills again, accepts the page and finishe
 
 test "the screen says how many were left because their matches disagree" with test_tabs {
   play(() => {
-    agency = open_valve_agency()
+    agency = agency_with_red_and_oil_pairs()
     add_pair(agency.mia, agency.cedar, red, erst)
     expect filled_page(agency, manual)
       .is_visible("1 sentence changed. 2 were left because their matches disagree.")
@@ -342,7 +342,7 @@ type Checking = shortcut | use_button | use_key | clearing | retyping
 
 test "a fill is checked by the shortcut, by Use or by an edit" with test_tabs {
   play(() => {
-    (agency, way) = (open_valve_agency(), each(Checking.all))
+    (agency, way) = (agency_with_red_and_oil_pairs(), each(Checking.all))
     tab = filled_page(agency, manual)
     match way {
       :shortcut => tab.press_in(field_for(2), "ctrl+enter")
@@ -364,7 +364,7 @@ test "a fill is checked by the shortcut, by Use or by an edit" with test_tabs {
 
 test "a sentence that was cleared shows its fill, and can be cleared again" with test_tabs {
   play(() => {
-    agency = open_valve_agency()
+    agency = agency_with_red_and_oil_pairs()
     tab = filled_page(agency, oil)
     for _ in 0..2 {
       tab.type(field_for(1), "")
@@ -377,7 +377,7 @@ test "a sentence that was cleared shows its fill, and can be cleared again" with
 
 test "a screen that's out of date accepts only what it showed, and says so" with test_tabs {
   play(() => {
-    agency = open_valve_agency()
+    agency = agency_with_red_and_oil_pairs()
     tab = filled_page(agency, manual)
     tab.set_network(:offline)
     add_pair(agency.mia, agency.birch, red, erst)
@@ -394,7 +394,7 @@ test "a screen that's out of date accepts only what it showed, and says so" with
 
 test "what's typed offline wins over a fill from another device, with no question" with test_tabs {
   play(() => {
-    agency = open_valve_agency()
+    agency = agency_with_red_and_oil_pairs()
     number = agency.give_job(agency.birch, manual)
     tab = agency.jonas.open_tab("/jobs/{number}")
     wait(1s)
@@ -415,7 +415,7 @@ test "what's typed offline wins over a fill from another device, with no questio
 test "a fill covers every page, but only one is accepted, and a button goes to what's left"
     with test_tabs {
   play(() => {
-    agency = open_valve_agency()
+    agency = agency_with_red_and_oil_pairs()
     tab = filled_page(agency, "{"{oil}\n".repeat(21)}Go.")
     tab.click("Accept this page")
     expect tab.texts(css(".progress span")) == ["20 of 22", "1 to check"]
@@ -433,7 +433,7 @@ test "a fill covers every page, but only one is accepted, and a button goes to w
 test "a page can be accepted from its foot, on a wide screen or a phone" with test_tabs {
   set_time_limit(2m)
   play(() => {
-    (agency, (width, height)) = (open_valve_agency(), each((1280, 800), (390, 700)))
+    (agency, (width, height)) = (agency_with_red_and_oil_pairs(), each((1280, 800), (390, 700)))
     tab = filled_page(agency, "{oil}\n".repeat(25))
     tab.resize(width, height)
     tab.scroll_by(field_for(1), 0.0, 100_000.0)

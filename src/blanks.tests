@@ -3,7 +3,7 @@ import calls { Edit }
 import test_tabs { css }
 import server/scenarios
 import ../share/pasting
-import ./agency { open_agency }
+import ./agency { agency_where_alder_bars_birch }
 import ./autofill { fill }
 import ./clients { add_private_client, rename }
 import ./handover { finish_job, finished_job }
@@ -18,7 +18,7 @@ with scenarios
 
 test "a control character is neither a sentence nor a translation" {
   play(() => {
-    agency = open_agency()
+    agency = agency_where_alder_bars_birch()
     number = agency.give_job(agency.alder, "One.\n\u{1a}\nTwo.")
     expect agency.jonas.send(Server.work.sheet(number, 1)).rows.map(row => row.source)
       == ["One.", "Two."]
@@ -32,7 +32,7 @@ test "a control character is neither a sentence nor a translation" {
 
 test "a pasted row whose translation is a control character has none" {
   play(() => {
-    agency = open_agency()
+    agency = agency_where_alder_bars_birch()
     expect paste_pairs(agency.mia, agency.alder, "One.\t\u{1c}") fails e
       and e.message == "Row 1 has no translation."
     expect all_pairs(agency.mia).is_empty()
@@ -61,7 +61,7 @@ fn text_of(blank: Blank) -> Text {
 test "no name, title, sentence or translation that's entered may be blank" (blank: Blank) {
   set_time_limit(2m)
   play(() => {
-    (agency, text) = (open_agency(), text_of(blank))
+    (agency, text) = (agency_where_alder_bars_birch(), text_of(blank))
     (mia, alder) = (agency.mia, agency.alder)
     expect add_private_client(mia, text) fails e and e.kind is :invalid
     expect rename(mia, alder, text) fails e and e.kind is :invalid
@@ -102,7 +102,7 @@ test "a paste reads blank cells and rows as it would spaces" (blank: Blank) {
 
 test "the screens show a control character as they would a space" with test_tabs {
   play(() => {
-    (agency, text) = (open_agency(), each(" ", "\u{1c}"))
+    (agency, text) = (agency_where_alder_bars_birch(), each(" ", "\u{1c}"))
     number = finished_job(agency, agency.alder, "Stop.", "Halt.")
     agency.mia.send(Server.handover.send_back(standing(agency.mia, number), text))
     brief = summary(agency.mia, number).brief

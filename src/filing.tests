@@ -1,6 +1,6 @@
 import server/scenarios
 import ../share/languages { usual_languages }
-import ./agency { open_agency }
+import ./agency { agency_where_alder_bars_birch }
 import ./handover { file_job, finish_job }
 import ./main { play }
 import ./memory { all_pairs }
@@ -33,7 +33,7 @@ test "a job that an earlier release finished is filed without its blank sentence
 
 test "a job with zero-width spaces in its text can be added to the memory" {
   play(() => {
-    agency = open_agency()
+    agency = agency_where_alder_bars_birch()
     number = agency.give_job(agency.alder, "\u{200b}\nStop. \u{200b}")
     translate(agency.jonas, number, 0, "Halt.")
     finish_job(agency.jonas, number)
@@ -67,7 +67,7 @@ test "whatever job can be finished can be added to the memory, with all of its s
 ) {
   set_time_limit(2m)
   play(() => {
-    agency = open_agency()
+    agency = agency_where_alder_bars_birch()
     number = agency.give_job(agency.alder, "{text_of(text)}\nStop.")
     sources = agency.jonas.send(Server.work.sheet(number, 1)).rows.map(row => row.source)
     for position in 0..sources.size {

@@ -3,7 +3,7 @@ import test_tabs { css }
 import time
 import server/scenarios { TestClient, becomes_true, wait }
 import ../share/languages { Language, Languages }
-import ./agency { Agency, open_agency }
+import ./agency { Agency, agency_where_alder_bars_birch }
 import ./assignments { assign_job }
 import ./jobs { add_job, standing, summary }
 import ./main { play }
@@ -33,7 +33,7 @@ pub fn finished_job(agency: Agency, client_id: Str, source: Str, target: Str) ->
 
 test "a freelancer finishes a job, with the last thing that they typed" with test_tabs {
   play(() => {
-    agency = open_agency()
+    agency = agency_where_alder_bars_birch()
     number = agency.give_job(agency.alder, "Stop. Go.")
     tab = agency.jonas.open_tab("/jobs/{number}")
     tab.type(field_for(1), "Halt.")
@@ -52,7 +52,7 @@ test "a freelancer finishes a job, with the last thing that they typed" with tes
 
 test "the server doesn't finish a job that has a blank translation, or finish it for a manager" {
   play(() => {
-    agency = open_agency()
+    agency = agency_where_alder_bars_birch()
     number = agency.give_job(agency.alder, "Stop. Go.")
     translate(agency.jonas, number, 0, "Halt.")
     translate(agency.jonas, number, 1, each(" \u{a0}\n", "\u{200b}", " \u{2060}\u{200d}"))
@@ -65,7 +65,7 @@ test "the server doesn't finish a job that has a blank translation, or finish it
 
 test "finishing closes a job's text and matches, even in a tab that was left open" with test_tabs {
   play(() => {
-    agency = open_agency()
+    agency = agency_where_alder_bars_birch()
     add_pair(agency.mia, agency.cedar, "Stop.", "Stopp.")
     number = agency.give_job(agency.alder, "Stop.")
     translate(agency.jonas, number, 0, "Halt.")
@@ -83,7 +83,7 @@ test "finishing closes a job's text and matches, even in a tab that was left ope
 
 test "a job that's sent back opens again, and a late Finish doesn't close it" with test_tabs {
   play(() => {
-    agency = open_agency()
+    agency = agency_where_alder_bars_birch()
     add_pair(agency.mia, agency.cedar, "Stop.", "Stopp.")
     number = agency.give_job(agency.alder, "Stop.")
     translate(agency.jonas, number, 0, "Halt.")
@@ -107,7 +107,7 @@ test "a job that's sent back opens again, and a late Finish doesn't close it" wi
 
 test "if a job is finished and taken away at the same moment, just one of those happens" {
   play(() => {
-    agency = open_agency()
+    agency = agency_where_alder_bars_birch()
     number = agency.give_job(agency.alder, "Stop.")
     translate(agency.jonas, number, 0, "Halt.")
     seen = standing(agency.mia, number)
@@ -126,7 +126,7 @@ test "if a job is finished and taken away at the same moment, just one of those 
 
 test "both lists say where each job stands, and only an unfinished one is overdue" with test_tabs {
   play(() => {
-    agency = open_agency()
+    agency = agency_where_alder_bars_birch()
     for (title, due) in [
       ("Done", "2027-02-01"), ("Undated", ""), ("Late", "2027-02-28"), ("Today", "2027-03-01"),
       ("Waiting", "2027-02-01"),
@@ -153,7 +153,7 @@ test "both lists say where each job stands, and only an unfinished one is overdu
 
 test "a manager downloads a finished translation, in the source's paragraphs" with test_tabs {
   play(() => {
-    agency = open_agency()
+    agency = agency_where_alder_bars_birch()
     number = agency.give_job(agency.alder, "Safety\nStop. Go.")
     for position, text in ["Sicherheit", "Halt. ", "Los."] {
       translate(agency.jonas, number, position, text)
@@ -176,7 +176,7 @@ test "a download has no space between Japanese sentences, but has one between Ko
   )
 
   play(() => {
-    agency = open_agency()
+    agency = agency_where_alder_bars_birch()
     languages = Languages { source: :english, target }
     number = agency.give_job(agency.alder, "Safety\nStop. Go.", languages)
     for position, text in translations { translate(agency.jonas, number, position, text) }
@@ -187,7 +187,7 @@ test "a download has no space between Japanese sentences, but has one between Ko
 
 test "a freelancer who leaves or is promoted keeps only the jobs that they finished" {
   play(() => {
-    agency = open_agency()
+    agency = agency_where_alder_bars_birch()
     (done, in_hand) =
       (finished_job(agency, agency.alder, "Stop.", "Halt."), agency.give_job(agency.alder, "Go."))
     agency.mia.send(
@@ -205,7 +205,7 @@ test "a freelancer who leaves or is promoted keeps only the jobs that they finis
 
 test "a finished job no longer counts as in hand, or as work for a competitor" {
   play(() => {
-    agency = open_agency()
+    agency = agency_where_alder_bars_birch()
     _ = finished_job(agency, agency.birch, "Stop.", "Halt.")
     asking = Server.assignments.freelancers(add_job(agency.mia, agency.alder, "Go."))
     expect agency.mia.send(asking).map(it => (it.job_count, it.rival_names.size)) == [(0, 0)]

@@ -1,7 +1,7 @@
 // What becomes of a client's terms when a finished job goes into the memory.
 import test_tabs { css }
 import server/scenarios
-import ./agency { open_agency }
+import ./agency { agency_where_alder_bars_birch }
 import ./clients { delete_client, set_terms }
 import ./handover { file_job, finish_job, finished_job }
 import ./jobs { delete_job, standing }
@@ -13,7 +13,7 @@ with scenarios
 
 test "a manager adds a finished job to the memory, where the next job finds it" with test_tabs {
   play(() => {
-    agency = open_agency()
+    agency = agency_where_alder_bars_birch()
     add_pair(agency.mia, agency.alder, "Close the lid.", "Deckel zu.")
     number = finished_job(agency, agency.cedar, "Close the door.", " Tür zu.\n")
     tab = agency.mia.open_tab("/jobs/{number}")
@@ -31,7 +31,7 @@ test "a manager adds a finished job to the memory, where the next job finds it" 
 
 test "only a finished job is filed, once, and without the pairs that its client has" {
   play(() => {
-    agency = open_agency()
+    agency = agency_where_alder_bars_birch()
     expect file_job(agency.mia, agency.give_job(agency.alder, "Stop.")) fails e
       and e.kind is :invalid
     add_pair(agency.mia, agency.alder, "Stop.", "Halt.")
@@ -45,7 +45,7 @@ test "only a finished job is filed, once, and without the pairs that its client 
 
 test "a competitor doesn't get a client's words by way of other jobs" {
   play(() => {
-    agency = open_agency()
+    agency = agency_where_alder_bars_birch()
     add_pair(agency.mia, agency.alder, "Fold the red lever down.", "Geheim")
     _ = file_job(
       agency.mia,
@@ -68,7 +68,7 @@ test "a competitor doesn't get a client's words by way of other jobs" {
 
 test "a lender's terms outlast a correction, and the deletion of its own pair" {
   play(() => {
-    agency = open_agency()
+    agency = agency_where_alder_bars_birch()
     add_pair(agency.mia, agency.alder, "Stop.", "Geheim")
     lent = all_pairs(agency.mia)
     number = finished_job(agency, agency.cedar, "Stop.", "Geheim!")
@@ -88,7 +88,7 @@ test "a lender's terms outlast a correction, and the deletion of its own pair" {
 
 test "a translation that a job has twice takes on the lenders of both" {
   play(() => {
-    agency = open_agency()
+    agency = agency_where_alder_bars_birch()
     number = agency.give_job(agency.cedar, "Stop. Stop.")
     (unaided, aided) = each((0, 1), (1, 0))
     translate(agency.jonas, number, unaided, "Geheim")
@@ -102,7 +102,7 @@ test "a translation that a job has twice takes on the lenders of both" {
 
 test "a client whose pair was never shown has no say in a translation" {
   play(() => {
-    agency = open_agency()
+    agency = agency_where_alder_bars_birch()
     add_pair(agency.mia, agency.birch, "Stop.", "Geheim")
     _ = file_job(agency.mia, finished_job(agency, agency.cedar, "Stop.", "Halt."))
     expect agency.shown_targets(agency.give_job(agency.alder, "Stop.")) == ["Halt."]
@@ -111,7 +111,7 @@ test "a client whose pair was never shown has no say in a translation" {
 
 test "nor has one whose pair was permitted, but wasn't among the closest three" {
   play(() => {
-    agency = open_agency()
+    agency = agency_where_alder_bars_birch()
     add_pair(agency.mia, agency.alder, "Close the door.", "Geheim")
     for target in ["a", "b", "c"] { add_pair(agency.mia, agency.cedar, "Close the lid.", target) }
     _ = file_job(agency.mia, finished_job(agency, agency.cedar, "Close the lid.", "Zu."))
@@ -121,7 +121,7 @@ test "nor has one whose pair was permitted, but wasn't among the closest three" 
 
 test "deleting a job takes its sentences with it, and so frees their lenders" {
   play(() => {
-    agency = open_agency()
+    agency = agency_where_alder_bars_birch()
     add_pair(agency.mia, agency.alder, "Stop.", "Geheim")
     number = finished_job(agency, agency.cedar, "Stop.", "Geheim!")
     delete_pairs(agency.mia, all_pairs(agency.mia))
@@ -133,7 +133,7 @@ test "deleting a job takes its sentences with it, and so frees their lenders" {
 test "a job is filed whole or not at all, even if the server crashes or its disk fails" {
   set_time_limit(2m)
   play(() => {
-    agency = open_agency()
+    agency = agency_where_alder_bars_birch()
     number = finished_job(agency, agency.alder, "Stop.", "Halt.")
     filing = Server.handover.file(standing(agency.mia, number))
     same_call = agency.mia.with_header("idempotency-key", "filing")

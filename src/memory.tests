@@ -2,7 +2,7 @@ import test_tabs { BrowserTab, css, role }
 import server/scenarios { TestClient, kill, start, wait }
 import ../share/languages { usual_languages }
 import ./account { signed_in }
-import ./agency { blau, blue, into_french, open_sharing_agency, red, rot }
+import ./agency { agency_where_alder_bars_cedar, blau, blue, into_french, red, rot }
 import ./autofill { fill, marked }
 import ./clients { add_private_client, delete_client }
 import ./main { play }
@@ -138,7 +138,7 @@ test "a pair that has been corrected isn't deleted from a screen that's behind" 
 
 test "a pair that someone else has deleted can be deleted again, but not corrected" {
   play(() => {
-    (agency, (noor, _)) = (open_sharing_agency(), invited("noor", :manager))
+    (agency, (noor, _)) = (agency_where_alder_bars_cedar(), invited("noor", :manager))
     add_pair(agency.mia, agency.birch, red, rot)
     add_pair(agency.mia, agency.birch, blue, blau)
     both = all_pairs(agency.mia)
@@ -211,7 +211,7 @@ test "a manager pastes many pairs, which are added together or not at all" with 
 
 test "a paste keeps its apostrophes, so its pairs are matched, filled in and not repeated" {
   play(() => {
-    agency = open_sharing_agency()
+    agency = agency_where_alder_bars_cedar()
     sources: List<Text> = [
       "'+' turns the volume up.",
       "Press '-' to go back.",
@@ -295,7 +295,7 @@ test "a pair's two languages have to differ" with test_tabs {
 
 test "a paste skips only what that client has in those languages, with the very same text" {
   play(() => {
-    agency = open_sharing_agency()
+    agency = agency_where_alder_bars_cedar()
     add_pair(agency.mia, agency.birch, red, rot)
     in_small_letters = "close the red valve first.\t{rot}"
     rows = "{red}\t{rot}\n{in_small_letters}\n{red}\t{rot.replace(".", "!")}\n{in_small_letters}"
@@ -307,7 +307,7 @@ test "a paste skips only what that client has in those languages, with the very 
 
 test "a correction or a move can't give a client a pair twice, and a space alone changes nothing" {
   play(() => {
-    agency = open_sharing_agency()
+    agency = agency_where_alder_bars_cedar()
     add_pair(agency.mia, agency.alder, red, rot)
     for source in [red, blue] { add_pair(agency.mia, agency.birch, source, rot) }
     number = agency.give_job(agency.birch, blue)

@@ -1,7 +1,7 @@
 // What a freelancer types goes in the sentence that they've moved to, even on a page that's late.
 import test_tabs { BrowserTab, css }
 import server/scenarios { becomes_true, wait }
-import ./agency { Agency, open_agency, open_sharing_agency, red, rot }
+import ./agency { Agency, agency_where_alder_bars_birch, agency_where_alder_bars_cedar, red, rot }
 import ./autofill { fill }
 import ./main { play }
 import ./memory { add_pair }
@@ -35,7 +35,7 @@ fn has_no_notice(tab: BrowserTab) -> Bool {
 
 test "typing straight on from a page's last sentence goes in the next" with test_tabs {
   play(() => {
-    agency = open_agency()
+    agency = agency_where_alder_bars_birch()
     tab = open_job(agency, 25)
     tab.type(field_for(20), "Zwanzig.")
     delay_next_page(tab, each(50ms, 2s))
@@ -52,7 +52,7 @@ test "typing straight on from a page's last sentence goes in the next" with test
 
 test "that typing stays on the screen if the next page can't be loaded" with test_tabs {
   play(() => {
-    agency = open_agency()
+    agency = agency_where_alder_bars_birch()
     tab = open_job(agency, 25)
     tab.type(field_for(20), "Zwanzig.")
     tab.set_network(:offline)
@@ -69,7 +69,7 @@ test "that typing stays on the screen if the next page can't be loaded" with tes
 
 test "a translation or a fill on a late page is typed into as it is within a page" with test_tabs {
   play(() => {
-    (agency, is_filled) = (open_agency(), each(false, true))
+    (agency, is_filled) = (agency_where_alder_bars_birch(), each(false, true))
     tab = open_job(agency, 25)
     for number in [19, 21] {
       if is_filled {
@@ -96,7 +96,7 @@ test "a translation or a fill on a late page is typed into as it is within a pag
 
 test "the shortcut checks the fills on both sides of a page that's late" with test_tabs {
   play(() => {
-    agency = open_agency()
+    agency = agency_where_alder_bars_birch()
     for number in 20..=22 {
       add_pair(agency.mia, agency.alder, "Step {number}.", "Schritt.")
     }
@@ -117,7 +117,7 @@ test "the shortcut checks the fills on both sides of a page that's late" with te
 test "typing two pages on from the last that came doesn't overwrite a translation unasked"
     with test_tabs {
   play(() => {
-    agency = open_agency()
+    agency = agency_where_alder_bars_birch()
     tab = open_job(agency, 45)
     agency.jonas.send(first_draft(1, 40, "Alt."))
     tab.focus(field_for(20))
@@ -138,7 +138,7 @@ test "typing two pages on from the last that came doesn't overwrite a translatio
 
 test "a link that hasn't loaded doesn't take a sentence that they've gone back to" with test_tabs {
   play(() => {
-    agency = open_agency()
+    agency = agency_where_alder_bars_birch()
     tab = open_job(agency, 45)
     (number, link) = (each(20, 21), each("Next page", "Your jobs"))
     if link == "Next page" {
@@ -160,7 +160,7 @@ test "a link that hasn't loaded doesn't take a sentence that they've gone back t
 
 test "the shortcut turns no page from the end of a full last one" with test_tabs {
   play(() => {
-    agency = open_agency()
+    agency = agency_where_alder_bars_birch()
     number = agency.give_job(agency.alder, "Go.\n".repeat(40))
     tab = agency.jonas.open_tab("/jobs/{number}?page=99")
     last_page = List.filled_by(20, i => "{i + 21}")
@@ -178,7 +178,7 @@ test "the shortcut turns no page from the end of a full last one" with test_tabs
 
 test "a sentence on a late page has no match to use until its own have come" with test_tabs {
   play(() => {
-    agency = open_sharing_agency()
+    agency = agency_where_alder_bars_cedar()
     add_pair(agency.mia, agency.alder, red, rot)
     add_pair(agency.mia, agency.birch, "Go.", "Los.")
     number = agency.give_job(agency.birch, "{"Go.\n".repeat(20)}{red}")
@@ -227,7 +227,7 @@ type Steps = List<Step> where it.size <= 10
 test "each key is saved in the sentence that they had moved to" (steps: Steps) with test_tabs {
   set_time_limit(2m)
   play(() => {
-    agency = open_agency()
+    agency = agency_where_alder_bars_birch()
     tab = open_job(agency, 65)
     var at = 19, typed = Map<Int, Text>(), is_cut = false
     tab.focus(field_for(at))

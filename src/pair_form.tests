@@ -1,7 +1,7 @@
 // "Add a pair" saves what it shows, even if she goes on while the last pair is being saved.
 import test_tabs { BrowserTab, css, role }
 import server/scenarios { wait }
-import ./agency { Agency, into_french, oel, oil, open_sharing_agency }
+import ./agency { Agency, agency_where_alder_bars_cedar, into_french, oel, oil }
 import ./main { play }
 import ./memory { Entry, add_pair, all_pairs }
 import ./page_steps { pause_and_click, type_keys }
@@ -44,7 +44,7 @@ fn saved(agency: Agency) -> List<List<Text>> {
 
 test "the client and languages stay as she chose them while she types ahead" with test_tabs {
   play(() => {
-    agency = open_sharing_agency()
+    agency = agency_where_alder_bars_cedar()
     tab = open_form(agency)
     tab.type(client_field(), "Birch")
     add(tab, oil, oel)
@@ -70,7 +70,7 @@ test "the client and languages stay as she chose them while she types ahead" wit
 
 test "a pair that's refused comes back to the form, unless she has gone on" with test_tabs {
   play(() => {
-    agency = open_sharing_agency()
+    agency = agency_where_alder_bars_cedar()
     add_pair(agency.mia, agency.alder, "Stop.", "Halt.")
     tab = open_form(agency)
     tab.type(client_field(), "Alder")
@@ -99,7 +99,7 @@ test "a pair that's refused comes back to the form, unless she has gone on" with
 
 test "pairs that are entered in an outage stay on the screen until they're saved" with test_tabs {
   play(() => {
-    agency = open_sharing_agency()
+    agency = agency_where_alder_bars_cedar()
     tab = open_form(agency)
     tab.type(client_field(), "Alder")
     tab.set_network(:offline)
@@ -143,7 +143,7 @@ test "each pair is saved with her last choices, and all that she typed" (turns: 
     with test_tabs {
   set_time_limit(2m)
   play(() => {
-    agency = open_sharing_agency()
+    agency = agency_where_alder_bars_cedar()
     tab = open_form(agency)
     tab.type(client_field(), "Cedar")
     var client_id = copy agency.cedar, into = Into.german, entered = List<List<Text>>()

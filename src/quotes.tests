@@ -1,6 +1,6 @@
 import test_tabs { css, role }
 import server/scenarios { becomes_true, wait }
-import ./agency { Agency, manual, oil, open_valve_agency, red, rot }
+import ./agency { Agency, agency_with_red_and_oil_pairs, manual, oil, red, rot }
 import ./clients { add_sharing_client, set_terms }
 import ./handover { file_job, finished_job }
 import ./jobs { add_job }
@@ -18,7 +18,7 @@ pub fn counted(agency: Agency, number: Int) -> List<(Int, Int)> {
 
 test "a job is counted before it's assigned, by what its client may use" {
   play(() => {
-    agency = open_valve_agency()
+    agency = agency_with_red_and_oil_pairs()
     expect counted(agency, add_job(agency.mia, agency.birch, manual)) == [(3, 14), (1, 3), (2, 8)]
     expect counted(agency, add_job(agency.mia, agency.cedar, manual)) == [(1, 4), (2, 8), (3, 13)]
   })
@@ -26,7 +26,7 @@ test "a job is counted before it's assigned, by what its client may use" {
 
 test "matches that disagree aren't exact, unless the job's own client settles it" {
   play(() => {
-    agency = open_valve_agency()
+    agency = agency_with_red_and_oil_pairs()
     (birchs, cedars) =
       (agency.give_job(agency.birch, manual), agency.give_job(agency.cedar, manual))
     dogwood = add_sharing_client(agency.mia, "Dogwood")
@@ -46,7 +46,7 @@ test "matches that disagree aren't exact, unless the job's own client settles it
 
 test "a sentence with no words has no exact match, but can be a repeat" {
   play(() => {
-    agency = open_valve_agency()
+    agency = agency_with_red_and_oil_pairs()
     add_pair(agency.mia, agency.birch, "***", "***")
     expect counted(agency, agency.give_job(agency.birch, "***\n***")) == [(0, 0), (1, 0), (1, 0)]
   })
@@ -55,7 +55,7 @@ test "a sentence with no words has no exact match, but can be a repeat" {
 test "the manager's count follows the terms and not the typing, and a freelancer has none"
     with test_tabs {
   play(() => {
-    agency = open_valve_agency()
+    agency = agency_with_red_and_oil_pairs()
     number = agency.give_job(agency.birch, manual)
     for position in [0, 1] { translate(agency.jonas, number, position, "Text.") }
     office = agency.mia.open_tab("/jobs/{number}")
@@ -78,7 +78,7 @@ test "the manager's count follows the terms and not the typing, and a freelancer
 
 test "a job is counted until it's added to the memory" with test_tabs {
   play(() => {
-    agency = open_valve_agency()
+    agency = agency_with_red_and_oil_pairs()
     number = finished_job(agency, agency.birch, oil, "Öl prüfen.")
     expect counted(agency, number) == [(1, 4), (0, 0), (0, 0)]
     _ = file_job(agency.mia, number)

@@ -4,8 +4,8 @@ import extra/data_table { Query }
 import server/scenarios { becomes_true, kill, start, wait }
 import ../share/languages { usual_languages }
 import ./agency {
-  Agency, from_german, gloves, handschuhe, into_french, oel, oil, open_sharing_agency,
-  open_valve_agency, red, rot,
+  Agency, agency_where_alder_bars_cedar, agency_with_red_and_oil_pairs, from_german, gloves,
+  handschuhe, into_french, oel, oil, red, rot,
 }
 import ./autofill { fill, marked }
 import ./clients { set_terms }
@@ -30,7 +30,7 @@ pub fn reverse_pairs(
 
 // Birch has two pairs into German and one into French, and Alder has the red pair.
 fn agency_with_four_pairs() -> Agency {
-  agency = open_valve_agency()
+  agency = agency_with_red_and_oil_pairs()
   add_pair(agency.mia, agency.birch, gloves, handschuhe)
   add_pair(agency.mia, agency.birch, oil, "Vérifiez le niveau d'huile.", languages: into_french)
   agency
@@ -141,7 +141,7 @@ test "correcting or deleting a pair leaves its reverse alone, until the next pre
 
 test "a wrong client is put right after reversing, as README.md says" {
   play(() => {
-    agency = open_sharing_agency()
+    agency = agency_where_alder_bars_cedar()
     add_pair(agency.mia, agency.birch, red, rot)
     _ = reverse_pairs(agency, agency.birch)
     (original, reversed) = (pairs_in(agency, usual_languages), pairs_in(agency, from_german))

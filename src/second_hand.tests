@@ -3,7 +3,10 @@ import tasks
 import test_tabs { BrowserTab, css }
 import extra/data_table { Query }
 import server/scenarios { becomes_true, kill, start, wait }
-import ./agency { Agency, blau, blue, from_german, open_sharing_agency, red, rot }
+import ./agency {
+  Agency, agency_where_alder_bars_cedar, agency_with_alders_red_pair, blau, blue, from_german, red,
+  rot,
+}
 import ./assignments { assign_job }
 import ./autofill { accepting, fill, marked }
 import ./clients { add_sharing_client, delete_client, set_terms }
@@ -23,12 +26,6 @@ const danke = "Danke für Ihre Bestellung."
 const supply = "Begin by shutting off the supply."
 const tap = "Close the blue tap slowly."
 const hahn = "Den blauen Hahn langsam schließen."
-
-fn agency_with_alders_red_pair() -> Agency {
-  agency = open_sharing_agency()
-  add_pair(agency.mia, agency.alder, red, rot)
-  agency
-}
 
 // Leaves Jonas's page on a job, once its matches have come.
 fn open_page(agency: Agency, number: Int, page: Int = 1) -> BrowserTab {
@@ -125,7 +122,7 @@ test "a match that only someone else saw before it went doesn't count" with test
 
 test "nor does one that came and went while the freelancer was offline" with test_tabs {
   play(() => {
-    agency = open_sharing_agency()
+    agency = agency_where_alder_bars_cedar()
     number = agency.give_job(agency.birch, blue)
     tab = open_page(agency, number)
     tab.set_network(:offline)
@@ -195,7 +192,7 @@ test "the same words aren't a copy if the freelancer never opened the match's pa
 
 test "a translation with no words isn't a copy of a match with none" with test_tabs {
   play(() => {
-    agency = open_sharing_agency()
+    agency = agency_where_alder_bars_cedar()
     add_pair(agency.mia, agency.alder, red, "—")
     number = agency.give_job(agency.birch, "{blue}\n***")
     _ = open_page(agency, number)
@@ -209,7 +206,7 @@ test "a translation with no words isn't a copy of a match with none" with test_t
 
 // Also gives Dogwood's id.
 fn agency_with_dogwoods_red_pair() -> (Agency, Text) {
-  agency = open_sharing_agency()
+  agency = agency_where_alder_bars_cedar()
   dogwood = add_sharing_client(agency.mia, "Dogwood")
   add_pair(agency.mia, dogwood, red, rot)
   (agency, dogwood)
@@ -352,7 +349,7 @@ test "a filled repeat follows a move of what its original was written beside" {
 test "a filled match is written beside that match alone, unless it's then saved as usual" {
   play(() => {
     // Alder's match may even have the same words.
-    agency = open_sharing_agency()
+    agency = agency_where_alder_bars_cedar()
     add_pair(agency.mia, agency.alder, red, each(rot, blau))
     add_pair(agency.mia, add_sharing_client(agency.mia, "Dogwood"), blue, blau)
     (number, is_saved) = (agency.give_job(agency.birch, blue), each(false, true))

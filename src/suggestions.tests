@@ -1,7 +1,7 @@
 import test_tabs { BrowserTab, css }
 import server/scenarios { anonymous, becomes_true, kill, start, wait }
 import ../share/languages { Languages }
-import ./agency { open_agency }
+import ./agency { agency_where_alder_bars_birch }
 import ./assignments { assign_job }
 import ./clients { set_terms }
 import ./main { play }
@@ -13,7 +13,7 @@ with scenarios
 
 test "a freelancer sees the closest three matches, with the words to change marked" with test_tabs {
   play(() => {
-    agency = open_agency()
+    agency = agency_where_alder_bars_birch()
     (mia, alder, cedar) = (agency.mia, agency.alder, agency.cedar)
     add_pair(mia, alder, "Charge the cell for two hours.", "Zelle")
     add_pair(mia, cedar, "Charge the battery for two hours.", "Zwei")
@@ -39,7 +39,7 @@ test "a freelancer sees the closest three matches, with the words to change mark
 
 test "each client's job gets just what the others' terms allow, in its own languages" {
   play(() => {
-    agency = open_agency()
+    agency = agency_where_alder_bars_birch()
     for (client_id, name) in [
       (agency.alder, "Alder"),
       (agency.birch, "Birch"),
@@ -64,7 +64,7 @@ test "each client's job gets just what the others' terms allow, in its own langu
 
 test "a match leaves an open screen as soon as its client forbids it" with test_tabs {
   play(() => {
-    agency = open_agency()
+    agency = agency_where_alder_bars_birch()
     add_pair(agency.mia, agency.cedar, "Stop.", "Halt.")
     tab = agency.jonas.open_tab("/jobs/{agency.give_job(agency.alder, "Stop.")}")
     expect tab.is_visible("Halt.")
@@ -78,7 +78,7 @@ test "a match leaves an open screen as soon as its client forbids it" with test_
 
 test "a freelancer isn't sent a match until it's on record, and keeps those that are" {
   play(() => {
-    agency = open_agency()
+    agency = agency_where_alder_bars_birch()
     add_pair(agency.mia, agency.cedar, "Stop.", "Halt.")
     number = agency.give_job(agency.alder, "Stop.")
     _ = look(agency.jonas, number)
@@ -96,7 +96,7 @@ test "a freelancer isn't sent a match until it's on record, and keeps those that
 
 test "a new match reaches an open screen in the end, whatever the network does" with test_tabs {
   play(() => {
-    agency = open_agency()
+    agency = agency_where_alder_bars_birch()
     tab = agency.jonas.open_tab("/jobs/{agency.give_job(agency.alder, "Stop.")}")
     tab.set_network(each(:ok, :lost_request(100), :lost_reply(1), :late_request(5s)))
     add_pair(agency.mia, agency.cedar, "Stop.", "Halt.")
@@ -112,7 +112,7 @@ test "a new match reaches an open screen in the end, whatever the network does" 
 
 test "nobody sees the text or the matches of a job that isn't theirs" {
   play(() => {
-    (agency, (lena, lena_id)) = (open_agency(), invited("lena"))
+    (agency, (lena, lena_id)) = (agency_where_alder_bars_birch(), invited("lena"))
     number = agency.give_job(agency.alder, "Stop.")
     expect anonymous().send(Server.work.matches(number, 1)) fails e and e.kind is :signed_out
     expect lena.send(Server.work.matches(number, 1)) fails e and e.kind is :not_found
@@ -126,7 +126,7 @@ test "nobody sees the text or the matches of a job that isn't theirs" {
 
 test "the matches are the same for a manager, and after a restart" {
   play(() => {
-    agency = open_agency()
+    agency = agency_where_alder_bars_birch()
     for word in ["lid", "door", "gate", "box"] {
       add_pair(agency.mia, agency.cedar, "Close the {word}.", word)
     }
@@ -142,7 +142,7 @@ test "the matches are the same for a manager, and after a restart" {
 
 test "a long job comes in pages, each with its own matches" with test_tabs {
   play(() => {
-    agency = open_agency()
+    agency = agency_where_alder_bars_birch()
     add_pair(agency.mia, agency.alder, "Last one.", "Letzter.")
     number = agency.give_job(agency.alder, "Go.\n".repeat(20) + "Last one.")
     _ = agency.give_job(agency.alder, "Another job.")
@@ -157,7 +157,7 @@ test "a long job comes in pages, each with its own matches" with test_tabs {
 
 // Jonas's page for a job of one sentence, when the memory has just these.
 fn page_beside(sentence: Str, memory: [Str]) -> BrowserTab {
-  agency = open_agency()
+  agency = agency_where_alder_bars_birch()
   for past in memory { add_pair(agency.mia, agency.alder, past, "Aus: {past}") }
   agency.jonas.open_tab("/jobs/{agency.give_job(agency.alder, sentence)}")
 }

@@ -1,7 +1,7 @@
 // The form for a client's terms saves what it shows.
 import test_tabs { BrowserTab, css, role }
 import server/scenarios { wait }
-import ./agency { Agency, open_sharing_agency, red, rot }
+import ./agency { Agency, agency_where_alder_bars_cedar, red, rot }
 import ./clients { add_private_client, rename, set_terms }
 import ./main { play }
 import ./memory { add_pair }
@@ -39,7 +39,7 @@ fn pick(tab: BrowserTab, name: Str) {
 
 test "terms aren't saved while a competitor is typed but not picked" with test_tabs {
   play(() => {
-    agency = open_sharing_agency()
+    agency = agency_where_alder_bars_cedar()
     tab = agency.mia.open_tab("/clients/{add_elm(agency)}")
     tab.click(reuse)
     typed = each("Cedar", "Nobody Inc")
@@ -68,7 +68,7 @@ fn keep_mine_if_asked(tab: BrowserTab) {
 
 test "another manager's competitor is shown, and stays unless it's then removed" with test_tabs {
   play(() => {
-    (agency, (noor, _)) = (open_sharing_agency(), invited("noor", :manager))
+    (agency, (noor, _)) = (agency_where_alder_bars_cedar(), invited("noor", :manager))
     address = "/clients/{add_elm(agency)}"
     (first, second) = (agency.mia.open_tab(address), noor.open_tab(address))
     first.click(reuse)
@@ -144,7 +144,7 @@ fn check_save(agency: Agency, tab: BrowserTab) {
 test "the terms that are saved are those that the form shows" (steps: Steps) with test_tabs {
   set_time_limit(2m)
   play(() => {
-    agency = open_sharing_agency()
+    agency = agency_where_alder_bars_cedar()
     tab = agency.mia.open_tab("/clients/{add_private_client(agency.mia, "Elm")}")
     for step in steps + [:save] {
       match step {
@@ -172,7 +172,7 @@ fn Story.after_both(self) -> Bool { @starts_named != (@she_changes or @other_cha
 // If they both rename the client, the form has to ask her. If the other's save overtakes hers, it's
 // the server that refuses.
 fn check_two_managers(stories: [Story; 2], both_rename: Bool, is_overtaken: Bool) {
-  (agency, (noor, _)) = (open_sharing_agency(), invited("noor", :manager))
+  (agency, (noor, _)) = (agency_where_alder_bars_cedar(), invited("noor", :manager))
   (elm, ids) = (add_private_client(agency.mia, "Elm"), [copy agency.birch, copy agency.cedar])
   starting = Rival.all.filter(it => stories[Int(it)].starts_named)
   set_terms(noor, elm, false, starting.map(it => copy ids[Int(it)]))

@@ -1,7 +1,7 @@
 import calls { SavedText, TextEditId }
 import test_tabs { BrowserTab, css }
 import server/scenarios { TestClient, becomes_true, kill, start, wait }
-import ./agency { Agency, open_agency }
+import ./agency { Agency, agency_where_alder_bars_birch }
 import ./assignments { assign_job }
 import ./main { play }
 import ./memory { add_pair }
@@ -42,7 +42,7 @@ fn translations(someone: TestClient, number: Int) -> List<Text> {
 
 test "translations are saved as they're typed, and the manager can follow them" with test_tabs {
   play(() => {
-    agency = open_agency()
+    agency = agency_where_alder_bars_birch()
     number = agency.give_job(agency.alder, "Stop. Wait. Go.")
     (tab, office) = (agency.jonas.open_tab("/jobs/{number}"), agency.mia.open_tab("/jobs/{number}"))
     tab.type(field_for(1), "Halt.")
@@ -70,7 +70,7 @@ fn page_with_two_matches(agency: Agency) -> BrowserTab {
 test "a match is used by its button or its key, and what it replaced can be had back"
     with test_tabs {
   play(() => {
-    agency = open_agency()
+    agency = agency_where_alder_bars_birch()
     tab = page_with_two_matches(agency)
     field = field_for(1)
     tab.press_in(field, "ctrl+2")
@@ -86,7 +86,7 @@ test "a match is used by its button or its key, and what it replaced can be had 
 
 test "a freelancer's own words can be had back after trying two matches" with test_tabs {
   play(() => {
-    (tab, field) = (page_with_two_matches(open_agency()), field_for(1))
+    (tab, field) = (page_with_two_matches(agency_where_alder_bars_birch()), field_for(1))
     tab.type(field, "Meins.")
     tab.press_in(field, "ctrl+1")
     tab.press_in(field, "ctrl+2")
@@ -97,7 +97,7 @@ test "a freelancer's own words can be had back after trying two matches" with te
 
 test "Undo gives back what was last typed, whatever has replaced it since" with test_tabs {
   play(() => {
-    (tab, field) = (page_with_two_matches(open_agency()), field_for(1))
+    (tab, field) = (page_with_two_matches(agency_where_alder_bars_birch()), field_for(1))
     var typed = "Meins."
     tab.type(field, typed)
     for step in 0..3 {
@@ -120,7 +120,7 @@ test "Undo gives back what was last typed, whatever has replaced it since" with 
 
 test "what's typed is saved in the end, whatever the network does" with test_tabs {
   play(() => {
-    agency = open_agency()
+    agency = agency_where_alder_bars_birch()
     tab = agency.jonas.open_tab("/jobs/{agency.give_job(agency.alder, "Stop.")}")
     tab.set_network(each(:offline, :lost_reply(1), :late_request(5s)))
     tab.type(field_for(1), "Ha")
@@ -134,7 +134,7 @@ test "what's typed is saved in the end, whatever the network does" with test_tab
 
 test "a translation from a second device doesn't overwrite the first unasked" with test_tabs {
   play(() => {
-    agency = open_agency()
+    agency = agency_where_alder_bars_birch()
     number = agency.give_job(agency.alder, "Stop.")
     tab = agency.jonas.open_tab("/jobs/{number}")
     tab.type(field_for(1), "Stopp.")
@@ -148,7 +148,7 @@ test "a translation from a second device doesn't overwrite the first unasked" wi
 
 test "only a job's freelancer writes in it, and the next one carries on from there" {
   play(() => {
-    (agency, (lena, lena_id)) = (open_agency(), invited("lena"))
+    (agency, (lena, lena_id)) = (agency_where_alder_bars_birch(), invited("lena"))
     number = agency.give_job(agency.alder, "Stop. Go.")
     translate(agency.jonas, number, 0, "Halt.")
     writing = first_draft(number, 1, "Los.")
@@ -165,7 +165,7 @@ test "only a job's freelancer writes in it, and the next one carries on from the
 
 test "a translation has a limit, and needs a sentence" {
   play(() => {
-    agency = open_agency()
+    agency = agency_where_alder_bars_birch()
     number = agency.give_job(agency.alder, "Stop.")
     translate(agency.jonas, number, 0, "é".repeat(3_000))
     expect translate(agency.jonas, number, 0, "é".repeat(3_001)) fails e
@@ -177,7 +177,7 @@ test "a translation has a limit, and needs a sentence" {
 
 test "the focus follows a freelancer from one page to another" with test_tabs {
   play(() => {
-    agency = open_agency()
+    agency = agency_where_alder_bars_birch()
     tab = agency.jonas.open_tab("/jobs/{agency.give_job(agency.alder, "Go.\n".repeat(21))}")
     tab.press_in(field_for(20), "ctrl+enter")
     expect tab.is_focused(field_for(21))
@@ -194,7 +194,7 @@ test "the focus follows a freelancer from one page to another" with test_tabs {
 test "a freelancer who is typing when the job is taken away is told that it wasn't saved"
     with test_tabs {
   play(() => {
-    agency = open_agency()
+    agency = agency_where_alder_bars_birch()
     number = agency.give_job(agency.alder, "Stop.")
     tab = agency.jonas.open_tab("/jobs/{number}")
     tab.type(field_for(1), "Halt!")
@@ -208,7 +208,7 @@ test "a freelancer who is typing when the job is taken away is told that it wasn
 
 test "Mark finished goes to the first gap, even on a later page" with test_tabs {
   play(() => {
-    agency = open_agency()
+    agency = agency_where_alder_bars_birch()
     number = agency.give_job(agency.alder, "Go.\n".repeat(22))
     for position in 0..=20 { agency.jonas.send(first_draft(number, position, "Los.")) }
     tab = agency.jonas.open_tab("/jobs/{number}")
