@@ -105,7 +105,7 @@ The compiler also checks that only three functions in src/access.stet can unlock
 ## What's only tested
 - No amount of pairs can use up the memory of a job's requests. test/forbidden_memory.py gives one client more text than a request could hold, and carries out another's jobs on the built server, with all of it forbidden and then all of it matching.
 - A manager can browse a memory that's larger than a request could hold (test/browse_memory.py).
-- The whole path of a lender's words, through what's shown, saves, copies, fills, filing, reversing, moves, changes of terms and restarts. src/consent.tests compares the server with a plain model on generated steps, and src/second_hand.tests has cases that were worked out by hand.
+- The whole path of a lender's words, through what's shown, saves, copies, fills, filing, reversing, moves, changes of terms and restarts. src/consent.tests compares the server with a plain model on generated steps, and src/lending.tests and src/lineage.tests have cases that were worked out by hand.
 - Typed text wins over a fill, with no question about a conflict.
 - Correcting the words of a pair or its reverse, or deleting it, leaves the other as it is.
 - The figures in a quote. The model checks each group's sentences, and src/quotes.tests their words.

@@ -1,13 +1,62 @@
+// Adding a finished job to the memory. lending.tests has whose terms its pairs are then on.
+import test_tabs { css }
 import server/scenarios
 import ../share/languages { usual_languages }
 import ./agency { agency_where_alder_bars_birch }
-import ./handover { file_job, finish_job }
+import ./handover { file_job, finish_job, finished_job }
+import ./jobs { standing }
 import ./main { play }
-import ./memory { all_pairs }
+import ./memory { add_pair, all_pairs }
 import ./state { Brief }
 import ./work { translate }
 
 with scenarios
+
+test "a manager adds a finished job to the memory, where the next job finds it" with test_tabs {
+  play(() => {
+    agency = agency_where_alder_bars_birch()
+    add_pair(agency.mia, agency.alder, "Close the lid.", "Deckel zu.")
+    number = finished_job(agency, agency.cedar, "Close the door.", " Tür zu.\n")
+    tab = agency.mia.open_tab("/jobs/{number}")
+    tab.click("Add to memory")
+    tab.click("Add them")
+    expect tab.is_visible("1 new pair added.") and tab.is_visible("In memory")
+    tab.click("Jobs")
+    expect tab.texts(css(".stats dd")) == ["0", "0", "0", "0"]
+    tab.click("Memory")
+    expect tab.texts(css(".lenders")) == ["Also on the terms of Alder"]
+    expect agency.shown_targets(agency.give_job(agency.cedar, "Close the door."))
+      == ["Tür zu.", "Deckel zu."]
+  })
+}
+
+test "only a finished job is filed, once, and without the pairs that its client has" {
+  play(() => {
+    agency = agency_where_alder_bars_birch()
+    expect file_job(agency.mia, agency.give_job(agency.alder, "Stop.")) fails e
+      and e.kind is :invalid
+    add_pair(agency.mia, agency.alder, "Stop.", "Halt.")
+    number = finished_job(agency, agency.alder, "Stop.", "Halt.")
+    expect file_job(agency.mia, number) == 0
+    expect file_job(agency.mia, number) fails e and e.kind is :invalid
+    expect agency.mia.send(Server.handover.send_back(standing(agency.mia, number), "")) fails e
+      and e.kind is :invalid
+  })
+}
+
+test "a job is filed whole or not at all, even if the server crashes or its disk fails" {
+  set_time_limit(2m)
+  play(() => {
+    agency = agency_where_alder_bars_birch()
+    number = finished_job(agency, agency.alder, "Stop.", "Halt.")
+    filing = Server.handover.file(standing(agency.mia, number))
+    same_call = agency.mia.with_header("idempotency-key", "filing")
+    _ = simulate(() => same_call.post_call(filing))
+    expect same_call.send(filing) == 1 and all_pairs(agency.mia).size == 1
+  })
+}
+
+// ## Blank text
 
 fn cedars_job() -> Job {
   brief = Brief { title: "Manual", due: none, instructions: "" }
