@@ -36,18 +36,15 @@ def add_client(manager, pairs):
     client_id = manager.call("clients/add", name="Birch")
     for first in range(0, PAIR_COUNT, 1500):
         rows = "\n".join("\t".join(pair) for pair in pairs[first : first + 1500])
-        manager.call("memory/add_batch", batch={"client_id": client_id, "languages": LANGUAGES, "rows": rows})
+        manager.paste(client_id, rows)
     return client_id
 
 
 def give_job(manager, pairs, sentences):
     """Pastes the pairs for a new client, and gives the freelancer a job of theirs."""
     client_id = add_client(manager, pairs)
-    brief = {"title": "Contract", "instructions": ""}
-    order = {"client_id": client_id, "languages": LANGUAGES, "brief": brief, "by_lines": True}
-    number = manager.call("jobs/create", order={**order, "text": "\n".join(sentences)})
-    freelancer_id = manager.call("assignments/freelancers", number=number)[0]["id"]
-    manager.call("assignments/assign", seen={"number": number, "revision": 1}, freelancer_id=freelancer_id)
+    number = manager.create_job(client_id, "\n".join(sentences))
+    manager.assign(number)
     return number
 
 
@@ -55,7 +52,7 @@ def open_job(manager, freelancer, pair, job_lines):
     """Pastes `pair(n)` for each n, and gives the freelancer a job of those on `job_lines`."""
     pairs = [pair(n) for n in range(1, PAIR_COUNT + 1)]
     number = give_job(manager, pairs, [pairs[n - 1][0] for n in job_lines])
-    page = freelancer.look(number, page=1)
+    page = freelancer.timed.look(number, page=1)
     assert [found["closest"][0]["target"] for found in page] == [pairs[n - 1][1] for n in job_lines]
     assert all(found["closest"][0]["is_exact"] for found in page)
     return number, page
@@ -70,17 +67,16 @@ def check(pair, job_lines, count):
             number, page = open_job(manager, freelancer, pair, job_lines)
             assert [found["count"] for found in page] == [count] * len(job_lines)
 
-            typed = {"text": "Neu.", "id": {"run_id": "first", "number": 1}, "revision": 0, "typed_over": []}
-            freelancer.timed_call("work/write", number=number, position=0, typed=typed)
+            freelancer.timed.write(number, 0, "Neu.")
             for position in range(1, len(job_lines)):
-                freelancer.call("work/write", number=number, position=position, typed=typed)
-            freelancer.call("handover/finish", seen={"number": number, "revision": 2})
-            assert manager.timed_call("handover/file", seen={"number": number, "revision": 3}) == len(job_lines)
+                freelancer.write(number, position, "Neu.")
+            freelancer.finish(number)
+            assert manager.timed.file(number) == len(job_lines)
 
 
 def in_ten_seconds(person, name, /, **arguments):
     started = time.monotonic()
-    result = person.timed_call(name, **arguments)
+    result = person.timed.call(name, **arguments)
     assert time.monotonic() - started < 10
     return result
 
@@ -105,9 +101,8 @@ def check_fill():
             expected = [target for _, target in pairs[299_000:]] + [""] * 1000
             assert translations() == expected
 
-            search = {"search": "299500", "filter": "", "sort": "", "page": 1, "page_size": 25}
-            [found] = manager.call("memory/list", query=search)["rows"]
-            manager.timed_call("memory/delete", seen=[found["pair"]])
+            [found] = manager.list_pairs(search="299500")["rows"]
+            manager.timed.call("memory/delete", seen=[found["pair"]])
             expected[499] = ""
             assert translations() == expected
 

@@ -1,6 +1,6 @@
 #!/usr/bin/env python3
 """A manager can page through, search and filter a memory that's larger than a request could hold."""
-from built_server import LANGUAGES, running
+from built_server import running
 
 REQUEST_MEMORY = 512 << 20
 PAGE_SIZE = 25
@@ -11,7 +11,7 @@ def check(manager):
     count = size = 0
     while size < REQUEST_MEMORY * 1.05:
         rows = "\n".join(f"Row {count + i}\t{'𠮷' * 480}" for i in range(5000))
-        manager.call("memory/add_batch", batch={"client_id": client_id, "languages": LANGUAGES, "rows": rows})
+        manager.paste(client_id, rows)
         count, size = count + 5000, size + len(rows.encode())
 
     last_page = count // PAGE_SIZE
@@ -20,8 +20,7 @@ def check(manager):
         ("row", "", 2, 2),
         ("", f"client:{client_id}", last_page + 1, last_page),
     ]:
-        query = {"search": search, "filter": chosen, "sort": "", "page": page, "page_size": PAGE_SIZE}
-        found = manager.timed_call("memory/list", query=query)
+        found = manager.timed.list_pairs(search, chosen, page, PAGE_SIZE)
         newest = count - 1 - (shown_page - 1) * PAGE_SIZE
         assert found["total"] == count
         assert [row["pair"]["entry"]["source"] for row in found["rows"]] == [

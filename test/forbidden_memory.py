@@ -11,40 +11,27 @@ REQUEST_MEMORY = 256 << 20
 SENTENCE = "Close the lid."
 
 
-def add_pairs(manager, client_id, languages, rows):
-    manager.call("memory/add_batch", batch={"client_id": client_id, "languages": languages, "rows": rows})
-
-
 def add_more_than_a_request_holds(manager, client_id):
     """Returns how many pairs that took."""
     count = size = 0
     while size < REQUEST_MEMORY * 1.1:
         rows = "\n".join(f"{SENTENCE}\t{size} {i} {'語' * 460}" for i in range(5000))
-        add_pairs(manager, client_id, LANGUAGES, rows)
+        manager.paste(client_id, rows)
         count, size = count + 5000, size + len(rows.encode())
     return count
 
 
-def set_terms(manager, client_id, **terms):
-    was = manager.call("clients/overview", id=client_id)["client"]["details"]
-    manager.call("clients/update", id=client_id, change={"was": was, "now": {**was, **terms}})
-
-
 def carry_out_job(manager, freelancer, client_id, languages):
     """Takes a job from its matches to the memory, and returns those matches."""
-    brief = {"title": "Manual", "instructions": ""}
-    order = {"client_id": client_id, "languages": languages, "brief": brief, "by_lines": True}
-    number = manager.call("jobs/create", order={**order, "text": SENTENCE})
-    freelancer_id = manager.call("assignments/freelancers", number=number)[0]["id"]
-    manager.call("assignments/assign", seen={"number": number, "revision": 1}, freelancer_id=freelancer_id)
+    number = manager.create_job(client_id, SENTENCE, languages)
+    manager.assign(number)
 
-    matches = freelancer.look(number, page=1)
-    assert manager.timed_call("quotes/count", number=number)["exact"]["sentences"] == 1
-    assert freelancer.timed_call("work/fill_known", number=number) == {"changed": 1, "disputed": 0}
-    typed = {"text": "Zu.", "id": {"run_id": "first", "number": 1}, "revision": 0, "typed_over": []}
-    freelancer.timed_call("work/write", number=number, position=0, typed=typed)
-    freelancer.call("handover/finish", seen={"number": number, "revision": 2})
-    assert manager.call("handover/file", seen={"number": number, "revision": 3}) == 0
+    matches = freelancer.timed.look(number, page=1)
+    assert manager.timed.call("quotes/count", number=number)["exact"]["sentences"] == 1
+    assert freelancer.timed.call("work/fill_known", number=number) == {"changed": 1, "disputed": 0}
+    freelancer.timed.write(number, 0, "Zu.")
+    freelancer.finish(number)
+    assert manager.file(number) == 0
     return matches
 
 
@@ -53,7 +40,7 @@ def check(manager):
     alder, birch = (manager.call("clients/add", name=name) for name in ["Alder", "Birch"])
     into_french = {**LANGUAGES, "target": "french"}
     for languages in [LANGUAGES, into_french]:
-        add_pairs(manager, alder, languages, f"{SENTENCE}\tZu.")
+        manager.paste(alder, f"{SENTENCE}\tZu.", languages)
     expected = carry_out_job(manager, freelancer, alder, LANGUAGES)
     assert [found["count"] for found in expected] == [1]
 
@@ -61,10 +48,10 @@ def check(manager):
     count = add_more_than_a_request_holds(manager, birch)
     assert carry_out_job(manager, freelancer, alder, LANGUAGES) == expected
 
-    set_terms(manager, birch, allows_reuse=True, competitors=[{"id": alder}])
+    manager.set_terms(birch, allows_reuse=True, competitors=[{"id": alder}])
     assert carry_out_job(manager, freelancer, alder, LANGUAGES) == expected
 
-    set_terms(manager, birch, competitors=[])
+    manager.set_terms(birch, competitors=[])
     assert carry_out_job(manager, freelancer, alder, into_french) == expected
 
     [found] = carry_out_job(manager, freelancer, alder, LANGUAGES)

@@ -5,7 +5,7 @@ It checks a page of matches against a plain version of the rules, and prints how
 """
 import random
 
-from built_server import LANGUAGES, invite_freelancer, running
+from built_server import invite_freelancer, running
 
 randomness = random.Random(1)
 
@@ -21,12 +21,8 @@ def variation_of(sentence):
 
 def add_client(manager, name, allows_reuse, sources):
     client_id = manager.call("clients/add", name=name)
-    was = {"name": name, "allows_reuse": False, "competitors": []}
-    change = {"was": was, "now": {**was, "allows_reuse": allows_reuse}}
-    manager.call("clients/update", id=client_id, change=change)
-    rows = "\n".join(f"{source}\t{source.upper()}" for source in sources)
-    batch = {"client_id": client_id, "languages": LANGUAGES, "rows": rows}
-    manager.timed_call("memory/add_batch", batch=batch)
+    manager.set_terms(client_id, allows_reuse=allows_reuse)
+    manager.timed.paste(client_id, "\n".join(f"{source}\t{source.upper()}" for source in sources))
     return client_id
 
 
@@ -57,24 +53,18 @@ def check(manager):
     add_client(manager, "Cedar", True, lent)
     add_client(manager, "Elm", True, more_lent)
 
-    brief = {"title": "Manual", "instructions": ""}
-    order = {"client_id": client_id, "languages": LANGUAGES, "brief": brief, "by_lines": True}
-    number = manager.timed_call("jobs/create", order={**order, "text": "\n".join(themes)})
-    freelancer_id = manager.call("assignments/freelancers", number=number)[0]["id"]
-    seen = {"number": number, "revision": 1}
-    manager.call("assignments/assign", seen=seen, freelancer_id=freelancer_id)
+    number = manager.timed.create_job(client_id, "\n".join(themes))
+    manager.assign(number)
 
-    last_page = freelancer.look(number, page=100)
+    last_page = freelancer.timed.look(number, page=100)
     assert len(last_page) == 20
     for found in last_page[:3]:
         expected = expected_matches(themes[found["position"]], own, lent | more_lent)
         assert found["count"] == len(expected) > 0
         assert [(match["changes"], match["target"]) for match in found["closest"]] == expected[:3]
 
-    typed = {"text": "Halt.", "id": {"run_id": "first", "number": 1}, "revision": 0, "typed_over": []}
-    freelancer.timed_call("work/write", number=number, position=1999, typed=typed)
-    search = {"search": "word77", "filter": "", "sort": "", "page": 1, "page_size": 25}
-    manager.timed_call("memory/list", query=search)
+    freelancer.timed.write(number, 1999, "Halt.")
+    manager.timed.list_pairs(search="word77")
 
 
 with running() as manager:

@@ -7,7 +7,7 @@ has to be ruled out before that. These are as long as a contract's, in English a
 import random
 import time
 
-from built_server import LANGUAGES, running
+from built_server import running
 
 # The server gives up at 30 seconds. This leaves room for a machine that's slow or busy.
 MOST_SECONDS = 15
@@ -32,13 +32,11 @@ def check(manager, sentence):
     sources = [sentence() for _ in range(20_000)]
     for first in range(0, len(sources), 2500):
         rows = "\n".join(f"{sources[i]}\t{i}" for i in range(first, first + 2500))
-        manager.call("memory/add_batch", batch={"client_id": client_id, "languages": LANGUAGES, "rows": rows})
+        manager.paste(client_id, rows)
 
-    brief = {"title": "Contract", "instructions": ""}
-    order = {"client_id": client_id, "languages": LANGUAGES, "brief": brief, "by_lines": True}
-    number = manager.call("jobs/create", order={**order, "text": "\n".join(sources[:20])})
+    number = manager.create_job(client_id, "\n".join(sources[:20]))
     started = time.monotonic()
-    page = manager.timed_call("work/matches", number=number, page=1)
+    page = manager.timed.call("work/matches", number=number, page=1)
     assert time.monotonic() - started < MOST_SECONDS
     assert [[match["target"] for match in found["closest"]] for found in page] == [[f"{i}"] for i in range(20)]
 

@@ -37,23 +37,17 @@ def expect_refusal(message, attempt):
         raise AssertionError(f"wasn't refused with: {message}")
 
 
-def list_pairs(manager, page_size):
-    query = {"search": "", "filter": "", "sort": "", "page": 1, "page_size": page_size}
-    return manager.call("memory/list", query=query)
-
-
 def check_pastes(manager):
     client_id = manager.call("clients/add", name="Pastes")
 
     def paste(rows):
-        batch = {"client_id": client_id, "languages": LANGUAGES, "rows": rows}
-        return manager.call("memory/add_batch", batch=batch)["added"]
+        return manager.paste(client_id, rows)
 
-    before = list_pairs(manager, 1)["total"]
+    before = manager.list_pairs(page_size=1)["total"]
     for rows in [full_paste(character) + character for character in CHARACTERS] + ["a" * FAR_TOO_MANY]:
         expect_refusal("Paste up to 2,500,000 characters at a time.", lambda: paste(rows))
     expect_refusal("Paste up to 5,000 rows at a time.", lambda: paste("a\tb\n" * (MOST // 4)))
-    assert list_pairs(manager, 1)["total"] == before
+    assert manager.list_pairs(page_size=1)["total"] == before
 
     assert paste("Go.\tLos.".ljust(MOST, "\n")) == 1
     for character in CHARACTERS:
@@ -71,9 +65,7 @@ def check_jobs(manager, freelancer):
     client_id = manager.call("clients/add", name="Jobs")
 
     def create(text):
-        brief = {"title": "𠮷" * 120, "instructions": "𠮷" * 2000}
-        order = {"client_id": client_id, "languages": LANGUAGES, "brief": brief, "by_lines": False}
-        return manager.call("jobs/create", order={**order, "text": text})
+        return manager.create_job(client_id, text, by_lines=False, title="𠮷" * 120, instructions="𠮷" * 2000)
 
     for text in [full_job(character) + " " for character in CHARACTERS] + ["a" * FAR_TOO_MANY]:
         expect_refusal("A job can have up to 2,500,000 characters. Split this one.", lambda: create(text))
@@ -86,31 +78,26 @@ def check_jobs(manager, freelancer):
         assert manager.call("work/sheet", number=number, page=1)["job"]["sentence_count"] == 2000
 
     # The largest job goes all the way into the memory.
-    def write(position, text):
-        typed = {"text": text, "id": {"run_id": "first", "number": 1}, "revision": 0, "typed_over": []}
-        freelancer.call("work/write", number=number, position=position, typed=typed)
-
-    freelancer_id = manager.call("assignments/freelancers", number=number)[0]["id"]
-    manager.call("assignments/assign", seen={"number": number, "revision": 1}, freelancer_id=freelancer_id)
+    manager.assign(number)
     for length in [3001, MOST]:
-        expect_refusal("A translation can have up to 3,000 characters.", lambda: write(0, "a" * length))
+        expect_refusal("A translation can have up to 3,000 characters.", lambda: freelancer.write(number, 0, "a" * length))
     for position in range(2000):
-        write(position, "𠮷" * 3000)
-    freelancer.call("handover/finish", seen={"number": number, "revision": 2})
+        freelancer.write(number, position, "𠮷" * 3000)
+    freelancer.finish(number)
     assert manager.call("handover/translated_text", number=number).count("𠮷") == 2000 * 3000
-    assert manager.call("handover/file", seen={"number": number, "revision": 3}) == 2000
+    assert manager.file(number) == 2000
 
     # The same text again is all filled from those, and a page of it is accepted.
     sources = [row["source"] for page in range(1, 101) for row in manager.call("work/sheet", number=number, page=page)["rows"]]
     again = create("\n".join(sources))
-    manager.call("assignments/assign", seen={"number": again, "revision": 1}, freelancer_id=freelancer_id)
-    assert manager.timed_call("quotes/count", number=again)["exact"]["sentences"] == 2000
-    assert freelancer.timed_call("work/fill_known", number=again) == {"changed": 2000, "disputed": 0}
+    manager.assign(again)
+    assert manager.timed.call("quotes/count", number=again)["exact"]["sentences"] == 2000
+    assert freelancer.timed.call("work/fill_known", number=again) == {"changed": 2000, "disputed": 0}
     seen = [{"position": position, "text": "𠮷" * 3000} for position in range(20)]
-    assert freelancer.timed_call("work/accept", number=again, seen=seen) == 20
+    assert freelancer.timed.call("work/accept", number=again, seen=seen) == 20
 
     # 500 of those pairs are deleted at once.
-    manager.call("memory/delete", seen=[row["pair"] for row in list_pairs(manager, 500)["rows"]])
+    manager.call("memory/delete", seen=[row["pair"] for row in manager.list_pairs(page_size=500)["rows"]])
     left = manager.call("work/sheet", number=again, page=1)["job"]["to_check_count"]
     assert left == 2000 - 20 - 500
 
@@ -119,9 +106,9 @@ def check_reversing(manager):
     client_id = manager.call("clients/add", name="Reversing")
     for _ in range(5):
         rows = "\n".join(f"{unique('𠮷', 1000)}\t{'𠮷' * 1000}" for _ in range(1200))
-        manager.call("memory/add_batch", batch={"client_id": client_id, "languages": LANGUAGES, "rows": rows})
+        manager.paste(client_id, rows)
 
-    outcome = manager.timed_call("reversing/add", client_id=client_id, languages=LANGUAGES)
+    outcome = manager.timed.call("reversing/add", client_id=client_id, languages=LANGUAGES)
     assert outcome == {"added": 5000, "already_there": 0, "too_long": 0, "left": 1000}
 
 
