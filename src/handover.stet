@@ -122,7 +122,7 @@ export mutation file(manager: Staff, edit db: State, edit tx: Tx, seen: Seen<Sta
   prove every pair in pairs { is_filed_from(db, number, job, pair) }
   db.jobs.put(number, Job { ..job, stage: :filed, revision: job.revision + 1 })
   shown_matches.forget(edit db, number)
-  new_ids = memory.add_missing(manager, edit db, edit tx, pairs)
+  new_ids = memory.add_missing(manager, edit db, edit tx, job.client_id, pairs)
   record_parents(manager, edit db, new_ids, sentences)
   new_ids.size
 }

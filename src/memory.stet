@@ -103,7 +103,7 @@ export mutation add_batch(
 
   pairs =
     pasted.map(it => Entry { client_id, languages, source: it.source, target: it.target }.to_pair())
-  added = add_missing(manager, edit db, edit tx, pairs).size
+  added = add_missing(manager, edit db, edit tx, client_id, pairs).size
   BatchOutcome { added, skipped: pairs.size - added }
 }
 
@@ -134,6 +134,14 @@ export mutation update(manager: Staff, edit db: State, id: Text, change: Edit<En
   entry
 }
 
+fn check_can_add(manager: Staff, db: State, entry: Entry) {
+  state.refuse_blank_texts(entry.source, entry.target)
+  client = clients.find(db, entry.client_id)
+  if has_pair(manager, db, entry.to_pair()) {
+    fail calls.invalid("{client.name} already has that pair.")
+  }
+}
+
 // Pairs that someone else has already deleted are skipped.
 export mutation delete(manager: Staff, edit db: State, seen: Seen<List<ShownPair>>) {
   seen.check_unchanged(seen.value.map(shown => match db.pairs.get(shown.id) {
@@ -161,16 +169,42 @@ pub fn has_pair(manager: Staff, db: State, pair: Pair) -> Bool {
   false
 }
 
-fn check_can_add(manager: Staff, db: State, entry: Entry) {
-  state.refuse_blank_texts(entry.source, entry.target)
-  client = clients.find(db, entry.client_id)
-  if has_pair(manager, db, entry.to_pair()) {
-    fail calls.invalid("{client.name} already has that pair.")
+// The same question for a whole paste or job, which gives those that the client lacks. Asking
+// `has_pair` of each would read every other client's copies, which can take several times as long.
+fn missing_entries(manager: Staff, db: State, client_id: Str, pairs: [Pair]) -> Set<Entry> {
+  claim every pair in pairs {
+    if pair.wording.owner == client_id {
+      result.has(Entry(manager, pair)) == not is_in_memory(db, pair)
+    }
   }
+
+  // The client's pairs are read one at a time, since a copy of them all may not fit in a request.
+  var missing = Set.of(pairs.map(pair => Entry(manager, pair)))
+  for row in db.pairs.all_with_key(it => it.client, client_id) {
+    invariant every pair in pairs { missing.has(Entry(manager, pair)) or is_in_memory(db, pair) }
+    invariant every id, saved in db.pairs.contents() {
+      if saved.wording.owner == client_id and missing.has(Entry(manager, saved)) {
+        _rest.rows_left().has(id)
+      }
+    }
+
+    prove db.pairs.row(row.key()) == row.value()
+    _ = missing.swap_remove(Entry(manager, row.value()))
+  }
+
+  missing
 }
 
-// Adds the pairs that their clients don't have yet, and returns their new ids.
-pub fn add_missing(manager: Staff, edit db: State, edit tx: Tx, pairs: [Pair]) -> List<Text> {
+// Adds those of a client's pairs that it doesn't have yet, and returns their new ids.
+pub fn add_missing(
+  manager: Staff,
+  edit db: State,
+  edit tx: Tx,
+  client_id: Str,
+  pairs: [Pair],
+) -> List<Text> {
+  proved require every pair in pairs { pair.wording.owner == client_id }
+
   // Nothing else is added, and nothing that was there is changed.
   claim every id: Text {
     db.pairs.row(id) == (old db).pairs.row(id)
@@ -180,15 +214,20 @@ pub fn add_missing(manager: Staff, edit db: State, edit tx: Tx, pairs: [Pair]) -
   // The memory then has each of them.
   claim every pair in pairs { is_in_memory(db, pair) }
 
-  var new_ids = List<Text>()
+  var missing = missing_entries(manager, db, client_id, pairs), new_ids = List<Text>()
   for at, pair in pairs {
-    invariant every done in pairs[..at] { is_in_memory(db, done) }
+    invariant every it in pairs { missing.has(Entry(manager, it)) or is_in_memory(db, it) }
+    invariant every done in pairs[..at] { not missing.has(Entry(manager, done)) }
 
-    if has_pair(manager, db, pair) { continue }
+    if not missing.swap_remove(Entry(manager, pair)) { continue }
     id = tx.new_id()
     spec earlier = db
     db.pairs.insert(id, pair)
     proof stay_in_memory(earlier, db, id, pair, pairs)
+    prove every it in pairs {
+      if Entry(manager, it) == Entry(manager, pair) { are_same_pair(it, pair) }
+    }
+
     new_ids.push(id)
   }
 
