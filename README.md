@@ -116,7 +116,7 @@ The proofs have these gaps:
 - No change of terms leaves a filled match to check that its job may not use.
 - No sentence of a new job is *blank*, which means only spaces and control characters. That a blank pair, name or title is refused is only tested.
 - Adding a job to the memory is refused only if it isn't finished, or has changed since the manager saw it. Each of its sentences is then there, but for blank ones from an earlier release. That the store has room for them is only tested.
-- Reversing changes no pair that's there, and only adds reverses of the chosen pairs that the client lacks. If it says that none is left, every pair that's short enough has its reverse. Its other numbers, and taking the oldest 5,000, are only tested.
+- Reversing changes no pair that's there, and only adds the chosen pairs' missing reverses. If it says that none is left, every pair that's short enough has its reverse. Its other numbers, and taking the oldest 5,000, are only tested.
 
 The compiler also checks that only three functions in src/access.stet can unlock a pair's or a job's text. That doesn't cover the store's indexes, which keep counts and checksums but no text.
 
