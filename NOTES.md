@@ -90,7 +90,7 @@ When a translation is *written beside* a pair, that pair's client and lenders be
 ### Filling and checking
 - "Fill known sentences" gives each sentence in the job that's blank or still to check the first of these, or else leaves it as it is:
   1. The translation of the lowest-numbered sentence with the very same text, among those that were typed or checked. This is a *filled repeat*.
-  2. Its exact match's translation. If the job's own client has exact matches, only those count. If those that count differ at all in their translations, none is taken. This is a *filled match*.
+  2. Its exact match's translation, and never that of one that's "Same words, not exact". If the job's own client has exact matches, only those count. If those that count differ at all in their translations, none is taken. This is a *filled match*.
 - The screen says how many sentences changed, and how many were left because their matches disagree. One that's filled again with the text that it had hasn't changed, though it now counts as coming from the new source.
 - A fill is marked "To check", for the manager too, and the job's progress counts these apart. Marks survive a restart and a reassignment.
 - The freelancer checks one by editing it, by Use, by going on to the next sentence with the shortcut, or by "Accept this page", which stays in view down to the foot of the page. Only text that their screen showed is accepted, and the rest is left as it is.
